@@ -1,0 +1,18 @@
+// The commands with which staff change the data. Each one edits a draft of the State, which is
+// discarded if the command is rejected.
+import ./protocol { Edit }
+import ./reply { Reply }
+import ./state { State }
+
+pub fn run(edit state: State, command: Edit) -> Reply {
+  match command {
+    :add_picture(name, picture) => {
+      state.catalog.add(name, picture)
+      reply.ok()
+    }
+    :correct_picture(name, picture) => {
+      state.catalog.correct(name, picture)
+      reply.ok()
+    }
+  }
+}

@@ -1,0 +1,15 @@
+// The words that clients choose. Their limits are part of their types, so each is checked once,
+// where it's read from a request or from the disk.
+
+// Identifies a picture, a territory, a customer or an order. It has just one spelling, so that two
+// names that look alike can't stand for different things.
+pub type Name = Text where is_name(it)
+
+pub type Tag = Text where 1 <= it.size <= 64 and is_printable(it)
+pub type Caption = Text where 1 <= it.size <= 2_000 and is_printable(it)
+
+fn is_name(text: Str) -> Bool {
+  1 <= text.size <= 64 and text.bytes.all(c => c is 'a'..='z' | '0'..='9' | '-' | '_' | '.')
+}
+
+fn is_printable(text: Str) -> Bool { not text.chars.any(c => c.is_unsafe_to_print()) }

@@ -1,0 +1,14 @@
+// Why a request was turned down. The client gets "ERR", the code's name and the detail.
+
+pub type Code =
+  | unknown  // There's no such command.
+  | bad      // An argument is missing, malformed or out of range.
+  | missing  // Something that the request names doesn't exist.
+  | exists   // The name is already taken.
+  | full     // A quota or the store is full.
+  | down     // A change couldn't be saved just now, and had no effect.
+  | unsure   // A change may or may not have been saved.
+
+pub data Rejection { code: Code, detail: Text }
+
+pub fn Rejection.new(code: Code, take detail: Text) -> Rejection { Rejection { code, detail } }

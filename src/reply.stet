@@ -1,0 +1,20 @@
+// A reply is any number of rows that begin with "* ", and then one line that begins with OK or ERR.
+import ./rejection { Rejection }
+
+pub type Reply { rows: List<Text>, status: Text }
+
+pub fn ok(summary: Str = "", take rows: List<Text> = []) -> Reply {
+  Reply { rows, status: if summary.is_empty() { "OK" } else { "OK {summary}" } }
+}
+
+pub fn rejected(reason: Rejection) -> Reply {
+  Reply { rows: [], status: "ERR {reason.code.name} {reason.detail}" }
+}
+
+pub fn Reply.to_text(self) -> Text {
+  var text = ""
+  for row in @rows { text.add("* {row}\n") }
+
+  text.add("{@status}\n")
+  text
+}
