@@ -1,13 +1,14 @@
 // clearance --listen HOST:PORT [--data DIR]
 //
 // Searches a news agency's pictures by where, when and how they may be used, and records their
-// uses. README.md describes the protocol.
+// uses. STAFF_TOKENS and CUSTOMER_TOKENS hold name:token pairs. README.md describes the protocol.
 import cli
 import net
 import system
 import tasks
 import server/listener
 import server/saved_state
+import ./access { Accounts }
 import ./state { database }
 import ./talk
 
@@ -16,13 +17,13 @@ data Options is cli.Cli {
   data: cli.File?,      // the folder that holds the pictures and their rights (data by default)
 }
 
-fn serve(address: net.Address) {
+fn serve(address: net.Address, accounts: Accounts) {
   has_listened = listener.serve(
     address.host,
     address.port,
     talk.options,
     port => Console.line("listening on {address.line_with_port(port)}"),
-    connection => talk.handle_connection(edit connection),
+    connection => talk.handle_connection(edit connection, accounts),
     talk.send_goodbye,
   )
   if not has_listened { tasks.quit(1) }
@@ -33,8 +34,9 @@ fn serve(address: net.Address) {
 fn main() {
   system.private_file_modes()  // so that this machine's other users can't read what it saves
   options = cli.read<Options>("clearance")
+  accounts = access.read_accounts()
   data: Path = options.data?.path() else "data"
   with saved_state.Store = database.open_in(data, saved_state.Options {}) {
-    database.upkeep().run(() => serve(options.listen))
+    database.upkeep().run(() => serve(options.listen, accounts))
   }
 }

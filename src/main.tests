@@ -1,10 +1,27 @@
 // These tests run the real main on a simulated network, disk and clock.
-import server/scenarios { power_loss, set_disk_fault, start, write_bytes }
+import server/scenarios { checkpoint, power_loss, set_disk_fault, start, write_bytes }
 
 with scenarios
 
+const settings: [Str] = [
+  "--listen",
+  "127.0.0.1:8090",
+  "STAFF_TOKENS=desk:desk-token-0123456789",
+  "CUSTOMER_TOKENS=herald:herald-token-0123456789,globe:globe-token-0123456789",
+]
+
+// Starts the server, and signs each user in on a connection of the same name.
 fn with_server(scenario: fn()) {
-  scenarios.run(main, settings: ["--listen", "127.0.0.1:8090"], scenario)
+  scenarios.run(main, settings: settings, () => {
+    for user in ["desk", "herald", "globe"] { sign_in(user, user) }
+
+    scenario()
+  })
+}
+
+fn sign_in(connection: Str, user: Str) {
+  role = if user == "desk" { "staff" } else { "customer" }
+  expect send(connection, "LOGIN {user}-token-0123456789") == "OK {role} {user}"
 }
 
 // Sends a request on the named connection, which stays open. Returns the reply, which is empty if
@@ -23,6 +40,7 @@ test "a picture is added once, can be corrected, and survives a power failure" {
 
     power_loss()
     start([])
+    sign_in("later", "herald")
     expect send("later", "SHOW p1") == "OK flood,évry The Seine in flood"
   })
 }
@@ -41,7 +59,49 @@ test "a write that can't be saved isn't visible to later reads" {
 test "a line that's too long closes the connection" {
   with_server(() => {
     reply = write_bytes("desk", "SHOW {"x".repeat(16_384)}\n", 1s)
-    expect reply.bytes() == "ERR bad a line has at most 16384 bytes\n"
+    expect reply.bytes() == "ERR bad that line is too long\n"
     expect reply.is_closed()
+  })
+}
+
+test "a client that doesn't sign in is turned away, and its later lines aren't run" {
+  with_server(() => {
+    for (first_line, expected) in [
+      ("LOGIN desk-token", "ERR denied that token isn't known\n"),
+      ("SHOW p1", "ERR denied begin with: LOGIN token\n"),
+    ] {
+      reply = write_bytes(first_line, "{first_line}\nPICTURE p1 flood A flood\n", 1s)
+      expect reply.bytes() == expected
+      expect reply.is_closed()
+    }
+
+    expect send("desk", "SHOW p1") == "ERR missing there's no picture p1"
+  })
+}
+
+test "a customer can't use the staff's commands" {
+  with_server(() => {
+    for request in ["PICTURE p1 flood A flood", "CAPTION p1 flood A flood"] {
+      expect send("herald", request) == "ERR denied that's for staff"
+    }
+  })
+}
+
+test "a typing mistake keeps the session, and QUIT ends it" {
+  with_server(() => {
+    expect send("herald", "SHWO p1") == "ERR unknown there's no such command"
+    reply = write_bytes("herald", "QUIT\r\n", 1s)
+    expect reply.bytes() == "OK bye\n"
+    expect reply.is_closed()
+  })
+}
+
+test "the server doesn't start with a token that has two roles, or a name that can't be typed" {
+  scenarios.run(main, autostart: false, settings: settings, () => {
+    since = checkpoint()
+    start([
+      each("STAFF_TOKENS=desk:globe-token-0123456789", "STAFF_TOKENS=Desk:desk-token-0123456789"),
+    ])
+    expect since.exit_codes() == [2]
   })
 }

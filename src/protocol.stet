@@ -6,7 +6,7 @@ import ./rejection { Rejection }
 
 const max_tags = 50
 
-pub type Request = query(Query) | edit_data(Edit)
+pub type Request = query(Query) | edit_data(Edit) | quit
 
 pub type Query = show(picture: Name)
 
@@ -18,6 +18,15 @@ table Verb | arguments: Str {
   picture  | "picture tags caption"
   caption  | "picture tags caption"
   show     | "picture"
+  quit     | ""
+}
+
+// Returns the token in a connection's first line.
+pub fn parse_login(line: [u8]) -> Text {
+  match line.utf8()?.words().list() {
+    some([verb, token]) if verb.equals_no_case_ascii("login") => token
+    else => fail Rejection(:denied, "begin with: LOGIN token")
+  }
 }
 
 pub fn parse(line: [u8]) -> Request {
@@ -32,6 +41,7 @@ pub fn parse(line: [u8]) -> Request {
     (:caption, [name, tags, _, ..]) =>
       :edit_data(:correct_picture(parse_name(name), parse_picture(tags, words[3..])))
     (:show, [name]) => :query(:show(parse_name(name)))
+    (:quit, []) => :quit
     else => fail Rejection(:bad, "usage: {usage(verb)}")
   }
 }

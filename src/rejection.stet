@@ -3,9 +3,11 @@
 pub type Code =
   | unknown  // There's no such command.
   | bad      // An argument is missing, malformed or out of range.
+  | denied   // The client hasn't signed in, or the command isn't for that kind of user.
   | missing  // Something that the request names doesn't exist.
   | exists   // The name is already taken.
   | full     // A quota or the store is full.
+  | busy     // The server can't do that just now.
   | down     // A change couldn't be saved just now, and had no effect.
   | unsure   // A change may or may not have been saved.
 

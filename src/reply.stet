@@ -1,11 +1,13 @@
 // A reply is any number of rows that begin with "* ", and then one line that begins with OK or ERR.
 import ./rejection { Rejection }
 
-pub type Reply { rows: List<Text>, status: Text }
+pub type Reply { rows: List<Text>, status: Text, pub readonly is_last: Bool = false }
 
 pub fn ok(summary: Str = "", take rows: List<Text> = []) -> Reply {
   Reply { rows, status: if summary.is_empty() { "OK" } else { "OK {summary}" } }
 }
+
+pub fn goodbye() -> Reply { Reply { rows: [], status: "OK bye", is_last: true } }
 
 pub fn rejected(reason: Rejection) -> Reply {
   Reply { rows: [], status: "ERR {reason.code.name} {reason.detail}" }

@@ -4,6 +4,7 @@ import error
 import net
 import server/listener
 import server/rules
+import ./access { Accounts, User }
 import ./edits
 import ./protocol
 import ./queries
@@ -11,35 +12,60 @@ import ./rejection { Rejection }
 import ./reply { Reply }
 import ./state { database, State }
 
+const max_login_size = 1_024
 const max_line_size = 16_384
 
+// An editor may think for a while, and a selection ends with its connection.
+const session_idle_timeout = 30m
+
 pub const options: listener.Options = listener.Options {
-  idle_timeout: 30m,  // An editor may think for a while, and a selection ends with its connection.
   request_read_timeout: 30s,
   shutdown_timeout: 4s,
 }
 
-pub fn handle_connection(edit connection: listener.Connection) {
+pub fn handle_connection(edit connection: listener.Connection, accounts: Accounts) {
+  connection.mark_idle()  // A shutdown doesn't wait for a connection that is between requests.
+  first_line = connection.read_line(max_login_size)
+
+  // A stranger may be speaking another protocol, so their later lines mustn't run as commands.
+  user = accounts.identify(connection.socket, protocol.parse_login(first_line)) catch reason {
+    return connection.send(reply.rejected(reason).to_text())
+  }
+
+  connection.send(greeting(user).to_text())
+  connection.idle_timeout = session_idle_timeout
   loop {
-    connection.mark_idle()  // A shutdown doesn't wait for a connection that is between requests.
+    connection.mark_idle()
     line = connection.read_line(max_line_size)
-    response = respond(line) catch reason { reply.rejected(reason) }
+    response = respond(user, line) catch reason { reply.rejected(reason) }
     connection.send(response.to_text())
+    if response.is_last { return }
   }
 }
 
 pub fn send_goodbye(socket: net.Conn, reason: listener.EndReason) {
   match reason {
     :full => _ = Net.write(socket, "ERR full the server has no room for this connection\n")
-    :too_long => _ = Net.write(socket, "ERR bad a line has at most {max_line_size} bytes\n")
+    :too_long => _ = Net.write(socket, "ERR bad that line is too long\n")
     :draining | :idle | :stopped(_) | :closed | :aborted => {}
   }
 }
 
-fn respond(line: [u8]) -> Reply {
+fn greeting(user: User) -> Reply {
+  match user {
+    :staff(name) => reply.ok("staff {name}")
+    :customer(name) => reply.ok("customer {name}")
+  }
+}
+
+fn respond(user: User, line: [u8]) -> Reply {
   match protocol.parse(line) {
     :query(query) => queries.run(database.state(), query)
-    :edit_data(command) => change(state => edits.run(edit state, command))
+    :edit_data(command) => {
+      if user is not :staff(_) { fail Rejection(:denied, "that's for staff") }
+      change(state => edits.run(edit state, command))
+    }
+    :quit => reply.goodbye()
   }
 }
 
