@@ -1,0 +1,40 @@
+fn print_scope(places: (Int, Int), days: (Int, Int)) -> Scope {
+  Scope {
+    places: [Span { start: places.0, end: places.1 }],
+    media: [:print],
+    days: Span { start: days.0, end: days.1 },
+  }
+}
+
+test "several scopes can cover together what none covers alone" {
+  wanted = print_scope((0, 4), (0, 10))
+  pieces = [
+    print_scope((0, 2), (0, 10)),
+    print_scope((2, 9), (-3, 5)),
+    print_scope((1, 4), (5, 10)),
+  ]
+  expect remainder(wanted, [wanted], pieces, 100).is_empty()
+  expect remainder(wanted, [wanted], pieces[..2], 100) == [print_scope((2, 4), (5, 10))]
+}
+
+test "what remains is allowed and isn't blocked" {
+  left = remainder(
+    print_scope((0, 4), (0, 10)),
+    allowed: [print_scope((2, 9), (0, 8))],
+    blocked: [print_scope((0, 9), (3, 5))],
+    limit: 100,
+  )
+  expect left == [print_scope((2, 4), (0, 3)), print_scope((2, 4), (5, 8))]
+}
+
+test "scopes in different media don't meet" {
+  in_print = print_scope((0, 4), (0, 10))
+  on_web = Scope { ..in_print, media: [:web] }
+  expect in_print.overlap(on_web) is none
+  expect remainder(in_print, [in_print], [on_web], 100) == [in_print]
+}
+
+test "the sweep stops once it's over the limit" {
+  allowed = List.filled_by(50, i => print_scope((2 * i, 2 * i + 1), (0, 10)))
+  expect remainder(print_scope((0, 100), (0, 10)), allowed, [], 3).size == 4
+}

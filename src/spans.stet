@@ -1,0 +1,89 @@
+// Runs of whole numbers. Periods are spans of days, and territories are spans of places.
+
+// The numbers from `start` up to `end`, but not `end` itself.
+pub data Span { start: Int, end: Int } where start < end
+
+pub spec fn is_in(n: Int, span: Span) -> Bool { span.start <= n < span.end }
+
+pub spec fn is_in_any(n: Int, spans: [Span]) -> Bool {
+  any span in spans { is_in(n, span) }
+}
+
+pub fn Span.has(self, n: Int) -> Bool {
+  claim result == is_in(n, self)
+
+  @start <= n < @end
+}
+
+// Returns the numbers that are in both spans.
+pub fn Span.overlap(self, other: Span) -> Span? {
+  claim every n: Int {
+    (result is some(both) and is_in(n, both)) == (is_in(n, self) and is_in(n, other))
+  }
+
+  start = max(@start, other.start)
+  end = min(@end, other.end)
+  if start < end { Span { start, end } } else { none }
+}
+
+// Returns the numbers that are in both lists.
+pub fn overlaps(first: [Span], second: [Span]) -> List<Span> {
+  claim every n: Int {
+    is_in_any(n, result) == (is_in_any(n, first) and is_in_any(n, second))
+  }
+
+  var found = List<Span>()
+  for i, a in first {
+    invariant every n: Int {
+      is_in_any(n, found) == (is_in_any(n, first[..i]) and is_in_any(n, second))
+    }
+
+    for j, b in second {
+      invariant every n: Int {
+        is_in_any(n, found)
+          == ((is_in_any(n, first[..i]) and is_in_any(n, second))
+            or (is_in(n, a) and is_in_any(n, second[..j])))
+      }
+
+      if a.overlap(b) is some(both) { found.push(both) }
+    }
+  }
+
+  found
+}
+
+// Returns what's left of the span, in order and in as few pieces as possible.
+pub fn Span.without(self, holes: [Span]) -> List<Span> {
+  claim every n: Int {
+    is_in_any(n, result) == (is_in(n, self) and not is_in_any(n, holes))
+  }
+
+  in_order = holes.sorted_by(hole => hole.start)
+  prove every n: Int { is_in_any(n, in_order) == is_in_any(n, holes) }
+  var left = List<Span>(), next = @start
+  for at, hole in in_order {
+    invariant next >= @start
+    invariant every n: Int {
+      if n >= next { not is_in_any(n, in_order[..at]) }
+    }
+
+    invariant every n: Int {
+      is_in_any(n, left) == (is_in(n, self) and n < next and not is_in_any(n, in_order))
+    }
+
+    end = min(hole.start, @end)
+    if next < end { left.push(Span { start: next, end }) }
+    next = max(next, hole.end)
+  }
+
+  if next < @end { left.push(Span { start: next, end: @end }) }
+  left
+}
+
+// Returns the same numbers, in order and in as few spans as possible.
+pub fn merged(spans: [Span]) -> List<Span> {
+  claim every n: Int { is_in_any(n, result) == is_in_any(n, spans) }
+
+  everything = Span { start: Int.min_value(), end: Int.max_value() }
+  everything.without(everything.without(spans))
+}
