@@ -14,5 +14,9 @@ pub fn run(edit state: State, command: Edit) -> Reply {
       state.catalog.correct(name, picture)
       reply.ok()
     }
+    :divide(territory, parts) => {
+      state.atlas.divide(territory, parts)
+      reply.ok()
+    }
   }
 }

@@ -81,7 +81,7 @@ test "a client that doesn't sign in is turned away, and its later lines aren't r
 
 test "a customer can't use the staff's commands" {
   with_server(() => {
-    for request in ["PICTURE p1 flood A flood", "CAPTION p1 flood A flood"] {
+    for request in ["PICTURE p1 flood A flood", "CAPTION p1 flood A flood", "DIVIDE world a,b"] {
       expect send("herald", request) == "ERR denied that's for staff"
     }
   })
@@ -103,5 +103,14 @@ test "the server doesn't start with a token that has two roles, or a name that c
       each("STAFF_TOKENS=desk:globe-token-0123456789", "STAFF_TOKENS=Desk:desk-token-0123456789"),
     ])
     expect since.exit_codes() == [2]
+  })
+}
+
+test "territories are divided, and a division that's rejected partway changes nothing" {
+  with_server(() => {
+    expect send("desk", "DIVIDE world europe,us") == "OK"
+    expect send("desk", "DIVIDE europe fr,us") == "ERR exists there's already a territory us"
+    expect send("desk", "DIVIDE europe fr,de") == "OK"
+    expect send("herald", "TERRITORIES") == "* world europe,us\n* europe fr,de\nOK"
   })
 }

@@ -8,17 +8,20 @@ const max_tags = 50
 
 pub type Request = query(Query) | edit_data(Edit) | quit
 
-pub type Query = show(picture: Name)
+pub type Query = show(picture: Name) | territories
 
 pub type Edit =
   | add_picture(name: Name, picture: Picture)
   | correct_picture(name: Name, picture: Picture)
+  | divide(territory: Name, parts: List<Name>)
 
-table Verb | arguments: Str {
-  picture  | "picture tags caption"
-  caption  | "picture tags caption"
-  show     | "picture"
-  quit     | ""
+table Verb    | arguments: Str {
+  picture     | "picture tags caption"
+  caption     | "picture tags caption"
+  divide      | "territory parts"
+  territories | ""
+  show        | "picture"
+  quit        | ""
 }
 
 // Returns the token in a connection's first line.
@@ -40,6 +43,9 @@ pub fn parse(line: [u8]) -> Request {
       :edit_data(:add_picture(parse_name(name), parse_picture(tags, words[3..])))
     (:caption, [name, tags, _, ..]) =>
       :edit_data(:correct_picture(parse_name(name), parse_picture(tags, words[3..])))
+    (:divide, [name, parts]) =>
+      :edit_data(:divide(parse_name(name), parts.split(',').map(parse_name)))
+    (:territories, []) => :query(:territories)
     (:show, [name]) => :query(:show(parse_name(name)))
     (:quit, []) => :quit
     else => fail Rejection(:bad, "usage: {usage(verb)}")

@@ -9,5 +9,7 @@ pub fn run(state: State, query: Query) -> Reply {
       picture = state.catalog.picture(name)
       reply.ok("{picture.tags.join(",")} {picture.caption}")
     }
+    :territories =>
+      reply.ok(rows: state.atlas.divisions().map(((name, parts)) => "{name} {parts.join(",")}"))
   }
 }

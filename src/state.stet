@@ -1,9 +1,10 @@
 // The stored data, and the rules that every change to it has to follow.
 import server/saved_state
 import server/store
+import ./atlas { Atlas }
 import ./catalog { Catalog }
 
-pub data State { catalog: Catalog = Catalog() }
+pub data State { catalog: Catalog = Catalog(), atlas: Atlas = Atlas() }
 
 pub State is store.Tables
 
