@@ -1,0 +1,180 @@
+// What's known about one picture's rights, and what that means for a use that a customer wants.
+import ./names { Name }
+import ./scopes { covers, Point, Scope }
+
+pub type Kind =
+  | grant                 // The agency may license the picture here.
+  | embargo               // Nobody may use it here.
+  | deal(customer: Name)  // Nobody else may use it here. The customer still needs a grant.
+  | use(customer: Name, is_exclusive: Bool, order: Name)
+
+pub data Right { kind: Kind, scope: Scope }
+
+// A use that a customer would like.
+pub data Proposal { customer: Name, scope: Scope, is_exclusive: Bool }
+
+// A reason doesn't say which customer is in the way, so it's safe to show to any of them.
+pub table Reason | word: Str {
+  no_grant       | "no-grant"
+  embargo        | "embargo"
+  exclusive      | "exclusive"  // Another customer has an exclusive use or deal.
+  in_use         | "in-use"     // Another customer has a use, so this one can't be exclusive.
+}
+
+pub data Obstacle { reason: Reason, scope: Scope }
+
+pub type Verdict = cleared | partial | blocked
+
+// ## What the rules mean, one place, medium and day at a time
+
+pub spec fn is_blocked(rights: [Right], proposal: Proposal, point: Point, reason: Reason) -> Bool {
+  if reason is :no_grant {
+    not any right in rights { right.kind is :grant and right.scope.has(point) }
+  } else {
+    any right in rights {
+      restricts(right.kind, proposal, reason) and right.scope.has(point)
+    }
+  }
+}
+
+pub spec fn restricts(kind: Kind, proposal: Proposal, reason: Reason) -> Bool {
+  match reason {
+    :no_grant => false
+    :embargo => kind is :embargo
+    :exclusive => kind is :deal(other) | :use(other, true, _) and other != proposal.customer
+    :in_use =>
+      proposal.is_exclusive and kind is :use(other, false, _) and other != proposal.customer
+  }
+}
+
+pub spec fn is_usable(rights: [Right], proposal: Proposal, point: Point) -> Bool {
+  not is_blocked(rights, proposal, point, :no_grant)
+    and not is_blocked(rights, proposal, point, :embargo)
+    and not is_blocked(rights, proposal, point, :exclusive)
+    and not is_blocked(rights, proposal, point, :in_use)
+}
+
+pub spec fn is_all_usable(rights: [Right], proposal: Proposal) -> Bool {
+  every point: Point {
+    if proposal.scope.has(point) { is_usable(rights, proposal, point) }
+  }
+}
+
+pub spec fn reports(obstacles: [Obstacle], point: Point, reason: Reason) -> Bool {
+  any obstacle in obstacles { obstacle.reason == reason and obstacle.scope.has(point) }
+}
+
+// ## Working it out a scope at a time
+
+// Why this kind of right would stand in the proposal's way, wherever the two overlap.
+fn objection(kind: Kind, proposal: Proposal) -> Reason? {
+  claim every reason: Reason {
+    (result == some(reason)) == restricts(kind, proposal, reason)
+  }
+
+  match kind {
+    :grant => none
+    :embargo => :embargo
+    :deal(customer) | :use(customer, _, _) if customer == proposal.customer => none
+    :deal(_) | :use(_, true, _) => :exclusive
+    :use(_, false, _) => if proposal.is_exclusive { :in_use } else { none }
+  }
+}
+
+fn granted(rights: [Right], wanted: Scope) -> List<Scope> {
+  claim every point: Point {
+    if wanted.has(point) {
+      covers(result, point)
+        == any right in rights { right.kind is :grant and right.scope.has(point) }
+    }
+  }
+
+  var found = List<Scope>()
+  for right in rights {
+    if right.kind is :grant and wanted.overlap(right.scope) is some(scope) { found.push(scope) }
+  }
+
+  found
+}
+
+// Returns the parts of the proposal that embargoes and other customers stand in the way of.
+pub fn restrictions(rights: [Right], proposal: Proposal) -> List<Obstacle> {
+  claim every point: Point, reason: Reason {
+    reports(result, point, reason)
+      == (proposal.scope.has(point)
+        and reason is not :no_grant
+        and is_blocked(rights, proposal, point, reason))
+  }
+
+  var found = List<Obstacle>()
+  for right in rights {
+    reason = objection(right.kind, proposal) else continue
+    scope = proposal.scope.overlap(right.scope) else continue
+    found.push(Obstacle { reason, scope })
+  }
+
+  found
+}
+
+// Returns the parts of the proposal that are blocked, and why. It may leave some out if it has more
+// than `limit`.
+pub fn obstacles(rights: [Right], proposal: Proposal, limit: Size) -> List<Obstacle> {
+  // **Explanations.** All that's reported is blocked for that reason, and nothing is left out.
+  claim every point: Point, reason: Reason {
+    if reports(result, point, reason) {
+      proposal.scope.has(point) and is_blocked(rights, proposal, point, reason)
+    }
+  }
+
+  claim every point: Point, reason: Reason {
+    if result.size <= limit
+        and proposal.scope.has(point)
+        and is_blocked(rights, proposal, point, reason) {
+      reports(result, point, reason)
+    }
+  }
+
+  claim result.is_empty() == is_all_usable(rights, proposal)
+
+  wanted = proposal.scope
+  gaps = scopes.remainder(wanted, allowed: [wanted], blocked: granted(rights, wanted), limit: limit)
+  found = gaps.map(scope => Obstacle { reason: :no_grant, scope }) + restrictions(rights, proposal)
+  prove if found.size > 0 {
+    reports(found, found[0].scope.first_point(), found[0].reason)
+  }
+
+  found
+}
+
+// Returns the parts of the proposal that could go ahead. It may leave some out if it has more than
+// `limit`.
+pub fn openings(rights: [Right], proposal: Proposal, limit: Size) -> List<Scope> {
+  claim every point: Point {
+    if covers(result, point) {
+      proposal.scope.has(point) and is_usable(rights, proposal, point)
+    }
+  }
+
+  claim every point: Point {
+    if result.size <= limit and proposal.scope.has(point) and is_usable(rights, proposal, point) {
+      covers(result, point)
+    }
+  }
+
+  blocked = restrictions(rights, proposal).map(obstacle => obstacle.scope)
+  scopes.remainder(proposal.scope, granted(rights, proposal.scope), blocked, limit)
+}
+
+pub fn verdict(rights: [Right], proposal: Proposal) -> Verdict {
+  // **Clearance.** Cleared means every place, medium and day, and blocked means none of them.
+  claim (result is :cleared) == is_all_usable(rights, proposal)
+  claim (result is :blocked) == every point: Point {
+    if proposal.scope.has(point) { not is_usable(rights, proposal, point) }
+  }
+
+  prove proposal.scope.has(proposal.scope.first_point())
+  if obstacles(rights, proposal, limit: 0).is_empty() { return :cleared }
+  open = openings(rights, proposal, limit: 0)
+  prove if open.size > 0 { covers(open, open[0].first_point()) }
+  if open.is_empty() { :blocked } else { :partial }
+}
