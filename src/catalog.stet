@@ -15,6 +15,8 @@ pub fn Catalog.picture(self, name: Name) -> Picture {
   @pictures.get(name) else fail Rejection(:missing, "there's no picture {name}")
 }
 
+pub fn Catalog.check_exists(self, name: Name) { _ = @picture(name) }
+
 // A name is never given to a second picture, which would inherit the first one's rights.
 pub fn Catalog.add(edit self, name: Name, take picture: Picture) {
   if @pictures.has(name) { fail Rejection(:exists, "there's already a picture {name}") }
@@ -22,6 +24,6 @@ pub fn Catalog.add(edit self, name: Name, take picture: Picture) {
 }
 
 pub fn Catalog.correct(edit self, name: Name, take picture: Picture) {
-  _ = @picture(name)
+  @check_exists(name)
   @pictures.put(name, picture)
 }

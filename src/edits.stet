@@ -18,5 +18,19 @@ pub fn run(edit state: State, command: Edit) -> Reply {
       state.atlas.divide(territory, parts)
       reply.ok()
     }
+    :grant(picture, scope) => {
+      state.catalog.check_exists(picture)
+      id = state.register.grant(picture, scope.resolve(state.atlas))
+      reply.ok("{Int(id)}")
+    }
+    :embargo(picture, scope) => {
+      state.catalog.check_exists(picture)
+      id = state.register.embargo(picture, scope.resolve(state.atlas))
+      reply.ok("{Int(id)}")
+    }
+    :revoke(picture, id) => {
+      state.register.revoke(picture, id)
+      reply.ok()
+    }
   }
 }

@@ -30,6 +30,23 @@ fn send(connection: Str, request: Str) -> Text {
   write_bytes(connection, "{request}\n", 10s).bytes().utf8_lossy().trim_end()
 }
 
+fn lines(expected: [Str]) -> Text { expected.join("\n") }
+
+// Sends requests that all have to succeed.
+fn send_all(connection: Str, requests: [Str]) {
+  for request in requests { expect send(connection, request).starts_with("OK") }
+}
+
+// Adds some territories, and the pictures p1 and p2 with no rights.
+fn add_basics() {
+  send_all("desk", [
+    "DIVIDE world europe,us,elsewhere",
+    "DIVIDE europe fr,de,uk",
+    "PICTURE p1 flood,paris The Seine in flood",
+    "PICTURE p2 flood,york The Ouse in flood",
+  ])
+}
+
 test "a picture is added once, can be corrected, and survives a power failure" {
   with_server(() => {
     expect send("desk", "PICTURE p1 Flood,PARIS,flood The Sein in flood") == "OK"
@@ -81,7 +98,15 @@ test "a client that doesn't sign in is turned away, and its later lines aren't r
 
 test "a customer can't use the staff's commands" {
   with_server(() => {
-    for request in ["PICTURE p1 flood A flood", "CAPTION p1 flood A flood", "DIVIDE world a,b"] {
+    for request in [
+      "PICTURE p1 flood A flood",
+      "CAPTION p1 flood A flood",
+      "DIVIDE world a,b",
+      "GRANT p1 world all 2027-01-01..",
+      "EMBARGO p1 world all 2027-01-01..",
+      "REVOKE p1 1",
+      "RIGHTS p1",
+    ] {
       expect send("herald", request) == "ERR denied that's for staff"
     }
   })
@@ -112,5 +137,25 @@ test "territories are divided, and a division that's rejected partway changes no
     expect send("desk", "DIVIDE europe fr,us") == "ERR exists there's already a territory us"
     expect send("desk", "DIVIDE europe fr,de") == "OK"
     expect send("herald", "TERRITORIES") == "* world europe,us\n* europe fr,de\nOK"
+  })
+}
+
+test "staff add, list and revoke a picture's rights" {
+  with_server(() => {
+    add_basics()
+    expect send("desk", "GRANT p1 uk,fr,de web,print 2027-01-01..") == "OK 1"
+    expect send("desk", "GRANT p2 us web 2027-01-01..") == "OK 2"
+    expect send("desk", "EMBARGO p1 fr print 2027-03-01..2027-03-09") == "OK 3"
+    expect send("desk", "GRANT p3 us web 2027-01-01..") == "ERR missing there's no picture p3"
+    expect send("desk", "EMBARGO p3 us web 2027-01-01..") == "ERR missing there's no picture p3"
+    expect send("desk", "RIGHTS p1") == lines([
+      "* 1 p1 europe print,web 2027-01-01.. grant",
+      "* 3 p1 fr print 2027-03-01..2027-03-09 embargo",
+      "OK end",
+    ])
+
+    expect send("desk", "REVOKE p1 2") == "ERR missing p1 has no right 2"
+    expect send("desk", "REVOKE p1 3") == "OK"
+    expect send("desk", "RIGHTS p1 1") == "OK end"
   })
 }

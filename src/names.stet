@@ -1,5 +1,6 @@
 // The words that clients choose. Their limits are part of their types, so each is checked once,
 // where it's read from a request or from the disk.
+import ./rejection { Rejection }
 
 // Identifies a picture, a territory, a customer or an order. It has just one spelling, so that two
 // names that look alike can't stand for different things.
@@ -7,6 +8,10 @@ pub type Name = Text where is_name(it)
 
 pub type Tag = Text where 1 <= it.size <= 64 and is_printable(it)
 pub type Caption = Text where 1 <= it.size <= 2_000 and is_printable(it)
+
+pub fn parse_name(word: Str) -> Name {
+  Name.of(word) else fail Rejection(:bad, "a name is 1 to 64 of a-z 0-9 - _ .")
+}
 
 fn is_name(text: Str) -> Bool {
   1 <= text.size <= 64 and text.bytes.all(c => c is 'a'..='z' | '0'..='9' | '-' | '_' | '.')

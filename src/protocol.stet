@@ -1,12 +1,18 @@
 // Parses a line into a request. README.md describes the commands.
 import unicode
 import ./catalog { Picture }
-import ./names { Caption, Name, Tag }
+import ./names { Caption, Name, parse_name, Tag }
+import ./notation { NamedScope, parse_scope }
+import ./register { RightId }
 import ./rejection { Rejection }
 
 const max_tags = 50
 
-pub type Request = query(Query) | edit_data(Edit) | quit
+pub type Request =
+  | query(Query)
+  | list_rights(picture: Name, after: RightId)
+  | edit_data(Edit)
+  | quit
 
 pub type Query = show(picture: Name) | territories
 
@@ -14,11 +20,18 @@ pub type Edit =
   | add_picture(name: Name, picture: Picture)
   | correct_picture(name: Name, picture: Picture)
   | divide(territory: Name, parts: List<Name>)
+  | grant(picture: Name, scope: NamedScope)
+  | embargo(picture: Name, scope: NamedScope)
+  | revoke(picture: Name, id: RightId)
 
 table Verb    | arguments: Str {
   picture     | "picture tags caption"
   caption     | "picture tags caption"
   divide      | "territory parts"
+  grant       | "picture territories media period"
+  embargo     | "picture territories media period"
+  revoke      | "picture number"
+  rights      | "picture [after]"
   territories | ""
   show        | "picture"
   quit        | ""
@@ -45,6 +58,13 @@ pub fn parse(line: [u8]) -> Request {
       :edit_data(:correct_picture(parse_name(name), parse_picture(tags, words[3..])))
     (:divide, [name, parts]) =>
       :edit_data(:divide(parse_name(name), parts.split(',').map(parse_name)))
+    (:grant, [name, territories, media, period]) =>
+      :edit_data(:grant(parse_name(name), parse_scope(territories, media, period)))
+    (:embargo, [name, territories, media, period]) =>
+      :edit_data(:embargo(parse_name(name), parse_scope(territories, media, period)))
+    (:revoke, [name, id]) => :edit_data(:revoke(parse_name(name), parse_id(id)))
+    (:rights, [name]) => :list_rights(parse_name(name), RightId(0))
+    (:rights, [name, after]) => :list_rights(parse_name(name), parse_id(after))
     (:territories, []) => :query(:territories)
     (:show, [name]) => :query(:show(parse_name(name)))
     (:quit, []) => :quit
@@ -54,23 +74,16 @@ pub fn parse(line: [u8]) -> Request {
 
 fn usage(verb: Verb) -> Text { "{verb.name.upper_ascii()} {verb.arguments}".trim_end() }
 
-fn parse_name(word: Str) -> Name {
-  Name.of(word) else fail Rejection(:bad, "a name is 1 to 64 of a-z 0-9 - _ .")
-}
-
-// Splits a list at its commas.
-fn items(word: Str, max_items: Size, noun: Str) -> List<Str> {
-  found = word.split(',').list()
-  if found.size > max_items {
-    fail Rejection(:bad, "a list has at most {max_items} {noun}")
-  }
-
-  found
+fn parse_id(word: Str) -> RightId {
+  RightId(word.parse_digits(10) else fail Rejection(:bad, "a right is named by its number"))
 }
 
 fn parse_tags(word: Str) -> List<Tag> {
+  items = word.split(',').list()
+  if items.size > max_tags { fail Rejection(:bad, "a list has at most {max_tags} tags") }
+
   var tags = List<Tag>()
-  for item in items(word, max_tags, "tags") {
+  for item in items {
     tag = Tag.of(unicode.name_key(item))
       else fail Rejection(:bad, "a tag is 1 to 64 bytes of printable text")
     _ = tags.push_unique(tag)

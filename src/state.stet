@@ -3,8 +3,13 @@ import server/saved_state
 import server/store
 import ./atlas { Atlas }
 import ./catalog { Catalog }
+import ./register { Register }
 
-pub data State { catalog: Catalog = Catalog(), atlas: Atlas = Atlas() }
+pub data State {
+  catalog: Catalog = Catalog(),
+  atlas: Atlas = Atlas(),
+  register: Register = Register(),
+}
 
 pub State is store.Tables
 

@@ -61,8 +61,12 @@ fn greeting(user: User) -> Reply {
 fn respond(user: User, line: [u8]) -> Reply {
   match protocol.parse(line) {
     :query(query) => queries.run(database.state(), query)
+    :list_rights(picture, after) => {
+      user.check_is_staff()
+      queries.list_rights(database.state(), picture, after)
+    }
     :edit_data(command) => {
-      if user is not :staff(_) { fail Rejection(:denied, "that's for staff") }
+      user.check_is_staff()
       change(state => edits.run(edit state, command))
     }
     :quit => reply.goodbye()

@@ -1,0 +1,20 @@
+import ./spans { Span }
+
+const scope = Scope {
+  places: [Span { start: 0, end: 1 }],
+  media: [:web],
+  days: Span { start: 0, end: 9 },
+}
+
+test "a picture's quota is its own, and revoking a right makes room under a new number" {
+  var register = Register()
+  for _ in 0..500 { _ = register.grant("p1", scope) }
+
+  expect register.grant("p1", scope) fails Rejection { code: :full, .. }
+  expect register.embargo("p1", scope) fails Rejection { code: :full, .. }
+  expect register.grant("p10", scope) == RightId(501)
+
+  register.revoke("p1", RightId(500))
+  expect register.embargo("p1", scope) == RightId(502)
+  expect register.entries_of("p1", RightId(498), 9).map(entry => Int(entry.id)) == [499, 502]
+}
