@@ -7,10 +7,6 @@ import ./rejection { Rejection }
 
 pub type User = staff(Name) | customer(Name)
 
-pub fn User.check_is_staff(self) {
-  if self is not :staff(_) { fail Rejection(:denied, "that's for staff") }
-}
-
 pub type Accounts { staff: config.Tokens, customers: config.Tokens }
 
 pub fn read_accounts() -> Accounts {

@@ -159,3 +159,34 @@ test "staff add, list and revoke a picture's rights" {
     expect send("desk", "RIGHTS p1 1") == "OK end"
   })
 }
+
+test "CHECK says what's blocked and what remains, in the fewest territories" {
+  with_server(() => {
+    add_basics()
+    send_all("desk", [
+      "GRANT p1 fr,de print,web 2027-01-01..",
+      "GRANT p1 uk print,web 2027-01-01..2027-03-20",
+      "EMBARGO p1 world web 2027-02-01..2027-03-04",
+    ])
+    expect send("herald", "CHECK p1") == "ERR first say where, how and when with WANT"
+    expect send("desk", "CHECK p1") == "ERR denied that's for customers"
+
+    expect send("herald", "WANT europe print 2027-03-01..2027-03-20")
+      == "OK europe print 2027-03-01..2027-03-20 shared"
+    expect send("herald", "CHECK p1") == "* p1 open europe print 2027-03-01..2027-03-20\nOK cleared"
+    expect send("herald", "CHECK p2")
+      == "* p2 no-grant europe print 2027-03-01..2027-03-20\nOK blocked"
+    expect send("herald", "CHECK p3") == "ERR missing there's no picture p3"
+
+    send_all("herald", ["WANT europe print,web 2027-03-01..2027-03-31"])
+    expect send("herald", "CHECK p1") == lines([
+      "* p1 no-grant uk print,web 2027-03-21..2027-03-31",
+      "* p1 embargo europe web 2027-03-01..2027-03-04",
+      "* p1 open uk print 2027-03-01..2027-03-20",
+      "* p1 open fr,de print 2027-03-01..2027-03-31",
+      "* p1 open uk web 2027-03-05..2027-03-20",
+      "* p1 open fr,de web 2027-03-05..2027-03-31",
+      "OK partial",
+    ])
+  })
+}

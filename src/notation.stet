@@ -3,6 +3,7 @@ import time
 import ./atlas { Atlas }
 import ./names { Name }
 import ./rejection { Rejection }
+import ./rights { Proposal }
 import ./scopes { Medium, Scope }
 import ./spans { Span }
 
@@ -58,6 +59,10 @@ pub fn NamedScope.resolve(self, atlas: Atlas) -> Scope {
 
 pub fn scope_text(atlas: Atlas, scope: Scope) -> Text {
   "{atlas.names_of(scope.places).join(",")} {media_text(scope.media)} {period_text(scope.days)}"
+}
+
+pub fn terms_text(atlas: Atlas, proposal: Proposal) -> Text {
+  "{scope_text(atlas, proposal.scope)} {if proposal.is_exclusive { "exclusive" } else { "shared" }}"
 }
 
 fn media_text(media: [Medium]) -> Text { media.map(medium => medium.name).join(",") }

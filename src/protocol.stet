@@ -8,11 +8,11 @@ import ./rejection { Rejection }
 
 const max_tags = 50
 
-pub type Request =
-  | query(Query)
-  | list_rights(picture: Name, after: RightId)
-  | edit_data(Edit)
-  | quit
+pub type Request = query(Query) | for_staff(StaffRequest) | for_customer(CustomerRequest) | quit
+
+pub type StaffRequest = list_rights(picture: Name, after: RightId) | edit_data(Edit)
+
+pub type CustomerRequest = want(scope: NamedScope, is_exclusive: Bool) | check(picture: Name)
 
 pub type Query = show(picture: Name) | territories
 
@@ -32,6 +32,8 @@ table Verb    | arguments: Str {
   embargo     | "picture territories media period"
   revoke      | "picture number"
   rights      | "picture [after]"
+  want        | "territories media period [shared|exclusive]"
+  check       | "picture"
   territories | ""
   show        | "picture"
   quit        | ""
@@ -51,24 +53,43 @@ pub fn parse(line: [u8]) -> Request {
   verb = Verb.from_name((words.first() else "").lower_ascii())
     else fail Rejection(:unknown, "there's no such command")
 
-  match (verb, words[1..]) {
-    (:picture, [name, tags, _, ..]) =>
-      :edit_data(:add_picture(parse_name(name), parse_picture(tags, words[3..])))
-    (:caption, [name, tags, _, ..]) =>
-      :edit_data(:correct_picture(parse_name(name), parse_picture(tags, words[3..])))
-    (:divide, [name, parts]) =>
-      :edit_data(:divide(parse_name(name), parts.split(',').map(parse_name)))
-    (:grant, [name, territories, media, period]) =>
-      :edit_data(:grant(parse_name(name), parse_scope(territories, media, period)))
-    (:embargo, [name, territories, media, period]) =>
-      :edit_data(:embargo(parse_name(name), parse_scope(territories, media, period)))
-    (:revoke, [name, id]) => :edit_data(:revoke(parse_name(name), parse_id(id)))
-    (:rights, [name]) => :list_rights(parse_name(name), RightId(0))
-    (:rights, [name, after]) => :list_rights(parse_name(name), parse_id(after))
+  arguments = words[1..]
+  if parse_edit(verb, arguments) is some(command) { return :for_staff(:edit_data(command)) }
+  if parse_for_customer(verb, arguments) is some(request) { return :for_customer(request) }
+  match (verb, arguments) {
+    (:rights, [name]) => :for_staff(:list_rights(parse_name(name), RightId(0)))
+    (:rights, [name, after]) => :for_staff(:list_rights(parse_name(name), parse_id(after)))
     (:territories, []) => :query(:territories)
     (:show, [name]) => :query(:show(parse_name(name)))
     (:quit, []) => :quit
     else => fail Rejection(:bad, "usage: {usage(verb)}")
+  }
+}
+
+fn parse_edit(verb: Verb, arguments: [Str]) -> Edit? {
+  match (verb, arguments) {
+    (:picture, [name, tags, _, ..]) =>
+      :add_picture(parse_name(name), parse_picture(tags, arguments[2..]))
+    (:caption, [name, tags, _, ..]) =>
+      :correct_picture(parse_name(name), parse_picture(tags, arguments[2..]))
+    (:divide, [name, parts]) => :divide(parse_name(name), parts.split(',').map(parse_name))
+    (:grant, [name, territories, media, period]) =>
+      :grant(parse_name(name), parse_scope(territories, media, period))
+    (:embargo, [name, territories, media, period]) =>
+      :embargo(parse_name(name), parse_scope(territories, media, period))
+    (:revoke, [name, id]) => :revoke(parse_name(name), parse_id(id))
+    else => none
+  }
+}
+
+fn parse_for_customer(verb: Verb, arguments: [Str]) -> CustomerRequest? {
+  match (verb, arguments) {
+    (:want, [territories, media, period]) | (:want, [territories, media, period, "shared"]) =>
+      :want(parse_scope(territories, media, period), false)
+    (:want, [territories, media, period, "exclusive"]) =>
+      :want(parse_scope(territories, media, period), true)
+    (:check, [name]) => :check(parse_name(name))
+    else => none
   }
 }
 

@@ -34,6 +34,10 @@ pub fn Register.new() -> Register { Register {} }
 
 // ## Reading
 
+pub fn Register.rights_of(self, picture: Name) -> List<Right> {
+  @rows.all().under(picture).values()
+}
+
 // Returns the first of a picture's rights that come after this one.
 pub fn Register.entries_of(self, picture: Name, after: RightId, limit: Size) -> List<Entry> {
   @rows.all().under(picture).after((picture, after)).limit(limit).to_list().map(to_entry)

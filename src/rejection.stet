@@ -4,6 +4,7 @@ pub type Code =
   | unknown  // There's no such command.
   | bad      // An argument is missing, malformed or out of range.
   | denied   // The client hasn't signed in, or the command isn't for that kind of user.
+  | first    // Another command has to come first.
   | missing  // Something that the request names doesn't exist.
   | exists   // The name is already taken.
   | full     // A quota or the store is full.

@@ -1,19 +1,23 @@
 // Handles one connection. A write gets its reply only once it's safely on disk, and a read sees
 // only what's on disk.
+import cores
 import error
 import net
+import tasks
 import server/listener
 import server/rules
 import ./access { Accounts, User }
 import ./edits
-import ./protocol
+import ./protocol { CustomerRequest, StaffRequest }
 import ./queries
 import ./rejection { Rejection }
 import ./reply { Reply }
+import ./sessions { Session }
 import ./state { database, State }
 
 const max_login_size = 1_024
 const max_line_size = 16_384
+const max_read_time = 30s
 
 // An editor may think for a while, and a selection ends with its connection.
 const session_idle_timeout = 30m
@@ -22,6 +26,8 @@ pub const options: listener.Options = listener.Options {
   request_read_timeout: 30s,
   shutdown_timeout: 4s,
 }
+
+type Client = staff | customer(Session)
 
 pub fn handle_connection(edit connection: listener.Connection, accounts: Accounts) {
   connection.mark_idle()  // A shutdown doesn't wait for a connection that is between requests.
@@ -34,10 +40,11 @@ pub fn handle_connection(edit connection: listener.Connection, accounts: Account
 
   connection.send(greeting(user).to_text())
   connection.idle_timeout = session_idle_timeout
+  var client: Client = if user is :customer(name) { :customer(Session(name)) } else { :staff }
   loop {
     connection.mark_idle()
     line = connection.read_line(max_line_size)
-    response = respond(user, line) catch reason { reply.rejected(reason) }
+    response = respond(edit client, line) catch reason { reply.rejected(reason) }
     connection.send(response.to_text())
     if response.is_last { return }
   }
@@ -58,19 +65,43 @@ fn greeting(user: User) -> Reply {
   }
 }
 
-fn respond(user: User, line: [u8]) -> Reply {
+fn respond(edit client: Client, line: [u8]) -> Reply {
   match protocol.parse(line) {
     :query(query) => queries.run(database.state(), query)
-    :list_rights(picture, after) => {
-      user.check_is_staff()
-      queries.list_rights(database.state(), picture, after)
+    :for_staff(request) => {
+      if client is not :staff { fail Rejection(:denied, "that's for staff") }
+      respond_to_staff(request)
     }
-    :edit_data(command) => {
-      user.check_is_staff()
-      change(state => edits.run(edit state, command))
+    :for_customer(request) => {
+      if edit client is :customer(session) { return respond_to_customer(edit session, request) }
+      fail Rejection(:denied, "that's for customers")
     }
     :quit => reply.goodbye()
   }
+}
+
+fn respond_to_staff(request: StaffRequest) -> Reply {
+  match request {
+    :list_rights(picture, after) => queries.list_rights(database.state(), picture, after)
+    :edit_data(command) => change(state => edits.run(edit state, command))
+  }
+}
+
+fn respond_to_customer(edit session: Session, request: CustomerRequest) -> Reply {
+  match request {
+    :want(scope, is_exclusive) => session.want(database.state(), scope, is_exclusive)
+    :check(picture) => {
+      proposal = session.proposal()
+      long_read(state => sessions.check(state, picture, proposal))
+    }
+  }
+}
+
+// Runs `look` on the data as it is now, while other clients go on being served.
+fn long_read<T: Copy + Owned>(look: pure fn(State) -> T fails Rejection uses nothing) -> T {
+  state = database.state()
+  tasks.limit_waits(max_read_time, () => cores.compute(() => look(state)))
+    else fail Rejection(:busy, "that took too long, so try again or ask for less")
 }
 
 // Runs `apply` as one transaction, and waits until its edits are on disk. If it fails, they're
