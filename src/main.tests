@@ -30,7 +30,7 @@ fn send(connection: Str, request: Str) -> Text {
   write_bytes(connection, "{request}\n", 10s).bytes().utf8_lossy().trim_end()
 }
 
-fn lines(expected: [Str]) -> Text { expected.join("\n") }
+fn lines(expected: [Text]) -> Text { expected.join("\n") }
 
 // Sends requests that all have to succeed.
 fn send_all(connection: Str, requests: [Str]) {
@@ -188,5 +188,45 @@ test "CHECK says what's blocked and what remains, in the fewest territories" {
       "* p1 open fr,de web 2027-03-05..2027-03-31",
       "OK partial",
     ])
+  })
+}
+
+test "a search shows the pictures that have all its tags and are at least partly cleared" {
+  with_server(() => {
+    add_basics()
+    send_all("desk", [
+      "PICTURE p3 flood,paris No rights yet",
+      "GRANT p1 europe all 2027-01-01..",
+      "GRANT p2 uk all 2027-01-01..",
+    ])
+    expect send("herald", "SEARCH flood") == "ERR first say where, how and when with WANT"
+
+    send_all("herald", ["WANT fr,uk web 2027-03-01"])
+    expect send("herald", "SEARCH flood")
+      == lines(["* p1 cleared The Seine in flood", "* p2 partial The Ouse in flood", "OK end"])
+    expect send("herald", "SEARCH flood cleared") == "* p1 cleared The Seine in flood\nOK end"
+    expect send("herald", "SEARCH York,FLOOD") == "* p2 partial The Ouse in flood\nOK end"
+    expect send("herald", "SEARCH york,paris") == "OK end"
+
+    send_all("desk", ["CAPTION p2 river The Ouse"])
+    expect send("herald", "SEARCH york") == "OK end"
+    expect send("herald", "SEARCH river") == "* p2 partial The Ouse\nOK end"
+  })
+}
+
+test "each page goes on from the last, with the rights as they are by then" {
+  with_server(() => {
+    for n in 10..=50 {
+      send_all("desk", ["PICTURE p{n} sport Goal", "GRANT p{n} world all 2027-01-01.."])
+    }
+
+    send_all("herald", ["WANT world web 2027-03-01"])
+    expect send("herald", "SEARCH sport")
+      == lines(List.filled_by(20, i => "* p{10 + i} cleared Goal") + ["OK more"])
+
+    send_all("desk", ["EMBARGO p10 world all 2027-01-01..", "EMBARGO p30 world all 2027-01-01.."])
+    expect send("herald", "NEXT")
+      == lines(List.filled_by(20, i => "* p{31 + i} cleared Goal") + ["OK end"])
+    expect send("herald", "NEXT") == "ERR first no SEARCH has pages left"
   })
 }

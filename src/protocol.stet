@@ -4,6 +4,7 @@ import ./catalog { Picture }
 import ./names { Caption, Name, parse_name, Tag }
 import ./notation { NamedScope, parse_scope }
 import ./register { RightId }
+import ./search { Search }
 import ./rejection { Rejection }
 
 const max_tags = 50
@@ -12,7 +13,11 @@ pub type Request = query(Query) | for_staff(StaffRequest) | for_customer(Custome
 
 pub type StaffRequest = list_rights(picture: Name, after: RightId) | edit_data(Edit)
 
-pub type CustomerRequest = want(scope: NamedScope, is_exclusive: Bool) | check(picture: Name)
+pub type CustomerRequest =
+  | want(scope: NamedScope, is_exclusive: Bool)
+  | check(picture: Name)
+  | search(Search)
+  | next_page
 
 pub type Query = show(picture: Name) | territories
 
@@ -33,6 +38,8 @@ table Verb    | arguments: Str {
   revoke      | "picture number"
   rights      | "picture [after]"
   want        | "territories media period [shared|exclusive]"
+  search      | "tags [cleared]"
+  next        | ""
   check       | "picture"
   territories | ""
   show        | "picture"
@@ -88,6 +95,9 @@ fn parse_for_customer(verb: Verb, arguments: [Str]) -> CustomerRequest? {
       :want(parse_scope(territories, media, period), false)
     (:want, [territories, media, period, "exclusive"]) =>
       :want(parse_scope(territories, media, period), true)
+    (:search, [tags]) => :search(Search { tags: parse_tags(tags), only_cleared: false })
+    (:search, [tags, "cleared"]) => :search(Search { tags: parse_tags(tags), only_cleared: true })
+    (:next, []) => :next_page
     (:check, [name]) => :check(parse_name(name))
     else => none
   }

@@ -6,9 +6,10 @@ import ./notation { NamedScope }
 import ./rejection { Rejection }
 import ./reply { Reply }
 import ./rights { Proposal }
+import ./search { Search }
 import ./state { State }
 
-pub type Session { customer: Name, wanted: Proposal? = none }
+pub type Session { customer: Name, wanted: Proposal? = none, pub unfinished_search: Search? = none }
 
 pub fn Session.new(customer: Name) -> Session { Session { customer } }
 

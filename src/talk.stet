@@ -12,6 +12,7 @@ import ./protocol { CustomerRequest, StaffRequest }
 import ./queries
 import ./rejection { Rejection }
 import ./reply { Reply }
+import ./search { Search }
 import ./sessions { Session }
 import ./state { database, State }
 
@@ -90,11 +91,23 @@ fn respond_to_staff(request: StaffRequest) -> Reply {
 fn respond_to_customer(edit session: Session, request: CustomerRequest) -> Reply {
   match request {
     :want(scope, is_exclusive) => session.want(database.state(), scope, is_exclusive)
+    :search(search) => turn_page(edit session, search)
+    :next_page => {
+      search = session.unfinished_search else fail Rejection(:first, "no SEARCH has pages left")
+      turn_page(edit session, search)
+    }
     :check(picture) => {
       proposal = session.proposal()
       long_read(state => sessions.check(state, picture, proposal))
     }
   }
+}
+
+fn turn_page(edit session: Session, search: Search) -> Reply {
+  proposal = session.proposal()
+  page = long_read(state => search.page(state, proposal))
+  session.unfinished_search = page.rest
+  page.reply
 }
 
 // Runs `look` on the data as it is now, while other clients go on being served.
