@@ -230,3 +230,36 @@ test "each page goes on from the last, with the rights as they are by then" {
     expect send("herald", "NEXT") == "ERR first no SEARCH has pages left"
   })
 }
+
+test "each pick keeps its own terms, and a selection belongs to one connection" {
+  with_server(() => {
+    add_basics()
+    send_all("desk", ["GRANT p1 fr all 2027-01-01.."])
+    expect send("herald", "PICK p1") == "ERR first say where, how and when with WANT"
+
+    send_all("herald", ["WANT fr web 2027-03-01"])
+    expect send("herald", "PICK p1\nPICK p1\nPICK p2") == "OK 1\nOK 1\nOK 2"
+    expect send("herald", "PICK p3") == "ERR missing there's no picture p3"
+    send_all("herald", ["WANT europe print 2027-04-01.. exclusive", "PICK p1"])
+    expect send("herald", "SELECTION") == lines([
+      "* p1 cleared fr web 2027-03-01..2027-03-01 shared",
+      "* p2 blocked fr web 2027-03-01..2027-03-01 shared",
+      "* p1 partial europe print 2027-04-01.. exclusive",
+      "OK 3",
+    ])
+
+    sign_in("colleague", "herald")
+    expect send("colleague", "SELECTION") == "OK 0"
+    expect send("herald", "DROP p1\nDROP p1") == "OK 1\nERR missing p1 isn't selected"
+  })
+}
+
+test "a selection holds a hundred picks" {
+  with_server(() => {
+    add_basics()
+    for year in 2001..=2100 { send_all("herald", ["WANT fr web {year}-01-01\nPICK p1"]) }
+
+    expect send("herald", "PICK p1") == "OK 100"
+    expect send("herald", "PICK p2") == "ERR full a selection has at most 100 picks"
+  })
+}

@@ -18,6 +18,9 @@ pub type CustomerRequest =
   | check(picture: Name)
   | search(Search)
   | next_page
+  | pick(picture: Name)
+  | drop(picture: Name)
+  | review
 
 pub type Query = show(picture: Name) | territories
 
@@ -41,6 +44,9 @@ table Verb    | arguments: Str {
   search      | "tags [cleared]"
   next        | ""
   check       | "picture"
+  pick        | "picture"
+  drop        | "picture"
+  selection   | ""
   territories | ""
   show        | "picture"
   quit        | ""
@@ -99,6 +105,9 @@ fn parse_for_customer(verb: Verb, arguments: [Str]) -> CustomerRequest? {
     (:search, [tags, "cleared"]) => :search(Search { tags: parse_tags(tags), only_cleared: true })
     (:next, []) => :next_page
     (:check, [name]) => :check(parse_name(name))
+    (:pick, [name]) => :pick(parse_name(name))
+    (:drop, [name]) => :drop(parse_name(name))
+    (:selection, []) => :review
     else => none
   }
 }

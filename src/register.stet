@@ -3,7 +3,7 @@
 import server/store
 import ./names { Name }
 import ./rejection { Rejection }
-import ./rights { Right }
+import ./rights { Proposal, Right }
 import ./scopes { Scope }
 
 const max_staff_rights = 500  // for each picture, counting grants, embargoes and deals
@@ -12,6 +12,13 @@ const max_staff_rights = 500  // for each picture, counting grants, embargoes an
 pub type RightId = distinct Int
 
 pub data Entry { picture: Name, id: RightId, right: Right }
+
+// One use in a customer's selection.
+pub data Pick { picture: Name, scope: Scope, is_exclusive: Bool }
+
+pub fn Pick.proposal(self, customer: Name) -> Proposal {
+  Proposal { customer, scope: @scope, is_exclusive: @is_exclusive }
+}
 
 type Key = (Name, RightId)
 

@@ -3,13 +3,21 @@
 import ./explain { Explanation }
 import ./names { Name }
 import ./notation { NamedScope }
+import ./register { Pick }
 import ./rejection { Rejection }
 import ./reply { Reply }
 import ./rights { Proposal }
 import ./search { Search }
 import ./state { State }
 
-pub type Session { customer: Name, wanted: Proposal? = none, pub unfinished_search: Search? = none }
+const max_picks = 100
+
+pub type Session {
+  pub readonly customer: Name,
+  wanted: Proposal? = none,
+  pub unfinished_search: Search? = none,
+  pub readonly selection: List<Pick> = [],
+}
 
 pub fn Session.new(customer: Name) -> Session { Session { customer } }
 
@@ -40,4 +48,42 @@ pub fn check(state: State, picture: Name, proposal: Proposal) -> Reply {
     rights.openings(held, proposal, explain.max_pieces),
   )
   reply.ok(explanation.summary(rights.verdict(held, proposal).name), explanation.rows)
+}
+
+// ## The selection
+
+// Selects a picture on the current terms, which it keeps if the session then wants others.
+pub fn Session.pick(edit self, state: State, picture: Name) -> Reply {
+  proposal = @proposal()
+  state.catalog.check_exists(picture)
+  pick = Pick { picture, scope: proposal.scope, is_exclusive: proposal.is_exclusive }
+  if not @selection.has(pick) {
+    if @selection.size >= max_picks {
+      fail Rejection(:full, "a selection has at most {max_picks} picks")
+    }
+
+    @selection.push(pick)
+  }
+
+  reply.ok("{@selection.size}")
+}
+
+pub fn Session.drop(edit self, picture: Name) -> Reply {
+  if not @selection.any(pick => pick.picture == picture) {
+    fail Rejection(:missing, "{picture} isn't selected")
+  }
+
+  @selection.retain(pick => pick.picture != picture)
+  reply.ok("{@selection.size}")
+}
+
+// Lists the picks, with how each stands now.
+pub fn review(state: State, customer: Name, selection: [Pick]) -> Reply {
+  rows = selection.map(pick => {
+    proposal = pick.proposal(customer)
+    verdict = rights.verdict(state.register.rights_of(pick.picture), proposal)
+    "{pick.picture} {verdict.name} {notation.terms_text(state.atlas, proposal)}"
+  })
+
+  reply.ok("{selection.size}", rows)
 }

@@ -100,6 +100,9 @@ fn respond_to_customer(edit session: Session, request: CustomerRequest) -> Reply
       proposal = session.proposal()
       long_read(state => sessions.check(state, picture, proposal))
     }
+    :pick(picture) => session.pick(database.state(), picture)
+    :drop(picture) => session.drop(picture)
+    :review => long_read(state => sessions.review(state, session.customer, session.selection))
   }
 }
 
