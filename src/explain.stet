@@ -2,6 +2,8 @@
 import ./atlas { Atlas }
 import ./names { Name }
 import ./notation
+import ./rejection { Rejection }
+import ./reply { Reply }
 import ./rights { Obstacle, Reason }
 import ./scopes { Medium, Scope }
 import ./spans { Span }
@@ -19,6 +21,13 @@ pub fn Explanation.new() -> Explanation { Explanation {} }
 pub fn Explanation.summary(self, words: Str) -> Text {
   if @is_cut_short { "{words} more" } else { words }
 }
+
+pub fn Explanation.refusal(self) -> Reply {
+  reply.rejected(Rejection(:blocked, @summary("nothing was recorded")), @rows)
+}
+
+// Whether it has begun to leave rows out, so that there's no point in working out more.
+pub fn Explanation.is_full(self) -> Bool { @is_cut_short and @rows.size == max_rows }
 
 // For both of these, the pieces have to come from a call whose limit was `max_pieces`.
 pub fn Explanation.add_openings(edit self, atlas: Atlas, picture: Name, openings: [Scope]) {

@@ -15,7 +15,7 @@ pub fn page_of_entries(atlas: Atlas, entries: [Entry]) -> Reply {
 }
 
 // This names the customer, so it's only for staff and for that customer.
-fn entry_row(atlas: Atlas, entry: Entry) -> Text {
+pub fn entry_row(atlas: Atlas, entry: Entry) -> Text {
   scope = notation.scope_text(atlas, entry.right.scope)
   "{Int(entry.id)} {entry.picture} {scope} {kind_text(entry.right.kind)}"
 }

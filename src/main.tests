@@ -1,4 +1,5 @@
 // These tests run the real main on a simulated network, disk and clock.
+import tasks
 import server/scenarios { checkpoint, power_loss, set_disk_fault, start, write_bytes }
 
 with scenarios
@@ -32,9 +33,11 @@ fn send(connection: Str, request: Str) -> Text {
 
 fn lines(expected: [Text]) -> Text { expected.join("\n") }
 
+fn status(reply: Str) -> Text { reply.lines().last() else "" }
+
 // Sends requests that all have to succeed.
 fn send_all(connection: Str, requests: [Str]) {
-  for request in requests { expect send(connection, request).starts_with("OK") }
+  for request in requests { expect status(send(connection, request)).starts_with("OK") }
 }
 
 // Adds some territories, and the pictures p1 and p2 with no rights.
@@ -261,5 +264,89 @@ test "a selection holds a hundred picks" {
 
     expect send("herald", "PICK p1") == "OK 100"
     expect send("herald", "PICK p2") == "ERR full a selection has at most 100 picks"
+  })
+}
+
+// Adds the basics, and grants both pictures everywhere.
+fn add_granted_pictures() {
+  add_basics()
+  send_all("desk", ["GRANT p1 world all 2027-01-01..", "GRANT p2 world all 2027-01-01.."])
+}
+
+test "a blocked commit says exactly where and when, records nothing and keeps the selection" {
+  with_server(() => {
+    add_granted_pictures()
+    send_all("globe", ["WANT de,us print 2027-03-31..2027-04-30 exclusive", "PICK p2", "COMMIT g1"])
+    send_all("herald", ["WANT europe all 2027-03-01..2027-03-31", "PICK p1", "PICK p2"])
+    expect send("herald", "COMMIT h1")
+      == "* p2 exclusive de print 2027-03-31..2027-03-31\nERR blocked nothing was recorded"
+    expect send("herald", "ORDER h1") == "ERR missing there's no order h1"
+    expect send("desk", "RIGHTS p1 1") == "OK end"
+
+    send_all("herald", ["DROP p2", "WANT de print 2027-03-01..2027-03-30 exclusive", "PICK p2"])
+    receipt = lines([
+      "* 4 p1 europe print,web,social,broadcast,outdoor 2027-03-01..2027-03-31 shared-use herald h1",
+      "* 5 p2 de print 2027-03-01..2027-03-30 exclusive-use herald h1",
+      "OK 2",
+    ])
+    expect send("herald", "COMMIT h1") == receipt
+    expect send("herald", "ORDER h1") == receipt
+    expect send("herald", "SELECTION") == "OK 0"
+    expect send("herald", "COMMIT h2") == "ERR first choose some pictures with PICK"
+  })
+}
+
+test "an order's name is the customer's own, and is never recorded twice" {
+  with_server(() => {
+    add_granted_pictures()
+    for customer in ["herald", "globe"] {
+      expect send(customer, "ORDER monday") == "ERR missing there's no order monday"
+      send_all(customer, ["WANT fr web 2027-03-01", "PICK p1", "COMMIT monday", "PICK p1"])
+      expect send(customer, "COMMIT monday") == "ERR exists order monday is already recorded"
+    }
+
+    send_all("desk", ["REVOKE p1 3"])
+    expect send("herald", "ORDER monday") == "OK 0"
+    expect send("herald", "COMMIT monday") == "ERR exists order monday is already recorded"
+  })
+}
+
+test "when two customers commit at once and one wants exclusivity, only one gets anything" {
+  with_server(() => {
+    add_granted_pictures()
+    send_all("herald", ["WANT europe web 2027-03-01.. exclusive", "PICK p1", "PICK p2"])
+    send_all("globe", ["WANT fr all 2027-02-01..2027-03-01", "PICK p2", "PICK p1"])
+    replies = simulate(
+      only: [],
+      () => tasks.map(["herald", "globe"], customer => send(customer, "COMMIT a")),
+    )
+    expect replies.map(reply => status(reply)).sorted()
+      == ["ERR blocked nothing was recorded", "OK 2"]
+    for picture in ["p1", "p2"] { expect send("desk", "RIGHTS {picture}").count("-use") == 1 }
+  })
+}
+
+// This runs many times, each with a different fault inside `simulate`: a crash, a power loss, a
+// full disk or a failed sync, at each write and sync in turn.
+test "whatever fails, a commit happens whole or not at all, and a retry doesn't repeat it" {
+  with_server(() => {
+    add_granted_pictures()
+    choices = ["WANT fr web 2027-03-01 exclusive", "PICK p1", "PICK p2"]
+    send_all("herald", choices)
+    reply = simulate(() => send("herald", "COMMIT a"))
+
+    sign_in("audit", "desk")
+    recorded = send("audit", "RIGHTS p1").count("-use")
+    expect send("audit", "RIGHTS p2").count("-use") == recorded
+    if reply.ends_with("OK 2") { expect recorded == 1 }
+    if reply.starts_with("ERR") and not reply.starts_with("ERR unsure") { expect recorded == 0 }
+
+    sign_in("retry", "herald")
+    send_all("retry", choices)
+    _ = send("retry", "COMMIT a")
+    power_loss()
+    start([])
+    sign_in("last", "desk")
+    for picture in ["p1", "p2"] { expect send("last", "RIGHTS {picture}").count("-use") == 1 }
   })
 }

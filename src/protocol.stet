@@ -21,6 +21,8 @@ pub type CustomerRequest =
   | pick(picture: Name)
   | drop(picture: Name)
   | review
+  | commit(order: Name)
+  | show_order(order: Name)
 
 pub type Query = show(picture: Name) | territories
 
@@ -47,6 +49,8 @@ table Verb    | arguments: Str {
   pick        | "picture"
   drop        | "picture"
   selection   | ""
+  commit      | "order"
+  order       | "order"
   territories | ""
   show        | "picture"
   quit        | ""
@@ -108,6 +112,8 @@ fn parse_for_customer(verb: Verb, arguments: [Str]) -> CustomerRequest? {
     (:pick, [name]) => :pick(parse_name(name))
     (:drop, [name]) => :drop(parse_name(name))
     (:selection, []) => :review
+    (:commit, [order]) => :commit(parse_name(order))
+    (:order, [order]) => :show_order(parse_name(order))
     else => none
   }
 }

@@ -7,6 +7,8 @@ import ./rights { Proposal, Right }
 import ./scopes { Scope }
 
 const max_staff_rights = 500  // for each picture, counting grants, embargoes and deals
+const max_uses = 1_000        // for each customer and picture
+const max_orders = 1_000_000  // for each customer
 
 // A right's number counts from 1 across all pictures, and is never used again.
 pub type RightId = distinct Int
@@ -22,16 +24,23 @@ pub fn Pick.proposal(self, customer: Name) -> Proposal {
 
 type Key = (Name, RightId)
 
-data RightIndexes { staff_rights: store.Index<Name> }
+data RightIndexes { staff_rights: store.Index<Name>, uses_of_picture: store.Index<(Name, Name)> }
 
 RightIndexes is store.Indexes<Key, Right> {
   fn add_keys(edit self, key: Key, right: Right) {
-    if right.kind is not :use(_, _, _) { @staff_rights.add(key.0) }
+    match right.kind {
+      :grant | :embargo | :deal(_) => @staff_rights.add(key.0)
+      :use(customer, _, _) => @uses_of_picture.add((customer, key.0))
+    }
   }
 }
 
+// An order outlives its uses, so that its name can never be committed a second time.
+data Order { keys: List<Key> }
+
 pub type Register {
   rows: store.Table<Key, Right, store.InMemory, RightIndexes> = store.Table(),
+  orders: store.Table<(Name, Name), Order> = store.Table(),  // by customer and name
   last_id: Int = 0,
 }
 
@@ -50,6 +59,12 @@ pub fn Register.entries_of(self, picture: Name, after: RightId, limit: Size) -> 
   @rows.all().under(picture).after((picture, after)).limit(limit).to_list().map(to_entry)
 }
 
+// Returns the order's uses, apart from any that staff have revoked.
+pub fn Register.entries_in_order(self, customer: Name, order: Name) -> List<Entry> {
+  found = @orders.get((customer, order)) else fail Rejection(:missing, "there's no order {order}")
+  @rows.get_all(found.keys).map(to_entry)
+}
+
 fn to_entry(row: (Key, Right)) -> Entry { Entry { picture: row.0.0, id: row.0.1, right: row.1 } }
 
 // ## Changing
@@ -64,6 +79,33 @@ pub fn Register.embargo(edit self, picture: Name, scope: Scope) -> RightId {
   @add(picture, Right { kind: :embargo, scope })
 }
 
+// A request that other rights stand in the way of.
+pub data Blocked {}
+
+// Records a use for every pick, or fails and records nothing.
+pub fn Register.commit(edit self, customer: Name, order: Name, picks: [Pick]) {
+  @check_order(customer, order, picks)
+  for pick in picks {
+    if not rights.obstacles(@rights_of(pick.picture), pick.proposal(customer), limit: 0)
+        .is_empty() {
+      fail Blocked {}
+    }
+  }
+
+  // A customer's uses never block each other, so the picks needn't be checked against each other.
+  var keys = List<Key>()
+  for pick in picks {
+    id = @add(pick.picture, Right {
+      kind: :use(customer, pick.is_exclusive, order),
+      scope: pick.scope,
+    })
+
+    keys.push((pick.picture, id))
+  }
+
+  @orders.insert((customer, order), Order { keys })
+}
+
 pub fn Register.revoke(edit self, picture: Name, id: RightId) {
   if not @rows.has((picture, id)) { fail Rejection(:missing, "{picture} has no right {Int(id)}") }
   @rows.remove((picture, id))
@@ -72,6 +114,21 @@ pub fn Register.revoke(edit self, picture: Name, id: RightId) {
 fn Register.check_staff_quota(self, picture: Name) {
   if @rows.count_by(it => it.staff_rights, picture) >= max_staff_rights {
     fail Rejection(:full, "a picture has at most {max_staff_rights} grants, embargoes and deals")
+  }
+}
+
+fn Register.check_order(self, customer: Name, order: Name, picks: [Pick]) {
+  if @orders.has((customer, order)) { fail Rejection(:exists, "order {order} is already recorded") }
+  if picks.is_empty() { fail Rejection(:first, "choose some pictures with PICK") }
+  if @orders.count_under(customer) >= max_orders {
+    fail Rejection(:full, "a customer has at most {max_orders} orders")
+  }
+
+  for pick in picks {
+    recorded = @rows.count_by(it => it.uses_of_picture, (customer, pick.picture))
+    if recorded + picks.count(other => other.picture == pick.picture) > max_uses {
+      fail Rejection(:full, "a customer has at most {max_uses} uses of {pick.picture}")
+    }
   }
 }
 

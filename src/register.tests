@@ -18,3 +18,14 @@ test "a picture's quota is its own, and revoking a right makes room under a new 
   expect register.embargo("p1", scope) == RightId(502)
   expect register.entries_of("p1", RightId(498), 9).map(entry => Int(entry.id)) == [499, 502]
 }
+
+test "a customer's quota for a picture counts the whole selection, and leaves room for others" {
+  var register = Register()
+  _ = register.grant("p1", scope)
+  pick = Pick { picture: "p1", scope, is_exclusive: false }
+  register.commit("herald", "a", List.filled(999, pick))
+  expect register.commit("herald", "b", [pick, pick]) fails Rejection { code: :full, .. }
+  register.commit("herald", "b", [pick])
+  register.commit("globe", "a", [pick])
+  _ = register.embargo("p1", scope)
+}

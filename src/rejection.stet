@@ -7,6 +7,7 @@ pub type Code =
   | first    // Another command has to come first.
   | missing  // Something that the request names doesn't exist.
   | exists   // The name is already taken.
+  | blocked  // Other rights are in the way, and the reply's rows say where.
   | full     // A quota or the store is full.
   | busy     // The server can't do that just now.
   | down     // A change couldn't be saved just now, and had no effect.

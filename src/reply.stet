@@ -9,9 +9,11 @@ pub fn ok(summary: Str = "", take rows: List<Text> = []) -> Reply {
 
 pub fn goodbye() -> Reply { Reply { rows: [], status: "OK bye", is_last: true } }
 
-pub fn rejected(reason: Rejection) -> Reply {
-  Reply { rows: [], status: "ERR {reason.code.name} {reason.detail}" }
+pub fn rejected(reason: Rejection, take rows: List<Text> = []) -> Reply {
+  Reply { rows, status: "ERR {reason.code.name} {reason.detail}" }
 }
+
+pub fn Reply.is_ok(self) -> Bool { @status.starts_with("OK") }
 
 pub fn Reply.to_text(self) -> Text {
   var text = ""

@@ -77,6 +77,8 @@ pub fn Session.drop(edit self, picture: Name) -> Reply {
   reply.ok("{@selection.size}")
 }
 
+pub fn Session.clear_selection(edit self) { @selection.clear() }
+
 // Lists the picks, with how each stands now.
 pub fn review(state: State, customer: Name, selection: [Pick]) -> Reply {
   rows = selection.map(pick => {

@@ -8,6 +8,7 @@ import server/listener
 import server/rules
 import ./access { Accounts, User }
 import ./edits
+import ./orders
 import ./protocol { CustomerRequest, StaffRequest }
 import ./queries
 import ./rejection { Rejection }
@@ -103,6 +104,13 @@ fn respond_to_customer(edit session: Session, request: CustomerRequest) -> Reply
     :pick(picture) => session.pick(database.state(), picture)
     :drop(picture) => session.drop(picture)
     :review => long_read(state => sessions.review(state, session.customer, session.selection))
+    :commit(order) => {
+      response =
+        change(state => orders.commit(edit state, session.customer, order, session.selection))
+      if response.is_ok() { session.clear_selection() }
+      response
+    }
+    :show_order(order) => orders.show(database.state(), session.customer, order)
   }
 }
 
