@@ -31,6 +31,10 @@ pub fn Accounts.identify(self, socket: net.Conn, token: Str) -> User {
   :staff(owner(socket, token, @staff) else fail Rejection(:denied, "that token isn't known"))
 }
 
+pub fn Accounts.check_customer_exists(self, name: Name) {
+  if not @customers.has(name) { fail Rejection(:missing, "there's no customer {name}") }
+}
+
 fn owner(socket: net.Conn, token: Str, tokens: config.Tokens) -> Name? {
   match auth_throttle.verify_token_text(socket, token, tokens) {
     :valid(name) => Name.of(name) else panic("read_accounts checked every name")

@@ -29,7 +29,7 @@ pub fn Explanation.refusal(self) -> Reply {
 // Whether it has begun to leave rows out, so that there's no point in working out more.
 pub fn Explanation.is_full(self) -> Bool { @is_cut_short and @rows.size == max_rows }
 
-// For both of these, the pieces have to come from a call whose limit was `max_pieces`.
+// For both of these, the pieces are complete, or come from a call whose limit was `max_pieces`.
 pub fn Explanation.add_openings(edit self, atlas: Atlas, picture: Name, openings: [Scope]) {
   if openings.size > max_pieces { @is_cut_short = true }
   @add_rows(atlas, "{picture} open", openings.first_items(max_pieces))

@@ -107,6 +107,7 @@ test "a customer can't use the staff's commands" {
       "DIVIDE world a,b",
       "GRANT p1 world all 2027-01-01..",
       "EMBARGO p1 world all 2027-01-01..",
+      "DEAL p1 herald world all 2027-01-01..",
       "REVOKE p1 1",
       "RIGHTS p1",
     ] {
@@ -348,5 +349,54 @@ test "whatever fails, a commit happens whole or not at all, and a retry doesn't 
     start([])
     sign_in("last", "desk")
     for picture in ["p1", "p2"] { expect send("last", "RIGHTS {picture}").count("-use") == 1 }
+  })
+}
+
+test "a deal shuts out other customers until it's revoked, and can't overlap their uses" {
+  with_server(() => {
+    add_granted_pictures()
+    send_all("globe", ["WANT uk web 2027-03-01..2027-03-10", "PICK p1", "COMMIT a"])
+    expect send("desk", "DEAL p1 harold europe all 2027-03-10..")
+      == "ERR missing there's no customer harold"
+    expect send("desk", "DEAL p1 herald europe all 2027-03-10..")
+      == "* p1 in-use uk web 2027-03-10..2027-03-10\nERR blocked nothing was recorded"
+    expect send("desk", "DEAL p1 herald europe all 2027-03-11..") == "OK 4"
+    expect send("desk", "DEAL p1 globe world print 2027-01-01..")
+      == "* p1 exclusive europe print 2027-03-11..\nERR blocked nothing was recorded"
+
+    for customer in ["herald", "globe"] { send_all(customer, ["WANT fr web 2027-04-01"]) }
+
+    expect status(send("herald", "CHECK p1")) == "OK cleared"
+    expect send("globe", "CHECK p1") == "* p1 exclusive fr web 2027-04-01..2027-04-01\nOK blocked"
+    send_all("desk", ["REVOKE p1 4"])
+    expect status(send("globe", "CHECK p1")) == "OK cleared"
+  })
+}
+
+test "a deal and another customer's commit that come at once don't both succeed" {
+  with_server(() => {
+    add_granted_pictures()
+    send_all("globe", ["WANT uk web 2027-03-01", "PICK p1"])
+    (deal, commit) = simulate(
+      only: [],
+      () => tasks.all(
+        () => send("desk", "DEAL p1 herald europe all 2027-01-01.."),
+        () => send("globe", "COMMIT a"),
+      ),
+    )
+    expect [status(deal), status(commit)] is ["OK 3", "ERR blocked nothing was recorded"]
+      | ["ERR blocked nothing was recorded", "OK 1"]
+  })
+}
+
+test "a late embargo stops a commit, and staff hear of the uses that were already recorded" {
+  with_server(() => {
+    add_granted_pictures()
+    send_all("globe", ["WANT uk web 2027-03-01", "PICK p1", "COMMIT a", "PICK p1"])
+    expect send("desk", "EMBARGO p1 fr all 2027-01-01..") == "OK 4"
+    expect send("desk", "EMBARGO p1 europe all 2027-01-01..") == "OK 5 overlaps 1 use"
+    expect send("globe", "COMMIT b")
+      == "* p1 embargo uk web 2027-03-01..2027-03-01\nERR blocked nothing was recorded"
+    expect status(send("globe", "ORDER a")) == "OK 1"
   })
 }

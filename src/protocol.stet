@@ -32,6 +32,7 @@ pub type Edit =
   | divide(territory: Name, parts: List<Name>)
   | grant(picture: Name, scope: NamedScope)
   | embargo(picture: Name, scope: NamedScope)
+  | deal(picture: Name, customer: Name, scope: NamedScope)
   | revoke(picture: Name, id: RightId)
 
 table Verb    | arguments: Str {
@@ -40,6 +41,7 @@ table Verb    | arguments: Str {
   divide      | "territory parts"
   grant       | "picture territories media period"
   embargo     | "picture territories media period"
+  deal        | "picture customer territories media period"
   revoke      | "picture number"
   rights      | "picture [after]"
   want        | "territories media period [shared|exclusive]"
@@ -94,6 +96,8 @@ fn parse_edit(verb: Verb, arguments: [Str]) -> Edit? {
       :grant(parse_name(name), parse_scope(territories, media, period))
     (:embargo, [name, territories, media, period]) =>
       :embargo(parse_name(name), parse_scope(territories, media, period))
+    (:deal, [name, customer, territories, media, period]) =>
+      :deal(parse_name(name), parse_name(customer), parse_scope(territories, media, period))
     (:revoke, [name, id]) => :revoke(parse_name(name), parse_id(id))
     else => none
   }

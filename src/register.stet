@@ -3,7 +3,7 @@
 import server/store
 import ./names { Name }
 import ./rejection { Rejection }
-import ./rights { Proposal, Right }
+import ./rights { Obstacle, Proposal, Right }
 import ./scopes { Scope }
 
 const max_staff_rights = 500  // for each picture, counting grants, embargoes and deals
@@ -21,6 +21,9 @@ pub data Pick { picture: Name, scope: Scope, is_exclusive: Bool }
 pub fn Pick.proposal(self, customer: Name) -> Proposal {
   Proposal { customer, scope: @scope, is_exclusive: @is_exclusive }
 }
+
+// The failure when other rights stand in the way of a deal or an order.
+pub data Blocked {}
 
 type Key = (Name, RightId)
 
@@ -65,6 +68,18 @@ pub fn Register.entries_in_order(self, customer: Name, order: Name) -> List<Entr
   @rows.get_all(found.keys).map(to_entry)
 }
 
+// Returns where other customers' uses and deals would stand in the way of a deal.
+pub fn Register.rivals(self, picture: Name, customer: Name, scope: Scope) -> List<Obstacle> {
+  proposal = Proposal { customer, scope, is_exclusive: true }
+  rights.restrictions(@rights_of(picture), proposal)
+    .filter(obstacle => obstacle.reason is not :embargo)
+}
+
+pub fn Register.count_uses(self, picture: Name, scope: Scope) -> Size {
+  @rights_of(picture)
+    .count(right => right.kind is :use(_, _, _) and right.scope.overlap(scope) is not none)
+}
+
 fn to_entry(row: (Key, Right)) -> Entry { Entry { picture: row.0.0, id: row.0.1, right: row.1 } }
 
 // ## Changing
@@ -79,8 +94,12 @@ pub fn Register.embargo(edit self, picture: Name, scope: Scope) -> RightId {
   @add(picture, Right { kind: :embargo, scope })
 }
 
-// A request that other rights stand in the way of.
-pub data Blocked {}
+// A deal needs no grant and ignores embargoes, since it permits nothing.
+pub fn Register.deal(edit self, picture: Name, customer: Name, scope: Scope) -> RightId {
+  @check_staff_quota(picture)
+  if not @rivals(picture, customer, scope).is_empty() { fail Blocked {} }
+  @add(picture, Right { kind: :deal(customer), scope })
+}
 
 // Records a use for every pick, or fails and records nothing.
 pub fn Register.commit(edit self, customer: Name, order: Name, picks: [Pick]) {

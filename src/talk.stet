@@ -46,7 +46,7 @@ pub fn handle_connection(edit connection: listener.Connection, accounts: Account
   loop {
     connection.mark_idle()
     line = connection.read_line(max_line_size)
-    response = respond(edit client, line) catch reason { reply.rejected(reason) }
+    response = respond(edit client, accounts, line) catch reason { reply.rejected(reason) }
     connection.send(response.to_text())
     if response.is_last { return }
   }
@@ -67,12 +67,12 @@ fn greeting(user: User) -> Reply {
   }
 }
 
-fn respond(edit client: Client, line: [u8]) -> Reply {
+fn respond(edit client: Client, accounts: Accounts, line: [u8]) -> Reply {
   match protocol.parse(line) {
     :query(query) => queries.run(database.state(), query)
     :for_staff(request) => {
       if client is not :staff { fail Rejection(:denied, "that's for staff") }
-      respond_to_staff(request)
+      respond_to_staff(accounts, request)
     }
     :for_customer(request) => {
       if edit client is :customer(session) { return respond_to_customer(edit session, request) }
@@ -82,10 +82,14 @@ fn respond(edit client: Client, line: [u8]) -> Reply {
   }
 }
 
-fn respond_to_staff(request: StaffRequest) -> Reply {
+fn respond_to_staff(accounts: Accounts, request: StaffRequest) -> Reply {
   match request {
     :list_rights(picture, after) => queries.list_rights(database.state(), picture, after)
-    :edit_data(command) => change(state => edits.run(edit state, command))
+    :edit_data(command) => {
+      // A deal for a misspelled customer would shut out the very one that it was meant for.
+      if command is :deal(_, customer, _) { accounts.check_customer_exists(customer) }
+      change(state => edits.run(edit state, command))
+    }
   }
 }
 
