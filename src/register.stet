@@ -4,7 +4,7 @@ import server/store
 import ./names { Name }
 import ./rejection { Rejection }
 import ./rights { Obstacle, Proposal, Right }
-import ./scopes { Scope }
+import ./scopes { Point, Scope }
 
 const max_staff_rights = 500  // for each picture, counting grants, embargoes and deals
 const max_uses = 1_000        // for each customer and picture
@@ -20,6 +20,10 @@ pub data Pick { picture: Name, scope: Scope, is_exclusive: Bool }
 
 pub fn Pick.proposal(self, customer: Name) -> Proposal {
   Proposal { customer, scope: @scope, is_exclusive: @is_exclusive }
+}
+
+fn Pick.to_use(self, customer: Name, order: Name) -> Right {
+  Right { kind: :use(customer, @is_exclusive, order), scope: @scope }
 }
 
 // The failure when other rights stand in the way of a deal or an order.
@@ -51,10 +55,52 @@ pub Register is store.Tables
 
 pub fn Register.new() -> Register { Register {} }
 
+// ## Exclusivity
+
+// Whether the first right is exclusive to one customer, and the second lets another in there.
+spec fn intrudes(exclusive: Right, other: Right, point: Point) -> Bool {
+  exclusive.kind is :deal(holder) | :use(holder, true, _)
+    and other.kind is :deal(rival) | :use(rival, _, _)
+    and holder != rival
+    and exclusive.scope.has(point)
+    and other.scope.has(point)
+}
+
+pub spec fn Register.honors_exclusives(self) -> Bool {
+  every picture: Name, a: RightId, b: RightId, point: Point {
+    if @rows.row((picture, a)) is some(first) and @rows.row((picture, b)) is some(second) {
+      not intrudes(first, second, point)
+    }
+  }
+}
+
+// Whether adding this right would leave every exclusive as it is.
+spec fn Register.admits(self, picture: Name, right: Right) -> Bool {
+  every id: RightId, point: Point {
+    if @rows.row((picture, id)) is some(held) {
+      not intrudes(held, right, point) and not intrudes(right, held, point)
+    }
+  }
+}
+
 // ## Reading
 
 pub fn Register.rights_of(self, picture: Name) -> List<Right> {
-  @rows.all().under(picture).values()
+  // Clearance sees all of the picture's rights, and no other picture's.
+  claim every id: RightId {
+    if @rows.row((picture, id)) is some(right) { result.has(right) }
+  }
+
+  claim every right in result {
+    any id: RightId { @rows.row((picture, id)) == some(right) }
+  }
+
+  found = @rows.all().under(picture).to_list()
+  prove every row in found {
+    row.0.0 == picture and @rows.row((picture, row.0.1)) == some(row.1)
+  }
+
+  found.map(row => row.1)
 }
 
 // Returns the first of a picture's rights that come after this one.
@@ -85,17 +131,23 @@ fn to_entry(row: (Key, Right)) -> Entry { Entry { picture: row.0.0, id: row.0.1,
 // ## Changing
 
 pub fn Register.grant(edit self, picture: Name, scope: Scope) -> RightId {
+  claim if old @honors_exclusives() { @honors_exclusives() }
+
   @check_staff_quota(picture)
   @add(picture, Right { kind: :grant, scope })
 }
 
 pub fn Register.embargo(edit self, picture: Name, scope: Scope) -> RightId {
+  claim if old @honors_exclusives() { @honors_exclusives() }
+
   @check_staff_quota(picture)
   @add(picture, Right { kind: :embargo, scope })
 }
 
 // A deal needs no grant and ignores embargoes, since it permits nothing.
 pub fn Register.deal(edit self, picture: Name, customer: Name, scope: Scope) -> RightId {
+  claim if old @honors_exclusives() { @honors_exclusives() }
+
   @check_staff_quota(picture)
   if not @rivals(picture, customer, scope).is_empty() { fail Blocked {} }
   @add(picture, Right { kind: :deal(customer), scope })
@@ -103,29 +155,74 @@ pub fn Register.deal(edit self, picture: Name, customer: Name, scope: Scope) -> 
 
 // Records a use for every pick, or fails and records nothing.
 pub fn Register.commit(edit self, customer: Name, order: Name, picks: [Pick]) {
-  @check_order(customer, order, picks)
-  for pick in picks {
-    if not rights.obstacles(@rights_of(pick.picture), pick.proposal(customer), limit: 0)
-        .is_empty() {
-      fail Blocked {}
-    }
+  // **Clearance.** Only a cleared selection is recorded, and a cleared one is never called blocked.
+  claim if succeeds { (old self).clears(customer, picks) }
+  claim if fails Blocked(_) { not (old self).clears(customer, picks) }
+
+  // **All or none.** The order has a new use for each pick, and no other right has changed.
+  claim if fails { identical(self, old self) }
+  claim if succeeds {
+    @orders.row((customer, order)) is some(recorded)
+      and @has_added(old self, recorded.keys, customer, order, picks)
   }
+
+  // **No repeats.**
+  claim if old @orders.row((customer, order)) is not none { fails }
+  claim if old @honors_exclusives() { @honors_exclusives() }
+
+  @check_order(customer, order, picks)
+  if not picks.all(pick => @is_cleared(customer, pick)) { fail Blocked {} }
 
   // A customer's uses never block each other, so the picks needn't be checked against each other.
   var keys = List<Key>()
-  for pick in picks {
-    id = @add(pick.picture, Right {
-      kind: :use(customer, pick.is_exclusive, order),
-      scope: pick.scope,
-    })
+  for at, pick in picks {
+    invariant @has_added(old self, keys, customer, order, picks[..at])
+    invariant every later in picks { @admits(later.picture, later.to_use(customer, order)) }
+    invariant if old @honors_exclusives() { @honors_exclusives() }
 
-    keys.push((pick.picture, id))
+    keys.push((pick.picture, @add(pick.picture, pick.to_use(customer, order))))
   }
 
   @orders.insert((customer, order), Order { keys })
 }
 
+spec fn Register.clears(self, customer: Name, picks: [Pick]) -> Bool {
+  every pick in picks {
+    rights.is_all_usable(@rights_of(pick.picture), pick.proposal(customer))
+  }
+}
+
+spec fn Register.has_added(
+  self,
+  before: Register,
+  keys: [Key],
+  customer: Name,
+  order: Name,
+  picks: [Pick],
+) -> Bool {
+  keys.size == picks.size
+    and (every i in 0..picks.size {
+      keys[i].0 == picks[i].picture
+        and before.rows.row(keys[i]) is none
+        and @rows.row(keys[i]) is some(added)
+        and added.kind == :use(customer, picks[i].is_exclusive, order)
+        and added.scope == picks[i].scope
+    })
+    and every key: Key { keys.has(key) or @rows.row(key) == before.rows.row(key) }
+}
+
+fn Register.is_cleared(self, customer: Name, pick: Pick) -> Bool {
+  claim result == rights.is_all_usable(@rights_of(pick.picture), pick.proposal(customer))
+  claim every order: Name {
+    if result { @admits(pick.picture, pick.to_use(customer, order)) }
+  }
+
+  rights.obstacles(@rights_of(pick.picture), pick.proposal(customer), limit: 0).is_empty()
+}
+
 pub fn Register.revoke(edit self, picture: Name, id: RightId) {
+  claim if old @honors_exclusives() { @honors_exclusives() }
+
   if not @rows.has((picture, id)) { fail Rejection(:missing, "{picture} has no right {Int(id)}") }
   @rows.remove((picture, id))
 }
@@ -152,6 +249,15 @@ fn Register.check_order(self, customer: Name, order: Name, picks: [Pick]) {
 }
 
 fn Register.add(edit self, picture: Name, take right: Right) -> RightId {
+  proved require @admits(picture, right)
+  claim old @rows.row((picture, result)) is none and @rows.row((picture, result)) == some(right)
+  claim every key: Key {
+    if key != (picture, result) { @rows.row(key) == old @rows.row(key) }
+  }
+
+  claim identical(@orders, old @orders)
+  claim if old @honors_exclusives() { @honors_exclusives() }
+
   @last_id += 1
   id = RightId(@last_id)
   @rows.insert((picture, id), right)

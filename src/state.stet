@@ -16,5 +16,10 @@ pub State is store.Tables
 pub const database = saved_state.Database<State>.new()
 
 pub State is saved_state.Stored {
-  fn rules(_before: State, _after: State, edit _tx: saved_state.Tx) {}
+  fn rules(before: State, after: State, edit _tx: saved_state.Tx) {
+    // No command can make an exclusive use or deal overlap another customer's.
+    proved require if before.register.honors_exclusives() { after.register.honors_exclusives() }
+  }
 }
+
+pub proof fn new_state_honors_exclusives() { claim State {}.register.honors_exclusives() }
