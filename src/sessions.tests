@@ -1,0 +1,219 @@
+// Compares the replies with a slow, plain model, which is written from SPEC.md and calls none of
+// the server's code. The model has no spans: it lists every country, medium and day.
+import random
+import ./edits
+import ./orders
+import ./protocol
+
+// A country, a medium and a day in March.
+type Cell = (Text, Text, Int)
+
+data Fact {
+  picture: Text,
+  cells: Set<Cell>,
+  is_grant: Bool = false,
+  is_embargo: Bool = false,
+  customer: Text? = none,
+  is_exclusive: Bool = false,
+}
+
+const territories: [Str] = ["world", "europe", "fr", "de", "uk", "england", "wales", "us"]
+
+fn countries_in(territory: Str) -> List<Text> {
+  match territory {
+    "world" => ["fr", "de", "england", "wales", "us"]
+    "europe" => ["fr", "de", "england", "wales"]
+    "uk" => ["england", "wales"]
+    else => [territory]
+  }
+}
+
+// Expands a scope, as it's written in a request or a reply.
+fn cells_in(scope: Str) -> Set<Cell> {
+  [places, media, period] = scope.words().list() else panic("{scope} isn't a scope")
+  days = period.split_text("..")
+    .map(date => date.strip_prefix("2027-03-")?.to_int() else panic("not March"))
+  var cells = Set<Cell>()
+  for country in places.split(',').list().flat_map(countries_in) {
+    for medium in media.split(',') {
+      for day in days[0]..=days[1] { _ = cells.add((country, medium, day)) }
+    }
+  }
+
+  cells
+}
+
+// Each is a picture, a word such as "embargo" or "open", and a cell.
+type Findings = Set<(Text, Text, Cell)>
+
+// Judges each cell of a wanted use or deal.
+fn judge(facts: Map<Int, Fact>, wanted: Fact) -> Findings {
+  var findings: Findings = Set()
+  for cell in wanted.cells {
+    here = facts.values().filter(fact => fact.picture == wanted.picture and fact.cells.has(cell))
+    others = here.filter(fact => fact.customer is not none and fact.customer != wanted.customer)
+    var words = List<Text>()
+    if not here.any(fact => fact.is_grant) { words.push("no-grant") }
+    if here.any(fact => fact.is_embargo) { words.push("embargo") }
+    if others.any(fact => fact.is_exclusive) { words.push("exclusive") }
+    if wanted.is_exclusive and others.any(fact => not fact.is_exclusive) { words.push("in-use") }
+    if words.is_empty() { words.push("open") }
+    for word in words { _ = findings.add((wanted.picture, word, cell)) }
+  }
+
+  findings
+}
+
+fn verdict_of(findings: Findings) -> Text {
+  open = findings.count(finding => finding.1 == "open")
+  if open == findings.size { "cleared" } else if open > 0 { "partial" } else { "blocked" }
+}
+
+fn findings_in(response: Reply) -> Findings {
+  var findings: Findings = Set()
+  for line in response.to_text().lines() {
+    ["*", picture, word, places, media, period] = line.words().list() else continue
+    for cell in cells_in("{places} {media} {period}") { _ = findings.add((picture, word, cell)) }
+  }
+
+  findings
+}
+
+fn status_of(response: Reply) -> Text { response.to_text().lines().last() else "" }
+
+// The server's state and the model's, side by side.
+type Pair {
+  rng: random.Rng,
+  state: State = State {},
+  facts: Map<Int, Fact> = Map(),
+  last_id: Int = 0,
+}
+
+fn Pair.one_of(edit self, choices: [Str]) -> Text { choices[@rng.below(choices.size)] }
+
+fn Pair.any_scope(edit self, max_days: Int) -> Text {
+  places = "{@one_of(territories)},{@one_of(territories[2..])}"
+  first = 10 + @rng.below(6)
+  "{places} {@one_of(["print", "web", "web,print"])} 2027-03-{first}..2027-03-{first + @rng.below(max_days)}"
+}
+
+fn Pair.run_edit(edit self, line: Str) -> Reply {
+  :for_staff(:edit_data(command)) = protocol.parse(line) else panic("{line} isn't an edit")
+  edits.run(edit @state, command)
+}
+
+fn Pair.remember(edit self, take fact: Fact) {
+  @last_id += 1
+  @facts[@last_id] = fact
+}
+
+fn Pair.staff_step(edit self, verb: Str) {
+  picture = @one_of(["p1", "p2"])
+  scope = @any_scope(if verb == "GRANT" { 9 } else { 2 })
+  fact = Fact {
+    picture,
+    cells: cells_in(scope),
+    is_grant: verb == "GRANT",
+    is_embargo: verb == "EMBARGO",
+  }
+
+  if verb != "DEAL" {
+    expect @run_edit("{verb} {picture} {scope}").is_ok()
+    return @remember(fact)
+  }
+
+  customer = @one_of(["herald", "globe"])
+  deal = Fact { ..fact, customer, is_exclusive: true }
+  var expected = judge(@facts, deal)
+  expected.retain(finding => finding.1 is "exclusive" | "in-use")
+  response = @run_edit("DEAL {picture} {customer} {scope}")
+  expect findings_in(response) == expected
+  expect response.is_ok() == expected.is_empty()
+  if expected.is_empty() { @remember(deal) }
+}
+
+fn Pair.revoke_step(edit self) {
+  id = @rng.below(@last_id + 1)
+  fact = @facts.swap_remove(id) else return
+  expect @run_edit("REVOKE {fact.picture} {id}").is_ok()
+}
+
+// Checks, searches for and picks one picture, and returns the use that's wanted.
+fn Pair.pick_step(edit self, edit session: Session) -> Fact {
+  picture = @one_of(["p1", "p2"])
+  scope = @any_scope(3)
+  terms = @one_of(["shared", "exclusive"])
+  :for_customer(:want(named, is_exclusive)) =
+    protocol.parse("WANT {scope} {terms}") else panic("WANT is malformed")
+  _ = session.want(@state, named, is_exclusive)
+  wanted = Fact {
+    picture,
+    cells: cells_in(scope),
+    customer: session.customer,
+    is_exclusive: terms == "exclusive",
+  }
+
+  response = check(@state, picture, session.proposal())
+  expected = judge(@facts, wanted)
+  expect findings_in(response) == expected
+  expect status_of(response) == "OK {verdict_of(expected)}"
+
+  var hits = ""
+  for name in ["p1", "p2"] {
+    verdict = verdict_of(judge(@facts, Fact { ..wanted, picture: name }))
+    if verdict != "blocked" { hits.add("* {name} {verdict} Goal\n") }
+  }
+
+  page = Search { tags: ["sport"], only_cleared: false }.page(@state, session.proposal())
+  expect page.reply.to_text() == "{hits}OK end\n"
+
+  _ = session.pick(@state, picture)
+  wanted
+}
+
+fn Pair.order_step(edit self, order: Name) {
+  var session = Session(@one_of(["herald", "globe"]))
+  var uses = List<Fact>()
+  var expected: Findings = Set()
+  for _ in 0..=@rng.below(2) {
+    wanted = @pick_step(edit session)
+    expected.add_all(judge(@facts, wanted))
+    if session.selection.size > uses.size { uses.push(wanted) }  // The same pick counts once.
+  }
+
+  expected.retain(finding => finding.1 != "open")
+  response = orders.commit(edit @state, session.customer, order, session.selection)
+  if expected.is_empty() {
+    expect status_of(response) == "OK {uses.size}"
+    for wanted in uses { @remember(wanted) }
+  } else {
+    expect status_of(response) == "ERR blocked nothing was recorded"
+    expect findings_in(response) == expected
+  }
+}
+
+test "checks, searches, deals and commits agree with the model" {
+  var pair = Pair { rng: random.new(each(0..60)) }
+  for line in [
+    "DIVIDE world europe,us",
+    "DIVIDE europe fr,de,uk",
+    "DIVIDE uk england,wales",
+    "PICTURE p1 sport Goal",
+    "PICTURE p2 sport Goal",
+  ] {
+    expect pair.run_edit(line).is_ok()
+  }
+
+  for step in 0..80 {
+    match pair.rng.below(20) {
+      0..=6 => pair.staff_step("GRANT")
+      7 => pair.staff_step("EMBARGO")
+      8 => pair.staff_step("DEAL")
+      9 | 10 => pair.revoke_step()
+      else => pair.order_step("order-{step}")
+    }
+  }
+
+  // Each run gets far enough to record some uses.
+  expect pair.facts.any((_, fact) => fact.customer is not none)
+}
