@@ -6,7 +6,7 @@ import ./rejection { Rejection }
 import ./rights { Obstacle, Proposal, Right }
 import ./scopes { Point, Scope }
 
-const max_staff_rights = 500  // for each picture, counting grants, embargoes and deals
+const max_staff_rights = 200  // for each picture, counting grants, embargoes and deals
 const max_uses = 1_000        // for each customer and picture
 const max_orders = 1_000_000  // for each customer
 

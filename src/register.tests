@@ -8,15 +8,15 @@ const scope = Scope {
 
 test "a picture's quota is its own, and revoking a right makes room under a new number" {
   var register = Register()
-  for _ in 0..500 { _ = register.grant("p1", scope) }
+  for _ in 0..200 { _ = register.grant("p1", scope) }
 
   expect register.grant("p1", scope) fails Rejection { code: :full, .. }
   expect register.embargo("p1", scope) fails Rejection { code: :full, .. }
-  expect register.grant("p10", scope) == RightId(501)
+  expect register.grant("p10", scope) == RightId(201)
 
-  register.revoke("p1", RightId(500))
-  expect register.embargo("p1", scope) == RightId(502)
-  expect register.entries_of("p1", RightId(498), 9).map(entry => Int(entry.id)) == [499, 502]
+  register.revoke("p1", RightId(200))
+  expect register.embargo("p1", scope) == RightId(202)
+  expect register.entries_of("p1", RightId(198), 9).map(entry => Int(entry.id)) == [199, 202]
 }
 
 test "a customer's quota for a picture counts the whole selection, and leaves room for others" {

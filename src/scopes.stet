@@ -26,6 +26,12 @@ pub spec fn Scope.first_point(self) -> Point {
   Point { place: @places[0].start, medium: @media[0], day: @days.start }
 }
 
+fn Scope.in_places(self, take places: List<Span>) -> Scope {
+  require places.size > 0
+
+  Scope { places, media: @media, days: @days }
+}
+
 // Returns what's in both scopes.
 pub fn Scope.overlap(self, other: Scope) -> Scope? {
   claim every point: Point {
@@ -53,28 +59,59 @@ pub fn remainder(wanted: Scope, allowed: [Scope], blocked: [Scope], limit: Size)
 
   var found = List<Scope>()
   for at, territory in wanted.places {
+    invariant found.size <= limit
     invariant every point: Point {
       covers(found, point)
         == (remains(wanted, allowed, blocked, point)
           and is_in_any(point.place, wanted.places[..at]))
     }
 
-    // Sweep across the territory in strips, each of which ends where some scope begins or ends.
-    var start = territory.start
-    while start < territory.end {
-      invariant territory.start <= start <= territory.end
-      invariant every point: Point {
-        covers(found, point)
-          == (remains(wanted, allowed, blocked, point)
-            and (is_in_any(point.place, wanted.places[..at])
-              or territory.start <= point.place < start))
-      }
+    part = wanted.in_places([territory])
+    found.append(remainder_in_span(part, allowed, blocked, limit - found.size))
+    if found.size > limit { return found }
+  }
 
-      end = next_edge(blocked, start, next_edge(allowed, start, territory.end))
-      found.append(remainder_in_strip(wanted, allowed, blocked, Span { start, end }))
-      if found.size > limit { return found }
-      start = end
-    }
+  found
+}
+
+// Halves the places until no scope begins or ends inside them. Each half looks only at the scopes
+// that reach it, so many small territories cost little more than a few large ones.
+fn remainder_in_span(
+  wanted: Scope,
+  allowed: [Scope],
+  blocked: [Scope],
+  limit: Size,
+) -> List<Scope> {
+  require wanted.places.size == 1
+  claim every point: Point {
+    if covers(result, point) { remains(wanted, allowed, blocked, point) }
+  }
+
+  claim every point: Point {
+    if result.size <= limit and remains(wanted, allowed, blocked, point) { covers(result, point) }
+  }
+
+  strip = wanted.places[0]
+  allowed_here = cut_to(allowed, wanted)
+  blocked_here = cut_to(blocked, wanted)
+  edge = middle_edge(blocked_here, strip, middle_edge(allowed_here, strip, none))
+    else return remainder_in_strip(wanted, allowed_here, blocked_here, strip)
+
+  halves =
+    wanted.in_places([Span { start: strip.start, end: edge }, Span { start: edge, end: strip.end }])
+
+  // allow(may-not-terminate): two cuts halve the span or use up its edges, so this stays shallow
+  remainder(halves, allowed_here, blocked_here, limit)
+}
+
+fn cut_to(scopes: [Scope], wanted: Scope) -> List<Scope> {
+  claim every point: Point {
+    covers(result, point) == (wanted.has(point) and covers(scopes, point))
+  }
+
+  var found = List<Scope>()
+  for scope in scopes {
+    if wanted.overlap(scope) is some(part) { found.push(part) }
   }
 
   found
@@ -91,28 +128,46 @@ spec fn is_uniform(scopes: [Scope], start: Int, end: Int) -> Bool {
   }
 }
 
-// Returns the first place after `start` where a scope begins or ends, or else `end`.
-fn next_edge(scopes: [Scope], start: Int, end: Int) -> Int {
-  require start < end
-  claim start < result <= end and is_uniform(scopes, start, result)
+// Of `so_far` and the places inside the strip where a scope begins or ends, returns the one that's
+// nearest to its middle.
+fn middle_edge(scopes: [Scope], strip: Span, so_far: Int?) -> Int? {
+  require if so_far is some(edge) { strip.start < edge < strip.end }
+  claim if result is some(edge) { strip.start < edge < strip.end }
+  claim if result is none {
+    so_far is none and is_uniform(scopes, strip.start, strip.end)
+  }
 
-  var edge = end
+  middle = strip.start + (strip.end - strip.start) / 2
+  var best = so_far
   for i, scope in scopes {
-    invariant start < edge <= end and is_uniform(scopes[..i], start, edge)
+    invariant if best is some(edge) { strip.start < edge < strip.end }
+    invariant if best is none {
+      so_far is none and is_uniform(scopes[..i], strip.start, strip.end)
+    }
 
-    spec before = edge
+    spec before = best
     for j, span in scope.places {
-      invariant start < edge <= before
-      invariant every earlier in scope.places[..j] {
-        not start < earlier.start < edge and not start < earlier.end < edge
+      invariant if best is some(edge) { strip.start < edge < strip.end }
+      invariant if best is none {
+        before is none and every earlier in scope.places[..j] {
+          not strip.start < earlier.start < strip.end and not strip.start < earlier.end < strip.end
+        }
       }
 
-      if start < span.start < edge { edge = span.start }
-      if start < span.end < edge { edge = span.end }
+      if strip.start < span.start < strip.end { best = nearer(middle, span.start, best) }
+      if strip.start < span.end < strip.end { best = nearer(middle, span.end, best) }
     }
   }
 
-  edge
+  best
+}
+
+fn nearer(target: Int, first: Int, second: Int?) -> Int {
+  if second is some(other) and (other - target).abs() < (first - target).abs() {
+    other
+  } else {
+    first
+  }
 }
 
 // Within a uniform strip and one medium, only the days are left to work out.

@@ -34,7 +34,7 @@ test "scopes in different media don't meet" {
   expect remainder(in_print, [in_print], [on_web], 100) == [in_print]
 }
 
-test "the sweep stops once it's over the limit" {
+test "the subtraction stops once it's over the limit" {
   allowed = List.filled_by(50, i => print_scope((2 * i, 2 * i + 1), (0, 10)))
   expect remainder(print_scope((0, 100), (0, 10)), allowed, [], 3).size == 4
 }

@@ -1,0 +1,163 @@
+#!/usr/bin/env python3
+"""Runs the built server on real sockets, with many clients and with the largest requests.
+
+PROGRAM is the server's path, and PORT is a free port. It keeps its data in the current folder.
+For a larger run, PICTURES sets how many pictures are searched, and RIVALS how many customers (up
+to 10) use up their quota for one picture.
+"""
+import datetime
+import os
+import socket
+import subprocess
+import time
+from concurrent.futures import ThreadPoolExecutor
+
+PORT = int(os.environ["PORT"])
+CUSTOMERS = [f"paper{n}" for n in range(50)]
+LEAVES = [f"t{n}" for n in range(1999)]  # With the world, that's as many as there can be.
+SOME = range(1, 1001)
+
+
+def token(user):
+    return f"{user}-token-0123456789"
+
+
+def start_server():
+    server = subprocess.Popen(
+        [os.environ["PROGRAM"], "--listen", f"127.0.0.1:{PORT}"],
+        env={
+            "STAFF_TOKENS": f"desk:{token('desk')}",
+            "CUSTOMER_TOKENS": ",".join(f"{name}:{token(name)}" for name in CUSTOMERS),
+        },
+        stdout=subprocess.PIPE,
+    )
+    assert server.stdout.readline().startswith(b"listening")
+    return server
+
+
+class Client:
+    def __init__(self, user):
+        self.socket = socket.create_connection(("127.0.0.1", PORT), timeout=120)
+        self.input = self.socket.makefile(encoding="utf-8")
+        self.run(f"LOGIN {token(user)}")
+
+    def ask(self, request):
+        """Returns the reply's rows and its last line."""
+        self.socket.sendall(f"{request}\n".encode())
+        rows = []
+        while (line := self.input.readline().rstrip("\n")).startswith("* "):
+            rows.append(line[2:])
+        return rows, line
+
+    def run(self, *requests):
+        for request in requests:
+            _, status = self.ask(request)
+            assert status.startswith("OK"), (request[:80], status)
+
+    def timed(self, request, rows, status):
+        """Expects that many rows, or with SOME, as many as an explanation that's cut short has."""
+        began = time.monotonic()
+        reply = self.ask(request)
+        print(f"{time.monotonic() - began:6.2f} s  {request[:60]}", flush=True)
+        assert reply[1] == status, (request[:80], reply[1])
+        assert len(reply[0]) in (SOME if rows is SOME else [rows]), (request[:80], len(reply[0]))
+
+
+def day(n):
+    return datetime.date(2027, 1, 1) + datetime.timedelta(n)
+
+
+def scattered(n):
+    """Returns 50 territories, of which no two are neighbors."""
+    return ",".join(LEAVES[(n + 39 * i) % len(LEAVES)] for i in range(50))
+
+
+def race_for_one_exclusive(desk):
+    desk.run("PICTURE scoop news Scoop", "GRANT scoop world all 2027-01-01..")
+    clients = [Client(name) for name in CUSTOMERS]
+    for client in clients:
+        client.run("WANT world web 2027-03-01 exclusive", "PICK scoop")
+    with ThreadPoolExecutor(len(clients)) as pool:
+        statuses = sorted(pool.map(lambda client: client.ask("COMMIT race")[1], clients))
+    assert statuses == ["ERR blocked nothing was recorded"] * 49 + ["OK 1"], statuses
+
+
+def page_through_many_pictures(count):
+    def add(first):
+        desk = Client("desk")
+        for n in range(first, count, 50):
+            desk.run(f"PICTURE n{n:07} sport Goal", f"GRANT n{n:07} t{n % 3} all 2027-01-01..")
+
+    with ThreadPoolExecutor(50) as pool:
+        list(pool.map(add, range(50)))
+
+    client = Client("paper0")
+    client.run("WANT t0 all 2027-03-01..2027-03-31")
+    found, status = client.ask("SEARCH sport")
+    while status == "OK more":
+        rows, status = client.ask("NEXT")
+        found += rows
+    assert found == [f"n{n:07} cleared Goal" for n in range(0, count, 3)]
+
+    client.run("WANT world all 2027-03-01..2027-03-31")
+    client.timed("SEARCH sport cleared", 0, "OK end")  # This has to judge every picture.
+
+
+def use_the_most_tangled_picture(desk):
+    # Some grants set every territory apart, and the rest reach all of those territories.
+    desk.run("PICTURE maze puzzle Maze")
+    for n in range(199):
+        desk.run(f"GRANT maze {scattered(n) if n % 2 else 'world'} all {day(2 * n)}")
+    client = Client("paper0")
+    client.run("WANT world all 2027-01-01..")
+    client.timed("CHECK maze", SOME, "OK partial more")
+    client.timed("SEARCH puzzle", 1, "OK end")
+
+    for n in range(100):
+        client.run(f"WANT world all 2027-01-01..{day(2000 + n)} exclusive", "PICK maze")
+    client.timed("COMMIT big", SOME, "ERR blocked nothing was recorded more")
+
+    # The last grant clears everything, so no gap ends the search for one.
+    desk.run("GRANT maze world all 2027-01-01..")
+    client.timed("SELECTION", 100, "OK 100")
+    client.timed("COMMIT big", 100, "OK 100")
+    desk.timed("RIGHTS maze", 100, "OK more")
+    desk.timed("TERRITORIES", 1, "OK")
+
+
+def use_the_most_popular_picture(desk, rivals):
+    desk.run("PICTURE icon famous Icon", "GRANT icon world all 2027-01-01..")
+    for at, name in enumerate(CUSTOMERS[:rivals]):
+        client = Client(name)
+        for n in range(1000):
+            client.run(f"WANT {scattered(n)} all {day(2 * (1000 * at + n))}", "PICK icon")
+            if n % 100 == 99:
+                client.run(f"COMMIT icon-{n}")
+
+    client = Client("paper10")
+    client.run("WANT world all 2027-01-01.. exclusive")
+    client.timed("CHECK icon", 1000, "OK partial more")
+    for n in range(100):
+        client.run(f"WANT {scattered(n)} all {day(2 * n + 1)} exclusive", "PICK icon")
+    client.timed("COMMIT between", 100, "OK 100")
+    refusal = "ERR blocked nothing was recorded more"
+    desk.timed("DEAL icon paper11 world all 2027-01-01..", 1000, refusal)
+
+
+server = start_server()
+try:
+    desk = Client("desk")
+    desk.run(f"DIVIDE world {','.join(LEAVES)}")
+    race_for_one_exclusive(desk)
+    page_through_many_pictures(int(os.environ.get("PICTURES", 5_000)))
+    use_the_most_tangled_picture(desk)
+    use_the_most_popular_picture(desk, int(os.environ.get("RIVALS", 2)))
+
+    server.kill()
+    server.wait()
+    server = start_server()
+    Client("paper10").timed("ORDER between", 100, "OK 100")
+    server.terminate()
+    assert server.wait(10) == 0
+finally:
+    server.kill()
