@@ -37,6 +37,9 @@ pub fn run(edit state: State, command: Edit) -> Reply {
   }
 }
 
+// Staff have to be able to pull a picture even when the store is full.
+pub fn is_urgent(command: Edit) -> Bool { command is :embargo(_, _) | :revoke(_, _) }
+
 // An embargo doesn't undo the uses that it covers, so staff are told how many there are.
 fn embargo(edit state: State, picture: Name, scope: Scope) -> Reply {
   state.catalog.check_exists(picture)

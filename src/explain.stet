@@ -1,4 +1,4 @@
-// Words the answer to "what's open, and what's blocked?" in as few rows as it can.
+// Turns what is open and what is blocked into the rows of a reply.
 import ./atlas { Atlas }
 import ./names { Name }
 import ./notation

@@ -1,6 +1,6 @@
 // These tests run the real main on a simulated network, disk and clock.
 import tasks
-import server/scenarios { checkpoint, power_loss, set_disk_fault, start, write_bytes }
+import server/scenarios { checkpoint, power_loss, send_sigterm, set_disk_fault, start, write_bytes }
 
 with scenarios
 
@@ -398,5 +398,14 @@ test "a late embargo stops a commit, and staff hear of the uses that were alread
     expect send("globe", "COMMIT b")
       == "* p1 embargo uk web 2027-03-01..2027-03-01\nERR blocked nothing was recorded"
     expect status(send("globe", "ORDER a")) == "OK 1"
+  })
+}
+
+test "a shutdown doesn't wait for idle clients" {
+  with_server(() => {
+    since = checkpoint()
+    send_sigterm()
+    expect since.exit_codes() == [0]
+    expect checkpoint().at - since.at < 1_000
   })
 }

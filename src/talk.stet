@@ -27,6 +27,7 @@ const session_idle_timeout = 30m
 pub const options: listener.Options = listener.Options {
   request_read_timeout: 30s,
   shutdown_timeout: 4s,
+  memory_per_connection: 128 << 10,  // enough for the longest line and the largest selection
 }
 
 type Client = staff | customer(Session)
@@ -88,7 +89,7 @@ fn respond_to_staff(accounts: Accounts, request: StaffRequest) -> Reply {
     :edit_data(command) => {
       // A deal for a misspelled customer would shut out the very one that it was meant for.
       if command is :deal(_, customer, _) { accounts.check_customer_exists(customer) }
-      change(state => edits.run(edit state, command))
+      change(state => edits.run(edit state, command), is_urgent: edits.is_urgent(command))
     }
   }
 }
@@ -133,9 +134,15 @@ fn long_read<T: Copy + Owned>(look: pure fn(State) -> T fails Rejection uses not
 }
 
 // Runs `apply` as one transaction, and waits until its edits are on disk. If it fails, they're
-// discarded.
-fn change(apply: pure fn(edit State) -> Reply fails Rejection uses nothing) -> Reply {
-  database.change(rules.no_caller(), (state, _) => apply(edit state)) catch error.Error(failure) {
+// discarded. An urgent change may use the room that the store keeps in reserve.
+fn change(
+  apply: pure fn(edit State) -> Reply fails Rejection uses nothing,
+  is_urgent: Bool = false,
+) -> Reply {
+  database.change(rules.no_caller(), (state, tx) => {
+    if is_urgent { tx.allow_when_full() }
+    apply(edit state)
+  }) catch error.Error(failure) {
     Log.line("can't save a change: {failure}")
     if not failure.had_no_effect() { fail Rejection(:unsure, "it may or may not have been saved") }
     if failure.status == 507 { fail Rejection(:full, "the server has no room to save it") }

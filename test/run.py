@@ -22,12 +22,13 @@ def token(user):
     return f"{user}-token-0123456789"
 
 
-def start_server():
+def start_server(data="data", **settings):
     server = subprocess.Popen(
-        [os.environ["PROGRAM"], "--listen", f"127.0.0.1:{PORT}"],
+        [os.environ["PROGRAM"], "--listen", f"127.0.0.1:{PORT}", "--data", data],
         env={
             "STAFF_TOKENS": f"desk:{token('desk')}",
             "CUSTOMER_TOKENS": ",".join(f"{name}:{token(name)}" for name in CUSTOMERS),
+            **settings,
         },
         stdout=subprocess.PIPE,
     )
@@ -144,6 +145,16 @@ def use_the_most_popular_picture(desk, rivals):
     desk.timed("DEAL icon paper11 world all 2027-01-01..", 1000, refusal)
 
 
+def pull_a_picture_when_memory_is_full(desk):
+    desk.run("PICTURE leak news Leak", "GRANT leak world all 2027-01-01..")
+    for n in range(50_000):
+        _, status = desk.ask(f"PICTURE n{n} filler {os.urandom(1000).hex()}")
+        if status != "OK":
+            break
+    assert status == "ERR full the server has no room to save it", status
+    desk.run("EMBARGO leak world all 2027-01-01..", "REVOKE leak 1")
+
+
 server = start_server()
 try:
     desk = Client("desk")
@@ -159,5 +170,8 @@ try:
     Client("paper10").timed("ORDER between", 100, "OK 100")
     server.terminate()
     assert server.wait(10) == 0
+
+    server = start_server("small", STET_MEMORY=str(32 << 20))
+    pull_a_picture_when_memory_is_full(Client("desk"))
 finally:
     server.kill()
