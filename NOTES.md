@@ -5,6 +5,7 @@ SPEC.md is a short brief. These are the readings that were chosen, for the owner
 - **Does an exclusive deal permit anything?** Not here. It only shuts other customers out, and its holder still needs a grant.
 - **What about an embargo, or a withdrawn grant, that comes after a use was recorded?** It's accepted, since the agency may have no choice, and it stops new uses. The recorded use stays until staff revoke it.
 - **Do grants for all of a territory's parts add up to the territory?** Yes. So a territory is divided once, into parts that make up all of it, and later detail comes from dividing a part.
+- **Who may ask for exclusivity?** Any customer, for any period, with no approval or price. Staff can revoke a use.
 - **May a use lie in the past?** Yes, since pictures are sometimes licensed after they ran. The server never looks at today's date.
 
 ## Rules that must always hold
@@ -14,3 +15,21 @@ SPEC.md is a short brief. These are the readings that were chosen, for the owner
 4. When I'm refused, the territories, media and days that I'm shown are exactly the blocked ones.
 5. A commit that was confirmed survives a crash, and sending it again never records it twice.
 6. Only staff change pictures, territories and rights, and no customer learns who else uses a picture.
+
+## Other rules
+- A pick reserves nothing, and is accepted even if it's blocked. Only a commit decides.
+- A selection belongs to one connection. It's emptied by a successful commit, kept after a refused one, and lost when the connection closes, which happens after 30 idle minutes.
+- A picture can be picked several times on different terms. The same pick twice counts once.
+- A refused WANT leaves the earlier terms in force, so a client should read its replies before it commits.
+- A customer's own uses and deals never block that customer. Recording a use permits nothing further.
+- Search pages go in order of the pictures' names, and each page is judged by the terms and rights as they are then. Blocked pictures aren't listed.
+- A customer is their name in CUSTOMER_TOKENS, and a deal can only name one who is there. Tokens are read at startup.
+- An order's name stays taken even if staff revoke all of its uses. Pictures and territories can't be removed or renamed.
+- An explanation that was cut short ends with the word `more`. That happens past 1,000 rows, or past 20,000 pieces for one pick, before they're joined into rows. Its rows are still true, and narrower terms show the rest.
+- A search, a check or a review of the selection gives up after 30 seconds, with `ERR busy`.
+- When the store is short of room, EMBARGO and REVOKE may use its reserve, and other writes get `ERR full`.
+- A failed LOGIN or an overlong line closes the connection. Any other mistake keeps it open.
+- Commands and tags ignore case. Names are 1 to 64 of `a-z 0-9 - _ .`, a tag is one word of up to 64 bytes, and a caption has up to 2,000 bytes, with its spaces collapsed.
+- A line has up to 16,384 bytes, a list 50 tags or 50 territories (apart from DIVIDE's), and a selection 100 picks.
+- There can be 2,000 territories. Down any one chain of divisions, the numbers of parts multiply to at most 2^62.
+- A picture has up to 200 grants, embargoes and deals. A customer has up to 1,000 uses of one picture, and a million orders.
