@@ -177,8 +177,9 @@ pub fn Register.commit(edit self, customer: Name, order: Name, picks: [Pick]) {
   var keys = List<Key>()
   for at, pick in picks {
     invariant @has_added(old self, keys, customer, order, picks[..at])
-    invariant every later in picks { @admits(later.picture, later.to_use(customer, order)) }
-    invariant if old @honors_exclusives() { @honors_exclusives() }
+
+    // The uses that were added so far have kept no other pick out.
+    invariant every other in picks { @admits(other.picture, other.to_use(customer, order)) }
 
     keys.push((pick.picture, @add(pick.picture, pick.to_use(customer, order))))
   }

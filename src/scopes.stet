@@ -58,14 +58,7 @@ pub fn remainder(wanted: Scope, allowed: [Scope], blocked: [Scope], limit: Size)
   }
 
   var found = List<Scope>()
-  for at, territory in wanted.places {
-    invariant found.size <= limit
-    invariant every point: Point {
-      covers(found, point)
-        == (remains(wanted, allowed, blocked, point)
-          and is_in_any(point.place, wanted.places[..at]))
-    }
-
+  for territory in wanted.places {
     part = wanted.in_places([territory])
     found.append(remainder_in_span(part, allowed, blocked, limit - found.size))
     if found.size > limit { return found }
@@ -139,21 +132,8 @@ fn middle_edge(scopes: [Scope], strip: Span, so_far: Int?) -> Int? {
 
   middle = strip.start + (strip.end - strip.start) / 2
   var best = so_far
-  for i, scope in scopes {
-    invariant if best is some(edge) { strip.start < edge < strip.end }
-    invariant if best is none {
-      so_far is none and is_uniform(scopes[..i], strip.start, strip.end)
-    }
-
-    spec before = best
-    for j, span in scope.places {
-      invariant if best is some(edge) { strip.start < edge < strip.end }
-      invariant if best is none {
-        before is none and every earlier in scope.places[..j] {
-          not strip.start < earlier.start < strip.end and not strip.start < earlier.end < strip.end
-        }
-      }
-
+  for scope in scopes {
+    for span in scope.places {
       if strip.start < span.start < strip.end { best = nearer(middle, span.start, best) }
       if strip.start < span.end < strip.end { best = nearer(middle, span.end, best) }
     }

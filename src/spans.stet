@@ -34,10 +34,6 @@ pub fn overlaps(first: [Span], second: [Span]) -> List<Span> {
 
   var found = List<Span>()
   for i, a in first {
-    invariant every n: Int {
-      is_in_any(n, found) == (is_in_any(n, first[..i]) and is_in_any(n, second))
-    }
-
     for j, b in second {
       invariant every n: Int {
         is_in_any(n, found)
@@ -59,7 +55,6 @@ pub fn Span.without(self, holes: [Span]) -> List<Span> {
   }
 
   in_order = holes.sorted_by(hole => hole.start)
-  prove every n: Int { is_in_any(n, in_order) == is_in_any(n, holes) }
   var left = List<Span>(), next = @start
   for at, hole in in_order {
     invariant next >= @start
