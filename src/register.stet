@@ -204,6 +204,7 @@ spec fn Register.has_added(
   keys.size == picks.size
     and (every i in 0..picks.size {
       keys[i].0 == picks[i].picture
+        and (every earlier in 0..i { keys[earlier] != keys[i] })
         and before.rows.row(keys[i]) is none
         and @rows.row(keys[i]) is some(added)
         and added.kind == :use(customer, picks[i].is_exclusive, order)
