@@ -1,6 +1,8 @@
 // These tests run the real main on a simulated network, disk and clock.
 import tasks
-import server/scenarios { checkpoint, power_loss, send_sigterm, set_disk_fault, start, write_bytes }
+import server/scenarios {
+  checkpoint, power_loss, send_sigterm, set_disk_fault, start, wait, write_bytes,
+}
 
 with scenarios
 
@@ -164,6 +166,19 @@ test "staff add, list and revoke a picture's rights" {
   })
 }
 
+test "RIGHTS says more only when a right is left for another page" {
+  with_server(() => {
+    add_basics()
+    for _ in 0..101 { send_all("desk", ["GRANT p1 fr web 2027-01-01.."]) }
+
+    send_all("desk", ["GRANT p2 fr web 2027-01-01.."])
+    rows = List.filled_by(101, i => "* {i + 1} p1 fr web 2027-01-01.. grant")
+    expect send("desk", "RIGHTS p1") == lines(rows[..100] + ["OK more"])
+    expect send("desk", "RIGHTS p1 1") == lines(rows[1..] + ["OK end"])
+    expect send("desk", "RIGHTS p1 100") == lines(rows[100..] + ["OK end"])
+  })
+}
+
 test "CHECK says what's blocked and what remains, in the fewest territories" {
   with_server(() => {
     add_basics()
@@ -232,6 +247,50 @@ test "each page goes on from the last, with the rights as they are by then" {
     expect send("herald", "NEXT")
       == lines(List.filled_by(20, i => "* p{31 + i} cleared Goal") + ["OK end"])
     expect send("herald", "NEXT") == "ERR first no SEARCH has pages left"
+  })
+}
+
+test "the next page is judged by the terms that are wanted by then" {
+  with_server(() => {
+    add_basics()
+    for n in 10..=32 {
+      send_all("desk", ["PICTURE p{n} sport Goal", "GRANT p{n} fr all 2027-01-01.."])
+    }
+
+    send_all("desk", [
+      "GRANT p10 us all 2027-01-01..",
+      "GRANT p31 us all 2027-01-01..",
+      "GRANT p32 us,de all 2027-01-01..",
+    ])
+    send_all("herald", ["WANT fr web 2027-03-01"])
+    expect send("herald", "SEARCH sport")
+      == lines(List.filled_by(20, i => "* p{10 + i} cleared Goal") + ["OK more"])
+
+    // By the first terms, p30 to p32 would all be cleared.
+    send_all("herald", ["WANT us,de web 2027-03-01"])
+    expect send("herald", "NEXT") == lines(["* p31 partial Goal", "* p32 cleared Goal", "OK end"])
+  })
+}
+
+test "a refused WANT leaves the earlier terms in force" {
+  with_server(() => {
+    add_basics()
+    send_all("desk", ["GRANT p1 fr web 2027-01-01.."])
+    send_all("herald", ["WANT fr web 2027-03-01"])
+    for (terms, code) in [
+      ("de,mars print 2027-04-01 exclusive", "missing"),
+      ("de radio 2027-04-01 exclusive", "bad"),
+      ("de print 2027-04-02..2027-04-01 exclusive", "bad"),
+      ("de print 2027-04-01 sole", "bad"),
+    ] {
+      expect send("herald", "WANT {terms}").starts_with("ERR {code} ")
+      expect send("herald", "SEARCH flood") == "* p1 cleared The Seine in flood\nOK end"
+      expect send("herald", "CHECK p1") == "* p1 open fr web 2027-03-01..2027-03-01\nOK cleared"
+      expect send("herald", "PICK p1") == "OK 1"
+    }
+
+    expect send("herald", "COMMIT a")
+      == "* 2 p1 fr web 2027-03-01..2027-03-01 shared-use herald a\nOK 1"
   })
 }
 
@@ -398,6 +457,24 @@ test "a late embargo stops a commit, and staff hear of the uses that were alread
     expect send("globe", "COMMIT b")
       == "* p1 embargo uk web 2027-03-01..2027-03-01\nERR blocked nothing was recorded"
     expect status(send("globe", "ORDER a")) == "OK 1"
+  })
+}
+
+test "a connection closes after 30 idle minutes and no sooner, and its selection goes with it" {
+  with_server(() => {
+    add_basics()
+    send_all("herald", ["WANT fr web 2027-03-01", "PICK p1"])
+
+    // Each request starts the half hour again.
+    wait(30m - 1s)
+    expect send("herald", "PICK p2") == "OK 2"
+    wait(30m - 1s)
+    expect not write_bytes("herald", "", 100ms).is_closed()
+    wait(1s)
+    expect write_bytes("herald", "", 100ms).is_closed()
+
+    sign_in("again", "herald")
+    expect send("again", "SELECTION") == "OK 0"
   })
 }
 
