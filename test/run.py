@@ -1,76 +1,14 @@
 #!/usr/bin/env python3
 """Runs the built server on real sockets, with many clients and with the largest requests.
 
-PROGRAM is the server's path, and PORT is a free port. It keeps its data in the current folder.
 For a larger run, PICTURES sets how many pictures are searched, and RIVALS how many customers (up
 to 10) use up their quota for one picture.
 """
-import datetime
 import os
-import socket
-import subprocess
-import time
 from concurrent.futures import ThreadPoolExecutor
 
-PORT = int(os.environ["PORT"])
-CUSTOMERS = [f"paper{n}" for n in range(50)]
-LEAVES = [f"t{n}" for n in range(1999)]  # With the world, that's as many as there can be.
-SOME = range(1, 1001)
-
-
-def token(user):
-    return f"{user}-token-0123456789"
-
-
-def start_server(data="data", **settings):
-    server = subprocess.Popen(
-        [os.environ["PROGRAM"], "--listen", f"127.0.0.1:{PORT}", "--data", data],
-        env={
-            "STAFF_TOKENS": f"desk:{token('desk')}",
-            "CUSTOMER_TOKENS": ",".join(f"{name}:{token(name)}" for name in CUSTOMERS),
-            **settings,
-        },
-        stdout=subprocess.PIPE,
-    )
-    assert server.stdout.readline().startswith(b"listening")
-    return server
-
-
-class Client:
-    def __init__(self, user):
-        self.socket = socket.create_connection(("127.0.0.1", PORT), timeout=120)
-        self.input = self.socket.makefile(encoding="utf-8")
-        self.run(f"LOGIN {token(user)}")
-
-    def ask(self, request):
-        """Returns the reply's rows and its last line."""
-        self.socket.sendall(f"{request}\n".encode())
-        rows = []
-        while (line := self.input.readline().rstrip("\n")).startswith("* "):
-            rows.append(line[2:])
-        return rows, line
-
-    def run(self, *requests):
-        for request in requests:
-            _, status = self.ask(request)
-            assert status.startswith("OK"), (request[:80], status)
-
-    def timed(self, request, rows, status):
-        """Expects that many rows, or with SOME, as many as an explanation that's cut short has."""
-        began = time.monotonic()
-        reply = self.ask(request)
-        print(f"{time.monotonic() - began:6.2f} s  {request[:60]}", flush=True)
-        assert reply[1] == status, (request[:80], reply[1])
-        assert len(reply[0]) in (SOME if rows is SOME else [rows]), (request[:80], len(reply[0]))
-
-
-def day(n):
-    return datetime.date(2027, 1, 1) + datetime.timedelta(n)
-
-
-def scattered(n):
-    """Returns 50 territories, of which no two are neighbors."""
-    return ",".join(LEAVES[(n + 39 * i) % len(LEAVES)] for i in range(50))
+from harness import CUSTOMERS, LEAVES, SOME, Client
+from harness import add_tangled_picture, day, scattered, start_server
 
 
 def race_for_one_exclusive(desk):
@@ -105,10 +43,7 @@ def page_through_many_pictures(count):
 
 
 def use_the_most_tangled_picture(desk):
-    # Some grants set every territory apart, and the rest reach all of those territories.
-    desk.run("PICTURE maze puzzle Maze")
-    for n in range(199):
-        desk.run(f"GRANT maze {scattered(n) if n % 2 else 'world'} all {day(2 * n)}")
+    add_tangled_picture(desk, "maze")
     client = Client("paper0")
     client.run("WANT world all 2027-01-01..")
     client.timed("CHECK maze", SOME, "OK partial more")

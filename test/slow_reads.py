@@ -1,0 +1,63 @@
+#!/usr/bin/env python3
+"""A search, a check and a review each give up after 30 seconds, and not sooner.
+
+Work takes no time in a scene, so this needs the built server. It starts reads that take some
+seconds, and suspends the server while the clock runs on, so it doesn't need 30 seconds of work.
+"""
+import select
+import signal
+import time
+
+from harness import LEAVES, Client, add_tangled_picture, day, start_server
+
+
+def suspend_until(server, moment):
+    server.send_signal(signal.SIGSTOP)
+    time.sleep(max(moment - time.monotonic(), 0))
+    server.send_signal(signal.SIGCONT)
+
+
+def let_readers_take_turns(desk):
+    """Other clients are served during the reads, and by then each read has had a turn."""
+    desk.run(*["SHOW maze0"] * 3)
+
+
+def reader():
+    client = Client("paper0")
+    for n in range(100):
+        client.run(f"WANT world all 2027-01-01..{day(2000 + n)}", "PICK maze0")
+    client.run("WANT world all 2027-01-01..")
+    return client
+
+
+server = start_server()
+try:
+    desk = Client("desk")
+    desk.run(f"DIVIDE world {','.join(LEAVES)}")
+    for n in range(20):
+        add_tangled_picture(desk, f"maze{n}")
+        desk.run(f"GRANT maze{n} world all 2027-01-01..")  # So no gap ends the search for one.
+
+    # The reads share a core, so the extra reviews slow the others down.
+    requests = ["SELECTION"] * 10 + ["SEARCH puzzle", "CHECK maze0"]
+    readers = [reader() for _ in requests]
+    first_sent = time.monotonic()
+    for client, request in zip(readers, requests):
+        client.send(request)
+    let_readers_take_turns(desk)
+    all_begun = time.monotonic()
+
+    suspend_until(server, first_sent + 27)
+    let_readers_take_turns(desk)
+    answered, _, _ = select.select([client.socket for client in readers], [], [], 0)
+    assert not answered, f"a read ended within {time.monotonic() - first_sent:.1f} s"
+
+    suspend_until(server, all_begun + 30.5)
+    for client, request in zip(readers, requests):
+        reply = client.read_reply()
+        assert reply == ([], "ERR busy that took too long, so try again or ask for less"), request
+
+    # The session is still there, and the same read succeeds when it has the time.
+    readers[-2].timed("SEARCH puzzle", 20, "OK end")
+finally:
+    server.kill()
