@@ -4,9 +4,15 @@ import random
 import ./edits
 import ./orders
 import ./protocol
+import ./queries
+import ./register { RightId }
 
-// A country, a medium and a day in March.
+// A country, a medium and a day in March, or `ever_after`.
 type Cell = (Text, Text, Int)
+
+// Periods are drawn to end before this day of March, or to have no end.
+const last_day = 24
+const ever_after = 99
 
 data Fact {
   picture: Text,
@@ -17,7 +23,12 @@ data Fact {
   is_exclusive: Bool = false,
 }
 
-const territories: [Str] = ["world", "europe", "fr", "de", "uk", "england", "wales", "us"]
+// A run makes these divisions as it goes, so older rights are judged against newer territories.
+const divisions: [(Str, Str)] = [
+  ("world", "europe,us"),
+  ("europe", "fr,de,uk"),
+  ("uk", "england,wales"),
+]
 
 fn countries_in(territory: Str) -> List<Text> {
   match territory {
@@ -28,15 +39,25 @@ fn countries_in(territory: Str) -> List<Text> {
   }
 }
 
+fn days_in(period: Str) -> List<Int> {
+  [first, last] = period.split_text("..") else panic("{period} isn't a period")
+  start = day_of_march(first)
+  end = if last == "" { last_day } else { day_of_march(last) }
+  days = List.filled_by(end - start + 1, i => start + i)
+  if last == "" { days + [ever_after] } else { days }
+}
+
+fn day_of_march(date: Str) -> Int {
+  date.strip_prefix("2027-03-")?.to_int() else panic("{date} isn't in March")
+}
+
 // Expands a scope, as it's written in a request or a reply.
 fn cells_in(scope: Str) -> Set<Cell> {
   [places, media, period] = scope.words().list() else panic("{scope} isn't a scope")
-  days = period.split_text("..")
-    .map(date => date.strip_prefix("2027-03-")?.to_int() else panic("not March"))
   var cells = Set<Cell>()
   for country in places.split(',').list().flat_map(countries_in) {
     for medium in media.split(',') {
-      for day in days[0]..=days[1] { _ = cells.add((country, medium, day)) }
+      for day in days_in(period) { _ = cells.add((country, medium, day)) }
     }
   }
 
@@ -79,6 +100,25 @@ fn findings_in(response: Reply) -> Findings {
   findings
 }
 
+// Reads the rows of a receipt or of a list of rights, by their numbers.
+fn facts_in(response: Reply) -> Map<Int, Fact> {
+  var facts = Map<Int, Fact>()
+  for line in response.to_text().lines() {
+    words = line.words().list()
+    ["*", id, picture, places, media, period, kind, ..] = words else continue
+    facts[id.to_int() else panic("{id} isn't a number")] = Fact {
+      picture,
+      cells: cells_in("{places} {media} {period}"),
+      is_grant: kind == "grant",
+      is_embargo: kind == "embargo",
+      customer: words.get(7),
+      is_exclusive: kind is "deal" | "exclusive-use",
+    }
+  }
+
+  facts
+}
+
 fn status_of(response: Reply) -> Text { response.to_text().lines().last() else "" }
 
 // The server's state and the model's, side by side.
@@ -87,14 +127,20 @@ type Pair {
   state: State = State {},
   facts: Map<Int, Fact> = Map(),
   last_id: Int = 0,
+  territories: List<Text> = ["world"],
+  divisions_made: Size = 0,
 }
 
 fn Pair.one_of(edit self, choices: [Str]) -> Text { choices[@rng.below(choices.size)] }
 
 fn Pair.any_scope(edit self, max_days: Int) -> Text {
-  places = "{@one_of(territories)},{@one_of(territories[2..])}"
+  // The second territory is never one of the two largest, unless those are all that there is.
+  count = @territories.size
+  smaller = min(2, count - 1)
+  places = "{@territories[@rng.below(count)]},{@territories[smaller + @rng.below(count - smaller)]}"
   first = 10 + @rng.below(6)
-  "{places} {@one_of(["print", "web", "web,print"])} 2027-03-{first}..2027-03-{first + @rng.below(max_days)}"
+  last = if @rng.below(8) == 0 { "" } else { "2027-03-{first + @rng.below(max_days)}" }
+  "{places} {@one_of(["print", "web", "web,print"])} 2027-03-{first}..{last}"
 }
 
 fn Pair.run_edit(edit self, line: Str) -> Reply {
@@ -105,6 +151,13 @@ fn Pair.run_edit(edit self, line: Str) -> Reply {
 fn Pair.remember(edit self, take fact: Fact) {
   @last_id += 1
   @facts[@last_id] = fact
+}
+
+fn Pair.divide_step(edit self) {
+  (territory, parts) = divisions.get(@divisions_made) else return
+  expect @run_edit("DIVIDE {territory} {parts}").is_ok()
+  @divisions_made += 1
+  for part in parts.split(',') { @territories.push(part) }
 }
 
 fn Pair.staff_step(edit self, verb: Str) {
@@ -174,18 +227,38 @@ fn Pair.pick_step(edit self, edit session: Session) -> Fact {
 fn Pair.order_step(edit self, order: Name) {
   var session = Session(@one_of(["herald", "globe"]))
   var uses = List<Fact>()
-  var expected: Findings = Set()
   for _ in 0..=@rng.below(2) {
-    wanted = @pick_step(edit session)
-    expected.add_all(judge(@facts, wanted))
-    if session.selection.size > uses.size { uses.push(wanted) }  // The same pick counts once.
+    _ = uses.push_unique(@pick_step(edit session))  // The same pick counts once.
   }
+
+  // A pick reserves nothing, and keeps its meaning if its territory is divided.
+  match @rng.below(20) {
+    0 => @divide_step()
+    1 => @revoke_step()
+    else => {}
+  }
+
+  standings = review(@state, session.customer, session.selection)
+    .to_text()
+    .lines()
+    .filter_map(line => if line.words().list() is ["*", picture, verdict, ..] {
+      some("{picture} {verdict}")
+    } else {
+      none
+    })
+
+  expect standings == uses.map(wanted => "{wanted.picture} {verdict_of(judge(@facts, wanted))}")
+
+  var expected: Findings = Set()
+  for wanted in uses { expected.add_all(judge(@facts, wanted)) }
 
   expected.retain(finding => finding.1 != "open")
   response = orders.commit(edit @state, session.customer, order, session.selection)
   if expected.is_empty() {
     expect status_of(response) == "OK {uses.size}"
     for wanted in uses { @remember(wanted) }
+
+    expect facts_in(response).values() == uses
   } else {
     expect status_of(response) == "ERR blocked nothing was recorded"
     expect findings_in(response) == expected
@@ -193,26 +266,32 @@ fn Pair.order_step(edit self, order: Name) {
 }
 
 test "checks, searches, deals and commits agree with the model" {
-  var pair = Pair { rng: random.new(each(0..60)) }
-  for line in [
-    "DIVIDE world europe,us",
-    "DIVIDE europe fr,de,uk",
-    "DIVIDE uk england,wales",
-    "PICTURE p1 sport Goal",
-    "PICTURE p2 sport Goal",
-  ] {
-    expect pair.run_edit(line).is_ok()
-  }
+  var pair = Pair { rng: random.new(each(0..100)) }
+  for picture in ["p1", "p2"] { expect pair.run_edit("PICTURE {picture} sport Goal").is_ok() }
+
+  // Some runs begin with the whole world undivided, and some with all of its countries.
+  for _ in 0..pair.rng.below(4) { pair.divide_step() }
 
   for step in 0..80 {
-    match pair.rng.below(20) {
+    match pair.rng.below(21) {
       0..=6 => pair.staff_step("GRANT")
       7 => pair.staff_step("EMBARGO")
       8 => pair.staff_step("DEAL")
       9 | 10 => pair.revoke_step()
+      11 => pair.divide_step()
       else => pair.order_step("order-{step}")
     }
   }
+
+  // The register holds just what the model does.
+  var stored = Map<Int, Fact>()
+  for picture in ["p1", "p2"] {
+    for id, fact in facts_in(queries.list_rights(pair.state, picture, RightId(0))) {
+      stored[id] = fact
+    }
+  }
+
+  expect stored == pair.facts
 
   // Each run gets far enough to record some uses.
   expect pair.facts.any((_, fact) => fact.customer is not none)
