@@ -3,7 +3,7 @@
 import server/store
 import ./names { Name }
 import ./rejection { Rejection }
-import ./rights { Obstacle, Proposal, Right }
+import ./rights { Obstacle, Proposal, Reason, Right }
 import ./scopes { Point, Scope }
 
 const max_staff_rights = 200  // for each picture, counting grants, embargoes and deals
@@ -19,6 +19,10 @@ pub data Entry { picture: Name, id: RightId, right: Right }
 pub data Pick { picture: Name, scope: Scope, is_exclusive: Bool }
 
 pub fn Pick.proposal(self, customer: Name) -> Proposal {
+  // Claims about picks go through this, so it has one of its own.
+  claim result.customer == customer and result.scope == @scope
+  claim result.is_exclusive == @is_exclusive
+
   Proposal { customer, scope: @scope, is_exclusive: @is_exclusive }
 }
 
@@ -116,9 +120,27 @@ pub fn Register.entries_in_order(self, customer: Name, order: Name) -> List<Entr
 
 // Returns where other customers' uses and deals would stand in the way of a deal.
 pub fn Register.rivals(self, picture: Name, customer: Name, scope: Scope) -> List<Obstacle> {
+  claim result.is_empty() == @admits(picture, Right { kind: :deal(customer), scope })
+  claim every point: Point, reason: Reason {
+    rights.reports(result, point, reason)
+      == (scope.has(point)
+        and reason is :exclusive | :in_use
+        and rights.is_blocked(
+          @rights_of(picture),
+          Proposal { customer, scope, is_exclusive: true },
+          point,
+          reason,
+        ))
+  }
+
   proposal = Proposal { customer, scope, is_exclusive: true }
-  rights.restrictions(@rights_of(picture), proposal)
+  found = rights.restrictions(@rights_of(picture), proposal)
     .filter(obstacle => obstacle.reason is not :embargo)
+  prove if found.size > 0 {
+    rights.reports(found, found[0].scope.first_point(), found[0].reason)
+  }
+
+  found
 }
 
 pub fn Register.count_uses(self, picture: Name, scope: Scope) -> Size {
@@ -130,7 +152,44 @@ fn to_entry(row: (Key, Right)) -> Entry { Entry { picture: row.0.0, id: row.0.1,
 
 // ## Changing
 
+// Whether all that has changed is that the picture has this right, under the next number.
+spec fn Register.has_added_one(
+  self,
+  before: Register,
+  picture: Name,
+  id: RightId,
+  right: Right,
+) -> Bool {
+  Int(id) == before.last_id + 1
+    and @last_id == Int(id)
+    and before.rows.row((picture, id)) is none
+    and @rows.row((picture, id)) == some(right)
+    and (every key: Key {
+      key == (picture, id) or @rows.row(key) == before.rows.row(key)
+    })
+    and identical(@orders, before.orders)
+}
+
+// The quotas are those in NOTES.md, and are written out so that a slip in a constant is caught.
+spec fn Register.has_room_for_staff(self, picture: Name) -> Bool {
+  @rows.rows_with(it => it.staff_rights, picture).size() < 200
+}
+
+spec fn Register.has_room_for_order(self, customer: Name, picks: [Pick]) -> Bool {
+  @orders.count_in(:under(customer)) < 1_000_000 and every pick in picks {
+    @rows.rows_with(it => it.uses_of_picture, (customer, pick.picture)).size()
+        + picks.count(other => other.picture == pick.picture)
+      <= 1_000
+  }
+}
+
 pub fn Register.grant(edit self, picture: Name, scope: Scope) -> RightId {
+  claim succeeds == (old self).has_room_for_staff(picture)
+  claim if succeeds {
+    @has_added_one(old self, picture, result, Right { kind: :grant, scope })
+  }
+
+  claim if fails { identical(self, old self) }
   claim if old @honors_exclusives() { @honors_exclusives() }
 
   @check_staff_quota(picture)
@@ -138,6 +197,12 @@ pub fn Register.grant(edit self, picture: Name, scope: Scope) -> RightId {
 }
 
 pub fn Register.embargo(edit self, picture: Name, scope: Scope) -> RightId {
+  claim succeeds == (old self).has_room_for_staff(picture)
+  claim if succeeds {
+    @has_added_one(old self, picture, result, Right { kind: :embargo, scope })
+  }
+
+  claim if fails { identical(self, old self) }
   claim if old @honors_exclusives() { @honors_exclusives() }
 
   @check_staff_quota(picture)
@@ -146,6 +211,11 @@ pub fn Register.embargo(edit self, picture: Name, scope: Scope) -> RightId {
 
 // A deal needs no grant and ignores embargoes, since it permits nothing.
 pub fn Register.deal(edit self, picture: Name, customer: Name, scope: Scope) -> RightId {
+  spec deal = Right { kind: :deal(customer), scope }
+  claim succeeds == ((old self).has_room_for_staff(picture) and (old self).admits(picture, deal))
+  claim if fails Blocked(_) { not (old self).admits(picture, deal) }
+  claim if succeeds { @has_added_one(old self, picture, result, deal) }
+  claim if fails { identical(self, old self) }
   claim if old @honors_exclusives() { @honors_exclusives() }
 
   @check_staff_quota(picture)
@@ -166,8 +236,17 @@ pub fn Register.commit(edit self, customer: Name, order: Name, picks: [Pick]) {
       and @has_added(old self, recorded.keys, customer, order, picks)
   }
 
-  // **No repeats.**
+  // **No repeats.** No other order is touched, so none is forgotten.
   claim if old @orders.row((customer, order)) is not none { fails }
+  claim @orders.differs_only_at(old @orders, (customer, order))
+
+  // Nothing else gets an order refused.
+  claim succeeds
+    == (old @orders.row((customer, order)) is none
+      and picks.size > 0
+      and (old self).has_room_for_order(customer, picks)
+      and (old self).clears(customer, picks))
+
   claim if old @honors_exclusives() { @honors_exclusives() }
 
   @check_order(customer, order, picks)
@@ -202,8 +281,10 @@ spec fn Register.has_added(
   picks: [Pick],
 ) -> Bool {
   keys.size == picks.size
+    and @last_id == before.last_id + picks.size
     and (every i in 0..picks.size {
       keys[i].0 == picks[i].picture
+        and Int(keys[i].1) == before.last_id + i + 1
         and (every earlier in 0..i { keys[earlier] != keys[i] })
         and before.rows.row(keys[i]) is none
         and @rows.row(keys[i]) is some(added)
@@ -223,6 +304,10 @@ fn Register.is_cleared(self, customer: Name, pick: Pick) -> Bool {
 }
 
 pub fn Register.revoke(edit self, picture: Name, id: RightId) {
+  claim succeeds == (old @rows.row((picture, id)) is not none)
+  claim @rows.row((picture, id)) is none and @rows.differs_only_at(old @rows, (picture, id))
+  claim identical(@orders, old @orders) and @last_id == old @last_id
+  claim if fails { identical(self, old self) }
   claim if old @honors_exclusives() { @honors_exclusives() }
 
   if not @rows.has((picture, id)) { fail Rejection(:missing, "{picture} has no right {Int(id)}") }
@@ -252,12 +337,7 @@ fn Register.check_order(self, customer: Name, order: Name, picks: [Pick]) {
 
 fn Register.add(edit self, picture: Name, take right: Right) -> RightId {
   proved require @admits(picture, right)
-  claim old @rows.row((picture, result)) is none and @rows.row((picture, result)) == some(right)
-  claim every key: Key {
-    if key != (picture, result) { @rows.row(key) == old @rows.row(key) }
-  }
-
-  claim identical(@orders, old @orders)
+  claim @has_added_one(old self, picture, result, right)
   claim if old @honors_exclusives() { @honors_exclusives() }
 
   @last_id += 1

@@ -19,6 +19,16 @@ test "a picture's quota is its own, and revoking a right makes room under a new 
   expect register.entries_of("p1", RightId(198), 9).map(entry => Int(entry.id)) == [199, 202]
 }
 
+// The claims about quotas count rows in an index, and don't say which rows are put there.
+test "grants, embargoes and deals all count toward a picture's quota" {
+  var register = Register()
+  for _ in 0..198 { _ = register.grant("p1", scope) }
+
+  _ = register.embargo("p1", scope)
+  _ = register.deal("p1", "herald", scope)
+  expect register.deal("p1", "herald", scope) fails Rejection { code: :full, .. }
+}
+
 test "a customer's quota for a picture counts the whole selection, and leaves room for others" {
   var register = Register()
   _ = register.grant("p1", scope)
