@@ -87,10 +87,45 @@ spec fn Register.admits(self, picture: Name, right: Right) -> Bool {
   }
 }
 
+// ## What any change may do
+
+// Whether every order is still there, so that its name stays taken.
+pub spec fn Register.keeps_orders(self, before: Register) -> Bool {
+  every key: (Name, Name) {
+    if before.orders.row(key) is some(order) { @orders.row(key) == some(order) }
+  }
+}
+
+// Whether each right is either as it was, or has a number that was never given out before.
+pub spec fn Register.never_rewrites(self, before: Register) -> Bool {
+  @last_id >= before.last_id and every key: Key {
+    if @rows.row(key) is some(right) {
+      before.rows.row(key) == some(right) or before.last_id < Int(key.1) <= @last_id
+    }
+  }
+}
+
+// Whether each new use was cleared, and belongs to an order that's new as well.
+pub spec fn Register.adds_only_cleared_uses(self, before: Register) -> Bool {
+  every key: Key {
+    if before.rows.row(key) is none
+        and @rows.row(key) is some(right)
+        and right.kind is :use(customer, is_exclusive, order) {
+      rights.is_all_usable(before.held(key.0), Proposal {
+        customer,
+        scope: right.scope,
+        is_exclusive,
+      })
+        and before.orders.row((customer, order)) is none
+        and @orders.row((customer, order)) is not none
+    }
+  }
+}
+
 // ## Reading
 
-pub fn Register.rights_of(self, picture: Name) -> List<Right> {
-  // Clearance sees all of the picture's rights, and no other picture's.
+// The picture's rights, in the order of their numbers.
+pub spec fn Register.held(self, picture: Name) -> [Right] {
   claim every id: RightId {
     if @rows.row((picture, id)) is some(right) { result.has(right) }
   }
@@ -99,11 +134,30 @@ pub fn Register.rights_of(self, picture: Name) -> List<Right> {
     any id: RightId { @rows.row((picture, id)) == some(right) }
   }
 
+  @rows.entries().filter(row => row.0.0 == picture).map(row => row.1)
+}
+
+pub fn Register.rights_of(self, picture: Name) -> List<Right> {
+  // Clearance sees all of the picture's rights, and no other picture's.
+  claim result == @held(picture)
+
   found = @rows.all().under(picture).to_list()
   prove every row in found {
     row.0.0 == picture and @rows.row((picture, row.0.1)) == some(row.1)
   }
 
+  spec listed = @rows.entries().filter(row => row.0.0 == picture)
+  prove every j in 0..found.size {
+    every i in 0..j { found[i].0.1 < found[j].0.1 }
+  }
+
+  prove every j in 0..listed.size {
+    every i in 0..j { listed[i].0.1 < listed[j].0.1 }
+  }
+
+  prove every row in found { listed.has(row) }
+  prove every row in listed { found.has(row) }
+  proof same_members_sorted(found, listed, (a, b) => a.0.1 < b.0.1)
   found.map(row => row.1)
 }
 
@@ -126,7 +180,7 @@ pub fn Register.rivals(self, picture: Name, customer: Name, scope: Scope) -> Lis
       == (scope.has(point)
         and reason is :exclusive | :in_use
         and rights.is_blocked(
-          @rights_of(picture),
+          @held(picture),
           Proposal { customer, scope, is_exclusive: true },
           point,
           reason,
@@ -266,9 +320,9 @@ pub fn Register.commit(edit self, customer: Name, order: Name, picks: [Pick]) {
   @orders.insert((customer, order), Order { keys })
 }
 
-spec fn Register.clears(self, customer: Name, picks: [Pick]) -> Bool {
+pub spec fn Register.clears(self, customer: Name, picks: [Pick]) -> Bool {
   every pick in picks {
-    rights.is_all_usable(@rights_of(pick.picture), pick.proposal(customer))
+    rights.is_all_usable(@held(pick.picture), pick.proposal(customer))
   }
 }
 
@@ -295,7 +349,7 @@ spec fn Register.has_added(
 }
 
 fn Register.is_cleared(self, customer: Name, pick: Pick) -> Bool {
-  claim result == rights.is_all_usable(@rights_of(pick.picture), pick.proposal(customer))
+  claim result == rights.is_all_usable(@held(pick.picture), pick.proposal(customer))
   claim every order: Name {
     if result { @admits(pick.picture, pick.to_use(customer, order)) }
   }

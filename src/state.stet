@@ -19,6 +19,13 @@ pub State is saved_state.Stored {
   fn rules(before: State, after: State, edit _tx: saved_state.Tx) {
     // No command can make an exclusive use or deal overlap another customer's.
     proved require if before.register.honors_exclusives() { after.register.honors_exclusives() }
+
+    // No command records a use that wasn't cleared, or records an order a second time.
+    proved require after.register.adds_only_cleared_uses(before.register)
+    proved require after.register.keeps_orders(before.register)
+
+    // No command alters a right, or gives its number to another.
+    proved require after.register.never_rewrites(before.register)
   }
 }
 
