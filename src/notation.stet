@@ -5,7 +5,7 @@ import ./names { Name }
 import ./rejection { Rejection }
 import ./rights { Proposal }
 import ./scopes { Medium, Scope }
-import ./spans { Span }
+import ./spans { is_in_any, Span }
 
 const max_territories = 50
 
@@ -53,7 +53,21 @@ fn parse_day(word: Str) -> Int {
   date.day_number()
 }
 
+pub spec fn NamedScope.is_known(self, atlas: Atlas) -> Bool {
+  every name in @territories { atlas.knows(name) }
+}
+
+// Whether the scope has just these territories' places, in these media and on these days.
+pub spec fn NamedScope.means(self, atlas: Atlas, scope: Scope) -> Bool {
+  scope.media == @media and scope.days == @days and every place: Int {
+    is_in_any(place, scope.places) == atlas.any_has_place(@territories, place)
+  }
+}
+
 pub fn NamedScope.resolve(self, atlas: Atlas) -> Scope {
+  claim succeeds == @is_known(atlas)
+  claim if succeeds { @means(atlas, result) }
+
   Scope { places: atlas.places_of(@territories), media: @media, days: @days }
 }
 

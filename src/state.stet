@@ -26,7 +26,13 @@ pub State is saved_state.Stored {
 
     // No command alters a right, or gives its number to another.
     proved require after.register.never_rewrites(before.register)
+
+    // No command changes what a territory means, so none changes what a stored right covers.
+    proved require if before.atlas.is_valid() {
+      after.atlas.is_valid() and after.atlas.keeps_places(before.atlas)
+    }
   }
 }
 
 pub proof fn new_state_honors_exclusives() { claim State {}.register.honors_exclusives() }
+pub proof fn new_state_has_a_valid_atlas() { claim State {}.atlas.is_valid() }
