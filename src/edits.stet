@@ -54,8 +54,8 @@ fn deal(edit state: State, picture: Name, customer: Name, scope: Scope) -> Reply
   state.catalog.check_exists(picture)
   id = state.register.deal(picture, customer, scope) catch Blocked(_) {
     var explanation = Explanation()
-    explanation.add_obstacles(state.atlas, picture, state.register.rivals(picture, customer, scope))
-    return explanation.refusal()
+    explanation.add_obstacles(picture, state.register.rivals(picture, customer, scope))
+    return explanation.refusal(state.atlas)
   }
 
   reply.ok("{Int(id)}")

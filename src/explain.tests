@@ -10,8 +10,8 @@ test "an explanation says so if it had too many rows" {
   atlas = Atlas()
   count = each(1_000, 1_001)
   var explanation = Explanation()
-  explanation.add_openings(atlas, "p1", List.filled_by(count, day => on_day(atlas, day)))
-  expect explanation.rows.size == 1_000
+  explanation.add_openings("p1", List.filled_by(count, day => on_day(atlas, day)))
+  expect explanation.rows(atlas).size == 1_000
   expect explanation.summary("partial") == if count == 1_000 { "partial" } else { "partial more" }
 }
 
@@ -19,12 +19,12 @@ test "an explanation says so if clearance may have stopped early" {
   atlas = Atlas()
   count = each(max_pieces, max_pieces + 1)
   var explanation = Explanation()
-  explanation.add_obstacles(atlas, "p1", List.filled(count, Obstacle {
+  explanation.add_obstacles("p1", List.filled(count, Obstacle {
     reason: :in_use,
     scope: on_day(atlas, 0),
   }))
 
-  expect explanation.rows == ["p1 in-use world web 1970-01-01..1970-01-01"]
+  expect explanation.rows(atlas) == ["p1 in-use world web 1970-01-01..1970-01-01"]
   expect explanation.summary("blocked")
     == if count == max_pieces { "blocked" } else { "blocked more" }
 }

@@ -15,10 +15,10 @@ pub fn commit(edit state: State, customer: Name, order: Name, picks: [Pick]) -> 
       if explanation.is_full() { break }
       held = state.register.rights_of(pick.picture)
       obstacles = rights.obstacles(held, pick.proposal(customer), explain.max_pieces)
-      explanation.add_obstacles(state.atlas, pick.picture, obstacles)
+      explanation.add_obstacles(pick.picture, obstacles)
     }
 
-    return explanation.refusal()
+    return explanation.refusal(state.atlas)
   }
 
   show(state, customer, order)

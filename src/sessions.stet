@@ -37,17 +37,9 @@ pub fn check(state: State, picture: Name, proposal: Proposal) -> Reply {
   held = state.register.rights_of(picture)
 
   var explanation = Explanation()
-  explanation.add_obstacles(
-    state.atlas,
-    picture,
-    rights.obstacles(held, proposal, explain.max_pieces),
-  )
-  explanation.add_openings(
-    state.atlas,
-    picture,
-    rights.openings(held, proposal, explain.max_pieces),
-  )
-  reply.ok(explanation.summary(rights.verdict(held, proposal).name), explanation.rows)
+  explanation.add_obstacles(picture, rights.obstacles(held, proposal, explain.max_pieces))
+  explanation.add_openings(picture, rights.openings(held, proposal, explain.max_pieces))
+  reply.ok(explanation.summary(rights.verdict(held, proposal).name), explanation.rows(state.atlas))
 }
 
 // ## The selection
