@@ -21,6 +21,8 @@ pub Catalog is store.Tables
 
 pub fn Catalog.new() -> Catalog { Catalog {} }
 
+pub spec fn Catalog.entry(self, name: Name) -> Picture? { @pictures.row(name) }
+
 pub fn Catalog.picture(self, name: Name) -> Picture {
   @pictures.get(name) else fail Rejection(:missing, "there's no picture {name}")
 }

@@ -43,6 +43,10 @@ pub fn Explanation.summary(self, words: Str) -> Text {
 }
 
 pub fn Explanation.refusal(self, atlas: Atlas) -> Reply {
+  claim result.rows == @rows(atlas)
+  claim result.status
+    == "ERR blocked nothing was recorded{if @is_cut_short { " more" } else { "" }}"
+
   reply.rejected(Rejection(:blocked, @summary("nothing was recorded")), @rows(atlas))
 }
 

@@ -5,23 +5,79 @@ import ./names { Name }
 import ./register { Blocked, Pick }
 import ./reply { Reply }
 import ./state { State }
-import ./rights
+import ./rights { Reason }
+import ./scopes { Point }
 
 pub fn commit(edit state: State, customer: Name, order: Name, picks: [Pick]) -> Reply {
+  spec was = old state.register
+  spec is_ok = succeeds and result.status.starts_with("OK")
+
+  // **Clearance, and all or none.** The reply is OK just when all of the selection was recorded.
+  claim is_ok == (was.may_order(customer, order, picks) and was.clears(customer, picks))
+  claim if is_ok { state.register.has_recorded(was, customer, order, picks) }
+  claim if not is_ok { identical(state, old state) }
+  claim identical(state, State { ..old state, register: state.register })
+
+  // Any other reply explains the rights that refused it.
+  claim if was.may_order(customer, order, picks) and not was.clears(customer, picks) {
+    succeeds and identical(result, explain_refusal(state, customer, picks).refusal(state.atlas))
+  }
+
   state.register.commit(customer, order, picks) catch Blocked(_) {
     // This is in the same transaction, so it explains the very rights that refused the order.
-    var explanation = Explanation()
-    for pick in picks {
-      if explanation.is_full() { break }
-      held = state.register.rights_of(pick.picture)
-      obstacles = rights.obstacles(held, pick.proposal(customer), explain.max_pieces)
-      explanation.add_obstacles(pick.picture, obstacles)
-    }
-
-    return explanation.refusal(state.atlas)
+    return explain_refusal(state, customer, picks).refusal(state.atlas)
   }
 
   show(state, customer, order)
+}
+
+fn explain_refusal(state: State, customer: Name, picks: [Pick]) -> Explanation {
+  // **Explanations.** All that it says is true, and it leaves nothing out unless it's cut short.
+  claim every picture: Name, point: Point, reason: Reason? {
+    is_true = blocks(state, customer, picks, picture, point, reason)
+    if result.says(picture, point, reason) { is_true } else { result.is_cut_short or not is_true }
+  }
+
+  claim if result.is_cut_short {
+    result.findings.size == 1_000 or any pick in picks {
+      rights.obstacles(state.register.rights_of(pick.picture), pick.proposal(customer), 20_000).size
+        > 20_000
+    }
+  }
+
+  var explanation = Explanation()
+  for at, pick in picks {
+    invariant every picture: Name, point: Point, reason: Reason? {
+      is_true = blocks(state, customer, picks[..at], picture, point, reason)
+      if explanation.says(picture, point, reason) {
+        is_true
+      } else {
+        explanation.is_cut_short or not is_true
+      }
+    }
+
+    if explanation.is_full() { break }
+    held = state.register.rights_of(pick.picture)
+    obstacles = rights.obstacles(held, pick.proposal(customer), explain.max_pieces)
+    explanation.add_obstacles(pick.picture, obstacles)
+  }
+
+  explanation
+}
+
+// Whether some pick of the picture asks for this point, and it's blocked for this reason.
+spec fn blocks(
+  state: State,
+  customer: Name,
+  picks: [Pick],
+  picture: Name,
+  point: Point,
+  reason: Reason?,
+) -> Bool {
+  reason is not none and any pick in picks {
+    pick.picture == picture
+      and rights.stands(state.register.held(picture), pick.proposal(customer), point, reason)
+  }
 }
 
 pub fn show(state: State, customer: Name, order: Name) -> Reply {

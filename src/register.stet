@@ -285,21 +285,18 @@ pub fn Register.commit(edit self, customer: Name, order: Name, picks: [Pick]) {
 
   // **All or none.** The order has a new use for each pick, and no other right has changed.
   claim if fails { identical(self, old self) }
-  claim if succeeds {
-    @orders.row((customer, order)) is some(recorded)
-      and @has_added(old self, recorded.keys, customer, order, picks)
-  }
+  claim if succeeds { @has_recorded(old self, customer, order, picks) }
 
   // **No repeats.** No other order is touched, so none is forgotten.
   claim if old @orders.row((customer, order)) is not none { fails }
   claim @orders.differs_only_at(old @orders, (customer, order))
 
   // Nothing else gets an order refused.
-  claim succeeds
-    == (old @orders.row((customer, order)) is none
-      and picks.size > 0
-      and (old self).has_room_for_order(customer, picks)
-      and (old self).clears(customer, picks))
+  claim if (old self).may_order(customer, order, picks) {
+    succeeds or fails Blocked(_)
+  } else {
+    fails Rejection(_)
+  }
 
   claim if old @honors_exclusives() { @honors_exclusives() }
 
@@ -320,10 +317,26 @@ pub fn Register.commit(edit self, customer: Name, order: Name, picks: [Pick]) {
   @orders.insert((customer, order), Order { keys })
 }
 
+// Whether the order is new, has some picks and is within the customer's quotas.
+pub spec fn Register.may_order(self, customer: Name, order: Name, picks: [Pick]) -> Bool {
+  @orders.row((customer, order)) is none and picks.size > 0 and @has_room_for_order(customer, picks)
+}
+
 pub spec fn Register.clears(self, customer: Name, picks: [Pick]) -> Bool {
   every pick in picks {
     rights.is_all_usable(@held(pick.picture), pick.proposal(customer))
   }
+}
+
+pub spec fn Register.has_recorded(
+  self,
+  before: Register,
+  customer: Name,
+  order: Name,
+  picks: [Pick],
+) -> Bool {
+  @orders.row((customer, order)) is some(recorded)
+    and @has_added(before, recorded.keys, customer, order, picks)
 }
 
 spec fn Register.has_added(

@@ -1,7 +1,11 @@
 // A reply is any number of rows that begin with "* ", and then one line that begins with OK or ERR.
 import ./rejection { Rejection }
 
-pub type Reply { rows: List<Text>, status: Text, pub readonly is_last: Bool = false }
+pub type Reply {
+  pub readonly rows: List<Text>,
+  pub readonly status: Text,
+  pub readonly is_last: Bool = false,
+}
 
 pub fn ok(summary: Str = "", take rows: List<Text> = []) -> Reply {
   Reply { rows, status: if summary.is_empty() { "OK" } else { "OK {summary}" } }

@@ -60,6 +60,25 @@ pub spec fn is_all_usable(rights: [Right], proposal: Proposal) -> Bool {
   }
 }
 
+pub spec fn standing(rights: [Right], proposal: Proposal) -> Verdict {
+  if is_all_usable(rights, proposal) { return :cleared }
+  if any point: Point {
+    proposal.scope.has(point) and is_usable(rights, proposal, point)
+  } {
+    return :partial
+  }
+
+  :blocked
+}
+
+// Whether the point was asked for, and is blocked for this reason or, given none, is usable.
+pub spec fn stands(rights: [Right], proposal: Proposal, point: Point, reason: Reason?) -> Bool {
+  proposal.scope.has(point) and match reason {
+    some(why) => is_blocked(rights, proposal, point, why)
+    none => is_usable(rights, proposal, point)
+  }
+}
+
 pub spec fn reports(obstacles: [Obstacle], point: Point, reason: Reason) -> Bool {
   any obstacle in obstacles { obstacle.reason == reason and obstacle.scope.has(point) }
 }
@@ -171,6 +190,8 @@ pub fn verdict(rights: [Right], proposal: Proposal) -> Verdict {
   claim (result is :blocked) == every point: Point {
     if proposal.scope.has(point) { not is_usable(rights, proposal, point) }
   }
+
+  claim result == standing(rights, proposal)
 
   prove proposal.scope.has(proposal.scope.first_point())
   if obstacles(rights, proposal, limit: 0).is_empty() { return :cleared }

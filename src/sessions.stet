@@ -6,7 +6,8 @@ import ./notation { NamedScope }
 import ./register { Pick }
 import ./rejection { Rejection }
 import ./reply { Reply }
-import ./rights { Proposal }
+import ./rights { Proposal, Reason, Right }
+import ./scopes { Point }
 import ./search { Search }
 import ./state { State }
 
@@ -22,6 +23,16 @@ pub type Session {
 pub fn Session.new(customer: Name) -> Session { Session { customer } }
 
 pub fn Session.want(edit self, state: State, scope: NamedScope, is_exclusive: Bool) -> Reply {
+  claim succeeds == scope.is_known(state.atlas)
+  claim if fails { identical(self, old self) }
+  claim if succeeds {
+    @wanted is some(terms)
+      and terms.customer == @customer
+      and terms.is_exclusive == is_exclusive
+      and scope.means(state.atlas, terms.scope)
+      and identical(self, Session { ..old self, wanted: @wanted })
+  }
+
   proposal = Proposal { customer: @customer, scope: scope.resolve(state.atlas), is_exclusive }
   @wanted = proposal
   reply.ok(notation.terms_text(state.atlas, proposal))
@@ -33,19 +44,59 @@ pub fn Session.proposal(self) -> Proposal {
 
 // Says which parts of a proposal are open, and which are blocked.
 pub fn check(state: State, picture: Name, proposal: Proposal) -> Reply {
+  spec rights_held = state.register.held(picture)
+  claim succeeds == (state.catalog.entry(picture) is not none)
+
+  // **Clearance.** The reply says "cleared" only if all that's wanted is usable.
+  claim if succeeds {
+    result.status.starts_with("OK cleared") == rights.is_all_usable(rights_held, proposal)
+  }
+
+  claim if succeeds {
+    explanation = explain_check(state.register.rights_of(picture), picture, proposal)
+    verdict = rights.standing(rights_held, proposal).name
+    result.rows == explanation.rows(state.atlas)
+      and result.status
+        == if explanation.is_cut_short { "OK {verdict} more" } else { "OK {verdict}" }
+  }
+
   state.catalog.check_exists(picture)
   held = state.register.rights_of(picture)
+  explanation = explain_check(held, picture, proposal)
+  reply.ok(explanation.summary(rights.verdict(held, proposal).name), explanation.rows(state.atlas))
+}
+
+fn explain_check(held: [Right], picture: Name, proposal: Proposal) -> Explanation {
+  // **Explanations.** All that it says is true, and it leaves nothing out unless it's cut short.
+  claim every name: Name, point: Point, reason: Reason? {
+    is_true = name == picture and rights.stands(held, proposal, point, reason)
+    if result.says(name, point, reason) { is_true } else { result.is_cut_short or not is_true }
+  }
+
+  claim if result.is_cut_short {
+    result.findings.size == 1_000
+      or rights.obstacles(held, proposal, 20_000).size > 20_000
+      or rights.openings(held, proposal, 20_000).size > 20_000
+  }
 
   var explanation = Explanation()
   explanation.add_obstacles(picture, rights.obstacles(held, proposal, explain.max_pieces))
   explanation.add_openings(picture, rights.openings(held, proposal, explain.max_pieces))
-  reply.ok(explanation.summary(rights.verdict(held, proposal).name), explanation.rows(state.atlas))
+  explanation
 }
 
 // ## The selection
 
 // Selects a picture on the current terms, which it keeps if the session then wants others.
 pub fn Session.pick(edit self, state: State, picture: Name) -> Reply {
+  claim if fails { identical(self, old self) }
+  claim if succeeds {
+    terms = old @proposal()
+    picked = Pick { picture, scope: terms.scope, is_exclusive: terms.is_exclusive }
+    @selection
+      == if (old @selection).has(picked) { old @selection } else { old @selection + [picked] }
+  }
+
   proposal = @proposal()
   state.catalog.check_exists(picture)
   pick = Pick { picture, scope: proposal.scope, is_exclusive: proposal.is_exclusive }
@@ -73,6 +124,13 @@ pub fn Session.clear_selection(edit self) { @selection.clear() }
 
 // Lists the picks, with how each stands now.
 pub fn review(state: State, customer: Name, selection: [Pick]) -> Reply {
+  claim result.rows.size == selection.size
+  claim every at, pick in selection {
+    terms = pick.proposal(customer)
+    standing = rights.standing(state.register.held(pick.picture), terms)
+    result.rows[at] == "{pick.picture} {standing.name} {notation.terms_text(state.atlas, terms)}"
+  }
+
   rows = selection.map(pick => {
     proposal = pick.proposal(customer)
     verdict = rights.verdict(state.register.rights_of(pick.picture), proposal)
