@@ -9,6 +9,10 @@ data PictureIndexes { tag: store.Index<Text> }
 
 PictureIndexes is store.Indexes<Name, Picture> {
   fn add_keys(edit self, _name: Name, picture: Picture) {
+    claim every tag: Text {
+      @tag.has(tag) == ((old @tag).has(tag) or any own in picture.tags { own == tag })
+    }
+
     for tag in picture.tags { @tag.add(tag) }
   }
 }
@@ -29,14 +33,51 @@ pub fn Catalog.picture(self, name: Name) -> Picture {
 
 pub fn Catalog.check_exists(self, name: Name) { _ = @picture(name) }
 
-// Visits each picture that has all of the tags, in order of name, until `visit` returns false.
-pub fn Catalog.scan_tagged(self, tags: [Tag], after: Name?, visit: fn(Name) -> Bool) {
+// Whether a search for these tags, which has got as far as `after`, has still to reach the picture.
+pub spec fn Catalog.is_ahead(self, name: Name, tags: [Tag], after: Name?) -> Bool {
+  @entry(name) is some(picture)
+    and (every tag in tags { picture.tags.has(tag) })
+    and not (after is some(last) and name <= last)
+}
+
+pub type Walk = store.Iter<Name, Picture, store.InMemory, store.ByIndex<Name>>
+
+// Walks the pictures that have the rarest of the tags, in order of name.
+pub fn Catalog.candidates(self, tags: [Tag], after: Name?) -> Walk {
+  from self
+  claim not result.has_started
+    and result.plan.is_exact
+    and not result.plan.is_reversed
+    and not result.plan.is_limited
+  claim identical(result.rows_left(), result.plan.rows)
+  claim every name: Name {
+    if result.plan.rows.get(name) is some(picture) {
+      @entry(name) == some(picture) and @is_ahead(name, [], after)
+    }
+  }
+
+  claim every name: Name {
+    if @is_ahead(name, tags, after) { result.rows_left().has(name) }
+  }
+
   rarest = tags.min_by(tag => @pictures.count_by(it => it.tag, tag))
     else panic("a search has at least one tag")
-  for row in @pictures.all_with_key(it => it.tag, rarest).after(after) {
-    picture = row.value()
-    if tags.all(tag => picture.tags.has(tag)) and not visit(row.key()) { return }
+  prove tags.has(rarest)
+  prove every name: Name {
+    if @is_ahead(name, tags, after) { @pictures.rows_with(it => it.tag, rarest).has(name) }
   }
+
+  tagged = @pictures.all_with_key(it => it.tag, rarest)
+  prove every name: Name {
+    if @is_ahead(name, tags, after) { tagged.plan.rows.has(name) }
+  }
+
+  walk = tagged.after(after)
+  prove every name: Name {
+    if @is_ahead(name, tags, after) { walk.plan.rows.has(name) }
+  }
+
+  walk
 }
 
 // A name is never given to a second picture, which would inherit the first one's rights.
