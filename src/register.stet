@@ -87,6 +87,23 @@ spec fn Register.admits(self, picture: Name, right: Right) -> Bool {
   }
 }
 
+// ## Orders
+
+// Whether each order lists only its own customer's uses, and numbers that won't be given out again.
+pub spec fn Register.has_sound_orders(self) -> Bool {
+  every customer: Name, order: Name {
+    if @orders.row((customer, order)) is some(recorded) {
+      every key in recorded.keys {
+        Int(key.1) <= @last_id and if @rows.row(key) is some(right) { is_use_by(right, customer) }
+      }
+    }
+  }
+}
+
+pub spec fn is_use_by(right: Right, customer: Name) -> Bool {
+  right.kind is :use(user, _, _) and user == customer
+}
+
 // ## What any change may do
 
 // Whether every order is still there, so that its name stays taken.
@@ -168,8 +185,22 @@ pub fn Register.entries_of(self, picture: Name, after: RightId, limit: Size) -> 
 
 // Returns the order's uses, apart from any that staff have revoked.
 pub fn Register.entries_in_order(self, customer: Name, order: Name) -> List<Entry> {
+  claim succeeds == (@orders.row((customer, order)) is not none)
+  claim if succeeds and @orders.row((customer, order)) is some(found) {
+    result == found.keys.filter_map(key => @entry_at(key))
+  }
+
+  // A customer is never shown another's use.
+  claim if succeeds and @has_sound_orders() {
+    every entry in result { is_use_by(entry.right, customer) }
+  }
+
   found = @orders.get((customer, order)) else fail Rejection(:missing, "there's no order {order}")
   @rows.get_all(found.keys).map(to_entry)
+}
+
+spec fn Register.entry_at(self, key: Key) -> Entry? {
+  Entry { picture: key.0, id: key.1, right: try @rows.row(key) }
 }
 
 // Returns where other customers' uses and deals would stand in the way of a deal.

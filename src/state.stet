@@ -27,6 +27,9 @@ pub State is saved_state.Stored {
     // No command alters a right, or gives its number to another.
     proved require after.register.never_rewrites(before.register)
 
+    // No command puts another customer's use in an order, where ORDER would show it.
+    proved require if before.register.has_sound_orders() { after.register.has_sound_orders() }
+
     // No command changes what a territory means, so none changes what a stored right covers.
     proved require if before.atlas.is_valid() {
       after.atlas.is_valid() and after.atlas.keeps_places(before.atlas)
@@ -34,5 +37,9 @@ pub State is saved_state.Stored {
   }
 }
 
-pub proof fn new_state_honors_exclusives() { claim State {}.register.honors_exclusives() }
-pub proof fn new_state_has_a_valid_atlas() { claim State {}.atlas.is_valid() }
+// The rules above that begin with `if` hold from the start.
+pub proof fn new_state_is_sound() {
+  claim State {}.register.honors_exclusives()
+  claim State {}.register.has_sound_orders()
+  claim State {}.atlas.is_valid()
+}
