@@ -9,6 +9,7 @@ import tasks
 import server/listener
 import server/saved_state
 import ./access { Accounts }
+import ./privacy  // so that its claims are proved
 import ./state { database }
 import ./talk
 

@@ -1,4 +1,6 @@
 // The commands that record a customer's selection, and look it up again.
+part privacy/orders
+
 import ./explain { Explanation }
 import ./listings
 import ./names { Name }
@@ -7,6 +9,7 @@ import ./reply { Reply }
 import ./state { State }
 import ./rights { Reason }
 import ./scopes { Point }
+import ./rejection
 
 pub fn commit(edit state: State, customer: Name, order: Name, picks: [Pick]) -> Reply {
   spec was = old state.register
@@ -17,6 +20,10 @@ pub fn commit(edit state: State, customer: Name, order: Name, picks: [Pick]) -> 
   claim if is_ok { state.register.has_recorded(was, customer, order, picks) }
   claim if not is_ok { identical(state, old state) }
   claim identical(state, State { ..old state, register: state.register })
+
+  claim if is_ok { identical(result, show(state, customer, order)) }
+  claim if fails rejection.Rejection(reason) { was.refusal(customer, order, picks) == some(reason) }
+  claim succeeds == was.may_order(customer, order, picks)
 
   // Any other reply explains the rights that refused it.
   claim if was.may_order(customer, order, picks) and not was.clears(customer, picks) {
@@ -45,6 +52,8 @@ fn explain_refusal(state: State, customer: Name, picks: [Pick]) -> Explanation {
     }
   }
 
+  claim explained(state, customer, picks) == some(result)
+
   var explanation = Explanation()
   for at, pick in picks {
     invariant every picture: Name, point: Point, reason: Reason? {
@@ -56,13 +65,19 @@ fn explain_refusal(state: State, customer: Name, picks: [Pick]) -> Explanation {
       }
     }
 
-    if explanation.is_full() { break }
-    held = state.register.rights_of(pick.picture)
-    obstacles = rights.obstacles(held, pick.proposal(customer), explain.max_pieces)
-    explanation.add_obstacles(pick.picture, obstacles)
+    invariant explained(state, customer, picks[..at]) == some(explanation)
+
+    explain_pick(edit explanation, state, customer, pick)
   }
 
   explanation
+}
+
+fn explain_pick(edit explanation: Explanation, state: State, customer: Name, pick: Pick) {
+  if explanation.is_full() { return }
+  held = state.register.rights_of(pick.picture)
+  obstacles = rights.obstacles(held, pick.proposal(customer), explain.max_pieces)
+  explanation.add_obstacles(pick.picture, obstacles)
 }
 
 // Whether some pick of the picture asks for this point, and it's blocked for this reason.

@@ -1,5 +1,7 @@
 // Every picture's grants, embargoes, deals and uses. Other modules can't write the table, so each
 // right that's added goes through the checks here.
+part privacy/register
+
 import server/store
 import ./names { Name }
 import ./rejection { Rejection }
@@ -260,11 +262,13 @@ spec fn Register.has_room_for_staff(self, picture: Name) -> Bool {
   @rows.rows_with(it => it.staff_rights, picture).size() < 200
 }
 
+spec fn Register.uses_of(self, customer: Name, picture: Name) -> Int {
+  @rows.rows_with(it => it.uses_of_picture, (customer, picture)).size()
+}
+
 spec fn Register.has_room_for_order(self, customer: Name, picks: [Pick]) -> Bool {
   @orders.count_in(:under(customer)) < 1_000_000 and every pick in picks {
-    @rows.rows_with(it => it.uses_of_picture, (customer, pick.picture)).size()
-        + picks.count(other => other.picture == pick.picture)
-      <= 1_000
+    @uses_of(customer, pick.picture) + picks.count(other => other.picture == pick.picture) <= 1_000
   }
 }
 
@@ -329,9 +333,10 @@ pub fn Register.commit(edit self, customer: Name, order: Name, picks: [Pick]) {
     fails Rejection(_)
   }
 
+  claim if fails Rejection(reason) { (old self).refusal(customer, order, picks) == some(reason) }
   claim if old @honors_exclusives() { @honors_exclusives() }
 
-  @check_order(customer, order, picks)
+  if @refusal(customer, order, picks) is some(reason) { fail reason }
   if not picks.all(pick => @is_cleared(customer, pick)) { fail Blocked {} }
 
   // A customer's uses never block each other, so the picks needn't be checked against each other.
@@ -418,19 +423,37 @@ fn Register.check_staff_quota(self, picture: Name) {
   }
 }
 
-fn Register.check_order(self, customer: Name, order: Name, picks: [Pick]) {
-  if @orders.has((customer, order)) { fail Rejection(:exists, "order {order} is already recorded") }
-  if picks.is_empty() { fail Rejection(:first, "choose some pictures with PICK") }
-  if @orders.count_under(customer) >= max_orders {
-    fail Rejection(:full, "a customer has at most {max_orders} orders")
+// Why the order is refused, whatever rights there are.
+pub fn Register.refusal(self, customer: Name, order: Name, picks: [Pick]) -> Rejection? {
+  if @orders.has((customer, order)) {
+    return Rejection(:exists, "order {order} is already recorded")
   }
 
-  for pick in picks {
-    recorded = @rows.count_by(it => it.uses_of_picture, (customer, pick.picture))
-    if recorded + picks.count(other => other.picture == pick.picture) > max_uses {
-      fail Rejection(:full, "a customer has at most {max_uses} uses of {pick.picture}")
+  if picks.is_empty() { return Rejection(:first, "choose some pictures with PICK") }
+  if @orders.count_under(customer) >= max_orders {
+    return Rejection(:full, "a customer has at most {max_orders} orders")
+  }
+
+  recorded = picks.map(pick => @count_own_uses(customer, pick.picture))
+  picture = try over_quota(picks, recorded)
+  Rejection(:full, "a customer has at most {max_uses} uses of {picture}")
+}
+
+fn Register.count_own_uses(self, customer: Name, picture: Name) -> Int {
+  claim result == min(@uses_of(customer, picture), 1 << 50)
+
+  @rows.count_by(it => it.uses_of_picture, (customer, picture))
+}
+
+// Given how many uses each pick's picture has already, returns the first that would have too many.
+fn over_quota(picks: [Pick], recorded: [Int]) -> Name? {
+  for at, pick in picks {
+    if recorded[at] + picks.count(other => other.picture == pick.picture) > max_uses {
+      return pick.picture
     }
   }
+
+  none
 }
 
 fn Register.add(edit self, picture: Name, take right: Right) -> RightId {

@@ -1,4 +1,6 @@
 // What's known about one picture's rights, and what that means for a use that a customer wants.
+part privacy/rights
+
 import ./names { Name }
 import ./scopes { covers, Point, Scope }
 
@@ -108,12 +110,11 @@ fn granted(rights: [Right], wanted: Scope) -> List<Scope> {
     }
   }
 
-  var found = List<Scope>()
-  for right in rights {
-    if right.kind is :grant and wanted.overlap(right.scope) is some(scope) { found.push(scope) }
-  }
+  rights.filter_map(right => granted_part(right, wanted))
+}
 
-  found
+fn granted_part(right: Right, wanted: Scope) -> Scope? {
+  if right.kind is :grant { wanted.overlap(right.scope) } else { none }
 }
 
 // Returns the parts of the proposal that embargoes and other customers stand in the way of.
@@ -125,14 +126,12 @@ pub fn restrictions(rights: [Right], proposal: Proposal) -> List<Obstacle> {
         and is_blocked(rights, proposal, point, reason))
   }
 
-  var found = List<Obstacle>()
-  for right in rights {
-    reason = objection(right.kind, proposal) else continue
-    scope = proposal.scope.overlap(right.scope) else continue
-    found.push(Obstacle { reason, scope })
-  }
+  rights.filter_map(right => restricted_part(right, proposal))
+}
 
-  found
+fn restricted_part(right: Right, proposal: Proposal) -> Obstacle? {
+  reason = try objection(right.kind, proposal)
+  Obstacle { reason, scope: try proposal.scope.overlap(right.scope) }
 }
 
 // Returns the parts of the proposal that are blocked, and why. It may leave some out if it has more

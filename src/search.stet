@@ -1,4 +1,6 @@
 // Finds the pictures that have some tags and can be used, a page at a time.
+part privacy/search
+
 import ./names { Name, Tag }
 import ./reply { Reply }
 import ./rights { Proposal, Verdict }
@@ -56,14 +58,7 @@ pub fn Search.page(self, state: State, proposal: Proposal) -> Page {
 
 // Returns a page of pictures and one extra, which shows that there's another page.
 fn Search.hits(self, state: State, proposal: Proposal) -> List<Hit> {
-  claim @are_hits(state, proposal, result)
-
-  // None is skipped.
-  claim every name: Name {
-    if @finds(state, proposal, name) {
-      (any hit in result { hit.name == name }) or (result.size == 21 and result[20].name < name)
-    }
-  }
+  claim @are_hits(state, proposal, result) and @skips_none(state, proposal, result)
 
   var hits = List<Hit>()
   for row in state.catalog.candidates(@tags, @after) {
@@ -100,6 +95,14 @@ spec fn Search.are_hits(self, state: State, proposal: Proposal, hits: [Hit]) -> 
     and every j in 0..hits.size {
       every i in 0..j { hits[i].name < hits[j].name }
     }
+}
+
+spec fn Search.skips_none(self, state: State, proposal: Proposal, hits: [Hit]) -> Bool {
+  every name: Name {
+    if @finds(state, proposal, name) {
+      (any hit in hits { hit.name == name }) or (hits.size == 21 and hits[20].name < name)
+    }
+  }
 }
 
 fn Search.shows(self, verdict: Verdict) -> Bool {

@@ -1,0 +1,176 @@
+// Proves that no reply to a customer depends on who else uses a picture, or on what their orders
+// are called. Each function here makes one reply from two states that differ only in that, and
+// claims that the two are the same. Nothing calls them. Add one for each new command that lets a
+// customer read the State. Their lemmas are in privacy/.
+import ./names { Name }
+import ./notation { NamedScope }
+import ./orders
+import ./protocol { Query }
+import ./queries
+import ./register { Pick }
+import ./rejection { Rejection }
+import ./rights { Proposal }
+import ./search { Page, Search }
+import ./sessions { Session }
+import ./state { State }
+
+// A refusal could give a name away too, so it's compared like any other reply.
+type Outcome<T> = replied(T) | refused(Rejection)
+
+fn outcome<T>(respond: fn() -> T fails Rejection) -> Outcome<T> {
+  :replied(respond() catch reason { return :refused(reason) })
+}
+
+spec fn look_alike(first: State, second: State, viewer: Name) -> Bool {
+  identical(first.catalog, second.catalog)
+    and identical(first.atlas, second.atlas)
+    and first.register.looks_like(second.register, viewer)
+}
+
+pub fn want_keeps_secret(
+  first: State,
+  second: State,
+  session: Session,
+  scope: NamedScope,
+  is_exclusive: Bool,
+) -> ProofOnly<Bool> fails nothing {
+  proved require look_alike(first, second, session.customer)
+  claim result
+
+  var one = copy session, other = copy session
+  a = outcome(() => one.want(first, scope, is_exclusive))
+  b = outcome(() => other.want(second, scope, is_exclusive))
+  proof_only(identical(a, b) and identical(one, other))
+}
+
+pub fn pick_keeps_secret(
+  first: State,
+  second: State,
+  session: Session,
+  picture: Name,
+) -> ProofOnly<Bool> fails nothing {
+  proved require look_alike(first, second, session.customer)
+  claim result
+
+  var one = copy session, other = copy session
+  a = outcome(() => one.pick(first, picture))
+  b = outcome(() => other.pick(second, picture))
+  proof_only(identical(a, b) and identical(one, other))
+}
+
+pub fn check_keeps_secret(
+  first: State,
+  second: State,
+  picture: Name,
+  proposal: Proposal,
+) -> ProofOnly<Bool> fails nothing {
+  proved require look_alike(first, second, proposal.customer)
+  claim result
+
+  a = outcome(() => sessions.check(first, picture, proposal))
+  b = outcome(() => sessions.check(second, picture, proposal))
+  proof register.held_look_alike(first.register, second.register, proposal.customer, picture)
+  held_a = first.register.rights_of(picture)
+  held_b = second.register.rights_of(picture)
+  proof rights.stand_alike(held_a, held_b, proposal)
+  proof rights.restrict_alike(held_a, held_b, proposal)
+  proof_only(identical(a, b))
+}
+
+pub fn review_keeps_secret(
+  first: State,
+  second: State,
+  viewer: Name,
+  picks: [Pick],
+) -> ProofOnly<Bool> fails nothing {
+  proved require look_alike(first, second, viewer)
+  claim result
+
+  a = outcome(() => sessions.review(first, viewer, picks))
+  b = outcome(() => sessions.review(second, viewer, picks))
+  proof verdicts_match(first, second, viewer)
+  proof_only(identical(a, b))
+}
+
+pub fn search_keeps_secret(
+  first: State,
+  second: State,
+  query: Search,
+  proposal: Proposal,
+) -> ProofOnly<Bool> fails nothing {
+  proved require look_alike(first, second, proposal.customer)
+  claim result
+
+  a = outcome(() => query.page(first, proposal))
+  b = outcome(() => query.page(second, proposal))
+  proof verdicts_match(first, second, proposal.customer)
+  proof search.hits_match(query, first, second, proposal)
+  proof_only(identical(a, b))
+}
+
+pub fn order_keeps_secret(first: State, second: State, viewer: Name, order: Name) -> ProofOnly<Bool>
+    fails nothing {
+  proved require look_alike(first, second, viewer) and first.register.has_sound_orders()
+  claim result
+
+  a = outcome(() => orders.show(first, viewer, order))
+  b = outcome(() => orders.show(second, viewer, order))
+  proof_only(identical(a, b))
+}
+
+pub fn commit_keeps_secret(
+  edit first: State,
+  edit second: State,
+  viewer: Name,
+  order: Name,
+  picks: List<Pick>,
+) -> ProofOnly<Bool> fails nothing {
+  proved require look_alike(first, second, viewer)
+  claim result
+
+  proof verdicts_match(first, second, viewer)
+  prove every picture: Name {
+    rights.all_look_alike(first.register.held(picture), second.register.held(picture), viewer)
+  } by {
+    register.held_look_alike(first.register, second.register, viewer, picture)
+  }
+
+  proof register.decide_alike(first.register, second.register, viewer, order, picks)
+  proof register.refuse_alike(first.register, second.register, viewer, order, picks)
+  proof orders.refusals_match(first, second, viewer, picks)
+  a = outcome(() => orders.commit(edit first, viewer, order, picks))
+  b = outcome(() => orders.commit(edit second, viewer, order, picks))
+  prove first.register.looks_like(second.register, viewer)
+  prove if a is :refused(_) { identical(a, b) }
+  prove if a is :replied(r) and r.status.starts_with("OK") { identical(a, b) }
+
+  // They still look alike, so the next reply gives nothing away either.
+  proof_only(identical(a, b) and look_alike(first, second, viewer))
+}
+
+pub fn query_keeps_secret(
+  first: State,
+  second: State,
+  viewer: Name,
+  query: Query,
+) -> ProofOnly<Bool> fails nothing {
+  proved require look_alike(first, second, viewer)
+  claim result
+
+  a = outcome(() => queries.run(first, query))
+  b = outcome(() => queries.run(second, query))
+  proof_only(identical(a, b))
+}
+
+proof fn verdicts_match(first: State, second: State, viewer: Name) {
+  require look_alike(first, second, viewer)
+  claim every picture: Name, proposal: Proposal {
+    if proposal.customer == viewer {
+      rights.standing(first.register.held(picture), proposal)
+        == rights.standing(second.register.held(picture), proposal)
+    }
+  } by {
+    register.held_look_alike(first.register, second.register, viewer, picture)
+    rights.stand_alike(first.register.held(picture), second.register.held(picture), proposal)
+  }
+}

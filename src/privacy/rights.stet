@@ -1,0 +1,28 @@
+// For privacy.stet: clearance doesn't depend on which other customer is in the way.
+part of rights
+
+// Whether the rights differ at most in which other customer has them, and under which order.
+pub spec fn look_alike(first: Right, second: Right, viewer: Name) -> Bool {
+  first.scope == second.scope and match (first.kind, second.kind) {
+    (:deal(a), :deal(b)) if a != viewer and b != viewer => true
+    (:use(a, a_is_exclusive, _), :use(b, b_is_exclusive, _)) if a != viewer and b != viewer =>
+      a_is_exclusive == b_is_exclusive
+    else => first.kind == second.kind
+  }
+}
+
+pub spec fn all_look_alike(first: [Right], second: [Right], viewer: Name) -> Bool {
+  first.size == second.size and every i in 0..first.size { look_alike(first[i], second[i], viewer) }
+}
+
+pub proof fn stand_alike(first: [Right], second: [Right], proposal: Proposal) {
+  require all_look_alike(first, second, proposal.customer)
+  claim standing(first, proposal) == standing(second, proposal)
+}
+
+// All that `obstacles` and `openings` read of the rights is these two.
+pub proof fn restrict_alike(first: List<Right>, second: List<Right>, proposal: Proposal) {
+  require all_look_alike(first, second, proposal.customer)
+  claim restrictions(first, proposal) == restrictions(second, proposal)
+  claim granted(first, proposal.scope) == granted(second, proposal.scope)
+}
