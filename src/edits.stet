@@ -2,13 +2,31 @@
 // discarded if the command is rejected.
 import ./explain { Explanation }
 import ./names { Name }
+import ./notation { NamedScope }
 import ./protocol { Edit }
-import ./register { Blocked }
+import ./register { Blocked, RightId }
 import ./reply { Reply }
+import ./rights { Kind, Right }
 import ./scopes { Scope }
 import ./state { State }
 
 pub fn run(edit state: State, command: Edit) -> Reply {
+  // OK means that the right was stored as it was asked for.
+  claim if succeeds and result.status.starts_with("OK") {
+    match command {
+      :grant(picture, scope) => has_stored(old state, state, picture, :grant, scope)
+      :embargo(picture, scope) => has_stored(old state, state, picture, :embargo, scope)
+      :deal(picture, customer, scope) =>
+        has_stored(old state, state, picture, :deal(customer), scope)
+      :revoke(picture, id) => state.register.has_removed(old state.register, picture, id)
+      :add_picture(_, _) | :correct_picture(_, _) | :divide(_, _) =>
+        identical(state.register, old state.register)
+    }
+  }
+
+  // A blocked deal is a reply and not a failure, so its draft is saved.
+  claim if succeeds and not result.status.starts_with("OK") { identical(state, old state) }
+
   match command {
     :add_picture(name, picture) => {
       state.catalog.add(name, picture)
@@ -34,6 +52,19 @@ pub fn run(edit state: State, command: Edit) -> Reply {
       state.register.revoke(picture, id)
       reply.ok()
     }
+  }
+}
+
+spec fn has_stored(
+  before: State,
+  after: State,
+  picture: Name,
+  kind: Kind,
+  named: NamedScope,
+) -> Bool {
+  any id: RightId, scope: Scope {
+    named.means(before.atlas, scope)
+      and after.register.has_added_one(before.register, picture, id, Right { kind, scope })
   }
 }
 

@@ -9,9 +9,23 @@ import tasks
 import server/listener
 import server/saved_state
 import ./access { Accounts }
+import ./atlas { Atlas }
+import ./catalog { Catalog }
 import ./privacy  // so that its claims are proved
+import ./register { Register }
 import ./state { database }
 import ./talk
+
+// Only the staff's commands change pictures, territories and rights, or list who uses a picture.
+claim never uses Catalog.add except [talk.respond_to_staff]
+claim never uses Catalog.correct except [talk.respond_to_staff]
+claim never uses Atlas.divide except [talk.respond_to_staff]
+claim never uses Register.grant except [talk.respond_to_staff]
+claim never uses Register.embargo except [talk.respond_to_staff]
+claim never uses Register.deal except [talk.respond_to_staff]
+claim never uses Register.revoke except [talk.respond_to_staff]
+claim never uses Register.entries_of except [talk.respond_to_staff]
+claim never uses talk.respond_to_staff except [talk.respond]
 
 data Options is cli.Cli {
   listen: net.Address,  // where clients connect

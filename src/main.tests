@@ -386,6 +386,20 @@ test "when two customers commit at once and one wants exclusivity, only one gets
   })
 }
 
+test "when an order is sent on two connections at once, it's recorded once" {
+  with_server(() => {
+    add_granted_pictures()
+    sign_in("colleague", "herald")
+    connections: [Str] = ["herald", "colleague"]
+    for connection in connections { send_all(connection, ["WANT fr web 2027-03-01", "PICK p1"]) }
+
+    replies = simulate(only: [], () => tasks.map(connections, name => send(name, "COMMIT a")))
+    expect replies.map(reply => status(reply)).sorted()
+      == ["ERR exists order a is already recorded", "OK 1"]
+    expect send("desk", "RIGHTS p1").count("-use") == 1
+  })
+}
+
 // This runs many times, each with a different fault inside `simulate`: a crash, a power loss, a
 // full disk or a failed sync, at each write and sync in turn.
 test "whatever fails, a commit happens whole or not at all, and a retry doesn't repeat it" {

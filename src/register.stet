@@ -240,7 +240,7 @@ fn to_entry(row: (Key, Right)) -> Entry { Entry { picture: row.0.0, id: row.0.1,
 // ## Changing
 
 // Whether all that has changed is that the picture has this right, under the next number.
-spec fn Register.has_added_one(
+pub spec fn Register.has_added_one(
   self,
   before: Register,
   picture: Name,
@@ -255,6 +255,14 @@ spec fn Register.has_added_one(
       key == (picture, id) or @rows.row(key) == before.rows.row(key)
     })
     and identical(@orders, before.orders)
+}
+
+// Whether all that has changed is that the picture has no such right.
+pub spec fn Register.has_removed(self, before: Register, picture: Name, id: RightId) -> Bool {
+  @rows.row((picture, id)) is none
+    and @rows.differs_only_at(before.rows, (picture, id))
+    and identical(@orders, before.orders)
+    and @last_id == before.last_id
 }
 
 // The quotas are those in NOTES.md, and are written out so that a slip in a constant is caught.
@@ -408,8 +416,7 @@ fn Register.is_cleared(self, customer: Name, pick: Pick) -> Bool {
 
 pub fn Register.revoke(edit self, picture: Name, id: RightId) {
   claim succeeds == (old @rows.row((picture, id)) is not none)
-  claim @rows.row((picture, id)) is none and @rows.differs_only_at(old @rows, (picture, id))
-  claim identical(@orders, old @orders) and @last_id == old @last_id
+  claim @has_removed(old self, picture, id)
   claim if fails { identical(self, old self) }
   claim if old @honors_exclusives() { @honors_exclusives() }
 

@@ -19,6 +19,7 @@ pub type Session {
   pub unfinished_search: Search? = none,
   pub readonly selection: List<Pick> = [],
 }
+  claim if @wanted is some(terms) { terms.customer == @customer }
 
 pub fn Session.new(customer: Name) -> Session { Session { customer } }
 

@@ -69,6 +69,15 @@ fn greeting(user: User) -> Reply {
 }
 
 fn respond(edit client: Client, accounts: Accounts, line: [u8]) -> Reply {
+  // **Staff only.** main.stet has the claims that there's no other way to these commands.
+  claim before respond_to_staff(_, _) { old client is :staff }
+
+  // No request changes who the client is.
+  claim (client is :staff) == (old client is :staff)
+  claim if old client is :customer(was) {
+    client is :customer(now) and now.customer == was.customer
+  }
+
   match protocol.parse(line) {
     :query(query) => queries.run(database.state(), query)
     :for_staff(request) => {
@@ -95,6 +104,20 @@ fn respond_to_staff(accounts: Accounts, request: StaffRequest) -> Reply {
 }
 
 fn respond_to_customer(edit session: Session, request: CustomerRequest) -> Reply {
+  // A customer commits their own selection, and reads only their own orders.
+  claim before orders.commit(_, customer, _, picks) {
+    customer == old session.customer and picks == old session.selection
+  }
+
+  claim before orders.show(_, customer, _) { customer == old session.customer }
+  claim before sessions.review(_, customer, picks) {
+    customer == old session.customer and picks == old session.selection
+  }
+
+  // Checks and pages are judged by the terms that are in force.
+  claim before sessions.check(_, _, terms) { terms == (old session).proposal() }
+  claim before Search.page(_, _, terms) { terms == (old session).proposal() }
+
   match request {
     :want(scope, is_exclusive) => session.want(database.state(), scope, is_exclusive)
     :search(search) => turn_page(edit session, search)
