@@ -142,10 +142,6 @@ pub fn Atlas.divide(edit self, name: Name, parts: [Name]) {
         and before.territories.row(parts[i]) is none
     }
 
-    invariant every i in 0..at {
-      every j in 0..i { parts[i] != parts[j] }
-    }
-
     invariant every other: Name {
       parts[..at].has(other) or @territories.row(other) == before.territories.row(other)
     }

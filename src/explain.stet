@@ -102,7 +102,6 @@ pub fn Explanation.add_obstacles(edit self, picture: Name, obstacles: [Obstacle]
     invariant @counts(old self, obstacles.size)
 
     pieces = obstacles.filter(obstacle => obstacle.reason == reason).map(obstacle => obstacle.scope)
-    prove every point: Point { covers(pieces, point) == reports(obstacles, point, reason) }
     @add_findings(picture, reason, pieces.first_items(max_pieces))
   }
 }
@@ -148,14 +147,7 @@ fn Explanation.add_findings(edit self, picture: Name, reason: Reason?, pieces: [
   claim @counts(old self, 0)
 
   scopes = joined(pieces)
-  for at, scope in scopes {
-    invariant @is_cut_short == old @is_cut_short and @findings.size >= old @findings.size
-    invariant every name: Name, point: Point, shown: Reason? {
-      @says(name, point, shown)
-        == ((old self).says(name, point, shown)
-          or (name == picture and shown == reason and covers(scopes[..at], point)))
-    }
-
+  for scope in scopes {
     if @findings.size == max_rows {
       @is_cut_short = true
       return

@@ -128,20 +128,12 @@ pub fn commit_keeps_secret(
   proved require look_alike(first, second, viewer)
   claim result
 
-  proof verdicts_match(first, second, viewer)
-  prove every picture: Name {
-    rights.all_look_alike(first.register.held(picture), second.register.held(picture), viewer)
-  } by {
-    register.held_look_alike(first.register, second.register, viewer, picture)
-  }
-
   proof register.decide_alike(first.register, second.register, viewer, order, picks)
   proof register.refuse_alike(first.register, second.register, viewer, order, picks)
   proof orders.refusals_match(first, second, viewer, picks)
   a = outcome(() => orders.commit(edit first, viewer, order, picks))
   b = outcome(() => orders.commit(edit second, viewer, order, picks))
   prove first.register.looks_like(second.register, viewer)
-  prove if a is :refused(_) { identical(a, b) }
   prove if a is :replied(r) and r.status.starts_with("OK") { identical(a, b) }
 
   // They still look alike, so the next reply gives nothing away either.

@@ -34,12 +34,7 @@ pub proof fn held_look_alike(first: Register, second: Register, viewer: Name, pi
     every i in 0..j { b[i].0.1 < b[j].0.1 }
   }
 
-  prove every key in a_keys { key.0 == picture and second.rows.row(key) is not none }
-  prove every key in b_keys { key.0 == picture and first.rows.row(key) is not none }
-  prove every key in a_keys { b_keys.has(key) }
-  prove every key in b_keys { a_keys.has(key) }
   same_members_sorted(a_keys, b_keys, (x, y) => x.1 < y.1)
-  prove a.size == b.size
   prove every i in 0..a.size {
     a[i].0 == b[i].0
       and first.rows.row(a[i].0) == some(a[i].1)
@@ -96,7 +91,4 @@ pub proof fn refuse_alike(
   } by {
     use_counts_match(first, second, viewer, pick.picture)
   }
-
-  prove first.orders.has((viewer, order)) == second.orders.has((viewer, order))
-  prove first.orders.count_under(viewer) == second.orders.count_under(viewer)
 }

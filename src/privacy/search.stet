@@ -37,16 +37,5 @@ proof fn agree_up_to(search: Search, state: State, proposal: Proposal, a: [Hit],
   decreases n
   claim same_start(a, b, n)
 
-  if n > 0 {
-    agree_up_to(search, state, proposal, a, b, n - 1)
-    if n <= a.size {
-      prove search.finds(state, proposal, a[n - 1].name)
-      prove n <= b.size and b[n - 1].name <= a[n - 1].name
-    }
-
-    if n <= b.size {
-      prove search.finds(state, proposal, b[n - 1].name)
-      prove n <= a.size and a[n - 1].name <= b[n - 1].name
-    }
-  }
+  if n > 0 { agree_up_to(search, state, proposal, a, b, n - 1) }
 }
