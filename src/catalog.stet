@@ -42,7 +42,7 @@ pub spec fn Catalog.is_ahead(self, name: Name, tags: [Tag], after: Name?) -> Boo
 
 pub type Walk = store.Iter<Name, Picture, store.InMemory, store.ByIndex<Name>>
 
-// Walks the pictures that have the rarest of the tags, in order of name.
+// Walks the pictures that have the rarest of the tags, in order of name. The caller tests the rest.
 pub fn Catalog.candidates(self, tags: [Tag], after: Name?) -> Walk {
   from self
   claim not result.has_started

@@ -24,6 +24,19 @@ pub fn run(edit state: State, command: Edit) -> Reply {
     }
   }
 
+  // A valid request for a right is accepted.
+  claim match command {
+    :grant(picture, scope) | :embargo(picture, scope) =>
+      (succeeds and result.status.starts_with("OK")) == may_add(old state, picture, scope)
+    :deal(picture, customer, named) => if may_add(old state, picture, named) {
+      deal = Right { kind: :deal(customer), scope: named.resolve(old state.atlas) }
+      succeeds and result.status.starts_with("OK") == (old state.register).admits(picture, deal)
+    } else {
+      fails
+    }
+    else => true
+  }
+
   // A blocked deal is a reply and not a failure, so its draft is saved.
   claim if succeeds and not result.status.starts_with("OK") { identical(state, old state) }
 
@@ -53,6 +66,12 @@ pub fn run(edit state: State, command: Edit) -> Reply {
       reply.ok()
     }
   }
+}
+
+spec fn may_add(state: State, picture: Name, scope: NamedScope) -> Bool {
+  state.catalog.entry(picture) is not none
+    and scope.is_known(state.atlas)
+    and state.register.has_room_for_staff(picture)
 }
 
 spec fn has_stored(

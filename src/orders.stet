@@ -5,11 +5,11 @@ import ./explain { Explanation }
 import ./listings
 import ./names { Name }
 import ./register { Blocked, Pick }
+import ./rejection { Rejection }
 import ./reply { Reply }
 import ./state { State }
 import ./rights { Reason }
 import ./scopes { Point }
-import ./rejection
 
 pub fn commit(edit state: State, customer: Name, order: Name, picks: [Pick]) -> Reply {
   spec was = old state.register
@@ -21,9 +21,10 @@ pub fn commit(edit state: State, customer: Name, order: Name, picks: [Pick]) -> 
   claim if not is_ok { identical(state, old state) }
   claim identical(state, State { ..old state, register: state.register })
 
+  // OK comes with the order's receipt. A taken name, an empty selection or a quota is a failure.
   claim if is_ok { identical(result, show(state, customer, order)) }
-  claim if fails rejection.Rejection(reason) { was.refusal(customer, order, picks) == some(reason) }
   claim succeeds == was.may_order(customer, order, picks)
+  claim if fails Rejection(reason) { was.refusal(customer, order, picks) == some(reason) }
 
   // Any other reply explains the rights that refused it.
   claim if was.may_order(customer, order, picks) and not was.clears(customer, picks) {
@@ -52,6 +53,7 @@ fn explain_refusal(state: State, customer: Name, picks: [Pick]) -> Explanation {
     }
   }
 
+  // This is for the proof of privacy.
   claim explained(state, customer, picks) == some(result)
 
   var explanation = Explanation()

@@ -81,7 +81,7 @@ pub spec fn Register.honors_exclusives(self) -> Bool {
 }
 
 // Whether adding this right would leave every exclusive as it is.
-spec fn Register.admits(self, picture: Name, right: Right) -> Bool {
+pub spec fn Register.admits(self, picture: Name, right: Right) -> Bool {
   every id: RightId, point: Point {
     if @rows.row((picture, id)) is some(held) {
       not intrudes(held, right, point) and not intrudes(right, held, point)
@@ -266,7 +266,7 @@ pub spec fn Register.has_removed(self, before: Register, picture: Name, id: Righ
 }
 
 // The quotas are those in NOTES.md, and are written out so that a slip in a constant is caught.
-spec fn Register.has_room_for_staff(self, picture: Name) -> Bool {
+pub spec fn Register.has_room_for_staff(self, picture: Name) -> Bool {
   @rows.rows_with(it => it.staff_rights, picture).size() < 200
 }
 

@@ -40,6 +40,8 @@ pub fn Session.want(edit self, state: State, scope: NamedScope, is_exclusive: Bo
 }
 
 pub fn Session.proposal(self) -> Proposal {
+  claim if @wanted is some(terms) { succeeds and result == terms } else { fails }
+
   @wanted else fail Rejection(:first, "say where, how and when with WANT")
 }
 
@@ -90,6 +92,12 @@ fn explain_check(held: [Right], picture: Name, proposal: Proposal) -> Explanatio
 
 // Selects a picture on the current terms, which it keeps if the session then wants others.
 pub fn Session.pick(edit self, state: State, picture: Name) -> Reply {
+  claim if old @wanted is not none
+      and state.catalog.entry(picture) is not none
+      and old @selection.size < 100 {
+    succeeds
+  }
+
   claim if fails { identical(self, old self) }
   claim if succeeds {
     terms = old @proposal()

@@ -2,7 +2,8 @@
 part of register
 
 // Whether the two differ at most in which other customers have which uses and deals, and in other
-// customers' orders.
+// customers' orders. That the viewer has as many orders in both is implied, but the prover has to
+// be told.
 pub spec fn Register.looks_like(self, other: Register, viewer: Name) -> Bool {
   @last_id == other.last_id
     and (every order: Name {
