@@ -97,13 +97,42 @@ Anyone who has signed in may send `SHOW picture`, `TERRITORIES` and `QUIT`.
 After `ERR unsure` or a lost reply, a write may or may not have been saved. For a commit, ask with `ORDER`, or commit again under the same name, which gets `ERR exists` if it was saved.
 
 ## What's proved
-These are about places, which are numbers that stand for the territories. They assume that the store's tables work as documented.
-- A picture is judged cleared exactly when every place, medium and day that's wanted is granted, by one grant or several, and nothing restricts it. It's judged blocked exactly when none is usable.
-- No command can make an exclusive use or deal overlap another customer's use or deal.
-- A commit that succeeds had every pick cleared, adds one use for each on the terms that were picked, and changes no other right. One that's refused changes nothing, and a cleared selection is never refused as blocked. A commit under the name of a recorded order is refused.
-- Each obstacle that's worked out really is blocked for that reason, and each opening really is usable. None is missing unless there are more than the limit.
+The proofs are about a request that has been parsed, and the reply that's made for it. They assume that the store's tables work as documented, and say nothing of a call that panics or never ends.
 
-The rest is only tested. That includes turning territories' names and dates into numbers and back, joining obstacles into rows, search and paging, and that each command calls the right function, most of which is compared with a plain model in src/sessions.tests. It also includes sign-in and who may do what, the quotas, clients that act at once, and that a confirmed commit survives a crash or a power failure whole.
+**Clearance**
+- CHECK, SELECTION and a search call a picture cleared exactly when every place, medium and day that's wanted is granted, by one grant or several, and nothing restricts it. It's blocked exactly when none is usable.
+- A search page has the next pictures that have all the tags and are cleared, or partly cleared if those were asked for. They're in order of name, none is skipped, and it ends with `more` exactly when another is left.
+- Checks and pages use the session's current terms, and a pick keeps the terms that it was made on. A WANT that names an unknown territory changes nothing.
+
+**Commits**
+- COMMIT's reply is `OK` exactly when the order is new, isn't empty, is within the quotas and has every pick cleared. It then adds one use for each pick, on the terms that were picked, and changes no other right or order. One that's refused changes nothing.
+- No command records a use that wasn't cleared, or makes an exclusive use or deal overlap another customer's use or deal.
+- No command forgets an order, adds a use to an old one, alters a right or gives out a right's number again.
+
+**Explanations**
+- All that CHECK or a refused COMMIT reports really is blocked for that reason, or really is open. Nothing is left out unless the reply ends with `more`, and that only happens at the limits in NOTES.md. This is proved of the places, media and days that go into the rows.
+- The obstacles to a deal are worked out exactly. That they're what a refused DEAL shows is only tested.
+
+**Territories and rights**
+- After DIVIDE, the parts are apart and make up the whole. No command changes the places that a territory has, and no two undivided territories share one. A valid division is accepted.
+- A list of territories stands for just their places, and the names that are found for some places make up just those. That they're the fewest is only tested.
+- GRANT, EMBARGO and DEAL store just the right that was asked for, and REVOKE removes just the one that was named. A valid one is accepted while the picture has room.
+
+**Who may do and see what**
+- Only a client who is signed in as staff reaches the commands that change pictures, territories and rights, or list a picture's rights. A customer commits and reads orders only under their own name, and an order lists only their own uses.
+- No reply to a customer's WANT, SEARCH, NEXT, CHECK, PICK, SELECTION, COMMIT, ORDER, SHOW or TERRITORIES depends on which other customer has a use or deal, or on what their orders are called. That includes refusals. The proof is in src/privacy.stet, and covers just those commands. It says nothing of timing or of a full store, and a customer does learn where and when someone is in their way.
+
+The rules that begin "No command" are proved for every change that the server can save, including those that are added later. They aren't checked again at run time, or on data that's loaded.
+
+## What's only tested
+- Parsing a line, turning dates into numbers and back, the wording of an explanation's rows and of a receipt, and that each reply is sent. src/sessions.tests compares most of that with a plain model, while territories are being divided.
+- Sign-in, which decides who a client is, and that the session remembers where a search has got to.
+- Which rights count toward a quota, adding and correcting pictures, DROP, the pages of RIGHTS, and the count of uses that an embargo overlaps.
+- Clients that act at once, and that a confirmed commit survives a crash or a power failure whole.
+- That a change which fails partway, as DIVIDE can, is discarded.
+- The time limits. test/slow_reads.py tries the 30 seconds on the built server.
+
+The forms of names, tags and captions, and that no scope is empty, are checked at run time.
 
 ## Speed
 All data is in memory. On a four-core machine, a million pictures with a grant each took about 250 MB, and a search that had to judge every one took 5 s. Other clients are served during a search, but writes take turns. The slowest commit that was tried held the others up for 5 s, with 100 picks of a picture whose 200 grants set 2,000 territories apart.

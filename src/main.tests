@@ -266,6 +266,9 @@ test "the next page is judged by the terms that are wanted by then" {
     expect send("herald", "SEARCH sport")
       == lines(List.filled_by(20, i => "* p{10 + i} cleared Goal") + ["OK more"])
 
+    // A search that's refused doesn't take the place of the one that's under way.
+    expect send("herald", "SEARCH flood,").starts_with("ERR bad ")
+
     // By the first terms, p30 to p32 would all be cleared.
     send_all("herald", ["WANT us,de web 2027-03-01"])
     expect send("herald", "NEXT") == lines(["* p31 partial Goal", "* p32 cleared Goal", "OK end"])
