@@ -97,7 +97,7 @@ Anyone who has signed in may send `SHOW picture`, `TERRITORIES` and `QUIT`.
 After `ERR unsure` or a lost reply, a write may or may not have been saved. For a commit, ask with `ORDER`, or commit again under the same name, which gets `ERR exists` if it was saved.
 
 ## What's proved
-The proofs are about a request that has been parsed, and the reply that's made for it. They assume that the store's tables work as documented, and say nothing of a call that panics or never ends.
+The proofs are about a request that has been parsed, and the reply that's made for it. They assume that the store's tables work as documented, and say nothing of a call that panics, runs out of time or can't be saved.
 
 **Clearance**
 - CHECK, SELECTION and a search call a picture cleared exactly when every place, medium and day that's wanted is granted, by one grant or several, and nothing restricts it. It's blocked exactly when none is usable.
@@ -116,7 +116,7 @@ The proofs are about a request that has been parsed, and the reply that's made f
 **Territories and rights**
 - After DIVIDE, the parts are apart and make up the whole. No command changes the places that a territory has, and no two undivided territories share one. A valid division is accepted.
 - A list of territories stands for just their places, and the names that are found for some places make up just those. That they're the fewest is only tested.
-- GRANT, EMBARGO and DEAL store just the right that was asked for, and REVOKE removes just the one that was named. A valid one is accepted while the picture has room.
+- GRANT, EMBARGO and DEAL store just the right that was asked for, and REVOKE removes just the one that was named. A valid one is accepted, within the picture's quota.
 
 **Who may do and see what**
 - Only a client who is signed in as staff reaches the commands that change pictures, territories and rights, or list a picture's rights. A customer commits and reads orders only under their own name, and an order lists only their own uses.

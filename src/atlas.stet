@@ -40,7 +40,7 @@ spec fn Atlas.is_undivided(self, name: Name) -> Bool {
 }
 
 // Whether the parts are apart, and make up the whole and nothing more.
-spec fn Atlas.is_split(self, whole: Name, parts: [Name]) -> Bool {
+pub spec fn Atlas.is_split(self, whole: Name, parts: [Name]) -> Bool {
   (every part in parts { @knows(part) })
     and (every place: Int { @has_place(whole, place) == @any_has_place(parts, place) })
     and every i in 0..parts.size {
@@ -173,7 +173,7 @@ pub fn Atlas.divide(edit self, name: Name, parts: [Name]) {
 }
 
 // The limits are those in NOTES.md. The world counts as a territory before it has a row.
-spec fn Atlas.can_divide(self, name: Name, parts: [Name]) -> Bool {
+pub spec fn Atlas.can_divide(self, name: Name, parts: [Name]) -> Bool {
   @entry(name) is some(whole)
     and whole.parts.is_empty()
     and 2 <= parts.size <= whole.places.end - whole.places.start

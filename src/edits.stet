@@ -24,7 +24,7 @@ pub fn run(edit state: State, command: Edit) -> Reply {
     }
   }
 
-  // A valid request for a right is accepted.
+  // A valid request about a right or a territory is accepted.
   claim match command {
     :grant(picture, scope) | :embargo(picture, scope) =>
       (succeeds and result.status.starts_with("OK")) == may_add(old state, picture, scope)
@@ -34,7 +34,13 @@ pub fn run(edit state: State, command: Edit) -> Reply {
     } else {
       fails
     }
-    else => true
+    :revoke(picture, id) =>
+      (succeeds and result.status == "OK") == (old state.register).has_right(picture, id)
+    :divide(territory, parts) => if (old state.atlas).is_valid() {
+      (succeeds and result.status == "OK") == (old state.atlas).can_divide(territory, parts)
+        and (fails or state.atlas.is_split(territory, parts))
+    }
+    :add_picture(_, _) | :correct_picture(_, _) => true
   }
 
   // A blocked deal is a reply and not a failure, so its draft is saved.

@@ -257,6 +257,10 @@ pub spec fn Register.has_added_one(
     and identical(@orders, before.orders)
 }
 
+pub spec fn Register.has_right(self, picture: Name, id: RightId) -> Bool {
+  @rows.row((picture, id)) is not none
+}
+
 // Whether all that has changed is that the picture has no such right.
 pub spec fn Register.has_removed(self, before: Register, picture: Name, id: RightId) -> Bool {
   @rows.row((picture, id)) is none
@@ -415,7 +419,7 @@ fn Register.is_cleared(self, customer: Name, pick: Pick) -> Bool {
 }
 
 pub fn Register.revoke(edit self, picture: Name, id: RightId) {
-  claim succeeds == (old @rows.row((picture, id)) is not none)
+  claim succeeds == (old self).has_right(picture, id)
   claim @has_removed(old self, picture, id)
   claim if fails { identical(self, old self) }
   claim if old @honors_exclusives() { @honors_exclusives() }

@@ -36,6 +36,8 @@ pub proof fn held_look_alike(first: Register, second: Register, viewer: Name, pi
   }
 
   same_members_sorted(a_keys, b_keys, (x, y) => x.1 < y.1)
+
+  // Both lists have the same keys, so their rights pair up.
   prove every i in 0..a.size {
     a[i].0 == b[i].0
       and first.rows.row(a[i].0) == some(a[i].1)
