@@ -403,6 +403,34 @@ test "when an order is sent on two connections at once, it's recorded once" {
   })
 }
 
+// Such a request can be repeated for nothing, so it mustn't take the turn that all writes share.
+// One that did would be stuck here, behind a write that's waiting for the disk.
+test "a customer's request that records nothing doesn't queue with the writes" {
+  with_server(() => {
+    add_granted_pictures()
+    send_all("desk", ["EMBARGO p2 de all 2027-01-01..", "DEAL p2 globe uk all 2027-01-01.."])
+    send_all("globe", ["WANT us web 2027-03-01", "PICK p2", "COMMIT a"])
+    send_all("herald", ["WANT fr web 2027-03-01", "PICK p1", "COMMIT a", "PICK p1"])
+    (preparation, request, expected) = each(
+      ("WANT fr web 2026-03-01\nPICK p2", "COMMIT b", "ERR blocked nothing was recorded"),
+      ("WANT de web 2027-03-01\nPICK p2", "COMMIT b", "ERR blocked nothing was recorded"),
+      ("WANT uk web 2027-03-01\nPICK p2", "COMMIT b", "ERR blocked nothing was recorded"),
+      ("WANT us web 2027-03-01 exclusive\nPICK p2", "COMMIT b", "ERR blocked nothing was recorded"),
+      ("PICK p2", "COMMIT a", "ERR exists order a is already recorded"),
+      ("DROP p1", "COMMIT b", "ERR first choose some pictures with PICK"),
+      ("PICK p2", "SEARCH flood", "OK end"),
+      ("PICK p2", "CHECK p2", "OK cleared"),
+      ("PICK p2", "SELECTION", "OK 2"),
+      ("PICK p2", "ORDER a", "OK 1"),
+    )
+    send_all("herald", [preparation])
+
+    set_disk_fault(:slow(20s))
+    expect write_bytes("desk", "PICTURE p3 fire A fire\n", 1s).bytes().is_empty()
+    expect status(send("herald", request)) == expected
+  })
+}
+
 // This runs many times, each with a different fault inside `simulate`: a crash, a power loss, a
 // full disk or a failed sync, at each write and sync in turn.
 test "whatever fails, a commit happens whole or not at all, and a retry doesn't repeat it" {
