@@ -27,7 +27,7 @@ SPEC.md is a short brief. These are the readings that were chosen, for the owner
 - A customer is their name in CUSTOMER_TOKENS, and a deal can only name one who is there. Tokens are read at startup.
 - An order's name stays taken even if staff revoke all of its uses. Pictures and territories can't be removed or renamed.
 - An explanation that was cut short ends with the word `more`. That happens past 1,000 rows, or past 20,000 pieces for one pick, before they're joined into rows. Its rows are still true, and narrower terms show the rest.
-- A search, a check or a review of the selection gives up after 30 seconds, with `ERR busy`. After a refused SEARCH or NEXT, NEXT goes on from the last page that was shown.
+- A search, a check, a review of the selection or the judging of a commit gives up after 30 seconds, with `ERR busy`. Such a commit records nothing, and keeps its selection. After a refused SEARCH or NEXT, NEXT goes on from the last page that was shown.
 - When the store is short of room, EMBARGO and REVOKE may use its reserve, and other writes get `ERR full`.
 - A failed LOGIN or an overlong line closes the connection. Any other mistake keeps it open.
 - Commands and tags ignore case. Names are 1 to 64 of `a-z 0-9 - _ .`, a tag is one word of up to 64 bytes, and a caption has up to 2,000 bytes, with its spaces collapsed.

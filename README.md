@@ -130,9 +130,11 @@ The rules that begin "No command" are proved for every change that the server ca
 - Which rights count toward a quota, adding and correcting pictures, DROP, the pages of RIGHTS, and the count of uses that an embargo overlaps.
 - Clients that act at once, and that a confirmed commit survives a crash or a power failure whole.
 - That a change which fails partway, as DIVIDE can, is discarded.
-- The time limits. test/slow_reads.py tries the 30 seconds on the built server.
+- The time limits, and that a refused commit holds up no write. The scripts in test/ try those on the built server.
 
 The forms of names, tags and captions, and that no scope is empty, are checked at run time.
 
 ## Speed
-All data is in memory. On a four-core machine, a million pictures with a grant each took about 250 MB, and a search that had to judge every one took 5 s. Other clients are served during a search, but writes take turns. The slowest commit that was tried held the others up for 5 s, with 100 picks of a picture whose 200 grants set 2,000 territories apart.
+All data is in memory. On a four-core machine, a million pictures with a grant each took about 250 MB, and a search that had to judge every one took 5 s. Other clients are served meanwhile.
+
+Writes take turns. A commit is judged before it takes its turn, so one that's refused there holds up no write. One that passes is judged again in its turn, which usually takes under a millisecond. The slowest that was tried held the other writes up for 17 s, with 100 picks of a picture that had 20,000 uses in 50 territories each.

@@ -8,9 +8,11 @@ import server/listener
 import server/rules
 import ./access { Accounts, User }
 import ./edits
+import ./names { Name }
 import ./orders
 import ./protocol { CustomerRequest, StaffRequest }
 import ./queries
+import ./register { Pick }
 import ./rejection { Rejection }
 import ./reply { Reply }
 import ./search { Search }
@@ -133,13 +135,31 @@ fn respond_to_customer(edit session: Session, request: CustomerRequest) -> Reply
     :drop(picture) => session.drop(picture)
     :review => long_read(state => sessions.review(state, session.customer, session.selection))
     :commit(order) => {
-      response =
-        change(state => orders.commit(edit state, session.customer, order, session.selection))
+      response = commit(session.customer, order, session.selection)
       if response.is_ok() { session.clear_selection() }
       response
     }
     :show_order(order) => orders.show(database.state(), session.customer, order)
   }
+}
+
+// Explaining a refusal can take long, and a customer may ask again and again. So the order is first
+// tried on a copy of the data, where it holds nobody up. The change then judges it afresh.
+fn commit(customer: Name, order: Name, picks: [Pick]) -> Reply {
+  // The trial saves nothing, so only the change may say OK.
+  claim if succeeds and result.is_ok() {
+    any change(_, _) returned saved { identical(saved, result) }
+  }
+
+  trial = long_read(state => {
+    var draft = copy state
+
+    // allow(lost-edit): this is a dry run
+    orders.commit(edit draft, customer, order, picks)
+  })
+
+  if not trial.is_ok() { return trial }
+  change(state => orders.commit(edit state, customer, order, picks))
 }
 
 fn turn_page(edit session: Session, search: Search) -> Reply {

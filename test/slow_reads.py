@@ -1,5 +1,5 @@
 #!/usr/bin/env python3
-"""A search, a check and a review each give up after 30 seconds, and not sooner.
+"""A search, a check, a review and a commit each give up after 30 seconds, and not sooner.
 
 Work takes no time in a scene, so this needs the built server. It starts reads that take some
 seconds, and suspends the server while the clock runs on, so it doesn't need 30 seconds of work.
@@ -39,7 +39,7 @@ try:
         desk.run(f"GRANT maze{n} world all 2027-01-01..")  # So no gap ends the search for one.
 
     # The reads share a core, so the extra reviews slow the others down.
-    requests = ["SELECTION"] * 10 + ["SEARCH puzzle", "CHECK maze0"]
+    requests = ["SELECTION"] * 10 + ["COMMIT late", "SEARCH puzzle", "CHECK maze0"]
     readers = [reader() for _ in requests]
     first_sent = time.monotonic()
     for client, request in zip(readers, requests):
@@ -56,6 +56,10 @@ try:
     for client, request in zip(readers, requests):
         reply = client.read_reply()
         assert reply == ([], "ERR busy that took too long, so try again or ask for less"), request
+
+    # The commit recorded nothing, and kept its selection.
+    assert readers[-3].ask("ORDER late") == ([], "ERR missing there's no order late")
+    assert readers[-3].ask("PICK maze1") == ([], "ERR full a selection has at most 100 picks")
 
     # The session is still there, and the same read succeeds when it has the time.
     readers[-2].timed("SEARCH puzzle", 20, "OK end")
