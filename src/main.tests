@@ -456,6 +456,16 @@ test "whatever fails, a commit happens whole or not at all, and a retry doesn't 
   })
 }
 
+test "a receipt is sent once it's saved, and doesn't wait for the requests behind it" {
+  with_server(() => {
+    add_granted_pictures()
+    send_all("herald", ["WANT fr web 2027-03-01", "PICK p1"])
+    set_disk_fault(:slow(5s))
+    expect send("herald", "COMMIT a\nPICK p2\nCOMMIT b\nPICK p2\nCOMMIT c")
+      == lines(["* 3 p1 fr web 2027-03-01..2027-03-01 shared-use herald a", "OK 1", "OK 1"])
+  })
+}
+
 test "a deal shuts out other customers until it's revoked, and can't overlap their uses" {
   with_server(() => {
     add_granted_pictures()
