@@ -49,6 +49,7 @@ pub fn handle_connection(edit connection: listener.Connection, accounts: Account
   loop {
     connection.mark_idle()
     line = connection.read_line(max_line_size)
+    connection.flush()  // Earlier replies are held back if this line came with their requests.
     response = respond(edit client, accounts, line) catch reason { reply.rejected(reason) }
     connection.send(response.to_text())
     if response.is_last { return }
