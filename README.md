@@ -94,7 +94,7 @@ A **scope** is three words: territories, media and a period. Lists have commas a
 
 Anyone who has signed in may send `SHOW picture`, `TERRITORIES` and `QUIT`.
 
-After `ERR unsure` or a lost reply, a write may or may not have been saved. For a commit, ask with `ORDER`, or commit again under the same name, which gets `ERR exists` if it was saved.
+After `ERR unsure` or a lost reply, a write may or may not have been saved. For a commit, make the same picks and commit again under the same name. If that gets `ERR exists`, `ORDER` shows what was saved. Don't go by `ORDER` alone, since it says `ERR missing` while a commit is still under way. For a grant, an embargo or a deal, look at `RIGHTS`, since one that's sent again is stored again.
 
 ## What's proved
 The proofs are about a request that has been parsed, and the reply that's made for it. They assume that the store's tables work as documented, and say nothing of a call that panics, runs out of time or can't be saved.

@@ -456,6 +456,24 @@ test "whatever fails, a commit happens whole or not at all, and a retry doesn't 
   })
 }
 
+test "a commit whose reply was lost may be saved after ORDER misses it, and a retry is safe" {
+  with_server(() => {
+    add_granted_pictures()
+    choices = ["WANT fr web 2027-03-01", "PICK p1"]
+    send_all("herald", choices)
+    set_disk_fault(:slow(5s))
+    expect write_bytes("herald", "COMMIT a\n", 1s).bytes().is_empty()
+    scenarios.close("herald")
+
+    sign_in("retry", "herald")
+    expect send("retry", "ORDER a") == "ERR missing there's no order a"
+    send_all("retry", choices)
+    expect send("retry", "COMMIT a") == "ERR exists order a is already recorded"
+    expect send("retry", "ORDER a")
+      == "* 3 p1 fr web 2027-03-01..2027-03-01 shared-use herald a\nOK 1"
+  })
+}
+
 test "a receipt is sent once it's saved, and doesn't wait for the requests behind it" {
   with_server(() => {
     add_granted_pictures()
