@@ -96,6 +96,8 @@ fn respond(edit client: Client, accounts: Accounts, line: [u8]) -> Reply {
 }
 
 fn respond_to_staff(accounts: Accounts, request: StaffRequest) -> Reply {
+  claim before edits.run(_, command) { request == :edit_data(command) }
+
   match request {
     :list_rights(picture, after) => queries.list_rights(database.state(), picture, after)
     :edit_data(command) => {
@@ -120,6 +122,20 @@ fn respond_to_customer(edit session: Session, request: CustomerRequest) -> Reply
   // Checks and pages are judged by the terms that are in force.
   claim before sessions.check(_, _, terms) { terms == (old session).proposal() }
   claim before Search.page(_, _, terms) { terms == (old session).proposal() }
+
+  // Each command is given what the request named.
+  claim before Session.want(_, _, scope, is_exclusive) { request == :want(scope, is_exclusive) }
+  claim before sessions.check(_, picture, _) { request == :check(picture) }
+  claim before Session.pick(_, _, picture) { request == :pick(picture) }
+  claim before orders.commit(_, _, order, _) { request == :commit(order) }
+  claim before orders.show(_, _, order) {
+    request == :show_order(order) or request == :commit(order)
+  }
+
+  claim before Search.page(search, _, _) {
+    request == :search(search)
+      or (request is :next_page and old session.unfinished_search == search)
+  }
 
   match request {
     :want(scope, is_exclusive) => session.want(database.state(), scope, is_exclusive)
