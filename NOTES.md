@@ -8,6 +8,13 @@ SPEC.md is a short brief. These are the readings that were chosen, for the owner
 - **Who may ask for exclusivity?** Any customer, for any period, with no approval or price. Staff can revoke a use.
 - **May a use lie in the past?** Yes, since pictures are sometimes licensed after they ran. The server never looks at today's date.
 - **May a customer learn that others use a picture, and how busy they are?** Yes, though never who. An explanation shows where and when someone is in the way, and rights are numbered across all pictures, so the gaps between a customer's receipts count everyone else's.
+- **Should a refused WANT cancel the earlier terms?** It doesn't. So a client that sends a mistyped WANT, a PICK and a COMMIT without reading the replies records a use on the old terms, which only staff can revoke. The alternative is to refuse every PICK until a WANT succeeds.
+- **May a picture that has 200 rights still be embargoed?** Not until staff revoke one of them. The alternative is a separate quota for embargoes, so that a picture can always be pulled at once.
+- **Should withdrawing a grant say how many recorded uses relied on it?** It doesn't, though an embargo says how many it overlaps.
+- **Is the same grant, sent twice, one right or two?** Two, so revoking one leaves the picture cleared. The alternative is to reply with the first one's number.
+- **Should a customer have limits on connections, work and room in the store?** There are only the quotas below, since customers are known, and a restart can take a token away. So one can fill the store, slow everyone's searches and commits from hundreds of connections, or give some pictures so many uses that a worldwide search of their tag runs out of time.
+- **Should tags ignore accents too?** They don't, so `evry` doesn't find `évry`, nor `izmir` `İzmir`.
+- **May a caption have marks that set the direction of text?** They're refused, as unsafe to print, though Arabic and Hebrew captions often have them.
 
 ## Rules that must always hold
 1. A picture is called cleared, and a use of it is recorded, only if every territory, medium and day that I asked for is granted, by one grant or several, and none is embargoed or exclusive to someone else.
@@ -22,6 +29,7 @@ SPEC.md is a short brief. These are the readings that were chosen, for the owner
 - A selection belongs to one connection. It's emptied by a successful commit, kept after a refused one, and lost when the connection closes, which happens after 30 idle minutes.
 - A picture can be picked several times on different terms. The same pick twice counts once.
 - A refused WANT leaves the earlier terms in force, so a client should read its replies before it commits.
+- Requests that are sent together are answered in order, and each reply is sent before the next request is begun.
 - A customer's own uses and deals never block that customer. Recording a use permits nothing further.
 - Search pages go in order of the pictures' names, and each page is judged by the terms and rights as they are then. Blocked pictures aren't listed.
 - A customer is their name in CUSTOMER_TOKENS, and a deal can only name one who is there. Tokens are read at startup.
@@ -30,7 +38,7 @@ SPEC.md is a short brief. These are the readings that were chosen, for the owner
 - A search, a check, a review of the selection or the judging of a commit gives up after 30 seconds, with `ERR busy`. Such a commit records nothing, and keeps its selection. After a refused SEARCH or NEXT, NEXT goes on from the last page that was shown.
 - When the store is short of room, EMBARGO and REVOKE may use its reserve, and other writes get `ERR full`.
 - A failed LOGIN or an overlong line closes the connection. Any other mistake keeps it open.
-- Commands and tags ignore case. Names are 1 to 64 of `a-z 0-9 - _ .`, a tag is one word of up to 64 bytes, and a caption has up to 2,000 bytes, with its spaces collapsed.
+- A command's first word and tags ignore case, but media and words such as `exclusive` are in lower case. Names are 1 to 64 of `a-z 0-9 - _ .`, a tag is one word of up to 64 bytes, and a caption has up to 2,000 bytes, with its spaces collapsed.
 - A line has up to 16,384 bytes, a list 50 tags or 50 territories (apart from DIVIDE's), and a selection 100 picks.
 - There can be 2,000 territories. Down any one chain of divisions, the numbers of parts multiply to at most 2^62.
 - A picture has up to 200 grants, embargoes and deals. A customer has up to 1,000 uses of one picture, and a million orders.

@@ -105,7 +105,7 @@ The proofs are about a request that has been parsed, and the reply that's made f
 - Checks and pages use the session's current terms, and a pick keeps the terms that it was made on. A WANT that names an unknown territory changes nothing.
 
 **Commits**
-- COMMIT's reply is `OK` exactly when the order is new, isn't empty, is within the quotas and has every pick cleared. It then adds one use for each pick, on the terms that were picked, and changes no other right or order. One that's refused changes nothing.
+- COMMIT's reply is `OK` exactly when the order is new, isn't empty, is within the quotas and has every pick cleared. It then adds one use for each pick, on the terms that were picked, and changes no other right or order. One that's refused changes nothing. `OK` comes only from the change that saves the order.
 - No command records a use that wasn't cleared, or makes an exclusive use or deal overlap another customer's use or deal.
 - No command forgets an order, adds a use to an old one, alters a right or gives out a right's number again.
 
@@ -127,7 +127,8 @@ The rules that begin "No command" are proved for every change that the server ca
 ## What's only tested
 - Parsing a line, turning dates into numbers and back, the wording of an explanation's rows and of a receipt, and that each reply is sent. src/sessions.tests compares most of that with a plain model, while territories are being divided.
 - Sign-in, which decides who a client is, and that the session remembers where a search has got to.
-- Which rights count toward a quota, adding and correcting pictures, DROP, the pages of RIGHTS, and the count of uses that an embargo overlaps.
+- Which rights count toward a quota, adding and correcting pictures, DROP, that a commit empties the selection, and the pages of RIGHTS.
+- The number that staff are told for a new right, and the count of uses that an embargo overlaps.
 - Clients that act at once, and that a confirmed commit survives a crash or a power failure whole.
 - That a change which fails partway, as DIVIDE can, is discarded.
 - The time limits, and that a refused commit holds up no write. The scripts in test/ try those on the built server.
