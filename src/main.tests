@@ -29,8 +29,8 @@ fn sign_in(connection: Str, user: Str) {
 
 // Sends a request on the named connection, which stays open. Returns the reply, which is empty if
 // there wasn't one.
-fn send(connection: Str, request: Str) -> Text {
-  write_bytes(connection, "{request}\n", 10s).bytes().utf8_lossy().trim_end()
+fn send(connection: Str, request: [u8]) -> Text {
+  write_bytes(connection, concat([request, "\n"]), 10s).bytes().utf8_lossy().trim_end()
 }
 
 fn lines(expected: [Text]) -> Text { expected.join("\n") }
@@ -50,6 +50,13 @@ fn add_basics() {
     "PICTURE p1 flood,paris The Seine in flood",
     "PICTURE p2 flood,york The Ouse in flood",
   ])
+}
+
+// Adds some territories, and the picture seine with grant 1, for all of Europe.
+fn add_seine() {
+  send_all("desk", ["DIVIDE world europe,us", "DIVIDE europe fr,de,uk"])
+  expect send("desk", "PICTURE seine flood The Seine") == "OK"
+  expect send("desk", "GRANT seine europe all 2027-01-01..") == "OK 1"
 }
 
 test "a picture is added once, can be corrected, and survives a power failure" {
@@ -187,7 +194,7 @@ test "CHECK says what's blocked and what remains, in the fewest territories" {
       "GRANT p1 uk print,web 2027-01-01..2027-03-20",
       "EMBARGO p1 world web 2027-02-01..2027-03-04",
     ])
-    expect send("herald", "CHECK p1") == "ERR first say where, how and when with WANT"
+    expect send("herald", "CHECK p1") == no_terms
     expect send("desk", "CHECK p1") == "ERR denied that's for customers"
 
     expect send("herald", "WANT europe print 2027-03-01..2027-03-20")
@@ -218,7 +225,7 @@ test "a search shows the pictures that have all its tags and are at least partly
       "GRANT p1 europe all 2027-01-01..",
       "GRANT p2 uk all 2027-01-01..",
     ])
-    expect send("herald", "SEARCH flood") == "ERR first say where, how and when with WANT"
+    expect send("herald", "SEARCH flood") == no_terms
 
     send_all("herald", ["WANT fr,uk web 2027-03-01"])
     expect send("herald", "SEARCH flood")
@@ -275,25 +282,76 @@ test "the next page is judged by the terms that are wanted by then" {
   })
 }
 
-test "a refused WANT leaves the earlier terms in force" {
+const no_terms = "ERR first say where, how and when with WANT"
+
+test "a refused WANT leaves no terms, so the lines that were sent with it license nothing" {
   with_server(() => {
-    add_basics()
-    send_all("desk", ["GRANT p1 fr web 2027-01-01.."])
-    send_all("herald", ["WANT fr web 2027-03-01"])
-    for (terms, code) in [
-      ("de,mars print 2027-04-01 exclusive", "missing"),
-      ("de radio 2027-04-01 exclusive", "bad"),
-      ("de print 2027-04-02..2027-04-01 exclusive", "bad"),
-      ("de print 2027-04-01 sole", "bad"),
-    ] {
-      expect send("herald", "WANT {terms}").starts_with("ERR {code} ")
-      expect send("herald", "SEARCH flood") == "* p1 cleared The Seine in flood\nOK end"
-      expect send("herald", "CHECK p1") == "* p1 open fr web 2027-03-01..2027-03-01\nOK cleared"
-      expect send("herald", "PICK p1") == "OK 1"
+    add_seine()
+    usage = "bad usage: WANT territories media period [shared|exclusive]"
+    mistakes: List<(List<u8>, Text)> = [
+      (concat(["WANT uk web 2027-04-01..2027-04-31"]), "bad a day is a real date, as YYYY-MM-DD"),
+      (concat(["WANT uk web 2027-04-02..2027-04-01"]), "bad the period ends before it starts"),
+      (concat(["WANT uk web 2027-04-01 sole"]), usage),
+      (concat(["want"]), usage),
+      (concat(["WANT uk web"]), usage),
+      (concat(["WANT mars web 2027-04-01"]), "missing there's no territory mars"),
+      (concat(["WANT ", [0xff, 0xfe]]), "bad a request has to be UTF-8"),
+    ]
+
+    for (mistake, complaint) in mistakes {
+      requests = concat([
+        "WANT fr print 2027-03-01..2027-03-31 exclusive\n",
+        mistake,
+        "\nPICK seine\nCHECK seine\nCOMMIT april",
+      ])
+
+      expect send("herald", requests) == lines([
+        "OK fr print 2027-03-01..2027-03-31 exclusive",
+        "ERR {complaint}",
+        no_terms,
+        no_terms,
+        "ERR first choose some pictures with PICK",
+      ])
     }
 
-    expect send("herald", "COMMIT a")
-      == "* 2 p1 fr web 2027-03-01..2027-03-01 shared-use herald a\nOK 1"
+    expect send("desk", "RIGHTS seine")
+      == "* 1 seine europe print,web,social,broadcast,outdoor 2027-01-01.. grant\nOK end"
+  })
+}
+
+test "earlier picks outlast a refused WANT, and can be reviewed, dropped and committed" {
+  with_server(() => {
+    add_seine()
+    send_all("desk", ["PICTURE ouse flood The Ouse"])
+    send_all("herald", ["WANT fr print 2027-03-01"])
+    expect send("herald", "PICK seine\nPICK ouse") == "OK 1\nOK 2"
+    expect send("herald", "WANT uk radio 2027-04-01").starts_with("ERR bad ")
+    expect send("herald", "PICK seine") == no_terms
+    expect send("herald", "DROP ouse") == "OK 1"
+    expect send("herald", "SELECTION")
+      == "* seine cleared fr print 2027-03-01..2027-03-01 shared\nOK 1"
+    expect send("herald", "COMMIT march")
+      == "* 2 seine fr print 2027-03-01..2027-03-01 shared-use herald march\nOK 1"
+  })
+}
+
+test "a search waits out a refused WANT, and then goes on from the last page shown" {
+  with_server(() => {
+    add_seine()
+    pictures = List.filled_by(21, i => "p{(i + 1).zero_pad(2)}")
+    for name in pictures {
+      send_all("desk", ["PICTURE {name} snow Snow", "GRANT {name} world all 2027-01-01.."])
+    }
+
+    send_all("herald", ["WANT fr print 2027-03-01"])
+    expect send("herald", "PICK nothing") == "ERR missing there's no picture nothing"
+    expect send("herald", "SEARCH snow")
+      == lines(pictures[..20].map(name => "* {name} cleared Snow") + ["OK more"])
+
+    expect send("herald", "WANT mars print 2027-03-01") == "ERR missing there's no territory mars"
+    expect send("herald", "NEXT\nSEARCH snow") == lines([no_terms, no_terms])
+    send_all("herald", ["WANT us web 2027-03-01"])
+    expect send("herald", "NEXT") == "* p21 cleared Snow\nOK end"
   })
 }
 
@@ -301,7 +359,7 @@ test "each pick keeps its own terms, and a selection belongs to one connection" 
   with_server(() => {
     add_basics()
     send_all("desk", ["GRANT p1 fr all 2027-01-01.."])
-    expect send("herald", "PICK p1") == "ERR first say where, how and when with WANT"
+    expect send("herald", "PICK p1") == no_terms
 
     send_all("herald", ["WANT fr web 2027-03-01"])
     expect send("herald", "PICK p1\nPICK p1\nPICK p2") == "OK 1\nOK 1\nOK 2"
