@@ -355,6 +355,37 @@ test "a search waits out a refused WANT, and then goes on from the last page sho
   })
 }
 
+test "a mistake cancels the terms just when the line's first word is WANT" {
+  with_server(() => {
+    add_seine()
+    cancels = each(true, false)
+    starts: List<Text> = if cancels {
+      ["WANT", "want", "wAnT", " \tWANT"]
+    } else {
+      ["WNAT", "WANTED", "WAN", "WANT,", "WANT\u{a0}", "x WANT", "", "PICK", "SEARCH", "GRANT"]
+    }
+
+    rests: List<List<u8>> = [
+      [],
+      concat([" mars web 2027-04-01"]),
+      concat(["\tUK web 2027-04-01"]),
+      concat(["\r uk web 2027-04-01 shared please"]),
+      concat([" {"uk,".repeat(50)}uk web 2027-04-01"]),
+      concat([" uk web 2027-04-01", [0]]),
+      concat([" uk web 2027-04-01 ", [0xc3]]),
+    ]
+
+    cleared = "* seine open fr print 2027-03-01..2027-03-01\nOK cleared"
+    for start in starts {
+      for rest in rests {
+        send_all("herald", ["WANT fr print 2027-03-01"])
+        expect send("herald", concat([start, rest])).starts_with("ERR ")
+        expect send("herald", "CHECK seine") == if cancels { no_terms } else { cleared }
+      }
+    }
+  })
+}
+
 test "each pick keeps its own terms, and a selection belongs to one connection" {
   with_server(() => {
     add_basics()

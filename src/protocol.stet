@@ -35,27 +35,27 @@ pub type Edit =
   | deal(picture: Name, customer: Name, scope: NamedScope)
   | revoke(picture: Name, id: RightId)
 
-table Verb    | arguments: Str {
-  picture     | "picture tags caption"
-  caption     | "picture tags caption"
-  divide      | "territory parts"
-  grant       | "picture territories media period"
-  embargo     | "picture territories media period"
-  deal        | "picture customer territories media period"
-  revoke      | "picture number"
-  rights      | "picture [after]"
-  want        | "territories media period [shared|exclusive]"
-  search      | "tags [cleared]"
-  next        | ""
-  check       | "picture"
-  pick        | "picture"
-  drop        | "picture"
-  selection   | ""
-  commit      | "order"
-  order       | "order"
-  territories | ""
-  show        | "picture"
-  quit        | ""
+pub table Verb | arguments: Str {
+  picture      | "picture tags caption"
+  caption      | "picture tags caption"
+  divide       | "territory parts"
+  grant        | "picture territories media period"
+  embargo      | "picture territories media period"
+  deal         | "picture customer territories media period"
+  revoke       | "picture number"
+  rights       | "picture [after]"
+  want         | "territories media period [shared|exclusive]"
+  search       | "tags [cleared]"
+  next         | ""
+  check        | "picture"
+  pick         | "picture"
+  drop         | "picture"
+  selection    | ""
+  commit       | "order"
+  order        | "order"
+  territories  | ""
+  show         | "picture"
+  quit         | ""
 }
 
 // Returns the token in a connection's first line.
@@ -66,12 +66,20 @@ pub fn parse_login(line: [u8]) -> Text {
   }
 }
 
-pub fn parse(line: [u8]) -> Request {
-  text = line.utf8() else fail Rejection(:bad, "a request has to be UTF-8")
-  words = text.words().list()
-  verb = Verb.from_name((words.first() else "").lower_ascii())
-    else fail Rejection(:unknown, "there's no such command")
+// Returns the command that the line's first word names, whatever is wrong with the rest.
+pub fn verb_of(line: [u8]) -> Verb? {
+  first_word = try line.words().first()
+  Verb.from_name((try first_word.utf8()).lower_ascii())
+}
 
+pub fn parse(line: [u8]) -> Request {
+  claim if succeeds {
+    (result is :for_customer(:want(_, _))) == (verb_of(line) is some(:want))
+  }
+
+  text = line.utf8() else fail Rejection(:bad, "a request has to be UTF-8")
+  verb = verb_of(line) else fail Rejection(:unknown, "there's no such command")
+  words = text.words().list()
   arguments = words[1..]
   if parse_edit(verb, arguments) is some(command) { return :for_staff(:edit_data(command)) }
   if parse_for_customer(verb, arguments) is some(request) { return :for_customer(request) }

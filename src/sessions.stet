@@ -15,7 +15,7 @@ const max_picks = 100
 
 pub type Session {
   pub readonly customer: Name,
-  wanted: Proposal? = none,
+  pub readonly wanted: Proposal? = none,
   pub unfinished_search: Search? = none,
   pub readonly selection: List<Pick> = [],
 }

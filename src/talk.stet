@@ -81,6 +81,18 @@ fn respond(edit client: Client, accounts: Accounts, line: [u8]) -> Reply {
     client is :customer(now) and now.customer == was.customer
   }
 
+  // **Terms.** They come from the last WANT, so there are none if it was refused, and it changes
+  // nothing else. No other line touches them.
+  claim if old client is :customer(was) and client is :customer(now) {
+    if protocol.verb_of(line) is some(:want) {
+      (if succeeds { Session.want returned _ } else { now.wanted is none })
+        and now.selection == was.selection
+        and now.unfinished_search == was.unfinished_search
+    } else {
+      now.wanted == was.wanted
+    }
+  }
+
   match protocol.parse(line) {
     :query(query) => queries.run(database.state(), query)
     :for_staff(request) => {
