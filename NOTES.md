@@ -8,7 +8,6 @@ SPEC.md is a short brief. These are the readings that were chosen, for the owner
 - **Who may ask for exclusivity?** Any customer, for any period, with no approval or price. Staff can revoke a use.
 - **May a use lie in the past?** Yes, since pictures are sometimes licensed after they ran. The server never looks at today's date.
 - **May a customer learn that others use a picture, and how busy they are?** Yes, though never who. An explanation shows where and when someone is in the way, and rights are numbered across all pictures, so the gaps between a customer's receipts count everyone else's.
-- **Should a refused WANT cancel the earlier terms?** It doesn't. So a client that sends a mistyped WANT, a PICK and a COMMIT without reading the replies records a use on the old terms, which only staff can revoke. The alternative is to refuse every PICK until a WANT succeeds.
 - **May a picture that has 200 rights still be embargoed?** Not until staff revoke one of them. The alternative is a separate quota for embargoes, so that a picture can always be pulled at once.
 - **Should withdrawing a grant say how many recorded uses relied on it?** It doesn't, though an embargo says how many it overlaps.
 - **Is the same grant, sent twice, one right or two?** Two, so revoking one leaves the picture cleared. The alternative is to reply with the first one's number.
@@ -23,12 +22,12 @@ SPEC.md is a short brief. These are the readings that were chosen, for the owner
 4. When I'm refused, the territories, media and days that I'm shown are exactly the blocked ones.
 5. A commit that was confirmed survives a crash, and sending it again never records it twice.
 6. Only staff change pictures, territories and rights, and no customer learns who else uses a picture.
+7. No pick is made on terms that I set before my last WANT.
 
 ## Other rules
 - A pick reserves nothing, and is accepted even if it's blocked. Only a commit decides.
 - A selection belongs to one connection. It's emptied by a successful commit, kept after a refused one, and lost when the connection closes, which happens after 30 idle minutes.
 - A picture can be picked several times on different terms. The same pick twice counts once.
-- A refused WANT leaves the earlier terms in force, so a client should read its replies before it commits.
 - Requests that are sent together are answered in order, and each reply is sent before the next request is begun.
 - A customer's own uses and deals never block that customer. Recording a use permits nothing further.
 - Search pages go in order of the pictures' names, and each page is judged by the terms and rights as they are then. Blocked pictures aren't listed.

@@ -85,7 +85,7 @@ A **scope** is three words: territories, media and a period. Lists have commas a
 
 | Customers | |
 |-|-|
-| `WANT scope [shared\|exclusive]` | Sets the terms for searches, checks and picks from now on. |
+| `WANT scope [shared\|exclusive]` | Sets the terms for searches, checks and picks from now on. If it's refused, there are none. |
 | `SEARCH tags [cleared]` | Lists 20 pictures that have all the tags and are `cleared` or `partial`, or only the cleared ones. After `OK more`, `NEXT` turns the page. |
 | `CHECK picture` | Lists what's `open` and what's blocked: `no-grant`, `embargo`, `exclusive` (to someone else) or `in-use` (by someone else, if you want it exclusively). |
 | `PICK picture` | Adds it to the selection on the current terms. `DROP picture` removes its picks, and `SELECTION` shows how each pick stands. |
@@ -93,6 +93,8 @@ A **scope** is three words: territories, media and a period. Lists have commas a
 | `ORDER order` | Lists an order's uses. |
 
 Anyone who has signed in may send `SHOW picture`, `TERRITORIES` and `QUIT`.
+
+Any refused line whose first word is `WANT`, in any case, leaves the session with no terms. `PICK`, `CHECK`, `SEARCH` and `NEXT` then get `ERR first` until a `WANT` succeeds, after which `NEXT` goes on from the last page shown. Earlier picks keep their terms, and can still be committed. No other mistake cancels the terms. A misspelled first word, such as `WNAT`, doesn't, so a `PICK` that's sent with it is made on the earlier terms.
 
 After `ERR unsure` or a lost reply, a write may or may not have been saved. For a commit, make the same picks and commit again under the same name. If that gets `ERR exists`, `ORDER` shows what was saved. Don't go by `ORDER` alone, since it says `ERR missing` while a commit is still under way. For a grant, an embargo or a deal, look at `RIGHTS`, since one that's sent again is stored again.
 
@@ -102,7 +104,8 @@ The proofs are about a request that has been parsed, and the reply that's made f
 **Clearance**
 - CHECK, SELECTION and a search call a picture cleared exactly when every place, medium and day that's wanted is granted, by one grant or several, and nothing restricts it. It's blocked exactly when none is usable.
 - A search page has the next pictures that have all the tags and are cleared, or partly cleared if those were asked for. They're in order of name, none is skipped, and it ends with `more` exactly when another is left.
-- Checks and pages use the session's current terms, and a pick keeps the terms that it was made on. A WANT that names an unknown territory changes nothing.
+- Checks and pages use the session's current terms, and a pick keeps the terms that it was made on.
+- The terms come from the last WANT. One that's refused, for any reason, leaves none, and keeps the selection and the search. No other line changes them. Telling that a line's first word is WANT is only tested.
 
 **Commits**
 - COMMIT's reply is `OK` exactly when the order is new, isn't empty, is within the quotas and has every pick cleared. It then adds one use for each pick, on the terms that were picked, and changes no other right or order. One that's refused changes nothing. `OK` comes only from the change that saves the order.

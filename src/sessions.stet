@@ -39,6 +39,8 @@ pub fn Session.want(edit self, state: State, scope: NamedScope, is_exclusive: Bo
   reply.ok(notation.terms_text(state.atlas, proposal))
 }
 
+pub fn Session.clear_terms(edit self) { @wanted = none }
+
 pub fn Session.proposal(self) -> Proposal {
   claim if @wanted is some(terms) { succeeds and result == terms } else { fails }
 

@@ -93,6 +93,11 @@ fn respond(edit client: Client, accounts: Accounts, line: [u8]) -> Reply {
     }
   }
 
+  // This comes before anything that could refuse the line.
+  if protocol.verb_of(line) is some(:want) and edit client is :customer(session) {
+    session.clear_terms()
+  }
+
   match protocol.parse(line) {
     :query(query) => queries.run(database.state(), query)
     :for_staff(request) => {
