@@ -173,6 +173,69 @@ test "staff add, list and revoke a picture's rights" {
   })
 }
 
+test "a grant that's sent again is stored once, so revoking it blocks the picture" {
+  with_server(() => {
+    add_seine()
+    respelled = "GRANT seine uk,fr,de print,web,social,broadcast,outdoor 2027-01-01.."
+    expect send("desk", respelled) == "OK 1 already granted"
+
+    power_loss()
+    start([])
+    sign_in("staff", "desk")
+    sign_in("editor", "herald")
+    expect send("staff", respelled) == "OK 1 already granted"
+    expect send("staff", "REVOKE seine 1") == "OK"
+    send_all("editor", ["WANT fr print 2027-03-01"])
+    expect status(send("editor", "CHECK seine")) == "OK blocked"
+    expect send("staff", "GRANT seine europe all 2027-01-01..") == "OK 2"
+  })
+}
+
+test "a grant inside another is a right of its own, and so is a repeated embargo or deal" {
+  with_server(() => {
+    add_seine()
+    expect send("desk", "GRANT seine fr all 2027-01-01..") == "OK 2"
+    expect send("desk", "EMBARGO seine fr all 2027-01-01..") == "OK 3"
+    expect send("desk", "EMBARGO seine fr all 2027-01-01..") == "OK 4"
+    send_all("desk", ["DIVIDE fr paris,rest-of-fr"])
+    expect send("desk", "GRANT seine paris,rest-of-fr all 2027-01-01..") == "OK 2 already granted"
+    expect send("desk", "GRANT seine fr,paris all 2027-01-01..9999-12-31") == "OK 2 already granted"
+
+    expect send("desk", "DEAL seine herald us all 2027-01-01..") == "OK 5"
+    expect send("desk", "DEAL seine herald us all 2027-01-01..") == "OK 6"
+    expect send("desk", "GRANT seine us all 2027-01-01..") == "OK 7"
+  })
+}
+
+test "when a grant is sent on two connections at once, it's stored once" {
+  with_server(() => {
+    add_seine()
+    sign_in("colleague", "desk")
+    replies = simulate(
+      only: [],
+      () => tasks.map(["desk", "colleague"], name => send(name, "GRANT seine us web 2027-01-01..")),
+    )
+    expect replies.sorted() == ["OK 2", "OK 2 already granted"]
+    expect send("desk", "RIGHTS seine 1") == "* 2 seine us web 2027-01-01.. grant\nOK end"
+  })
+}
+
+test "whatever fails, a grant that's called already granted is saved, and a retry isn't a second" {
+  with_server(() => {
+    add_seine()
+    sign_in("colleague", "desk")
+    grant = "GRANT seine us web 2027-01-01.."
+    replies = simulate(() => tasks.map(["desk", "colleague"], name => send(name, grant)))
+
+    power_loss()
+    start([])
+    sign_in("retry", "desk")
+    retried = send("retry", grant)
+    if replies.any(reply => reply.starts_with("OK")) { expect retried == "OK 2 already granted" }
+    expect send("retry", "RIGHTS seine 1") == "* 2 seine us web 2027-01-01.. grant\nOK end"
+  })
+}
+
 test "RIGHTS says more only when a right is left for another page" {
   with_server(() => {
     add_basics()
