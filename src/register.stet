@@ -141,7 +141,23 @@ pub spec fn Register.adds_only_cleared_uses(self, before: Register) -> Bool {
   }
 }
 
+// Whether each new grant is the only one that its picture has for just that scope.
+pub spec fn Register.repeats_no_grant(self, before: Register) -> Bool {
+  every key: Key, other: RightId {
+    if before.rows.row(key) is none and @rows.row(key) is some(right) and right.kind is :grant {
+      other == key.1 or not @is_grant_for(key.0, other, right.scope)
+    }
+  }
+}
+
 // ## Reading
+
+// Whether this right is a grant for just these places, media and days.
+pub spec fn Register.is_grant_for(self, picture: Name, id: RightId, scope: Scope) -> Bool {
+  @rows.row((picture, id)) is some(right)
+    and right.kind is :grant
+    and scopes.are_same(right.scope, scope)
+}
 
 // The picture's rights, in the order of their numbers.
 pub spec fn Register.held(self, picture: Name) -> [Right] {

@@ -19,6 +19,10 @@ pub spec fn covers(scopes: [Scope], point: Point) -> Bool {
   any scope in scopes { scope.has(point) }
 }
 
+pub spec fn are_same(first: Scope, second: Scope) -> Bool {
+  every point: Point { first.has(point) == second.has(point) }
+}
+
 // No scope is empty, and this is the point that shows it.
 pub spec fn Scope.first_point(self) -> Point {
   claim @has(result)

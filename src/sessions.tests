@@ -129,6 +129,7 @@ type Pair {
   last_id: Int = 0,
   territories: List<Text> = ["world"],
   divisions_made: Size = 0,
+  sent_by_staff: List<Text> = [],  // scopes, including those of rights that are gone
 }
 
 fn Pair.one_of(edit self, choices: [Str]) -> Text { choices[@rng.below(choices.size)] }
@@ -141,6 +142,27 @@ fn Pair.any_scope(edit self, max_days: Int) -> Text {
   first = 10 + @rng.below(6)
   last = if @rng.below(8) == 0 { "" } else { "2027-03-{first + @rng.below(max_days)}" }
   "{places} {@one_of(["print", "web", "web,print"])} 2027-03-{first}..{last}"
+}
+
+// Writes a scope backward, and with the parts in place of each territory that has been divided.
+fn Pair.respell(self, scope: Str) -> Text {
+  [places, media, period] = scope.words().list() else panic("{scope} isn't a scope")
+  parts = places.split(',').map(name => {
+    Text(divisions[..@divisions_made].first_where(division => division.0 == name)?.1 else name)
+  })
+
+  "{parts.reversed().join(",")} {media.split(',').list().reversed().join(",")} {period}"
+}
+
+// Staff often send a scope that they've sent before.
+fn Pair.staff_scope(edit self, max_days: Int) -> Text {
+  if @rng.below(4) == 0 and @rng.choice(@sent_by_staff) is some(earlier) {
+    return @respell(earlier)
+  }
+
+  scope = @any_scope(max_days)
+  @sent_by_staff.push(scope)
+  scope
 }
 
 fn Pair.run_edit(edit self, line: Str) -> Reply {
@@ -162,7 +184,7 @@ fn Pair.divide_step(edit self) {
 
 fn Pair.staff_step(edit self, verb: Str) {
   picture = @one_of(["p1", "p2"])
-  scope = @any_scope(if verb == "GRANT" { 9 } else { 2 })
+  scope = @staff_scope(if verb == "GRANT" { 9 } else { 2 })
   fact = Fact {
     picture,
     cells: cells_in(scope),
@@ -170,8 +192,19 @@ fn Pair.staff_step(edit self, verb: Str) {
     is_embargo: verb == "EMBARGO",
   }
 
-  if verb != "DEAL" {
-    expect @run_edit("{verb} {picture} {scope}").is_ok()
+  if verb == "GRANT" {
+    status = status_of(@run_edit("GRANT {picture} {scope}"))
+    if @facts.keys().filter(id => @facts[id] == fact).min() is some(id) {
+      expect status == "OK {id} already granted"
+      return
+    }
+
+    expect status == "OK {@last_id + 1}"
+    return @remember(fact)
+  }
+
+  if verb == "EMBARGO" {
+    expect @run_edit("EMBARGO {picture} {scope}").is_ok()
     return @remember(fact)
   }
 

@@ -27,6 +27,9 @@ pub State is saved_state.Stored {
     // No command alters a right, or gives its number to another.
     proved require after.register.never_rewrites(before.register)
 
+    // No command adds a grant that the picture has already, which would outlive a REVOKE of it.
+    proved require after.register.repeats_no_grant(before.register)
+
     // No command puts another customer's use in an order, where ORDER would show it.
     proved require if before.register.has_sound_orders() { after.register.has_sound_orders() }
 
