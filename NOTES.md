@@ -10,7 +10,6 @@ SPEC.md is a short brief. These are the readings that were chosen, for the owner
 - **May a customer learn that others use a picture, and how busy they are?** Yes, though never who. An explanation shows where and when someone is in the way, and rights are numbered across all pictures, so the gaps between a customer's receipts count everyone else's.
 - **May a picture that has 200 rights still be embargoed?** Not until staff revoke one of them. The alternative is a separate quota for embargoes, so that a picture can always be pulled at once.
 - **Should withdrawing a grant say how many recorded uses relied on it?** It doesn't, though an embargo says how many it overlaps.
-- **Is the same grant, sent twice, one right or two?** Two, so revoking one leaves the picture cleared. The alternative is to reply with the first one's number.
 - **Should a customer have limits on connections, work and room in the store?** There are only the quotas below, since customers are known, and a restart can take a token away. So one can fill the store, slow everyone's searches and commits from hundreds of connections, or give some pictures so many uses that a worldwide search of their tag runs out of time.
 - **Should tags ignore accents too?** They don't, so `evry` doesn't find `évry`, nor `izmir` `İzmir`.
 - **May a caption have marks that set the direction of text?** They're refused, as unsafe to print, though Arabic and Hebrew captions often have them.
@@ -23,6 +22,7 @@ SPEC.md is a short brief. These are the readings that were chosen, for the owner
 5. A commit that was confirmed survives a crash, and sending it again never records it twice.
 6. Only staff change pictures, territories and rights, and no customer learns who else uses a picture.
 7. No pick is made on terms that I set before my last WANT.
+8. No GRANT gives a picture a second grant for just the same places, media and days.
 
 ## Other rules
 - A pick reserves nothing, and is accepted even if it's blocked. Only a commit decides.

@@ -94,9 +94,11 @@ A **scope** is three words: territories, media and a period. Lists have commas a
 
 Anyone who has signed in may send `SHOW picture`, `TERRITORIES` and `QUIT`.
 
+A `GRANT` for just the same places, media and days as a grant that the picture has now, however they're spelled, stores nothing and replies `OK 7 already granted` with that grant's number, even at the picture's quota. If an earlier release saved it several times, those all stay, and the reply names the lowest. A grant that only overlaps another, or lies inside it, is a right of its own, and so is one that's sent again after it was revoked.
+
 Any refused line whose first word is `WANT`, in any case, leaves the session with no terms. `PICK`, `CHECK`, `SEARCH` and `NEXT` then get `ERR first` until a `WANT` succeeds, after which `NEXT` goes on from the last page shown. Earlier picks keep their terms, and can still be committed. No other mistake cancels the terms. A misspelled first word, such as `WNAT`, doesn't, so a `PICK` that's sent with it is made on the earlier terms.
 
-After `ERR unsure` or a lost reply, a write may or may not have been saved. For a commit, make the same picks and commit again under the same name. If that gets `ERR exists`, `ORDER` shows what was saved. Don't go by `ORDER` alone, since it says `ERR missing` while a commit is still under way. For a grant, an embargo or a deal, look at `RIGHTS`, since one that's sent again is stored again.
+After `ERR unsure` or a lost reply, a write may or may not have been saved. For a commit, make the same picks and commit again under the same name. If that gets `ERR exists`, `ORDER` shows what was saved. Don't go by `ORDER` alone, since it says `ERR missing` while a commit is still under way. Send a grant again. For an embargo or a deal, look at `RIGHTS`, since one that's sent again is stored again.
 
 ## What's proved
 The proofs are about a request that has been parsed, and the reply that's made for it. They assume that the store's tables work as documented, and say nothing of a call that panics, runs out of time or can't be saved.
@@ -119,7 +121,8 @@ The proofs are about a request that has been parsed, and the reply that's made f
 **Territories and rights**
 - After DIVIDE, the parts are apart and make up the whole. No command changes the places that a territory has, and no two undivided territories share one. A valid division is accepted.
 - A list of territories stands for just their places, and the names that are found for some places make up just those. That they're the fewest is only tested.
-- GRANT, EMBARGO and DEAL store just the right that was asked for, and REVOKE removes just the one that was named. A valid one is accepted, within the picture's quota.
+- No command gives a picture a second grant for just the same places, media and days. A GRANT that would is accepted, even at the quota, and changes nothing.
+- Any other GRANT, and EMBARGO and DEAL, store just the right that was asked for, and REVOKE removes just the one that was named. A valid one is accepted, within the picture's quota.
 
 **Who may do and see what**
 - Only a client who is signed in as staff reaches the commands that change pictures, territories and rights, or list a picture's rights. A customer commits and reads orders only under their own name, and an order lists only their own uses.
@@ -131,7 +134,7 @@ The rules that begin "No command" are proved for every change that the server ca
 - Parsing a line, turning dates into numbers and back, the wording of an explanation's rows and of a receipt, and that each reply is sent. src/sessions.tests compares most of that with a plain model, while territories are being divided.
 - Sign-in, which decides who a client is, and that the session remembers where a search has got to.
 - Which rights count toward a quota, adding and correcting pictures, DROP, that a commit empties the selection, and the pages of RIGHTS.
-- The number that staff are told for a new right, and the count of uses that an embargo overlaps.
+- The number that staff are told for a new right or a repeated grant, and the count of uses that an embargo overlaps.
 - Clients that act at once, and that a confirmed commit survives a crash or a power failure whole.
 - That a change which fails partway, as DIVIDE can, is discarded.
 - The time limits, and that a refused commit holds up no write. The scripts in test/ try those on the built server.

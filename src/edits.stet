@@ -4,17 +4,21 @@ import ./explain { Explanation }
 import ./names { Name }
 import ./notation { NamedScope }
 import ./protocol { Edit }
-import ./register { Blocked, RightId }
+import ./register { AlreadyGranted, Blocked, RightId }
 import ./reply { Reply }
 import ./rights { Kind, Right }
 import ./scopes { Scope }
 import ./state { State }
 
 pub fn run(edit state: State, command: Edit) -> Reply {
-  // OK means that the right was stored as it was asked for.
+  // OK means that the right was stored as it was asked for, or that the grant was there already.
   claim if succeeds and result.status.starts_with("OK") {
     match command {
-      :grant(picture, scope) => has_stored(old state, state, picture, :grant, scope)
+      :grant(picture, scope) => if is_granted(old state, picture, scope) {
+        identical(state, old state)
+      } else {
+        has_stored(old state, state, picture, :grant, scope)
+      }
       :embargo(picture, scope) => has_stored(old state, state, picture, :embargo, scope)
       :deal(picture, customer, scope) =>
         has_stored(old state, state, picture, :deal(customer), scope)
@@ -26,7 +30,9 @@ pub fn run(edit state: State, command: Edit) -> Reply {
 
   // A valid request about a right or a territory is accepted.
   claim match command {
-    :grant(picture, scope) | :embargo(picture, scope) =>
+    :grant(picture, scope) => (succeeds and result.status.starts_with("OK"))
+      == (may_add(old state, picture, scope) or is_granted(old state, picture, scope))
+    :embargo(picture, scope) =>
       (succeeds and result.status.starts_with("OK")) == may_add(old state, picture, scope)
     :deal(picture, customer, named) => if may_add(old state, picture, named) {
       deal = Right { kind: :deal(customer), scope: named.resolve(old state.atlas) }
@@ -59,11 +65,7 @@ pub fn run(edit state: State, command: Edit) -> Reply {
       state.atlas.divide(territory, parts)
       reply.ok()
     }
-    :grant(picture, scope) => {
-      state.catalog.check_exists(picture)
-      id = state.register.grant(picture, scope.resolve(state.atlas))
-      reply.ok("{Int(id)}")
-    }
+    :grant(picture, scope) => grant(edit state, picture, scope.resolve(state.atlas))
     :embargo(picture, scope) => embargo(edit state, picture, scope.resolve(state.atlas))
     :deal(picture, customer, scope) =>
       deal(edit state, picture, customer, scope.resolve(state.atlas))
@@ -78,6 +80,12 @@ spec fn may_add(state: State, picture: Name, scope: NamedScope) -> Bool {
   state.catalog.entry(picture) is not none
     and scope.is_known(state.atlas)
     and state.register.has_room_for_staff(picture)
+}
+
+spec fn is_granted(state: State, picture: Name, named: NamedScope) -> Bool {
+  state.catalog.entry(picture) is not none and named.is_known(state.atlas) and any scope: Scope {
+    named.means(state.atlas, scope) and state.register.has_grant_for(picture, scope)
+  }
 }
 
 spec fn has_stored(
@@ -95,6 +103,15 @@ spec fn has_stored(
 
 // Staff have to be able to pull a picture even when the store is full.
 pub fn is_urgent(command: Edit) -> Bool { command is :embargo(_, _) | :revoke(_, _) }
+
+fn grant(edit state: State, picture: Name, scope: Scope) -> Reply {
+  state.catalog.check_exists(picture)
+  id = state.register.grant(picture, scope) catch AlreadyGranted(repeat) {
+    return reply.ok("{Int(repeat.id)} already granted")
+  }
+
+  reply.ok("{Int(id)}")
+}
 
 // An embargo doesn't undo the uses that it covers, so staff are told how many there are.
 fn embargo(edit state: State, picture: Name, scope: Scope) -> Reply {

@@ -239,10 +239,10 @@ test "whatever fails, a grant that's called already granted is saved, and a retr
 test "RIGHTS says more only when a right is left for another page" {
   with_server(() => {
     add_basics()
-    for _ in 0..101 { send_all("desk", ["GRANT p1 fr web 2027-01-01.."]) }
+    for year in 2000..=2100 { send_all("desk", ["GRANT p1 fr web {year}-01-01.."]) }
 
     send_all("desk", ["GRANT p2 fr web 2027-01-01.."])
-    rows = List.filled_by(101, i => "* {i + 1} p1 fr web 2027-01-01.. grant")
+    rows = List.filled_by(101, i => "* {i + 1} p1 fr web {2000 + i}-01-01.. grant")
     expect send("desk", "RIGHTS p1") == lines(rows[..100] + ["OK more"])
     expect send("desk", "RIGHTS p1 1") == lines(rows[1..] + ["OK end"])
     expect send("desk", "RIGHTS p1 100") == lines(rows[100..] + ["OK end"])

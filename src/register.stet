@@ -35,6 +35,9 @@ fn Pick.to_use(self, customer: Name, order: Name) -> Right {
 // The failure when other rights stand in the way of a deal or an order.
 pub data Blocked {}
 
+// The failure when the picture has a grant for just that scope.
+pub data AlreadyGranted { id: RightId }
+
 type Key = (Name, RightId)
 
 data RightIndexes { staff_rights: store.Index<Name>, uses_of_picture: store.Index<(Name, Name)> }
@@ -157,6 +160,36 @@ pub spec fn Register.is_grant_for(self, picture: Name, id: RightId, scope: Scope
   @rows.row((picture, id)) is some(right)
     and right.kind is :grant
     and scopes.are_same(right.scope, scope)
+}
+
+pub spec fn Register.has_grant_for(self, picture: Name, scope: Scope) -> Bool {
+  any id: RightId { @is_grant_for(picture, id, scope) }
+}
+
+// Data from earlier releases may have the same grant several times.
+pub spec fn Register.is_first_grant_for(self, picture: Name, id: RightId, scope: Scope) -> Bool {
+  @is_grant_for(picture, id, scope) and every other: RightId {
+    if @is_grant_for(picture, other, scope) { id <= other }
+  }
+}
+
+// This goes by the index, so it takes no longer for a picture that has many uses.
+fn Register.first_grant_for(self, picture: Name, scope: Scope) -> RightId? {
+  claim match result {
+    some(id) => @is_first_grant_for(picture, id, scope)
+    none => not @has_grant_for(picture, scope)
+  }
+
+  for row in @rows.all_with_key(it => it.staff_rights, picture) {
+    invariant every id: RightId {
+      if @is_grant_for(picture, id, scope) { _rest.rows_left().has((picture, id)) }
+    }
+
+    right = row.value()
+    if right.kind is :grant and right.scope.is_same_as(scope) { return row.key().1 }
+  }
+
+  none
 }
 
 // The picture's rights, in the order of their numbers.
@@ -301,7 +334,12 @@ spec fn Register.has_room_for_order(self, customer: Name, picks: [Pick]) -> Bool
 }
 
 pub fn Register.grant(edit self, picture: Name, scope: Scope) -> RightId {
-  claim succeeds == (old self).has_room_for_staff(picture)
+  claim if (old self).has_grant_for(picture, scope) {
+    fails AlreadyGranted(repeat) and @is_first_grant_for(picture, repeat.id, scope)
+  } else {
+    if (old self).has_room_for_staff(picture) { succeeds } else { fails Rejection(_) }
+  }
+
   claim if succeeds {
     @has_added_one(old self, picture, result, Right { kind: :grant, scope })
   }
@@ -309,6 +347,7 @@ pub fn Register.grant(edit self, picture: Name, scope: Scope) -> RightId {
   claim if fails { identical(self, old self) }
   claim if old @honors_exclusives() { @honors_exclusives() }
 
+  if @first_grant_for(picture, scope) is some(id) { fail AlreadyGranted { id } }
   @check_staff_quota(picture)
   @add(picture, Right { kind: :grant, scope })
 }

@@ -6,9 +6,12 @@ const scope = Scope {
   days: Span { start: 0, end: 9 },
 }
 
+// Each day gives another scope, and none of them is `scope`.
+fn on_day(day: Int) -> Scope { Scope { ..scope, days: Span { start: day, end: day + 1 } } }
+
 test "a picture's quota is its own, and revoking a right makes room under a new number" {
   var register = Register()
-  for _ in 0..200 { _ = register.grant("p1", scope) }
+  for day in 0..200 { _ = register.grant("p1", on_day(day)) }
 
   expect register.grant("p1", scope) fails Rejection { code: :full, .. }
   expect register.embargo("p1", scope) fails Rejection { code: :full, .. }
@@ -22,7 +25,7 @@ test "a picture's quota is its own, and revoking a right makes room under a new 
 // The claims about quotas count rows in an index, and don't say which rows are put there.
 test "grants, embargoes and deals all count toward a picture's quota" {
   var register = Register()
-  for _ in 0..198 { _ = register.grant("p1", scope) }
+  for day in 0..198 { _ = register.grant("p1", on_day(day)) }
 
   _ = register.embargo("p1", scope)
   _ = register.deal("p1", "herald", scope)
@@ -38,4 +41,14 @@ test "a customer's quota for a picture counts the whole selection, and leaves ro
   register.commit("herald", "b", [pick])
   register.commit("globe", "a", [pick])
   _ = register.embargo("p1", scope)
+}
+
+test "repeats that an earlier release saved stay, and the lowest that's left is named" {
+  var register = Register()
+  for _ in 0..200 { _ = register.add("p1", Right { kind: :grant, scope }) }
+
+  expect register.grant("p1", scope) fails AlreadyGranted { id: RightId(1) }
+  register.revoke("p1", RightId(1))
+  expect register.grant("p1", scope) fails AlreadyGranted { id: RightId(2) }
+  expect register.rights_of("p1").size == 199
 }

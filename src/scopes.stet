@@ -50,6 +50,32 @@ pub fn Scope.overlap(self, other: Scope) -> Scope? {
   Scope { places, media, days }
 }
 
+// Whether the two have just the same places, media and days, however those are listed.
+pub fn Scope.is_same_as(self, other: Scope) -> Bool {
+  claim result == are_same(self, other)
+
+  @is_within(other) and other.is_within(self)
+}
+
+fn Scope.is_within(self, other: Scope) -> Bool {
+  claim result == every point: Point {
+    if @has(point) { other.has(point) }
+  }
+
+  // Each way of not being within has a point that shows it.
+  spec first = @first_point()
+  prove @has(Point { ..first, day: @days.end - 1 })
+  prove every medium in @media { @has(Point { ..first, medium }) }
+  prove every place: Int {
+    if is_in_any(place, @places) { @has(Point { ..first, place }) }
+  }
+
+  other.days.start <= @days.start
+    and @days.end <= other.days.end
+    and @media.all(medium => other.media.has(medium))
+    and @places.all(span => span.is_within(other.places))
+}
+
 // Returns the parts of `wanted` that are in one of the `allowed` scopes and in none of the
 // `blocked` ones. It may stop early once it has more than `limit` of them.
 pub fn remainder(wanted: Scope, allowed: [Scope], blocked: [Scope], limit: Size) -> List<Scope> {

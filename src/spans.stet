@@ -75,6 +75,16 @@ pub fn Span.without(self, holes: [Span]) -> List<Span> {
   left
 }
 
+pub fn Span.is_within(self, spans: [Span]) -> Bool {
+  claim result == every n: Int {
+    if is_in(n, self) { is_in_any(n, spans) }
+  }
+
+  left = @without(spans)
+  prove if left.size > 0 { is_in_any(left[0].start, left) }
+  left.is_empty()
+}
+
 // Returns the same numbers, in order and in as few spans as possible.
 pub fn merged(spans: [Span]) -> List<Span> {
   claim every n: Int { is_in_any(n, result) == is_in_any(n, spans) }

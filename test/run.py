@@ -87,6 +87,7 @@ def pull_a_picture_when_memory_is_full(desk):
         if status != "OK":
             break
     assert status == "ERR full the server has no room to save it", status
+    assert desk.ask("GRANT leak world all 2027-01-01..") == ([], "OK 1 already granted")
     desk.run("EMBARGO leak world all 2027-01-01..", "REVOKE leak 1")
 
 
