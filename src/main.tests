@@ -236,6 +236,36 @@ test "whatever fails, a grant that's called already granted is saved, and a retr
   })
 }
 
+test "a picture that has 200 grants can be embargoed, 200 times" {
+  with_server(() => {
+    add_seine()
+    for n in 2..=200 {
+      expect send("desk", "GRANT seine us web {2000 + n}-01-01") == "OK {n}"
+    }
+
+    extras = ["GRANT seine us print 2027-01-01", "DEAL seine herald us print 2027-01-01"]
+    for extra in extras { expect send("desk", extra).starts_with("ERR full ") }
+
+    expect send("desk", "GRANT seine europe all 2027-01-01..") == "OK 1 already granted"
+
+    embargo = "EMBARGO seine world all 2027-01-01.."
+    expect send("desk", embargo) == "OK 201"
+    send_all("herald", ["WANT fr print 2027-03-01", "PICK seine"])
+    expect status(send("herald", "COMMIT march")) == "ERR blocked nothing was recorded"
+
+    for n in 202..=400 { expect send("desk", embargo) == "OK {n}" }
+
+    expect send("desk", embargo) == "ERR full a picture has at most 200 embargoes"
+    for extra in extras {
+      expect send("desk", extra) == "ERR full a picture has at most 200 grants and deals"
+    }
+
+    expect send("desk", "REVOKE seine 2") == "OK"
+    expect send("desk", embargo) == "ERR full a picture has at most 200 embargoes"
+    expect send("desk", "GRANT seine us print 2027-01-01") == "OK 401"
+  })
+}
+
 test "RIGHTS says more only when a right is left for another page" {
   with_server(() => {
     add_basics()
