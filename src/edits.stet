@@ -33,7 +33,7 @@ pub fn run(edit state: State, command: Edit) -> Reply {
     :grant(picture, scope) => (succeeds and result.status.starts_with("OK"))
       == (may_add(old state, picture, scope) or is_granted(old state, picture, scope))
     :embargo(picture, scope) =>
-      (succeeds and result.status.starts_with("OK")) == may_add(old state, picture, scope)
+      (succeeds and result.status.starts_with("OK")) == may_embargo(old state, picture, scope)
     :deal(picture, customer, named) => if may_add(old state, picture, named) {
       deal = Right { kind: :deal(customer), scope: named.resolve(old state.atlas) }
       succeeds and result.status.starts_with("OK") == (old state.register).admits(picture, deal)
@@ -76,14 +76,20 @@ pub fn run(edit state: State, command: Edit) -> Reply {
   }
 }
 
+spec fn knows(state: State, picture: Name, scope: NamedScope) -> Bool {
+  state.catalog.entry(picture) is not none and scope.is_known(state.atlas)
+}
+
 spec fn may_add(state: State, picture: Name, scope: NamedScope) -> Bool {
-  state.catalog.entry(picture) is not none
-    and scope.is_known(state.atlas)
-    and state.register.has_room_for_staff(picture)
+  knows(state, picture, scope) and state.register.has_room_for_staff(picture)
+}
+
+spec fn may_embargo(state: State, picture: Name, scope: NamedScope) -> Bool {
+  knows(state, picture, scope) and state.register.has_room_for_embargo(picture)
 }
 
 spec fn is_granted(state: State, picture: Name, named: NamedScope) -> Bool {
-  state.catalog.entry(picture) is not none and named.is_known(state.atlas) and any scope: Scope {
+  knows(state, picture, named) and any scope: Scope {
     named.means(state.atlas, scope) and state.register.has_grant_for(picture, scope)
   }
 }

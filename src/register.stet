@@ -323,6 +323,11 @@ pub spec fn Register.has_room_for_staff(self, picture: Name) -> Bool {
   @rows.rows_with(it => it.staff_rights, picture).size() < 200
 }
 
+// This counts the rights themselves and not an index, so nothing else can take up the room.
+pub spec fn Register.has_room_for_embargo(self, picture: Name) -> Bool {
+  @held(picture).count(right => right.kind is :embargo) < 200
+}
+
 spec fn Register.uses_of(self, customer: Name, picture: Name) -> Int {
   @rows.rows_with(it => it.uses_of_picture, (customer, picture)).size()
 }
@@ -353,7 +358,7 @@ pub fn Register.grant(edit self, picture: Name, scope: Scope) -> RightId {
 }
 
 pub fn Register.embargo(edit self, picture: Name, scope: Scope) -> RightId {
-  claim succeeds == (old self).has_room_for_staff(picture)
+  claim succeeds == (old self).has_room_for_embargo(picture)
   claim if succeeds {
     @has_added_one(old self, picture, result, Right { kind: :embargo, scope })
   }
