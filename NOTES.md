@@ -8,7 +8,6 @@ SPEC.md is a short brief. These are the readings that were chosen, for the owner
 - **Who may ask for exclusivity?** Any customer, for any period, with no approval or price. Staff can revoke a use.
 - **May a use lie in the past?** Yes, since pictures are sometimes licensed after they ran. The server never looks at today's date.
 - **May a customer learn that others use a picture, and how busy they are?** Yes, though never who. An explanation shows where and when someone is in the way, and rights are numbered across all pictures, so the gaps between a customer's receipts count everyone else's.
-- **May a picture that has 200 rights still be embargoed?** Not until staff revoke one of them. The alternative is a separate quota for embargoes, so that a picture can always be pulled at once.
 - **Should withdrawing a grant say how many recorded uses relied on it?** It doesn't, though an embargo says how many it overlaps.
 - **Should a customer have limits on connections, work and room in the store?** There are only the quotas below, since customers are known, and a restart can take a token away. So one can fill the store, slow everyone's searches and commits from hundreds of connections, or give some pictures so many uses that a worldwide search of their tag runs out of time.
 - **Should tags ignore accents too?** They don't, so `evry` doesn't find `évry`, nor `izmir` `İzmir`.
@@ -23,6 +22,7 @@ SPEC.md is a short brief. These are the readings that were chosen, for the owner
 6. Only staff change pictures, territories and rights, and no customer learns who else uses a picture.
 7. No pick is made on terms that I set before my last WANT.
 8. No GRANT gives a picture a second grant for just the same places, media and days.
+9. No number of grants, deals or uses keeps staff from embargoing a picture.
 
 ## Other rules
 - A pick reserves nothing, and is accepted even if it's blocked. Only a commit decides.
@@ -40,4 +40,4 @@ SPEC.md is a short brief. These are the readings that were chosen, for the owner
 - A command's first word and tags ignore case, but media and words such as `exclusive` are in lower case. Names are 1 to 64 of `a-z 0-9 - _ .`, a tag is one word of up to 64 bytes, and a caption has up to 2,000 bytes, with its spaces collapsed.
 - A line has up to 16,384 bytes, a list 50 tags or 50 territories (apart from DIVIDE's), and a selection 100 picks.
 - There can be 2,000 territories. Down any one chain of divisions, the numbers of parts multiply to at most 2^62.
-- A picture has up to 200 grants, embargoes and deals. A customer has up to 1,000 uses of one picture, and a million orders.
+- A picture has up to 200 grants and deals together, and up to 200 embargoes besides. `ERR full` says which quota was reached. A customer has up to 1,000 uses of one picture, and a million orders.

@@ -122,7 +122,8 @@ The proofs are about a request that has been parsed, and the reply that's made f
 - After DIVIDE, the parts are apart and make up the whole. No command changes the places that a territory has, and no two undivided territories share one. A valid division is accepted.
 - A list of territories stands for just their places, and the names that are found for some places make up just those. That they're the fewest is only tested.
 - No command gives a picture a second grant for just the same places, media and days. A GRANT that would is accepted, even at the quota, and changes nothing.
-- Any other GRANT, and EMBARGO and DEAL, store just the right that was asked for, and REVOKE removes just the one that was named. A valid one is accepted, within the picture's quota.
+- Any other GRANT, and EMBARGO and DEAL, store just the right that was asked for, and REVOKE removes just the one that was named. A valid GRANT or DEAL is accepted within the picture's quota, unless a deal is blocked.
+- A valid EMBARGO is accepted exactly when the picture has fewer than 200 embargoes, whatever grants, deals and uses it has.
 
 **Who may do and see what**
 - Only a client who is signed in as staff reaches the commands that change pictures, territories and rights, or list a picture's rights. A customer commits and reads orders only under their own name, and an order lists only their own uses.
@@ -133,7 +134,7 @@ The rules that begin "No command" are proved for every change that the server ca
 ## What's only tested
 - Parsing a line, turning dates into numbers and back, the wording of an explanation's rows and of a receipt, and that each reply is sent. src/sessions.tests compares most of that with a plain model, while territories are being divided.
 - Sign-in, which decides who a client is, and that the session remembers where a search has got to.
-- Which rights count toward a quota, adding and correcting pictures, DROP, that a commit empties the selection, and the pages of RIGHTS.
+- Which rights count toward the quotas for grants, deals and uses, adding and correcting pictures, DROP, that a commit empties the selection, and the pages of RIGHTS.
 - The number that staff are told for a new right or a repeated grant, and the count of uses that an embargo overlaps.
 - Clients that act at once, and that a confirmed commit survives a crash or a power failure whole.
 - That a change which fails partway, as DIVIDE can, is discarded.

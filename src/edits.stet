@@ -31,10 +31,10 @@ pub fn run(edit state: State, command: Edit) -> Reply {
   // A valid request about a right or a territory is accepted.
   claim match command {
     :grant(picture, scope) => (succeeds and result.status.starts_with("OK"))
-      == (may_add(old state, picture, scope) or is_granted(old state, picture, scope))
+      == (may_grant_or_deal(old state, picture, scope) or is_granted(old state, picture, scope))
     :embargo(picture, scope) =>
       (succeeds and result.status.starts_with("OK")) == may_embargo(old state, picture, scope)
-    :deal(picture, customer, named) => if may_add(old state, picture, named) {
+    :deal(picture, customer, named) => if may_grant_or_deal(old state, picture, named) {
       deal = Right { kind: :deal(customer), scope: named.resolve(old state.atlas) }
       succeeds and result.status.starts_with("OK") == (old state.register).admits(picture, deal)
     } else {
@@ -80,8 +80,8 @@ spec fn knows(state: State, picture: Name, scope: NamedScope) -> Bool {
   state.catalog.entry(picture) is not none and scope.is_known(state.atlas)
 }
 
-spec fn may_add(state: State, picture: Name, scope: NamedScope) -> Bool {
-  knows(state, picture, scope) and state.register.has_room_for_staff(picture)
+spec fn may_grant_or_deal(state: State, picture: Name, scope: NamedScope) -> Bool {
+  knows(state, picture, scope) and state.register.has_room_for_grant_or_deal(picture)
 }
 
 spec fn may_embargo(state: State, picture: Name, scope: NamedScope) -> Bool {

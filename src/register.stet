@@ -8,9 +8,10 @@ import ./rejection { Rejection }
 import ./rights { Obstacle, Proposal, Reason, Right }
 import ./scopes { Point, Scope }
 
-const max_staff_rights = 200  // for each picture, counting grants, embargoes and deals
-const max_uses = 1_000        // for each customer and picture
-const max_orders = 1_000_000  // for each customer
+const max_grants_and_deals = 200  // for each picture
+const max_embargoes = 200         // for each picture
+const max_uses = 1_000            // for each customer and picture
+const max_orders = 1_000_000      // for each customer
 
 // A right's number counts from 1 across all pictures, and is never used again.
 pub type RightId = distinct Int
@@ -40,12 +41,17 @@ pub data AlreadyGranted { id: RightId }
 
 type Key = (Name, RightId)
 
-data RightIndexes { staff_rights: store.Index<Name>, uses_of_picture: store.Index<(Name, Name)> }
+data RightIndexes {
+  grants_and_deals: store.Index<Name>,
+  embargoes: store.Index<Name>,
+  uses_of_picture: store.Index<(Name, Name)>,
+}
 
 RightIndexes is store.Indexes<Key, Right> {
   fn add_keys(edit self, key: Key, right: Right) {
     match right.kind {
-      :grant | :embargo | :deal(_) => @staff_rights.add(key.0)
+      :grant | :deal(_) => @grants_and_deals.add(key.0)
+      :embargo => @embargoes.add(key.0)
       :use(customer, _, _) => @uses_of_picture.add((customer, key.0))
     }
   }
@@ -180,7 +186,7 @@ fn Register.first_grant_for(self, picture: Name, scope: Scope) -> RightId? {
     none => not @has_grant_for(picture, scope)
   }
 
-  for row in @rows.all_with_key(it => it.staff_rights, picture) {
+  for row in @rows.all_with_key(it => it.grants_and_deals, picture) {
     invariant every id: RightId {
       if @is_grant_for(picture, id, scope) { _rest.rows_left().has((picture, id)) }
     }
@@ -319,8 +325,8 @@ pub spec fn Register.has_removed(self, before: Register, picture: Name, id: Righ
 }
 
 // The quotas are those in NOTES.md, and are written out so that a slip in a constant is caught.
-pub spec fn Register.has_room_for_staff(self, picture: Name) -> Bool {
-  @rows.rows_with(it => it.staff_rights, picture).size() < 200
+pub spec fn Register.has_room_for_grant_or_deal(self, picture: Name) -> Bool {
+  @rows.rows_with(it => it.grants_and_deals, picture).size() < 200
 }
 
 // This counts the rights themselves and not an index, so nothing else can take up the room.
@@ -342,7 +348,7 @@ pub fn Register.grant(edit self, picture: Name, scope: Scope) -> RightId {
   claim if (old self).has_grant_for(picture, scope) {
     fails AlreadyGranted(repeat) and @is_first_grant_for(picture, repeat.id, scope)
   } else {
-    if (old self).has_room_for_staff(picture) { succeeds } else { fails Rejection(_) }
+    if (old self).has_room_for_grant_or_deal(picture) { succeeds } else { fails Rejection(_) }
   }
 
   claim if succeeds {
@@ -353,7 +359,7 @@ pub fn Register.grant(edit self, picture: Name, scope: Scope) -> RightId {
   claim if old @honors_exclusives() { @honors_exclusives() }
 
   if @first_grant_for(picture, scope) is some(id) { fail AlreadyGranted { id } }
-  @check_staff_quota(picture)
+  @check_grant_and_deal_quota(picture)
   @add(picture, Right { kind: :grant, scope })
 }
 
@@ -366,20 +372,24 @@ pub fn Register.embargo(edit self, picture: Name, scope: Scope) -> RightId {
   claim if fails { identical(self, old self) }
   claim if old @honors_exclusives() { @honors_exclusives() }
 
-  @check_staff_quota(picture)
+  if @count_embargoes(picture) >= max_embargoes {
+    fail Rejection(:full, "a picture has at most {max_embargoes} embargoes")
+  }
+
   @add(picture, Right { kind: :embargo, scope })
 }
 
 // A deal needs no grant and ignores embargoes, since it permits nothing.
 pub fn Register.deal(edit self, picture: Name, customer: Name, scope: Scope) -> RightId {
   spec deal = Right { kind: :deal(customer), scope }
-  claim succeeds == ((old self).has_room_for_staff(picture) and (old self).admits(picture, deal))
+  claim succeeds
+    == ((old self).has_room_for_grant_or_deal(picture) and (old self).admits(picture, deal))
   claim if fails Blocked(_) { not (old self).admits(picture, deal) }
   claim if succeeds { @has_added_one(old self, picture, result, deal) }
   claim if fails { identical(self, old self) }
   claim if old @honors_exclusives() { @honors_exclusives() }
 
-  @check_staff_quota(picture)
+  @check_grant_and_deal_quota(picture)
   if not @rivals(picture, customer, scope).is_empty() { fail Blocked {} }
   @add(picture, Right { kind: :deal(customer), scope })
 }
@@ -488,10 +498,39 @@ pub fn Register.revoke(edit self, picture: Name, id: RightId) {
   @rows.remove((picture, id))
 }
 
-fn Register.check_staff_quota(self, picture: Name) {
-  if @rows.count_by(it => it.staff_rights, picture) >= max_staff_rights {
-    fail Rejection(:full, "a picture has at most {max_staff_rights} grants, embargoes and deals")
+fn Register.check_grant_and_deal_quota(self, picture: Name) {
+  if @rows.count_by(it => it.grants_and_deals, picture) >= max_grants_and_deals {
+    fail Rejection(:full, "a picture has at most {max_grants_and_deals} grants and deals")
   }
+}
+
+fn Register.count_embargoes(self, picture: Name) -> Int {
+  claim result == @held(picture).count(right => right.kind is :embargo)
+
+  found = @rows.all_with_key(it => it.embargoes, picture).keys()
+  spec own = @rows.entries().filter(row => row.0.0 == picture)
+  spec listed = own.filter(row => row.1.kind is :embargo)
+  spec keys = listed.map(row => row.0)
+  prove every key in found {
+    key.0 == picture and @rows.row(key) is some(right) and right.kind is :embargo
+  }
+
+  prove every j in 0..found.size {
+    every i in 0..j { found[i].1 < found[j].1 }
+  }
+
+  prove every j in 0..own.size {
+    every i in 0..j { own[i].0.1 < own[j].0.1 }
+  }
+
+  prove every j in 0..listed.size {
+    every i in 0..j { listed[i].0.1 < listed[j].0.1 }
+  }
+
+  prove every key in found { keys.has(key) }
+  prove every key in keys { found.has(key) }
+  proof same_members_sorted(found, keys, (a, b) => a.1 < b.1)
+  found.size
 }
 
 // Why the order is refused, whatever rights there are.

@@ -14,22 +14,29 @@ test "a picture's quota is its own, and revoking a right makes room under a new 
   for day in 0..200 { _ = register.grant("p1", on_day(day)) }
 
   expect register.grant("p1", scope) fails Rejection { code: :full, .. }
-  expect register.embargo("p1", scope) fails Rejection { code: :full, .. }
   expect register.grant("p10", scope) == RightId(201)
 
   register.revoke("p1", RightId(200))
-  expect register.embargo("p1", scope) == RightId(202)
+  expect register.grant("p1", scope) == RightId(202)
   expect register.entries_of("p1", RightId(198), 9).map(entry => Int(entry.id)) == [199, 202]
 }
 
-// The claims about quotas count rows in an index, and don't say which rows are put there.
-test "grants, embargoes and deals all count toward a picture's quota" {
+// The claim about this quota counts rows in an index, and doesn't say which rows are put there.
+test "grants and deals count toward one quota, and embargoes toward another" {
   var register = Register()
-  for day in 0..198 { _ = register.grant("p1", on_day(day)) }
+  for _ in 0..200 { _ = register.embargo("p1", scope) }
 
-  _ = register.embargo("p1", scope)
+  for day in 0..199 { _ = register.grant("p1", on_day(day)) }
+
   _ = register.deal("p1", "herald", scope)
   expect register.deal("p1", "herald", scope) fails Rejection { code: :full, .. }
+  expect register.grant("p1", scope) fails Rejection { code: :full, .. }
+  expect register.embargo("p1", scope) fails Rejection { code: :full, .. }
+  expect register.embargo("p10", scope) == RightId(401)
+
+  register.revoke("p1", RightId(1))
+  expect register.grant("p1", scope) fails Rejection { code: :full, .. }
+  expect register.embargo("p1", scope) == RightId(402)
 }
 
 test "a customer's quota for a picture counts the whole selection, and leaves room for others" {

@@ -57,6 +57,16 @@ def use_the_most_tangled_picture(desk):
     desk.run("GRANT maze world all 2027-01-01..")
     client.timed("SELECTION", 100, "OK 100")
     client.timed("COMMIT big", 100, "OK 100")
+
+    # It has all the grants that it may, and can still take as many embargoes.
+    for n in range(199):
+        desk.run(f"EMBARGO maze {scattered(2 * n)} all {day(2 * n + 1)}")
+    client.run("PICK maze")
+    client.timed("CHECK maze", SOME, "OK partial more")
+    client.timed("SEARCH puzzle", 1, "OK end")
+    desk.run("EMBARGO maze world all 2027-01-01..")
+    client.timed("SEARCH puzzle", 0, "OK end")
+    client.timed("COMMIT late", SOME, "ERR blocked nothing was recorded")
     desk.timed("RIGHTS maze", 100, "OK more")
     desk.timed("TERRITORIES", 1, "OK")
 
