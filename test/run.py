@@ -71,14 +71,17 @@ def use_the_most_tangled_picture(desk):
     desk.timed("TERRITORIES", 1, "OK")
 
 
+def use_up_quota(client, picture, first_day):
+    for n in range(1000):
+        client.run(f"WANT {scattered(n)} all {day(first_day + 2 * n)}", f"PICK {picture}")
+        if n % 100 == 99:
+            client.run(f"COMMIT {picture}-{n}")
+
+
 def use_the_most_popular_picture(desk, rivals):
     desk.run("PICTURE icon famous Icon", "GRANT icon world all 2027-01-01..")
     for at, name in enumerate(CUSTOMERS[:rivals]):
-        client = Client(name)
-        for n in range(1000):
-            client.run(f"WANT {scattered(n)} all {day(2 * (1000 * at + n))}", "PICK icon")
-            if n % 100 == 99:
-                client.run(f"COMMIT icon-{n}")
+        use_up_quota(Client(name), "icon", first_day=2000 * at)
 
     client = Client("paper10")
     client.run("WANT world all 2027-01-01.. exclusive")
@@ -92,13 +95,23 @@ def use_the_most_popular_picture(desk, rivals):
 
 def pull_a_picture_when_memory_is_full(desk):
     desk.run("PICTURE leak news Leak", "GRANT leak world all 2027-01-01..")
+    desk.run(f"DIVIDE world {','.join(LEAVES)}")
+
+    # The picture has many rights of each kind, and a copy of them won't fit in what's left.
+    for name in CUSTOMERS[:3]:
+        use_up_quota(Client(name), "leak", first_day=0)
+    for n in range(199):
+        desk.run(f"GRANT leak {scattered(n)} all {day(n)}")
+        desk.run(f"EMBARGO leak {scattered(n)} all {day(n)}")
+
     for n in range(50_000):
         _, status = desk.ask(f"PICTURE n{n} filler {os.urandom(1000).hex()}")
         if status != "OK":
             break
     assert status == "ERR full the server has no room to save it", status
     assert desk.ask("GRANT leak world all 2027-01-01..") == ([], "OK 1 already granted")
-    desk.run("EMBARGO leak world all 2027-01-01..", "REVOKE leak 1")
+    assert desk.ask("EMBARGO leak world all 2027-01-01..") == ([], "OK 3400 overlaps 3,000 uses")
+    desk.run("REVOKE leak 1")
 
 
 server = start_server()
