@@ -138,7 +138,7 @@ The rules that begin "No command" are proved for every change that the server ca
 - The number that staff are told for a new right or a repeated grant, and the count of uses that an embargo overlaps.
 - Clients that act at once, and that a confirmed commit survives a crash or a power failure whole.
 - That a change which fails partway, as DIVIDE can, is discarded.
-- The time limits, and that a refused commit holds up no write. The scripts in test/ try those on the built server.
+- The time limits, that a refused commit holds up no write, and that a much used picture can be embargoed when memory is full. The scripts in test/ try those on the built server.
 
 The forms of names, tags and captions, and that no scope is empty, are checked at run time.
 

@@ -285,9 +285,15 @@ pub fn Register.rivals(self, picture: Name, customer: Name, scope: Scope) -> Lis
   found
 }
 
+// An embargo has to work when memory is short, so this holds just one right at a time.
 pub fn Register.count_uses(self, picture: Name, scope: Scope) -> Size {
-  @rights_of(picture)
-    .count(right => right.kind is :use(_, _, _) and right.scope.overlap(scope) is not none)
+  var count: Size = 0
+  for row in @rows.all().under(picture) {
+    right = row.value()
+    if right.kind is :use(_, _, _) and right.scope.overlap(scope) is not none { count += 1 }
+  }
+
+  count
 }
 
 fn to_entry(row: (Key, Right)) -> Entry { Entry { picture: row.0.0, id: row.0.1, right: row.1 } }
