@@ -74,6 +74,33 @@ test "a picture is added once, can be corrected, and survives a power failure" {
   })
 }
 
+test "a caption keeps its direction marks, and they survive a power failure" {
+  with_server(() => {
+    add_seine()
+    caption = "שלום{each("\u{200f}", "\u{200e}", "\u{61c}")} 2027"
+    expect send("desk", "CAPTION seine flood {caption}") == "OK"
+    expect send("desk", "PICTURE nile flood {caption}") == "OK"
+    expect send("desk", "CAPTION seine flood שלום\u{202e} 2027").starts_with("ERR bad a caption")
+    expect send("desk", "CAPTION seine flood שלום\u{2067} 2027").starts_with("ERR bad a caption")
+    expect send("desk", "CAPTION seine flo\u{200f}od שלום 2027").starts_with("ERR bad a tag")
+    expect_caption("herald", caption)
+
+    power_loss()
+    start([])
+    sign_in("later", "herald")
+    expect_caption("later", caption)
+  })
+}
+
+fn expect_caption(connection: Str, caption: Str) {
+  for name in ["seine", "nile"] {
+    expect send(connection, "SHOW {name}") == "OK flood {caption}"
+  }
+
+  send_all(connection, ["WANT fr print 2027-03-01"])
+  expect send(connection, "SEARCH flood") == "* seine cleared {caption}\nOK end"
+}
+
 test "a write that can't be saved isn't visible to later reads" {
   with_server(() => {
     set_disk_fault(:full)
