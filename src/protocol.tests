@@ -29,6 +29,17 @@ test "names, tags and captions may reach their limits, and no further" {
   expect complaint("PICTURE p1 t {"c".repeat(2_001)}").starts_with("bad a caption")
 }
 
+test "a direction mark counts toward a caption's bytes, and is refused anywhere in a tag" {
+  mark = each("\u{200e}", "\u{200f}", "\u{61c}")
+  expect complaint("PICTURE p1 t {mark}{"c".repeat(2_000 - mark.size)}") == ""
+  expect complaint("PICTURE p1 t {mark}{"c".repeat(2_001 - mark.size)}")
+    .starts_with("bad a caption")
+  for tag in ["{mark}t", "t{mark}t", "t{mark}"] {
+    expect complaint("PICTURE p1 {tag} c").starts_with("bad a tag")
+    expect complaint("SEARCH {tag}").starts_with("bad a tag")
+  }
+}
+
 test "no arguments make the parser panic, or break its complaint into lines" (
   verb: Verb,
   words: List<Text>,
