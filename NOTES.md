@@ -11,7 +11,6 @@ SPEC.md is a short brief. These are the readings that were chosen, for the owner
 - **Should withdrawing a grant say how many recorded uses relied on it?** It doesn't, though an embargo says how many it overlaps.
 - **Should a customer have limits on connections, work and room in the store?** There are only the quotas below, since customers are known, and a restart can take a token away. So one can fill the store, slow everyone's searches and commits from hundreds of connections, or give some pictures so many uses that a worldwide search of their tag runs out of time.
 - **Should tags ignore accents too?** They don't, so `evry` doesn't find `évry`, nor `izmir` `İzmir`.
-- **May a caption have marks that set the direction of text?** They're refused, as unsafe to print, though Arabic and Hebrew captions often have them.
 
 ## Rules that must always hold
 1. A picture is called cleared, and a use of it is recorded, only if every territory, medium and day that I asked for is granted, by one grant or several, and none is embargoed or exclusive to someone else.
@@ -38,6 +37,7 @@ SPEC.md is a short brief. These are the readings that were chosen, for the owner
 - When the store is short of room, EMBARGO and REVOKE may use its reserve, and other writes get `ERR full`.
 - A failed LOGIN or an overlong line closes the connection. Any other mistake keeps it open.
 - A command's first word and tags ignore case, but media and words such as `exclusive` are in lower case. Names are 1 to 64 of `a-z 0-9 - _ .`, a tag is one word of up to 64 bytes, and a caption has up to 2,000 bytes, with its spaces collapsed.
+- A caption may have the direction marks U+200E, U+200F and U+061C, which count toward its bytes and come back as they were sent. A tag may not. Neither may have control characters, line or paragraph separators, U+202A to U+202E, U+2066 to U+2069 or U+10FE80 to U+10FEFF.
 - A line has up to 16,384 bytes, a list 50 tags or 50 territories (apart from DIVIDE's), and a selection 100 picks.
 - There can be 2,000 territories. Down any one chain of divisions, the numbers of parts multiply to at most 2^62.
 - A picture has up to 200 grants and deals together, and up to 200 embargoes besides. `ERR full` says which quota was reached. A customer has up to 1,000 uses of one picture, and a million orders.
