@@ -1,16 +1,7 @@
 # Notes
 
 ## Open questions
-SPEC.md is a short brief. These are the readings that were chosen, for the owner to confirm.
-- **Does an exclusive deal permit anything?** Not here. It only shuts other customers out, and its holder still needs a grant.
-- **What about an embargo, or a withdrawn grant, that comes after a use was recorded?** It's accepted, since the agency may have no choice, and it stops new uses. The recorded use stays until staff revoke it.
-- **Do grants for all of a territory's parts add up to the territory?** Yes. So a territory is divided once, into parts that make up all of it, and later detail comes from dividing a part.
-- **Who may ask for exclusivity?** Any customer, for any period, with no approval or price. Staff can revoke a use.
-- **May a use lie in the past?** Yes, since pictures are sometimes licensed after they ran. The server never looks at today's date.
-- **May a customer learn that others use a picture, and how busy they are?** Yes, though never who. An explanation shows where and when someone is in the way, and rights are numbered across all pictures, so the gaps between a customer's receipts count everyone else's.
-- **Should withdrawing a grant say how many recorded uses relied on it?** It doesn't, though an embargo says how many it overlaps.
-- **Should a customer have limits on connections, work and room in the store?** There are only the quotas below, since customers are known, and a restart can take a token away. So one can fill the store, slow everyone's searches and commits from hundreds of connections, or give some pictures so many uses that a worldwide search of their tag runs out of time.
-- **Should tags ignore accents too?** They don't, so `evry` doesn't find `évry`, nor `izmir` `İzmir`.
+None.
 
 ## Rules that must always hold
 1. A picture is called cleared, and a use of it is recorded, only if every territory, medium and day that I asked for is granted, by one grant or several, and none is embargoed or exclusive to someone else.
@@ -24,6 +15,13 @@ SPEC.md is a short brief. These are the readings that were chosen, for the owner
 9. No number of grants, deals or uses keeps staff from embargoing a picture.
 
 ## Other rules
+- A deal permits nothing. It only shuts other customers out, and its holder still needs a grant.
+- An embargo, or the withdrawal of a grant, is accepted even after a use was recorded, and stops new uses. The recorded use stays until staff revoke it.
+- An embargo says how many recorded uses it overlaps, but withdrawing a grant doesn't say how many relied on it.
+- Grants for all of a territory's parts add up to the territory. So a territory is divided once, into parts that make up all of it, and later detail comes from dividing a part.
+- Any customer may ask for exclusivity, for any period, with no approval or price. Staff can revoke a use.
+- A use may lie in the past. The server never looks at today's date.
+- A customer may learn that others use a picture, and how busy they are, though never who. An explanation shows where and when someone is in the way, and rights are numbered across all pictures, so the gaps between a customer's receipts count everyone else's.
 - A pick reserves nothing, and is accepted even if it's blocked. Only a commit decides.
 - A selection belongs to one connection. It's emptied by a successful commit, kept after a refused one, and lost when the connection closes, which happens after 30 idle minutes.
 - A picture can be picked several times on different terms. The same pick twice counts once.
@@ -37,7 +35,9 @@ SPEC.md is a short brief. These are the readings that were chosen, for the owner
 - When the store is short of room, EMBARGO and REVOKE may use its reserve, and other writes get `ERR full`.
 - A failed LOGIN or an overlong line closes the connection. Any other mistake keeps it open.
 - A command's first word and tags ignore case, but media and words such as `exclusive` are in lower case. Names are 1 to 64 of `a-z 0-9 - _ .`, a tag is one word of up to 64 bytes, and a caption has up to 2,000 bytes, with its spaces collapsed.
+- Tags don't ignore accents, so `evry` doesn't find `évry`, nor `izmir` `İzmir`.
 - A caption may have the direction marks U+200E, U+200F and U+061C, which count toward its bytes and come back as they were sent. A tag may not. Neither may have control characters, line or paragraph separators, U+202A to U+202E, U+2066 to U+2069 or U+10FE80 to U+10FEFF.
 - A line has up to 16,384 bytes, a list 50 tags or 50 territories (apart from DIVIDE's), and a selection 100 picks.
 - There can be 2,000 territories. Down any one chain of divisions, the numbers of parts multiply to at most 2^62.
 - A picture has up to 200 grants and deals together, and up to 200 embargoes besides. `ERR full` says which quota was reached. A customer has up to 1,000 uses of one picture, and a million orders.
+- Apart from those quotas, a customer has no limit on connections, work or room in the store, since customers are known, and a restart can take a token away. So one can fill the store, slow everyone's searches and commits from hundreds of connections, or give some pictures so many uses that a worldwide search of their tag runs out of time.

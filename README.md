@@ -7,7 +7,10 @@ A picture search server for a news agency. It works out where, when and how each
     export CUSTOMER_TOKENS=herald:herald-token-0123456789,globe:globe-token-0123456789
     tmp/main --listen 127.0.0.1:7400 --data data
 
-For real use, make each token with `openssl rand -hex 16`. The protocol isn't encrypted, so put a TLS tunnel in front of it before other machines connect.
+For real use:
+- Use tokens of at least 16 bytes. Make each with `openssl rand -hex 16`.
+- The protocol isn't encrypted, so put a TLS tunnel in front of it before other machines connect.
+- Keep backups of the data (`stet doc BACKUPS`). If the journal is cut short, the server starts without the later commits, and only logs it.
 
 ## An example
 Connect with `nc 127.0.0.1 7400`, and type what follows each `>`. Staff load the territories, pictures and rights:
@@ -140,7 +143,7 @@ The rules that begin "No command" are proved for every change that the server ca
 - That a change which fails partway, as DIVIDE can, is discarded.
 - The time limits, that a refused commit holds up no write, and that a much used picture can be embargoed when memory is full. The scripts in test/ try those on the built server.
 
-The forms of names, tags and captions, and that no scope is empty, are checked at run time.
+The forms of names, tags and captions, and that no scope is empty, are checked at run time. A test tries every character in a tag and in a caption.
 
 ## Speed
 All data is in memory. On a four-core machine, a million pictures with a grant each took about 250 MB, and a search that had to judge every one took 5 s. Other clients are served meanwhile.
