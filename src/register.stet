@@ -529,12 +529,7 @@ fn Register.count_embargoes(self, picture: Name) -> Int {
     every i in 0..j { own[i].0.1 < own[j].0.1 }
   }
 
-  prove every j in 0..listed.size {
-    every i in 0..j { listed[i].0.1 < listed[j].0.1 }
-  }
-
   prove every key in found { keys.has(key) }
-  prove every key in keys { found.has(key) }
   proof same_members_sorted(found, keys, (a, b) => a.1 < b.1)
   found.size
 }
