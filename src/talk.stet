@@ -81,16 +81,26 @@ fn respond(edit client: Client, accounts: Accounts, line: [u8]) -> Reply {
     client is :customer(now) and now.customer == was.customer
   }
 
-  // **Terms.** They come from the last WANT, so there are none if it was refused, and it changes
-  // nothing else. No other line touches them.
+  // **Terms.** They come from the last WANT, so there are none if it was refused. No other line
+  // touches them.
   claim if old client is :customer(was) and client is :customer(now) {
-    if protocol.verb_of(line) is some(:want) {
-      (if succeeds { Session.want returned _ } else { now.wanted is none })
-        and now.selection == was.selection
-        and now.unfinished_search == was.unfinished_search
-    } else {
+    if protocol.verb_of(line) is not some(:want) {
       now.wanted == was.wanted
+    } else if succeeds {
+      now.wanted is some(terms)
+        and any Session.want(_, state, scope, is_exclusive) returned _ {
+          scope.means(state.atlas, terms.scope) and terms.is_exclusive == is_exclusive
+        }
+    } else {
+      now.wanted is none
     }
+  }
+
+  // A WANT keeps the selection and the search, even if it's refused.
+  claim if old client is :customer(was) and protocol.verb_of(line) is some(:want) {
+    client is :customer(now)
+      and now.selection == was.selection
+      and now.unfinished_search == was.unfinished_search
   }
 
   // This comes before anything that could refuse the line.
