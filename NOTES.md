@@ -13,10 +13,17 @@ None.
 7. No pick is made on terms that I set before my last WANT.
 8. No GRANT gives a picture a second grant for just the same places, media and days.
 9. No number of grants, deals or uses keeps staff from embargoing a picture.
+10. While any part of my use is barred, it's among my notices, unless I was shown all of that part and have acknowledged it since it was last pulled.
+11. Only I can acknowledge my use. A confirmed acknowledgement survives a crash, and permits nothing.
+12. Notices tell me nothing of another customer's uses or acknowledgements.
+13. No number of acknowledgements keeps EMBARGO or REVOKE from working, even when the store is full.
 
 ## Other rules
 - A deal permits nothing. It only shuts other customers out, and its holder still needs a grant.
-- An embargo, or the withdrawal of a grant, is accepted even after a use was recorded, and stops new uses. The recorded use stays until staff revoke it.
+- An embargo, or the withdrawal of a grant, is accepted even after a use was recorded, and stops new uses. The recorded use stays until staff revoke it. Pulled or acknowledged, it counts toward the quota, and stands in other customers' way.
+- An acknowledgement is cancelled by each later EMBARGO that overlaps the use, and each REVOKE of a grant that does, even if no more is barred than before. Nothing else cancels one.
+- A connection remembers its last successful NOTICE, even after an ACK. So if the use is pulled again, and no more is barred than that NOTICE showed, an ACK there is accepted without another.
+- NOTICES, NOTICE and ACK need no WANT, and leave the terms, the search and the selection alone.
 - An embargo says how many recorded uses it overlaps, but withdrawing a grant doesn't say how many relied on it.
 - Grants for all of a territory's parts add up to the territory. So a territory is divided once, into parts that make up all of it, and later detail comes from dividing a part.
 - Any customer may ask for exclusivity, for any period, with no approval or price. Staff can revoke a use.
@@ -31,8 +38,8 @@ None.
 - A customer is their name in CUSTOMER_TOKENS, and a deal can only name one who is there. Tokens are read at startup.
 - An order's name stays taken even if staff revoke all of its uses. Pictures and territories can't be removed or renamed.
 - An explanation that was cut short ends with the word `more`. That happens past 1,000 rows, or past 20,000 pieces for one pick, before they're joined into rows. Its rows are still true, and narrower terms show the rest.
-- A search, a check, a review of the selection or the judging of a commit gives up after 30 seconds, with `ERR busy`. Such a commit records nothing, and keeps its selection. After a refused SEARCH or NEXT, NEXT goes on from the last page that was shown.
-- When the store is short of room, EMBARGO and REVOKE may use its reserve, and other writes get `ERR full`.
+- A search, a check, a review of the selection, a page of notices or the judging of a commit gives up after 30 seconds, with `ERR busy`. Such a commit records nothing, and keeps its selection. After a refused SEARCH or NEXT, NEXT goes on from the last page that was shown.
+- When the store is short of room, EMBARGO and REVOKE may use its reserve, and other writes get `ERR full`. That includes an ACK, unless the use is acknowledged already.
 - A failed LOGIN or an overlong line closes the connection. Any other mistake keeps it open.
 - A command's first word and tags ignore case, but media and words such as `exclusive` are in lower case. Names are 1 to 64 of `a-z 0-9 - _ .`, a tag is one word of up to 64 bytes, and a caption has up to 2,000 bytes, with its spaces collapsed.
 - Tags don't ignore accents, so `evry` doesn't find `évry`, nor `izmir` `İzmir`.
