@@ -81,6 +81,16 @@ pub spec fn stands(rights: [Right], proposal: Proposal, point: Point, reason: Re
   }
 }
 
+// Whether a use that's recorded here is pulled.
+pub spec fn is_barred(rights: [Right], point: Point) -> Bool {
+  (any right in rights { right.kind is :embargo and right.scope.has(point) })
+    or not any right in rights { right.kind is :grant and right.scope.has(point) }
+}
+
+pub spec fn is_partly_barred(rights: [Right], scope: Scope) -> Bool {
+  any point: Point { scope.has(point) and is_barred(rights, point) }
+}
+
 pub spec fn reports(obstacles: [Obstacle], point: Point, reason: Reason) -> Bool {
   any obstacle in obstacles { obstacle.reason == reason and obstacle.scope.has(point) }
 }
@@ -197,4 +207,23 @@ pub fn verdict(rights: [Right], proposal: Proposal) -> Verdict {
   open = openings(rights, proposal, limit: 0)
   prove if open.size > 0 { covers(open, open[0].first_point()) }
   if open.is_empty() { :blocked } else { :partial }
+}
+
+// A page of notices may have to ask this of every use. `obstacles` would take each of a use's
+// territories by itself, which is too slow for that, so this keeps them together.
+pub fn bar_part_of(rights: [Right], scope: Scope) -> Bool {
+  claim result == is_partly_barred(rights, scope)
+
+  if rights.any(right => right.kind is :embargo and right.scope.meets(scope)) { return true }
+
+  var ungranted: List<Scope> = [scope]
+  for right in rights {
+    if right.kind is not :grant { continue }
+    var left = List<Scope>()
+    for piece in take ungranted { left.append(piece.without(right.scope)) }
+
+    ungranted = left
+  }
+
+  not ungranted.is_empty()
 }

@@ -23,6 +23,10 @@ pub spec fn are_same(first: Scope, second: Scope) -> Bool {
   every point: Point { first.has(point) == second.has(point) }
 }
 
+pub spec fn share_a_point(first: Scope, second: Scope) -> Bool {
+  any point: Point { first.has(point) and second.has(point) }
+}
+
 // No scope is empty, and this is the point that shows it.
 pub spec fn Scope.first_point(self) -> Point {
   claim @has(result)
@@ -48,6 +52,36 @@ pub fn Scope.overlap(self, other: Scope) -> Scope? {
   places = spans.overlaps(@places, other.places)
   if places.is_empty() { return none }
   Scope { places, media, days }
+}
+
+pub fn Scope.meets(self, other: Scope) -> Bool {
+  claim result == share_a_point(self, other)
+
+  @days.overlap(other.days) is not none
+    and @media.any(medium => other.media.has(medium))
+    and spans.meet(@places, other.places)
+}
+
+// Returns what's left of the scope: the days before and after the hole's, then its other media on
+// those days, and then its other places in those media.
+pub fn Scope.without(take self, hole: Scope) -> List<Scope> {
+  claim every point: Point {
+    covers(result, point) == ((old self).has(point) and not hole.has(point))
+  }
+
+  days = @days.overlap(hole.days) else return [self]
+  media = @media.filter(medium => hole.media.has(medium))
+  if media.is_empty() { return [self] }
+
+  var left = @days.without([days]).map(other_days => Scope { ..self, days: other_days })
+  other_media = @media.filter(medium => not hole.media.has(medium))
+  if not other_media.is_empty() {
+    left.push(Scope { places: @places, media: other_media, days })
+  }
+
+  other_places = spans.difference(@places, hole.places)
+  if not other_places.is_empty() { left.push(Scope { places: other_places, media, days }) }
+  left
 }
 
 // Whether the two have just the same places, media and days, however those are listed.

@@ -38,3 +38,15 @@ test "the subtraction stops once it's over the limit" {
   allowed = List.filled_by(50, i => print_scope((2 * i, 2 * i + 1), (0, 10)))
   expect remainder(print_scope((0, 100), (0, 10)), allowed, [], 3).size == 4
 }
+
+test "a hole in the middle of a scope leaves the days, media and places around it" {
+  whole = Scope { ..print_scope((0, 4), (0, 10)), media: [:print, :web] }
+  hole = print_scope((2, 9), (3, 5))
+  expect whole.meets(hole)
+  expect whole.without(hole) == [
+    Scope { ..whole, days: Span { start: 0, end: 3 } },
+    Scope { ..whole, days: Span { start: 5, end: 10 } },
+    Scope { ..print_scope((0, 4), (3, 5)), media: [:web] },
+    print_scope((0, 2), (3, 5)),
+  ]
+}

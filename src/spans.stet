@@ -3,6 +3,8 @@
 // The numbers from `start` up to `end`, but not `end` itself.
 pub data Span { start: Int, end: Int } where start < end
 
+const everything = Span { start: Int.min_value(), end: Int.max_value() }
+
 pub spec fn is_in(n: Int, span: Span) -> Bool { span.start <= n < span.end }
 
 pub spec fn is_in_any(n: Int, spans: [Span]) -> Bool {
@@ -48,6 +50,26 @@ pub fn overlaps(first: [Span], second: [Span]) -> List<Span> {
   found
 }
 
+// Whether some number is in both lists. It's quicker than `overlaps` if both are long.
+pub fn meet(first: [Span], second: [Span]) -> Bool {
+  claim result == any n: Int { is_in_any(n, first) and is_in_any(n, second) }
+
+  a = first.sorted_by(span => span.start)
+  b = second.sorted_by(span => span.start)
+  var i = 0, j = 0
+  while i < a.size and j < b.size {
+    if a[i].end <= b[j].start {
+      i += 1
+    } else if b[j].end <= a[i].start {
+      j += 1
+    } else {
+      return true
+    }
+  }
+
+  false
+}
+
 // Returns what's left of the span, in order and in as few pieces as possible.
 pub fn Span.without(self, holes: [Span]) -> List<Span> {
   claim every n: Int {
@@ -89,6 +111,14 @@ pub fn Span.is_within(self, spans: [Span]) -> Bool {
 pub fn merged(spans: [Span]) -> List<Span> {
   claim every n: Int { is_in_any(n, result) == is_in_any(n, spans) }
 
-  everything = Span { start: Int.min_value(), end: Int.max_value() }
   everything.without(everything.without(spans))
+}
+
+// Returns the numbers that are in the spans and not in the holes.
+pub fn difference(spans: [Span], holes: [Span]) -> List<Span> {
+  claim every n: Int {
+    is_in_any(n, result) == (is_in_any(n, spans) and not is_in_any(n, holes))
+  }
+
+  everything.without(everything.without(spans) + holes)
 }

@@ -16,3 +16,12 @@ test "merged spans are in order, with a gap after each" (spans: List<Span>) {
   joined = merged(spans)
   for i in 1..joined.size { expect joined[i - 1].end < joined[i].start }
 }
+
+test "two lists meet just when they overlap, in whatever order" (a: List<Span>, b: List<Span>) {
+  expect meet(a, b) == not overlaps(a, b).is_empty()
+}
+
+test "a difference leaves out the holes" {
+  expect difference([span(6, 9), span(0, 4)], [span(3, 7), span(1, 2)])
+    == [span(0, 1), span(2, 3), span(7, 9)]
+}
