@@ -742,6 +742,54 @@ test "a late embargo stops a commit, and staff hear of the uses that were alread
   })
 }
 
+// ## Pulled uses
+
+const herald_row = "* 2 seine fr,uk print 2027-03-01..2027-03-31 shared-use herald march"
+const globe_row = "* 3 seine de web 2027-03-01..2027-03-31 exclusive-use globe spring"
+const kill = "EMBARGO seine fr all 2027-03-10.."
+
+// Starts the server with the picture seine, and a use of it by each customer.
+fn with_uses(scenario: fn()) {
+  with_server(() => {
+    add_seine()
+    send_all("herald", ["WANT fr,uk print 2027-03-01..2027-03-31", "PICK seine"])
+    expect send("herald", "COMMIT march") == lines([herald_row, "OK 1"])
+    send_all("globe", ["WANT de web 2027-03-01..2027-03-31 exclusive", "PICK seine"])
+    expect send("globe", "COMMIT spring") == lines([globe_row, "OK 1"])
+    scenario()
+  })
+}
+
+test "ORDER and RIGHTS call a use pulled while it's embargoed" {
+  with_uses(() => {
+    expect send("desk", kill) == "OK 4 overlaps 1 use"
+    expect send("herald", "ORDER march") == lines(["{herald_row} pulled", "OK 1"])
+    expect send("globe", "ORDER spring") == lines([globe_row, "OK 1"])
+    expect send("desk", "RIGHTS seine") == lines([
+      "* 1 seine europe print,web,social,broadcast,outdoor 2027-01-01.. grant",
+      "{herald_row} pulled",
+      globe_row,
+      "* 4 seine fr print,web,social,broadcast,outdoor 2027-03-10.. embargo",
+      "OK end",
+    ])
+
+    send_all("desk", ["REVOKE seine 4"])
+    expect send("herald", "ORDER march") == lines([herald_row, "OK 1"])
+  })
+}
+
+test "a use that has lost its grant is pulled, and a deal never is" {
+  with_uses(() => {
+    send_all("desk", ["DEAL seine globe us web 2027-03-01", "REVOKE seine 1"])
+    expect send("desk", "RIGHTS seine") == lines([
+      "{herald_row} pulled",
+      "{globe_row} pulled",
+      "* 4 seine us web 2027-03-01..2027-03-01 deal globe",
+      "OK end",
+    ])
+  })
+}
+
 test "a connection closes after 30 idle minutes and no sooner, and its selection goes with it" {
   with_server(() => {
     add_basics()

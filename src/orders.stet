@@ -22,7 +22,7 @@ pub fn commit(edit state: State, customer: Name, order: Name, picks: [Pick]) -> 
   claim identical(state, State { ..old state, register: state.register })
 
   // OK comes with the order's receipt. A taken name, an empty selection or a quota is a failure.
-  claim if is_ok { identical(result, show(state, customer, order)) }
+  claim if is_ok { identical(result, receipt(state, customer, order)) }
   claim succeeds == was.may_order(customer, order, picks)
   claim if fails Rejection(reason) { was.refusal(customer, order, picks) == some(reason) }
 
@@ -36,7 +36,13 @@ pub fn commit(edit state: State, customer: Name, order: Name, picks: [Pick]) -> 
     return explain_refusal(state, customer, picks).refusal(state.atlas)
   }
 
-  show(state, customer, order)
+  receipt(state, customer, order)
+}
+
+// A new order's uses are all cleared, so they aren't judged again while other writes wait.
+fn receipt(state: State, customer: Name, order: Name) -> Reply {
+  entries = state.register.entries_in_order(customer, order)
+  reply.ok("{entries.size}", entries.map(entry => listings.entry_row(state.atlas, entry)))
 }
 
 fn explain_refusal(state: State, customer: Name, picks: [Pick]) -> Explanation {
@@ -99,5 +105,5 @@ spec fn blocks(
 
 pub fn show(state: State, customer: Name, order: Name) -> Reply {
   entries = state.register.entries_in_order(customer, order)
-  reply.ok("{entries.size}", entries.map(entry => listings.entry_row(state.atlas, entry)))
+  reply.ok("{entries.size}", entries.map(entry => listings.standing_row(state, entry)))
 }

@@ -21,5 +21,5 @@ pub fn run(state: State, query: Query) -> Reply {
 pub fn list_rights(state: State, picture: Name, after: RightId) -> Reply {
   state.catalog.check_exists(picture)
   entries = state.register.entries_of(picture, after, limit: listings.page_size + 1)
-  listings.page_of_entries(state.atlas, entries)
+  listings.page_of_entries(state, entries)
 }

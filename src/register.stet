@@ -235,6 +235,22 @@ pub fn Register.rights_of(self, picture: Name) -> List<Right> {
   found.map(row => row.1)
 }
 
+// The picture's grants, and then its embargoes.
+pub spec fn Register.permissions(self, picture: Name) -> [Right] {
+  @held(picture).filter(right => right.kind is :grant)
+    + @held(picture).filter(right => right.kind is :embargo)
+}
+
+// This goes by the indexes, so it takes no longer for a picture that has many uses.
+pub fn Register.permissions_of(self, picture: Name) -> List<Right> {
+  claim result == @permissions(picture)
+
+  var found = @rows.all_with_key(it => it.grants_and_deals, picture).values()
+  found.retain(right => right.kind is :grant)
+  found.append(@rows.all_with_key(it => it.embargoes, picture).values())
+  found
+}
+
 // Returns the first of a picture's rights that come after this one.
 pub fn Register.entries_of(self, picture: Name, after: RightId, limit: Size) -> List<Entry> {
   @rows.all().under(picture).after((picture, after)).limit(limit).to_list().map(to_entry)

@@ -126,7 +126,7 @@ fn respond_to_staff(accounts: Accounts, request: StaffRequest) -> Reply {
   claim before edits.run(_, command) { request == :edit_data(command) }
 
   match request {
-    :list_rights(picture, after) => queries.list_rights(database.state(), picture, after)
+    :list_rights(picture, after) => read(state => queries.list_rights(state, picture, after))
     :edit_data(command) => {
       // A deal for a misspelled customer would shut out the very one that it was meant for.
       if command is :deal(_, customer, _) { accounts.check_customer_exists(customer) }
@@ -155,9 +155,7 @@ fn respond_to_customer(edit session: Session, request: CustomerRequest) -> Reply
   claim before sessions.check(_, picture, _) { request == :check(picture) }
   claim before Session.pick(_, _, picture) { request == :pick(picture) }
   claim before orders.commit(_, _, order, _) { request == :commit(order) }
-  claim before orders.show(_, _, order) {
-    request == :show_order(order) or request == :commit(order)
-  }
+  claim before orders.show(_, _, order) { request == :show_order(order) }
 
   claim before Search.page(search, _, _) {
     request == :search(search)
@@ -183,7 +181,7 @@ fn respond_to_customer(edit session: Session, request: CustomerRequest) -> Reply
       if response.is_ok() { session.clear_selection() }
       response
     }
-    :show_order(order) => orders.show(database.state(), session.customer, order)
+    :show_order(order) => read(state => orders.show(state, session.customer, order))
   }
 }
 
@@ -214,10 +212,15 @@ fn turn_page(edit session: Session, search: Search) -> Reply {
 }
 
 // Runs `look` on the data as it is now, while other clients go on being served.
-fn long_read<T: Copy + Owned>(look: pure fn(State) -> T fails Rejection uses nothing) -> T {
+fn read<T: Copy + Owned>(look: pure fn(State) -> T fails Rejection uses nothing) -> T {
   state = database.state()
-  tasks.limit_waits(max_read_time, () => cores.compute(() => look(state)))
+  cores.compute(() => look(state))
     else fail Rejection(:busy, "that took too long, so try again or ask for less")
+}
+
+// For a read whose work grows with the number of pictures or uses.
+fn long_read<T: Copy + Owned>(look: pure fn(State) -> T fails Rejection uses nothing) -> T {
+  tasks.limit_waits(max_read_time, () => read(look))
 }
 
 // Runs `apply` as one transaction, and waits until its edits are on disk. If it fails, they're
