@@ -11,6 +11,7 @@ import server/saved_state
 import ./access { Accounts }
 import ./atlas { Atlas }
 import ./catalog { Catalog }
+import ./notices
 import ./privacy  // so that its claims are proved
 import ./register { Register }
 import ./state { database }
@@ -26,6 +27,10 @@ claim never uses Register.deal except [talk.respond_to_staff]
 claim never uses Register.revoke except [talk.respond_to_staff]
 claim never uses Register.entries_of except [talk.respond_to_staff]
 claim never uses talk.respond_to_staff except [talk.respond]
+
+// Uses are otherwise listed only as notices, and only to those who may see them.
+claim never uses Register.uses except [notices.list]
+claim never uses notices.list except [talk.respond_to_viewer]
 
 data Options is cli.Cli {
   listen: net.Address,  // where clients connect

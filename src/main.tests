@@ -1,5 +1,6 @@
 // These tests run the real main on a simulated network, disk and clock.
 import tasks
+import time
 import server/scenarios {
   checkpoint, power_loss, send_sigterm, set_disk_fault, start, wait, write_bytes,
 }
@@ -631,6 +632,7 @@ test "a customer's request that records nothing doesn't queue with the writes" {
       ("PICK p2", "CHECK p2", "OK cleared"),
       ("PICK p2", "SELECTION", "OK 2"),
       ("PICK p2", "ORDER a", "OK 1"),
+      ("PICK p2", "NOTICES", "OK end"),
     )
     send_all("herald", [preparation])
 
@@ -787,6 +789,52 @@ test "a use that has lost its grant is pulled, and a deal never is" {
       "* 4 seine us web 2027-03-01..2027-03-01 deal globe",
       "OK end",
     ])
+  })
+}
+
+test "NOTICES gives customers their own pulled uses, and staff everyone's" {
+  with_uses(() => {
+    for user in ["desk", "herald", "globe"] { expect send(user, "NOTICES") == "OK end" }
+
+    send_all("desk", [kill])
+    for user in ["desk", "herald"] {
+      expect send(user, "NOTICES") == lines(["{herald_row} pulled", "OK end"])
+      expect send(user, "NOTICES 2") == "OK end"
+    }
+
+    expect send("globe", "NOTICES") == "OK end"
+    expect send("herald", "NOTICES x") == "ERR bad a right is named by its number"
+  })
+}
+
+// Gives herald the uses 5 to 104 of the picture aare, and pulls every use. Returns their rows.
+fn pull_many_uses() -> List<Text> {
+  send_all("desk", ["PICTURE aare flood The Aare"])
+  expect send("desk", "GRANT aare world all 2027-01-01..") == "OK 4"
+  first_day = time.Date { year: 2027, month: 4, day: 1 }.day_number()
+  days = List.filled_by(100, i => time.Date.from_day_number(first_day + i))
+  for day in days { send_all("herald", ["WANT fr web {day}\nPICK aare"]) }
+
+  expect status(send("herald", "COMMIT summer")) == "OK 100"
+  for picture in ["seine", "aare"] {
+    send_all("desk", ["EMBARGO {picture} world all 2027-01-01.."])
+  }
+
+  List.filled_by(
+    100,
+    i => "* {i + 5} aare fr web {days[i]}..{days[i]} shared-use herald summer pulled",
+  )
+}
+
+test "notices come in order of number across all pictures, 100 to a page" {
+  with_uses(() => {
+    aare = pull_many_uses()
+    (herald, globe) = ("{herald_row} pulled", "{globe_row} pulled")
+    expect send("herald", "NOTICES") == lines([herald] + aare[..99] + ["OK more"])
+    expect send("herald", "NOTICES 103") == lines([aare[99], "OK end"])
+    expect send("herald", "NOTICES 2") == lines(aare + ["OK end"])
+    expect send("desk", "NOTICES") == lines([herald, globe] + aare[..98] + ["OK more"])
+    expect send("globe", "NOTICES") == lines([globe, "OK end"])
   })
 }
 

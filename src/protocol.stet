@@ -9,7 +9,12 @@ import ./rejection { Rejection }
 
 const max_tags = 50
 
-pub type Request = query(Query) | for_staff(StaffRequest) | for_customer(CustomerRequest) | quit
+pub type Request =
+  | query(Query)
+  | for_staff(StaffRequest)
+  | for_customer(CustomerRequest)
+  | for_viewer(ViewerRequest)
+  | quit
 
 pub type StaffRequest = list_rights(picture: Name, after: RightId) | edit_data(Edit)
 
@@ -23,6 +28,9 @@ pub type CustomerRequest =
   | review
   | commit(order: Name)
   | show_order(order: Name)
+
+// Staff may ask these of every use, and a customer of their own.
+pub type ViewerRequest = list_notices(after: RightId)
 
 pub type Query = show(picture: Name) | territories
 
@@ -53,6 +61,7 @@ pub table Verb | arguments: Str {
   selection    | ""
   commit       | "order"
   order        | "order"
+  notices      | "[after]"
   territories  | ""
   show         | "picture"
   quit         | ""
@@ -86,6 +95,8 @@ pub fn parse(line: [u8]) -> Request {
   match (verb, arguments) {
     (:rights, [name]) => :for_staff(:list_rights(parse_name(name), RightId(0)))
     (:rights, [name, after]) => :for_staff(:list_rights(parse_name(name), parse_id(after)))
+    (:notices, []) => :for_viewer(:list_notices(RightId(0)))
+    (:notices, [after]) => :for_viewer(:list_notices(parse_id(after)))
     (:territories, []) => :query(:territories)
     (:show, [name]) => :query(:show(parse_name(name)))
     (:quit, []) => :quit

@@ -256,6 +256,21 @@ pub fn Register.entries_of(self, picture: Name, after: RightId, limit: Size) -> 
   @rows.all().under(picture).after((picture, after)).limit(limit).to_list().map(to_entry)
 }
 
+pub spec fn Register.has_entry(self, entry: Entry) -> Bool {
+  @rows.row((entry.picture, entry.id)) == some(entry.right)
+}
+
+pub type UseWalk = store.Iter<Key, Right, store.InMemory, store.ByIndex<(Name, Name)>>
+
+// Walks a customer's uses, or given none, everyone's. A customer's uses of one picture come
+// together.
+pub fn Register.uses(self, customer: Name?) -> UseWalk {
+  from self
+
+  everyone = @rows.all_by(it => it.uses_of_picture)
+  if customer is some(name) { everyone.under(name) } else { everyone }
+}
+
 // Returns the order's uses, apart from any that staff have revoked.
 pub fn Register.entries_in_order(self, customer: Name, order: Name) -> List<Entry> {
   claim succeeds == (@orders.row((customer, order)) is not none)

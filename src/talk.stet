@@ -9,8 +9,9 @@ import server/rules
 import ./access { Accounts, User }
 import ./edits
 import ./names { Name }
+import ./notices { Viewer }
 import ./orders
-import ./protocol { CustomerRequest, StaffRequest }
+import ./protocol { CustomerRequest, StaffRequest, ViewerRequest }
 import ./queries
 import ./register { Pick }
 import ./rejection { Rejection }
@@ -33,6 +34,13 @@ pub const options: listener.Options = listener.Options {
 }
 
 type Client = staff | customer(Session)
+
+spec fn Client.is_seen_as(self, viewer: Viewer) -> Bool {
+  match self {
+    :staff => viewer is :staff
+    :customer(session) => viewer is :customer(name) and name == session.customer
+  }
+}
 
 pub fn handle_connection(edit connection: listener.Connection, accounts: Accounts) {
   connection.mark_idle()  // A shutdown doesn't wait for a connection that is between requests.
@@ -118,7 +126,20 @@ fn respond(edit client: Client, accounts: Accounts, line: [u8]) -> Reply {
       if edit client is :customer(session) { return respond_to_customer(edit session, request) }
       fail Rejection(:denied, "that's for customers")
     }
+    :for_viewer(request) => respond_to_viewer(client, request)
     :quit => reply.goodbye()
+  }
+}
+
+fn respond_to_viewer(client: Client, request: ViewerRequest) -> Reply {
+  // A customer asks only as themselves.
+  claim before notices.list(_, asker, after) {
+    client.is_seen_as(asker) and request == :list_notices(after)
+  }
+
+  viewer: Viewer = if client is :customer(session) { :customer(session.customer) } else { :staff }
+  match request {
+    :list_notices(after) => long_read(state => notices.list(state, viewer, after))
   }
 }
 

@@ -1,0 +1,83 @@
+// The commands that tell customers of their pulled uses.
+import ./listings
+import ./names { Name }
+import ./register { Entry, RightId }
+import ./reply { Reply }
+import ./rights { Right }
+import ./standings
+import ./state { State }
+
+pub type Viewer = staff | customer(Name)
+
+// Whether this is a use, and the viewer may see it.
+pub spec fn Viewer.may_see(self, right: Right) -> Bool {
+  right.kind is :use(user, _, _) and (self is :staff or self == :customer(user))
+}
+
+// ## Listing
+
+pub fn list(state: State, viewer: Viewer, after: RightId) -> Reply {
+  spec listed = pulled_uses(state, viewer, after)
+  claim result.status == if listed.size > 100 { "OK more" } else { "OK end" }
+  claim result.rows.size == min(listed.size, 100)
+    and every at, row in result.rows { row == listings.standing_row(state, listed[at]) }
+
+  listings.page_of_entries(state, pulled_uses(state, viewer, after))
+}
+
+// Whether the entry belongs on this page or a later one.
+spec fn is_due(state: State, viewer: Viewer, after: RightId, entry: Entry) -> Bool {
+  state.register.has_entry(entry)
+    and viewer.may_see(entry.right)
+    and entry.id > after
+    and standings.of(state, entry) is :pulled
+}
+
+// Whether each of these is due, and they're in order.
+spec fn are_due(state: State, viewer: Viewer, after: RightId, listed: [Entry]) -> Bool {
+  listed.size <= 101
+    and (every entry in listed { is_due(state, viewer, after, entry) })
+    and every j in 0..listed.size {
+      every i in 0..j { listed[i].id < listed[j].id }
+    }
+}
+
+// Whether the number is listed, or comes after a full page.
+spec fn reaches(listed: [Entry], id: RightId) -> Bool {
+  (any entry in listed { entry.id == id }) or (listed.size == 101 and listed[100].id < id)
+}
+
+spec fn skips_none(state: State, viewer: Viewer, after: RightId, listed: [Entry]) -> Bool {
+  every entry: Entry {
+    if is_due(state, viewer, after, entry) { reaches(listed, entry.id) }
+  }
+}
+
+// Returns a page of uses and one extra, which shows that there's another page. The uses come a
+// picture at a time and not by number, so it keeps the lowest that it has met.
+fn pulled_uses(state: State, viewer: Viewer, after: RightId) -> List<Entry> {
+  claim are_due(state, viewer, after, result) and skips_none(state, viewer, after, result)
+
+  var lowest = List<Entry>()
+  var last_picture: Name? = none, permissions = List<Right>()
+  for row in state.register.uses(if viewer is :customer(name) { name } else { none }) {
+    (picture, id) = row.key()
+    if id <= after { continue }
+    if lowest.get(listings.page_size) is some(extra) and extra.id < id { continue }
+    if last_picture != picture {
+      last_picture = picture
+      permissions = state.register.permissions_of(picture)
+    }
+
+    entry = Entry { picture, id, right: row.value() }
+    if standings.judge(state, entry, permissions) is :pulled { keep_if_low(edit lowest, entry) }
+  }
+
+  lowest
+}
+
+fn keep_if_low(edit lowest: List<Entry>, take entry: Entry) {
+  at = lowest.partition_point(kept => kept.id < entry.id)
+  lowest.insert(at, entry)
+  lowest.truncate(listings.page_size + 1)
+}
