@@ -31,6 +31,7 @@ claim never uses talk.respond_to_staff except [talk.respond]
 // Uses are otherwise listed only as notices, and only to those who may see them.
 claim never uses Register.uses except [notices.list]
 claim never uses notices.list except [talk.respond_to_viewer]
+claim never uses notices.show except [talk.respond_to_viewer]
 
 data Options is cli.Cli {
   listen: net.Address,  // where clients connect

@@ -633,6 +633,7 @@ test "a customer's request that records nothing doesn't queue with the writes" {
       ("PICK p2", "SELECTION", "OK 2"),
       ("PICK p2", "ORDER a", "OK 1"),
       ("PICK p2", "NOTICES", "OK end"),
+      ("PICK p2", "NOTICE p1 6", "OK cleared"),
     )
     send_all("herald", [preparation])
 
@@ -835,6 +836,46 @@ test "notices come in order of number across all pictures, 100 to a page" {
     expect send("herald", "NOTICES 2") == lines(aare + ["OK end"])
     expect send("desk", "NOTICES") == lines([herald, globe] + aare[..98] + ["OK more"])
     expect send("globe", "NOTICES") == lines([globe, "OK end"])
+  })
+}
+
+const kill_rows: [Text] = [
+  "* seine embargo fr print 2027-03-10..2027-03-31",
+  "* seine open fr print 2027-03-01..2027-03-09",
+  "* seine open uk print 2027-03-01..2027-03-31",
+]
+
+test "NOTICE explains a use on its own terms, to its customer or to staff, and sets no terms" {
+  with_uses(() => {
+    expect send("herald", "NOTICE seine 2")
+      == "* seine open fr,uk print 2027-03-01..2027-03-31\nOK cleared"
+
+    send_all("desk", [kill])
+    sign_in("colleague", "herald")
+    for connection in ["colleague", "desk"] {
+      expect send(connection, "NOTICE seine 2") == lines(kill_rows + ["OK pulled"])
+    }
+
+    expect send("colleague", "PICK seine") == no_terms
+    expect send("herald", "NOTICE seine") == "ERR bad usage: NOTICE picture number"
+  })
+}
+
+test "someone else's use is missing, just as a number that isn't a use is" {
+  with_uses(() => {
+    send_all("desk", [kill, "PICTURE aare flood The Aare", "DEAL seine globe us web 2027-03-01"])
+    verb = "NOTICE"
+    for id in [2, 1, 4, 5, 99] {
+      expect send("globe", "{verb} seine {id}") == "ERR missing seine has no use {id}"
+    }
+
+    for picture in ["aare", "nothing"] {
+      expect send("globe", "{verb} {picture} 3") == "ERR missing {picture} has no use 3"
+    }
+
+    expect send("desk", "NOTICE seine 1") == "ERR missing seine has no use 1"
+    send_all("desk", ["REVOKE seine 2"])
+    expect send("globe", "{verb} seine 2") == "ERR missing seine has no use 2"
   })
 }
 

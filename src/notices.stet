@@ -2,8 +2,10 @@
 import ./listings
 import ./names { Name }
 import ./register { Entry, RightId }
+import ./rejection { Rejection }
 import ./reply { Reply }
-import ./rights { Right }
+import ./rights { Proposal, Right }
+import ./sessions
 import ./standings
 import ./state { State }
 
@@ -80,4 +82,28 @@ fn keep_if_low(edit lowest: List<Entry>, take entry: Entry) {
   at = lowest.partition_point(kept => kept.id < entry.id)
   lowest.insert(at, entry)
   lowest.truncate(listings.page_size + 1)
+}
+
+// ## Explaining
+
+// Returns the use, and the terms that it was recorded on. Someone else's use gets the same refusal
+// as a number that was never given out.
+fn find_use(state: State, viewer: Viewer, picture: Name, id: RightId) -> (Entry, Proposal) {
+  if state.register.entry(picture, id) is some(entry)
+      and entry.right.kind is :use(customer, is_exclusive, _)
+      and (viewer is :staff or viewer == :customer(customer)) {
+    return (entry, Proposal { customer, scope: entry.right.scope, is_exclusive })
+  }
+
+  fail Rejection(:missing, "{picture} has no use {Int(id)}")
+}
+
+// No other customer's use or deal can stand in a recorded use's way. So the grants and embargoes
+// give the rows that CHECK would, and the picture's other uses needn't be read.
+pub fn show(state: State, viewer: Viewer, picture: Name, id: RightId) -> Reply {
+  (use, terms) = find_use(state, viewer, picture, id)
+  permissions = state.register.permissions_of(picture)
+  explanation = sessions.explain_check(permissions, picture, terms)
+  standing = standings.judge(state, use, permissions)
+  reply.ok(explanation.summary(standing.name), explanation.rows(state.atlas))
 }

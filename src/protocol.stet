@@ -30,7 +30,7 @@ pub type CustomerRequest =
   | show_order(order: Name)
 
 // Staff may ask these of every use, and a customer of their own.
-pub type ViewerRequest = list_notices(after: RightId)
+pub type ViewerRequest = list_notices(after: RightId) | show_notice(picture: Name, id: RightId)
 
 pub type Query = show(picture: Name) | territories
 
@@ -62,6 +62,7 @@ pub table Verb | arguments: Str {
   commit       | "order"
   order        | "order"
   notices      | "[after]"
+  notice       | "picture number"
   territories  | ""
   show         | "picture"
   quit         | ""
@@ -97,6 +98,7 @@ pub fn parse(line: [u8]) -> Request {
     (:rights, [name, after]) => :for_staff(:list_rights(parse_name(name), parse_id(after)))
     (:notices, []) => :for_viewer(:list_notices(RightId(0)))
     (:notices, [after]) => :for_viewer(:list_notices(parse_id(after)))
+    (:notice, [name, id]) => :for_viewer(:show_notice(parse_name(name), parse_id(id)))
     (:territories, []) => :query(:territories)
     (:show, [name]) => :query(:show(parse_name(name)))
     (:quit, []) => :quit

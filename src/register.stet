@@ -39,7 +39,7 @@ pub data Blocked {}
 // The failure when the picture has a grant for just that scope.
 pub data AlreadyGranted { id: RightId }
 
-type Key = (Name, RightId)
+pub type Key = (Name, RightId)
 
 data RightIndexes {
   grants_and_deals: store.Index<Name>,
@@ -256,6 +256,12 @@ pub fn Register.entries_of(self, picture: Name, after: RightId, limit: Size) -> 
   @rows.all().under(picture).after((picture, after)).limit(limit).to_list().map(to_entry)
 }
 
+pub fn Register.entry(self, picture: Name, id: RightId) -> Entry? {
+  claim result == @entry_at((picture, id))
+
+  Entry { picture, id, right: try @rows.get((picture, id)) }
+}
+
 pub spec fn Register.has_entry(self, entry: Entry) -> Bool {
   @rows.row((entry.picture, entry.id)) == some(entry.right)
 }
@@ -287,7 +293,7 @@ pub fn Register.entries_in_order(self, customer: Name, order: Name) -> List<Entr
   @rows.get_all(found.keys).map(to_entry)
 }
 
-spec fn Register.entry_at(self, key: Key) -> Entry? {
+pub spec fn Register.entry_at(self, key: Key) -> Entry? {
   Entry { picture: key.0, id: key.1, right: try @rows.row(key) }
 }
 

@@ -71,7 +71,7 @@ pub fn check(state: State, picture: Name, proposal: Proposal) -> Reply {
   reply.ok(explanation.summary(rights.verdict(held, proposal).name), explanation.rows(state.atlas))
 }
 
-fn explain_check(held: [Right], picture: Name, proposal: Proposal) -> Explanation {
+pub fn explain_check(held: [Right], picture: Name, proposal: Proposal) -> Explanation {
   // **Explanations.** All that it says is true, and it leaves nothing out unless it's cut short.
   claim every name: Name, point: Point, reason: Reason? {
     is_true = name == picture and rights.stands(held, proposal, point, reason)

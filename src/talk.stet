@@ -137,9 +137,14 @@ fn respond_to_viewer(client: Client, request: ViewerRequest) -> Reply {
     client.is_seen_as(asker) and request == :list_notices(after)
   }
 
+  claim before notices.show(_, asker, picture, id) {
+    client.is_seen_as(asker) and request == :show_notice(picture, id)
+  }
+
   viewer: Viewer = if client is :customer(session) { :customer(session.customer) } else { :staff }
   match request {
     :list_notices(after) => long_read(state => notices.list(state, viewer, after))
+    :show_notice(picture, id) => read(state => notices.show(state, viewer, picture, id))
   }
 }
 
