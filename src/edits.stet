@@ -71,6 +71,7 @@ pub fn run(edit state: State, command: Edit) -> Reply {
       deal(edit state, picture, customer, scope.resolve(state.atlas))
     :revoke(picture, id) => {
       state.register.revoke(picture, id)
+      state.acknowledgements.remove((picture, id))
       reply.ok()
     }
   }

@@ -634,6 +634,11 @@ test "a customer's request that records nothing doesn't queue with the writes" {
       ("PICK p2", "ORDER a", "OK 1"),
       ("PICK p2", "NOTICES", "OK end"),
       ("PICK p2", "NOTICE p1 6", "OK cleared"),
+      (
+        "NOTICE p1 6",
+        "ACK p1 6",
+        "ERR missing use 6 is cleared, so there's nothing to acknowledge",
+      ),
     )
     send_all("herald", [preparation])
 
@@ -836,6 +841,12 @@ test "notices come in order of number across all pictures, 100 to a page" {
     expect send("herald", "NOTICES 2") == lines(aare + ["OK end"])
     expect send("desk", "NOTICES") == lines([herald, globe] + aare[..98] + ["OK more"])
     expect send("globe", "NOTICES") == lines([globe, "OK end"])
+
+    // Only the last NOTICE counts.
+    send_all("herald", ["NOTICE seine 2", "NOTICE aare 5"])
+    expect send("herald", "ACK seine 2") == unseen
+    answer("herald")
+    expect send("herald", "NOTICES") == lines(aare + ["OK end"])
   })
 }
 
@@ -864,7 +875,7 @@ test "NOTICE explains a use on its own terms, to its customer or to staff, and s
 test "someone else's use is missing, just as a number that isn't a use is" {
   with_uses(() => {
     send_all("desk", [kill, "PICTURE aare flood The Aare", "DEAL seine globe us web 2027-03-01"])
-    verb = "NOTICE"
+    verb = each("NOTICE", "ACK")
     for id in [2, 1, 4, 5, 99] {
       expect send("globe", "{verb} seine {id}") == "ERR missing seine has no use {id}"
     }
@@ -876,6 +887,120 @@ test "someone else's use is missing, just as a number that isn't a use is" {
     expect send("desk", "NOTICE seine 1") == "ERR missing seine has no use 1"
     send_all("desk", ["REVOKE seine 2"])
     expect send("globe", "{verb} seine 2") == "ERR missing seine has no use 2"
+  })
+}
+
+const unseen = "ERR first see all that's barred with NOTICE seine 2"
+
+// Reads the notice of herald's use, and acknowledges it.
+fn answer(connection: Str) {
+  expect status(send(connection, "NOTICE seine 2")) == "OK pulled"
+  expect send(connection, "ACK seine 2") == "OK"
+}
+
+// Restarts the server after a power failure, and signs in as staff and as editor, for herald.
+fn restart() {
+  power_loss()
+  start([])
+  sign_in("staff", "desk")
+  sign_in("editor", "herald")
+}
+
+test "an ACK follows a NOTICE on the same connection, survives a crash and permits nothing" {
+  with_uses(() => {
+    send_all("desk", [kill])
+    expect send("herald", "ACK seine 2") == unseen
+    sign_in("colleague", "herald")
+    send_all("colleague", ["NOTICE seine 2"])
+    expect send("herald", "ACK seine 2") == unseen
+    answer("herald")
+
+    restart()
+    for connection in ["staff", "editor"] { expect send(connection, "NOTICES") == "OK end" }
+
+    expect send("editor", "ORDER march") == lines(["{herald_row} acknowledged", "OK 1"])
+    expect send("staff", "RIGHTS seine 1")
+      .starts_with(lines(["{herald_row} acknowledged", globe_row, ""]))
+    expect send("editor", "ACK seine 2") == "OK"
+    expect send("editor", "NOTICE seine 2") == lines(kill_rows + ["OK acknowledged"])
+
+    send_all("editor", ["WANT fr print 2027-03-10", "PICK seine"])
+    expect status(send("editor", "COMMIT more")) == "ERR blocked nothing was recorded"
+    expect status(send("staff", "DEAL seine globe fr print 2027-03-15"))
+      == "ERR blocked nothing was recorded"
+  })
+}
+
+test "an ACK needs a NOTICE that showed all that's barred now, though it may have shown more" {
+  with_uses(() => {
+    send_all("herald", ["NOTICE seine 2"])
+    send_all("desk", [kill])
+    expect send("herald", "ACK seine 2") == unseen
+
+    send_all("herald", ["NOTICE seine 2"])
+    expect send("desk", "EMBARGO seine uk print 2027-03-31") == "OK 5 overlaps 1 use"
+    expect send("herald", "ACK seine 2") == unseen
+
+    send_all("herald", ["NOTICE seine 2"])
+    send_all("desk", ["REVOKE seine 5"])
+    expect send("herald", "NOTICE seine 99") == "ERR missing seine has no use 99"
+    expect send("herald", "ACK seine 2") == "OK"
+  })
+}
+
+test "staff can't acknowledge a use, and nor can another customer" {
+  with_uses(() => {
+    send_all("desk", [kill, "NOTICE seine 2"])
+    expect send("desk", "ACK seine 2") == "ERR denied that's for customers"
+    expect send("globe", "ACK seine 2") == "ERR missing seine has no use 2"
+    expect send("herald", "ACK seine two") == "ERR bad a right is named by its number"
+    expect send("herald", "NOTICES") == lines(["{herald_row} pulled", "OK end"])
+  })
+}
+
+test "the notice commands leave the terms, the search and the selection alone" {
+  with_uses(() => {
+    for n in 10..=30 {
+      send_all("desk", ["PICTURE p{n} snow Snow", "GRANT p{n} us all 2027-01-01.."])
+    }
+
+    send_all("desk", [kill])
+    send_all("herald", ["WANT us web 2027-04-01", "SEARCH snow", "PICK p10", "NOTICES"])
+    answer("herald")
+    expect send("herald", "NEXT") == "* p30 cleared Snow\nOK end"
+    expect send("herald", "SELECTION") == "* p10 cleared us web 2027-04-01..2027-04-01 shared\nOK 1"
+  })
+}
+
+test "an ACK that can't be saved leaves the use pulled, and a repeat needs no room" {
+  with_uses(() => {
+    send_all("desk", [kill])
+    send_all("herald", ["NOTICE seine 2"])
+    set_disk_fault(:full)
+    expect send("herald", "ACK seine 2") == "ERR full the server has no room to save it"
+    expect send("herald", "NOTICES") == lines(["{herald_row} pulled", "OK end"])
+
+    set_disk_fault(:ok)
+    answer("herald")
+    set_disk_fault(:full, optional: true)  // Nothing should be written.
+    expect send("herald", "ACK seine 2") == "OK"
+  })
+}
+
+test "whatever fails, an ACK that's confirmed on either of two connections is saved" {
+  with_uses(() => {
+    send_all("desk", [kill])
+    sign_in("colleague", "herald")
+    connections: [Str] = ["herald", "colleague"]
+    for connection in connections { send_all(connection, ["NOTICE seine 2"]) }
+
+    replies = simulate(() => tasks.map(connections, name => send(name, "ACK seine 2")))
+    restart()
+    standing = status(send("editor", "NOTICE seine 2"))
+    if replies.has("OK") { expect standing == "OK acknowledged" }
+    if replies.all(reply => reply.starts_with("ERR") and not reply.starts_with("ERR unsure")) {
+      expect standing == "OK pulled"
+    }
   })
 }
 

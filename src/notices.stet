@@ -1,10 +1,12 @@
-// The commands that tell customers of their pulled uses.
+// The commands that tell customers of their pulled uses, and take their word that they've seen
+// them.
 import ./listings
 import ./names { Name }
 import ./register { Entry, RightId }
 import ./rejection { Rejection }
 import ./reply { Reply }
 import ./rights { Proposal, Right }
+import ./scopes { Scope }
 import ./sessions
 import ./standings
 import ./state { State }
@@ -86,6 +88,9 @@ fn keep_if_low(edit lowest: List<Entry>, take entry: Entry) {
 
 // ## Explaining
 
+// What one reply to NOTICE showed as barred. Only `show` makes one.
+pub type Notice { picture: Name, id: RightId, barred: List<Scope> }
+
 // Returns the use, and the terms that it was recorded on. Someone else's use gets the same refusal
 // as a number that was never given out.
 fn find_use(state: State, viewer: Viewer, picture: Name, id: RightId) -> (Entry, Proposal) {
@@ -100,10 +105,57 @@ fn find_use(state: State, viewer: Viewer, picture: Name, id: RightId) -> (Entry,
 
 // No other customer's use or deal can stand in a recorded use's way. So the grants and embargoes
 // give the rows that CHECK would, and the picture's other uses needn't be read.
-pub fn show(state: State, viewer: Viewer, picture: Name, id: RightId) -> Reply {
+pub fn show(state: State, viewer: Viewer, picture: Name, id: RightId) -> (Reply, Notice) {
   (use, terms) = find_use(state, viewer, picture, id)
   permissions = state.register.permissions_of(picture)
   explanation = sessions.explain_check(permissions, picture, terms)
   standing = standings.judge(state, use, permissions)
-  reply.ok(explanation.summary(standing.name), explanation.rows(state.atlas))
+  barred = explanation.findings
+    .filter(finding => finding.reason is some(:no_grant | :embargo))
+    .map(finding => finding.scope)
+  response = reply.ok(explanation.summary(standing.name), explanation.rows(state.atlas))
+  (response, Notice { picture, id, barred })
+}
+
+// ## Acknowledging
+
+// Fails if the ACK is refused, and returns false if the use is acknowledged already.
+pub fn judge_ack(
+  state: State,
+  customer: Name,
+  picture: Name,
+  id: RightId,
+  last_notice: Notice?,
+) -> Bool {
+  (use, _) = find_use(state, :customer(customer), picture, id)
+  permissions = state.register.permissions_of(picture)
+  match standings.judge(state, use, permissions) {
+    :cleared =>
+      fail Rejection(:missing, "use {Int(id)} is cleared, so there's nothing to acknowledge")
+    :acknowledged => false
+    :pulled => {
+      if last_notice is some(notice)
+          and notice.picture == picture
+          and notice.id == id
+          and rights.bar_only(permissions, use.right.scope, notice.barred) {
+        return true
+      }
+
+      fail Rejection(:first, "see all that's barred with NOTICE {picture} {Int(id)}")
+    }
+  }
+}
+
+pub fn acknowledge(
+  edit state: State,
+  customer: Name,
+  picture: Name,
+  id: RightId,
+  last_notice: Notice?,
+) -> Reply {
+  if judge_ack(state, customer, picture, id, last_notice) {
+    state.acknowledgements.add((picture, id))
+  }
+
+  reply.ok()
 }

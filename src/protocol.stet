@@ -28,6 +28,7 @@ pub type CustomerRequest =
   | review
   | commit(order: Name)
   | show_order(order: Name)
+  | acknowledge(picture: Name, id: RightId)
 
 // Staff may ask these of every use, and a customer of their own.
 pub type ViewerRequest = list_notices(after: RightId) | show_notice(picture: Name, id: RightId)
@@ -63,6 +64,7 @@ pub table Verb | arguments: Str {
   order        | "order"
   notices      | "[after]"
   notice       | "picture number"
+  ack          | "picture number"
   territories  | ""
   show         | "picture"
   quit         | ""
@@ -139,6 +141,7 @@ fn parse_for_customer(verb: Verb, arguments: [Str]) -> CustomerRequest? {
     (:selection, []) => :review
     (:commit, [order]) => :commit(parse_name(order))
     (:order, [order]) => :show_order(parse_name(order))
+    (:ack, [name, id]) => :acknowledge(parse_name(name), parse_id(id))
     else => none
   }
 }

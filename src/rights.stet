@@ -227,3 +227,20 @@ pub fn bar_part_of(rights: [Right], scope: Scope) -> Bool {
 
   not ungranted.is_empty()
 }
+
+pub spec fn covers_barred(rights: [Right], scope: Scope, shown: [Scope]) -> Bool {
+  every point: Point {
+    if scope.has(point) and is_barred(rights, point) { covers(shown, point) }
+  }
+}
+
+// Whether all that's barred of the scope is in one of the `shown` ones.
+pub fn bar_only(rights: [Right], scope: Scope, shown: [Scope]) -> Bool {
+  claim result == covers_barred(rights, scope, shown)
+
+  embargoed = rights.filter(right => right.kind is :embargo).map(right => right.scope)
+  unseen_embargoed = scopes.remainder(scope, allowed: embargoed, blocked: shown, limit: 0)
+  unseen_gaps =
+    scopes.remainder(scope, allowed: [scope], blocked: granted(rights, scope) + shown, limit: 0)
+  unseen_embargoed.is_empty() and unseen_gaps.is_empty()
+}

@@ -3,6 +3,7 @@
 import ./explain { Explanation }
 import ./names { Name }
 import ./notation { NamedScope }
+import ./notices { Notice }
 import ./register { Pick }
 import ./rejection { Rejection }
 import ./reply { Reply }
@@ -18,6 +19,7 @@ pub type Session {
   pub readonly wanted: Proposal? = none,
   pub unfinished_search: Search? = none,
   pub readonly selection: List<Pick> = [],
+  pub last_notice: Notice? = none,
 }
   claim if @wanted is some(terms) { terms.customer == @customer }
 

@@ -3,14 +3,14 @@ import ./register { Entry }
 import ./rights { Right }
 import ./state { State }
 
-pub type Standing = cleared | pulled
+pub type Standing = cleared | pulled | acknowledged
 
 pub spec fn of(state: State, use: Entry) -> Standing {
-  if rights.is_partly_barred(state.register.held(use.picture), use.right.scope) {
-    :pulled
-  } else {
-    :cleared
+  if not rights.is_partly_barred(state.register.held(use.picture), use.right.scope) {
+    return :cleared
   }
+
+  if state.acknowledgements.has((use.picture, use.id)) { :acknowledged } else { :pulled }
 }
 
 // The caller looks up the picture's grants and embargoes, since many uses may share them.
@@ -18,5 +18,6 @@ pub fn judge(state: State, use: Entry, permissions: [Right]) -> Standing {
   proved require permissions == state.register.permissions(use.picture)
   claim result == of(state, use)
 
-  if rights.bar_part_of(permissions, use.right.scope) { :pulled } else { :cleared }
+  if not rights.bar_part_of(permissions, use.right.scope) { return :cleared }
+  if state.acknowledgements.has((use.picture, use.id)) { :acknowledged } else { :pulled }
 }

@@ -1,6 +1,7 @@
 // The stored data, and the rules that every change to it has to follow.
 import server/saved_state
 import server/store
+import ./acknowledgements { Acknowledgements }
 import ./atlas { Atlas }
 import ./catalog { Catalog }
 import ./register { Register }
@@ -9,6 +10,7 @@ pub data State {
   catalog: Catalog = Catalog(),
   atlas: Atlas = Atlas(),
   register: Register = Register(),
+  acknowledgements: Acknowledgements = Acknowledgements(),
 }
 
 pub State is store.Tables

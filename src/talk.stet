@@ -9,11 +9,11 @@ import server/rules
 import ./access { Accounts, User }
 import ./edits
 import ./names { Name }
-import ./notices { Viewer }
+import ./notices { Notice, Viewer }
 import ./orders
 import ./protocol { CustomerRequest, StaffRequest, ViewerRequest }
 import ./queries
-import ./register { Pick }
+import ./register { Pick, RightId }
 import ./rejection { Rejection }
 import ./reply { Reply }
 import ./search { Search }
@@ -126,25 +126,29 @@ fn respond(edit client: Client, accounts: Accounts, line: [u8]) -> Reply {
       if edit client is :customer(session) { return respond_to_customer(edit session, request) }
       fail Rejection(:denied, "that's for customers")
     }
-    :for_viewer(request) => respond_to_viewer(client, request)
+    :for_viewer(request) => respond_to_viewer(edit client, request)
     :quit => reply.goodbye()
   }
 }
 
-fn respond_to_viewer(client: Client, request: ViewerRequest) -> Reply {
+fn respond_to_viewer(edit client: Client, request: ViewerRequest) -> Reply {
   // A customer asks only as themselves.
   claim before notices.list(_, asker, after) {
-    client.is_seen_as(asker) and request == :list_notices(after)
+    (old client).is_seen_as(asker) and request == :list_notices(after)
   }
 
   claim before notices.show(_, asker, picture, id) {
-    client.is_seen_as(asker) and request == :show_notice(picture, id)
+    (old client).is_seen_as(asker) and request == :show_notice(picture, id)
   }
 
   viewer: Viewer = if client is :customer(session) { :customer(session.customer) } else { :staff }
   match request {
     :list_notices(after) => long_read(state => notices.list(state, viewer, after))
-    :show_notice(picture, id) => read(state => notices.show(state, viewer, picture, id))
+    :show_notice(picture, id) => {
+      (response, notice) = read(state => notices.show(state, viewer, picture, id))
+      if edit client is :customer(session) { session.last_notice = notice }
+      response
+    }
   }
 }
 
@@ -208,6 +212,7 @@ fn respond_to_customer(edit session: Session, request: CustomerRequest) -> Reply
       response
     }
     :show_order(order) => read(state => orders.show(state, session.customer, order))
+    :acknowledge(picture, id) => acknowledge(session.customer, picture, id, session.last_notice)
   }
 }
 
@@ -228,6 +233,14 @@ fn commit(customer: Name, order: Name, picks: [Pick]) -> Reply {
 
   if not trial.is_ok() { return trial }
   change(state => orders.commit(edit state, customer, order, picks))
+}
+
+// Like a commit, an ACK is judged before it takes its turn, and again in it. One that has nothing
+// to save holds nobody up, and works when the store is full.
+fn acknowledge(customer: Name, picture: Name, id: RightId, last_notice: Notice?) -> Reply {
+  is_new = read(state => notices.judge_ack(state, customer, picture, id, last_notice))
+  if not is_new { return reply.ok() }
+  change(state => notices.acknowledge(edit state, customer, picture, id, last_notice))
 }
 
 fn turn_page(edit session: Session, search: Search) -> Reply {
