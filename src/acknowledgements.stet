@@ -1,17 +1,74 @@
-// Which pulled uses their customers have acknowledged.
+// Which uses their customers have acknowledged, since they were last pulled.
+//
+// A picture has to be pulled even when the store is full, so cancelling has to be a small change,
+// however many acknowledgements there are. A few are removed. For more, one row is saved in their
+// place, a recall, which cancels each earlier acknowledgement whose use it overlaps.
 import server/store
-import ./register { Key }
+import ./names { Name }
+import ./register { Key, Register }
+import ./scopes { Scope }
 
-data Acknowledgement {}
+// Recalls are never removed, and each has to be read. So they're kept for large cancellations.
+const max_removals = 100
 
-pub type Acknowledgements { rows: store.Table<Key, Acknowledgement> = store.Table() }
+data Acknowledgement { last_recall: Int }
+
+pub type Acknowledgements {
+  rows: store.Table<Key, Acknowledgement> = store.Table(),
+  recalls: store.Table<(Name, Int), Scope> = store.Table(),  // by picture and number
+  last_recall: Int = 0,
+}
 
 pub Acknowledgements is store.Tables
 
 pub fn Acknowledgements.new() -> Acknowledgements { Acknowledgements {} }
 
-pub fn Acknowledgements.has(self, key: Key) -> Bool { @rows.has(key) }
+// Whether the use with this key and scope has an acknowledgement that hasn't been cancelled.
+pub spec fn Acknowledgements.stands(self, key: Key, scope: Scope) -> Bool {
+  @rows.row(key) is some(given) and every number: Int {
+    if number > given.last_recall and @recalls.row((key.0, number)) is some(recalled) {
+      not scopes.share_a_point(recalled, scope)
+    }
+  }
+}
 
-pub fn Acknowledgements.add(edit self, key: Key) { @rows.put(key, Acknowledgement {}) }
+pub fn Acknowledgements.has(self, key: Key, scope: Scope) -> Bool {
+  claim result == @stands(key, scope)
+
+  given = @rows.get(key) else return false
+  for row in @recalls.all().under(key.0).after((key.0, given.last_recall)) {
+    if row.read(recalled => recalled.meets(scope)) { return false }
+  }
+
+  true
+}
+
+pub fn Acknowledgements.add(edit self, key: Key) {
+  @rows.put(key, Acknowledgement { last_recall: @last_recall })
+}
 
 pub fn Acknowledgements.remove(edit self, key: Key) { @rows.remove(key) }
+
+// Cancels the acknowledgement of each of the picture's uses that the scope overlaps.
+pub fn Acknowledgements.cancel(edit self, register: Register, picture: Name, scope: Scope) {
+  overlapped = @overlapped(register, picture, scope)
+  if overlapped.size <= max_removals {
+    for key in overlapped { @rows.remove(key) }
+  } else {
+    @last_recall += 1
+    @recalls.insert((picture, @last_recall), scope)
+  }
+}
+
+// Returns the acknowledged uses that the scope overlaps, but stops once they're too many to remove.
+fn Acknowledgements.overlapped(self, register: Register, picture: Name, scope: Scope) -> List<Key> {
+  var found = List<Key>()
+  for row in @rows.all().under(picture) {
+    key = row.key()
+    use = register.entry(key.0, key.1) else panic("an acknowledgement is removed with its use")
+    if use.right.scope.meets(scope) and @has(key, use.right.scope) { found.push(key) }
+    if found.size > max_removals { break }
+  }
+
+  found
+}

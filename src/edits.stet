@@ -69,11 +69,7 @@ pub fn run(edit state: State, command: Edit) -> Reply {
     :embargo(picture, scope) => embargo(edit state, picture, scope.resolve(state.atlas))
     :deal(picture, customer, scope) =>
       deal(edit state, picture, customer, scope.resolve(state.atlas))
-    :revoke(picture, id) => {
-      state.register.revoke(picture, id)
-      state.acknowledgements.remove((picture, id))
-      reply.ok()
-    }
+    :revoke(picture, id) => revoke(edit state, picture, id)
   }
 }
 
@@ -124,6 +120,7 @@ fn grant(edit state: State, picture: Name, scope: Scope) -> Reply {
 fn embargo(edit state: State, picture: Name, scope: Scope) -> Reply {
   state.catalog.check_exists(picture)
   id = state.register.embargo(picture, scope)
+  state.acknowledgements.cancel(state.register, picture, scope)
   uses = state.register.count_uses(picture, scope)
   reply.ok(
     if uses == 0 { "{Int(id)}" } else { "{Int(id)} overlaps {uses.with_noun("use", "uses")}" }
@@ -139,4 +136,15 @@ fn deal(edit state: State, picture: Name, customer: Name, scope: Scope) -> Reply
   }
 
   reply.ok("{Int(id)}")
+}
+
+fn revoke(edit state: State, picture: Name, id: RightId) -> Reply {
+  right = state.register.revoke(picture, id)
+  match right.kind {
+    :grant => state.acknowledgements.cancel(state.register, picture, right.scope)
+    :use(_, _, _) => state.acknowledgements.remove((picture, id))
+    :embargo | :deal(_) => {}
+  }
+
+  reply.ok()
 }

@@ -1004,6 +1004,96 @@ test "whatever fails, an ACK that's confirmed on either of two connections is sa
   })
 }
 
+test "each embargo that overlaps a use cancels its acknowledgement, even if no more is barred" {
+  with_uses(() => {
+    send_all("desk", [kill])
+    answer("herald")
+    expect send("desk", "EMBARGO seine de all 2027-03-01") == "OK 5 overlaps 1 use"
+    expect send("desk", "NOTICES") == lines(["{globe_row} pulled", "OK end"])
+
+    send_all("desk", ["REVOKE seine 4"])
+    expect send("herald", "ORDER march") == lines([herald_row, "OK 1"])
+    expect send("herald", "NOTICE seine 2")
+      == "* seine open fr,uk print 2027-03-01..2027-03-31\nOK cleared"
+    expect send("herald", "ACK seine 2").starts_with("ERR missing ")
+
+    pulled = lines(["{herald_row} pulled", "OK end"])
+    expect send("desk", kill) == "OK 6 overlaps 1 use"
+    expect send("herald", "NOTICES") == pulled
+    answer("herald")
+    expect send("desk", kill) == "OK 7 overlaps 1 use"
+    expect send("herald", "NOTICES") == pulled
+    restart()
+    expect send("editor", "NOTICES") == pulled
+  })
+}
+
+test "revoking a grant pulls the uses that no other covers, and revoking a use ends its notice" {
+  with_uses(() => {
+    expect send("desk", "GRANT seine fr,de all 2027-01-01..") == "OK 4"
+    expect send("desk", "GRANT seine uk print 2027-03-01..2027-03-20") == "OK 5"
+    expect send("desk", "REVOKE seine 1") == "OK"
+    expect send("desk", "NOTICES") == lines(["{herald_row} pulled", "OK end"])
+    expect send("herald", "NOTICE seine 2").lines().filter(row => not row.contains(" open "))
+      == ["* seine no-grant uk print 2027-03-21..2027-03-31", "OK pulled"]
+    answer("herald")
+
+    expect send("desk", "GRANT seine uk print 2027-03-21..") == "OK 6"
+    expect send("herald", "ORDER march") == lines([herald_row, "OK 1"])
+    send_all("desk", ["REVOKE seine 6"])
+    expect send("herald", "ORDER march") == lines(["{herald_row} pulled", "OK 1"])
+
+    if each(false, true) { answer("herald") }
+    send_all("desk", ["REVOKE seine 2"])
+    expect send("desk", "NOTICES") == "OK end"
+    expect send("herald", "NOTICE seine 2") == "ERR missing seine has no use 2"
+    expect send("desk", kill) == "OK 7"
+  })
+}
+
+test "a recall of many acknowledgements survives a crash, and doesn't cancel a later one" {
+  with_uses(() => {
+    aare = pull_many_uses()
+    send_all("desk", ["REVOKE aare 106"])
+    send_all("globe", ["WANT us web 2027-04-01", "PICK aare", "COMMIT april"])
+    send_all("desk", ["EMBARGO aare world all 2027-01-01.."])
+    send_all("globe", ["NOTICE aare 107", "ACK aare 107"])
+    for id in 5..=104 { send_all("herald", ["NOTICE aare {id}\nACK aare {id}"]) }
+
+    answer("herald")
+    expect send("herald", "NOTICES") == "OK end"
+    send_all("desk", [each("REVOKE aare 4", "EMBARGO aare world web 2027-01-01..")])
+    send_all("herald", ["NOTICE aare 5", "ACK aare 5"])
+    restart()
+    expect send("editor", "NOTICES") == lines(aare[1..] + ["OK end"])
+    expect status(send("staff", "NOTICE aare 107")) == "OK pulled"
+  })
+}
+
+test "when an ACK comes at once with a change that bars more, the use stays pulled" {
+  with_uses(() => {
+    send_all("desk", [kill])
+    send_all("herald", ["NOTICE seine 2"])
+    pull = each("EMBARGO seine uk print 2027-03-31", "REVOKE seine 1")
+    (pulled, acknowledged) = simulate(
+      only: [],
+      () => tasks.all(() => send("desk", pull), () => send("herald", "ACK seine 2")),
+    )
+    expect pulled.starts_with("OK") and (acknowledged == "OK" or acknowledged == unseen)
+    expect send("herald", "NOTICES") == lines(["{herald_row} pulled", "OK end"])
+  })
+}
+
+test "an ACK is judged again in its turn, after an embargo that was still being saved" {
+  with_uses(() => {
+    send_all("desk", [kill])
+    send_all("herald", ["NOTICE seine 2"])
+    set_disk_fault(:slow(3s))
+    expect write_bytes("desk", "EMBARGO seine uk print 2027-03-31\n", 1s).bytes().is_empty()
+    expect send("herald", "ACK seine 2") == unseen
+  })
+}
+
 test "a connection closes after 30 idle minutes and no sooner, and its selection goes with it" {
   with_server(() => {
     add_basics()

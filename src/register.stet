@@ -531,14 +531,17 @@ fn Register.is_cleared(self, customer: Name, pick: Pick) -> Bool {
   rights.obstacles(@rights_of(pick.picture), pick.proposal(customer), limit: 0).is_empty()
 }
 
-pub fn Register.revoke(edit self, picture: Name, id: RightId) {
+// Returns the right that it has removed.
+pub fn Register.revoke(edit self, picture: Name, id: RightId) -> Right {
+  claim if succeeds { old @rows.row((picture, id)) == some(result) }
   claim succeeds == (old self).has_right(picture, id)
   claim @has_removed(old self, picture, id)
   claim if fails { identical(self, old self) }
   claim if old @honors_exclusives() { @honors_exclusives() }
 
-  if not @rows.has((picture, id)) { fail Rejection(:missing, "{picture} has no right {Int(id)}") }
+  right = @rows.get((picture, id)) else fail Rejection(:missing, "{picture} has no right {Int(id)}")
   @rows.remove((picture, id))
+  right
 }
 
 fn Register.check_grant_and_deal_quota(self, picture: Name) {

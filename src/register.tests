@@ -16,7 +16,7 @@ test "a picture's quota is its own, and revoking a right makes room under a new 
   expect register.grant("p1", scope) fails Rejection { code: :full, .. }
   expect register.grant("p10", scope) == RightId(201)
 
-  register.revoke("p1", RightId(200))
+  _ = register.revoke("p1", RightId(200))
   expect register.grant("p1", scope) == RightId(202)
   expect register.entries_of("p1", RightId(198), 9).map(entry => Int(entry.id)) == [199, 202]
 }
@@ -34,7 +34,7 @@ test "grants and deals count toward one quota, and embargoes toward another" {
   expect register.embargo("p1", scope) fails Rejection { code: :full, .. }
   expect register.embargo("p10", scope) == RightId(401)
 
-  register.revoke("p1", RightId(1))
+  _ = register.revoke("p1", RightId(1))
   expect register.grant("p1", scope) fails Rejection { code: :full, .. }
   expect register.embargo("p1", scope) == RightId(402)
 }
@@ -55,7 +55,7 @@ test "repeats that an earlier release saved stay, and the lowest that's left is 
   for _ in 0..200 { _ = register.add("p1", Right { kind: :grant, scope }) }
 
   expect register.grant("p1", scope) fails AlreadyGranted { id: RightId(1) }
-  register.revoke("p1", RightId(1))
+  _ = register.revoke("p1", RightId(1))
   expect register.grant("p1", scope) fails AlreadyGranted { id: RightId(2) }
   expect register.rights_of("p1").size == 199
 }

@@ -10,7 +10,11 @@ pub spec fn of(state: State, use: Entry) -> Standing {
     return :cleared
   }
 
-  if state.acknowledgements.has((use.picture, use.id)) { :acknowledged } else { :pulled }
+  if state.acknowledgements.stands((use.picture, use.id), use.right.scope) {
+    :acknowledged
+  } else {
+    :pulled
+  }
 }
 
 // The caller looks up the picture's grants and embargoes, since many uses may share them.
@@ -19,5 +23,9 @@ pub fn judge(state: State, use: Entry, permissions: [Right]) -> Standing {
   claim result == of(state, use)
 
   if not rights.bar_part_of(permissions, use.right.scope) { return :cleared }
-  if state.acknowledgements.has((use.picture, use.id)) { :acknowledged } else { :pulled }
+  if state.acknowledgements.has((use.picture, use.id), use.right.scope) {
+    :acknowledged
+  } else {
+    :pulled
+  }
 }
