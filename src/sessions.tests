@@ -2,6 +2,7 @@
 // the server's code. The model has no spans: it lists every country, medium and day.
 import random
 import ./edits
+import ./notices
 import ./orders
 import ./protocol
 import ./queries
@@ -21,6 +22,7 @@ data Fact {
   is_embargo: Bool = false,
   customer: Text? = none,
   is_exclusive: Bool = false,
+  is_use: Bool = false,
 }
 
 // A run makes these divisions as it goes, so older rights are judged against newer territories.
@@ -113,6 +115,7 @@ fn facts_in(response: Reply) -> Map<Int, Fact> {
       is_embargo: kind == "embargo",
       customer: words.get(7),
       is_exclusive: kind is "deal" | "exclusive-use",
+      is_use: kind is "shared-use" | "exclusive-use",
     }
   }
 
@@ -130,7 +133,13 @@ type Pair {
   territories: List<Text> = ["world"],
   divisions_made: Size = 0,
   sent_by_staff: List<Text> = [],  // scopes, including those of rights that are gone
+  acknowledged: Set<Int> = Set(),
+  last_shown: Map<Text, Shown> = Map(),  // by customer
+  acks_saved: Int = 0,
 }
+
+// A customer's last notice, as the server and the model have it.
+data Shown { notice: Notice, id: Int, barred: Set<Cell> }
 
 fn Pair.one_of(edit self, choices: [Str]) -> Text { choices[@rng.below(choices.size)] }
 
@@ -205,6 +214,7 @@ fn Pair.staff_step(edit self, verb: Str) {
 
   if verb == "EMBARGO" {
     expect @run_edit("EMBARGO {picture} {scope}").is_ok()
+    @cancel_acknowledgements(fact)
     return @remember(fact)
   }
 
@@ -222,6 +232,15 @@ fn Pair.revoke_step(edit self) {
   id = @rng.below(@last_id + 1)
   fact = @facts.swap_remove(id) else return
   expect @run_edit("REVOKE {fact.picture} {id}").is_ok()
+  if fact.is_grant { @cancel_acknowledgements(fact) }
+}
+
+fn Pair.cancel_acknowledgements(edit self, cause: Fact) {
+  for id, fact in @facts {
+    if fact.picture == cause.picture and fact.cells.has_any(cause.cells) {
+      _ = @acknowledged.swap_remove(id)
+    }
+  }
 }
 
 // Checks, searches for and picks one picture, and returns the use that's wanted.
@@ -237,6 +256,7 @@ fn Pair.pick_step(edit self, edit session: Session) -> Fact {
     cells: cells_in(scope),
     customer: session.customer,
     is_exclusive: terms == "exclusive",
+    is_use: true,
   }
 
   response = check(@state, picture, session.proposal())
@@ -328,4 +348,113 @@ test "checks, searches, deals and commits agree with the model" {
 
   // Each run gets far enough to record some uses.
   expect pair.facts.any((_, fact) => fact.customer is not none)
+}
+
+// ## Notices
+
+fn Pair.barred(self, use: Fact) -> Set<Cell> {
+  Set.of(judge(@facts, use).filter_map(finding => if finding.1 is "no-grant" | "embargo" {
+    some(finding.2)
+  } else {
+    none
+  }))
+}
+
+fn Pair.standing(self, id: Int) -> Text {
+  if @barred(@facts[id]).is_empty() { return "cleared" }
+  if @acknowledged.has(id) { "acknowledged" } else { "pulled" }
+}
+
+fn Pair.use_ids(self) -> List<Int> { @facts.keys().filter(id => @facts[id].is_use).sorted() }
+
+// Reads each row of a use as its number and how it stands.
+fn standings_in(response: Reply) -> List<(Int, Text)> {
+  response.rows.filter_map(row => {
+    words = row.words().list()
+    [id, _, _, _, _, "shared-use" | "exclusive-use", _, _, ..] = words else return none
+    some((try id.to_int(), Text(words.get(8) else "cleared")))
+  })
+}
+
+fn Pair.notice_step(edit self, id: Int) {
+  use = @facts[id]
+  (picture, customer) = (names.parse_name(use.picture), names.parse_name(use.customer else ""))
+  (response, notice) = notices.show(@state, :customer(customer), picture, RightId(id))
+  expect findings_in(response) == judge(@facts, use)
+  expect status_of(response) == "OK {@standing(id)}"
+
+  entry = @state.register.entry(picture, RightId(id)) else panic("{id} isn't stored")
+  terms = Proposal { customer, scope: entry.right.scope, is_exclusive: use.is_exclusive }
+  expect response.rows == check(@state, picture, terms).rows
+  @last_shown[customer] = Shown { notice, id, barred: @barred(use) }
+}
+
+fn Pair.ack_step(edit self, id: Int) {
+  use = @facts[id]
+  (picture, customer) = (names.parse_name(use.picture), names.parse_name(use.customer else ""))
+  last = @last_shown.get(customer)
+  expected = match @standing(id) {
+    "cleared" => "missing"
+    "acknowledged" => "OK"
+    else => if last is some(shown) and shown.id == id and shown.barred.has_all(@barred(use)) {
+      "OK"
+    } else {
+      "first"
+    }
+  }
+
+  answer = Text(
+    notices.acknowledge(edit @state, customer, picture, RightId(id), last?.notice).status
+  ) catch reason {
+    Text(reason.code.name)
+  }
+
+  expect answer == expected
+  if answer == "OK" and @acknowledged.add(id) { @acks_saved += 1 }
+}
+
+fn Pair.compare_standings(self, after: Int) {
+  standings = @use_ids().map(id => (id, @standing(id)))
+  pictures: List<Name> = ["p1", "p2"]
+  listed = pictures.flat_map(name => standings_in(queries.list_rights(@state, name, RightId(0))))
+  expect listed.sorted() == standings
+
+  pulled = standings.filter(((id, word)) => id > after and word == "pulled")
+  expect standings_in(notices.list(@state, :staff, RightId(after))) == pulled
+  customers: List<Name> = ["herald", "globe"]
+  for customer in customers {
+    expect standings_in(notices.list(@state, :customer(customer), RightId(after)))
+      == pulled.filter(((id, _)) => @facts[id].customer == Text(customer))
+  }
+}
+
+test "notices and acknowledgements agree with the model" {
+  var pair = Pair { rng: random.new(each(0..30)) }
+  for picture in ["p1", "p2"] { expect pair.run_edit("PICTURE {picture} sport Goal").is_ok() }
+
+  for _ in 0..pair.rng.below(4) { pair.divide_step() }
+
+  for _ in 0..16 { pair.staff_step("GRANT") }
+
+  for step in 0..20 { pair.order_step("order-{step}") }
+
+  for _ in 0..100 {
+    // Most ACKs follow their NOTICE, though staff may have acted in between.
+    chosen = pair.rng.choice(pair.use_ids()).map(id => id)
+    if chosen is some(id) and pair.rng.below(4) > 0 { pair.notice_step(id) }
+    match pair.rng.below(16) {
+      0..=2 => pair.staff_step("GRANT")
+      3 | 4 => pair.staff_step("EMBARGO")
+      5..=8 => pair.revoke_step()
+      9 => pair.staff_step("DEAL")
+      10 => pair.divide_step()
+      else => {}
+    }
+
+    if chosen is some(id) and pair.facts.has(id) and pair.rng.below(2) == 0 { pair.ack_step(id) }
+    pair.compare_standings(after: pair.rng.below(2) * pair.rng.below(pair.last_id))
+  }
+
+  // Each run gets far enough to save some.
+  expect pair.acks_saved > 0
 }
