@@ -52,8 +52,14 @@ fn rival_step(edit rng: random.Rng, rival: Str, order: Str, day: Int) {
   }
 }
 
+// Asks about every number that may have been given out, whoever has it.
+fn answer_all(customer: Str) -> Text {
+  requests = List.filled_by(40, id => "NOTICE p1 {id}\nACK p1 {id}\nNOTICE p2 {id}\nACK p2 {id}")
+  send(customer, "NOTICES\n{requests.join("\n")}\nNOTICES")
+}
+
 // Returns all that the viewer is told. In the crowded world, several rivals do what one does in the
-// other, and they give their orders the names that the viewer does.
+// other, they give their orders the names that the viewer does, and they answer their notices.
 fn told_to_viewer(seed: Int, is_crowded: Bool) -> List<Text> {
   customers = ["herald"] + rivals
   tokens = customers.map(name => "{name}:{name}-token-0123456789").join(",")
@@ -81,6 +87,19 @@ fn told_to_viewer(seed: Int, is_crowded: Bool) -> List<Text> {
       rival_step(edit rng, rival, order, day: step + 1)
       for _ in 0..3 { told.push(send("herald", viewer_request(edit rng, step))) }
     }
+
+    for pull in [
+      "EMBARGO p1 fr all 2027-01-01..",
+      "REVOKE p2 2",
+      "EMBARGO p1 world web 2027-01-01..",
+    ] {
+      _ = send("desk", pull)
+      if is_crowded {
+        for rival in rivals { _ = answer_all(rival) }
+      }
+
+      told.push(answer_all("herald"))
+    }
   })
 
   told
@@ -92,7 +111,7 @@ test "a customer is told the same, whoever else uses a picture and whatever thei
   expect told_to_viewer(seed, is_crowded: true) == told
 
   // Each run has the viewer meet other customers' rights, and record some of its own.
-  for words in [" exclusive ", "ERR blocked", "-use herald"] {
+  for words in [" exclusive ", "ERR blocked", "-use herald", "OK pulled"] {
     expect told.any(reply => reply.contains(words))
   }
 
