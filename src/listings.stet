@@ -28,7 +28,7 @@ pub fn standing_row(state: State, entry: Entry) -> Text {
 
   row = entry_row(state.atlas, entry)
   if entry.right.kind is not :use(_, _, _) { return row }
-  match standings.judge(state, entry, state.register.permissions_of(entry.picture)) {
+  match standings.judge(state, entry) {
     :cleared => row
     other => "{row} {other.name}"
   }

@@ -57,24 +57,18 @@ spec fn skips_none(state: State, viewer: Viewer, after: RightId, listed: [Entry]
   }
 }
 
-// Returns a page of uses and one extra, which shows that there's another page. The uses come a
-// picture at a time and not by number, so it keeps the lowest that it has met.
+// Returns a page of uses and one extra, which shows that there's another page. The uses come by
+// customer and picture, and not by number, so it keeps the lowest that it has met.
 fn pulled_uses(state: State, viewer: Viewer, after: RightId) -> List<Entry> {
   claim are_due(state, viewer, after, result) and skips_none(state, viewer, after, result)
 
   var lowest = List<Entry>()
-  var last_picture: Name? = none, permissions = List<Right>()
   for row in state.register.uses(if viewer is :customer(name) { name } else { none }) {
     (picture, id) = row.key()
     if id <= after { continue }
     if lowest.get(listings.page_size) is some(extra) and extra.id < id { continue }
-    if last_picture != picture {
-      last_picture = picture
-      permissions = state.register.permissions_of(picture)
-    }
-
     entry = Entry { picture, id, right: row.value() }
-    if standings.judge(state, entry, permissions) is :pulled { keep_if_low(edit lowest, entry) }
+    if standings.judge(state, entry) is :pulled { keep_if_low(edit lowest, entry) }
   }
 
   lowest
@@ -107,9 +101,8 @@ fn find_use(state: State, viewer: Viewer, picture: Name, id: RightId) -> (Entry,
 // give the rows that CHECK would, and the picture's other uses needn't be read.
 pub fn show(state: State, viewer: Viewer, picture: Name, id: RightId) -> (Reply, Notice) {
   (use, terms) = find_use(state, viewer, picture, id)
-  permissions = state.register.permissions_of(picture)
-  explanation = sessions.explain_check(permissions, picture, terms)
-  standing = standings.judge(state, use, permissions)
+  explanation = sessions.explain_check(state.register.permissions_of(picture), picture, terms)
+  standing = standings.judge(state, use)
   barred = explanation.findings
     .filter(finding => finding.reason is some(:no_grant | :embargo))
     .map(finding => finding.scope)
@@ -128,8 +121,7 @@ pub fn judge_ack(
   last_notice: Notice?,
 ) -> Bool {
   (use, _) = find_use(state, :customer(customer), picture, id)
-  permissions = state.register.permissions_of(picture)
-  match standings.judge(state, use, permissions) {
+  match standings.judge(state, use) {
     :cleared =>
       fail Rejection(:missing, "use {Int(id)} is cleared, so there's nothing to acknowledge")
     :acknowledged => false
@@ -137,7 +129,11 @@ pub fn judge_ack(
       if last_notice is some(notice)
           and notice.picture == picture
           and notice.id == id
-          and rights.bar_only(permissions, use.right.scope, notice.barred) {
+          and rights.bar_only(
+            state.register.permissions_of(picture),
+            use.right.scope,
+            notice.barred,
+          ) {
         return true
       }
 

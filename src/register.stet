@@ -42,7 +42,8 @@ pub data AlreadyGranted { id: RightId }
 pub type Key = (Name, RightId)
 
 data RightIndexes {
-  grants_and_deals: store.Index<Name>,
+  grants: store.Index<Name>,
+  deals: store.Index<Name>,
   embargoes: store.Index<Name>,
   uses_of_picture: store.Index<(Name, Name)>,
 }
@@ -50,7 +51,8 @@ data RightIndexes {
 RightIndexes is store.Indexes<Key, Right> {
   fn add_keys(edit self, key: Key, right: Right) {
     match right.kind {
-      :grant | :deal(_) => @grants_and_deals.add(key.0)
+      :grant => @grants.add(key.0)
+      :deal(_) => @deals.add(key.0)
       :embargo => @embargoes.add(key.0)
       :use(customer, _, _) => @uses_of_picture.add((customer, key.0))
     }
@@ -186,13 +188,13 @@ fn Register.first_grant_for(self, picture: Name, scope: Scope) -> RightId? {
     none => not @has_grant_for(picture, scope)
   }
 
-  for row in @rows.all_with_key(it => it.grants_and_deals, picture) {
+  for row in @rows.all_with_key(it => it.grants, picture) {
     invariant every id: RightId {
       if @is_grant_for(picture, id, scope) { _rest.rows_left().has((picture, id)) }
     }
 
     right = row.value()
-    if right.kind is :grant and right.scope.is_same_as(scope) { return row.key().1 }
+    if right.scope.is_same_as(scope) { return row.key().1 }
   }
 
   none
@@ -245,10 +247,35 @@ pub spec fn Register.permissions(self, picture: Name) -> [Right] {
 pub fn Register.permissions_of(self, picture: Name) -> List<Right> {
   claim result == @permissions(picture)
 
-  var found = @rows.all_with_key(it => it.grants_and_deals, picture).values()
-  found.retain(right => right.kind is :grant)
-  found.append(@rows.all_with_key(it => it.embargoes, picture).values())
-  found
+  @rows.all_with_key(it => it.grants, picture).values()
+    + @rows.all_with_key(it => it.embargoes, picture).values()
+}
+
+// A page of notices may ask this of every use. `rights.obstacles` is too slow for that, since it
+// takes each territory by itself. And RIGHTS has to work when memory is short, so this holds just
+// one right at a time.
+pub fn Register.bars_part_of(self, picture: Name, scope: Scope) -> Bool {
+  claim result == rights.is_partly_barred(@held(picture), scope)
+
+  @embargoes_part_of(picture, scope) or not @grants_all_of(picture, scope)
+}
+
+fn Register.embargoes_part_of(self, picture: Name, scope: Scope) -> Bool {
+  for row in @rows.all_with_key(it => it.embargoes, picture) {
+    if row.read(embargo => embargo.scope.meets(scope)) { return true }
+  }
+
+  false
+}
+
+fn Register.grants_all_of(self, picture: Name, scope: Scope) -> Bool {
+  var ungranted: List<Scope> = [scope]
+  for row in @rows.all_with_key(it => it.grants, picture) {
+    ungranted = scopes.cut_out(ungranted, row.value().scope)
+    if ungranted.is_empty() { return true }
+  }
+
+  false
 }
 
 // Returns the first of a picture's rights that come after this one.
@@ -268,8 +295,7 @@ pub spec fn Register.has_entry(self, entry: Entry) -> Bool {
 
 pub type UseWalk = store.Iter<Key, Right, store.InMemory, store.ByIndex<(Name, Name)>>
 
-// Walks a customer's uses, or given none, everyone's. A customer's uses of one picture come
-// together.
+// Walks a customer's uses, or given none, everyone's.
 pub fn Register.uses(self, customer: Name?) -> UseWalk {
   from self
 
@@ -369,7 +395,8 @@ pub spec fn Register.has_removed(self, before: Register, picture: Name, id: Righ
 
 // The quotas are those in NOTES.md, and are written out so that a slip in a constant is caught.
 pub spec fn Register.has_room_for_grant_or_deal(self, picture: Name) -> Bool {
-  @rows.rows_with(it => it.grants_and_deals, picture).size() < 200
+  @rows.rows_with(it => it.grants, picture).size() + @rows.rows_with(it => it.deals, picture).size()
+    < 200
 }
 
 // This counts the rights themselves and not an index, so nothing else can take up the room.
@@ -545,7 +572,8 @@ pub fn Register.revoke(edit self, picture: Name, id: RightId) -> Right {
 }
 
 fn Register.check_grant_and_deal_quota(self, picture: Name) {
-  if @rows.count_by(it => it.grants_and_deals, picture) >= max_grants_and_deals {
+  count = @rows.count_by(it => it.grants, picture) + @rows.count_by(it => it.deals, picture)
+  if count >= max_grants_and_deals {
     fail Rejection(:full, "a picture has at most {max_grants_and_deals} grants and deals")
   }
 }

@@ -59,3 +59,20 @@ test "repeats that an earlier release saved stay, and the lowest that's left is 
   expect register.grant("p1", scope) fails AlreadyGranted { id: RightId(2) }
   expect register.rights_of("p1").size == 199
 }
+
+test "only an embargo or a gap between the grants bars a use" {
+  var register = Register()
+  for day in 0..8 { _ = register.grant("p1", on_day(day)) }
+
+  _ = register.grant("p10", scope)
+  _ = register.deal("p1", "globe", scope)
+  expect register.bars_part_of("p1", scope)
+
+  _ = register.grant("p1", on_day(8))
+  _ = register.embargo("p1", on_day(9))
+  _ = register.embargo("p10", scope)
+  expect not register.bars_part_of("p1", scope)
+
+  _ = register.embargo("p1", on_day(8))
+  expect register.bars_part_of("p1", scope)
+}

@@ -209,25 +209,6 @@ pub fn verdict(rights: [Right], proposal: Proposal) -> Verdict {
   if open.is_empty() { :blocked } else { :partial }
 }
 
-// A page of notices may have to ask this of every use. `obstacles` would take each of a use's
-// territories by itself, which is too slow for that, so this keeps them together.
-pub fn bar_part_of(rights: [Right], scope: Scope) -> Bool {
-  claim result == is_partly_barred(rights, scope)
-
-  if rights.any(right => right.kind is :embargo and right.scope.meets(scope)) { return true }
-
-  var ungranted: List<Scope> = [scope]
-  for right in rights {
-    if right.kind is not :grant { continue }
-    var left = List<Scope>()
-    for piece in take ungranted { left.append(piece.without(right.scope)) }
-
-    ungranted = left
-  }
-
-  not ungranted.is_empty()
-}
-
 pub spec fn covers_barred(rights: [Right], scope: Scope, shown: [Scope]) -> Bool {
   every point: Point {
     if scope.has(point) and is_barred(rights, point) { covers(shown, point) }

@@ -48,15 +48,3 @@ test "obstacles and openings are cut to the days that were asked for" {
   ]
   expect openings(rights, sole, 100) == [days(2, 7)]
 }
-
-test "only an embargo or a gap between the grants bars a use" {
-  grants = [right(:grant, 5, 10), right(:grant, 0, 5)]
-  expect not bar_part_of(grants, days(0, 10))
-  expect bar_part_of(grants, days(0, 11))
-  expect bar_part_of(grants + [right(:embargo, 9, 20)], days(0, 10))
-  expect not bar_part_of(grants + [right(:embargo, 10, 20)], days(0, 10))
-
-  other = right(each(:deal("globe"), :use("globe", true, "a")), 0, 10)
-  expect not bar_part_of(grants + [other], days(0, 10))
-  expect bar_part_of([other], days(0, 10))
-}

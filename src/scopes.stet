@@ -62,9 +62,20 @@ pub fn Scope.meets(self, other: Scope) -> Bool {
     and spans.meet(@places, other.places)
 }
 
+pub fn cut_out(take pieces: List<Scope>, hole: Scope) -> List<Scope> {
+  claim every point: Point {
+    covers(result, point) == (covers(old pieces, point) and not hole.has(point))
+  }
+
+  var left = List<Scope>()
+  for piece in take pieces { left.append(piece.without(hole)) }
+
+  left
+}
+
 // Returns what's left of the scope: the days before and after the hole's, then its other media on
 // those days, and then its other places in those media.
-pub fn Scope.without(take self, hole: Scope) -> List<Scope> {
+fn Scope.without(take self, hole: Scope) -> List<Scope> {
   claim every point: Point {
     covers(result, point) == ((old self).has(point) and not hole.has(point))
   }

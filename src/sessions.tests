@@ -353,11 +353,18 @@ test "checks, searches, deals and commits agree with the model" {
 // ## Notices
 
 fn Pair.barred(self, use: Fact) -> Set<Cell> {
-  Set.of(judge(@facts, use).filter_map(finding => if finding.1 is "no-grant" | "embargo" {
-    some(finding.2)
-  } else {
-    none
-  }))
+  var barred = Set<Cell>()
+  for cell in use.cells {
+    is_granted = @facts.any((_, fact) => fact.is_grant and reaches(fact, use.picture, cell))
+    is_embargoed = @facts.any((_, fact) => fact.is_embargo and reaches(fact, use.picture, cell))
+    if is_embargoed or not is_granted { _ = barred.add(cell) }
+  }
+
+  barred
+}
+
+fn reaches(fact: Fact, picture: Str, cell: Cell) -> Bool {
+  fact.picture == picture and fact.cells.has(cell)
 }
 
 fn Pair.standing(self, id: Int) -> Text {

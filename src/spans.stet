@@ -120,5 +120,10 @@ pub fn difference(spans: [Span], holes: [Span]) -> List<Span> {
     is_in_any(n, result) == (is_in_any(n, spans) and not is_in_any(n, holes))
   }
 
+  // Most often one hole takes them all, and this is much quicker.
+  if holes.any(hole => spans.all(span => hole.start <= span.start and span.end <= hole.end)) {
+    return []
+  }
+
   everything.without(everything.without(spans) + holes)
 }

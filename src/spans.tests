@@ -24,4 +24,5 @@ test "two lists meet just when they overlap, in whatever order" (a: List<Span>, 
 test "a difference leaves out the holes" {
   expect difference([span(6, 9), span(0, 4)], [span(3, 7), span(1, 2)])
     == [span(0, 1), span(2, 3), span(7, 9)]
+  expect difference([span(6, 9), span(0, 4)], [span(0, 9)]).is_empty()
 }

@@ -1,6 +1,6 @@
 // How a recorded use stands. That isn't saved, and goes by the rights as they are now.
 import ./register { Entry }
-import ./rights { Right }
+import ./rights
 import ./state { State }
 
 pub type Standing = cleared | pulled | acknowledged
@@ -17,12 +17,10 @@ pub spec fn of(state: State, use: Entry) -> Standing {
   }
 }
 
-// The caller looks up the picture's grants and embargoes, since many uses may share them.
-pub fn judge(state: State, use: Entry, permissions: [Right]) -> Standing {
-  proved require permissions == state.register.permissions(use.picture)
+pub fn judge(state: State, use: Entry) -> Standing {
   claim result == of(state, use)
 
-  if not rights.bar_part_of(permissions, use.right.scope) { return :cleared }
+  if not state.register.bars_part_of(use.picture, use.right.scope) { return :cleared }
   if state.acknowledgements.has((use.picture, use.id), use.right.scope) {
     :acknowledged
   } else {

@@ -9,7 +9,7 @@ import subprocess
 import time
 
 PORT = int(os.environ["PORT"])
-CUSTOMERS = [f"paper{n}" for n in range(50)]
+CUSTOMERS = [f"paper{n}" for n in range(100)]
 LEAVES = [f"t{n}" for n in range(1999)]  # With the world, that's as many as there can be.
 SOME = range(1, 1001)
 
@@ -57,13 +57,22 @@ class Client:
             _, status = self.ask(request)
             assert status.startswith("OK"), (request[:80], status)
 
+    def run_together(self, requests):
+        lines = "\n".join(requests).split("\n")
+        self.send("\n".join(lines))
+        for line in lines:
+            _, status = self.read_reply()
+            assert status.startswith("OK"), (line[:80], status)
+
     def timed(self, request, rows, status):
         """Expects that many rows, or with SOME, as many as an explanation that's cut short has."""
         began = time.monotonic()
         reply = self.ask(request)
-        print(f"{time.monotonic() - began:6.2f} s  {request[:60]}", flush=True)
+        seconds = time.monotonic() - began
+        print(f"{seconds:6.2f} s  {request[:60]}", flush=True)
         assert reply[1] == status, (request[:80], reply[1])
         assert len(reply[0]) in (SOME if rows is SOME else [rows]), (request[:80], len(reply[0]))
+        return seconds
 
 
 def day(n):
@@ -80,3 +89,11 @@ def add_tangled_picture(desk, name):
     desk.run(f"PICTURE {name} puzzle Maze")
     for n in range(199):
         desk.run(f"GRANT {name} {scattered(n) if n % 2 else 'world'} all {day(2 * n)}")
+
+
+def fill_store(desk):
+    for n in range(50_000):
+        _, status = desk.ask(f"PICTURE n{n} filler {os.urandom(1000).hex()}")
+        if status != "OK":
+            break
+    assert status == "ERR full the server has no room to save it", status

@@ -8,7 +8,7 @@ import os
 from concurrent.futures import ThreadPoolExecutor
 
 from harness import CUSTOMERS, LEAVES, SOME, Client
-from harness import add_tangled_picture, day, scattered, start_server
+from harness import add_tangled_picture, day, fill_store, scattered, start_server
 
 
 def race_for_one_exclusive(desk):
@@ -18,7 +18,7 @@ def race_for_one_exclusive(desk):
         client.run("WANT world web 2027-03-01 exclusive", "PICK scoop")
     with ThreadPoolExecutor(len(clients)) as pool:
         statuses = sorted(pool.map(lambda client: client.ask("COMMIT race")[1], clients))
-    assert statuses == ["ERR blocked nothing was recorded"] * 49 + ["OK 1"], statuses
+    assert statuses == ["ERR blocked nothing was recorded"] * 99 + ["OK 1"], statuses
 
 
 def page_through_many_pictures(count):
@@ -104,14 +104,12 @@ def pull_a_picture_when_memory_is_full(desk):
         desk.run(f"GRANT leak {scattered(n)} all {day(n)}")
         desk.run(f"EMBARGO leak {scattered(n)} all {day(n)}")
 
-    for n in range(50_000):
-        _, status = desk.ask(f"PICTURE n{n} filler {os.urandom(1000).hex()}")
-        if status != "OK":
-            break
-    assert status == "ERR full the server has no room to save it", status
+    fill_store(desk)
     assert desk.ask("GRANT leak world all 2027-01-01..") == ([], "OK 1 already granted")
     assert desk.ask("EMBARGO leak world all 2027-01-01..") == ([], "OK 3400 overlaps 3,000 uses")
-    desk.run("REVOKE leak 1")
+    desk.timed("RIGHTS leak", 100, "OK more")
+    desk.run("REVOKE leak 1", "REVOKE leak 3400")
+    Client("paper0").timed("ORDER leak-99", 100, "OK 100")
 
 
 server = start_server()

@@ -1,0 +1,138 @@
+#!/usr/bin/env python3
+"""Notices on the built server: many uses, a full store, and a notice that's cut short.
+
+slow/many_notices.py lists 100,000 uses in the same way, and times the pages.
+"""
+from concurrent.futures import ThreadPoolExecutor
+
+from harness import CUSTOMERS, LEAVES, SOME, Client
+from harness import add_tangled_picture, day, fill_store, scattered, start_server
+
+
+def in_parallel(work, items):
+    with ThreadPoolExecutor(50) as pool:
+        return list(pool.map(work, items))
+
+
+def record_uses(customer, order, picks):
+    """Each pick is a picture and a scope. Returns each use's picture and number."""
+    client, uses = Client(customer), []
+    for first in range(0, len(picks), 100):
+        client.run_together(f"WANT {scope}\nPICK {picture}" for picture, scope in picks[first:first + 100])
+        rows, status = client.ask(f"COMMIT {order}-{first}")
+        assert status.startswith("OK"), status
+        uses += ["{1} {0}".format(*row.split()) for row in rows]
+    return uses
+
+
+def answer(customer, uses):
+    client = Client(customer)
+    for use in uses:
+        client.run(f"NOTICE {use}", f"ACK {use}")
+
+
+def add_picture(desk, name):
+    """It takes all three grants to cover a use, and each embargo only just misses it."""
+    desk.run_together([
+        f"PICTURE {name} famous Icon",
+        f"GRANT {name} world print,web 2027-01-01..2040-12-31",
+        f"GRANT {name} world print,web 2041-01-01..",
+        f"GRANT {name} world social,broadcast,outdoor 2027-01-01..",
+        *(f"EMBARGO {name} {scattered(n)} all 2027-01-01.." for n in (20, 22, 24)),
+    ])
+
+
+def list_many_uses(count, picture_count):
+    desk = Client("desk")
+    desk.run(f"DIVIDE world {','.join(LEAVES)}")
+    pictures = [f"p{n}" for n in range(picture_count)]
+
+    def add_pictures(first):
+        staff = Client("desk")
+        for name in pictures[first::50]:
+            add_picture(staff, name)
+
+    def record(at):
+        numbers = range(at, count, len(CUSTOMERS))
+        picks = [(pictures[n % picture_count], f"{scattered(n % 19)} all {day(n // 100)}..") for n in numbers]
+        return record_uses(CUSTOMERS[at], "a", picks)
+
+    print(f"{count} uses of {picture_count} pictures")
+    in_parallel(add_pictures, range(50))
+    uses = in_parallel(record, range(len(CUSTOMERS)))
+    times = [desk.timed("NOTICES", 0, "OK end")]  # This has to judge every use.
+
+    def pull(first):
+        Client("desk").run(*(f"EMBARGO {name} world web 2050-01-01" for name in pictures[first::50]))
+
+    in_parallel(pull, range(50))
+    times.append(desk.timed("NOTICES", 100, "OK more"))
+    in_parallel(lambda at: answer(CUSTOMERS[at], uses[at]), range(len(CUSTOMERS)))
+    times.append(desk.timed("NOTICES", 0, "OK end"))
+    times.append(Client("paper0").timed("NOTICES", 0, "OK end"))
+
+    overlaps = desk.ask("EMBARGO p0 world web 2050-01-01")[1]
+    pulled = count // picture_count
+    assert f" overlaps {pulled:,} use" in overlaps, overlaps
+    times.append(desk.timed("NOTICES", min(pulled, 100), "OK more" if pulled > 100 else "OK end"))
+    return max(times)
+
+
+def refuse_a_notice_that_is_cut_short():
+    desk, client = Client("desk"), Client("paper0")
+    desk.run(f"DIVIDE world {','.join(LEAVES)}")
+    add_tangled_picture(desk, "maze")
+    assert desk.ask("GRANT maze world all 2027-01-01..") == ([], "OK 200")
+    record_uses("paper0", "a", [("maze", f"world all 2027-01-01..{day(2000 + n)}") for n in range(100)])
+
+    # Only the open rows are cut short here.
+    for n in range(200):
+        desk.run(f"EMBARGO maze {scattered(2 * n)} all {day(2 * n + 1)}")
+    client.timed("NOTICE maze 201", SOME, "OK pulled more")
+    client.timed("ACK maze 201", 0, "OK")
+
+    for number in range(301, 501):
+        desk.run(f"REVOKE maze {number}")
+    client.timed("ORDER a-0", 100, "OK 100")
+    desk.run("REVOKE maze 200")
+    client.timed("NOTICE maze 201", SOME, "OK pulled more")
+    client.timed("ACK maze 201", 0, "ERR first see all that's barred with NOTICE maze 201")
+    client.timed("NOTICES", 100, "OK end")
+    desk.timed("RIGHTS maze 200", 100, "OK end")
+
+
+def pull_again_when_memory_is_full():
+    desk, name = Client("desk"), "n" * 64
+    desk.run(f"PICTURE {name} news Leak", f"GRANT {name} world all 2027-01-01..")
+    picks = [(name, f"world web {day(n)}") for n in range(1000)]
+    customers = CUSTOMERS[:5]
+    uses = [record_uses(customer, "a", picks) for customer in customers]
+    assert desk.ask(f"EMBARGO {name} world all 2027-01-01..") == ([], "OK 5002 overlaps 5,000 uses")
+    in_parallel(lambda at: answer(customers[at], uses[at]), range(len(customers)))
+    fill_store(desk)
+    assert Client("paper0").ask(f"ACK {uses[0][0]}") == ([], "OK")
+    desk.timed("NOTICES", 0, "OK end")
+
+    desk.timed(f"EMBARGO {name} world all {day(999)}", 0, "OK 5003 overlaps 5 uses")
+    desk.timed("NOTICES", 5, "OK end")
+    desk.timed(f"EMBARGO {name} world all {day(500)}..", 0, "OK 5004 overlaps 2,500 uses")
+    assert Client("paper0").ask("NOTICES")[0][0].startswith("502 ")
+    desk.timed(f"REVOKE {name} 1", 0, "OK")
+    assert Client("paper0").ask("NOTICES")[0][0].startswith("2 ")
+    desk.run(f"REVOKE {name} 2", f"REVOKE {name} 5002")
+
+
+def on_new_server(data, scenario, **settings):
+    server = start_server(data, **settings)
+    try:
+        return scenario()
+    finally:
+        server.kill()
+        server.wait()
+
+
+if __name__ == "__main__":
+    on_new_server("one", lambda: list_many_uses(1_000, 1))
+    on_new_server("many", lambda: list_many_uses(1_000, 1_000))
+    on_new_server("tangled", refuse_a_notice_that_is_cut_short)
+    on_new_server("small", pull_again_when_memory_is_full, STET_MEMORY=str(32 << 20))
