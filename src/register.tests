@@ -76,3 +76,23 @@ test "only an embargo or a gap between the grants bars a use" {
   _ = register.embargo("p1", on_day(8))
   expect register.bars_part_of("p1", scope)
 }
+
+test "a use that tangled grants cut into many pieces is judged in the same way" {
+  var register = Register()
+  wide = Scope {
+    ..scope,
+    places: [Span { start: 0, end: 1_000 }],
+    days: Span { start: 0, end: 400 },
+  }
+
+  for day in 0..150 {
+    places = List.filled_by(100, i => Span { start: 2 * i, end: 2 * i + 1 })
+    _ = register.grant("p1", Scope { ..on_day(2 * day), places })
+  }
+
+  expect register.bars_part_of("p1", wide)
+  _ = register.grant("p1", Scope { ..wide, places: [Span { start: 1, end: 1_000 }] })
+  expect register.bars_part_of("p1", wide)
+  _ = register.grant("p1", Scope { ..wide, places: scope.places })
+  expect not register.bars_part_of("p1", wide)
+}
