@@ -1,5 +1,5 @@
 #!/usr/bin/env python3
-"""A search, a check, a review and a commit each give up after 30 seconds, and not sooner.
+"""A search, a check, a review, a commit and NOTICES each give up after 30 seconds, and not sooner.
 
 Work takes no time in a scene, so this needs the built server. It starts reads that take some
 seconds, and suspends the server while the clock runs on, so it doesn't need 30 seconds of work.
@@ -8,7 +8,7 @@ import select
 import signal
 import time
 
-from harness import LEAVES, Client, add_tangled_picture, day, start_server
+from harness import LEAVES, Client, add_tangled_picture, day, scattered, start_server
 
 
 def suspend_until(server, moment):
@@ -20,6 +20,22 @@ def suspend_until(server, moment):
 def let_readers_take_turns(desk):
     """Other clients are served during the reads, and by then each read has had a turn."""
     desk.run(*["SHOW maze0"] * 3)
+
+
+def add_tangled_uses(desk):
+    """They're recorded before the picture is tangled, which is much quicker."""
+    desk.run("PICTURE knot other Knot")
+    first_grant = desk.ask("GRANT knot world all 2027-01-01..")[1].split()[1]
+    client = Client("paper0")
+    for n in range(1000):
+        client.run_together([f"WANT world all 2027-01-01..{day(2000 + n)}", "PICK knot"])
+        if n % 100 == 99:
+            client.run(f"COMMIT knot-{n}")
+
+    desk.run(f"REVOKE knot {first_grant}")
+    for n in range(199):
+        desk.run(f"GRANT knot {scattered(n)} all {day(2 * n)}")
+    desk.run("GRANT knot world all 2027-01-01..")
 
 
 def reader():
@@ -38,8 +54,10 @@ try:
         add_tangled_picture(desk, f"maze{n}")
         desk.run(f"GRANT maze{n} world all 2027-01-01..")  # So no gap ends the search for one.
 
+    add_tangled_uses(desk)
+
     # The reads share a core, so the extra reviews slow the others down.
-    requests = ["SELECTION"] * 10 + ["COMMIT late", "SEARCH puzzle", "CHECK maze0"]
+    requests = ["SELECTION"] * 10 + ["NOTICES", "COMMIT late", "SEARCH puzzle", "CHECK maze0"]
     readers = [reader() for _ in requests]
     first_sent = time.monotonic()
     for client, request in zip(readers, requests):
