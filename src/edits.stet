@@ -49,6 +49,8 @@ pub fn run(edit state: State, command: Edit) -> Reply {
     :add_picture(_, _) | :correct_picture(_, _) => true
   }
 
+  claim if succeeds { state.acknowledges_nothing(old state) }
+
   // A blocked deal is a reply and not a failure, so its draft is saved.
   claim if succeeds and not result.status.starts_with("OK") { identical(state, old state) }
 
@@ -108,6 +110,8 @@ spec fn has_stored(
 pub fn is_urgent(command: Edit) -> Bool { command is :embargo(_, _) | :revoke(_, _) }
 
 fn grant(edit state: State, picture: Name, scope: Scope) -> Reply {
+  claim if succeeds { state.acknowledges_nothing(old state) }
+
   state.catalog.check_exists(picture)
   id = state.register.grant(picture, scope) catch AlreadyGranted(repeat) {
     return reply.ok("{Int(repeat.id)} already granted")
@@ -118,6 +122,8 @@ fn grant(edit state: State, picture: Name, scope: Scope) -> Reply {
 
 // An embargo doesn't undo the uses that it covers, so staff are told how many there are.
 fn embargo(edit state: State, picture: Name, scope: Scope) -> Reply {
+  claim if succeeds { state.acknowledges_nothing(old state) }
+
   state.catalog.check_exists(picture)
   id = state.register.embargo(picture, scope)
   state.acknowledgements.cancel(state.register, picture, scope)
@@ -128,6 +134,8 @@ fn embargo(edit state: State, picture: Name, scope: Scope) -> Reply {
 }
 
 fn deal(edit state: State, picture: Name, customer: Name, scope: Scope) -> Reply {
+  claim if succeeds { state.acknowledges_nothing(old state) }
+
   state.catalog.check_exists(picture)
   id = state.register.deal(picture, customer, scope) catch Blocked(_) {
     var explanation = Explanation()
@@ -139,6 +147,8 @@ fn deal(edit state: State, picture: Name, customer: Name, scope: Scope) -> Reply
 }
 
 fn revoke(edit state: State, picture: Name, id: RightId) -> Reply {
+  claim if succeeds { state.acknowledges_nothing(old state) }
+
   right = state.register.revoke(picture, id)
   match right.kind {
     :grant => state.acknowledgements.cancel(state.register, picture, right.scope)

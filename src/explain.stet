@@ -37,6 +37,19 @@ pub fn Explanation.rows(self, atlas: Atlas) -> List<Text> {
   })
 }
 
+// Returns the scopes that it says are embargoed or have no grant.
+pub fn Explanation.barred(self) -> List<Scope> {
+  claim every point: Point {
+    covers(result, point) == any picture: Name {
+      @says(picture, point, :no_grant) or @says(picture, point, :embargo)
+    }
+  }
+
+  @findings
+    .filter(finding => finding.reason is some(:no_grant | :embargo))
+    .map(finding => finding.scope)
+}
+
 // Marks a summary if some rows may be missing.
 pub fn Explanation.summary(self, words: Str) -> Text {
   if @is_cut_short { "{words} more" } else { words }

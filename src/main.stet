@@ -9,6 +9,7 @@ import tasks
 import server/listener
 import server/saved_state
 import ./access { Accounts }
+import ./acknowledgements { Acknowledgements }
 import ./atlas { Atlas }
 import ./catalog { Catalog }
 import ./notices
@@ -32,6 +33,10 @@ claim never uses talk.respond_to_staff except [talk.respond]
 claim never uses Register.uses except [notices.list]
 claim never uses notices.list except [talk.respond_to_viewer]
 claim never uses notices.show except [talk.respond_to_viewer]
+
+// Only ACK acknowledges a use.
+claim never uses Acknowledgements.add except [notices.acknowledge]
+claim never uses notices.acknowledge except [talk.respond_to_customer]
 
 data Options is cli.Cli {
   listen: net.Address,  // where clients connect

@@ -1,22 +1,17 @@
 // The commands that tell customers of their pulled uses, and take their word that they've seen
 // them.
+part privacy/notices
+
 import ./listings
 import ./names { Name }
-import ./register { Entry, RightId }
-import ./rejection { Rejection }
+import ./register { Entry, Key, RightId }
+import ./rejection { Code, Rejection }
 import ./reply { Reply }
-import ./rights { Proposal, Right }
-import ./scopes { Scope }
+import ./rights { Proposal, Reason, Right, Viewer }
+import ./scopes { Point, Scope }
 import ./sessions
 import ./standings
 import ./state { State }
-
-pub type Viewer = staff | customer(Name)
-
-// Whether this is a use, and the viewer may see it.
-pub spec fn Viewer.may_see(self, right: Right) -> Bool {
-  right.kind is :use(user, _, _) and (self is :staff or self == :customer(user))
-}
 
 // ## Listing
 
@@ -39,11 +34,13 @@ spec fn is_due(state: State, viewer: Viewer, after: RightId, entry: Entry) -> Bo
 
 // Whether each of these is due, and they're in order.
 spec fn are_due(state: State, viewer: Viewer, after: RightId, listed: [Entry]) -> Bool {
-  listed.size <= 101
-    and (every entry in listed { is_due(state, viewer, after, entry) })
-    and every j in 0..listed.size {
-      every i in 0..j { listed[i].id < listed[j].id }
-    }
+  is_page(listed) and every entry in listed { is_due(state, viewer, after, entry) }
+}
+
+spec fn is_page(listed: [Entry]) -> Bool {
+  listed.size <= 101 and every j in 0..listed.size {
+    every i in 0..j { listed[i].id < listed[j].id }
+  }
 }
 
 // Whether the number is listed, or comes after a full page.
@@ -60,22 +57,48 @@ spec fn skips_none(state: State, viewer: Viewer, after: RightId, listed: [Entry]
 // Returns a page of uses and one extra, which shows that there's another page. The uses come by
 // customer and picture, and not by number, so it keeps the lowest that it has met.
 fn pulled_uses(state: State, viewer: Viewer, after: RightId) -> List<Entry> {
-  claim are_due(state, viewer, after, result) and skips_none(state, viewer, after, result)
+  claim if state.is_sound() {
+    are_due(state, viewer, after, result) and skips_none(state, viewer, after, result)
+  }
 
   var lowest = List<Entry>()
-  for row in state.register.uses(if viewer is :customer(name) { name } else { none }) {
+  uses = state.register.uses(viewer)
+  prove every entry: Entry {
+    if state.register.has_entry(entry) and viewer.may_see(entry.right) {
+      uses.rows_left().has((entry.picture, entry.id))
+    }
+  }
+
+  for row in take uses {
+    invariant if state.is_sound() { are_due(state, viewer, after, lowest) }
+    invariant every entry: Entry {
+      if state.is_sound() and is_due(state, viewer, after, entry) {
+        _rest.rows_left().has((entry.picture, entry.id)) or reaches(lowest, entry.id)
+      }
+    }
+
+    prove viewer.may_see(row.value())
     (picture, id) = row.key()
     if id <= after { continue }
     if lowest.get(listings.page_size) is some(extra) and extra.id < id { continue }
     entry = Entry { picture, id, right: row.value() }
+    prove state.register.has_entry(entry) and viewer.may_see(entry.right)
     if standings.judge(state, entry) is :pulled { keep_if_low(edit lowest, entry) }
   }
 
   lowest
 }
 
-fn keep_if_low(edit lowest: List<Entry>, take entry: Entry) {
+fn keep_if_low(edit lowest: List<Entry>, entry: Entry) {
+  claim every kept in lowest { kept == entry or (old lowest).has(kept) }
+  claim if is_page(old lowest) {
+    is_page(lowest) and reaches(lowest, entry.id) and every id: RightId {
+      if reaches(old lowest, id) { reaches(lowest, id) }
+    }
+  }
+
   at = lowest.partition_point(kept => kept.id < entry.id)
+  if lowest.get(at)?.id == entry.id { return }  // A proof can't tell that no use comes twice.
   lowest.insert(at, entry)
   lowest.truncate(listings.page_size + 1)
 }
@@ -85,9 +108,20 @@ fn keep_if_low(edit lowest: List<Entry>, take entry: Entry) {
 // What one reply to NOTICE showed as barred. Only `show` makes one.
 pub type Notice { picture: Name, id: RightId, barred: List<Scope> }
 
+spec fn terms_of(right: Right) -> Proposal? {
+  :use(customer, is_exclusive, _) = right.kind else return none
+  Proposal { customer, scope: right.scope, is_exclusive }
+}
+
 // Returns the use, and the terms that it was recorded on. Someone else's use gets the same refusal
 // as a number that was never given out.
 fn find_use(state: State, viewer: Viewer, picture: Name, id: RightId) -> (Entry, Proposal) {
+  claim if state.register.entry_at((picture, id)) is some(entry) and viewer.may_see(entry.right) {
+    succeeds and result.0 == entry and terms_of(entry.right) == some(result.1)
+  } else {
+    fails Rejection(reason) and reason == Rejection(:missing, "{picture} has no use {Int(id)}")
+  }
+
   if state.register.entry(picture, id) is some(entry)
       and entry.right.kind is :use(customer, is_exclusive, _)
       and (viewer is :staff or viewer == :customer(customer)) {
@@ -100,17 +134,63 @@ fn find_use(state: State, viewer: Viewer, picture: Name, id: RightId) -> (Entry,
 // No other customer's use or deal can stand in a recorded use's way. So the grants and embargoes
 // give the rows that CHECK would, and the picture's other uses needn't be read.
 pub fn show(state: State, viewer: Viewer, picture: Name, id: RightId) -> (Reply, Notice) {
+  spec found = state.register.entry_at((picture, id))
+  claim succeeds == (found is some(use) and viewer.may_see(use.right))
+
+  claim if succeeds and found is some(use) and terms_of(use.right) is some(terms) {
+    explanation = sessions.explain_check(state.register.permissions_of(picture), picture, terms)
+    standing = standings.of(state, use).name
+    (response, notice) = result
+    response.rows == explanation.rows(state.atlas)
+      and response.status
+        == (if explanation.is_cut_short { "OK {standing} more" } else { "OK {standing}" })
+      // The notice has just what those rows call barred.
+      and notice.picture == picture
+      and notice.id == id
+      and every point: Point {
+        scopes.covers(notice.barred, point)
+          == (explanation.says(picture, point, :no_grant)
+            or explanation.says(picture, point, :embargo))
+      }
+  }
+
+  // Those rows say what all of the picture's rights do.
+  claim if state.register.honors_exclusives()
+      and found is some(use)
+      and terms_of(use.right) is some(terms) {
+    every point: Point, reason: Reason? {
+      rights.stands(state.register.permissions(picture), terms, point, reason)
+        == rights.stands(state.register.held(picture), terms, point, reason)
+    }
+  }
+
   (use, terms) = find_use(state, viewer, picture, id)
   explanation = sessions.explain_check(state.register.permissions_of(picture), picture, terms)
   standing = standings.judge(state, use)
-  barred = explanation.findings
-    .filter(finding => finding.reason is some(:no_grant | :embargo))
-    .map(finding => finding.scope)
   response = reply.ok(explanation.summary(standing.name), explanation.rows(state.atlas))
-  (response, Notice { picture, id, barred })
+  (response, Notice { picture, id, barred: explanation.barred() })
 }
 
 // ## Acknowledging
+
+type Ruling = refuse(Code) | repeat | save
+
+spec fn ruling(state: State, customer: Name, key: Key, last_notice: Notice?) -> Ruling {
+  use = state.register.entry_at(key) else return :refuse(:missing)
+  if not register.is_use_by(use.right, customer) { return :refuse(:missing) }
+  match standings.of(state, use) {
+    :cleared => :refuse(:missing)
+    :acknowledged => :repeat
+    :pulled => if was_shown(state, use, last_notice) { :save } else { :refuse(:first) }
+  }
+}
+
+spec fn was_shown(state: State, use: Entry, last_notice: Notice?) -> Bool {
+  last_notice is some(notice)
+    and notice.picture == use.picture
+    and notice.id == use.id
+    and rights.covers_barred(state.register.held(use.picture), use.right.scope, notice.barred)
+}
 
 // Fails if the ACK is refused, and returns false if the use is acknowledged already.
 pub fn judge_ack(
@@ -120,6 +200,12 @@ pub fn judge_ack(
   id: RightId,
   last_notice: Notice?,
 ) -> Bool {
+  claim match ruling(state, customer, (picture, id), last_notice) {
+    :refuse(code) => fails Rejection(reason) and reason.code == code
+    :repeat => succeeds and not result
+    :save => succeeds and result
+  }
+
   (use, _) = find_use(state, :customer(customer), picture, id)
   match standings.judge(state, use) {
     :cleared =>
@@ -149,6 +235,26 @@ pub fn acknowledge(
   id: RightId,
   last_notice: Notice?,
 ) -> Reply {
+  spec key = (picture, id)
+  claim match ruling(old state, customer, key, last_notice) {
+    :refuse(code) => fails Rejection(reason) and reason.code == code and identical(state, old state)
+    :repeat => succeeds and result.status == "OK" and identical(state, old state)
+    :save => succeeds and result.status == "OK"
+  }
+
+  claim if (old state).is_sound() { state.is_sound() and (fails or state.is_acknowledged(key)) }
+
+  // It permits nothing, and only acknowledges a use of the customer's that they were shown.
+  claim identical(state, State { ..old state, acknowledgements: state.acknowledgements })
+  claim every other: Key {
+    if state.is_acknowledged(other) != (old state).is_acknowledged(other) {
+      other == key
+        and state.register.entry_at(key) is some(use)
+        and register.is_use_by(use.right, customer)
+        and was_shown(state, use, last_notice)
+    }
+  }
+
   if judge_ack(state, customer, picture, id, last_notice) {
     state.acknowledgements.add((picture, id))
   }

@@ -20,6 +20,7 @@ pub fn commit(edit state: State, customer: Name, order: Name, picks: [Pick]) -> 
   claim if is_ok { state.register.has_recorded(was, customer, order, picks) }
   claim if not is_ok { identical(state, old state) }
   claim identical(state, State { ..old state, register: state.register })
+  claim state.acknowledges_nothing(old state)
 
   // OK comes with the order's receipt. A taken name, an empty selection or a quota is a failure.
   claim if is_ok { identical(result, receipt(state, customer, order)) }

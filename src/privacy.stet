@@ -1,17 +1,20 @@
-// Proves that no reply to a customer depends on who else uses a picture, or on what their orders
-// are called. Each function here makes one reply from two states that differ only in that, and
-// claims that the two are the same. Nothing calls them. Add one for each new command that lets a
-// customer read the State. Their lemmas are in privacy/.
+// Proves that no reply to a customer depends on who else uses a picture, on what their orders are
+// called, or on what they've acknowledged. Each function here makes one reply from two states that
+// differ only in that, and claims that the two are the same. Nothing calls them. Add one for each
+// new command that lets a customer read the State. Their lemmas are in privacy/.
 import ./names { Name }
 import ./notation { NamedScope }
+import ./notices { Notice }
 import ./orders
 import ./protocol { Query }
 import ./queries
-import ./register { Pick }
+import ./register { Entry, Key, Pick, RightId }
 import ./rejection { Rejection }
 import ./rights { Proposal }
+import ./scopes { Scope }
 import ./search { Page, Search }
 import ./sessions { Session }
+import ./standings
 import ./state { State }
 
 // A refusal could give a name away too, so it's compared like any other reply.
@@ -25,6 +28,16 @@ spec fn look_alike(first: State, second: State, viewer: Name) -> Bool {
   identical(first.catalog, second.catalog)
     and identical(first.atlas, second.atlas)
     and first.register.looks_like(second.register, viewer)
+    and every key: Key, scope: Scope {
+      is_rivals(first, key, viewer)
+        or first.acknowledgements.stands(key, scope) == second.acknowledgements.stands(key, scope)
+    }
+}
+
+spec fn is_rivals(state: State, key: Key, viewer: Name) -> Bool {
+  state.register.entry_at(key) is some(entry)
+    and entry.right.kind is :use(user, _, _)
+    and user != viewer
 }
 
 pub fn want_keeps_secret(
@@ -115,6 +128,7 @@ pub fn order_keeps_secret(first: State, second: State, viewer: Name, order: Name
 
   a = outcome(() => orders.show(first, viewer, order))
   b = outcome(() => orders.show(second, viewer, order))
+  proof standings_match(first, second, viewer)
   proof_only(identical(a, b))
 }
 
@@ -137,6 +151,57 @@ pub fn commit_keeps_secret(
   prove if a is :replied(r) and r.status.starts_with("OK") { identical(a, b) }
 
   // They still look alike, so the next reply gives nothing away either.
+  proof_only(identical(a, b) and look_alike(first, second, viewer))
+}
+
+pub fn notices_keep_secret(
+  first: State,
+  second: State,
+  viewer: Name,
+  after: RightId,
+) -> ProofOnly<Bool> fails nothing {
+  proved require look_alike(first, second, viewer) and first.is_sound() and second.is_sound()
+  claim result
+
+  a = outcome(() => notices.list(first, :customer(viewer), after))
+  b = outcome(() => notices.list(second, :customer(viewer), after))
+  proof standings_match(first, second, viewer)
+  proof notices.lists_match(first, second, :customer(viewer), after)
+  proof_only(identical(a, b))
+}
+
+pub fn notice_keeps_secret(
+  first: State,
+  second: State,
+  viewer: Name,
+  picture: Name,
+  id: RightId,
+) -> ProofOnly<Bool> fails nothing {
+  proved require look_alike(first, second, viewer)
+  claim result
+
+  a = outcome(() => notices.show(first, :customer(viewer), picture, id))
+  b = outcome(() => notices.show(second, :customer(viewer), picture, id))
+  proof standings_match(first, second, viewer)
+  proof register.permissions_match(first.register, second.register, viewer, picture)
+  proof_only(identical(a, b))
+}
+
+pub fn ack_keeps_secret(
+  edit first: State,
+  edit second: State,
+  viewer: Name,
+  picture: Name,
+  id: RightId,
+  last_notice: Notice?,
+) -> ProofOnly<Bool> fails nothing {
+  proved require look_alike(first, second, viewer) and first.is_sound() and second.is_sound()
+  claim result
+
+  proof standings_match(first, second, viewer)
+  proof register.permissions_match(first.register, second.register, viewer, picture)
+  a = outcome(() => notices.acknowledge(edit first, viewer, picture, id, last_notice))
+  b = outcome(() => notices.acknowledge(edit second, viewer, picture, id, last_notice))
   proof_only(identical(a, b) and look_alike(first, second, viewer))
 }
 
@@ -164,5 +229,19 @@ proof fn verdicts_match(first: State, second: State, viewer: Name) {
   } by {
     register.held_look_alike(first.register, second.register, viewer, picture)
     rights.stand_alike(first.register.held(picture), second.register.held(picture), proposal)
+  }
+}
+
+proof fn standings_match(first: State, second: State, viewer: Name) {
+  require look_alike(first, second, viewer)
+  claim every use: Entry {
+    if register.is_use_by(use.right, viewer) {
+      first.register.has_entry(use) == second.register.has_entry(use)
+        and if first.register.has_entry(use) {
+          standings.of(first, use) == standings.of(second, use)
+        }
+    }
+  } by {
+    register.permissions_match(first.register, second.register, viewer, use.picture)
   }
 }

@@ -87,6 +87,7 @@ pub fn verb_of(line: [u8]) -> Verb? {
 pub fn parse(line: [u8]) -> Request {
   claim if succeeds {
     (result is :for_customer(:want(_, _))) == (verb_of(line) is some(:want))
+      and (result is :for_viewer(:show_notice(_, _))) == (verb_of(line) is some(:notice))
   }
 
   text = line.utf8() else fail Rejection(:bad, "a request has to be UTF-8")

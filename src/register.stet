@@ -5,7 +5,7 @@ part privacy/register
 import server/store
 import ./names { Name }
 import ./rejection { Rejection }
-import ./rights { Obstacle, Proposal, Reason, Right }
+import ./rights { Kind, Obstacle, Proposal, Reason, Right, Viewer }
 import ./scopes { Point, Scope }
 
 const max_grants_and_deals = 200  // for each picture
@@ -119,7 +119,29 @@ pub spec fn is_use_by(right: Right, customer: Name) -> Bool {
   right.kind is :use(user, _, _) and user == customer
 }
 
+// ## Numbers
+
+// Whether each right's number has been given out, and to no other picture's right.
+pub spec fn Register.has_unique_numbers(self) -> Bool {
+  every key: Key, other: Name {
+    if @rows.row(key) is not none {
+      Int(key.1) <= @last_id and (other == key.0 or @rows.row((other, key.1)) is none)
+    }
+  }
+}
+
 // ## What any change may do
+
+// Whether the picture has a new embargo that overlaps the scope, or has lost a grant that does.
+pub spec fn Register.has_pulled(self, before: Register, picture: Name, scope: Scope) -> Bool {
+  any id: RightId {
+    match (before.rows.row((picture, id)), @rows.row((picture, id))) {
+      (none, some(added)) => added.kind is :embargo and scopes.share_a_point(added.scope, scope)
+      (some(lost), none) => lost.kind is :grant and scopes.share_a_point(lost.scope, scope)
+      else => false
+    }
+  }
+}
 
 // Whether every order is still there, so that its name stays taken.
 pub spec fn Register.keeps_orders(self, before: Register) -> Bool {
@@ -241,16 +263,52 @@ pub fn Register.rights_of(self, picture: Name) -> List<Right> {
 
 // The picture's grants, and then its embargoes.
 pub spec fn Register.permissions(self, picture: Name) -> [Right] {
-  @held(picture).filter(right => right.kind is :grant)
-    + @held(picture).filter(right => right.kind is :embargo)
+  @held(picture).filter(right => right.kind == :grant)
+    + @held(picture).filter(right => right.kind == :embargo)
 }
 
 // This goes by the indexes, so it takes no longer for a picture that has many uses.
 pub fn Register.permissions_of(self, picture: Name) -> List<Right> {
   claim result == @permissions(picture)
 
-  @rows.all_with_key(it => it.grants, picture).values()
-    + @rows.all_with_key(it => it.embargoes, picture).values()
+  grants = @rows.all_with_key(it => it.grants, picture).to_list()
+  embargoes = @rows.all_with_key(it => it.embargoes, picture).to_list()
+  proof rows_of_kind(self, picture, :grant, grants)
+  proof rows_of_kind(self, picture, :embargo, embargoes)
+  grants.map(row => row.1) + embargoes.map(row => row.1)
+}
+
+// An index gives the rights of one kind in the order that `held` has them.
+proof fn rows_of_kind(register: Register, picture: Name, kind: Kind, found: List<(Key, Right)>) {
+  require every row in found {
+    row.0.0 == picture and row.1.kind == kind and register.rows.row(row.0) == some(row.1)
+  }
+
+  require every id: RightId {
+    if register.rows.row((picture, id)) is some(right) and right.kind == kind {
+      found.has(((picture, id), right))
+    }
+  }
+
+  require every j in 0..found.size {
+    every i in 0..j { found[i].0.1 < found[j].0.1 }
+  }
+
+  claim found.map(row => row.1) == register.held(picture).filter(right => right.kind == kind)
+
+  spec own = register.rows.entries().filter(row => row.0.0 == picture)
+  spec listed = own.filter(row => row.1.kind == kind)
+  prove every j in 0..own.size {
+    every i in 0..j { own[i].0.1 < own[j].0.1 }
+  }
+
+  prove every j in 0..listed.size {
+    every i in 0..j { listed[i].0.1 < listed[j].0.1 }
+  }
+
+  prove every row in found { listed.has(row) }
+  prove every row in listed { found.has(row) }
+  same_members_sorted(found, listed, (a, b) => a.0.1 < b.0.1)
 }
 
 // A page of notices may ask this of every use. `rights.obstacles` is too slow for that, since it
@@ -262,8 +320,24 @@ pub fn Register.bars_part_of(self, picture: Name, scope: Scope) -> Bool {
   @embargoes_part_of(picture, scope) or not @grants_all_of(picture, scope)
 }
 
+spec fn Register.is_embargo_in(self, picture: Name, id: RightId, scope: Scope) -> Bool {
+  @rows.row((picture, id)) is some(right)
+    and right.kind is :embargo
+    and scopes.share_a_point(right.scope, scope)
+}
+
+spec fn Register.is_grant_of(self, picture: Name, id: RightId, point: Point) -> Bool {
+  @rows.row((picture, id)) is some(right) and right.kind is :grant and right.scope.has(point)
+}
+
 fn Register.embargoes_part_of(self, picture: Name, scope: Scope) -> Bool {
+  claim result == any id: RightId { @is_embargo_in(picture, id, scope) }
+
   for row in @rows.all_with_key(it => it.embargoes, picture) {
+    invariant every id: RightId {
+      if @is_embargo_in(picture, id, scope) { _rest.rows_left().has((picture, id)) }
+    }
+
     if row.read(embargo => embargo.scope.meets(scope)) { return true }
   }
 
@@ -271,19 +345,40 @@ fn Register.embargoes_part_of(self, picture: Name, scope: Scope) -> Bool {
 }
 
 fn Register.grants_all_of(self, picture: Name, scope: Scope) -> Bool {
+  claim result == every point: Point {
+    if scope.has(point) {
+      any id: RightId { @is_grant_of(picture, id, point) }
+    }
+  }
+
   var ungranted: List<Scope> = [scope]
   for row in @rows.all_with_key(it => it.grants, picture) {
+    invariant ungranted.size > 0 and every point: Point {
+      scopes.covers(ungranted, point)
+        == (scope.has(point) and every id: RightId {
+          if @is_grant_of(picture, id, point) { _rest.rows_left().has((picture, id)) }
+        })
+    }
+
     ungranted = scopes.cut_out(ungranted, row.value().scope)
     if ungranted.is_empty() { return true }
 
     // Many tangled grants leave so many pieces that it's quicker to go by territory after all.
     if ungranted.sum(piece => piece.places.size) > max_spans_left {
-      granted = @rows.all_with_key(it => it.grants, picture).values().map(grant => grant.scope)
-      return scopes.remainder(scope, allowed: [scope], blocked: granted, limit: 0).is_empty()
+      return scopes.cover_all_of(@granted_scopes(picture), scope)
     }
   }
 
+  prove scopes.covers(ungranted, ungranted[0].first_point())
   false
+}
+
+fn Register.granted_scopes(self, picture: Name) -> List<Scope> {
+  claim every point: Point {
+    scopes.covers(result, point) == any id: RightId { @is_grant_of(picture, id, point) }
+  }
+
+  @permissions_of(picture).filter(right => right.kind is :grant).map(grant => grant.scope)
 }
 
 // Returns the first of a picture's rights that come after this one.
@@ -303,12 +398,14 @@ pub spec fn Register.has_entry(self, entry: Entry) -> Bool {
 
 pub type UseWalk = store.Iter<Key, Right, store.InMemory, store.ByIndex<(Name, Name)>>
 
-// Walks a customer's uses, or given none, everyone's.
-pub fn Register.uses(self, customer: Name?) -> UseWalk {
+// Walks the uses that the viewer may see.
+pub inline fn Register.uses(self, viewer: Viewer) -> UseWalk {
   from self
 
-  everyone = @rows.all_by(it => it.uses_of_picture)
-  if customer is some(name) { everyone.under(name) } else { everyone }
+  match viewer {
+    :customer(name) => @rows.all_by(it => it.uses_of_picture).under(name)
+    :staff => @rows.all_by(it => it.uses_of_picture)
+  }
 }
 
 // Returns the order's uses, apart from any that staff have revoked.

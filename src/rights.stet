@@ -27,6 +27,13 @@ pub data Obstacle { reason: Reason, scope: Scope }
 
 pub type Verdict = cleared | partial | blocked
 
+pub type Viewer = staff | customer(Name)
+
+// Whether this is a use, and the viewer may see it.
+pub spec fn Viewer.may_see(self, right: Right) -> Bool {
+  right.kind is :use(user, _, _) and if self is :customer(name) { name == user }
+}
+
 // ## What the rules mean, one place, medium and day at a time
 
 pub spec fn is_blocked(rights: [Right], proposal: Proposal, point: Point, reason: Reason) -> Bool {
@@ -220,8 +227,7 @@ pub fn bar_only(rights: [Right], scope: Scope, shown: [Scope]) -> Bool {
   claim result == covers_barred(rights, scope, shown)
 
   embargoed = rights.filter(right => right.kind is :embargo).map(right => right.scope)
-  unseen_embargoed = scopes.remainder(scope, allowed: embargoed, blocked: shown, limit: 0)
-  unseen_gaps =
-    scopes.remainder(scope, allowed: [scope], blocked: granted(rights, scope) + shown, limit: 0)
-  unseen_embargoed.is_empty() and unseen_gaps.is_empty()
+  unseen = scopes.remainder(scope, allowed: embargoed, blocked: shown, limit: 0)
+  prove if unseen.size > 0 { covers(unseen, unseen[0].first_point()) }
+  unseen.is_empty() and scopes.cover_all_of(granted(rights, scope) + shown, scope)
 }

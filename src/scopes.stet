@@ -57,6 +57,17 @@ pub fn Scope.overlap(self, other: Scope) -> Scope? {
 pub fn Scope.meets(self, other: Scope) -> Bool {
   claim result == share_a_point(self, other)
 
+  prove every place: Int, medium: Medium {
+    point = Point { place, medium, day: max(@days.start, other.days.start) }
+    if @days.overlap(other.days) is not none
+        and @media.has(medium)
+        and other.media.has(medium)
+        and is_in_any(place, @places)
+        and is_in_any(place, other.places) {
+      @has(point) and other.has(point)
+    }
+  }
+
   @days.overlap(other.days) is not none
     and @media.any(medium => other.media.has(medium))
     and spans.meet(@places, other.places)
@@ -140,6 +151,16 @@ pub fn remainder(wanted: Scope, allowed: [Scope], blocked: [Scope], limit: Size)
   }
 
   found
+}
+
+pub fn cover_all_of(scopes: [Scope], wanted: Scope) -> Bool {
+  claim result == every point: Point {
+    if wanted.has(point) { covers(scopes, point) }
+  }
+
+  gaps = remainder(wanted, allowed: [wanted], blocked: scopes, limit: 0)
+  prove if gaps.size > 0 { covers(gaps, gaps[0].first_point()) }
+  gaps.is_empty()
 }
 
 // Halves the places until no scope begins or ends inside them. Each half looks only at the scopes

@@ -58,11 +58,19 @@ pub fn meet(first: [Span], second: [Span]) -> Bool {
   b = second.sorted_by(span => span.start)
   var i = 0, j = 0
   while i < a.size and j < b.size {
+    invariant every p in 0..a.size {
+      every q in 0..b.size {
+        if p < i or q < j { a[p].end <= b[q].start or b[q].end <= a[p].start }
+      }
+    }
+
     if a[i].end <= b[j].start {
       i += 1
     } else if b[j].end <= a[i].start {
       j += 1
     } else {
+      spec shared = max(a[i].start, b[j].start)
+      prove is_in_any(shared, first) and is_in_any(shared, second)
       return true
     }
   }

@@ -6,6 +6,8 @@ import ./state { State }
 pub type Standing = cleared | pulled | acknowledged
 
 pub spec fn of(state: State, use: Entry) -> Standing {
+  opaque
+
   if not rights.is_partly_barred(state.register.held(use.picture), use.right.scope) {
     return :cleared
   }

@@ -9,13 +9,14 @@ import server/rules
 import ./access { Accounts, User }
 import ./edits
 import ./names { Name }
-import ./notices { Notice, Viewer }
+import ./notices { Notice }
 import ./orders
 import ./protocol { CustomerRequest, StaffRequest, ViewerRequest }
 import ./queries
 import ./register { Pick, RightId }
 import ./rejection { Rejection }
 import ./reply { Reply }
+import ./rights { Viewer }
 import ./search { Search }
 import ./sessions { Session }
 import ./state { database, State }
@@ -111,6 +112,17 @@ fn respond(edit client: Client, accounts: Accounts, line: [u8]) -> Reply {
       and now.unfinished_search == was.unfinished_search
   }
 
+  // **Notices.** The session has what the last NOTICE that succeeded showed.
+  claim if old client is :customer(was) and client is :customer(now) {
+    if succeeds and protocol.verb_of(line) is some(:notice) {
+      any notices.show(_, _, _, _) returned shown {
+        identical(result, shown.0) and now.last_notice == some(shown.1)
+      }
+    } else {
+      now.last_notice == was.last_notice
+    }
+  }
+
   // This comes before anything that could refuse the line.
   if protocol.verb_of(line) is some(:want) and edit client is :customer(session) {
     session.clear_terms()
@@ -139,6 +151,14 @@ fn respond_to_viewer(edit client: Client, request: ViewerRequest) -> Reply {
 
   claim before notices.show(_, asker, picture, id) {
     (old client).is_seen_as(asker) and request == :show_notice(picture, id)
+  }
+
+  // The terms, the search and the selection are left alone.
+  claim if old client is :customer(was) {
+    client is :customer(now)
+      and now.wanted == was.wanted
+      and now.unfinished_search == was.unfinished_search
+      and now.selection == was.selection
   }
 
   viewer: Viewer = if client is :customer(session) { :customer(session.customer) } else { :staff }
@@ -175,6 +195,15 @@ fn respond_to_customer(edit session: Session, request: CustomerRequest) -> Reply
   claim before sessions.review(_, customer, picks) {
     customer == old session.customer and picks == old session.selection
   }
+
+  // A customer acknowledges only as themselves, and only by this connection's notice.
+  claim before acknowledge(customer, picture, id, notice) {
+    customer == old session.customer
+      and notice == old session.last_notice
+      and request == :acknowledge(picture, id)
+  }
+
+  claim if request is :acknowledge(_, _) { identical(session, old session) }
 
   // Checks and pages are judged by the terms that are in force.
   claim before sessions.check(_, _, terms) { terms == (old session).proposal() }
@@ -238,6 +267,15 @@ fn commit(customer: Name, order: Name, picks: [Pick]) -> Reply {
 // Like a commit, an ACK is judged before it takes its turn, and again in it. One that has nothing
 // to save holds nobody up, and works when the store is full.
 fn acknowledge(customer: Name, picture: Name, id: RightId, last_notice: Notice?) -> Reply {
+  claim before notices.acknowledge(_, who, name, number, notice) {
+    who == customer and name == picture and number == id and notice == last_notice
+  }
+
+  // OK means that the change was saved, or that the saved data had the acknowledgement already.
+  claim if succeeds {
+    change returned _ or notices.judge_ack(_, customer, picture, id, _) returned false
+  }
+
   is_new = read(state => notices.judge_ack(state, customer, picture, id, last_notice))
   if not is_new { return reply.ok() }
   change(state => notices.acknowledge(edit state, customer, picture, id, last_notice))

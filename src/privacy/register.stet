@@ -95,3 +95,13 @@ pub proof fn refuse_alike(
     use_counts_match(first, second, viewer, pick.picture)
   }
 }
+
+pub proof fn permissions_match(first: Register, second: Register, viewer: Name, picture: Name) {
+  require first.looks_like(second, viewer)
+  claim first.permissions(picture) == second.permissions(picture)
+  claim every point: Point {
+    rights.is_barred(first.held(picture), point) == rights.is_barred(second.held(picture), point)
+  }
+
+  held_look_alike(first, second, viewer, picture)
+}
