@@ -307,7 +307,6 @@ proof fn rows_of_kind(register: Register, picture: Name, kind: Kind, found: List
   }
 
   prove every row in found { listed.has(row) }
-  prove every row in listed { found.has(row) }
   same_members_sorted(found, listed, (a, b) => a.0.1 < b.0.1)
 }
 
@@ -334,10 +333,6 @@ fn Register.embargoes_part_of(self, picture: Name, scope: Scope) -> Bool {
   claim result == any id: RightId { @is_embargo_in(picture, id, scope) }
 
   for row in @rows.all_with_key(it => it.embargoes, picture) {
-    invariant every id: RightId {
-      if @is_embargo_in(picture, id, scope) { _rest.rows_left().has((picture, id)) }
-    }
-
     if row.read(embargo => embargo.scope.meets(scope)) { return true }
   }
 

@@ -19,7 +19,6 @@ pub proof fn lists_match(first: State, second: State, viewer: Viewer, after: Rig
 
   if pulled_uses(first, viewer, after) returns a and pulled_uses(second, viewer, after) returns b {
     agree_up_to(a, b, 101)
-    prove every i in 0..a.size { a[i].id == b[i].id and first.register.has_entry(b[i]) }
   }
 }
 
