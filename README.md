@@ -1,6 +1,6 @@
 # Photo Rights Clearance Search
 
-A picture search server for a news agency. It works out where, when and how each photograph may be used, and records a customer's whole selection in one transaction, or says which territories, media and days are blocked. It speaks lines of text over TCP, and keeps captions and rights, not the image files.
+A picture search server for a news agency. It works out where, when and how each photograph may be used, and records a customer's whole selection in one transaction, or says which territories, media and days are blocked. If a licensed picture is pulled, its customers get notices to acknowledge. It speaks lines of text over TCP, and keeps captions and rights, not the image files.
 
     stet build
     export STAFF_TOKENS=desk:desk-token-0123456789
@@ -10,7 +10,7 @@ A picture search server for a news agency. It works out where, when and how each
 For real use:
 - Use tokens of at least 16 bytes. Make each with `openssl rand -hex 16`.
 - The protocol isn't encrypted, so put a TLS tunnel in front of it before other machines connect.
-- Keep backups of the data (`stet doc BACKUPS`). If the journal is cut short, the server starts without the later commits, and only logs it.
+- Keep backups of the data (`stet doc BACKUPS`). If the journal is cut short, the server starts without the later commits, and only logs it. Take one before you upgrade to the release that has notices, since earlier ones refuse data that has acknowledgements.
 
 ## An example
 Connect with `nc 127.0.0.1 7400`, and type what follows each `>`. Staff load the territories, pictures and rights:
@@ -71,6 +71,47 @@ An editor then searches, picks and commits:
     > QUIT
     OK bye
 
+## A kill, from start to end
+Later, staff have to pull that picture in France. They see who hasn't answered:
+
+    > LOGIN desk-token-0123456789
+    OK staff desk
+    > EMBARGO seine fr all 2027-03-10..
+    OK 7 overlaps 1 use
+    > NOTICES
+    * 5 seine fr,uk print 2027-03-01..2027-03-31 shared-use herald march-issue pulled
+    OK end
+
+The server sends nothing unasked, so a customer should ask for their notices regularly. The editor reads this one, and acknowledges it:
+
+    > LOGIN herald-token-0123456789
+    OK customer herald
+    > NOTICES
+    * 5 seine fr,uk print 2027-03-01..2027-03-31 shared-use herald march-issue pulled
+    OK end
+    > NOTICE seine 5
+    * seine embargo fr print 2027-03-10..2027-03-31
+    * seine open fr print 2027-03-01..2027-03-09
+    * seine open uk print 2027-03-01..2027-03-31
+    OK pulled
+    > ACK seine 5
+    OK
+
+Staff now have no one left to wait for, and may revoke the use:
+
+    > LOGIN desk-token-0123456789
+    OK staff desk
+    > NOTICES
+    OK end
+    > RIGHTS seine 2
+    * 5 seine fr,uk print 2027-03-01..2027-03-31 shared-use herald march-issue acknowledged
+    * 7 seine fr print,web,social,broadcast,outdoor 2027-03-10.. embargo
+    OK end
+    > REVOKE seine 5
+    OK
+
+**Wait for the acknowledgement before you revoke a use.** A revoked use is gone, with its notice, so its customer would never be told.
+
 ## The protocol
 A request is one line, and the first is `LOGIN token`. A reply is any number of rows that begin with `* `, and then `OK …` or `ERR code message`. src/rejection.stet explains the codes.
 
@@ -94,8 +135,22 @@ A **scope** is three words: territories, media and a period. Lists have commas a
 | `PICK picture` | Adds it to the selection on the current terms. `DROP picture` removes its picks, and `SELECTION` shows how each pick stands. |
 | `COMMIT order` | Records the selection under a name of your choice, or lists what blocks it. |
 | `ORDER order` | Lists an order's uses. |
+| `ACK picture number` | Acknowledges a pulled use, after its `NOTICE`. It permits nothing. |
+
+| Staff for any use, and customers for their own | |
+|-|-|
+| `NOTICES [after]` | Lists 100 pulled uses, in order of number across all pictures, after that number. It ends with `OK more` or `OK end`. |
+| `NOTICE picture number` | Gives the rows that `CHECK` would on the use's own terms, and then how it stands. |
 
 Anyone who has signed in may send `SHOW picture`, `TERRITORIES` and `QUIT`.
+
+A place, medium and day of a recorded use is **barred** while it's embargoed or no grant covers it. A use with nothing barred is `cleared`. Any other is `pulled`, or `acknowledged` while its customer's acknowledgement stands. In `ORDER`, `RIGHTS` and `NOTICES`, the row of a use that isn't cleared ends with that word. Each later `EMBARGO` that overlaps the use, and each `REVOKE` of a grant that does, cancels its acknowledgement, so the customer is told again.
+
+`NOTICE` and `ACK` get `ERR missing` for a number that isn't a use of that picture, or is another customer's. Otherwise an `ACK` gets the first of these that fits:
+- `ERR missing` if the use is cleared.
+- `OK` if it's acknowledged already, so an `ACK` can be sent again after a lost reply.
+- `ERR first` unless this connection's last successful `NOTICE` was for this use, and showed as barred all that's barred now. So a notice whose barred rows are cut short, leaving some barred part unshown, can't be acknowledged. One that only lost `open` rows can.
+- `OK`, once the acknowledgement is saved.
 
 A `GRANT` for just the same places, media and days as a grant that the picture has now, however they're spelled, stores nothing and replies `OK 7 already granted` with that grant's number, even at the picture's quota. If an earlier release saved it several times, those all stay, and the reply names the lowest. A grant that only overlaps another, or lies inside it, is a right of its own, and so is one that's sent again after it was revoked.
 
@@ -121,6 +176,14 @@ The proofs are about a request that has been parsed, and the reply that's made f
 - All that CHECK or a refused COMMIT reports really is blocked for that reason, or really is open. Nothing is left out unless the reply ends with `more`, and that only happens at the limits in NOTES.md. This is proved of the places, media and days that go into the rows.
 - The obstacles to a deal are worked out exactly. That they're what a refused DEAL shows is only tested.
 
+**Notices**
+- A use is called cleared exactly when none of it is embargoed and all of it is granted. Any other is called acknowledged if its acknowledgement stands, and otherwise pulled.
+- A page of NOTICES has the next pulled uses that the client may see. They're in order of number, none is skipped, and it ends with `more` exactly when another is left.
+- NOTICE explains a use as truly and fully as CHECK would on the use's terms. That the two are split into just the same rows is only tested.
+- An ACK gets the reply that's listed above, going by what the session's last successful NOTICE reported as barred. It acknowledges only that use, only for its own customer, and changes no right or order. No other command acknowledges anything.
+- No command cancels an acknowledgement unless it adds an embargo that overlaps the use, removes a grant that does, or removes the use, and each of those does cancel it. No command bars more of a use and leaves it acknowledged.
+- The three commands leave the terms, the search and the selection alone.
+
 **Territories and rights**
 - After DIVIDE, the parts are apart and make up the whole. No command changes the places that a territory has, and no two undivided territories share one. A valid division is accepted.
 - A list of territories stands for just their places, and the names that are found for some places make up just those. That they're the fewest is only tested.
@@ -129,23 +192,25 @@ The proofs are about a request that has been parsed, and the reply that's made f
 - A valid EMBARGO is accepted exactly when the picture has fewer than 200 embargoes, whatever grants, deals and uses it has.
 
 **Who may do and see what**
-- Only a client who is signed in as staff reaches the commands that change pictures, territories and rights, or list a picture's rights. A customer commits and reads orders only under their own name, and an order lists only their own uses.
-- No reply to a customer's WANT, SEARCH, NEXT, CHECK, PICK, SELECTION, COMMIT, ORDER, SHOW or TERRITORIES depends on which other customer has a use or deal, or on what their orders are called. That includes refusals. The proof is in src/privacy.stet, and covers just those commands. It says nothing of timing or of a full store, and a customer does learn where and when someone is in their way.
+- Only a client who is signed in as staff reaches the commands that change pictures, territories and rights, or list a picture's rights. A customer commits and reads orders only under their own name, and an order lists only their own uses. So does their NOTICES, and their NOTICE or ACK of someone else's use gets the same reply as if there were none.
+- No reply to a customer's WANT, SEARCH, NEXT, CHECK, PICK, SELECTION, COMMIT, ORDER, NOTICES, NOTICE, ACK, SHOW or TERRITORIES depends on which other customer has a use or deal, on what their orders are called, or on what they've acknowledged. That includes refusals. The proof is in src/privacy.stet, and covers just those commands. It says nothing of timing or of a full store, and a customer does learn where and when someone is in their way.
 
 The rules that begin "No command" are proved for every change that the server can save, including those that are added later. They aren't checked again at run time, or on data that's loaded.
 
 ## What's only tested
 - Parsing a line, turning dates into numbers and back, the wording of an explanation's rows and of a receipt, and that each reply is sent. src/sessions.tests compares most of that with a plain model, while territories are being divided.
 - Sign-in, which decides who a client is, and that the session remembers where a search has got to.
-- Which rights count toward the quotas for grants, deals and uses, adding and correcting pictures, DROP, that a commit empties the selection, and the pages of RIGHTS.
+- Which rights count toward the quotas for grants, deals and uses, adding and correcting pictures, DROP, that a commit empties the selection, the pages of RIGHTS, and that it and ORDER show how each use stands.
 - The number that staff are told for a new right or a repeated grant, and the count of uses that an embargo overlaps.
-- Clients that act at once, and that a confirmed commit survives a crash or a power failure whole.
+- Clients that act at once, and that a confirmed commit survives a crash or a power failure whole, as does a confirmed acknowledgement.
 - That a change which fails partway, as DIVIDE can, is discarded.
-- The time limits, that a refused commit holds up no write, and that a much used picture can be embargoed when memory is full. The scripts in test/ try those on the built server.
+- The time limits, that a refused commit holds up no write, that a much used or much acknowledged picture can be pulled when memory is full, and that data from before notices opens. The scripts in test/ try those on the built server.
 
 The forms of names, tags and captions, and that no scope is empty, are checked at run time. A test tries every character in a tag and in a caption.
 
 ## Speed
 All data is in memory. On a four-core machine, a million pictures with a grant each took about 250 MB, and a search that had to judge every one took 5 s. Other clients are served meanwhile.
+
+A page of notices may have to judge every use that its client can see. With 100,000 uses, and three grants and three embargoes on each picture, that took 0.4 s on one picture and 1 s on 100,000. With 50 territories in every use and embargo, it took 0.5 s and 1.3 s. slow/many_notices.py tries the last of those, and 100 pictures. One picture was timed by hand.
 
 Writes take turns. A commit is judged before it takes its turn, so one that's refused there holds up no write. One that passes is judged again in its turn, which usually takes under a millisecond. The slowest that was tried held the other writes up for 17 s, with 100 picks of a picture that had 20,000 uses in 50 territories each.
