@@ -211,6 +211,6 @@ The forms of names, tags and captions, and that no scope is empty, are checked a
 ## Speed
 All data is in memory. On a four-core machine, a million pictures with a grant each took about 250 MB, and a search that had to judge every one took 5 s. Other clients are served meanwhile.
 
-A page of notices may have to judge every use that its client can see. With 100,000 uses, and three grants and three embargoes on each picture, that took 0.4 s on one picture and 1 s on 100,000. With 50 territories in every use and embargo, it took 0.5 s and 1.3 s. slow/many_notices.py tries the last of those, and 100 pictures. One picture was timed by hand.
+A page of notices may have to judge every use that its client can see. With 100,000 uses, and three grants and three embargoes on each picture, that took 0.4 s on one picture and 1 s on 100,000. With 50 territories in every use and embargo, it took 0.5 s and up to 1.6 s. slow/many_notices.py tries the last of those, and 100 pictures. One picture was timed by hand.
 
 Writes take turns. A commit is judged before it takes its turn, so one that's refused there holds up no write. One that passes is judged again in its turn, which usually takes under a millisecond. The slowest that was tried held the other writes up for 17 s, with 100 picks of a picture that had 20,000 uses in 50 territories each.
