@@ -1,7 +1,7 @@
 # Notes
 
 ## Open questions
-None.
+- Should a customer answer again when a REDATE bars more of their use? Its ticket says that those who have answered needn't. But rule 10 would then be broken: they could publish on days that they were never told of, and staff would see no one to wait for. So rule 10 is kept, and just those uses become `pulled` again. That includes days that one REDATE frees and another bars again, since the customer may have seen them open in between.
 
 ## Rules that must always hold
 1. A picture is called cleared, and a use of it is recorded, only if every territory, medium and day that I asked for is granted, by one grant or several, and none is embargoed or exclusive to someone else.
@@ -16,12 +16,14 @@ None.
 10. While any part of my use is barred, it's among my notices, unless I was shown all of that part and have acknowledged it since it was last pulled.
 11. Only I can acknowledge my use. A confirmed acknowledgement survives a crash, and permits nothing.
 12. Notices tell me nothing of another customer's uses or acknowledgements.
-13. No number of acknowledgements keeps EMBARGO or REVOKE from working, even when the store is full.
+13. No number of acknowledgements keeps EMBARGO, REDATE or REVOKE from working, even when the store is full.
+14. A day that's in both an embargo's old period and its new one is never free of it, even for a moment. A confirmed REDATE survives a crash.
+15. REDATE changes no other right, and no command alters a grant, a deal, a use, or an embargo's territories or media.
 
 ## Other rules
 - A deal permits nothing. It only shuts other customers out, and its holder still needs a grant.
 - An embargo, or the withdrawal of a grant, is accepted even after a use was recorded, and stops new uses. The recorded use stays until staff revoke it. Pulled or acknowledged, it counts toward the quota, and stands in other customers' way.
-- An acknowledgement is cancelled by each later EMBARGO that overlaps the use, and each REVOKE of a grant that does, even if no more is barred than before. Nothing else cancels one.
+- An acknowledgement is cancelled by each later EMBARGO that overlaps the use, and each REVOKE of a grant that does, even if no more is barred than before. A REDATE cancels it only by barring a place, medium and day of the use that wasn't barred just before, whether by an embargo or for lack of a grant. Nothing else cancels one.
 - A connection remembers its last successful NOTICE, even after an ACK. So if the use is pulled again, and no more is barred than that NOTICE showed, an ACK there is accepted without another.
 - NOTICES, NOTICE and ACK need no WANT, and leave the terms, the search and the selection alone.
 - An embargo says how many recorded uses it overlaps, but withdrawing a grant doesn't say how many relied on it.
@@ -39,7 +41,7 @@ None.
 - An order's name stays taken even if staff revoke all of its uses. Pictures and territories can't be removed or renamed.
 - An explanation that was cut short ends with the word `more`. That happens past 1,000 rows, or past 20,000 pieces for one pick, before they're joined into rows. Its rows are still true, and narrower terms show the rest.
 - A search, a check, a review of the selection, a page of notices or the judging of a commit gives up after 30 seconds, with `ERR busy`. Such a commit records nothing, and keeps its selection. After a refused SEARCH or NEXT, NEXT goes on from the last page that was shown.
-- When the store is short of room, EMBARGO and REVOKE may use its reserve, and other writes get `ERR full`. That includes an ACK, unless the use is acknowledged already.
+- When the store is short of room, EMBARGO, REDATE and REVOKE may use its reserve, and other writes get `ERR full`. That includes an ACK, unless the use is acknowledged already.
 - A failed LOGIN or an overlong line closes the connection. Any other mistake keeps it open.
 - A command's first word and tags ignore case, but media and words such as `exclusive` are in lower case. Names are 1 to 64 of `a-z 0-9 - _ .`, a tag is one word of up to 64 bytes, and a caption has up to 2,000 bytes, with its spaces collapsed.
 - Tags don't ignore accents, so `evry` doesn't find `évry`, nor `izmir` `İzmir`.
