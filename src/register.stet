@@ -13,8 +13,6 @@ const max_embargoes = 200         // for each picture
 const max_uses = 1_000            // for each customer and picture
 const max_orders = 1_000_000      // for each customer
 
-const max_spans_left = 10_000  // in the part of a use that no grant has covered yet
-
 // A right's number counts from 1 across all pictures, and is never used again.
 pub type RightId = distinct Int
 
@@ -358,10 +356,7 @@ fn Register.grants_all_of(self, picture: Name, scope: Scope) -> Bool {
     ungranted = scopes.cut_out(ungranted, row.value().scope)
     if ungranted.is_empty() { return true }
 
-    // Many tangled grants leave so many pieces that it's quicker to go by territory after all.
-    if ungranted.sum(piece => piece.places.size) > max_spans_left {
-      return scopes.cover_all_of(@granted_scopes(picture), scope)
-    }
+    if scopes.are_tangled(ungranted) { return scopes.cover_all_of(@granted_scopes(picture), scope) }
   }
 
   prove scopes.covers(ungranted, ungranted[0].first_point())

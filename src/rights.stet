@@ -98,6 +98,10 @@ pub spec fn is_partly_barred(rights: [Right], scope: Scope) -> Bool {
   any point: Point { scope.has(point) and is_barred(rights, point) }
 }
 
+pub spec fn is_partly_unbarred(rights: [Right], scope: Scope) -> Bool {
+  any point: Point { scope.has(point) and not is_barred(rights, point) }
+}
+
 pub spec fn reports(obstacles: [Obstacle], point: Point, reason: Reason) -> Bool {
   any obstacle in obstacles { obstacle.reason == reason and obstacle.scope.has(point) }
 }
@@ -132,6 +136,15 @@ fn granted(rights: [Right], wanted: Scope) -> List<Scope> {
 
 fn granted_part(right: Right, wanted: Scope) -> Scope? {
   if right.kind is :grant { wanted.overlap(right.scope) } else { none }
+}
+
+fn embargoed(rights: [Right]) -> List<Scope> {
+  claim every point: Point {
+    covers(result, point)
+      == any right in rights { right.kind is :embargo and right.scope.has(point) }
+  }
+
+  rights.filter(right => right.kind is :embargo).map(right => right.scope)
 }
 
 // Returns the parts of the proposal that embargoes and other customers stand in the way of.
@@ -226,8 +239,33 @@ pub spec fn covers_barred(rights: [Right], scope: Scope, shown: [Scope]) -> Bool
 pub fn bar_only(rights: [Right], scope: Scope, shown: [Scope]) -> Bool {
   claim result == covers_barred(rights, scope, shown)
 
-  embargoed = rights.filter(right => right.kind is :embargo).map(right => right.scope)
-  unseen = scopes.remainder(scope, allowed: embargoed, blocked: shown, limit: 0)
+  unseen = scopes.remainder(scope, allowed: embargoed(rights), blocked: shown, limit: 0)
   prove if unseen.size > 0 { covers(unseen, unseen[0].first_point()) }
   unseen.is_empty() and scopes.cover_all_of(granted(rights, scope) + shown, scope)
+}
+
+// Whether some of the scope is granted and isn't embargoed. This may be asked of each of a
+// picture's uses, and `openings` is too slow for that, since it takes each territory by itself.
+pub fn leave_part_of(rights: [Right], scope: Scope) -> Bool {
+  claim result == is_partly_unbarred(rights, scope)
+
+  var left: List<Scope> = [scope]
+  for at, right in rights {
+    invariant every point: Point {
+      covers(left, point)
+        == (scope.has(point)
+          and not any done in rights[..at] { done.kind is :embargo and done.scope.has(point) })
+    }
+
+    if right.kind is not :embargo or not right.scope.meets(scope) { continue }
+    left = scopes.cut_out(left, right.scope)
+    if left.is_empty() { return false }
+    if scopes.are_tangled(left) {
+      open = scopes.remainder(scope, granted(rights, scope), embargoed(rights), limit: 0)
+      prove if open.size > 0 { covers(open, open[0].first_point()) }
+      return not open.is_empty()
+    }
+  }
+
+  rights.any(right => right.kind is :grant and left.any(piece => piece.meets(right.scope)))
 }

@@ -48,3 +48,30 @@ test "obstacles and openings are cut to the days that were asked for" {
   ]
   expect openings(rights, sole, 100) == [days(2, 7)]
 }
+
+// Each span is its first number and the one after its last.
+fn on_web(kind: Kind, places: [(Int, Int)], days: (Int, Int)) -> Right {
+  scope = Scope {
+    places: places.map(((start, end)) => Span { start, end }),
+    media: [:web],
+    days: Span { start: days.0, end: days.1 },
+  }
+
+  Right { kind, scope }
+}
+
+test "a part is left only where there's a grant and no embargo, however tangled they are" {
+  scope = on_web(:grant, [(0, 1_000)], (0, 400)).scope
+  alternate = List.filled_by(100, i => (2 * i + 1, 2 * i + 2))
+  var held = List.filled_by(each(0, 150), i => on_web(:embargo, alternate, (2 * i, 2 * i + 1)))
+  expect not leave_part_of(held, scope)
+
+  held.push(on_web(:grant, [(0, 2_000)], (0, 300)))
+  held.push(on_web(:embargo, [(1, 1_000)], (0, 300)))
+  held.push(on_web(:embargo, [(0, 1)], (0, 299)))
+  held.push(on_web(:deal("globe"), [(0, 1_000)], (0, 400)))
+  expect leave_part_of(held, scope)
+
+  held.push(on_web(:embargo, [(0, 1)], (299, 300)))
+  expect not leave_part_of(held, scope)
+}

@@ -1,6 +1,8 @@
 // Where, how and when: the reach of a right or of a request.
 import ./spans { is_in, is_in_any, Span }
 
+const max_spans_left = 10_000  // in the pieces that `cut_out` leaves
+
 pub type Medium = print | web | social | broadcast | outdoor
 
 // Every combination of one of these places, one of these media and one of these days. The atlas
@@ -82,6 +84,11 @@ pub fn cut_out(take pieces: List<Scope>, hole: Scope) -> List<Scope> {
   for piece in take pieces { left.append(piece.without(hole)) }
 
   left
+}
+
+// Whether so many pieces are left that it's quicker to go by territory after all, with `remainder`.
+pub fn are_tangled(pieces: [Scope]) -> Bool {
+  pieces.sum(piece => piece.places.size) > max_spans_left
 }
 
 // Returns what's left of the scope: the days before and after the hole's, then its other media on
