@@ -3,10 +3,14 @@
 // A picture has to be pulled even when the store is full, so cancelling has to be a small change,
 // however many acknowledgements there are. A few are removed. For more, one row is saved in their
 // place, a recall, which cancels each earlier acknowledgement whose use it overlaps.
+//
+// A change may pull only what wasn't barred before it. That can be a great many pieces, so its
+// recall is saved with the grants and embargoes that say what was, of which there are at most 400.
 import server/store
 import ./names { Name }
 import ./register { Key, Register }
-import ./scopes { Scope }
+import ./rights { Right }
+import ./scopes { Point, Scope }
 
 // Recalls are never removed, and each has to be read. So they're kept for large cancellations.
 const max_removals = 100
@@ -15,7 +19,8 @@ data Acknowledgement { last_recall: Int }
 
 pub type Acknowledgements {
   rows: store.Table<Key, Acknowledgement> = store.Table(),
-  recalls: store.Table<(Name, Int), Scope> = store.Table(),  // by picture and number
+  recalls: store.Table<(Name, Int), Scope> = store.Table(),               // by picture and number
+  earlier_rights: store.Table<(Name, Int), List<Right>> = store.Table(),  // for some recalls
   last_recall: Int = 0,
 }
 
@@ -23,11 +28,29 @@ pub Acknowledgements is store.Tables
 
 pub fn Acknowledgements.new() -> Acknowledgements { Acknowledgements {} }
 
+// Whether the scope overlaps the use, apart from what any earlier rights barred already.
+pub spec fn pulls(scope: Scope, earlier: List<Right>?, use: Scope) -> Bool {
+  match earlier {
+    none => scopes.share_a_point(scope, use)
+    some(held) => any point: Point {
+      scope.has(point) and use.has(point) and not rights.is_barred(held, point)
+    }
+  }
+}
+
+fn bars_anew(scope: Scope, earlier: [Right], use: Scope) -> Bool {
+  claim result == any point: Point {
+    scope.has(point) and use.has(point) and not rights.is_barred(earlier, point)
+  }
+
+  scope.overlap(use) is some(both) and rights.leave_part_of(earlier, both)
+}
+
 // Whether the use with this key and scope has an acknowledgement that hasn't been cancelled.
 pub spec fn Acknowledgements.stands(self, key: Key, scope: Scope) -> Bool {
   @rows.row(key) is some(given) and every number: Int {
     if number > given.last_recall and @recalls.row((key.0, number)) is some(recalled) {
-      not scopes.share_a_point(recalled, scope)
+      not pulls(recalled, @earlier_rights.row((key.0, number)), scope)
     }
   }
 }
@@ -42,7 +65,9 @@ pub spec fn Acknowledgements.is_sound(self, register: Register) -> Bool {
     }
   })
     and every key: (Name, Int) {
-      if @recalls.row(key) is not none { key.1 <= @last_recall }
+      if @recalls.row(key) is not none or @earlier_rights.row(key) is not none {
+        key.1 <= @last_recall
+      }
     }
 }
 
@@ -53,13 +78,17 @@ pub fn Acknowledgements.has(self, key: Key, scope: Scope) -> Bool {
   for row in @recalls.all().under(key.0).after((key.0, given.last_recall)) {
     invariant every number: Int {
       if number > given.last_recall and @recalls.row((key.0, number)) is some(recalled) {
-        _rest.rows_left().has((key.0, number)) or not scopes.share_a_point(recalled, scope)
+        _rest.rows_left().has((key.0, number))
+          or not pulls(recalled, @earlier_rights.row((key.0, number)), scope)
       }
     }
 
     prove @recalls.row((key.0, row.key().1)) == some(row.value())
       and row.key().1 > given.last_recall
-    if row.value().meets(scope) { return false }
+    recalled = row.value()
+    if not recalled.meets(scope) { continue }
+    is_spared = @earlier_rights.read(row.key(), earlier => not bars_anew(recalled, earlier, scope))
+    if is_spared is not some(true) { return false }
   }
 
   true
@@ -71,23 +100,30 @@ pub fn Acknowledgements.add(edit self, key: Key) {
 
 pub fn Acknowledgements.remove(edit self, key: Key) { @rows.remove(key) }
 
-// Cancels the acknowledgement of each of the picture's uses that the scope overlaps.
-pub fn Acknowledgements.cancel(edit self, register: Register, picture: Name, scope: Scope) {
+// Cancels the acknowledgement of each of the picture's uses that the scope overlaps. Given earlier
+// rights, it spares a use if they barred all of that overlap.
+pub fn Acknowledgements.cancel(
+  edit self,
+  register: Register,
+  picture: Name,
+  scope: Scope,
+  earlier: List<Right>? = none,
+) {
   claim every key: Key {
     if register.entry_at(key) is some(use) and (old self).is_sound(register) {
       @stands(key, use.right.scope)
         == ((old self).stands(key, use.right.scope)
-          and not (key.0 == picture and scopes.share_a_point(scope, use.right.scope)))
+          and not (key.0 == picture and pulls(scope, earlier, use.right.scope)))
     }
   }
 
   claim if (old self).is_sound(register) { @is_sound(register) }
 
-  overlapped = @overlapped(register, picture, scope)
-  if overlapped.size <= max_removals {
-    for at, key in overlapped {
+  pulled = @pulled(register, picture, scope, earlier)
+  if pulled.size <= max_removals {
+    for at, key in pulled {
       invariant every other: Key {
-        @rows.row(other) == if overlapped[..at].has(other) { none } else { old @rows.row(other) }
+        @rows.row(other) == if pulled[..at].has(other) { none } else { old @rows.row(other) }
       }
 
       @rows.remove(key)
@@ -95,34 +131,55 @@ pub fn Acknowledgements.cancel(edit self, register: Register, picture: Name, sco
   } else {
     @last_recall += 1
     @recalls.insert((picture, @last_recall), scope)
+    if earlier is some(held) { @earlier_rights.insert((picture, @last_recall), held) }
   }
 }
 
-spec fn Acknowledgements.is_overlapped(self, register: Register, key: Key, scope: Scope) -> Bool {
+spec fn Acknowledgements.is_pulled(
+  self,
+  register: Register,
+  key: Key,
+  scope: Scope,
+  earlier: List<Right>?,
+) -> Bool {
   register.entry_at(key) is some(use)
-    and scopes.share_a_point(scope, use.right.scope)
+    and pulls(scope, earlier, use.right.scope)
     and @stands(key, use.right.scope)
 }
 
-// Returns the acknowledged uses that the scope overlaps, but stops once they're too many to remove.
-fn Acknowledgements.overlapped(self, register: Register, picture: Name, scope: Scope) -> List<Key> {
-  claim every key in result { key.0 == picture and @is_overlapped(register, key, scope) }
+// Returns the acknowledged uses that the scope pulls, but stops once they're too many to remove.
+fn Acknowledgements.pulled(
+  self,
+  register: Register,
+  picture: Name,
+  scope: Scope,
+  earlier: List<Right>?,
+) -> List<Key> {
+  claim every key in result {
+    key.0 == picture and @is_pulled(register, key, scope, earlier)
+  }
+
   claim result.size > 100 or every key: Key {
-    if key.0 == picture and @is_overlapped(register, key, scope) { result.has(key) }
+    if key.0 == picture and @is_pulled(register, key, scope, earlier) { result.has(key) }
   }
 
   var found = List<Key>()
   for row in @rows.all().under(picture) {
-    invariant every key in found { key.0 == picture and @is_overlapped(register, key, scope) }
+    invariant every key in found {
+      key.0 == picture and @is_pulled(register, key, scope, earlier)
+    }
+
     invariant every key: Key {
-      if key.0 == picture and @is_overlapped(register, key, scope) {
+      if key.0 == picture and @is_pulled(register, key, scope, earlier) {
         found.has(key) or _rest.rows_left().has(key)
       }
     }
 
     key = row.key()
     use = register.entry(key.0, key.1) else panic("an acknowledgement is removed with its use")
-    if scope.meets(use.right.scope) and @has(key, use.right.scope) { found.push(key) }
+    if not scope.meets(use.right.scope) { continue }
+    if earlier is some(held) and not bars_anew(scope, held, use.right.scope) { continue }
+    if @has(key, use.right.scope) { found.push(key) }
     if found.size > max_removals { break }
   }
 

@@ -58,3 +58,27 @@ test "however they're cancelled, the same acknowledgements stand as in a plain l
 
   expect given.recalls.size() > 0
 }
+
+test "given earlier rights, only the uses that they didn't bar are cancelled, however many" {
+  register = register_with_daily_uses()
+  var given = Acknowledgements()
+  for day in 0..use_count { given.add(key_of(day)) }
+
+  // The spared uses don't count toward the 100 that can be removed.
+  (end, saved) = each((130, (150, 0)), (131, (250, 1)))
+  earlier: List<Right> = [
+    Right { kind: :grant, scope: days(10, use_count) },
+    Right { kind: :embargo, scope: days(50, 70) },
+  ]
+  given.cancel(register, "p1", days(0, end), earlier)
+  expect (given.rows.size(), given.recalls.size()) == saved
+  for day in 0..use_count {
+    expect given.has(key_of(day), days(day, day + 1)) == (day < 10 or 50 <= day < 70 or day >= end)
+  }
+
+  // A later recall spares nothing.
+  for day in 0..use_count { given.add(key_of(day)) }
+
+  given.cancel(register, "p1", days(0, use_count))
+  for day in 0..use_count { expect not given.has(key_of(day), days(day, day + 1)) }
+}
