@@ -8,6 +8,7 @@ import ./register { AlreadyGranted, Blocked, RightId }
 import ./reply { Reply }
 import ./rights { Kind, Right }
 import ./scopes { Scope }
+import ./spans { Span }
 import ./state { State }
 
 pub fn run(edit state: State, command: Edit) -> Reply {
@@ -20,6 +21,8 @@ pub fn run(edit state: State, command: Edit) -> Reply {
         has_stored(old state, state, picture, :grant, scope)
       }
       :embargo(picture, scope) => has_stored(old state, state, picture, :embargo, scope)
+      :redate(picture, id, days) =>
+        state.register.has_redated(old state.register, picture, id, days)
       :deal(picture, customer, scope) =>
         has_stored(old state, state, picture, :deal(customer), scope)
       :revoke(picture, id) => state.register.has_removed(old state.register, picture, id)
@@ -34,6 +37,8 @@ pub fn run(edit state: State, command: Edit) -> Reply {
       == (may_grant_or_deal(old state, picture, scope) or is_granted(old state, picture, scope))
     :embargo(picture, scope) =>
       (succeeds and result.status.starts_with("OK")) == may_embargo(old state, picture, scope)
+    :redate(picture, id, _) => (succeeds and result.status.starts_with("OK"))
+      == (old state.register).has_embargo(picture, id)
     :deal(picture, customer, named) => if may_grant_or_deal(old state, picture, named) {
       deal = Right { kind: :deal(customer), scope: named.resolve(old state.atlas) }
       succeeds and result.status.starts_with("OK") == (old state.register).admits(picture, deal)
@@ -69,6 +74,7 @@ pub fn run(edit state: State, command: Edit) -> Reply {
     }
     :grant(picture, scope) => grant(edit state, picture, scope.resolve(state.atlas))
     :embargo(picture, scope) => embargo(edit state, picture, scope.resolve(state.atlas))
+    :redate(picture, id, days) => redate(edit state, picture, id, days)
     :deal(picture, customer, scope) =>
       deal(edit state, picture, customer, scope.resolve(state.atlas))
     :revoke(picture, id) => revoke(edit state, picture, id)
@@ -107,7 +113,9 @@ spec fn has_stored(
 }
 
 // Staff have to be able to pull a picture even when the store is full.
-pub fn is_urgent(command: Edit) -> Bool { command is :embargo(_, _) | :revoke(_, _) }
+pub fn is_urgent(command: Edit) -> Bool {
+  command is :embargo(_, _) | :redate(_, _, _) | :revoke(_, _)
+}
 
 fn grant(edit state: State, picture: Name, scope: Scope) -> Reply {
   claim if succeeds { state.acknowledges_nothing(old state) }
@@ -120,13 +128,32 @@ fn grant(edit state: State, picture: Name, scope: Scope) -> Reply {
   reply.ok("{Int(id)}")
 }
 
-// An embargo doesn't undo the uses that it covers, so staff are told how many there are.
 fn embargo(edit state: State, picture: Name, scope: Scope) -> Reply {
   claim if succeeds { state.acknowledges_nothing(old state) }
 
   state.catalog.check_exists(picture)
   id = state.register.embargo(picture, scope)
   state.acknowledgements.cancel(state.register, picture, scope)
+  embargo_reply(state, picture, id, scope)
+}
+
+// A customer who has answered has to answer again only if more of their use is barred.
+fn redate(edit state: State, picture: Name, id: RightId, days: Span) -> Reply {
+  claim if succeeds { state.acknowledges_nothing(old state) }
+
+  earlier = state.register.permissions_of(picture)
+  was = state.register.redate(picture, id, days)
+  for added_days in days.without([was.days]) {
+    added = was.on_days(added_days)
+    nearby = earlier.filter(right => right.scope.meets(added))
+    state.acknowledgements.cancel(state.register, picture, added, nearby)
+  }
+
+  embargo_reply(state, picture, id, was.on_days(days))
+}
+
+// An embargo doesn't undo the uses that it covers, so staff are told how many there are.
+fn embargo_reply(state: State, picture: Name, id: RightId, scope: Scope) -> Reply {
   uses = state.register.count_uses(picture, scope)
   reply.ok(
     if uses == 0 { "{Int(id)}" } else { "{Int(id)} overlaps {uses.with_noun("use", "uses")}" }

@@ -24,6 +24,7 @@ claim never uses Catalog.correct except [talk.respond_to_staff]
 claim never uses Atlas.divide except [talk.respond_to_staff]
 claim never uses Register.grant except [talk.respond_to_staff]
 claim never uses Register.embargo except [talk.respond_to_staff]
+claim never uses Register.redate except [talk.respond_to_staff]
 claim never uses Register.deal except [talk.respond_to_staff]
 claim never uses Register.revoke except [talk.respond_to_staff]
 claim never uses Register.entries_of except [talk.respond_to_staff]

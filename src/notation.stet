@@ -35,7 +35,7 @@ fn parse_media(word: Str) -> List<Medium> {
 }
 
 // Both the first day and the last are included.
-fn parse_period(word: Str) -> Span {
+pub fn parse_period(word: Str) -> Span {
   (first, last) = word.cut_text("..")
   start = parse_day(first)
   end = match last {

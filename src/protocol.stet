@@ -2,10 +2,11 @@
 import unicode
 import ./catalog { Picture }
 import ./names { Caption, Name, parse_name, Tag }
-import ./notation { NamedScope, parse_scope }
+import ./notation { NamedScope, parse_period, parse_scope }
 import ./register { RightId }
 import ./search { Search }
 import ./rejection { Rejection }
+import ./spans { Span }
 
 const max_tags = 50
 
@@ -41,6 +42,7 @@ pub type Edit =
   | divide(territory: Name, parts: List<Name>)
   | grant(picture: Name, scope: NamedScope)
   | embargo(picture: Name, scope: NamedScope)
+  | redate(picture: Name, id: RightId, days: Span)
   | deal(picture: Name, customer: Name, scope: NamedScope)
   | revoke(picture: Name, id: RightId)
 
@@ -50,6 +52,7 @@ pub table Verb | arguments: Str {
   divide       | "territory parts"
   grant        | "picture territories media period"
   embargo      | "picture territories media period"
+  redate       | "picture number period"
   deal         | "picture customer territories media period"
   revoke       | "picture number"
   rights       | "picture [after]"
@@ -120,6 +123,7 @@ fn parse_edit(verb: Verb, arguments: [Str]) -> Edit? {
       :grant(parse_name(name), parse_scope(territories, media, period))
     (:embargo, [name, territories, media, period]) =>
       :embargo(parse_name(name), parse_scope(territories, media, period))
+    (:redate, [name, id, period]) => :redate(parse_name(name), parse_id(id), parse_period(period))
     (:deal, [name, customer, territories, media, period]) =>
       :deal(parse_name(name), parse_name(customer), parse_scope(territories, media, period))
     (:revoke, [name, id]) => :revoke(parse_name(name), parse_id(id))

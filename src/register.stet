@@ -7,6 +7,7 @@ import ./names { Name }
 import ./rejection { Rejection }
 import ./rights { Kind, Obstacle, Proposal, Reason, Right, Viewer }
 import ./scopes { Point, Scope }
+import ./spans { Span }
 
 const max_grants_and_deals = 200  // for each picture
 const max_embargoes = 200         // for each picture
@@ -130,13 +131,19 @@ pub spec fn Register.has_unique_numbers(self) -> Bool {
 
 // ## What any change may do
 
-// Whether the picture has a new embargo that overlaps the scope, or has lost a grant that does.
+// Whether the picture has a new embargo that overlaps the scope, has lost a grant that does, or has
+// an embargo that has moved onto a part of it that wasn't barred.
 pub spec fn Register.has_pulled(self, before: Register, picture: Name, scope: Scope) -> Bool {
   any id: RightId {
     match (before.rows.row((picture, id)), @rows.row((picture, id))) {
       (none, some(added)) => added.kind is :embargo and scopes.share_a_point(added.scope, scope)
       (some(lost), none) => lost.kind is :grant and scopes.share_a_point(lost.scope, scope)
-      else => false
+      (some(_), some(kept)) => kept.kind is :embargo and any point: Point {
+        kept.scope.has(point)
+          and scope.has(point)
+          and not rights.is_barred(before.held(picture), point)
+      }
+      (none, none) => false
     }
   }
 }
@@ -148,13 +155,25 @@ pub spec fn Register.keeps_orders(self, before: Register) -> Bool {
   }
 }
 
-// Whether each right is either as it was, or has a number that was never given out before.
+// Whether each right is as it was, apart from an embargo's days, or else has a number that was
+// never given out before.
 pub spec fn Register.never_rewrites(self, before: Register) -> Bool {
   @last_id >= before.last_id and every key: Key {
     if @rows.row(key) is some(right) {
-      before.rows.row(key) == some(right) or before.last_id < Int(key.1) <= @last_id
+      before.rows.row(key) == some(right)
+        or (before.rows.row(key) is some(was) and is_redated(right, was, right.scope.days))
+        or before.last_id < Int(key.1) <= @last_id
     }
   }
+}
+
+// Whether both are embargoes with the same places and media, and the first has these days.
+spec fn is_redated(right: Right, was: Right, days: Span) -> Bool {
+  was.kind is :embargo
+    and right.kind is :embargo
+    and right.scope.places == was.scope.places
+    and right.scope.media == was.scope.media
+    and right.scope.days == days
 }
 
 // Whether each new use was cleared, and belongs to an order that's new as well.
@@ -488,6 +507,28 @@ pub spec fn Register.has_removed(self, before: Register, picture: Name, id: Righ
     and @last_id == before.last_id
 }
 
+pub spec fn Register.has_embargo(self, picture: Name, id: RightId) -> Bool {
+  @rows.row((picture, id)) is some(right) and right.kind is :embargo
+}
+
+// Whether all that has changed is that this embargo has these days.
+pub spec fn Register.has_redated(
+  self,
+  before: Register,
+  picture: Name,
+  id: RightId,
+  days: Span,
+) -> Bool {
+  before.rows.row((picture, id)) is some(was)
+    and @rows.row((picture, id)) is some(right)
+    and is_redated(right, was, days)
+    and (every key: Key {
+      key == (picture, id) or @rows.row(key) == before.rows.row(key)
+    })
+    and identical(@orders, before.orders)
+    and @last_id == before.last_id
+}
+
 // The quotas are those in NOTES.md, and are written out so that a slip in a constant is caught.
 pub spec fn Register.has_room_for_grant_or_deal(self, picture: Name) -> Bool {
   @rows.rows_with(it => it.grants, picture).size() + @rows.rows_with(it => it.deals, picture).size()
@@ -542,6 +583,26 @@ pub fn Register.embargo(edit self, picture: Name, scope: Scope) -> RightId {
   }
 
   @add(picture, Right { kind: :embargo, scope })
+}
+
+// Returns the scope that the embargo had before.
+pub fn Register.redate(edit self, picture: Name, id: RightId, days: Span) -> Scope {
+  claim succeeds == (old self).has_embargo(picture, id)
+  claim if succeeds {
+    @has_redated(old self, picture, id, days)
+      and old @rows.row((picture, id)) == some(Right { kind: :embargo, scope: result })
+  }
+
+  claim if fails or result.days == days { identical(self, old self) }
+  claim if old @honors_exclusives() { @honors_exclusives() }
+
+  some(Right { kind: :embargo, scope }) =
+    @rows.get((picture, id)) else fail Rejection(:missing, "{picture} has no embargo {Int(id)}")
+  if scope.days != days {
+    @rows.put((picture, id), Right { kind: :embargo, scope: scope.on_days(days) })
+  }
+
+  scope
 }
 
 // A deal needs no grant and ignores embargoes, since it permits nothing.

@@ -42,6 +42,8 @@ fn Scope.in_places(self, take places: List<Span>) -> Scope {
   Scope { places, media: @media, days: @days }
 }
 
+pub fn Scope.on_days(self, days: Span) -> Scope { Scope { ..self, days } }
+
 // Returns what's in both scopes.
 pub fn Scope.overlap(self, other: Scope) -> Scope? {
   claim every point: Point {

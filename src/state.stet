@@ -28,7 +28,7 @@ pub State is saved_state.Stored {
     proved require after.register.adds_only_cleared_uses(before.register)
     proved require after.register.keeps_orders(before.register)
 
-    // No command alters a right, or gives its number to another.
+    // No command alters a right, apart from an embargo's period, or gives its number to another.
     proved require after.register.never_rewrites(before.register)
 
     // No command adds a grant that the picture has already, which would outlive a REVOKE of it.
