@@ -1063,7 +1063,13 @@ test "a recall of many acknowledgements survives a crash, and doesn't cancel a l
 
     answer("herald")
     expect send("herald", "NOTICES") == "OK end"
-    send_all("desk", [each("REVOKE aare 4", "EMBARGO aare world web 2027-01-01..")])
+    send_all("desk", [
+      each(
+        "REVOKE aare 4",
+        "EMBARGO aare world web 2027-01-01..",
+        "REDATE aare 108 2027-01-01\nREDATE aare 108 2027-01-01..",
+      ),
+    ])
     send_all("herald", ["NOTICE aare 5", "ACK aare 5"])
     restart()
     expect send("editor", "NOTICES") == lines(aare[1..] + ["OK end"])
@@ -1075,7 +1081,8 @@ test "when an ACK comes at once with a change that bars more, the use stays pull
   with_uses(() => {
     send_all("desk", [kill])
     send_all("herald", ["NOTICE seine 2"])
-    pull = each("EMBARGO seine uk print 2027-03-31", "REVOKE seine 1")
+    pull =
+      each("EMBARGO seine uk print 2027-03-31", "REVOKE seine 1", "REDATE seine 4 2027-03-09..")
     (pulled, acknowledged) = simulate(
       only: [],
       () => tasks.all(() => send("desk", pull), () => send("herald", "ACK seine 2")),
@@ -1260,6 +1267,39 @@ test "days that are freed and then barred again pull a use again, and its last n
     expect_standing("pulled")
     expect send("herald", "ACK seine 2") == "OK"
     expect_standing("acknowledged")
+  })
+}
+
+test "whatever fails, an embargo has its old period or its new one, along with its notices" {
+  with_embargo(() => {
+    answer("herald")
+    reply = simulate(() => send("desk", "REDATE seine 3 2027-03-05..2027-03-20"))
+    restart()
+    found = (send("staff", "RIGHTS seine 2"), status(send("editor", "NOTICE seine 2")))
+    unchanged = (embargo_listing("2027-03-10..2027-04-10"), "OK acknowledged")
+    changed = (embargo_listing("2027-03-05..2027-03-20"), "OK pulled")
+    expect found == unchanged or found == changed
+    if reply.starts_with("OK") { expect found == changed }
+    if reply.starts_with("ERR") and not reply.starts_with("ERR unsure") {
+      expect found == unchanged
+    }
+  })
+}
+
+test "a day that's in both periods is never free, whoever asks while the dates are changed" {
+  with_embargo(() => {
+    sign_in("colleague", "desk")
+    for name in ["herald", "globe"] { send_all(name, ["WANT fr web 2027-03-15", "PICK seine"]) }
+
+    requests: [(Str, Str)] = [
+      ("desk", "REDATE seine 3 2027-03-01..2027-03-15"),
+      ("herald", "COMMIT sneak"),
+      ("colleague", "REDATE seine 3 2027-03-15.."),
+      ("globe", "CHECK seine"),
+    ]
+    replies =
+      simulate(only: [], () => tasks.map(requests, ((name, line)) => status(send(name, line))))
+    expect replies == [one_use, "ERR blocked nothing was recorded", one_use, "OK blocked"]
   })
 }
 

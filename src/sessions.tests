@@ -148,9 +148,14 @@ fn Pair.any_scope(edit self, max_days: Int) -> Text {
   count = @territories.size
   smaller = min(2, count - 1)
   places = "{@territories[@rng.below(count)]},{@territories[smaller + @rng.below(count - smaller)]}"
+  period = @any_period(max_days)
+  "{places} {@one_of(["print", "web", "web,print"])} {period}"
+}
+
+fn Pair.any_period(edit self, max_days: Int) -> Text {
   first = 10 + @rng.below(6)
   last = if @rng.below(8) == 0 { "" } else { "2027-03-{first + @rng.below(max_days)}" }
-  "{places} {@one_of(["print", "web", "web,print"])} 2027-03-{first}..{last}"
+  "2027-03-{first}..{last}"
 }
 
 // Writes a scope backward, and with the parts in place of each territory that has been divided.
@@ -233,6 +238,33 @@ fn Pair.revoke_step(edit self) {
   fact = @facts.swap_remove(id) else return
   expect @run_edit("REVOKE {fact.picture} {id}").is_ok()
   if fact.is_grant { @cancel_acknowledgements(fact) }
+}
+
+// An acknowledgement outlasts a REDATE, unless more of its use is barred than just before.
+fn Pair.redate_step(edit self) {
+  embargoes = @facts.keys().filter(id => @facts[id].is_embargo)
+  id = @rng.choice(embargoes).map(id => id) else return
+  period = @any_period(5)
+  barred_before = @use_ids().map(use => (use, @barred(@facts[use])))
+
+  var cells = Set<Cell>()
+  for (country, medium, _) in @facts[id].cells {
+    for day in days_in(period) { _ = cells.add((country, medium, day)) }
+  }
+
+  @facts[id].cells = cells
+  picture = @facts[id].picture
+  uses =
+    @facts.count((_, fact) => fact.is_use and fact.picture == picture and fact.cells.has_any(cells))
+  expect status_of(@run_edit("REDATE {picture} {id} {period}")) == match uses {
+    0 => "OK {id}"
+    1 => "OK {id} overlaps 1 use"
+    else => "OK {id} overlaps {uses} uses"
+  }
+
+  for (use, barred) in barred_before {
+    if not barred.has_all(@barred(@facts[use])) { _ = @acknowledged.swap_remove(use) }
+  }
 }
 
 fn Pair.cancel_acknowledgements(edit self, cause: Fact) {
@@ -334,6 +366,8 @@ test "checks, searches, deals and commits agree with the model" {
       11 => pair.divide_step()
       else => pair.order_step("order-{step}")
     }
+
+    if pair.rng.below(8) == 0 { pair.redate_step() }
   }
 
   // The register holds just what the model does.
@@ -455,6 +489,7 @@ test "notices and acknowledgements agree with the model" {
       5..=8 => pair.revoke_step()
       9 => pair.staff_step("DEAL")
       10 => pair.divide_step()
+      11..=14 => pair.redate_step()
       else => {}
     }
 
