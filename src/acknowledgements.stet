@@ -1,8 +1,10 @@
 // Which uses their customers have acknowledged, since they were last pulled.
 //
 // A picture has to be pulled even when the store is full, so cancelling has to be a small change,
-// however many acknowledgements there are. A few are removed. For more, one row is saved in their
-// place, a recall, which cancels each earlier acknowledgement whose use it overlaps.
+// however many acknowledgements there are. A few are removed. For the rest, one row is saved in
+// their place, a recall, which cancels each earlier acknowledgement whose use it overlaps. A full
+// store only takes a change that adds about a kilobyte more than it frees, so those removals also
+// make room for the recall.
 //
 // A change may pull only what wasn't barred before it. That can be a great many pieces, so its
 // recall is saved with the grants and embargoes that say what was, of which there are at most 400.
@@ -120,15 +122,15 @@ pub fn Acknowledgements.cancel(
   claim if (old self).is_sound(register) { @is_sound(register) }
 
   pulled = @pulled(register, picture, scope, earlier)
-  if pulled.size <= max_removals {
-    for at, key in pulled {
-      invariant every other: Key {
-        @rows.row(other) == if pulled[..at].has(other) { none } else { old @rows.row(other) }
-      }
-
-      @rows.remove(key)
+  for at, key in pulled {
+    invariant every other: Key {
+      @rows.row(other) == if pulled[..at].has(other) { none } else { old @rows.row(other) }
     }
-  } else {
+
+    @rows.remove(key)
+  }
+
+  if pulled.size > max_removals {
     @last_recall += 1
     @recalls.insert((picture, @last_recall), scope)
     if earlier is some(held) { @earlier_rights.insert((picture, @last_recall), held) }

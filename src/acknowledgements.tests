@@ -33,8 +33,8 @@ test "a few acknowledgements are removed, and more are cancelled by one row" {
 
   // Pulling the picture again saves nothing more.
   for _ in 0..3 {
-    given.cancel(register, "p1", days(100, 201))
-    expect (given.rows.size(), given.recalls.size()) == (150, 1)
+    given.cancel(register, "p1", days(100, 220))
+    expect (given.rows.size(), given.recalls.size()) == (49, 1)
   }
 }
 
@@ -65,7 +65,7 @@ test "given earlier rights, only the uses that they didn't bar are cancelled, ho
   for day in 0..use_count { given.add(key_of(day)) }
 
   // The spared uses don't count toward the 100 that can be removed.
-  (end, saved) = each((130, (150, 0)), (131, (250, 1)))
+  (end, saved) = each((130, (150, 0)), (200, (149, 1)))
   earlier: List<Right> = [
     Right { kind: :grant, scope: days(10, use_count) },
     Right { kind: :embargo, scope: days(50, 70) },

@@ -1056,9 +1056,12 @@ test "a recall of many acknowledgements survives a crash, and doesn't cancel a l
   with_uses(() => {
     aare = pull_many_uses()
     send_all("desk", ["REVOKE aare 106"])
-    send_all("globe", ["WANT us web 2027-04-01", "PICK aare", "COMMIT april"])
+    for day in 10..30 { send_all("globe", ["WANT us web 2027-04-{day}\nPICK aare"]) }
+
+    send_all("globe", ["COMMIT april"])
     send_all("desk", ["EMBARGO aare world all 2027-01-01.."])
-    send_all("globe", ["NOTICE aare 107", "ACK aare 107"])
+    for id in 107..=126 { send_all("globe", ["NOTICE aare {id}\nACK aare {id}"]) }
+
     for id in 5..=104 { send_all("herald", ["NOTICE aare {id}\nACK aare {id}"]) }
 
     answer("herald")
@@ -1067,13 +1070,15 @@ test "a recall of many acknowledgements survives a crash, and doesn't cancel a l
       each(
         "REVOKE aare 4",
         "EMBARGO aare world web 2027-01-01..",
-        "REDATE aare 108 2027-01-01\nREDATE aare 108 2027-01-01..",
+        "REDATE aare 127 2027-01-01\nREDATE aare 127 2027-01-01..",
       ),
     ])
     send_all("herald", ["NOTICE aare 5", "ACK aare 5"])
     restart()
     expect send("editor", "NOTICES") == lines(aare[1..] + ["OK end"])
-    expect status(send("staff", "NOTICE aare 107")) == "OK pulled"
+    for id in 107..=126 {
+      expect status(send("staff", "NOTICE aare {id}")) == "OK pulled"
+    }
   })
 }
 

@@ -92,8 +92,12 @@ def add_tangled_picture(desk, name):
 
 
 def fill_store(desk):
+    """There's often room again after the first refusal, so this goes on until there isn't."""
+    refusals = 0
     for n in range(50_000):
         _, status = desk.ask(f"PICTURE n{n} filler {os.urandom(1000).hex()}")
-        if status != "OK":
-            break
-    assert status == "ERR full the server has no room to save it", status
+        assert status in ("OK", "ERR full the server has no room to save it"), status
+        refusals = 0 if status == "OK" else refusals + 1
+        if refusals == 3_000:
+            return
+    raise AssertionError("the store is still not full")

@@ -103,6 +103,7 @@ def refuse_a_notice_that_is_cut_short():
 
 def pull_again_when_memory_is_full():
     desk, name = Client("desk"), "n" * 64
+    desk.run(f"DIVIDE world {','.join(LEAVES)}")
     desk.run(f"PICTURE {name} news Leak", f"GRANT {name} world all 2027-01-01..")
     picks = [(name, f"world web {day(n)}") for n in range(1000)]
     customers = CUSTOMERS[:5]
@@ -115,7 +116,9 @@ def pull_again_when_memory_is_full():
 
     desk.timed(f"EMBARGO {name} world all {day(999)}", 0, "OK 5003 overlaps 5 uses")
     desk.timed("NOTICES", 5, "OK end")
-    desk.timed(f"EMBARGO {name} world all {day(500)}..", 0, "OK 5004 overlaps 2,500 uses")
+
+    # This is the largest that an embargo and its recall can be.
+    desk.timed(f"EMBARGO {name} {scattered(0)} all {day(500)}..", 0, "OK 5004 overlaps 2,500 uses")
     assert Client("paper0").ask("NOTICES")[0][0].startswith("502 ")
     desk.timed(f"REVOKE {name} 1", 0, "OK")
     assert Client("paper0").ask("NOTICES")[0][0].startswith("2 ")
