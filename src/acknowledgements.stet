@@ -10,12 +10,12 @@
 // recall is saved with the grants and embargoes that say what was, of which there are at most 400.
 import server/store
 import ./names { Name }
-import ./register { Key, Register }
+import ./register { Key, Register, RightId }
 import ./rights { Right }
 import ./scopes { Point, Scope }
 
 // Recalls are never removed, and each has to be read. So they're kept for large cancellations.
-const max_removals = 100
+const usual_removals = 100
 
 data Acknowledgement { last_recall: Int }
 
@@ -109,32 +109,43 @@ pub fn Acknowledgements.cancel(
   register: Register,
   picture: Name,
   scope: Scope,
-  earlier: List<Right>? = none,
+  take earlier: List<Right>? = none,
 ) {
   claim every key: Key {
     if register.entry_at(key) is some(use) and (old self).is_sound(register) {
       @stands(key, use.right.scope)
         == ((old self).stands(key, use.right.scope)
-          and not (key.0 == picture and pulls(scope, earlier, use.right.scope)))
+          and not (key.0 == picture and pulls(scope, old earlier, use.right.scope)))
     }
   }
 
   claim if (old self).is_sound(register) { @is_sound(register) }
 
-  pulled = @pulled(register, picture, scope, earlier)
-  for at, key in pulled {
-    invariant every other: Key {
-      @rows.row(other) == if pulled[..at].has(other) { none } else { old @rows.row(other) }
+  limit = max_removals(picture, earlier)
+  pulled = @pulled(register, picture, scope, earlier, limit)
+  for at, id in pulled {
+    invariant every key: Key {
+      @rows.row(key)
+        == if key.0 == picture and pulled[..at].has(key.1) { none } else { old @rows.row(key) }
     }
 
-    @rows.remove(key)
+    @rows.remove((picture, id))
   }
 
-  if pulled.size > max_removals {
+  if pulled.size > limit {
     @last_recall += 1
     @recalls.insert((picture, @last_recall), scope)
-    if earlier is some(held) { @earlier_rights.insert((picture, @last_recall), held) }
+    if take earlier is some(held) { @earlier_rights.insert((picture, @last_recall), held) }
   }
+}
+
+// Earlier rights take more room, so more is freed for them. The sizes were found by trial, and
+// test/redate.py checks them.
+fn max_removals(picture: Name, earlier: List<Right>?) -> Int {
+  held = earlier else return usual_removals
+  bytes_saved = held.sum(right => 100 + 25 * right.scope.places.size)
+  bytes_freed_by_each = 24 + picture.size
+  usual_removals + bytes_saved / bytes_freed_by_each
 }
 
 spec fn Acknowledgements.is_pulled(
@@ -149,31 +160,26 @@ spec fn Acknowledgements.is_pulled(
     and @stands(key, use.right.scope)
 }
 
-// Returns the acknowledged uses that the scope pulls, but stops once they're too many to remove.
+// Returns the acknowledged uses that the scope pulls, but stops once it has more than `limit`.
 fn Acknowledgements.pulled(
   self,
   register: Register,
   picture: Name,
   scope: Scope,
   earlier: List<Right>?,
-) -> List<Key> {
-  claim every key in result {
-    key.0 == picture and @is_pulled(register, key, scope, earlier)
+  limit: Int,
+) -> List<RightId> {
+  claim every id in result { @is_pulled(register, (picture, id), scope, earlier) }
+  claim result.size > limit or every id: RightId {
+    if @is_pulled(register, (picture, id), scope, earlier) { result.has(id) }
   }
 
-  claim result.size > 100 or every key: Key {
-    if key.0 == picture and @is_pulled(register, key, scope, earlier) { result.has(key) }
-  }
-
-  var found = List<Key>()
+  var found = List<RightId>()
   for row in @rows.all().under(picture) {
-    invariant every key in found {
-      key.0 == picture and @is_pulled(register, key, scope, earlier)
-    }
-
-    invariant every key: Key {
-      if key.0 == picture and @is_pulled(register, key, scope, earlier) {
-        found.has(key) or _rest.rows_left().has(key)
+    invariant every id in found { @is_pulled(register, (picture, id), scope, earlier) }
+    invariant every id: RightId {
+      if @is_pulled(register, (picture, id), scope, earlier) {
+        found.has(id) or _rest.rows_left().has((picture, id))
       }
     }
 
@@ -181,8 +187,8 @@ fn Acknowledgements.pulled(
     use = register.entry(key.0, key.1) else panic("an acknowledgement is removed with its use")
     if not scope.meets(use.right.scope) { continue }
     if earlier is some(held) and not bars_anew(scope, held, use.right.scope) { continue }
-    if @has(key, use.right.scope) { found.push(key) }
-    if found.size > max_removals { break }
+    if @has(key, use.right.scope) { found.push(key.1) }
+    if found.size > limit { break }
   }
 
   found

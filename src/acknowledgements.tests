@@ -65,7 +65,7 @@ test "given earlier rights, only the uses that they didn't bar are cancelled, ho
   for day in 0..use_count { given.add(key_of(day)) }
 
   // The spared uses don't count toward the 100 that can be removed.
-  (end, saved) = each((130, (150, 0)), (200, (149, 1)))
+  (end, saved) = each((130, (150, 0)), (200, (140, 1)))
   earlier: List<Right> = [
     Right { kind: :grant, scope: days(10, use_count) },
     Right { kind: :embargo, scope: days(50, 70) },

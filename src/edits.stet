@@ -141,14 +141,14 @@ fn embargo(edit state: State, picture: Name, scope: Scope) -> Reply {
 fn redate(edit state: State, picture: Name, id: RightId, days: Span) -> Reply {
   claim if succeeds { state.acknowledges_nothing(old state) }
 
-  earlier = state.register.permissions_of(picture)
-  was = state.register.redate(picture, id, days)
+  was = state.register.embargo_scope(picture, id)
   for added_days in days.without([was.days]) {
     added = was.on_days(added_days)
-    nearby = earlier.filter(right => right.scope.meets(added))
-    state.acknowledgements.cancel(state.register, picture, added, nearby)
+    earlier = state.register.permissions_in(picture, added)
+    state.acknowledgements.cancel(state.register, picture, added, earlier)
   }
 
+  state.register.redate(picture, id, days)
   embargo_reply(state, picture, id, was.on_days(days))
 }
 

@@ -295,6 +295,19 @@ pub fn Register.permissions_of(self, picture: Name) -> List<Right> {
   grants.map(row => row.1) + embargoes.map(row => row.1)
 }
 
+// Returns just the grants and embargoes that overlap the scope.
+pub fn Register.permissions_in(self, picture: Name, scope: Scope) -> List<Right> {
+  claim every point: Point {
+    if scope.has(point) {
+      rights.is_barred(result, point) == rights.is_barred(@held(picture), point)
+    }
+  }
+
+  var found = @permissions_of(picture)
+  found.retain(right => right.scope.meets(scope))
+  found
+}
+
 // An index gives the rights of one kind in the order that `held` has them.
 proof fn rows_of_kind(register: Register, picture: Name, kind: Kind, found: List<(Key, Right)>) {
   require every row in found {
@@ -399,6 +412,17 @@ pub fn Register.entry(self, picture: Name, id: RightId) -> Entry? {
   claim result == @entry_at((picture, id))
 
   Entry { picture, id, right: try @rows.get((picture, id)) }
+}
+
+pub fn Register.embargo_scope(self, picture: Name, id: RightId) -> Scope {
+  claim succeeds == @has_embargo(picture, id)
+  claim if succeeds {
+    @rows.row((picture, id)) == some(Right { kind: :embargo, scope: result })
+  }
+
+  some(Right { kind: :embargo, scope }) =
+    @rows.get((picture, id)) else fail Rejection(:missing, "{picture} has no embargo {Int(id)}")
+  scope
 }
 
 pub spec fn Register.has_entry(self, entry: Entry) -> Bool {
@@ -585,24 +609,15 @@ pub fn Register.embargo(edit self, picture: Name, scope: Scope) -> RightId {
   @add(picture, Right { kind: :embargo, scope })
 }
 
-// Returns the scope that the embargo had before.
-pub fn Register.redate(edit self, picture: Name, id: RightId, days: Span) -> Scope {
+pub fn Register.redate(edit self, picture: Name, id: RightId, days: Span) {
   claim succeeds == (old self).has_embargo(picture, id)
-  claim if succeeds {
-    @has_redated(old self, picture, id, days)
-      and old @rows.row((picture, id)) == some(Right { kind: :embargo, scope: result })
-  }
-
-  claim if fails or result.days == days { identical(self, old self) }
+  claim if succeeds { @has_redated(old self, picture, id, days) }
+  claim if fails or (old self).embargo_scope(picture, id).days == days { identical(self, old self) }
   claim if old @honors_exclusives() { @honors_exclusives() }
 
-  some(Right { kind: :embargo, scope }) =
-    @rows.get((picture, id)) else fail Rejection(:missing, "{picture} has no embargo {Int(id)}")
-  if scope.days != days {
-    @rows.put((picture, id), Right { kind: :embargo, scope: scope.on_days(days) })
-  }
-
-  scope
+  scope = @embargo_scope(picture, id)
+  if scope.days == days { return }
+  @rows.put((picture, id), Right { kind: :embargo, scope: scope.on_days(days) })
 }
 
 // A deal needs no grant and ignores embargoes, since it permits nothing.
