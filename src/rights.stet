@@ -249,6 +249,10 @@ pub fn bar_only(rights: [Right], scope: Scope, shown: [Scope]) -> Bool {
 pub fn leave_part_of(rights: [Right], scope: Scope) -> Bool {
   claim result == is_partly_unbarred(rights, scope)
 
+  // These are the usual reasons, and finding them needs no cutting.
+  if rights.any(right => right.kind is :embargo and scope.is_within(right.scope)) { return false }
+  if not rights.any(right => right.kind is :grant and right.scope.meets(scope)) { return false }
+
   var left: List<Scope> = [scope]
   for at, right in rights {
     invariant every point: Point {

@@ -122,7 +122,7 @@ pub fn Scope.is_same_as(self, other: Scope) -> Bool {
   @is_within(other) and other.is_within(self)
 }
 
-fn Scope.is_within(self, other: Scope) -> Bool {
+pub fn Scope.is_within(self, other: Scope) -> Bool {
   claim result == every point: Point {
     if @has(point) { other.has(point) }
   }
