@@ -4,7 +4,7 @@ import ./explain { Explanation }
 import ./names { Name }
 import ./notation { NamedScope }
 import ./protocol { Edit }
-import ./register { AlreadyGranted, Blocked, RightId }
+import ./register { AlreadyGranted, Blocked, Key, RightId }
 import ./reply { Reply }
 import ./rights { Kind, Right }
 import ./scopes { Scope }
@@ -142,7 +142,25 @@ fn redate(edit state: State, picture: Name, id: RightId, days: Span) -> Reply {
   claim if succeeds { state.acknowledges_nothing(old state) }
 
   was = state.register.embargo_scope(picture, id)
-  for added_days in days.without([was.days]) {
+  periods = days.without([was.days])
+  for at, added_days in periods {
+    invariant identical(state, State { ..old state, acknowledgements: state.acknowledgements })
+    invariant if (old state).is_sound() {
+      state.is_sound() and every key: Key {
+        if state.register.entry_at(key) is some(use) {
+          state.is_acknowledged(key)
+            == ((old state).is_acknowledged(key)
+              and not (key.0 == picture and any period in periods[..at] {
+                state.register.would_bar_more(
+                  picture,
+                  Scope { ..was, days: period },
+                  use.right.scope,
+                )
+              }))
+        }
+      }
+    }
+
     added = was.on_days(added_days)
     earlier = state.register.permissions_in(picture, added)
     state.acknowledgements.cancel(state.register, picture, added, earlier)

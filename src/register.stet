@@ -138,13 +138,17 @@ pub spec fn Register.has_pulled(self, before: Register, picture: Name, scope: Sc
     match (before.rows.row((picture, id)), @rows.row((picture, id))) {
       (none, some(added)) => added.kind is :embargo and scopes.share_a_point(added.scope, scope)
       (some(lost), none) => lost.kind is :grant and scopes.share_a_point(lost.scope, scope)
-      (some(_), some(kept)) => kept.kind is :embargo and any point: Point {
-        kept.scope.has(point)
-          and scope.has(point)
-          and not rights.is_barred(before.held(picture), point)
-      }
+      (some(_), some(kept)) =>
+        kept.kind is :embargo and before.would_bar_more(picture, kept.scope, scope)
       (none, none) => false
     }
+  }
+}
+
+// Whether the embargo's scope has a part of the use's that isn't barred yet.
+pub spec fn Register.would_bar_more(self, picture: Name, embargo: Scope, use: Scope) -> Bool {
+  any point: Point {
+    embargo.has(point) and use.has(point) and not rights.is_barred(@held(picture), point)
   }
 }
 
