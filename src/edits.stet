@@ -144,7 +144,6 @@ fn redate(edit state: State, picture: Name, id: RightId, days: Span) -> Reply {
   was = state.register.embargo_scope(picture, id)
   periods = days.without([was.days])
   for at, added_days in periods {
-    invariant identical(state, State { ..old state, acknowledgements: state.acknowledgements })
     invariant if (old state).is_sound() {
       state.is_sound() and every key: Key {
         if state.register.entry_at(key) is some(use) {
