@@ -10,7 +10,8 @@ A picture search server for a news agency. It works out where, when and how each
 For real use:
 - Use tokens of at least 16 bytes. Make each with `openssl rand -hex 16`.
 - The protocol isn't encrypted, so put a TLS tunnel in front of it before other machines connect.
-- Keep backups of the data (`stet doc BACKUPS`). If the journal is cut short, the server starts without the later commits, and only logs it. Take one before you upgrade to the release that has notices, since earlier ones refuse data that has acknowledgements.
+- Keep backups of the data (`stet doc BACKUPS`). If the journal is cut short, the server starts without the later commits, and only logs it. Take one before you upgrade to the release that has notices, since earlier ones refuse data that has acknowledgements. Likewise, releases before `REDATE` may refuse the data once one has pulled more than 100 acknowledged uses.
+- Give it at least 64 MB of memory. The largest `REDATE` needs that much to work when the store is full.
 
 ## An example
 Connect with `nc 127.0.0.1 7400`, and type what follows each `>`. Staff load the territories, pictures and rights:
@@ -123,6 +124,7 @@ A **scope** is three words: territories, media and a period. Lists have commas a
 | `PICTURE picture tags caption` | Adds a picture. `CAPTION`, with the same arguments, corrects one. |
 | `GRANT picture scope` | Permits use. This and the next two reply with the right's number. |
 | `EMBARGO picture scope` | Forbids use, and says how many recorded uses it overlaps, if any. |
+| `REDATE picture number period` | Gives that embargo a new period, and replies as `EMBARGO` does. It keeps its number, territories and media. |
 | `DEAL picture customer scope` | Shuts out every other customer. It's refused if one has a use or deal there. |
 | `RIGHTS picture [after]` | Lists 100 of its grants, embargoes, deals and uses, after that number. |
 | `REVOKE picture number` | Removes any one of those. |
@@ -146,6 +148,8 @@ Anyone who has signed in may send `SHOW picture`, `TERRITORIES` and `QUIT`.
 
 A place, medium and day of a recorded use is **barred** while it's embargoed or no grant covers it. A use with nothing barred is `cleared`. Any other is `pulled`, or `acknowledged` while its customer's acknowledgement stands. In `ORDER`, `RIGHTS` and `NOTICES`, the row of a use that isn't cleared ends with that word. Each later `EMBARGO` that overlaps the use, and each `REVOKE` of a grant that does, cancels its acknowledgement, so the customer is told again.
 
+A `REDATE` leaves an acknowledgement standing, unless it bars a part of the use that wasn't barred just before. Then the use is `pulled` again. It works at the picture's quota of embargoes and when the store is full, and gets `ERR missing` for a number that isn't an embargo of that picture.
+
 `NOTICE` and `ACK` get `ERR missing` for a number that isn't a use of that picture, or is another customer's. Otherwise an `ACK` gets the first of these that fits:
 - `ERR missing` if the use is cleared.
 - `OK` if it's acknowledged already, so an `ACK` can be sent again after a lost reply.
@@ -156,7 +160,7 @@ A `GRANT` for just the same places, media and days as a grant that the picture h
 
 Any refused line whose first word is `WANT`, in any case, leaves the session with no terms. `PICK`, `CHECK`, `SEARCH` and `NEXT` then get `ERR first` until a `WANT` succeeds, after which `NEXT` goes on from the last page shown. Earlier picks keep their terms, and can still be committed. No other mistake cancels the terms. A misspelled first word, such as `WNAT`, doesn't, so a `PICK` that's sent with it is made on the earlier terms.
 
-After `ERR unsure` or a lost reply, a write may or may not have been saved. For a commit, make the same picks and commit again under the same name. If that gets `ERR exists`, `ORDER` shows what was saved. Don't go by `ORDER` alone, since it says `ERR missing` while a commit is still under way. For a grant, send it again. For an embargo or a deal, look at `RIGHTS`, since one that's sent again is stored again.
+After `ERR unsure` or a lost reply, a write may or may not have been saved. For a commit, make the same picks and commit again under the same name. If that gets `ERR exists`, `ORDER` shows what was saved. Don't go by `ORDER` alone, since it says `ERR missing` while a commit is still under way. For a grant or a `REDATE`, send it again. For an embargo or a deal, look at `RIGHTS`, since one that's sent again is stored again.
 
 ## What's proved
 The proofs are about a request that has been parsed, and the reply that's made for it. They assume that the store's tables work as documented, and say nothing of a call that panics, runs out of time or can't be saved.
@@ -170,7 +174,7 @@ The proofs are about a request that has been parsed, and the reply that's made f
 **Commits**
 - COMMIT's reply is `OK` exactly when the order is new, isn't empty, is within the quotas and has every pick cleared. It then adds one use for each pick, on the terms that were picked, and changes no other right or order. One that's refused changes nothing. `OK` comes only from the change that saves the order.
 - No command records a use that wasn't cleared, or makes an exclusive use or deal overlap another customer's use or deal.
-- No command forgets an order, adds a use to an old one, alters a right or gives out a right's number again.
+- No command forgets an order, adds a use to an old one or gives out a right's number again. None alters a right, apart from an embargo's period.
 
 **Explanations**
 - All that CHECK or a refused COMMIT reports really is blocked for that reason, or really is open. Nothing is left out unless the reply ends with `more`, and that only happens at the limits in NOTES.md. This is proved of the places, media and days that go into the rows.
@@ -181,7 +185,7 @@ The proofs are about a request that has been parsed, and the reply that's made f
 - A page of NOTICES has the next pulled uses that the client may see. They're in order of number, none is skipped, and it ends with `more` exactly when another is left.
 - NOTICE explains a use as truly and fully as CHECK would on the use's terms. That the two are split into just the same rows is only tested.
 - An ACK gets the reply that's listed above, going by what the session's last successful NOTICE reported as barred. It acknowledges only that use, only for its own customer, and changes no right or order. No other command acknowledges anything.
-- No command cancels an acknowledgement unless it adds an embargo that overlaps the use, removes a grant that does, or removes the use, and each of those does cancel it. No command bars more of a use and leaves it acknowledged.
+- No command cancels an acknowledgement unless it adds an embargo that overlaps the use, removes a grant that does, moves an embargo onto a part of it that wasn't barred, or removes the use, and each of those does cancel it. No command bars more of a use and leaves it acknowledged.
 - The three commands leave the terms, the search and the selection alone.
 
 **Territories and rights**
@@ -190,6 +194,7 @@ The proofs are about a request that has been parsed, and the reply that's made f
 - No command gives a picture a second grant for just the same places, media and days. A GRANT that would is accepted, even at the quota, and changes nothing.
 - Any other GRANT, and EMBARGO and DEAL, store just the right that was asked for, and REVOKE removes just the one that was named. A valid GRANT or DEAL is accepted within the picture's quota, unless a deal is blocked.
 - A valid EMBARGO is accepted exactly when the picture has fewer than 200 embargoes, whatever grants, deals and uses it has.
+- A REDATE is accepted exactly when the number is an embargo of that picture, whatever the quotas. In one change, that embargo gets just the new period, and keeps its number, territories and media. No other right or order changes.
 
 **Who may do and see what**
 - Only a client who is signed in as staff reaches the commands that change pictures, territories and rights, or list a picture's rights. A customer commits and reads orders only under their own name, and an order lists only their own uses. So does their NOTICES, and their NOTICE or ACK of someone else's use gets the same reply as if there were none.
@@ -201,10 +206,10 @@ The rules that begin "No command" are proved for every change that the server ca
 - Parsing a line, turning dates into numbers and back, the wording of an explanation's rows and of a receipt, and that each reply is sent. src/sessions.tests compares most of that with a plain model, while territories are being divided.
 - Sign-in, which decides who a client is, and that the session remembers where a search has got to.
 - Which rights count toward the quotas for grants, deals and uses, adding and correcting pictures, DROP, that a commit empties the selection, the pages of RIGHTS, and that it and ORDER show how each use stands.
-- The number that staff are told for a new right or a repeated grant, and the count of uses that an embargo overlaps.
-- Clients that act at once, and that a confirmed commit survives a crash or a power failure whole, as does a confirmed acknowledgement.
+- The number that staff are told for a new right, a repeated grant or a redated embargo, the count of uses that an embargo overlaps, and that a repeated REDATE writes nothing.
+- Clients that act at once, and that a confirmed commit survives a crash or a power failure whole, as does a confirmed acknowledgement or REDATE.
 - That a change which fails partway, as DIVIDE can, is discarded.
-- The time limits, that a refused commit holds up no write, that a much used or much acknowledged picture can be pulled when memory is full, and that data from before notices opens. The scripts in test/ try those on the built server.
+- The time limits, that a refused commit holds up no write, that a much used or much acknowledged picture can be pulled or have an embargo redated when memory is full, and that data from before notices opens. The scripts in test/ try those on the built server.
 
 The forms of names, tags and captions, and that no scope is empty, are checked at run time. A test tries every character in a tag and in a caption.
 
@@ -213,4 +218,6 @@ All data is in memory. On a four-core machine, a million pictures with a grant e
 
 A page of notices may have to judge every use that its client can see. With 100,000 uses, and three grants and three embargoes on each picture, that took 0.4 s on one picture and 1 s on 100,000. With 50 territories in every use and embargo, it took 0.5 s and up to 1.6 s. slow/many_notices.py tries the last of those, and 100 pictures. One picture was timed by hand.
 
-Writes take turns. A commit is judged before it takes its turn, so one that's refused there holds up no write. One that passes is judged again in its turn, which usually takes under a millisecond. The slowest that was tried held the other writes up for 17 s, with 100 picks of a picture that had 20,000 uses in 50 territories each.
+Writes take turns. A REDATE judges the acknowledged uses that its added days overlap. With 100,000 on one picture it took up to 0.4 s, timed by hand. It's far slower for a use that was barred there already by several embargoes together, among 200 tangled ones: 300 such uses took 2.6 s.
+
+A commit is judged before it takes its turn, so one that's refused there holds up no write. One that passes is judged again in its turn, which usually takes under a millisecond. The slowest that was tried held the other writes up for 17 s, with 100 picks of a picture that had 20,000 uses in 50 territories each.
