@@ -163,7 +163,9 @@ Any refused line whose first word is `WANT`, in any case, leaves the session wit
 After `ERR unsure` or a lost reply, a write may or may not have been saved. For a commit, make the same picks and commit again under the same name. If that gets `ERR exists`, `ORDER` shows what was saved. Don't go by `ORDER` alone, since it says `ERR missing` while a commit is still under way. For a grant or a `REDATE`, send it again. For an embargo or a deal, look at `RIGHTS`, since one that's sent again is stored again.
 
 ## What's proved
-The proofs are about a request that has been parsed, and the reply that's made for it. They assume that the store's tables work as documented, and say nothing of a call that panics, runs out of time or can't be saved.
+The proofs are about the code that works out a parsed request's reply and its change to the data. They assume that the store's tables work as documented. All the rules below share two gaps:
+- They say nothing of a request that panics, runs out of time or memory, or can't be saved. So a command that's called accepted here can still be refused, or lose its connection, when the store is full.
+- That the server runs that code for each request, saves the change and sends the reply is only tested. For COMMIT and ACK alone, it's also proved that `OK` is never given before the change is saved.
 
 **Clearance**
 - CHECK, SELECTION and a search call a picture cleared exactly when every place, medium and day that's wanted is granted, by one grant or several, and nothing restricts it. It's blocked exactly when none is usable.
@@ -172,7 +174,7 @@ The proofs are about a request that has been parsed, and the reply that's made f
 - The terms come from the last WANT. One that's refused, for any reason, leaves none, and keeps the selection and the search. No other line changes them. Telling that a line's first word is WANT is only tested.
 
 **Commits**
-- COMMIT's reply is `OK` exactly when the order is new, isn't empty, is within the quotas and has every pick cleared. It then adds one use for each pick, on the terms that were picked, and changes no other right or order. One that's refused changes nothing. `OK` comes only from the change that saves the order.
+- COMMIT's reply is `OK` exactly when the order is new, isn't empty, is within the quotas and has every pick cleared. It then adds one use for each pick, on the terms that were picked, and changes no other right or order. One that's refused changes nothing.
 - No command records a use that wasn't cleared, or makes an exclusive use or deal overlap another customer's use or deal.
 - No command forgets an order, adds a use to an old one or gives out a right's number again. None alters a right, apart from an embargo's period.
 
@@ -184,26 +186,29 @@ The proofs are about a request that has been parsed, and the reply that's made f
 - A use is called cleared exactly when none of it is embargoed and all of it is granted. Any other is called acknowledged if its acknowledgement stands, and otherwise pulled.
 - A page of NOTICES has the next pulled uses that the client may see. They're in order of number, none is skipped, and it ends with `more` exactly when another is left.
 - NOTICE explains a use as truly and fully as CHECK would on the use's terms. That the two are split into just the same rows is only tested.
-- An ACK gets the reply that's listed above, going by what the session's last successful NOTICE reported as barred. It acknowledges only that use, only for its own customer, and changes no right or order. No other command acknowledges anything.
-- No command cancels an acknowledgement unless it adds an embargo that overlaps the use, removes a grant that does, moves an embargo onto a part of it that wasn't barred, or removes the use, and each of those does cancel it. No command bars more of a use and leaves it acknowledged.
-- The three commands leave the terms, the search and the selection alone.
+- An ACK gets the reply that's listed under "The protocol", going by what the session's last successful NOTICE reported as barred. It acknowledges only that use, only for its own customer, and changes no right or order. No other command acknowledges anything.
+- An acknowledgement is cancelled by a new embargo that overlaps the use, by revoking a grant that does, by moving an embargo onto a part of the use that wasn't barred, and by revoking the use. No command cancels one in any other way.
+- No command bars more of a use and leaves it acknowledged.
+- NOTICES, NOTICE and ACK leave the terms, the search and the selection alone.
 
 **Territories and rights**
 - After DIVIDE, the parts are apart and make up the whole. No command changes the places that a territory has, and no two undivided territories share one. A valid division is accepted.
 - A list of territories stands for just their places, and the names that are found for some places make up just those. That they're the fewest is only tested.
 - No command gives a picture a second grant for just the same places, media and days. A GRANT that would is accepted, even at the quota, and changes nothing.
-- Any other GRANT, and EMBARGO and DEAL, store just the right that was asked for, and REVOKE removes just the one that was named. A valid GRANT or DEAL is accepted within the picture's quota, unless a deal is blocked.
+- A new grant, embargo or deal is stored just as it was asked for, and REVOKE removes just the right that was named.
+- A valid GRANT or DEAL is accepted within the picture's quota, unless the deal is blocked. Checking that a deal's customer exists is only tested.
 - A valid EMBARGO is accepted exactly when the picture has fewer than 200 embargoes, whatever grants, deals and uses it has.
-- A REDATE is accepted exactly when the number is an embargo of that picture, whatever the quotas. In one change, that embargo gets just the new period, and keeps its number, territories and media. No other right or order changes.
+- A REDATE is accepted exactly when the number is an embargo of that picture, even at its quota of embargoes. In one change, that embargo gets just the new period, and keeps its number, territories and media. No other right or order changes.
 
 **Who may do and see what**
-- Only a client who is signed in as staff reaches the commands that change pictures, territories and rights, or list a picture's rights. A customer commits and reads orders only under their own name, and an order lists only their own uses. So does their NOTICES, and their NOTICE or ACK of someone else's use gets the same reply as if there were none.
+- Only a client who is signed in as staff reaches the commands that change pictures, territories and rights, or list a picture's rights. A customer commits and reads orders only under their own name, and an order lists only their own uses.
+- A customer's NOTICES lists only their own uses. Their NOTICE or ACK of someone else's use gets the same reply as if there were none.
 - No reply to a customer's WANT, SEARCH, NEXT, CHECK, PICK, SELECTION, COMMIT, ORDER, NOTICES, NOTICE, ACK, SHOW or TERRITORIES depends on which other customer has a use or deal, on what their orders are called, or on what they've acknowledged. That includes refusals. The proof is in src/privacy.stet, and covers just those commands. It says nothing of timing or of a full store, and a customer does learn where and when someone is in their way.
 
-The rules that begin "No command" are proved for every change that the server can save, including those that are added later. They aren't checked again at run time, or on data that's loaded.
+The rules that begin "No command" are proved for every change that the server can save, including those of commands that are added later. They aren't checked again at run time, or on data that's loaded.
 
 ## What's only tested
-- Parsing a line, turning dates into numbers and back, the wording of an explanation's rows and of a receipt, and that each reply is sent. src/sessions.tests compares most of that with a plain model, while territories are being divided.
+- Parsing a line, turning dates into numbers and back, and the wording of an explanation's rows and of a receipt. src/sessions.tests compares most of that with a plain model, while territories are being divided.
 - Sign-in, which decides who a client is, and that the session remembers where a search has got to.
 - Which rights count toward the quotas for grants, deals and uses, adding and correcting pictures, DROP, that a commit empties the selection, the pages of RIGHTS, and that it and ORDER show how each use stands.
 - The number that staff are told for a new right, a repeated grant or a redated embargo, the count of uses that an embargo overlaps, and that a repeated REDATE writes nothing.
