@@ -59,3 +59,57 @@ These were all seen, and could hurt a user. README.md or NOTES.md names most of 
 - **A misspelled WANT leaves the earlier terms,** and the next PICK and COMMIT record those. So does a WANT with an unseen byte order mark before it. A no-break space just after the word leaves them too.
 - **An EMBARGO that's sent twice is stored twice,** so a REDATE of one leaves the other on the old days.
 - **Any customer can take a picture exclusively, with no end,** without approval.
+
+## 2027-01-07, a second look at the same code (4449adb)
+Two more bugs were found. Both need a small limit on memory, and a picture with thousands of uses. Bugs 1 and 2 haven't been fixed. Again, no wrong clearance, overlapping exclusive, partial commit or lost write was found.
+
+**Tried on the built server, and right:**
+- 6,000 random steps of adding, retagging, granting and paging through searches, against a plain model, with captions such as `OK end`.
+- 12 shutdowns while 20 customers raced for exclusives on two pictures. All 3,572 confirmed orders were there whole, in the pages of RIGHTS, and no others.
+- 1,000 connections checking, searching and committing at once.
+- Writes that the disk refused, by a limit on file size, and recovery once it was lifted. A disk that's really full still wasn't tried.
+- The data's folder or files removed or replaced while in use. Writes got `ERR down`.
+- 160,000 REDATEs of an unused picture with the store full, through restarts and two rewrites of the journal.
+- The longest line, the deepest division, the largest number, a token taken away, and a customer with the same name as one of the staff.
+
+The names and the starting point below are those of the first review. Both cases start the server with `STET_MEMORY=67108864`, the 64 MB that README.md asks for.
+
+### Bug 3: after a REDATE that worked, the picture can't be embargoed once the store is full
+This isn't bug 1. The REDATE is sent while there's room, and it's EMBARGO and REVOKE that fail. P is a picture whose name is 64 `p`s.
+1. Add P, and send `GRANT P world all 2027-01-01..` and `EMBARGO P world all 2026-01-01`, which are numbers 1 and 2.
+2. Seven customers each commit 1,000 uses, `world web 2027-01-01..{day(400 + i)}` for i from 0 to 999.
+3. For i from 0 to 24, send `EMBARGO P {scattered(2 * i)} web {day(i)}..`. Have all 7,000 uses answered, which takes four minutes.
+4. Send `GRANT P {scattered(i)} all {day(i)}..` for i from 0 to 198, and `EMBARGO P {scattered(i)} print {day(i)}..` for i from 0 to 159.
+5. Send `REDATE P 2 2027-01-01..2027-12-31`, which gets `OK 2 overlaps 7,000 uses`.
+6. Fill the store, as `fill_store` does.
+7. Send `EMBARGO P world all 2027-01-01..`, and then `REVOKE P 1`.
+
+**The right answers** are `OK 7387 overlaps 7,000 uses` and `OK`, as they are if step 5 or step 6 is left out. P has only 186 embargoes. NOTES.md's rules 9 and 13 say that no number of rights or acknowledgements stops either command, even when the store is full.
+
+**The program** reset the connection for each, with no reply, and logged `task stopped: Memory`. Nothing was embargoed, and with the limit lifted, CHECK still called P cleared for `t1 social 2031-01-05`. A retry, a restart and `REVOKE P 2` didn't help, and an embargo of one territory for one day failed too. So did `RIGHTS P 6900`, and the last customer's `NOTICES` and `ORDER`, so that customer couldn't learn that their uses were pulled. Another picture could still be embargoed. At 128 and 256 MB, step 7 worked.
+
+### Bug 4: with the store mostly empty, a much used picture drops the connection of an editor who wants an exclusive
+The first review saw reads dropped only when the store was full. Here the data takes 12 MB of the 64.
+1. Add the pictures `aare` and `icon`, each with the tag `news` and a grant for `world all 2027-01-01..`.
+2. Ten customers each commit 1,000 uses of `icon`, `{scattered(i)} all {day(i)}` for i from 0 to 999.
+3. Another sends `WANT world all 2027-01-01.. exclusive` and `PICK icon`, and then `SEARCH news`, `SELECTION`, `CHECK icon` or `COMMIT x`. Or staff send `DEAL icon paper99 world all 2027-01-01..`.
+
+**The right answer** to the search is both pictures and `OK end`, and to the commit `ERR blocked` with its rows, as at 256 MB. SPEC.md says that a commit is recorded or explained, and NOTES.md that a refused one keeps its selection. All of this is within the quotas. NOTES.md only warns that many uses can make a search run out of time, which keeps the connection.
+
+**The program** reset the connection for each of the five, with no reply, so the editor's selection was lost. It did so on a server that had just been restarted. Shared terms, or one territory, were searched and checked rightly, and other clients' writes went on working.
+
+| Uses | 64 MB | 128 MB | 256 MB |
+|-|-|-|-|
+| 4,000 | none fails | none fails | none fails |
+| 6,000 | CHECK, COMMIT and DEAL fail | none fails | none fails |
+| 10,000 or 14,000 | all five fail | CHECK, COMMIT and DEAL fail | none fails |
+
+### For the owner to decide
+These were all seen, and aren't in the first review's list.
+- **Retrying a commit as README.md advises can lead to a second license.** If the retry gets `ERR exists`, its picks stay selected. An editor who then picks another picture and commits under a new name records them again, even exclusive ones. README.md doesn't say to DROP them first.
+- **A commit of a much used picture holds up every write.** With bug 4's data and no limit on memory, 100 picks of `icon` kept a REDATE of another picture waiting for 2.3 s. README.md names this.
+- **If the data's folder is missing, the server starts empty,** and only logs it. `DATA_THERE=1` is there to prevent that, but README.md doesn't mention it.
+- **Revoking a grant gets a plain `OK`,** though it pulls uses. Staff only find out from NOTICES.
+- **A customer whose token is taken away can't answer,** so their pulled uses stay on staff's list.
+- **An order may be named `acknowledged`.** The row of its cleared use then ends with that word, which README.md gives as the sign of a use that isn't cleared.
+- **SHOW gives tags as they're compared, and not as they were typed,** so `Straße` is `strasse` and `ΟΔΟΣ` is `οδοσ`. The limit of 64 bytes applies to that form, so 32 `İ`s are refused.
