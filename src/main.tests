@@ -692,6 +692,53 @@ test "a commit whose reply was lost may be saved after ORDER misses it, and a re
   })
 }
 
+// Starts the server with the pictures seine and ouse, which have the grants 1 and 2.
+fn with_rivers(scenario: fn()) {
+  with_server(() => {
+    send_all("desk", ["DIVIDE world europe,us", "DIVIDE europe fr,de,uk"])
+    for picture in ["seine", "ouse"] {
+      send_all("desk", ["PICTURE {picture} flood River", "GRANT {picture} world all 2027-01-01.."])
+    }
+
+    scenario()
+  })
+}
+
+const march = "2027-03-01..2027-03-31"
+const march_exists = "ERR exists order march is already recorded"
+
+test "the picks of a commit that's sent again aren't recorded by the next order" {
+  with_rivers(() => {
+    choices = ["WANT fr print {march} exclusive", "PICK seine"]
+    send_all("herald", choices + ["COMMIT march"])
+    sign_in("retry", "herald")
+    send_all("retry", choices)
+    expect send("retry", "COMMIT march") == march_exists
+    expect send("retry", "SELECTION") == "OK 0"
+    expect send("retry", "PICK ouse") == "OK 1"
+    expect send("retry", "COMMIT april")
+      == "* 4 ouse fr print {march} exclusive-use herald april\nOK 1"
+  })
+}
+
+test "a commit that's sent again keeps a pick whose use was revoked, or has other terms" {
+  with_rivers(() => {
+    send_all("herald", ["WANT europe print {march}", "PICK seine", "PICK ouse", "COMMIT march"])
+    send_all("desk", ["REVOKE ouse 4", "EMBARGO seine fr all 2027-03-10"])
+    send_all("herald", ["WANT fr,de,uk print {march}", "PICK seine", "PICK ouse"])
+    send_all("herald", ["WANT fr,de,uk print {march} exclusive"])
+    expect send("herald", "PICK seine") == "OK 3"
+    expect status(send("herald", "COMMIT april")) == "ERR blocked nothing was recorded"
+    expect status(send("herald", "SELECTION")) == "OK 3"
+    expect send("herald", "COMMIT march") == march_exists
+    expect send("herald", "SELECTION") == lines([
+      "* ouse cleared europe print {march} shared",
+      "* seine partial europe print {march} exclusive",
+      "OK 2",
+    ])
+  })
+}
+
 test "a receipt is sent once it's saved, and doesn't wait for the requests behind it" {
   with_server(() => {
     add_granted_pictures()
