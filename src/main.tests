@@ -1,4 +1,5 @@
 // These tests run the real main on a simulated network, disk and clock.
+import random
 import tasks
 import time
 import server/scenarios {
@@ -736,6 +737,72 @@ test "a commit that's sent again keeps a pick whose use was revoked, or has othe
       "* seine partial europe print {march} exclusive",
       "OK 2",
     ])
+  })
+}
+
+// Each spelling is paired with the terms that SELECTION shows for it. Those differ in just one of
+// their places, media and days.
+const spellings: [(Str, Str)] = [
+  ("europe web 2027-03-01", "europe web 2027-03-01..2027-03-01"),
+  ("uk,fr,de web,web 2027-03-01..2027-03-01", "europe web 2027-03-01..2027-03-01"),
+  ("fr web 2027-03-01", "fr web 2027-03-01..2027-03-01"),
+  ("europe web,print 2027-03-01", "europe print,web 2027-03-01..2027-03-01"),
+  ("europe web 2027-03-01..2027-03-02", "europe web 2027-03-01..2027-03-02"),
+]
+
+// Makes some picks, and adds each that's new to the list, as a picture and its terms.
+fn pick_some(edit rng: random.Rng, edit picks: List<Text>) {
+  for _ in 0..=rng.below(8) {
+    (typed, shown) = spellings[rng.below(spellings.size)]
+    picture = if rng.below(2) == 0 { "seine" } else { "ouse" }
+    kind = if rng.below(2) == 0 { "shared" } else { "exclusive" }
+    send_all("herald", ["WANT {typed} {kind}", "PICK {picture}"])
+    _ = picks.push_unique("{picture} {shown} {kind}")
+  }
+}
+
+fn selection(connection: Str) -> List<Text> {
+  send(connection, "SELECTION").lines().filter_map(line => {
+    ["*", picture, _, places, media, period, kind] = line.words().list() else return none
+    some("{picture} {places} {media} {period} {kind}")
+  })
+}
+
+test "after any commit, the selection has just the picks that its order doesn't hold" {
+  with_rivers(() => {
+    var rng = random.new(each(0..20)), picks = List<Text>()
+    var held = Map<Text, Set<Text>>(), uses = List<(Text, Text)>()  // The first use is right 3.
+    for _ in 0..12 {
+      pick_some(edit rng, edit picks)
+      order = "order-{rng.below(4)}"
+      if held.has(order) {
+        expect send("herald", "COMMIT {order}") == "ERR exists order {order} is already recorded"
+      } else {
+        expect status(send("herald", "COMMIT {order}")) == "OK {picks.size}"
+        held[order] = Set.of(picks)
+        for pick in picks { uses.push((order, pick)) }
+      }
+
+      picks.retain(pick => not held[order].has(pick))
+      expect selection("herald") == picks
+
+      at = rng.below(uses.size)
+      (owner, use) = uses[at]
+      if held[owner].swap_remove(use) { send_all("desk", ["REVOKE {use.cut(' ').0} {at + 3}"]) }
+    }
+  })
+}
+
+test "a retry leaves none of its order's uses selected, even while the first is being saved" {
+  with_rivers(() => {
+    sign_in("retry", "herald")
+    connections: [Str] = ["herald", "retry"]
+    for name in connections { send_all(name, ["WANT fr web {march}", "PICK seine"]) }
+
+    set_disk_fault(:slow(each(0s, 3s)))
+    replies = simulate(only: [], () => tasks.map(connections, name => send(name, "COMMIT march")))
+    expect replies.map(reply => status(reply)).sorted() == [march_exists, "OK 1"]
+    for name in connections { expect send(name, "SELECTION") == "OK 0" }
   })
 }
 
