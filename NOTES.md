@@ -1,7 +1,7 @@
 # Notes
 
 ## Open questions
-- Should a customer answer again when a REDATE bars more of their use? Its ticket says that those who have answered needn't. But rule 10 would then be broken: they could publish on days that they were never told of, and staff would see no one to wait for. So rule 10 is kept, and just those uses become `pulled` again. That includes days that one REDATE frees and another bars again, since the customer may have seen them open in between.
+None.
 
 ## Rules that must always hold
 1. A picture is called cleared, and a use of it is recorded, only if every territory, medium and day that I asked for is granted, by one grant or several, and none is embargoed or exclusive to someone else.
@@ -19,11 +19,12 @@
 13. No number of acknowledgements keeps EMBARGO, REDATE or REVOKE from working, even when the store is full.
 14. A day that's in both an embargo's old period and its new one is never free of it, even for a moment. A confirmed REDATE survives a crash.
 15. REDATE changes no other right, and no command alters a grant, a deal, a use, or an embargo's territories or media.
+16. A commit that I send again under the same name leaves none of that order's uses in my selection.
 
 ## Other rules
 - A deal permits nothing. It only shuts other customers out, and its holder still needs a grant.
 - An embargo, or the withdrawal of a grant, is accepted even after a use was recorded, and stops new uses. The recorded use stays until staff revoke it. Pulled or acknowledged, it counts toward the quota, and stands in other customers' way.
-- An acknowledgement is cancelled by each later EMBARGO that overlaps the use, and each REVOKE of a grant that does, even if no more is barred than before. A REDATE cancels it only by barring a place, medium and day of the use that wasn't barred just before, whether by an embargo or for lack of a grant. Nothing else cancels one.
+- An acknowledgement is cancelled by each later EMBARGO that overlaps the use, and each REVOKE of a grant that does, even if no more is barred than before. A REDATE cancels it only by barring a place, medium and day of the use that wasn't barred just before, whether by an embargo or for lack of a grant, and even if an earlier REDATE freed it. Nothing else cancels one.
 - A connection remembers its last successful NOTICE, even after an ACK. So if the use is pulled again, and no more is barred than that NOTICE showed, an ACK there is accepted without another.
 - NOTICES, NOTICE and ACK need no WANT, and leave the terms, the search and the selection alone.
 - An embargo says how many recorded uses it overlaps, but withdrawing a grant doesn't say how many relied on it.
@@ -32,7 +33,7 @@
 - A use may lie in the past. The server never looks at today's date.
 - A customer may learn that others use a picture, and how busy they are, though never who. An explanation shows where and when someone is in the way, and rights are numbered across all pictures, so the gaps between a customer's receipts count everyone else's.
 - A pick reserves nothing, and is accepted even if it's blocked. Only a commit decides.
-- A selection belongs to one connection. It's emptied by a successful commit, kept after a refused one, and lost when the connection closes, which happens after 30 idle minutes.
+- A selection belongs to one connection. It's emptied by a successful commit, kept after a refused one, apart from the picks that README.md says `ERR exists` removes, and lost when the connection closes, which happens after 30 idle minutes.
 - A picture can be picked several times on different terms. The same pick twice counts once.
 - Requests that are sent together are answered in order, and each reply is sent before the next request is begun.
 - A customer's own uses and deals never block that customer. Recording a use permits nothing further.

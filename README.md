@@ -160,7 +160,7 @@ A `GRANT` for just the same places, media and days as a grant that the picture h
 
 Any refused line whose first word is `WANT`, in any case, leaves the session with no terms. `PICK`, `CHECK`, `SEARCH` and `NEXT` then get `ERR first` until a `WANT` succeeds, after which `NEXT` goes on from the last page shown. Earlier picks keep their terms, and can still be committed. No other mistake cancels the terms. A misspelled first word, such as `WNAT`, doesn't, so a `PICK` that's sent with it is made on the earlier terms.
 
-After `ERR unsure` or a lost reply, a write may or may not have been saved. For a commit, make the same picks and commit again under the same name. If that gets `ERR exists`, `ORDER` shows what was saved. Don't go by `ORDER` alone, since it says `ERR missing` while a commit is still under way. For a grant or a `REDATE`, send it again. For an embargo or a deal, look at `RIGHTS`, since one that's sent again is stored again.
+After `ERR unsure` or a lost reply, a write may or may not have been saved. For a commit, make the same picks and commit again under the same name. If that gets `ERR exists`, `ORDER` shows what was saved, and each pick that the order holds as a use has left the selection. It has to match in picture, places, media, days and exclusivity, however they were spelled, and the use may be pulled. The other picks stay, in order, including one whose use was revoked. Don't go by `ORDER` alone, since it says `ERR missing` while a commit is still under way. For a grant or a `REDATE`, send it again. For an embargo or a deal, look at `RIGHTS`, since one that's sent again is stored again.
 
 ## What's proved
 The proofs are about the code that works out a parsed request's reply and its change to the data. They assume that the store's tables work as documented. All the rules below share two gaps:

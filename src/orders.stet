@@ -11,6 +11,34 @@ import ./state { State }
 import ./rights { Reason }
 import ./scopes { Point }
 
+// `repeats` has the picks that an earlier commit recorded under the same name.
+pub data Outcome { reply: Reply, repeats: List<Pick> = [] }
+
+// The repeats are found in the same transaction, since that commit may not have been saved yet.
+pub fn submit(edit state: State, customer: Name, order: Name, picks: [Pick]) -> Outcome {
+  spec was = old state.register
+  claim if was.has_order(customer, order) {
+    succeeds
+      and result.reply.status.starts_with("ERR exists")
+      and result.repeats == picks.filter(pick => was.order_holds(customer, order, pick))
+      and identical(state, old state)
+  } else {
+    fails
+      or (result.repeats.is_empty()
+        and any commit(_, _, _, _) returned response { identical(result.reply, response) })
+  }
+
+  claim state.register.adds_only_cleared_uses(was)
+
+  response = commit(edit state, customer, order, picks) catch reason {
+    if reason.code is not :exists { fail reason }
+    repeats = state.register.repeats(customer, order, picks)
+    return Outcome { reply: reply.rejected(reason), repeats }
+  }
+
+  Outcome { reply: response }
+}
+
 pub fn commit(edit state: State, customer: Name, order: Name, picks: [Pick]) -> Reply {
   spec was = old state.register
   spec is_ok = succeeds and result.status.starts_with("OK")

@@ -154,6 +154,23 @@ pub fn commit_keeps_secret(
   proof_only(identical(a, b) and look_alike(first, second, viewer))
 }
 
+// COMMIT also changes the selection by these.
+pub fn repeats_keep_secret(
+  first: State,
+  second: State,
+  viewer: Name,
+  order: Name,
+  picks: List<Pick>,
+) -> ProofOnly<Bool> fails nothing {
+  proved require look_alike(first, second, viewer)
+  claim result
+
+  a = outcome(() => first.register.repeats(viewer, order, picks))
+  b = outcome(() => second.register.repeats(viewer, order, picks))
+  proof register.repeat_alike(first.register, second.register, viewer, order, picks)
+  proof_only(identical(a, b))
+}
+
 pub fn notices_keep_secret(
   first: State,
   second: State,

@@ -461,6 +461,39 @@ pub fn Register.entries_in_order(self, customer: Name, order: Name) -> List<Entr
   @rows.get_all(found.keys).map(to_entry)
 }
 
+pub spec fn Register.has_order(self, customer: Name, order: Name) -> Bool {
+  @orders.row((customer, order)) is not none
+}
+
+// Whether the order has a use of just this picture on just these terms, and it isn't revoked.
+pub spec fn Register.order_holds(self, customer: Name, order: Name, pick: Pick) -> Bool {
+  @orders.row((customer, order)) is some(recorded) and any key in recorded.keys {
+    key.0 == pick.picture
+      and @rows.row(key) is some(use)
+      and use.kind is :use(_, is_exclusive, _)
+      and is_exclusive == pick.is_exclusive
+      and scopes.are_same(use.scope, pick.scope)
+  }
+}
+
+// Returns those of the picks that the order holds.
+pub fn Register.repeats(self, customer: Name, order: Name, picks: [Pick]) -> List<Pick> {
+  claim succeeds == @has_order(customer, order)
+  claim if succeeds {
+    result == picks.filter(pick => @order_holds(customer, order, pick))
+  }
+
+  uses = @entries_in_order(customer, order)
+  picks.filter(pick => uses.any(use => pick.is_recorded_as(use)))
+}
+
+fn Pick.is_recorded_as(self, use: Entry) -> Bool {
+  use.picture == @picture
+    and use.right.kind is :use(_, is_exclusive, _)
+    and is_exclusive == @is_exclusive
+    and use.right.scope.is_same_as(@scope)
+}
+
 pub spec fn Register.entry_at(self, key: Key) -> Entry? {
   Entry { picture: key.0, id: key.1, right: try @rows.row(key) }
 }

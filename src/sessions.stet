@@ -135,6 +135,8 @@ pub fn Session.drop(edit self, picture: Name) -> Reply {
 
 pub fn Session.clear_selection(edit self) { @selection.clear() }
 
+pub fn Session.unpick(edit self, picks: [Pick]) { @selection.retain(pick => not picks.has(pick)) }
+
 // Lists the picks, with how each stands now.
 pub fn review(state: State, customer: Name, selection: [Pick]) -> Reply {
   claim result.rows.size == selection.size

@@ -10,7 +10,7 @@ import ./access { Accounts, User }
 import ./edits
 import ./names { Name }
 import ./notices { Notice }
-import ./orders
+import ./orders { Outcome }
 import ./protocol { CustomerRequest, StaffRequest, ViewerRequest }
 import ./queries
 import ./register { Pick, RightId }
@@ -191,6 +191,23 @@ fn respond_to_customer(edit session: Session, request: CustomerRequest) -> Reply
     customer == old session.customer and picks == old session.selection
   }
 
+  // A commit that's refused keeps the selection, in order, apart from what its order holds already.
+  claim if request is :commit(_) {
+    if fails {
+      identical(session, old session)
+    } else {
+      any commit(_, _, _) returned outcome {
+        identical(result, outcome.reply)
+          and session.selection
+            == if result.is_ok() {
+              []
+            } else {
+              (old session.selection).filter(pick => not outcome.repeats.has(pick))
+            }
+      }
+    }
+  }
+
   claim before orders.show(_, customer, _) { customer == old session.customer }
   claim before sessions.review(_, customer, picks) {
     customer == old session.customer and picks == old session.selection
@@ -236,9 +253,14 @@ fn respond_to_customer(edit session: Session, request: CustomerRequest) -> Reply
     :drop(picture) => session.drop(picture)
     :review => long_read(state => sessions.review(state, session.customer, session.selection))
     :commit(order) => {
-      response = commit(session.customer, order, session.selection)
-      if response.is_ok() { session.clear_selection() }
-      response
+      outcome = commit(session.customer, order, session.selection)
+      if outcome.reply.is_ok() {
+        session.clear_selection()
+      } else {
+        session.unpick(outcome.repeats)
+      }
+
+      outcome.reply
     }
     :show_order(order) => read(state => orders.show(state, session.customer, order))
     :acknowledge(picture, id) => acknowledge(session.customer, picture, id, session.last_notice)
@@ -247,21 +269,29 @@ fn respond_to_customer(edit session: Session, request: CustomerRequest) -> Reply
 
 // Explaining a refusal can take long, and a customer may ask again and again. So the order is first
 // tried on a copy of the data, where it holds nobody up. The change then judges it afresh.
-fn commit(customer: Name, order: Name, picks: [Pick]) -> Reply {
+fn commit(customer: Name, order: Name, picks: [Pick]) -> Outcome {
+  claim before orders.submit(_, who, name, selection) {
+    who == customer and name == order and selection == picks
+  }
+
+  claim if succeeds {
+    any orders.submit(_, _, _, _) returned outcome { identical(outcome, result) }
+  }
+
   // The trial saves nothing, so only the change may say OK.
-  claim if succeeds and result.is_ok() {
-    any change(_, _) returned saved { identical(saved, result) }
+  claim if succeeds and result.reply.is_ok() {
+    any change<Outcome>(_, _) returned saved { identical(saved, result) }
   }
 
   trial = long_read(state => {
     var draft = copy state
 
     // allow(lost-edit): this is a dry run
-    orders.commit(edit draft, customer, order, picks)
+    orders.submit(edit draft, customer, order, picks)
   })
 
-  if not trial.is_ok() { return trial }
-  change(state => orders.commit(edit state, customer, order, picks))
+  if not trial.reply.is_ok() { return trial }
+  change(state => orders.submit(edit state, customer, order, picks))
 }
 
 // Like a commit, an ACK is judged before it takes its turn, and again in it. One that has nothing
@@ -302,10 +332,10 @@ fn long_read<T: Copy + Owned>(look: pure fn(State) -> T fails Rejection uses not
 
 // Runs `apply` as one transaction, and waits until its edits are on disk. If it fails, they're
 // discarded. An urgent change may use the room that the store keeps in reserve.
-fn change(
-  apply: pure fn(edit State) -> Reply fails Rejection uses nothing,
+fn change<T: Copy + Owned>(
+  apply: pure fn(edit State) -> T fails Rejection uses nothing,
   is_urgent: Bool = false,
-) -> Reply {
+) -> T {
   database.change(rules.no_caller(), (state, tx) => {
     if is_urgent { tx.allow_when_full() }
     apply(edit state)

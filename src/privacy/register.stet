@@ -96,6 +96,22 @@ pub proof fn refuse_alike(
   }
 }
 
+pub proof fn repeat_alike(
+  first: Register,
+  second: Register,
+  viewer: Name,
+  order: Name,
+  picks: List<Pick>,
+) {
+  require first.looks_like(second, viewer)
+  claim picks.filter(pick => first.order_holds(viewer, order, pick))
+    == picks.filter(pick => second.order_holds(viewer, order, pick))
+
+  prove every pick in picks {
+    first.order_holds(viewer, order, pick) == second.order_holds(viewer, order, pick)
+  }
+}
+
 pub proof fn permissions_match(first: Register, second: Register, viewer: Name, picture: Name) {
   require first.looks_like(second, viewer)
   claim first.permissions(picture) == second.permissions(picture)
