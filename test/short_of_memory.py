@@ -1,0 +1,115 @@
+#!/usr/bin/env python3
+"""However little memory is left, a request gets its usual answer or ERR busy, and keeps its session.
+
+The usual answers come from a server with no limit. The requests are then sent with less and less
+room, so that they run short at different points, and at last from many connections at once.
+"""
+import os
+from concurrent.futures import ThreadPoolExecutor
+
+from harness import LEAVES, Client, day, fill_store, scattered
+from notices import on_new_server, record_uses
+
+WORLD = "WANT world all 2027-01-01.. exclusive"
+CUSTOMER_REQUESTS = [
+    "CHECK icon", "CHECK maze", "CHECK grid", "SEARCH famous", "SEARCH puzzle", "COMMIT big",
+    "SELECTION", "ORDER a-0", "NOTICES", "NOTICE maze 2", "ACK maze 2", "SHOW icon", "TERRITORIES",
+]
+STAFF_REQUESTS = [
+    "DEAL icon paper9 world all 2027-01-01..", "RIGHTS icon", "RIGHTS maze", "NOTICES",
+    "NOTICE maze 2", "TERRITORIES",
+]
+
+
+def add_data():
+    """The icon takes much memory to judge, the maze to explain, and the grid to send."""
+    desk = Client("desk")
+    desk.run(f"DIVIDE world {','.join(LEAVES)}")
+    desk.run("PICTURE maze puzzle Maze", "GRANT maze world all 2027-01-01..")
+    record_uses("paper0", "a", [("maze", "world all 2027-01-01..")])
+    desk.run("REVOKE maze 1")
+    for n in range(199):
+        desk.run(f"GRANT maze {scattered(n) if n % 2 else 'world'} all {day(2 * n)}")
+
+    desk.run("PICTURE grid puzzle Grid", "GRANT grid world web 2027-01-01..")
+    desk.run(*(f"EMBARGO grid {scattered(0)} web {day(2 * n)}" for n in range(200)))
+    desk.run("PICTURE icon famous Icon", "GRANT icon world all 2027-01-01..")
+    record_uses("paper1", "a", [("icon", f"{scattered(i)} all {day(i)}") for i in range(1000)])
+    for n in range(21):
+        desk.run(f"PICTURE s{n:02} snow Snow", f"GRANT s{n:02} world all 2027-01-01..")
+
+
+def editor():
+    """Returns a client with terms, a search that has a page left, and a selection of 100 picks."""
+    client = Client("paper0")
+    client.run_together(f"WANT {scattered(n)} all {day(n)} exclusive\nPICK s00" for n in range(99))
+    client.run(WORLD, "PICK icon", "SEARCH snow")
+    return client
+
+
+def check_session(client):
+    assert client.ask("NEXT") == (["s20 cleared Snow"], "OK end")
+    assert client.ask("PICK icon") == ([], "OK 100")
+    assert client.ask("DROP s00") == ([], "OK 1")
+    assert client.ask("ORDER big") == ([], "ERR missing there's no order big")
+
+
+def is_busy(reply):
+    return not reply[0] and reply[1].startswith("ERR busy ")
+
+
+def ask_as_editor(client, request):
+    """A search that succeeds takes the place of the editor's, so that one is begun again."""
+    reply = client.ask(request)
+    if request.startswith("SEARCH") and not is_busy(reply):
+        assert any(client.ask("SEARCH snow")[1] == "OK more" for _ in range(1000))
+    return reply
+
+
+def ask_everything():
+    client, desk = editor(), Client("desk")
+    replies = [ask_as_editor(client, request) for request in CUSTOMER_REQUESTS]
+    check_session(client)
+    return replies + [desk.ask(request) for request in STAFF_REQUESTS]
+
+
+def compare(usual):
+    """Returns how many requests got ERR busy."""
+    replies = ask_everything()
+    for request, reply, expected in zip(CUSTOMER_REQUESTS + STAFF_REQUESTS, replies, usual):
+        assert reply == expected or is_busy(reply), (request, reply[1])
+    return sum(map(is_busy, replies))
+
+
+def ask_at_once(usual):
+    def ask(client):
+        for request, expected in zip(CUSTOMER_REQUESTS[:7], usual):
+            reply = ask_as_editor(client, request)
+            assert reply == expected or is_busy(reply), (request, reply[1])
+
+    clients = [editor() for _ in range(12)]
+    with ThreadPoolExecutor(len(clients)) as pool:
+        list(pool.map(ask, clients))
+    for client in clients:
+        check_session(client)
+
+
+def run_short(usual):
+    desk, busy = Client("desk"), []
+    for batch in range(100):
+        busy.append(compare(usual))
+        statuses = [desk.ask(f"PICTURE f{batch}-{n} filler {os.urandom(1000).hex()}")[1] for n in range(700)]
+        if statuses[-1] != "OK":
+            break
+
+    fill_store(desk)
+    busy.append(compare(usual))
+    print("requests that got ERR busy at each step:", busy)
+    assert busy[-1] > busy[0], "memory never ran short"
+    ask_at_once(usual)
+
+
+on_new_server("data", add_data)
+usual = on_new_server("data", ask_everything)
+assert not any(map(is_busy, usual))
+on_new_server("data", lambda: run_short(usual), STET_MEMORY=str(32 << 20))
