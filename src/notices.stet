@@ -106,7 +106,7 @@ fn keep_if_low(edit lowest: List<Entry>, entry: Entry) {
 // ## Explaining
 
 // What one reply to NOTICE showed as barred. Only `show` makes one.
-pub type Notice { picture: Name, id: RightId, barred: List<Scope> }
+pub type Notice { picture: Name, id: RightId, pub readonly barred: List<Scope> }
 
 spec fn terms_of(right: Right) -> Proposal? {
   :use(customer, is_exclusive, _) = right.kind else return none

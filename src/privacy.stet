@@ -43,17 +43,16 @@ spec fn is_rivals(state: State, key: Key, viewer: Name) -> Bool {
 pub fn want_keeps_secret(
   first: State,
   second: State,
-  session: Session,
+  viewer: Name,
   scope: NamedScope,
   is_exclusive: Bool,
 ) -> ProofOnly<Bool> fails nothing {
-  proved require look_alike(first, second, session.customer)
+  proved require look_alike(first, second, viewer)
   claim result
 
-  var one = copy session, other = copy session
-  a = outcome(() => one.want(first, scope, is_exclusive))
-  b = outcome(() => other.want(second, scope, is_exclusive))
-  proof_only(identical(a, b) and identical(one, other))
+  a = outcome(() => sessions.want(first, viewer, scope, is_exclusive))
+  b = outcome(() => sessions.want(second, viewer, scope, is_exclusive))
+  proof_only(identical(a, b))
 }
 
 pub fn pick_keeps_secret(
@@ -61,13 +60,14 @@ pub fn pick_keeps_secret(
   second: State,
   session: Session,
   picture: Name,
+  has_memory: Bool,
 ) -> ProofOnly<Bool> fails nothing {
   proved require look_alike(first, second, session.customer)
   claim result
 
   var one = copy session, other = copy session
-  a = outcome(() => one.pick(first, picture))
-  b = outcome(() => other.pick(second, picture))
+  a = outcome(() => one.pick(first, picture, has_memory))
+  b = outcome(() => other.pick(second, picture, has_memory))
   proof_only(identical(a, b) and identical(one, other))
 }
 

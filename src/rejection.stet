@@ -16,3 +16,7 @@ pub type Code =
 pub data Rejection { code: Code, detail: Text }
 
 pub fn Rejection.new(code: Code, take detail: Text) -> Rejection { Rejection { code, detail } }
+
+pub fn short_of_memory() -> Rejection {
+  Rejection(:busy, "there's too little memory for that, so try again or ask for less")
+}

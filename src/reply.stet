@@ -18,11 +18,3 @@ pub fn rejected(reason: Rejection, take rows: List<Text> = []) -> Reply {
 }
 
 pub fn Reply.is_ok(self) -> Bool { @status.starts_with("OK") }
-
-pub fn Reply.to_text(self) -> Text {
-  var text = ""
-  for row in @rows { text.add("* {row}\n") }
-
-  text.add("{@status}\n")
-  text
-}

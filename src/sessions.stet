@@ -8,7 +8,7 @@ import ./register { Pick }
 import ./rejection { Rejection }
 import ./reply { Reply }
 import ./rights { Proposal, Reason, Right }
-import ./scopes { Point }
+import ./scopes { Point, Scope }
 import ./search { Search }
 import ./state { State }
 
@@ -25,20 +25,37 @@ pub type Session {
 
 pub fn Session.new(customer: Name) -> Session { Session { customer } }
 
-pub fn Session.want(edit self, state: State, scope: NamedScope, is_exclusive: Bool) -> Reply {
+// Roughly how much memory the selection and the last notice take.
+pub fn Session.bytes_held(self) -> Int {
+  bytes_in_notice = if @last_notice is some(notice) { notice.barred.sum(bytes_in) } else { 0 }
+  bytes_in_notice + @selection.sum(pick => bytes_in(pick.scope))
+}
+
+fn bytes_in(scope: Scope) -> Int { 200 + 16 * scope.places.size }
+
+// Returns the terms that a WANT asks for, and its reply.
+pub fn want(
+  state: State,
+  customer: Name,
+  scope: NamedScope,
+  is_exclusive: Bool,
+) -> (Proposal, Reply) {
   claim succeeds == scope.is_known(state.atlas)
-  claim if fails { identical(self, old self) }
   claim if succeeds {
-    @wanted is some(terms)
-      and terms.customer == @customer
+    terms = result.0
+    terms.customer == customer
       and terms.is_exclusive == is_exclusive
       and scope.means(state.atlas, terms.scope)
-      and identical(self, Session { ..old self, wanted: @wanted })
   }
 
-  proposal = Proposal { customer: @customer, scope: scope.resolve(state.atlas), is_exclusive }
-  @wanted = proposal
-  reply.ok(notation.terms_text(state.atlas, proposal))
+  terms = Proposal { customer, scope: scope.resolve(state.atlas), is_exclusive }
+  (terms, reply.ok(notation.terms_text(state.atlas, terms)))
+}
+
+pub fn Session.set_terms(edit self, take terms: Proposal) {
+  require terms.customer == @customer
+
+  @wanted = terms
 }
 
 pub fn Session.clear_terms(edit self) { @wanted = none }
@@ -95,8 +112,9 @@ pub fn explain_check(held: [Right], picture: Name, proposal: Proposal) -> Explan
 // ## The selection
 
 // Selects a picture on the current terms, which it keeps if the session then wants others.
-pub fn Session.pick(edit self, state: State, picture: Name) -> Reply {
-  claim if old @wanted is not none
+pub fn Session.pick(edit self, state: State, picture: Name, has_memory: Bool = true) -> Reply {
+  claim if has_memory
+      and old @wanted is not none
       and state.catalog.entry(picture) is not none
       and old @selection.size < 100 {
     succeeds
@@ -118,6 +136,7 @@ pub fn Session.pick(edit self, state: State, picture: Name) -> Reply {
       fail Rejection(:full, "a selection has at most {max_picks} picks")
     }
 
+    if not has_memory { fail rejection.short_of_memory() }
     @selection.push(pick)
   }
 

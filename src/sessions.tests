@@ -94,8 +94,8 @@ fn verdict_of(findings: Findings) -> Text {
 
 fn findings_in(response: Reply) -> Findings {
   var findings: Findings = Set()
-  for line in response.to_text().lines() {
-    ["*", picture, word, places, media, period] = line.words().list() else continue
+  for line in response.rows {
+    [picture, word, places, media, period] = line.words().list() else continue
     for cell in cells_in("{places} {media} {period}") { _ = findings.add((picture, word, cell)) }
   }
 
@@ -105,15 +105,15 @@ fn findings_in(response: Reply) -> Findings {
 // Reads the rows of a receipt or of a list of rights, by their numbers.
 fn facts_in(response: Reply) -> Map<Int, Fact> {
   var facts = Map<Int, Fact>()
-  for line in response.to_text().lines() {
+  for line in response.rows {
     words = line.words().list()
-    ["*", id, picture, places, media, period, kind, ..] = words else continue
+    [id, picture, places, media, period, kind, ..] = words else continue
     facts[id.to_int() else panic("{id} isn't a number")] = Fact {
       picture,
       cells: cells_in("{places} {media} {period}"),
       is_grant: kind == "grant",
       is_embargo: kind == "embargo",
-      customer: words.get(7),
+      customer: words.get(6),
       is_exclusive: kind is "deal" | "exclusive-use",
       is_use: kind is "shared-use" | "exclusive-use",
     }
@@ -122,7 +122,7 @@ fn facts_in(response: Reply) -> Map<Int, Fact> {
   facts
 }
 
-fn status_of(response: Reply) -> Text { response.to_text().lines().last() else "" }
+fn status_of(response: Reply) -> Text { response.status }
 
 // The server's state and the model's, side by side.
 type Pair {
@@ -282,7 +282,7 @@ fn Pair.pick_step(edit self, edit session: Session) -> Fact {
   terms = @one_of(["shared", "exclusive"])
   :for_customer(:want(named, is_exclusive)) =
     protocol.parse("WANT {scope} {terms}") else panic("WANT is malformed")
-  _ = session.want(@state, named, is_exclusive)
+  session.set_terms(want(@state, session.customer, named, is_exclusive).0)
   wanted = Fact {
     picture,
     cells: cells_in(scope),
@@ -296,14 +296,14 @@ fn Pair.pick_step(edit self, edit session: Session) -> Fact {
   expect findings_in(response) == expected
   expect status_of(response) == "OK {verdict_of(expected)}"
 
-  var hits = ""
+  var hits = List<Text>()
   for name in ["p1", "p2"] {
     verdict = verdict_of(judge(@facts, Fact { ..wanted, picture: name }))
-    if verdict != "blocked" { hits.add("* {name} {verdict} Goal\n") }
+    if verdict != "blocked" { hits.push("{name} {verdict} Goal") }
   }
 
   page = Search { tags: ["sport"], only_cleared: false }.page(@state, session.proposal())
-  expect page.reply.to_text() == "{hits}OK end\n"
+  expect page.reply.rows == hits and page.reply.status == "OK end"
 
   _ = session.pick(@state, picture)
   wanted
@@ -323,10 +323,8 @@ fn Pair.order_step(edit self, order: Name) {
     else => {}
   }
 
-  standings = review(@state, session.customer, session.selection)
-    .to_text()
-    .lines()
-    .filter_map(line => if line.words().list() is ["*", picture, verdict, ..] {
+  standings = review(@state, session.customer, session.selection).rows
+    .filter_map(line => if line.words().list() is [picture, verdict, ..] {
       some("{picture} {verdict}")
     } else {
       none

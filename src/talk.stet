@@ -3,6 +3,8 @@
 import cores
 import error
 import net
+import runtime
+import serving
 import tasks
 import server/listener
 import server/rules
@@ -24,6 +26,7 @@ import ./state { database, State }
 const max_login_size = 1_024
 const max_line_size = 16_384
 const max_read_time = 30s
+const send_size = 8_192
 
 // An editor may think for a while, and a selection ends with its connection.
 const session_idle_timeout = 30m
@@ -49,10 +52,10 @@ pub fn handle_connection(edit connection: listener.Connection, accounts: Account
 
   // A stranger may be speaking another protocol, so their later lines mustn't run as commands.
   user = accounts.identify(connection.socket, protocol.parse_login(first_line)) catch reason {
-    return connection.send(reply.rejected(reason).to_text())
+    return send(edit connection, reply.rejected(reason))
   }
 
-  connection.send(greeting(user).to_text())
+  send(edit connection, greeting(user))
   connection.idle_timeout = session_idle_timeout
   var client: Client = if user is :customer(name) { :customer(Session(name)) } else { :staff }
   loop {
@@ -60,9 +63,24 @@ pub fn handle_connection(edit connection: listener.Connection, accounts: Account
     line = connection.read_line(max_line_size)
     connection.flush()  // Earlier replies are held back if this line came with their requests.
     response = respond(edit client, accounts, line) catch reason { reply.rejected(reason) }
-    connection.send(response.to_text())
+    send(edit connection, response)
     if response.is_last { return }
   }
+}
+
+// A reply may be megabytes long, and there may be no memory for a copy of it.
+fn send(edit connection: listener.Connection, response: Reply) {
+  var text = ""
+  for row in response.rows {
+    text.add("* {row}\n")
+    if text.size >= send_size {
+      connection.send(text)
+      text.clear()
+    }
+  }
+
+  text.add("{response.status}\n")
+  connection.send(text)
 }
 
 pub fn send_goodbye(socket: net.Conn, reason: listener.EndReason) {
@@ -96,10 +114,9 @@ fn respond(edit client: Client, accounts: Accounts, line: [u8]) -> Reply {
     if protocol.verb_of(line) is not some(:want) {
       now.wanted == was.wanted
     } else if succeeds {
-      now.wanted is some(terms)
-        and any Session.want(_, state, scope, is_exclusive) returned _ {
-          scope.means(state.atlas, terms.scope) and terms.is_exclusive == is_exclusive
-        }
+      now.wanted is some(terms) and any sessions.want(state, _, scope, is_exclusive) returned _ {
+        scope.means(state.atlas, terms.scope) and terms.is_exclusive == is_exclusive
+      }
     } else {
       now.wanted is none
     }
@@ -129,7 +146,7 @@ fn respond(edit client: Client, accounts: Accounts, line: [u8]) -> Reply {
   }
 
   match protocol.parse(line) {
-    :query(query) => queries.run(database.state(), query)
+    :query(query) => contain(() => queries.run(database.state(), query))
     :for_staff(request) => {
       if client is not :staff { fail Rejection(:denied, "that's for staff") }
       respond_to_staff(accounts, request)
@@ -227,9 +244,9 @@ fn respond_to_customer(edit session: Session, request: CustomerRequest) -> Reply
   claim before Search.page(_, _, terms) { terms == (old session).proposal() }
 
   // Each command is given what the request named.
-  claim before Session.want(_, _, scope, is_exclusive) { request == :want(scope, is_exclusive) }
+  claim before sessions.want(_, _, scope, is_exclusive) { request == :want(scope, is_exclusive) }
   claim before sessions.check(_, picture, _) { request == :check(picture) }
-  claim before Session.pick(_, _, picture) { request == :pick(picture) }
+  claim before Session.pick(_, _, picture, _) { request == :pick(picture) }
   claim before orders.commit(_, _, order, _) { request == :commit(order) }
   claim before orders.show(_, _, order) { request == :show_order(order) }
 
@@ -239,7 +256,12 @@ fn respond_to_customer(edit session: Session, request: CustomerRequest) -> Reply
   }
 
   match request {
-    :want(scope, is_exclusive) => session.want(database.state(), scope, is_exclusive)
+    :want(scope, is_exclusive) => {
+      (terms, response) =
+        contain(() => sessions.want(database.state(), session.customer, scope, is_exclusive))
+      session.set_terms(terms)
+      response
+    }
     :search(search) => turn_page(edit session, search)
     :next_page => {
       search = session.unfinished_search else fail Rejection(:first, "no SEARCH has pages left")
@@ -249,7 +271,7 @@ fn respond_to_customer(edit session: Session, request: CustomerRequest) -> Reply
       proposal = session.proposal()
       long_read(state => sessions.check(state, picture, proposal))
     }
-    :pick(picture) => session.pick(database.state(), picture)
+    :pick(picture) => session.pick(database.state(), picture, may_grow(session))
     :drop(picture) => session.drop(picture)
     :review => long_read(state => sessions.review(state, session.customer, session.selection))
     :commit(order) => {
@@ -318,11 +340,36 @@ fn turn_page(edit session: Session, search: Search) -> Reply {
   page.reply
 }
 
+// ## Reading and changing the data
+
+// Runs `work` in a task of its own, so that running out of memory doesn't end the connection.
+fn contain<T: Copy + Owned>(work: concurrent fn() -> T fails Rejection) -> T {
+  tasks.isolated(work) catch tasks.StopReport(report) {
+    if report.reason is :panic | :cpu { panic("a request was stopped: {report}") }
+    if report.had_side_effect { fail unsure() }
+    fail if report.reason is :memory { rejection.short_of_memory() } else { out_of_time() }
+  }
+}
+
+// A session is in its connection's own task, which would be stopped if it outgrew its share of
+// memory. Any task may have 64 KB. The share is only an estimate, so this leaves a wide margin.
+fn may_grow(session: Session) -> Bool {
+  in_use = runtime.read(:memory) else return true
+  limit = runtime.read(:memory_limit) else return true
+  bytes = session.bytes_held()
+  bytes < 32 << 10 or serving.may_hold(in_use, limit) >= (128 << 10) + 2 * bytes
+}
+
+fn out_of_time() -> Rejection {
+  Rejection(:busy, "that took too long, so try again or ask for less")
+}
+
+fn unsure() -> Rejection { Rejection(:unsure, "it may or may not have been saved") }
+
 // Runs `look` on the data as it is now, while other clients go on being served.
 fn read<T: Copy + Owned>(look: pure fn(State) -> T fails Rejection uses nothing) -> T {
   state = database.state()
-  cores.compute(() => look(state))
-    else fail Rejection(:busy, "that took too long, so try again or ask for less")
+  contain(() => cores.compute(() => look(state)) else fail out_of_time())
 }
 
 // For a read whose work grows with the number of pictures or uses.
@@ -336,13 +383,15 @@ fn change<T: Copy + Owned>(
   apply: pure fn(edit State) -> T fails Rejection uses nothing,
   is_urgent: Bool = false,
 ) -> T {
-  database.change(rules.no_caller(), (state, tx) => {
-    if is_urgent { tx.allow_when_full() }
-    apply(edit state)
-  }) catch error.Error(failure) {
-    Log.line("can't save a change: {failure}")
-    if not failure.had_no_effect() { fail Rejection(:unsure, "it may or may not have been saved") }
-    if failure.status == 507 { fail Rejection(:full, "the server has no room to save it") }
-    fail Rejection(:down, "nothing was saved")
-  }
+  contain(
+    () => database.change(rules.no_caller(), (state, tx) => {
+      if is_urgent { tx.allow_when_full() }
+      apply(edit state)
+    }) catch error.Error(failure) {
+      Log.line("can't save a change: {failure}")
+      if not failure.had_no_effect() { fail unsure() }
+      if failure.status == 507 { fail Rejection(:full, "the server has no room to save it") }
+      fail Rejection(:down, "nothing was saved")
+    }
+  )
 }

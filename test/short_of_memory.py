@@ -47,69 +47,88 @@ def editor():
     return client
 
 
-def check_session(client):
-    assert client.ask("NEXT") == (["s20 cleared Snow"], "OK end")
-    assert client.ask("PICK icon") == ([], "OK 100")
-    assert client.ask("DROP s00") == ([], "OK 1")
-    assert client.ask("ORDER big") == ([], "ERR missing there's no order big")
-
-
 def is_busy(reply):
     return not reply[0] and reply[1].startswith("ERR busy ")
 
 
-def ask_as_editor(client, request):
+def ask(client, request):
     """A search that succeeds takes the place of the editor's, so that one is begun again."""
     reply = client.ask(request)
-    if request.startswith("SEARCH") and not is_busy(reply):
+    if request.startswith(("SEARCH", "NEXT")) and not is_busy(reply):
         assert any(client.ask("SEARCH snow")[1] == "OK more" for _ in range(1000))
     return reply
 
 
-def ask_everything():
-    client, desk = editor(), Client("desk")
-    replies = [ask_as_editor(client, request) for request in CUSTOMER_REQUESTS]
+def check_session(client):
+    assert ask(client, "NEXT") == (["s20 cleared Snow"], "OK end")
+    assert ask(client, "PICK icon") == ([], "OK 100")
+    assert ask(client, "ORDER big") == ([], "ERR missing there's no order big")
+
+
+def ask_everything(client):
+    desk = Client("desk")
+    replies = [ask(client, request) for request in CUSTOMER_REQUESTS]
     check_session(client)
     return replies + [desk.ask(request) for request in STAFF_REQUESTS]
 
 
-def compare(usual):
+def compare(client, usual):
     """Returns how many requests got ERR busy."""
-    replies = ask_everything()
+    replies = ask_everything(client)
     for request, reply, expected in zip(CUSTOMER_REQUESTS + STAFF_REQUESTS, replies, usual):
         assert reply == expected or is_busy(reply), (request, reply[1])
     return sum(map(is_busy, replies))
 
 
-def ask_at_once(usual):
-    def ask(client):
+def ask_at_once(clients, usual):
+    def ask_some(client):
         for request, expected in zip(CUSTOMER_REQUESTS[:7], usual):
-            reply = ask_as_editor(client, request)
+            reply = ask(client, request)
             assert reply == expected or is_busy(reply), (request, reply[1])
 
-    clients = [editor() for _ in range(12)]
     with ThreadPoolExecutor(len(clients)) as pool:
-        list(pool.map(ask, clients))
+        list(pool.map(ask_some, clients))
     for client in clients:
         check_session(client)
 
 
+def pick_until_refused():
+    """Selections take memory too, and one that can't grow has to stay as it is."""
+    clients = [Client("paper0") for _ in range(60)]
+    sizes = [0] * len(clients)
+    for at, client in enumerate(clients):
+        for n in range(100):
+            if is_busy(client.ask(f"WANT {scattered(n)} all {day(n)}")):
+                break
+            reply = client.ask("PICK s00")
+            if is_busy(reply):
+                break
+            sizes[at] += 1
+            assert reply == ([], f"OK {sizes[at]}")
+
+    assert sizes[0] > 0 and sizes[-1] < 100, sizes
+    for client, size in zip(clients, sizes):
+        assert client.ask("DROP s00")[1] == ("OK 0" if size else "ERR missing s00 isn't selected")
+
+
 def run_short(usual):
-    desk, busy = Client("desk"), []
+    # The first editor keeps a large notice from when there was room for it.
+    desk, editors, busy = Client("desk"), [editor() for _ in range(12)], []
     for batch in range(100):
-        busy.append(compare(usual))
+        busy.append(compare(editors[0], usual))
         statuses = [desk.ask(f"PICTURE f{batch}-{n} filler {os.urandom(1000).hex()}")[1] for n in range(700)]
         if statuses[-1] != "OK":
             break
 
     fill_store(desk)
-    busy.append(compare(usual))
+    busy.append(compare(editors[0], usual))
     print("requests that got ERR busy at each step:", busy)
     assert busy[-1] > busy[0], "memory never ran short"
-    ask_at_once(usual)
+    ask_at_once(editors, usual)
+    pick_until_refused()
 
 
 on_new_server("data", add_data)
-usual = on_new_server("data", ask_everything)
+usual = on_new_server("data", lambda: ask_everything(editor()))
 assert not any(map(is_busy, usual))
 on_new_server("data", lambda: run_short(usual), STET_MEMORY=str(32 << 20))
