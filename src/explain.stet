@@ -81,7 +81,7 @@ pub fn Explanation.add_openings(edit self, picture: Name, openings: [Scope]) {
   claim @counts(old self, openings.size)
 
   if openings.size > max_pieces { @is_cut_short = true }
-  @add_findings(picture, none, openings.first_items(max_pieces))
+  @add_findings(picture, none, scopes.lend(openings.first_items(max_pieces)))
 }
 
 pub fn Explanation.add_obstacles(edit self, picture: Name, obstacles: [Obstacle]) {
@@ -114,9 +114,20 @@ pub fn Explanation.add_obstacles(edit self, picture: Name, obstacles: [Obstacle]
 
     invariant @counts(old self, obstacles.size)
 
-    pieces = obstacles.filter(obstacle => obstacle.reason == reason).map(obstacle => obstacle.scope)
+    pieces = scopes_for(obstacles, reason)
     @add_findings(picture, reason, pieces.first_items(max_pieces))
   }
+}
+
+fn scopes_for(obstacles: [Obstacle], reason: Reason) -> List<read Scope> {
+  claim result.size <= obstacles.size
+  claim every point: Point { covers(result, point) == reports(obstacles, point, reason) }
+
+  obstacles.filter_map(obstacle => if obstacle.reason == reason {
+    some(obstacle.scope)
+  } else {
+    none
+  })
 }
 
 // It goes on saying what it did, and says more only if that's due. It says all that's due, unless
@@ -146,7 +157,7 @@ pub spec fn Explanation.counts(self, before: Explanation, pieces: Int) -> Bool {
     }
 }
 
-fn Explanation.add_findings(edit self, picture: Name, reason: Reason?, pieces: [Scope]) {
+fn Explanation.add_findings(edit self, picture: Name, reason: Reason?, pieces: [read Scope]) {
   claim every name: Name, point: Point, shown: Reason? {
     @adds(
       old self,
@@ -159,81 +170,53 @@ fn Explanation.add_findings(edit self, picture: Name, reason: Reason?, pieces: [
 
   claim @counts(old self, 0)
 
-  scopes = joined(pieces)
-  for scope in scopes {
-    if @findings.size == max_rows {
-      @is_cut_short = true
-      return
-    }
+  // One period is joined at a time, which takes little memory, and stops at the last row.
+  var periods = pieces.map(piece => piece.days).sorted_by(days => (days.start, days.end))
+  periods.dedup()
+  for days in periods {
+    for scope in take joined(pieces.filter(piece => piece.days == days), days) {
+      if @findings.size == max_rows {
+        @is_cut_short = true
+        return
+      }
 
-    @findings.push(Finding { picture, reason, scope })
+      @findings.push(Finding { picture, reason, scope })
+    }
   }
 }
 
-// Joins the places that share a period and a medium, and then the media that share a period and
-// places. The result is in order of time.
-fn joined(pieces: [Scope]) -> List<Scope> {
+// Joins the places that share a medium, and then the media that share places.
+fn joined(pieces: [read Scope], days: Span) -> List<Scope> {
+  proved require every piece in pieces { piece.days == days }
   claim every point: Point { covers(result, point) == covers(pieces, point) }
 
-  join_media(join_places(pieces))
-    .map(((days, places), media) => Scope { places, media, days })
-    .sorted_by(scope => (scope.days.start, scope.days.end, scope.places[0].start))
-}
-
-type PlacesByPeriod = Map<(Span, Medium), List<Span>>
-type MediaByArea = Map<(Span, List<Span>), List<Medium>>
-
-spec fn has_place(by_period: PlacesByPeriod, point: Point) -> Bool {
-  any days: Span {
-    is_in(point.day, days)
-      and by_period.get((days, point.medium)) is some(places)
-      and is_in_any(point.place, places)
-  }
-}
-
-spec fn has_medium(by_area: MediaByArea, point: Point) -> Bool {
-  any area, media in by_area {
-    is_in(point.day, area.0) and is_in_any(point.place, area.1) and media.has(point.medium)
-  }
-}
-
-fn join_places(pieces: [Scope]) -> PlacesByPeriod {
-  claim every point: Point { has_place(result, point) == covers(pieces, point) }
-
-  var by_period: PlacesByPeriod = Map()
-  for done, medium in Medium.all {
-    for at, piece in pieces {
-      invariant every point: Point {
-        has_place(by_period, point)
-          == ((Medium.all[..done].has(point.medium) and covers(pieces, point))
-            or (point.medium == medium and covers(pieces[..at], point)))
-      }
-
-      if piece.media.has(medium) {
-        by_period.get_or_insert((piece.days, medium), []).extend(piece.places)
-      }
+  var found = List<Scope>()
+  for medium in Medium.all {
+    places = places_in(pieces, medium)
+    if places.is_empty() { continue }
+    if found.find_where(scope => scope.places == places) is some(at) {
+      found[at].media.push(medium)
+    } else {
+      found.push(Scope { places, media: [medium], days })
     }
   }
 
-  by_period
+  found.sort_by(scope => scope.places[0].start)
+  found
 }
 
-fn join_media(by_period: PlacesByPeriod) -> MediaByArea {
-  claim every point: Point { has_medium(result, point) == has_place(by_period, point) }
-
-  var by_area: MediaByArea = Map()
-  for (days, medium), places in by_period {
-    invariant every point: Point {
-      has_medium(by_area, point) == any key, held in by_period {
-        not _rest.has(key)
-          and is_in(point.day, key.0)
-          and key.1 == point.medium
-          and is_in_any(point.place, held)
-      }
-    }
-
-    by_area.get_or_insert((days, spans.merged(places)), []).push(medium)
+fn places_in(pieces: [read Scope], medium: Medium) -> List<Span> {
+  claim every place: Int {
+    is_in_any(place, result)
+      == any piece in pieces { piece.media.has(medium) and is_in_any(place, piece.places) }
   }
 
-  by_area
+  var places = List<Span>()
+  for piece in pieces {
+    if piece.media.has(medium) { places.extend(piece.places) }
+  }
+
+  places = spans.merged(places)
+  places.shrink_to_fit()
+  places
 }

@@ -83,8 +83,8 @@ fn explain_refusal(state: State, customer: Name, picks: [Pick]) -> Explanation {
 
   claim if result.is_cut_short {
     result.findings.size == 1_000 or any pick in picks {
-      rights.obstacles(state.register.rights_of(pick.picture), pick.proposal(customer), 20_000).size
-        > 20_000
+      terms = pick.proposal(customer)
+      rights.obstacles(state.register.rights_for(pick.picture, terms), terms, 20_000).size > 20_000
     }
   }
 
@@ -112,8 +112,9 @@ fn explain_refusal(state: State, customer: Name, picks: [Pick]) -> Explanation {
 
 fn explain_pick(edit explanation: Explanation, state: State, customer: Name, pick: Pick) {
   if explanation.is_full() { return }
-  held = state.register.rights_of(pick.picture)
-  obstacles = rights.obstacles(held, pick.proposal(customer), explain.max_pieces)
+  proposal = pick.proposal(customer)
+  held = state.register.rights_for(pick.picture, proposal)
+  obstacles = rights.obstacles(held, proposal, explain.max_pieces)
   explanation.add_obstacles(pick.picture, obstacles)
 }
 

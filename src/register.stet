@@ -258,28 +258,18 @@ pub spec fn Register.held(self, picture: Name) -> [Right] {
   @rows.entries().filter(row => row.0.0 == picture).map(row => row.1)
 }
 
-pub fn Register.rights_of(self, picture: Name) -> List<Right> {
-  // Clearance sees all of the picture's rights, and no other picture's.
-  claim result == @held(picture)
+// A picture can have any number of uses, so this copies only the rights that bear on the proposal.
+pub fn Register.rights_for(self, picture: Name, proposal: Proposal) -> List<Right> {
+  // Clearance sees all of the picture's rights that matter, and no other picture's.
+  claim result == @held(picture).filter(right => rights.bears_on(right, proposal))
 
-  found = @rows.all().under(picture).to_list()
-  prove every row in found {
-    row.0.0 == picture and @rows.row((picture, row.0.1)) == some(row.1)
+  var found = List<Right>()
+  for row in @rows.all().under(picture) {
+    right = row.value()
+    if rights.matters_to(right, proposal) { found.push(right) }
   }
 
-  spec listed = @rows.entries().filter(row => row.0.0 == picture)
-  prove every j in 0..found.size {
-    every i in 0..j { found[i].0.1 < found[j].0.1 }
-  }
-
-  prove every j in 0..listed.size {
-    every i in 0..j { listed[i].0.1 < listed[j].0.1 }
-  }
-
-  prove every row in found { listed.has(row) }
-  prove every row in listed { found.has(row) }
-  proof same_members_sorted(found, listed, (a, b) => a.0.1 < b.0.1)
-  found.map(row => row.1)
+  found
 }
 
 // The picture's grants, and then its embargoes.
@@ -296,7 +286,12 @@ pub fn Register.permissions_of(self, picture: Name) -> List<Right> {
   embargoes = @rows.all_with_key(it => it.embargoes, picture).to_list()
   proof rows_of_kind(self, picture, :grant, grants)
   proof rows_of_kind(self, picture, :embargo, embargoes)
-  grants.map(row => row.1) + embargoes.map(row => row.1)
+  var found = List<Right>()
+  for (_, grant) in take grants { found.push(grant) }
+
+  for (_, embargo) in take embargoes { found.push(embargo) }
+
+  found
 }
 
 // Returns just the grants and embargoes that overlap the scope.
@@ -392,19 +387,13 @@ fn Register.grants_all_of(self, picture: Name, scope: Scope) -> Bool {
     ungranted = scopes.cut_out(ungranted, row.value().scope)
     if ungranted.is_empty() { return true }
 
-    if scopes.are_tangled(ungranted) { return scopes.cover_all_of(@granted_scopes(picture), scope) }
+    if scopes.are_tangled(ungranted) {
+      return scopes.cover_all_of(rights.granted(@permissions_of(picture)), scope)
+    }
   }
 
   prove scopes.covers(ungranted, ungranted[0].first_point())
   false
-}
-
-fn Register.granted_scopes(self, picture: Name) -> List<Scope> {
-  claim every point: Point {
-    scopes.covers(result, point) == any id: RightId { @is_grant_of(picture, id, point) }
-  }
-
-  @permissions_of(picture).filter(right => right.kind is :grant).map(grant => grant.scope)
 }
 
 // Returns the first of a picture's rights that come after this one.
@@ -514,8 +503,8 @@ pub fn Register.rivals(self, picture: Name, customer: Name, scope: Scope) -> Lis
   }
 
   proposal = Proposal { customer, scope, is_exclusive: true }
-  found = rights.restrictions(@rights_of(picture), proposal)
-    .filter(obstacle => obstacle.reason is not :embargo)
+  var found = rights.restrictions(@rights_for(picture, proposal), proposal)
+  found.retain(obstacle => obstacle.reason is not :embargo)
   prove if found.size > 0 {
     rights.reports(found, found[0].scope.first_point(), found[0].reason)
   }
@@ -763,7 +752,8 @@ fn Register.is_cleared(self, customer: Name, pick: Pick) -> Bool {
     if result { @admits(pick.picture, pick.to_use(customer, order)) }
   }
 
-  rights.obstacles(@rights_of(pick.picture), pick.proposal(customer), limit: 0).is_empty()
+  proposal = pick.proposal(customer)
+  rights.clear(@rights_for(pick.picture, proposal), proposal)
 }
 
 // Returns the right that it has removed.

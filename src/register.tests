@@ -57,7 +57,7 @@ test "repeats that an earlier release saved stay, and the lowest that's left is 
   expect register.grant("p1", scope) fails AlreadyGranted { id: RightId(1) }
   _ = register.revoke("p1", RightId(1))
   expect register.grant("p1", scope) fails AlreadyGranted { id: RightId(2) }
-  expect register.rights_of("p1").size == 199
+  expect register.permissions_of("p1").size == 199
 }
 
 test "only an embargo or a gap between the grants bars a use" {

@@ -123,40 +123,69 @@ fn objection(kind: Kind, proposal: Proposal) -> Reason? {
   }
 }
 
-fn granted(rights: [Right], wanted: Scope) -> List<Scope> {
+// Whether the right is a grant or stands in the proposal's way, and overlaps it.
+pub spec fn bears_on(right: Right, proposal: Proposal) -> Bool {
+  (right.kind is :grant or any reason: Reason { restricts(right.kind, proposal, reason) })
+    and scopes.share_a_point(right.scope, proposal.scope)
+}
+
+pub fn matters_to(right: Right, proposal: Proposal) -> Bool {
+  claim result == bears_on(right, proposal)
+
+  (right.kind is :grant or objection(right.kind, proposal) is not none)
+    and right.scope.meets(proposal.scope)
+}
+
+pub fn granted(rights: [Right]) -> List<read Scope> {
   claim every point: Point {
-    if wanted.has(point) {
-      covers(result, point)
-        == any right in rights { right.kind is :grant and right.scope.has(point) }
-    }
+    covers(result, point) == any right in rights { right.kind is :grant and right.scope.has(point) }
   }
 
-  rights.filter_map(right => granted_part(right, wanted))
+  scopes_where(rights, kind => kind is :grant)
 }
 
-fn granted_part(right: Right, wanted: Scope) -> Scope? {
-  if right.kind is :grant { wanted.overlap(right.scope) } else { none }
-}
-
-fn embargoed(rights: [Right]) -> List<Scope> {
+pub fn embargoed(rights: [Right]) -> List<read Scope> {
   claim every point: Point {
     covers(result, point)
       == any right in rights { right.kind is :embargo and right.scope.has(point) }
   }
 
-  rights.filter(right => right.kind is :embargo).map(right => right.scope)
+  scopes_where(rights, kind => kind is :embargo)
 }
 
-// Returns the parts of the proposal that embargoes and other customers stand in the way of.
-pub fn restrictions(rights: [Right], proposal: Proposal) -> List<Obstacle> {
+fn restricted(rights: [Right], proposal: Proposal) -> List<read Scope> {
+  from rights
+  claim every point: Point {
+    covers(result, point) == any reason: Reason {
+      reason is not :no_grant and is_blocked(rights, proposal, point, reason)
+    }
+  }
+
+  scopes_where(rights, kind => objection(kind, proposal) is not none)
+}
+
+inline fn scopes_where(rights: [Right], is_wanted: fn(Kind) -> Bool) -> List<read Scope> {
+  from rights
+
+  rights.filter_map(right => if is_wanted(right.kind) { some(right.scope) } else { none })
+}
+
+// Returns the parts of the proposal that embargoes and other customers stand in the way of. It
+// frees each right as it goes.
+pub fn restrictions(take rights: List<Right>, proposal: Proposal) -> List<Obstacle> {
   claim every point: Point, reason: Reason {
     reports(result, point, reason)
       == (proposal.scope.has(point)
         and reason is not :no_grant
-        and is_blocked(rights, proposal, point, reason))
+        and is_blocked(old rights, proposal, point, reason))
   }
 
-  rights.filter_map(right => restricted_part(right, proposal))
+  var found = List<Obstacle>()
+  for right in take rights {
+    if restricted_part(right, proposal) is some(obstacle) { found.push(obstacle) }
+  }
+
+  found
 }
 
 fn restricted_part(right: Right, proposal: Proposal) -> Obstacle? {
@@ -166,27 +195,30 @@ fn restricted_part(right: Right, proposal: Proposal) -> Obstacle? {
 
 // Returns the parts of the proposal that are blocked, and why. It may leave some out if it has more
 // than `limit`.
-pub fn obstacles(rights: [Right], proposal: Proposal, limit: Size) -> List<Obstacle> {
+pub fn obstacles(take rights: List<Right>, proposal: Proposal, limit: Size) -> List<Obstacle> {
   // **Explanations.** All that's reported is blocked for that reason, and nothing is left out.
   claim every point: Point, reason: Reason {
     if reports(result, point, reason) {
-      proposal.scope.has(point) and is_blocked(rights, proposal, point, reason)
+      proposal.scope.has(point) and is_blocked(old rights, proposal, point, reason)
     }
   }
 
   claim every point: Point, reason: Reason {
     if result.size <= limit
         and proposal.scope.has(point)
-        and is_blocked(rights, proposal, point, reason) {
+        and is_blocked(old rights, proposal, point, reason) {
       reports(result, point, reason)
     }
   }
 
-  claim result.is_empty() == is_all_usable(rights, proposal)
+  claim result.is_empty() == is_all_usable(old rights, proposal)
 
   wanted = proposal.scope
-  gaps = scopes.remainder(wanted, allowed: [wanted], blocked: granted(rights, wanted), limit: limit)
-  found = gaps.map(scope => Obstacle { reason: :no_grant, scope }) + restrictions(rights, proposal)
+  gaps = scopes.remainder(wanted, allowed: [wanted], blocked: granted(rights), limit: limit)
+  var found = List<Obstacle>()
+  for scope in take gaps { found.push(Obstacle { reason: :no_grant, scope }) }
+
+  found.append(restrictions(rights, proposal))
   prove if found.size > 0 {
     reports(found, found[0].scope.first_point(), found[0].reason)
   }
@@ -209,8 +241,14 @@ pub fn openings(rights: [Right], proposal: Proposal, limit: Size) -> List<Scope>
     }
   }
 
-  blocked = restrictions(rights, proposal).map(obstacle => obstacle.scope)
-  scopes.remainder(proposal.scope, granted(rights, proposal.scope), blocked, limit)
+  scopes.remainder(proposal.scope, granted(rights), restricted(rights, proposal), limit)
+}
+
+pub fn clear(rights: [Right], proposal: Proposal) -> Bool {
+  claim result == is_all_usable(rights, proposal)
+
+  not restricted(rights, proposal).any(scope => scope.meets(proposal.scope))
+    and scopes.cover_all_of(granted(rights), proposal.scope)
 }
 
 pub fn verdict(rights: [Right], proposal: Proposal) -> Verdict {
@@ -223,7 +261,7 @@ pub fn verdict(rights: [Right], proposal: Proposal) -> Verdict {
   claim result == standing(rights, proposal)
 
   prove proposal.scope.has(proposal.scope.first_point())
-  if obstacles(rights, proposal, limit: 0).is_empty() { return :cleared }
+  if clear(rights, proposal) { return :cleared }
   open = openings(rights, proposal, limit: 0)
   prove if open.size > 0 { covers(open, open[0].first_point()) }
   if open.is_empty() { :blocked } else { :partial }
@@ -239,9 +277,10 @@ pub spec fn covers_barred(rights: [Right], scope: Scope, shown: [Scope]) -> Bool
 pub fn bar_only(rights: [Right], scope: Scope, shown: [Scope]) -> Bool {
   claim result == covers_barred(rights, scope, shown)
 
-  unseen = scopes.remainder(scope, allowed: embargoed(rights), blocked: shown, limit: 0)
+  unseen =
+    scopes.remainder(scope, allowed: embargoed(rights), blocked: scopes.lend(shown), limit: 0)
   prove if unseen.size > 0 { covers(unseen, unseen[0].first_point()) }
-  unseen.is_empty() and scopes.cover_all_of(granted(rights, scope) + shown, scope)
+  unseen.is_empty() and scopes.cover_all_of(granted(rights) + scopes.lend(shown), scope)
 }
 
 // Whether some of the scope is granted and isn't embargoed. This may be asked of each of a
@@ -265,7 +304,7 @@ pub fn leave_part_of(rights: [Right], scope: Scope) -> Bool {
     left = scopes.cut_out(left, right.scope)
     if left.is_empty() { return false }
     if scopes.are_tangled(left) {
-      open = scopes.remainder(scope, granted(rights, scope), embargoed(rights), limit: 0)
+      open = scopes.remainder(scope, granted(rights), embargoed(rights), limit: 0)
       prove if open.size > 0 { covers(open, open[0].first_point()) }
       return not open.is_empty()
     }

@@ -141,9 +141,22 @@ pub fn Scope.is_within(self, other: Scope) -> Bool {
     and @places.all(span => span.is_within(other.places))
 }
 
+// A picture's rights may take most of the memory that a request has, so they're lent and not
+// copied.
+pub fn lend(scopes: [Scope]) -> List<read Scope> {
+  claim every point: Point { covers(result, point) == covers(scopes, point) }
+
+  scopes.map(scope => scope)
+}
+
 // Returns the parts of `wanted` that are in one of the `allowed` scopes and in none of the
 // `blocked` ones. It may stop early once it has more than `limit` of them.
-pub fn remainder(wanted: Scope, allowed: [Scope], blocked: [Scope], limit: Size) -> List<Scope> {
+pub fn remainder(
+  wanted: Scope,
+  allowed: [read Scope],
+  blocked: [read Scope],
+  limit: Size,
+) -> List<Scope> {
   claim every point: Point {
     if covers(result, point) { remains(wanted, allowed, blocked, point) }
   }
@@ -152,17 +165,19 @@ pub fn remainder(wanted: Scope, allowed: [Scope], blocked: [Scope], limit: Size)
     if result.size <= limit and remains(wanted, allowed, blocked, point) { covers(result, point) }
   }
 
+  allowed_then = at_same_time(allowed, wanted)
+  blocked_then = at_same_time(blocked, wanted)
   var found = List<Scope>()
   for territory in wanted.places {
     part = wanted.in_places([territory])
-    found.append(remainder_in_span(part, allowed, blocked, limit - found.size))
+    found.append(remainder_in_span(part, allowed_then, blocked_then, limit - found.size))
     if found.size > limit { return found }
   }
 
   found
 }
 
-pub fn cover_all_of(scopes: [Scope], wanted: Scope) -> Bool {
+pub fn cover_all_of(scopes: [read Scope], wanted: Scope) -> Bool {
   claim result == every point: Point {
     if wanted.has(point) { covers(scopes, point) }
   }
@@ -176,8 +191,8 @@ pub fn cover_all_of(scopes: [Scope], wanted: Scope) -> Bool {
 // that reach it, so many small territories cost little more than a few large ones.
 fn remainder_in_span(
   wanted: Scope,
-  allowed: [Scope],
-  blocked: [Scope],
+  allowed: [read Scope],
+  blocked: [read Scope],
   limit: Size,
 ) -> List<Scope> {
   require wanted.places.size == 1
@@ -190,8 +205,8 @@ fn remainder_in_span(
   }
 
   strip = wanted.places[0]
-  allowed_here = cut_to(allowed, wanted)
-  blocked_here = cut_to(blocked, wanted)
+  allowed_here = reaching(allowed, strip)
+  blocked_here = reaching(blocked, strip)
   edge = middle_edge(blocked_here, strip, middle_edge(allowed_here, strip, none))
     else return remainder_in_strip(wanted, allowed_here, blocked_here, strip)
 
@@ -202,18 +217,27 @@ fn remainder_in_span(
   remainder(halves, allowed_here, blocked_here, limit)
 }
 
-fn cut_to(scopes: [Scope], wanted: Scope) -> List<Scope> {
+// Returns the scopes that share a day and a medium with `wanted`.
+fn at_same_time(scopes: [read Scope], wanted: Scope) -> List<read Scope> {
+  from scopes
   claim every point: Point {
-    covers(result, point) == (wanted.has(point) and covers(scopes, point))
+    if wanted.has(point) { covers(result, point) == covers(scopes, point) }
   }
 
-  var found = List<Scope>()
-  for scope in scopes {
-    if wanted.overlap(scope) is some(part) { found.push(part) }
-  }
-
-  found
+  scopes.filter(scope => {
+    scope.days.meets(wanted.days) and scope.media.any(medium => wanted.media.has(medium))
+  })
 }
+
+fn reaching(scopes: [read Scope], strip: Span) -> List<read Scope> {
+  claim every point: Point {
+    if is_in(point.place, strip) { covers(result, point) == covers(scopes, point) }
+  }
+
+  scopes.filter(scope => scope.reaches(strip))
+}
+
+fn Scope.reaches(self, strip: Span) -> Bool { @places.any(span => span.meets(strip)) }
 
 pub spec fn remains(wanted: Scope, allowed: [Scope], blocked: [Scope], point: Point) -> Bool {
   wanted.has(point) and covers(allowed, point) and not covers(blocked, point)
@@ -228,7 +252,7 @@ spec fn is_uniform(scopes: [Scope], start: Int, end: Int) -> Bool {
 
 // Of `so_far` and the places inside the strip where a scope begins or ends, returns the one that's
 // nearest to its middle.
-fn middle_edge(scopes: [Scope], strip: Span, so_far: Int?) -> Int? {
+fn middle_edge(scopes: [read Scope], strip: Span, so_far: Int?) -> Int? {
   require if so_far is some(edge) { strip.start < edge < strip.end }
   claim if result is some(edge) { strip.start < edge < strip.end }
   claim if result is none {
@@ -258,8 +282,8 @@ fn nearer(target: Int, first: Int, second: Int?) -> Int {
 // Within a uniform strip and one medium, only the days are left to work out.
 fn remainder_in_strip(
   wanted: Scope,
-  allowed: [Scope],
-  blocked: [Scope],
+  allowed: [read Scope],
+  blocked: [read Scope],
   strip: Span,
 ) -> List<Scope> {
   proved require is_uniform(allowed, strip.start, strip.end)
@@ -300,7 +324,7 @@ fn scopes_in_strip(strip: Span, medium: Medium, periods: [Span]) -> List<Scope> 
 }
 
 // Returns the days on which the scopes cover this medium in a uniform strip.
-fn days_in_strip(scopes: [Scope], strip: Span, medium: Medium) -> List<Span> {
+fn days_in_strip(scopes: [read Scope], strip: Span, medium: Medium) -> List<Span> {
   proved require is_uniform(scopes, strip.start, strip.end)
   claim every point: Point {
     if is_in(point.place, strip) and point.medium == medium {

@@ -13,8 +13,8 @@ test "several scopes can cover together what none covers alone" {
     print_scope((2, 9), (-3, 5)),
     print_scope((1, 4), (5, 10)),
   ]
-  expect remainder(wanted, [wanted], pieces, 100).is_empty()
-  expect remainder(wanted, [wanted], pieces[..2], 100) == [print_scope((2, 4), (5, 10))]
+  expect remainder(wanted, [wanted], lend(pieces), 100).is_empty()
+  expect remainder(wanted, [wanted], lend(pieces[..2]), 100) == [print_scope((2, 4), (5, 10))]
 }
 
 test "what remains is allowed and isn't blocked" {
@@ -36,7 +36,7 @@ test "scopes in different media don't meet" {
 
 test "the subtraction stops once it's over the limit" {
   allowed = List.filled_by(50, i => print_scope((2 * i, 2 * i + 1), (0, 10)))
-  expect remainder(print_scope((0, 100), (0, 10)), allowed, [], 3).size == 4
+  expect remainder(print_scope((0, 100), (0, 10)), lend(allowed), [], 3).size == 4
 }
 
 test "a hole in the middle of a scope leaves the days, media and places around it" {

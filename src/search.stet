@@ -77,7 +77,7 @@ fn Search.hits(self, state: State, proposal: Proposal) -> List<Hit> {
 
     (name, picture) = (row.key(), row.value())
     if not @tags.all(tag => picture.tags.has(tag)) { continue }
-    verdict = rights.verdict(state.register.rights_of(name), proposal)
+    verdict = rights.verdict(state.register.rights_for(name, proposal), proposal)
     if @shows(verdict) { hits.push(Hit { name, verdict }) }
     if hits.size > page_size { break }
   }

@@ -77,7 +77,7 @@ pub fn check(state: State, picture: Name, proposal: Proposal) -> Reply {
   }
 
   claim if succeeds {
-    explanation = explain_check(state.register.rights_of(picture), picture, proposal)
+    explanation = explain_check(state.register.rights_for(picture, proposal), picture, proposal)
     verdict = rights.standing(rights_held, proposal).name
     result.rows == explanation.rows(state.atlas)
       and result.status
@@ -85,27 +85,30 @@ pub fn check(state: State, picture: Name, proposal: Proposal) -> Reply {
   }
 
   state.catalog.check_exists(picture)
-  held = state.register.rights_of(picture)
+  held = state.register.rights_for(picture, proposal)
+  verdict = rights.verdict(held, proposal)
   explanation = explain_check(held, picture, proposal)
-  reply.ok(explanation.summary(rights.verdict(held, proposal).name), explanation.rows(state.atlas))
+  reply.ok(explanation.summary(verdict.name), explanation.rows(state.atlas))
 }
 
-pub fn explain_check(held: [Right], picture: Name, proposal: Proposal) -> Explanation {
+pub fn explain_check(take held: List<Right>, picture: Name, proposal: Proposal) -> Explanation {
   // **Explanations.** All that it says is true, and it leaves nothing out unless it's cut short.
   claim every name: Name, point: Point, reason: Reason? {
-    is_true = name == picture and rights.stands(held, proposal, point, reason)
+    is_true = name == picture and rights.stands(old held, proposal, point, reason)
     if result.says(name, point, reason) { is_true } else { result.is_cut_short or not is_true }
   }
 
   claim if result.is_cut_short {
     result.findings.size == 1_000
-      or rights.obstacles(held, proposal, 20_000).size > 20_000
-      or rights.openings(held, proposal, 20_000).size > 20_000
+      or rights.obstacles(old held, proposal, 20_000).size > 20_000
+      or rights.openings(old held, proposal, 20_000).size > 20_000
   }
 
+  // The openings are found first, so that the obstacles can take the rights' memory.
+  openings = rights.openings(held, proposal, explain.max_pieces)
   var explanation = Explanation()
   explanation.add_obstacles(picture, rights.obstacles(held, proposal, explain.max_pieces))
-  explanation.add_openings(picture, rights.openings(held, proposal, explain.max_pieces))
+  explanation.add_openings(picture, openings)
   explanation
 }
 
@@ -167,7 +170,7 @@ pub fn review(state: State, customer: Name, selection: [Pick]) -> Reply {
 
   rows = selection.map(pick => {
     proposal = pick.proposal(customer)
-    verdict = rights.verdict(state.register.rights_of(pick.picture), proposal)
+    verdict = rights.verdict(state.register.rights_for(pick.picture, proposal), proposal)
     "{pick.picture} {verdict.name} {notation.terms_text(state.atlas, proposal)}"
   })
 

@@ -17,6 +17,8 @@ pub fn Span.has(self, n: Int) -> Bool {
   @start <= n < @end
 }
 
+pub fn Span.meets(self, other: Span) -> Bool { @start < other.end and other.start < @end }
+
 // Returns the numbers that are in both spans.
 pub fn Span.overlap(self, other: Span) -> Span? {
   claim every n: Int {
@@ -47,6 +49,7 @@ pub fn overlaps(first: [Span], second: [Span]) -> List<Span> {
     }
   }
 
+  found.shrink_to_fit()  // A request may hold thousands of these.
   found
 }
 

@@ -24,9 +24,10 @@ pub proof fn refusals_match(first: State, second: State, customer: Name, picks: 
   if picks.last() is some(last) {
     refusals_match(first, second, customer, picks[..picks.size - 1])
     register.held_look_alike(first.register, second.register, customer, last.picture)
-    if first.register.rights_of(last.picture) returns a
-        and second.register.rights_of(last.picture) returns b {
-      rights.restrict_alike(a, b, last.proposal(customer))
+    proposal = last.proposal(customer)
+    if first.register.rights_for(last.picture, proposal) returns a
+        and second.register.rights_for(last.picture, proposal) returns b {
+      rights.restrict_alike(a, b, proposal)
     }
   }
 }

@@ -20,9 +20,10 @@ pub proof fn stand_alike(first: [Right], second: [Right], proposal: Proposal) {
   claim standing(first, proposal) == standing(second, proposal)
 }
 
-// All that `obstacles` and `openings` read of the rights is these two.
+// All that `obstacles` and `openings` read of the rights is these three.
 pub proof fn restrict_alike(first: List<Right>, second: List<Right>, proposal: Proposal) {
   require all_look_alike(first, second, proposal.customer)
   claim restrictions(first, proposal) == restrictions(second, proposal)
-  claim granted(first, proposal.scope) == granted(second, proposal.scope)
+  claim restricted(first, proposal) == restricted(second, proposal)
+  claim granted(first) == granted(second)
 }
