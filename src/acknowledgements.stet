@@ -45,7 +45,7 @@ fn bars_anew(scope: Scope, earlier: [Right], use: Scope) -> Bool {
     scope.has(point) and use.has(point) and not rights.is_barred(earlier, point)
   }
 
-  scope.overlap(use) is some(both) and rights.leave_part_of(earlier, both)
+  rights.leave_part_of(earlier, scope, [use])[0]
 }
 
 // Whether the use with this key and scope has an acknowledgement that hasn't been cancelled.

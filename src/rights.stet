@@ -98,8 +98,10 @@ pub spec fn is_partly_barred(rights: [Right], scope: Scope) -> Bool {
   any point: Point { scope.has(point) and is_barred(rights, point) }
 }
 
-pub spec fn is_partly_unbarred(rights: [Right], scope: Scope) -> Bool {
-  any point: Point { scope.has(point) and not is_barred(rights, point) }
+pub spec fn is_partly_unbarred(rights: [Right], scope: Scope, use: Scope) -> Bool {
+  any point: Point {
+    scope.has(point) and use.has(point) and not is_barred(rights, point)
+  }
 }
 
 pub spec fn reports(obstacles: [Obstacle], point: Point, reason: Reason) -> Bool {
@@ -283,32 +285,10 @@ pub fn bar_only(rights: [Right], scope: Scope, shown: [Scope]) -> Bool {
   unseen.is_empty() and scopes.cover_all_of(granted(rights) + scopes.lend(shown), scope)
 }
 
-// Whether some of the scope is granted and isn't embargoed. This may be asked of each of a
-// picture's uses, and `openings` is too slow for that, since it takes each territory by itself.
-pub fn leave_part_of(rights: [Right], scope: Scope) -> Bool {
-  claim result == is_partly_unbarred(rights, scope)
+// Says for each use whether it has a part in the scope that's granted and isn't embargoed.
+pub fn leave_part_of(rights: [Right], scope: Scope, uses: [Scope]) -> List<Bool> {
+  claim result.size == uses.size
+  claim every at, use in uses { result[at] == is_partly_unbarred(rights, scope, use) }
 
-  // These are the usual reasons, and finding them needs no cutting.
-  if rights.any(right => right.kind is :embargo and scope.is_within(right.scope)) { return false }
-  if not rights.any(right => right.kind is :grant and right.scope.meets(scope)) { return false }
-
-  var left: List<Scope> = [scope]
-  for at, right in rights {
-    invariant every point: Point {
-      covers(left, point)
-        == (scope.has(point)
-          and not any done in rights[..at] { done.kind is :embargo and done.scope.has(point) })
-    }
-
-    if right.kind is not :embargo or not right.scope.meets(scope) { continue }
-    left = scopes.cut_out(left, right.scope)
-    if left.is_empty() { return false }
-    if scopes.are_tangled(left) {
-      open = scopes.remainder(scope, granted(rights), embargoed(rights), limit: 0)
-      prove if open.size > 0 { covers(open, open[0].first_point()) }
-      return not open.is_empty()
-    }
-  }
-
-  rights.any(right => right.kind is :grant and left.any(piece => piece.meets(right.scope)))
+  scopes.meet_remainder(uses, scope, granted(rights), embargoed(rights))
 }

@@ -64,14 +64,14 @@ test "a part is left only where there's a grant and no embargo, however tangled 
   scope = on_web(:grant, [(0, 1_000)], (0, 400)).scope
   alternate = List.filled_by(100, i => (2 * i + 1, 2 * i + 2))
   var held = List.filled_by(each(0, 150), i => on_web(:embargo, alternate, (2 * i, 2 * i + 1)))
-  expect not leave_part_of(held, scope)
+  expect not leave_part_of(held, scope, [scope])[0]
 
   held.push(on_web(:grant, [(0, 2_000)], (0, 300)))
   held.push(on_web(:embargo, [(1, 1_000)], (0, 300)))
   held.push(on_web(:embargo, [(0, 1)], (0, 299)))
   held.push(on_web(:deal("globe"), [(0, 1_000)], (0, 400)))
-  expect leave_part_of(held, scope)
+  expect leave_part_of(held, scope, [scope])[0]
 
   held.push(on_web(:embargo, [(0, 1)], (299, 300)))
-  expect not leave_part_of(held, scope)
+  expect not leave_part_of(held, scope, [scope])[0]
 }

@@ -340,3 +340,92 @@ fn days_in_strip(scopes: [read Scope], strip: Span, medium: Medium) -> List<Span
     }
   )
 }
+
+// ## Many uses at once
+
+pub spec fn has_remains(use: Scope, wanted: Scope, allowed: [Scope], blocked: [Scope]) -> Bool {
+  any point: Point { use.has(point) and remains(wanted, allowed, blocked, point) }
+}
+
+// Says for each use whether it overlaps what `remainder` would return. That can be millions of
+// pieces, so they're never listed, and the uses share one pass over the places.
+pub fn meet_remainder(
+  uses: [Scope],
+  wanted: Scope,
+  allowed: [read Scope],
+  blocked: [read Scope],
+) -> List<Bool> {
+  claim result.size == uses.size
+  claim every at, use in uses { result[at] == has_remains(use, wanted, allowed, blocked) }
+
+  everyone = List.filled_by(uses.size, at => Int(at))
+  var found = List.filled(uses.size, false)
+  for strip in wanted.places {
+    mark_in_span(edit found, uses, everyone, wanted, allowed, blocked, strip)
+  }
+
+  found
+}
+
+// Halves the places as `remainder_in_span` does, for as long as some suspect may overlap what
+// remains of them.
+fn mark_in_span(
+  edit found: List<Bool>,
+  uses: [Scope],
+  suspects: [Int],
+  wanted: Scope,
+  allowed: [read Scope],
+  blocked: [read Scope],
+  strip: Span,
+) {
+  var left = suspects.filter(at => not found[at] and uses[at].reaches(strip))
+  if left.is_empty() { return }
+
+  allowed_here = reaching(allowed, strip)
+  blocked_here = reaching(blocked, strip)
+  left = may_remain(uses, left, wanted, allowed_here, blocked_here, strip)
+  edge = middle_edge(blocked_here, strip, middle_edge(allowed_here, strip, none)) else {
+    for at in left { found[at] = true }
+
+    return
+  }
+
+  for half in [Span { start: strip.start, end: edge }, Span { start: edge, end: strip.end }] {
+    // allow(may-not-terminate): two cuts halve the span or use up its edges, so this stays shallow
+    mark_in_span(edit found, uses, left, wanted, allowed_here, blocked_here, half)
+  }
+}
+
+// Returns the suspects that have a medium and a day which is allowed somewhere in the strip, and
+// which no scope blocks all across it.
+fn may_remain(
+  uses: [Scope],
+  suspects: [Int],
+  wanted: Scope,
+  allowed: [read Scope],
+  blocked: [read Scope],
+  strip: Span,
+) -> List<Int> {
+  across = blocked.filter(scope => {
+    scope.places.any(span => span.start <= strip.start and strip.end <= span.end)
+  })
+
+  open = wanted.media.map(medium => {
+    gaps = wanted.days.without(days_in(allowed, medium))
+    wanted.days.without(gaps + days_in(across, medium))
+  })
+
+  suspects.filter(at => uses[at].has_day_in(wanted.media, open))
+}
+
+fn Scope.has_day_in(self, media: [Medium], open: [List<Span>]) -> Bool {
+  for at, medium in media {
+    if @media.has(medium) and @days.meets_any(open[at]) { return true }
+  }
+
+  false
+}
+
+fn days_in(scopes: [read Scope], medium: Medium) -> List<Span> {
+  scopes.filter_map(scope => if scope.media.has(medium) { some(scope.days) } else { none })
+}

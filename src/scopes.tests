@@ -1,3 +1,5 @@
+import random
+
 fn print_scope(places: (Int, Int), days: (Int, Int)) -> Scope {
   Scope {
     places: [Span { start: places.0, end: places.1 }],
@@ -49,4 +51,26 @@ test "a hole in the middle of a scope leaves the days, media and places around i
     Scope { ..print_scope((0, 4), (3, 5)), media: [:web] },
     print_scope((0, 2), (3, 5)),
   ]
+}
+
+fn any_span(edit rng: random.Rng, width: Int) -> Span {
+  start = rng.below(12)
+  Span { start, end: start + 1 + rng.below(width) }
+}
+
+fn any_scope(edit rng: random.Rng, width: Int) -> Scope {
+  choices: List<List<Medium>> = [[:print], [:web], [:print, :web]]
+  places = List.filled_by(1 + rng.below(3), _ => any_span(edit rng, width))
+  Scope { places, media: choices[rng.below(3)], days: any_span(edit rng, width) }
+}
+
+test "uses that are judged together overlap the remainder just when they do one at a time" {
+  var rng = random.new(each(0..200))
+  wanted = any_scope(edit rng, 12)
+  allowed = List.filled_by(rng.below(8), _ => any_scope(edit rng, 12))
+  blocked = List.filled_by(rng.below(12), _ => any_scope(edit rng, 6))
+  uses = List.filled_by(20, _ => any_scope(edit rng, 6))
+  pieces = remainder(wanted, lend(allowed), lend(blocked), 10_000)
+  expect meet_remainder(uses, wanted, lend(allowed), lend(blocked))
+    == uses.map(use => pieces.any(piece => piece.meets(use)))
 }

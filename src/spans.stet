@@ -81,16 +81,37 @@ pub fn meet(first: [Span], second: [Span]) -> Bool {
   false
 }
 
+pub spec fn are_in_order(spans: [Span]) -> Bool {
+  every j in 0..spans.size {
+    every i in 0..j { spans[i].end <= spans[j].start }
+  }
+}
+
+pub fn Span.meets_any(self, spans: [Span]) -> Bool {
+  proved require are_in_order(spans)
+  claim result == any n: Int { is_in(n, self) and is_in_any(n, spans) }
+
+  next = spans.get(spans.partition_point(span => span.end <= @start)) else return false
+  prove if next.start < @end {
+    is_in(max(next.start, @start), self) and is_in_any(max(next.start, @start), spans)
+  }
+
+  next.start < @end
+}
+
 // Returns what's left of the span, in order and in as few pieces as possible.
 pub fn Span.without(self, holes: [Span]) -> List<Span> {
   claim every n: Int {
     is_in_any(n, result) == (is_in(n, self) and not is_in_any(n, holes))
   }
 
+  claim are_in_order(result)
+
   in_order = holes.sorted_by(hole => hole.start)
   var left = List<Span>(), next = @start
   for at, hole in in_order {
     invariant next >= @start
+    invariant are_in_order(left) and every piece in left { piece.end <= next }
     invariant every n: Int {
       if n >= next { not is_in_any(n, in_order[..at]) }
     }
