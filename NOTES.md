@@ -16,7 +16,7 @@ None.
 10. While any part of my use is barred, it's among my notices, unless I was shown all of that part and have acknowledged it since it was last pulled.
 11. Only I can acknowledge my use. A confirmed acknowledgement survives a crash, and permits nothing.
 12. Notices tell me nothing of another customer's uses or acknowledgements.
-13. No number of acknowledgements keeps EMBARGO, REDATE or REVOKE from working, even when the store is full.
+13. No number of uses, acknowledgements or earlier REDATEs keeps EMBARGO, REDATE or REVOKE from working, even when the store is full.
 14. A day that's in both an embargo's old period and its new one is never free of it, even for a moment. A confirmed REDATE survives a crash.
 15. REDATE changes no other right, and no command alters a grant, a deal, a use, or an embargo's territories or media.
 16. A commit that I send again under the same name leaves none of that order's uses in my selection.

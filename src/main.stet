@@ -17,6 +17,7 @@ import ./privacy  // so that its claims are proved
 import ./register { Register }
 import ./state { database }
 import ./talk
+import ./upgrade
 
 // Only the staff's commands change pictures, territories and rights, or list who uses a picture.
 claim never uses Catalog.add except [talk.respond_to_staff]
@@ -35,8 +36,9 @@ claim never uses Register.uses except [notices.list]
 claim never uses notices.list except [talk.respond_to_viewer]
 claim never uses notices.show except [talk.respond_to_viewer]
 
-// Only ACK acknowledges a use.
-claim never uses Acknowledgements.add except [notices.acknowledge]
+// Only ACK acknowledges a use. The upgrade just moves what an earlier release saved.
+claim never uses Acknowledgements.add except [notices.acknowledge, upgrade.move]
+claim never uses upgrade.move except [upgrade.run]
 claim never uses notices.acknowledge except [talk.respond_to_customer]
 
 data Options is cli.Cli {
@@ -64,6 +66,7 @@ fn main() {
   accounts = access.read_accounts()
   data: Path = options.data?.path() else "data"
   with saved_state.Store = database.open_in(data, saved_state.Options {}) {
+    upgrade.run()
     database.upkeep().run(() => serve(options.listen, accounts))
   }
 }

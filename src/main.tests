@@ -1166,7 +1166,7 @@ test "revoking a grant pulls the uses that no other covers, and revoking a use e
   })
 }
 
-test "a recall of many acknowledgements survives a crash, and doesn't cancel a later one" {
+test "cancelling many acknowledgements survives a crash, and doesn't cancel a later one" {
   with_uses(() => {
     aare = pull_many_uses()
     send_all("desk", ["REVOKE aare 106"])

@@ -81,6 +81,7 @@ fn pulled_uses(state: State, viewer: Viewer, after: RightId) -> List<Entry> {
     (picture, id) = row.key()
     if id <= after { continue }
     if lowest.get(listings.page_size) is some(extra) and extra.id < id { continue }
+    if state.acknowledgements.has((picture, id)) { continue }  // That's quicker than judging it.
     entry = Entry { picture, id, right: row.value() }
     prove state.register.has_entry(entry) and viewer.may_see(entry.right)
     if standings.judge(state, entry) is :pulled { keep_if_low(edit lowest, entry) }

@@ -11,7 +11,6 @@ import ./queries
 import ./register { Entry, Key, Pick, RightId }
 import ./rejection { Rejection }
 import ./rights { Proposal }
-import ./scopes { Scope }
 import ./search { Page, Search }
 import ./sessions { Session }
 import ./standings
@@ -28,9 +27,9 @@ spec fn look_alike(first: State, second: State, viewer: Name) -> Bool {
   identical(first.catalog, second.catalog)
     and identical(first.atlas, second.atlas)
     and first.register.looks_like(second.register, viewer)
-    and every key: Key, scope: Scope {
+    and every key: Key {
       is_rivals(first, key, viewer)
-        or first.acknowledgements.stands(key, scope) == second.acknowledgements.stands(key, scope)
+        or first.acknowledgements.stands(key) == second.acknowledgements.stands(key)
     }
 }
 

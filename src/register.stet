@@ -418,6 +418,17 @@ pub fn Register.embargo_scope(self, picture: Name, id: RightId) -> Scope {
   scope
 }
 
+// For a number that has been acknowledged.
+pub fn Register.use_scope(self, picture: Name, id: RightId) -> Scope {
+  claim @entry_at((picture, id)) is some(use)
+    and use.right.kind is :use(_, _, _)
+    and use.right.scope == result
+
+  some(Right { kind: :use(_, _, _), scope }) =
+    @rows.get((picture, id)) else panic("an acknowledgement is removed with its use")
+  scope
+}
+
 pub spec fn Register.has_entry(self, entry: Entry) -> Bool {
   @rows.row((entry.picture, entry.id)) == some(entry.right)
 }

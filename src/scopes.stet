@@ -44,6 +44,9 @@ fn Scope.in_places(self, take places: List<Span>) -> Scope {
 
 pub fn Scope.on_days(self, days: Span) -> Scope { Scope { ..self, days } }
 
+// Roughly how much memory it takes, with what it's usually kept in.
+pub fn Scope.bytes_held(self) -> Int { 150 + 16 * @places.size }
+
 // Returns what's in both scopes.
 pub fn Scope.overlap(self, other: Scope) -> Scope? {
   claim every point: Point {

@@ -8,7 +8,7 @@ import ./register { Pick }
 import ./rejection { Rejection }
 import ./reply { Reply }
 import ./rights { Proposal, Reason, Right }
-import ./scopes { Point, Scope }
+import ./scopes { Point }
 import ./search { Search }
 import ./state { State }
 
@@ -27,11 +27,9 @@ pub fn Session.new(customer: Name) -> Session { Session { customer } }
 
 // Roughly how much memory the selection and the last notice take.
 pub fn Session.bytes_held(self) -> Int {
-  bytes_in_notice = if @last_notice is some(notice) { notice.barred.sum(bytes_in) } else { 0 }
-  bytes_in_notice + @selection.sum(pick => bytes_in(pick.scope))
+  in_notice = @last_notice?.barred.sum(scope => scope.bytes_held()) else 0
+  in_notice + @selection.sum(pick => pick.scope.bytes_held())
 }
-
-fn bytes_in(scope: Scope) -> Int { 200 + 16 * scope.places.size }
 
 // Returns the terms that a WANT asks for, and its reply.
 pub fn want(

@@ -12,20 +12,12 @@ pub spec fn of(state: State, use: Entry) -> Standing {
     return :cleared
   }
 
-  if state.acknowledgements.stands((use.picture, use.id), use.right.scope) {
-    :acknowledged
-  } else {
-    :pulled
-  }
+  if state.acknowledgements.stands((use.picture, use.id)) { :acknowledged } else { :pulled }
 }
 
 pub fn judge(state: State, use: Entry) -> Standing {
   claim result == of(state, use)
 
   if not state.register.bars_part_of(use.picture, use.right.scope) { return :cleared }
-  if state.acknowledgements.has((use.picture, use.id), use.right.scope) {
-    :acknowledged
-  } else {
-    :pulled
-  }
+  if state.acknowledgements.has((use.picture, use.id)) { :acknowledged } else { :pulled }
 }

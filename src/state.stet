@@ -4,6 +4,7 @@ import server/store
 import ./acknowledgements { Acknowledgements }
 import ./atlas { Atlas }
 import ./catalog { Catalog }
+import ./old_acknowledgements { OldAcknowledgements }
 import ./register { Key, Register }
 import ./rights
 import ./scopes { Point }
@@ -13,9 +14,13 @@ pub data State {
   atlas: Atlas = Atlas(),
   register: Register = Register(),
   acknowledgements: Acknowledgements = Acknowledgements(),
+  old_acknowledgements: OldAcknowledgements = OldAcknowledgements(),
 }
 
-pub State is store.Tables
+pub State is store.Tables {
+  acknowledgements as "acknowledged"
+  old_acknowledgements as "acknowledgements"
+}
 
 pub const database = saved_state.Database<State>.new()
 
@@ -56,7 +61,7 @@ pub spec fn State.is_sound(self) -> Bool {
 }
 
 pub spec fn State.is_acknowledged(self, key: Key) -> Bool {
-  @register.entry_at(key) is some(use) and @acknowledgements.stands(key, use.right.scope)
+  @register.entry_at(key) is not none and @acknowledgements.stands(key)
 }
 
 pub spec fn State.cancels_just_the_pulled(self, before: State) -> Bool {

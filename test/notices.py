@@ -117,7 +117,7 @@ def pull_again_when_memory_is_full():
     desk.timed(f"EMBARGO {name} world all {day(999)}", 0, "OK 5003 overlaps 5 uses")
     desk.timed("NOTICES", 5, "OK end")
 
-    # This is the largest that an embargo and its recall can be.
+    # This is the largest that an embargo can be.
     desk.timed(f"EMBARGO {name} {scattered(0)} all {day(500)}..", 0, "OK 5004 overlaps 2,500 uses")
     assert Client("paper0").ask("NOTICES")[0][0].startswith("502 ")
     desk.timed(f"REVOKE {name} 1", 0, "OK")

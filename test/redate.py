@@ -36,7 +36,7 @@ def run(data, name, others):
     on_new_server(data, lambda: redate_when_memory_is_full(name, others), STET_MEMORY=str(32 << 20))
 
 
-# A short name frees the least room for a recall, and a long one takes the most memory.
+# A long name takes the most memory.
 run("wide", "n", [scattered(n) for n in range(20)])
 run("narrow", "n", LEAVES[-198:])
 run("tangled", "n" * 64, [scattered(n) for n in range(198)])
