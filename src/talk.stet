@@ -13,7 +13,7 @@ import ./edits
 import ./names { Name }
 import ./notices { Notice }
 import ./orders { Outcome }
-import ./protocol { CustomerRequest, StaffRequest, ViewerRequest }
+import ./protocol { CustomerRequest, Edit, StaffRequest, ViewerRequest }
 import ./queries
 import ./register { Pick, RightId }
 import ./rejection { Rejection }
@@ -26,6 +26,7 @@ import ./state { database, State }
 const max_login_size = 1_024
 const max_line_size = 16_384
 const max_read_time = 30s
+const max_wait_for_memory = 60s  // longer than any read may take
 const send_size = 8_192
 
 // An editor may think for a while, and a selection ends with its connection.
@@ -197,7 +198,20 @@ fn respond_to_staff(accounts: Accounts, request: StaffRequest) -> Reply {
     :edit_data(command) => {
       // A deal for a misspelled customer would shut out the very one that it was meant for.
       if command is :deal(_, customer, _) { accounts.check_customer_exists(customer) }
-      change(state => edits.run(edit state, command), is_urgent: edits.is_urgent(command))
+      run_edit(command)
+    }
+  }
+}
+
+// Other clients' reads may have the memory that an urgent change needs, but not for long.
+fn run_edit(command: Edit) -> Reply {
+  is_urgent = edits.is_urgent(command)
+  deadline = Clock.monotonic() + max_wait_for_memory
+  loop {
+    return change(state => edits.run(edit state, command), is_urgent) catch reason {
+      may_wait = is_urgent and reason.code is :busy and Clock.monotonic() < deadline
+      if not may_wait or tasks.sleep(20ms) is not :woke { fail reason }
+      continue
     }
   }
 }
