@@ -262,7 +262,19 @@ fn Atlas.names_within(self, name: Name, places: [Span]) -> List<Name> {
     }
   }
 
-  territory = @part(name)
+  // A territory may have 2,000 parts, so its row isn't copied.
+  @territories.read(name, territory => @names_in(name, territory, places))
+    else @names_in(name, @part(name), places)
+}
+
+fn Atlas.names_in(self, name: Name, territory: Territory, places: [Span]) -> List<Name> {
+  proved require @entry(name) == some(territory)
+  claim if @is_valid() {
+    every place: Int {
+      @any_has_place(result, place) == (is_in_any(place, places) and @has_place(name, place))
+    }
+  }
+
   inside = spans.overlaps([territory.places], places)
   if inside.is_empty() { return [] }
   if inside == [territory.places] { return [name] }

@@ -5,7 +5,7 @@ import ./notation
 import ./rejection { Rejection }
 import ./reply { Reply }
 import ./rights { Obstacle, Reason, reports }
-import ./scopes { covers, Medium, Point, Scope }
+import ./scopes { covers, Medium, Piece, Point, Scope }
 import ./spans { is_in, is_in_any, Span }
 
 // Clearance yields small pieces, and many of them usually join into one row.
@@ -67,21 +67,23 @@ pub fn Explanation.refusal(self, atlas: Atlas) -> Reply {
 pub fn Explanation.is_full(self) -> Bool { @is_cut_short and @findings.size == max_rows }
 
 // For both of these, the pieces are complete, or come from a call whose limit was `max_pieces`.
-pub fn Explanation.add_openings(edit self, picture: Name, openings: [Scope]) {
+pub fn Explanation.add_openings(edit self, picture: Name, take openings: List<Piece>) {
   claim every name: Name, point: Point, reason: Reason? {
     @adds(
       old self,
       name,
       point,
       reason,
-      name == picture and reason is none and covers(openings, point),
+      name == picture and reason is none and scopes.hold(old openings, point),
     )
   }
 
-  claim @counts(old self, openings.size)
+  claim @counts(old self, old openings.size)
 
   if openings.size > max_pieces { @is_cut_short = true }
-  @add_findings(picture, none, scopes.lend(openings.first_items(max_pieces)))
+  openings.truncate(max_pieces)
+  pieces = scopes.of(openings)
+  @add_findings(picture, none, scopes.lend(pieces))
 }
 
 pub fn Explanation.add_obstacles(edit self, picture: Name, obstacles: [Obstacle]) {
@@ -171,7 +173,8 @@ fn Explanation.add_findings(edit self, picture: Name, reason: Reason?, pieces: [
   claim @counts(old self, 0)
 
   // One period is joined at a time, which takes little memory, and stops at the last row.
-  var periods = pieces.map(piece => piece.days).sorted_by(days => (days.start, days.end))
+  var periods = pieces.map(piece => piece.days)
+  periods.sort_by(days => (days.start, days.end))
   periods.dedup()
   for days in periods {
     for scope in take joined(pieces.filter(piece => piece.days == days), days) {

@@ -1,7 +1,7 @@
-fn on_day(atlas: Atlas, day: Int) -> Scope {
-  Scope {
-    places: atlas.places_of(["world"]),
-    media: [:web],
+fn on_day(atlas: Atlas, day: Int) -> Piece {
+  Piece {
+    strip: atlas.places_of(["world"])[0],
+    medium: :web,
     days: Span { start: day, end: day + 1 },
   }
 }
@@ -21,7 +21,7 @@ test "an explanation says so if clearance may have stopped early" {
   var explanation = Explanation()
   explanation.add_obstacles("p1", List.filled(count, Obstacle {
     reason: :in_use,
-    scope: on_day(atlas, 0),
+    scope: on_day(atlas, 0).scope(),
   }))
 
   expect explanation.rows(atlas) == ["p1 in-use world web 1970-01-01..1970-01-01"]

@@ -2,7 +2,7 @@
 part privacy/rights
 
 import ./names { Name }
-import ./scopes { covers, Point, Scope }
+import ./scopes { covers, Piece, Point, Scope }
 
 pub type Kind =
   | grant                 // The agency may license the picture here.
@@ -217,9 +217,7 @@ pub fn obstacles(take rights: List<Right>, proposal: Proposal, limit: Size) -> L
 
   wanted = proposal.scope
   gaps = scopes.remainder(wanted, allowed: [wanted], blocked: granted(rights), limit: limit)
-  var found = List<Obstacle>()
-  for scope in take gaps { found.push(Obstacle { reason: :no_grant, scope }) }
-
+  var found = gaps.map(gap => Obstacle { reason: :no_grant, scope: gap.scope() })
   found.append(restrictions(rights, proposal))
   prove if found.size > 0 {
     reports(found, found[0].scope.first_point(), found[0].reason)
@@ -230,16 +228,16 @@ pub fn obstacles(take rights: List<Right>, proposal: Proposal, limit: Size) -> L
 
 // Returns the parts of the proposal that could go ahead. It may leave some out if it has more than
 // `limit`.
-pub fn openings(rights: [Right], proposal: Proposal, limit: Size) -> List<Scope> {
+pub fn openings(rights: [Right], proposal: Proposal, limit: Size) -> List<Piece> {
   claim every point: Point {
-    if covers(result, point) {
+    if scopes.hold(result, point) {
       proposal.scope.has(point) and is_usable(rights, proposal, point)
     }
   }
 
   claim every point: Point {
     if result.size <= limit and proposal.scope.has(point) and is_usable(rights, proposal, point) {
-      covers(result, point)
+      scopes.hold(result, point)
     }
   }
 
@@ -264,9 +262,8 @@ pub fn verdict(rights: [Right], proposal: Proposal) -> Verdict {
 
   prove proposal.scope.has(proposal.scope.first_point())
   if clear(rights, proposal) { return :cleared }
-  open = openings(rights, proposal, limit: 0)
-  prove if open.size > 0 { covers(open, open[0].first_point()) }
-  if open.is_empty() { :blocked } else { :partial }
+  is_open = scopes.has_remainder(proposal.scope, granted(rights), restricted(rights, proposal))
+  if is_open { :partial } else { :blocked }
 }
 
 pub spec fn covers_barred(rights: [Right], scope: Scope, shown: [Scope]) -> Bool {
@@ -279,10 +276,8 @@ pub spec fn covers_barred(rights: [Right], scope: Scope, shown: [Scope]) -> Bool
 pub fn bar_only(rights: [Right], scope: Scope, shown: [Scope]) -> Bool {
   claim result == covers_barred(rights, scope, shown)
 
-  unseen =
-    scopes.remainder(scope, allowed: embargoed(rights), blocked: scopes.lend(shown), limit: 0)
-  prove if unseen.size > 0 { covers(unseen, unseen[0].first_point()) }
-  unseen.is_empty() and scopes.cover_all_of(granted(rights) + scopes.lend(shown), scope)
+  not scopes.has_remainder(scope, allowed: embargoed(rights), blocked: scopes.lend(shown))
+    and scopes.cover_all_of(granted(rights) + scopes.lend(shown), scope)
 }
 
 // Says for each use whether it has a part in the scope that's granted and isn't embargoed.

@@ -36,12 +36,6 @@ pub spec fn Scope.first_point(self) -> Point {
   Point { place: @places[0].start, medium: @media[0], day: @days.start }
 }
 
-fn Scope.in_places(self, take places: List<Span>) -> Scope {
-  require places.size > 0
-
-  Scope { places, media: @media, days: @days }
-}
-
 pub fn Scope.on_days(self, days: Span) -> Scope { Scope { ..self, days } }
 
 // Roughly how much memory it takes, with what it's usually kept in.
@@ -152,6 +146,34 @@ pub fn lend(scopes: [Scope]) -> List<read Scope> {
   scopes.map(scope => scope)
 }
 
+// One span of places in one medium. A request may hold thousands of these, and each takes a quarter
+// of a Scope's memory.
+pub data Piece { strip: Span, medium: Medium, days: Span }
+
+pub spec fn Piece.has(self, point: Point) -> Bool {
+  is_in(point.place, @strip) and point.medium == @medium and is_in(point.day, @days)
+}
+
+pub spec fn hold(pieces: [Piece], point: Point) -> Bool {
+  any piece in pieces { piece.has(point) }
+}
+
+pub fn Piece.scope(self) -> Scope {
+  claim every point: Point { result.has(point) == @has(point) }
+
+  var scope = Scope { places: [@strip], media: [@medium], days: @days }
+  scope.places.shrink_to_fit()
+  scope
+}
+
+// This frees the pieces.
+pub fn of(take pieces: List<Piece>) -> List<Scope> {
+  claim result.size == old pieces.size
+  claim every point: Point { covers(result, point) == hold(old pieces, point) }
+
+  pieces.map(piece => piece.scope())
+}
+
 // Returns the parts of `wanted` that are in one of the `allowed` scopes and in none of the
 // `blocked` ones. It may stop early once it has more than `limit` of them.
 pub fn remainder(
@@ -159,25 +181,35 @@ pub fn remainder(
   allowed: [read Scope],
   blocked: [read Scope],
   limit: Size,
-) -> List<Scope> {
+) -> List<Piece> {
   claim every point: Point {
-    if covers(result, point) { remains(wanted, allowed, blocked, point) }
+    if hold(result, point) { remains(wanted, allowed, blocked, point) }
   }
 
   claim every point: Point {
-    if result.size <= limit and remains(wanted, allowed, blocked, point) { covers(result, point) }
+    if result.size <= limit and remains(wanted, allowed, blocked, point) { hold(result, point) }
   }
 
   allowed_then = at_same_time(allowed, wanted)
   blocked_then = at_same_time(blocked, wanted)
-  var found = List<Scope>()
-  for territory in wanted.places {
-    part = wanted.in_places([territory])
-    found.append(remainder_in_span(part, allowed_then, blocked_then, limit - found.size))
+  var found = List<Piece>()
+  for strip in wanted.places {
+    add_remainder(edit found, wanted, allowed_then, blocked_then, strip, limit)
     if found.size > limit { return found }
   }
 
   found
+}
+
+pub fn has_remainder(wanted: Scope, allowed: [read Scope], blocked: [read Scope]) -> Bool {
+  claim result == any point: Point { remains(wanted, allowed, blocked, point) }
+
+  found = remainder(wanted, allowed, blocked, limit: 0)
+  prove if found.first() is some(piece) {
+    hold(found, Point { place: piece.strip.start, medium: piece.medium, day: piece.days.start })
+  }
+
+  not found.is_empty()
 }
 
 pub fn cover_all_of(scopes: [read Scope], wanted: Scope) -> Bool {
@@ -185,39 +217,60 @@ pub fn cover_all_of(scopes: [read Scope], wanted: Scope) -> Bool {
     if wanted.has(point) { covers(scopes, point) }
   }
 
-  gaps = remainder(wanted, allowed: [wanted], blocked: scopes, limit: 0)
-  prove if gaps.size > 0 { covers(gaps, gaps[0].first_point()) }
-  gaps.is_empty()
+  not has_remainder(wanted, allowed: [wanted], blocked: scopes)
 }
 
 // Halves the places until no scope begins or ends inside them. Each half looks only at the scopes
 // that reach it, so many small territories cost little more than a few large ones.
-fn remainder_in_span(
+fn add_remainder(
+  edit found: List<Piece>,
   wanted: Scope,
   allowed: [read Scope],
   blocked: [read Scope],
+  strip: Span,
   limit: Size,
-) -> List<Scope> {
-  require wanted.places.size == 1
+) {
+  proved require wanted.has_all_of(strip)
+  claim found.size >= old found.size
   claim every point: Point {
-    if covers(result, point) { remains(wanted, allowed, blocked, point) }
+    is_due = is_in(point.place, strip) and remains(wanted, allowed, blocked, point)
+    if hold(old found, point) or (is_due and found.size <= limit) {
+      hold(found, point)
+    } else {
+      is_due or not hold(found, point)
+    }
   }
 
-  claim every point: Point {
-    if result.size <= limit and remains(wanted, allowed, blocked, point) { covers(result, point) }
-  }
-
-  strip = wanted.places[0]
   allowed_here = reaching(allowed, strip)
   blocked_here = reaching(blocked, strip)
-  edge = middle_edge(blocked_here, strip, middle_edge(allowed_here, strip, none))
-    else return remainder_in_strip(wanted, allowed_here, blocked_here, strip)
-
-  halves =
-    wanted.in_places([Span { start: strip.start, end: edge }, Span { start: edge, end: strip.end }])
+  (first, second) = halves(strip, allowed_here, blocked_here)
+    else return found.append(remainder_in_strip(wanted, allowed_here, blocked_here, strip))
 
   // allow(may-not-terminate): two cuts halve the span or use up its edges, so this stays shallow
-  remainder(halves, allowed_here, blocked_here, limit)
+  add_remainder(edit found, wanted, allowed_here, blocked_here, first, limit)
+  if found.size > limit { return }
+
+  // allow(may-not-terminate): as above
+  add_remainder(edit found, wanted, allowed_here, blocked_here, second, limit)
+}
+
+spec fn Scope.has_all_of(self, strip: Span) -> Bool {
+  every place: Int {
+    if is_in(place, strip) { is_in_any(place, @places) }
+  }
+}
+
+// Cuts the strip where one of the scopes begins or ends, if any does inside it.
+fn halves(strip: Span, allowed: [read Scope], blocked: [read Scope]) -> (Span, Span)? {
+  claim match result {
+    some((first, second)) =>
+      first.start == strip.start and first.end == second.start and second.end == strip.end
+    none =>
+      is_uniform(allowed, strip.start, strip.end) and is_uniform(blocked, strip.start, strip.end)
+  }
+
+  edge = try middle_edge(blocked, strip, middle_edge(allowed, strip, none))
+  (Span { start: strip.start, end: edge }, Span { start: edge, end: strip.end })
 }
 
 // Returns the scopes that share a day and a medium with `wanted`.
@@ -288,22 +341,18 @@ fn remainder_in_strip(
   allowed: [read Scope],
   blocked: [read Scope],
   strip: Span,
-) -> List<Scope> {
+) -> List<Piece> {
   proved require is_uniform(allowed, strip.start, strip.end)
     and is_uniform(blocked, strip.start, strip.end)
-  proved require every place: Int {
-    if is_in(place, strip) { is_in_any(place, wanted.places) }
-  }
-
+  proved require wanted.has_all_of(strip)
   claim every point: Point {
-    covers(result, point)
-      == (remains(wanted, allowed, blocked, point) and is_in(point.place, strip))
+    hold(result, point) == (remains(wanted, allowed, blocked, point) and is_in(point.place, strip))
   }
 
-  var found = List<Scope>()
+  var found = List<Piece>()
   for at, medium in wanted.media {
     invariant every point: Point {
-      covers(found, point)
+      hold(found, point)
         == (remains(wanted, allowed, blocked, point)
           and is_in(point.place, strip)
           and wanted.media[..at].has(point.medium))
@@ -311,19 +360,19 @@ fn remainder_in_strip(
 
     gaps = wanted.days.without(days_in_strip(allowed, strip, medium))
     periods = wanted.days.without(gaps + days_in_strip(blocked, strip, medium))
-    found.append(scopes_in_strip(strip, medium, periods))
+    found.append(pieces_in_strip(strip, medium, periods))
   }
 
   found
 }
 
-fn scopes_in_strip(strip: Span, medium: Medium, periods: [Span]) -> List<Scope> {
+fn pieces_in_strip(strip: Span, medium: Medium, periods: [Span]) -> List<Piece> {
   claim every point: Point {
-    covers(result, point)
+    hold(result, point)
       == (is_in(point.place, strip) and point.medium == medium and is_in_any(point.day, periods))
   }
 
-  periods.map(days => Scope { places: [strip], media: [medium], days })
+  periods.map(days => Piece { strip, medium, days })
 }
 
 // Returns the days on which the scopes cover this medium in a uniform strip.
@@ -370,7 +419,7 @@ pub fn meet_remainder(
   found
 }
 
-// Halves the places as `remainder_in_span` does, for as long as some suspect may overlap what
+// Halves the places as `add_remainder` does, for as long as some suspect may overlap what
 // remains of them.
 fn mark_in_span(
   edit found: List<Bool>,
@@ -387,13 +436,13 @@ fn mark_in_span(
   allowed_here = reaching(allowed, strip)
   blocked_here = reaching(blocked, strip)
   left = may_remain(uses, left, wanted, allowed_here, blocked_here, strip)
-  edge = middle_edge(blocked_here, strip, middle_edge(allowed_here, strip, none)) else {
+  (first, second) = halves(strip, allowed_here, blocked_here) else {
     for at in left { found[at] = true }
 
     return
   }
 
-  for half in [Span { start: strip.start, end: edge }, Span { start: edge, end: strip.end }] {
+  for half in [first, second] {
     // allow(may-not-terminate): two cuts halve the span or use up its edges, so this stays shallow
     mark_in_span(edit found, uses, left, wanted, allowed_here, blocked_here, half)
   }
