@@ -93,8 +93,40 @@ pub fn Acknowledgements.cancel(
           and pulls(scope, earlier, use.right.scope)))
   }
 
-  for block in @blocks.all().under(picture).keys() {
-    for id in pulled(register, picture, @ids_in(block), scope, earlier) { @remove((picture, id)) }
+  blocks = @blocks_of(picture)
+  for done, block in blocks {
+    invariant every key: Key {
+      @stands(key)
+        == ((old self).stands(key)
+          and not (blocks[..done].has(block_of(key))
+            and register.entry_at(key) is some(use)
+            and pulls(scope, earlier, use.right.scope)))
+    }
+
+    @remove_all(picture, pulled(register, picture, @ids_in(block), scope, earlier))
+  }
+}
+
+fn Acknowledgements.blocks_of(self, picture: Name) -> List<Block> {
+  claim every block in result { block.0 == picture }
+  claim every key: Key {
+    if key.0 == picture and @stands(key) { result.has(block_of(key)) }
+  }
+
+  @blocks.all().under(picture).keys()
+}
+
+fn Acknowledgements.remove_all(edit self, picture: Name, ids: [RightId]) {
+  claim every key: Key {
+    @stands(key) == ((old self).stands(key) and not (key.0 == picture and ids.has(key.1)))
+  }
+
+  for done, id in ids {
+    invariant every key: Key {
+      @stands(key) == ((old self).stands(key) and not (key.0 == picture and ids[..done].has(key.1)))
+    }
+
+    @remove((picture, id))
   }
 }
 

@@ -173,19 +173,53 @@ fn Explanation.add_findings(edit self, picture: Name, reason: Reason?, pieces: [
   claim @counts(old self, 0)
 
   // One period is joined at a time, which takes little memory, and stops at the last row.
-  var periods = pieces.map(piece => piece.days)
-  periods.sort_by(days => (days.start, days.end))
-  periods.dedup()
-  for days in periods {
-    for scope in take joined(pieces.filter(piece => piece.days == days), days) {
-      if @findings.size == max_rows {
-        @is_cut_short = true
-        return
-      }
+  periods = periods_of(pieces)
+  for at, days in periods {
+    invariant @is_cut_short == old @is_cut_short and @findings.size >= old @findings.size
+    invariant every name: Name, point: Point, shown: Reason? {
+      @says(name, point, shown)
+        == ((old self).says(name, point, shown)
+          or (name == picture
+            and shown == reason
+            and any piece in pieces { periods[..at].has(piece.days) and piece.has(point) }))
+    }
 
-      @findings.push(Finding { picture, reason, scope })
+    if not @add_rows(picture, reason, joined(pieces.filter(piece => piece.days == days), days)) {
+      @is_cut_short = true
+      return
     }
   }
+}
+
+fn periods_of(pieces: [read Scope]) -> List<Span> {
+  claim every piece in pieces { result.has(piece.days) }
+
+  var periods = pieces.map(piece => piece.days)
+  periods.sort_by(days => (days.start, days.end))
+  prove every piece in pieces { periods.has(piece.days) }
+  periods.dedup()
+  periods
+}
+
+// Returns false if there's no room for them all.
+fn Explanation.add_rows(edit self, picture: Name, reason: Reason?, take rows: List<Scope>) -> Bool {
+  claim @is_cut_short == old @is_cut_short and @findings.size >= old @findings.size
+  claim result or @findings.size == 1_000
+  claim every name: Name, point: Point, shown: Reason? {
+    is_due = name == picture and shown == reason and covers(old rows, point)
+    if (old self).says(name, point, shown) or (is_due and result) {
+      @says(name, point, shown)
+    } else {
+      is_due or not @says(name, point, shown)
+    }
+  }
+
+  for scope in take rows {
+    if @findings.size == max_rows { return false }
+    @findings.push(Finding { picture, reason, scope })
+  }
+
+  true
 }
 
 // Joins the places that share a medium, and then the media that share places.
@@ -194,18 +228,37 @@ fn joined(pieces: [read Scope], days: Span) -> List<Scope> {
   claim every point: Point { covers(result, point) == covers(pieces, point) }
 
   var found = List<Scope>()
-  for medium in Medium.all {
-    places = places_in(pieces, medium)
-    if places.is_empty() { continue }
-    if found.find_where(scope => scope.places == places) is some(at) {
-      found[at].media.push(medium)
-    } else {
-      found.push(Scope { places, media: [medium], days })
+  for done, medium in Medium.all {
+    invariant every scope in found { scope.days == days }
+    invariant every point: Point {
+      covers(found, point) == (Medium.all[..done].has(point.medium) and covers(pieces, point))
     }
+
+    add_medium(edit found, places_in(pieces, medium), medium, days)
   }
 
+  prove every point: Point { covers(found, point) == covers(pieces, point) }
   found.sort_by(scope => scope.places[0].start)
   found
+}
+
+fn add_medium(edit found: List<Scope>, take places: List<Span>, medium: Medium, days: Span) {
+  proved require every scope in found { scope.days == days }
+  claim every scope in found { scope.days == days }
+  claim every point: Point {
+    covers(found, point)
+      == (covers(old found, point)
+        or (is_in_any(point.place, old places)
+          and point.medium == medium
+          and is_in(point.day, days)))
+  }
+
+  if places.is_empty() { return }
+  if found.find_where(scope => scope.places == places) is some(at) {
+    found[at].media.push(medium)
+  } else {
+    found.push(Scope { places, media: [medium], days })
+  }
 }
 
 fn places_in(pieces: [read Scope], medium: Medium) -> List<Span> {

@@ -37,8 +37,12 @@ pub fn NumberSet.members(self) -> List<Number> {
   claim every n: Number { result.has(n) == @has(n) }
 
   var found = List<Number>()
-  for word in @words {
+  for at, word in @words {
     for offset in 0..16 {
+      invariant every n: Number {
+        found.has(n) == (@words[..at].any(done => done.has(n)) or (word.has(n) and n % 16 < offset))
+      }
+
       n = 16 * Int(word.at) + offset
       if word.has(n) { found.push(n) }
     }

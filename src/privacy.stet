@@ -81,7 +81,7 @@ pub fn check_keeps_secret(
 
   a = outcome(() => sessions.check(first, picture, proposal))
   b = outcome(() => sessions.check(second, picture, proposal))
-  proof register.held_look_alike(first.register, second.register, proposal.customer, picture)
+  proof register.bearing_look_alike(first.register, second.register, picture, proposal)
   held_a = first.register.rights_for(picture, proposal)
   held_b = second.register.rights_for(picture, proposal)
   proof rights.stand_alike(held_a, held_b, proposal)

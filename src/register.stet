@@ -261,14 +261,39 @@ pub spec fn Register.held(self, picture: Name) -> [Right] {
 // A picture can have any number of uses, so this copies only the rights that bear on the proposal.
 pub fn Register.rights_for(self, picture: Name, proposal: Proposal) -> List<Right> {
   // Clearance sees all of the picture's rights that matter, and no other picture's.
-  claim result == @held(picture).filter(right => rights.bears_on(right, proposal))
+  claim result == rights.bearing_on(@held(picture), proposal)
+  claim rights.standing(result, proposal) == rights.standing(@held(picture), proposal)
 
   var found = List<Right>()
+  spec var kept = List<(Key, Right)>()
   for row in @rows.all().under(picture) {
+    invariant found == kept.map(pair => pair.1) and are_in_order(kept)
+    invariant every pair in kept {
+      pair.0.0 == picture
+        and rights.bears_on(pair.1, proposal)
+        and @rows.row(pair.0) == some(pair.1)
+    }
+
+    invariant every id: RightId {
+      if _rest.rows_left().has((picture, id)) {
+        every pair in kept { pair.0.1 < id }
+      }
+    }
+
+    invariant every id: RightId {
+      if @rows.row((picture, id)) is some(right) and rights.bears_on(right, proposal) {
+        _rest.rows_left().has((picture, id)) or kept.has(((picture, id), right))
+      }
+    }
+
     right = row.value()
-    if rights.matters_to(right, proposal) { found.push(right) }
+    if rights.matters_to(right, proposal) {
+      spec kept += [(row.key(), right)]
+      found.push(right)
+    }
   }
 
+  proof rows_where(self, picture, right => rights.bears_on(right, proposal), kept)
   found
 }
 
@@ -284,8 +309,8 @@ pub fn Register.permissions_of(self, picture: Name) -> List<Right> {
 
   grants = @rows.all_with_key(it => it.grants, picture).to_list()
   embargoes = @rows.all_with_key(it => it.embargoes, picture).to_list()
-  proof rows_of_kind(self, picture, :grant, grants)
-  proof rows_of_kind(self, picture, :embargo, embargoes)
+  proof rows_where(self, picture, right => right.kind == :grant, grants)
+  proof rows_where(self, picture, right => right.kind == :embargo, embargoes)
   var found = List<Right>()
   for (_, grant) in take grants { found.push(grant) }
 
@@ -307,26 +332,34 @@ pub fn Register.permissions_in(self, picture: Name, scope: Scope) -> List<Right>
   found
 }
 
-// An index gives the rights of one kind in the order that `held` has them.
-proof fn rows_of_kind(register: Register, picture: Name, kind: Kind, found: List<(Key, Right)>) {
+spec fn are_in_order(rows: [(Key, Right)]) -> Bool {
+  every j in 0..rows.size {
+    every i in 0..j { rows[i].0.1 < rows[j].0.1 }
+  }
+}
+
+// Rights that are found in the order of their numbers are in the order that `held` has them.
+proof fn rows_where(
+  register: Register,
+  picture: Name,
+  is_wanted: fn(Right) -> Bool,
+  found: [(Key, Right)],
+) {
   require every row in found {
-    row.0.0 == picture and row.1.kind == kind and register.rows.row(row.0) == some(row.1)
+    row.0.0 == picture and is_wanted(row.1) and register.rows.row(row.0) == some(row.1)
   }
 
   require every id: RightId {
-    if register.rows.row((picture, id)) is some(right) and right.kind == kind {
+    if register.rows.row((picture, id)) is some(right) and is_wanted(right) {
       found.has(((picture, id), right))
     }
   }
 
-  require every j in 0..found.size {
-    every i in 0..j { found[i].0.1 < found[j].0.1 }
-  }
-
-  claim found.map(row => row.1) == register.held(picture).filter(right => right.kind == kind)
+  require are_in_order(found)
+  claim found.map(row => row.1) == register.held(picture).filter(is_wanted)
 
   spec own = register.rows.entries().filter(row => row.0.0 == picture)
-  spec listed = own.filter(row => row.1.kind == kind)
+  spec listed = own.filter(row => is_wanted(row.1))
   prove every j in 0..own.size {
     every i in 0..j { own[i].0.1 < own[j].0.1 }
   }
@@ -516,11 +549,30 @@ pub fn Register.rivals(self, picture: Name, customer: Name, scope: Scope) -> Lis
   proposal = Proposal { customer, scope, is_exclusive: true }
   var found = rights.restrictions(@rights_for(picture, proposal), proposal)
   found.retain(obstacle => obstacle.reason is not :embargo)
+  prove every point: Point, reason: Reason {
+    rights.reports(found, point, reason)
+      == (scope.has(point)
+        and reason is :exclusive | :in_use
+        and rights.is_blocked(@held(picture), proposal, point, reason))
+  }
+
+  proof admits_deal(self, picture, proposal)
   prove if found.size > 0 {
     rights.reports(found, found[0].scope.first_point(), found[0].reason)
   }
 
   found
+}
+
+proof fn admits_deal(register: Register, picture: Name, proposal: Proposal) {
+  require proposal.is_exclusive
+  claim register.admits(picture, Right { kind: :deal(proposal.customer), scope: proposal.scope })
+    == every point: Point {
+      if proposal.scope.has(point) {
+        not rights.is_blocked(register.held(picture), proposal, point, :exclusive)
+          and not rights.is_blocked(register.held(picture), proposal, point, :in_use)
+      }
+    }
 }
 
 // An embargo has to work when memory is short, so this holds just one right at a time.

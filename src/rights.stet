@@ -131,6 +131,21 @@ pub spec fn bears_on(right: Right, proposal: Proposal) -> Bool {
     and scopes.share_a_point(right.scope, proposal.scope)
 }
 
+pub spec fn bearing_on(rights: [Right], proposal: Proposal) -> [Right] {
+  opaque
+
+  claim every point: Point, reason: Reason {
+    if proposal.scope.has(point) {
+      is_blocked(result, proposal, point, reason) == is_blocked(rights, proposal, point, reason)
+    }
+  }
+
+  claim is_all_usable(result, proposal) == is_all_usable(rights, proposal)
+  claim standing(result, proposal) == standing(rights, proposal)
+
+  rights.filter(right => bears_on(right, proposal))
+}
+
 pub fn matters_to(right: Right, proposal: Proposal) -> Bool {
   claim result == bears_on(right, proposal)
 
@@ -182,8 +197,13 @@ pub fn restrictions(take rights: List<Right>, proposal: Proposal) -> List<Obstac
         and is_blocked(old rights, proposal, point, reason))
   }
 
+  // This is for the proof of privacy.
+  claim result == (old rights).filter_map(right => restricted_part(right, proposal))
+
   var found = List<Obstacle>()
-  for right in take rights {
+  for at, right in take rights {
+    invariant found == (old rights)[..at].filter_map(done => restricted_part(done, proposal))
+
     if restricted_part(right, proposal) is some(obstacle) { found.push(obstacle) }
   }
 

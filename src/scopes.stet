@@ -265,8 +265,7 @@ fn halves(strip: Span, allowed: [read Scope], blocked: [read Scope]) -> (Span, S
   claim match result {
     some((first, second)) =>
       first.start == strip.start and first.end == second.start and second.end == strip.end
-    none =>
-      is_uniform(allowed, strip.start, strip.end) and is_uniform(blocked, strip.start, strip.end)
+    none => are_uniform(allowed, blocked, strip)
   }
 
   edge = try middle_edge(blocked, strip, middle_edge(allowed, strip, none))
@@ -286,6 +285,7 @@ fn at_same_time(scopes: [read Scope], wanted: Scope) -> List<read Scope> {
 }
 
 fn reaching(scopes: [read Scope], strip: Span) -> List<read Scope> {
+  claim every scope in result { scope.reaches(strip) }
   claim every point: Point {
     if is_in(point.place, strip) { covers(result, point) == covers(scopes, point) }
   }
@@ -304,6 +304,10 @@ spec fn is_uniform(scopes: [Scope], start: Int, end: Int) -> Bool {
   every scope in scopes {
     every span in scope.places { not start < span.start < end and not start < span.end < end }
   }
+}
+
+spec fn are_uniform(allowed: [Scope], blocked: [Scope], strip: Span) -> Bool {
+  is_uniform(allowed, strip.start, strip.end) and is_uniform(blocked, strip.start, strip.end)
 }
 
 // Of `so_far` and the places inside the strip where a scope begins or ends, returns the one that's
@@ -342,9 +346,7 @@ fn remainder_in_strip(
   blocked: [read Scope],
   strip: Span,
 ) -> List<Piece> {
-  proved require is_uniform(allowed, strip.start, strip.end)
-    and is_uniform(blocked, strip.start, strip.end)
-  proved require wanted.has_all_of(strip)
+  proved require are_uniform(allowed, blocked, strip) and wanted.has_all_of(strip)
   claim every point: Point {
     hold(result, point) == (remains(wanted, allowed, blocked, point) and is_in(point.place, strip))
   }
@@ -412,11 +414,29 @@ pub fn meet_remainder(
 
   everyone = List.filled_by(uses.size, at => Int(at))
   var found = List.filled(uses.size, false)
-  for strip in wanted.places {
+  for done, strip in wanted.places {
+    invariant found.size == uses.size and every at, use in uses {
+      found[at]
+        == any span in wanted.places[..done] { has_remains_in(span, use, wanted, allowed, blocked) }
+    }
+
+    prove every at in 0..uses.size { everyone[at] == at and everyone.has(at) }
     mark_in_span(edit found, uses, everyone, wanted, allowed, blocked, strip)
   }
 
   found
+}
+
+spec fn has_remains_in(
+  strip: Span,
+  use: Scope,
+  wanted: Scope,
+  allowed: [Scope],
+  blocked: [Scope],
+) -> Bool {
+  any point: Point {
+    is_in(point.place, strip) and use.has(point) and remains(wanted, allowed, blocked, point)
+  }
 }
 
 // Halves the places as `add_remainder` does, for as long as some suspect may overlap what
@@ -430,21 +450,56 @@ fn mark_in_span(
   blocked: [read Scope],
   strip: Span,
 ) {
-  var left = suspects.filter(at => not found[at] and uses[at].reaches(strip))
-  if left.is_empty() { return }
+  proved require found.size == uses.size and wanted.has_all_of(strip)
+  claim found.size == uses.size
+  claim every at, use in uses {
+    found[at]
+      == ((old found)[at]
+        or (suspects.has(at) and has_remains_in(strip, use, wanted, allowed, blocked)))
+  }
+
+  here = suspects.filter(at => not found[at] and uses[at].reaches(strip))
+  prove every use in uses {
+    if has_remains_in(strip, use, wanted, allowed, blocked) { use.reaches(strip) }
+  }
+
+  prove every at, use in uses {
+    here.has(at) == (suspects.has(at) and not found[at] and use.reaches(strip))
+  }
+
+  if here.is_empty() { return }
 
   allowed_here = reaching(allowed, strip)
   blocked_here = reaching(blocked, strip)
-  left = may_remain(uses, left, wanted, allowed_here, blocked_here, strip)
-  (first, second) = halves(strip, allowed_here, blocked_here) else {
-    for at in left { found[at] = true }
-
-    return
+  prove every use in uses {
+    has_remains_in(strip, use, wanted, allowed, blocked)
+      == has_remains_in(strip, use, wanted, allowed_here, blocked_here)
   }
 
-  for half in [first, second] {
-    // allow(may-not-terminate): two cuts halve the span or use up its edges, so this stays shallow
-    mark_in_span(edit found, uses, left, wanted, allowed_here, blocked_here, half)
+  left = may_remain(uses, here, wanted, allowed_here, blocked_here, strip)
+  (first, second) = halves(strip, allowed_here, blocked_here) else return mark(edit found, left)
+  prove every use in uses {
+    has_remains_in(strip, use, wanted, allowed_here, blocked_here)
+      == (has_remains_in(first, use, wanted, allowed_here, blocked_here)
+        or has_remains_in(second, use, wanted, allowed_here, blocked_here))
+  }
+
+  // allow(may-not-terminate): two cuts halve the span or use up its edges, so this stays shallow
+  mark_in_span(edit found, uses, left, wanted, allowed_here, blocked_here, first)
+
+  // allow(may-not-terminate): as above
+  mark_in_span(edit found, uses, left, wanted, allowed_here, blocked_here, second)
+}
+
+fn mark(edit found: List<Bool>, positions: [Int]) {
+  claim found.size == old found.size
+  claim every at in 0..found.size { found[at] == ((old found)[at] or positions.has(at)) }
+
+  for done, position in positions {
+    invariant found.size == old found.size
+      and every at in 0..found.size { found[at] == ((old found)[at] or positions[..done].has(at)) }
+
+    found[position] = true
   }
 }
 
@@ -458,26 +513,131 @@ fn may_remain(
   blocked: [read Scope],
   strip: Span,
 ) -> List<Int> {
-  across = blocked.filter(scope => {
-    scope.places.any(span => span.start <= strip.start and strip.end <= span.end)
-  })
-
-  open = wanted.media.map(medium => {
-    gaps = wanted.days.without(days_in(allowed, medium))
-    wanted.days.without(gaps + days_in(across, medium))
-  })
-
-  suspects.filter(at => uses[at].has_day_in(wanted.media, open))
-}
-
-fn Scope.has_day_in(self, media: [Medium], open: [List<Span>]) -> Bool {
-  for at, medium in media {
-    if @media.has(medium) and @days.meets_any(open[at]) { return true }
+  proved require wanted.has_all_of(strip) and every scope in allowed { scope.reaches(strip) }
+  claim every at in result { suspects.has(at) }
+  claim every at, use in uses {
+    if suspects.has(at) and has_remains_in(strip, use, wanted, allowed, blocked) { result.has(at) }
   }
 
-  false
+  claim every at, use in uses {
+    if result.has(at) and use.reaches(strip) and are_uniform(allowed, blocked, strip) {
+      has_remains_in(strip, use, wanted, allowed, blocked)
+    }
+  }
+
+  open = open_times(wanted, allowed, blocked, strip)
+  prove every use in uses {
+    if use.reaches(strip) and are_uniform(allowed, blocked, strip) and use.is_at_any(open) {
+      has_remains_in(strip, use, wanted, allowed, blocked)
+    }
+  } by {
+    meets_in_strip(use, strip, open)
+  }
+
+  suspects.filter(at => uses[at].meets_times(open))
+}
+
+// One medium on some days.
+type Times { medium: Medium, days: List<Span> }
+  claim spans.are_in_order(@days)
+
+spec fn is_at(open: [Times], medium: Medium, day: Int) -> Bool {
+  any times in open { times.medium == medium and is_in_any(day, times.days) }
+}
+
+spec fn Scope.is_at_any(self, open: [Times]) -> Bool {
+  any medium: Medium, day: Int { @has_time(medium, day) and is_at(open, medium, day) }
+}
+
+spec fn Scope.has_time(self, medium: Medium, day: Int) -> Bool {
+  @media.has(medium) and is_in(day, @days)
+}
+
+fn Scope.meets_times(self, open: [Times]) -> Bool {
+  claim result == @is_at_any(open)
+
+  open.any(times => @media.has(times.medium) and @days.meets_any(times.days))
+}
+
+proof fn meets_in_strip(use: Scope, strip: Span, open: [Times]) {
+  require use.reaches(strip) and use.is_at_any(open)
+  claim any point: Point {
+    is_in(point.place, strip) and use.has(point) and is_at(open, point.medium, point.day)
+  }
+
+  if use.places.first_where(span => span.meets(strip)) is some(span) {
+    spec place = max(span.start, strip.start)
+    prove is_in(place, strip) and is_in_any(place, use.places)
+    prove every medium: Medium, day: Int {
+      if use.has_time(medium, day) { use.has(Point { place, medium, day }) }
+    }
+  }
+}
+
+fn open_times(
+  wanted: Scope,
+  allowed: [read Scope],
+  blocked: [read Scope],
+  strip: Span,
+) -> List<Times> {
+  proved require wanted.has_all_of(strip) and every scope in allowed { scope.reaches(strip) }
+  claim every point: Point {
+    if is_in(point.place, strip) and remains(wanted, allowed, blocked, point) {
+      is_at(result, point.medium, point.day)
+    }
+  }
+
+  claim every point: Point {
+    if is_in(point.place, strip)
+        and are_uniform(allowed, blocked, strip)
+        and is_at(result, point.medium, point.day) {
+      remains(wanted, allowed, blocked, point)
+    }
+  }
+
+  across = blocked.filter(scope => scope.is_across(strip))
+  prove every point: Point {
+    if is_in(point.place, strip) {
+      (if covers(allowed, point) { have_time(allowed, point.medium, point.day) })
+        and if have_time(across, point.medium, point.day) { covers(blocked, point) }
+    }
+  }
+
+  prove every point: Point {
+    if is_in(point.place, strip) and are_uniform(allowed, blocked, strip) {
+      covers(allowed, point) == have_time(allowed, point.medium, point.day)
+        and covers(blocked, point) == have_time(across, point.medium, point.day)
+    }
+  }
+
+  times_left(wanted, allowed, across)
+}
+
+fn Scope.is_across(self, strip: Span) -> Bool {
+  @places.any(span => span.start <= strip.start and strip.end <= span.end)
+}
+
+spec fn have_time(scopes: [Scope], medium: Medium, day: Int) -> Bool {
+  any scope in scopes { scope.has_time(medium, day) }
+}
+
+// This ignores the scopes' places.
+fn times_left(wanted: Scope, allowed: [read Scope], blocked: [read Scope]) -> List<Times> {
+  claim every medium: Medium, day: Int {
+    is_at(result, medium, day)
+      == (wanted.has_time(medium, day)
+        and have_time(allowed, medium, day)
+        and not have_time(blocked, medium, day))
+  }
+
+  wanted.media.map(medium => {
+    gaps = wanted.days.without(days_in(allowed, medium))
+    Times { medium, days: wanted.days.without(gaps + days_in(blocked, medium)) }
+  })
 }
 
 fn days_in(scopes: [read Scope], medium: Medium) -> List<Span> {
+  claim every day: Int { is_in_any(day, result) == have_time(scopes, medium, day) }
+
   scopes.filter_map(scope => if scope.media.has(medium) { some(scope.days) } else { none })
 }

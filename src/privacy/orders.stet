@@ -23,8 +23,8 @@ pub proof fn refusals_match(first: State, second: State, customer: Name, picks: 
 
   if picks.last() is some(last) {
     refusals_match(first, second, customer, picks[..picks.size - 1])
-    register.held_look_alike(first.register, second.register, customer, last.picture)
     proposal = last.proposal(customer)
+    register.bearing_look_alike(first.register, second.register, last.picture, proposal)
     if first.register.rights_for(last.picture, proposal) returns a
         and second.register.rights_for(last.picture, proposal) returns b {
       rights.restrict_alike(a, b, proposal)

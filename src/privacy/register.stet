@@ -45,6 +45,23 @@ pub proof fn held_look_alike(first: Register, second: Register, viewer: Name, pi
   }
 }
 
+pub proof fn bearing_look_alike(
+  first: Register,
+  second: Register,
+  picture: Name,
+  proposal: Proposal,
+) {
+  require first.looks_like(second, proposal.customer)
+  claim rights.all_look_alike(
+    rights.bearing_on(first.held(picture), proposal),
+    rights.bearing_on(second.held(picture), proposal),
+    proposal.customer,
+  )
+
+  held_look_alike(first, second, proposal.customer, picture)
+  rights.bear_alike(first.held(picture), second.held(picture), proposal)
+}
+
 pub proof fn use_counts_match(first: Register, second: Register, viewer: Name, picture: Name) {
   require first.looks_like(second, viewer)
   claim first.uses_of(viewer, picture) == second.uses_of(viewer, picture)

@@ -20,6 +20,29 @@ pub proof fn stand_alike(first: [Right], second: [Right], proposal: Proposal) {
   claim standing(first, proposal) == standing(second, proposal)
 }
 
+pub proof fn bear_alike(first: [Right], second: [Right], proposal: Proposal) {
+  require all_look_alike(first, second, proposal.customer)
+  decreases first.size
+  claim all_look_alike(bearing_on(first, proposal), bearing_on(second, proposal), proposal.customer)
+
+  if first.size > 0 {
+    spec last = first.size - 1
+    bear_alike(first[..last], second[..last], proposal)
+    prove bears_on(first[last], proposal) == bears_on(second[last], proposal)
+    bearing_of_last(first, proposal)
+    bearing_of_last(second, proposal)
+  }
+}
+
+proof fn bearing_of_last(rights: [Right], proposal: Proposal) {
+  require rights.size > 0
+
+  spec last = rights.size - 1
+  claim bearing_on(rights, proposal)
+    == bearing_on(rights[..last], proposal)
+      + if bears_on(rights[last], proposal) { [rights[last]] } else { [] }
+}
+
 // All that `obstacles` and `openings` read of the rights is these three.
 pub proof fn restrict_alike(first: List<Right>, second: List<Right>, proposal: Proposal) {
   require all_look_alike(first, second, proposal.customer)
