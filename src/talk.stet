@@ -344,6 +344,9 @@ fn acknowledge(customer: Name, picture: Name, id: RightId, last_notice: Notice?)
 
   is_new = read(state => notices.judge_ack(state, customer, picture, id, last_notice))
   if not is_new { return reply.ok() }
+
+  // The store takes so small a change even when it's full, but its reserve is for urgent ones.
+  if is_store_full() { fail no_room() }
   change(state => notices.acknowledge(edit state, customer, picture, id, last_notice))
 }
 
@@ -373,6 +376,16 @@ fn may_grow(session: Session) -> Bool {
   bytes = session.bytes_held()
   bytes < 32 << 10 or serving.may_hold(in_use, limit) >= (128 << 10) + 2 * bytes
 }
+
+// The store stops growing when the data and the code have three quarters of the memory.
+fn is_store_full() -> Bool {
+  in_data = runtime.read(:memory_long_lived) else return false
+  in_code = runtime.read(:code_memory) else 0
+  limit = runtime.read(:memory_limit) else return false
+  in_data + in_code >= limit / 4 * 3
+}
+
+fn no_room() -> Rejection { Rejection(:full, "the server has no room to save it") }
 
 fn out_of_time() -> Rejection {
   Rejection(:busy, "that took too long, so try again or ask for less")
@@ -404,7 +417,7 @@ fn change<T: Copy + Owned>(
     }) catch error.Error(failure) {
       Log.line("can't save a change: {failure}")
       if not failure.had_no_effect() { fail unsure() }
-      if failure.status == 507 { fail Rejection(:full, "the server has no room to save it") }
+      if failure.status == 507 { fail no_room() }
       fail Rejection(:down, "nothing was saved")
     }
   )

@@ -115,6 +115,9 @@ def pull_again_when_memory_is_full():
     desk.timed("NOTICES", 0, "OK end")
 
     desk.timed(f"EMBARGO {name} world all {day(999)}", 0, "OK 5003 overlaps 5 uses")
+    client = Client("paper0")
+    client.run(f"NOTICE {uses[0][999]}")
+    assert client.ask(f"ACK {uses[0][999]}") == ([], "ERR full the server has no room to save it")
     desk.timed("NOTICES", 5, "OK end")
 
     # This is the largest that an embargo can be.
