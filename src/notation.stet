@@ -16,7 +16,14 @@ const end_of_time = time.Date { year: 9999, month: 12, day: 31 }.day_number() + 
 pub type NamedScope { territories: List<Name>, media: List<Medium>, days: Span }
 
 pub fn parse_scope(territories: Str, media: Str, period: Str) -> NamedScope {
-  listed = territories.split(',').map(names.parse_name)
+  var listed = List<Name>()
+  for word in territories.split(',') {
+    name = names.parse_name(word)
+
+    // There may be no memory for thousands.
+    if listed.size <= max_territories { listed.push(name) }
+  }
+
   if listed.size > max_territories {
     fail Rejection(:bad, "a list has at most {max_territories} territories")
   }

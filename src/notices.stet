@@ -106,8 +106,9 @@ fn keep_if_low(edit lowest: List<Entry>, entry: Entry) {
 
 // ## Explaining
 
-// What one reply to NOTICE showed as barred. Only `show` makes one.
-pub type Notice { picture: Name, id: RightId, pub readonly barred: List<Scope> }
+// What one reply to NOTICE showed as barred. Only `show` makes one. It may take megabytes, and
+// what's frozen doesn't count toward the memory that a connection may hold.
+pub type Notice { picture: Name, id: RightId, pub readonly barred: Frozen<List<Scope>> }
 
 spec fn terms_of(right: Right) -> Proposal? {
   :use(customer, is_exclusive, _) = right.kind else return none
@@ -149,7 +150,7 @@ pub fn show(state: State, viewer: Viewer, picture: Name, id: RightId) -> (Reply,
       and notice.picture == picture
       and notice.id == id
       and every point: Point {
-        scopes.covers(notice.barred, point)
+        scopes.covers(notice.barred.value, point)
           == (explanation.says(picture, point, :no_grant)
             or explanation.says(picture, point, :embargo))
       }
@@ -169,7 +170,7 @@ pub fn show(state: State, viewer: Viewer, picture: Name, id: RightId) -> (Reply,
   explanation = sessions.explain_check(state.register.permissions_of(picture), picture, terms)
   standing = standings.judge(state, use)
   response = reply.ok(explanation.summary(standing.name), explanation.rows(state.atlas))
-  (response, Notice { picture, id, barred: explanation.barred() })
+  (response, Notice { picture, id, barred: Frozen.of(explanation.barred()) })
 }
 
 // ## Acknowledging
@@ -190,7 +191,7 @@ spec fn was_shown(state: State, use: Entry, last_notice: Notice?) -> Bool {
   last_notice is some(notice)
     and notice.picture == use.picture
     and notice.id == use.id
-    and rights.covers_barred(state.register.held(use.picture), use.right.scope, notice.barred)
+    and rights.covers_barred(state.register.held(use.picture), use.right.scope, notice.barred.value)
 }
 
 // Fails if the ACK is refused, and returns false if the use is acknowledged already.
@@ -219,7 +220,7 @@ pub fn judge_ack(
           and rights.bar_only(
             state.register.permissions_of(picture),
             use.right.scope,
-            notice.barred,
+            notice.barred.value,
           ) {
         return true
       }

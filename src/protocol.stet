@@ -10,6 +10,10 @@ import ./spans { Span }
 
 const max_tags = 50
 
+// A line is parsed in its connection's own task, which mustn't run out of memory. Only a caption
+// can take a request to this many words, so the rest aren't listed.
+const max_words = 7
+
 pub type Request =
   | query(Query)
   | for_staff(StaffRequest)
@@ -95,9 +99,9 @@ pub fn parse(line: [u8]) -> Request {
 
   text = line.utf8() else fail Rejection(:bad, "a request has to be UTF-8")
   verb = verb_of(line) else fail Rejection(:unknown, "there's no such command")
-  words = text.words().list()
+  words = first_words(text)
   arguments = words[1..]
-  if parse_edit(verb, arguments) is some(command) { return :for_staff(:edit_data(command)) }
+  if parse_edit(verb, arguments, text) is some(command) { return :for_staff(:edit_data(command)) }
   if parse_for_customer(verb, arguments) is some(request) { return :for_customer(request) }
   match (verb, arguments) {
     (:rights, [name]) => :for_staff(:list_rights(parse_name(name), RightId(0)))
@@ -112,12 +116,19 @@ pub fn parse(line: [u8]) -> Request {
   }
 }
 
-fn parse_edit(verb: Verb, arguments: [Str]) -> Edit? {
+fn first_words(text: Str) -> List<Str> {
+  var words = List<Str>()
+  for word in text.words() {
+    if words.size < max_words { words.push(word) }
+  }
+
+  words
+}
+
+fn parse_edit(verb: Verb, arguments: [Str], line: Str) -> Edit? {
   match (verb, arguments) {
-    (:picture, [name, tags, _, ..]) =>
-      :add_picture(parse_name(name), parse_picture(tags, arguments[2..]))
-    (:caption, [name, tags, _, ..]) =>
-      :correct_picture(parse_name(name), parse_picture(tags, arguments[2..]))
+    (:picture, [name, tags, _, ..]) => :add_picture(parse_name(name), parse_picture(tags, line))
+    (:caption, [name, tags, _, ..]) => :correct_picture(parse_name(name), parse_picture(tags, line))
     (:divide, [name, parts]) => :divide(parse_name(name), parts.split(',').map(parse_name))
     (:grant, [name, territories, media, period]) =>
       :grant(parse_name(name), parse_scope(territories, media, period))
@@ -158,11 +169,12 @@ fn parse_id(word: Str) -> RightId {
 }
 
 fn parse_tags(word: Str) -> List<Tag> {
-  items = word.split(',').list()
-  if items.size > max_tags { fail Rejection(:bad, "a list has at most {max_tags} tags") }
+  if word.split(',').count() > max_tags {
+    fail Rejection(:bad, "a list has at most {max_tags} tags")
+  }
 
   var tags = List<Tag>()
-  for item in items {
+  for item in word.split(',') {
     tag = Tag.of(unicode.name_key(item))
       else fail Rejection(:bad, "a tag is 1 to 64 bytes of printable text")
     _ = tags.push_unique(tag)
@@ -171,8 +183,15 @@ fn parse_tags(word: Str) -> List<Tag> {
   tags
 }
 
-fn parse_picture(tags: Str, caption_words: [Str]) -> Picture {
-  caption = Caption.of(caption_words.join(" "))
-    else fail Rejection(:bad, "a caption is 1 to 2000 bytes of printable text")
+// The caption is the words that follow the verb, the name and the tags.
+fn parse_picture(tags: Str, line: Str) -> Picture {
+  var text = ""
+  for at, word in line.words() {
+    if at > 3 { text.push(' ') }
+    if at >= 3 { text.add(word) }
+  }
+
+  caption =
+    Caption.of(text) else fail Rejection(:bad, "a caption is 1 to 2000 bytes of printable text")
   Picture { tags: parse_tags(tags), caption }
 }

@@ -25,11 +25,8 @@ pub type Session {
 
 pub fn Session.new(customer: Name) -> Session { Session { customer } }
 
-// Roughly how much memory the selection and the last notice take.
-pub fn Session.bytes_held(self) -> Int {
-  in_notice = @last_notice?.barred.sum(scope => scope.bytes_held()) else 0
-  in_notice + @selection.sum(pick => pick.scope.bytes_held())
-}
+// Roughly how much memory the selection takes.
+pub fn Session.bytes_held(self) -> Int { @selection.sum(pick => pick.scope.bytes_held()) }
 
 // Returns the terms that a WANT asks for, and its reply.
 pub fn want(

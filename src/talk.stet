@@ -369,12 +369,13 @@ fn contain<T: Copy + Owned>(work: concurrent fn() -> T fails Rejection) -> T {
 }
 
 // A session is in its connection's own task, which would be stopped if it outgrew its share of
-// memory. Any task may have 64 KB. The share is only an estimate, so this leaves a wide margin.
+// memory. Any task may have 64 KB, but its buffers can take most of that. The share is only an
+// estimate, so this leaves a wide margin.
 fn may_grow(session: Session) -> Bool {
   in_use = runtime.read(:memory) else return true
   limit = runtime.read(:memory_limit) else return true
   bytes = session.bytes_held()
-  bytes < 32 << 10 or serving.may_hold(in_use, limit) >= (128 << 10) + 2 * bytes
+  bytes < 8 << 10 or serving.may_hold(in_use, limit) >= (128 << 10) + 2 * bytes
 }
 
 // The store stops growing when the data and the code have three quarters of the memory.

@@ -11,9 +11,11 @@ from harness import LEAVES, Client, day, fill_store, scattered
 from notices import on_new_server, record_uses
 
 WORLD = "WANT world all 2027-01-01.. exclusive"
+MANY = ",".join("a" * 8000)
 CUSTOMER_REQUESTS = [
     "CHECK icon", "CHECK maze", "CHECK grid", "SEARCH famous", "SEARCH puzzle", "COMMIT big",
     "SELECTION", "ORDER a-0", "NOTICES", "NOTICE maze 2", "ACK maze 2", "SHOW icon", "TERRITORIES",
+    f"SEARCH {MANY}", f"GRANT icon {MANY} all 2027-01-01", f"SHOW {MANY.replace(',', ' ')}",
 ]
 STAFF_REQUESTS = [
     "DEAL icon paper9 world all 2027-01-01..", "RIGHTS icon", "RIGHTS maze", "NOTICES",
@@ -21,9 +23,7 @@ STAFF_REQUESTS = [
 ]
 
 
-def add_data():
-    """The icon takes much memory to judge, the maze to explain, and the grid to send."""
-    desk = Client("desk")
+def add_maze(desk):
     desk.run(f"DIVIDE world {','.join(LEAVES)}")
     desk.run("PICTURE maze puzzle Maze", "GRANT maze world all 2027-01-01..")
     record_uses("paper0", "a", [("maze", "world all 2027-01-01..")])
@@ -31,6 +31,11 @@ def add_data():
     for n in range(199):
         desk.run(f"GRANT maze {scattered(n) if n % 2 else 'world'} all {day(2 * n)}")
 
+
+def add_data():
+    """The icon takes much memory to judge, the maze to explain, and the grid to send."""
+    desk = Client("desk")
+    add_maze(desk)
     desk.run("PICTURE grid puzzle Grid", "GRANT grid world web 2027-01-01..")
     desk.run(*(f"EMBARGO grid {scattered(0)} web {day(2 * n)}" for n in range(200)))
     desk.run("PICTURE icon famous Icon", "GRANT icon world all 2027-01-01..")
@@ -92,7 +97,7 @@ def ask_at_once(clients, usual):
         check_session(client)
 
 
-def pick_until_refused():
+def pick_until_refused(meanwhile):
     """Selections take memory too, and one that can't grow has to stay as it is."""
     clients = [Client("paper0") for _ in range(60)]
     sizes = [0] * len(clients)
@@ -107,6 +112,7 @@ def pick_until_refused():
             assert reply == ([], f"OK {sizes[at]}")
 
     assert sizes[0] > 0 and sizes[-1] < 100, sizes
+    meanwhile()
     for client, size in zip(clients, sizes):
         assert client.ask("DROP s00")[1] == ("OK 0" if size else "ERR missing s00 isn't selected")
 
@@ -125,9 +131,32 @@ def run_short(usual):
     print("requests that got ERR busy at each step:", busy)
     assert busy[-1] > busy[0], "memory never ran short"
     ask_at_once(editors, usual)
-    pick_until_refused()
+    pick_until_refused(lambda: [compare(client, usual) for client in editors[:3]])
 
 
+def hold_a_large_notice():
+    """It's more than a connection may hold once the store is full."""
+    desk = Client("desk")
+    add_maze(desk)
+    desk.run(*(f"EMBARGO maze {scattered(n)} all {day(n)}" for n in range(199)))
+    desk.run("PICTURE grid puzzle Grid", "GRANT grid world web 2027-01-01..")
+    desk.run(*(f"EMBARGO grid {scattered(0)} web {day(n)}.." for n in range(200)))
+
+    # Each size of selection leaves a connection different room to spare.
+    clients = {size: Client("paper0") for size in range(40, 101, 15)}
+    for size, client in clients.items():
+        client.run("NOTICE maze 2")
+        client.run_together(f"WANT {scattered(n)} all {day(n)} exclusive\nPICK grid" for n in range(size))
+
+    fill_store(desk)
+    for size, client in clients.items():
+        for request in ["WANT world web 2027-01-01..", "CHECK grid", "TERRITORIES", "COMMIT big"]:
+            reply = client.ask(request)
+            assert is_busy(reply) or reply[1].startswith(("OK", "ERR blocked")), (request, reply[1])
+        assert client.ask("SELECTION")[1] == f"OK {size}"
+
+
+on_new_server("notice", hold_a_large_notice, STET_MEMORY=str(32 << 20))
 on_new_server("data", add_data)
 usual = on_new_server("data", lambda: ask_everything(editor()))
 assert not any(map(is_busy, usual))
