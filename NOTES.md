@@ -43,7 +43,7 @@ None.
 - An order's name stays taken even if staff revoke all of its uses. Pictures and territories can't be removed or renamed.
 - An explanation that was cut short ends with the word `more`. That happens past 1,000 rows, or past 20,000 pieces for one pick, before they're joined into rows. Its rows are still true, and narrower terms show the rest.
 - A search, a check, a review of the selection, a page of notices or the judging of a commit gives up after 30 seconds, with `ERR busy`. Such a commit records nothing, and keeps its selection. After a refused SEARCH or NEXT, NEXT goes on from the last page that was shown.
-- A request that there's too little memory to work out gets `ERR busy`, changes nothing, and keeps the terms, the search and the selection. A WANT leaves no terms even then, by rule 7. A PICK gets it only if the session holds much already. A write that runs short once its saving has begun gets `ERR unsure`.
+- A request that there's too little memory to work out gets `ERR busy`, changes nothing, and keeps the terms, the search and the selection. A WANT leaves no terms even then, by rule 7. A PICK gets it if the selection has more than a few picks and there's no room for it to grow. A write that runs short once its saving has begun gets `ERR unsure`.
 - When the store is short of room, EMBARGO, REDATE and REVOKE may use its reserve, and other writes get `ERR full`. That includes an ACK, unless the use is acknowledged already.
 - A failed LOGIN or an overlong line closes the connection. Any other mistake keeps it open.
 - A command's first word and tags ignore case, but media and words such as `exclusive` are in lower case. Names are 1 to 64 of `a-z 0-9 - _ .`, a tag is one word of up to 64 bytes, and a caption has up to 2,000 bytes, with its spaces collapsed.

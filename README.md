@@ -10,8 +10,8 @@ A picture search server for a news agency. It works out where, when and how each
 For real use:
 - Use tokens of at least 16 bytes. Make each with `openssl rand -hex 16`.
 - The protocol isn't encrypted, so put a TLS tunnel in front of it before other machines connect.
-- Keep backups of the data (`stet doc BACKUPS`). If the journal is cut short, the server starts without the later commits, and only logs it. Take one before you upgrade to the release that has notices, since earlier ones refuse data that has acknowledgements. Likewise, releases before `REDATE` may refuse the data once one has pulled more than 100 acknowledged uses.
-- Give it at least 64 MB of memory. The largest `REDATE` needs that much to work when the store is full.
+- Keep backups of the data (`stet doc BACKUPS`). If the journal is cut short, the server starts without the later commits, and only logs it. Take one before you upgrade, since earlier releases may refuse the data afterwards. The first start converts their acknowledgements before it listens.
+- Give it at least 64 MB of memory. "Memory" below says what that's enough for.
 
 ## An example
 Connect with `nc 127.0.0.1 7400`, and type what follows each `>`. Staff load the territories, pictures and rights:
@@ -164,7 +164,7 @@ After `ERR unsure` or a lost reply, a write may or may not have been saved. For 
 
 ## What's proved
 The proofs are about the code that works out a parsed request's reply and its change to the data. They assume that the store's tables work as documented. All the rules below share two gaps:
-- They say nothing of a request that panics, runs out of time or memory, or can't be saved. So a command that's called accepted here can still be refused, or lose its connection, when the store is full.
+- They say nothing of a request that panics, runs out of time or memory, or can't be saved. So a command that's called accepted here can still be refused when memory is short or the store is full.
 - That the server runs that code for each request, saves the change and sends the reply is only tested. For COMMIT and ACK alone, it's also proved that `OK` is never given before the change is saved.
 
 **Clearance**
@@ -174,7 +174,8 @@ The proofs are about the code that works out a parsed request's reply and its ch
 - The terms come from the last WANT. One that's refused, for any reason, leaves none, and keeps the selection and the search. No other line changes them. Telling that a line's first word is WANT is only tested.
 
 **Commits**
-- COMMIT's reply is `OK` exactly when the order is new, isn't empty, is within the quotas and has every pick cleared. It then adds one use for each pick, on the terms that were picked, and changes no other right or order. One that's refused changes nothing.
+- COMMIT's reply is `OK` exactly when the order is new, isn't empty, is within the quotas and has every pick cleared. It then adds one use for each pick, on the terms that were picked, and changes no other right or order. One that's refused records nothing.
+- A COMMIT under a name that the customer has used gets `ERR exists`, and just the picks that the order holds as uses leave the selection. The rest stay, in order. Any other refusal keeps them all, and `OK` leaves none.
 - No command records a use that wasn't cleared, or makes an exclusive use or deal overlap another customer's use or deal.
 - No command forgets an order, adds a use to an old one or gives out a right's number again. None alters a right, apart from an embargo's period.
 
@@ -189,6 +190,7 @@ The proofs are about the code that works out a parsed request's reply and its ch
 - An ACK gets the reply that's listed under "The protocol", going by what the session's last successful NOTICE reported as barred. It acknowledges only that use, only for its own customer, and changes no right or order. No other command acknowledges anything.
 - An acknowledgement is cancelled by a new embargo that overlaps the use, by revoking a grant that does, by moving an embargo onto a part of the use that wasn't barred, and by revoking the use. No command cancels one in any other way.
 - No command bars more of a use and leaves it acknowledged.
+- No step in converting an earlier release's data changes a right, or which uses are acknowledged. That it converts them all is only tested.
 - NOTICES, NOTICE and ACK leave the terms, the search and the selection alone.
 
 **Territories and rights**
@@ -210,19 +212,32 @@ The rules that begin "No command" are proved for every change that the server ca
 ## What's only tested
 - Parsing a line, turning dates into numbers and back, and the wording of an explanation's rows and of a receipt. src/sessions.tests compares most of that with a plain model, while territories are being divided.
 - Sign-in, which decides who a client is, and that the session remembers where a search has got to.
-- Which rights count toward the quotas for grants, deals and uses, adding and correcting pictures, DROP, that a commit empties the selection, the pages of RIGHTS, and that it and ORDER show how each use stands.
+- Which rights count toward the quotas for grants, deals and uses, adding and correcting pictures, DROP, the pages of RIGHTS, and that it and ORDER show how each use stands.
 - The number that staff are told for a new right, a repeated grant or a redated embargo, the count of uses that an embargo overlaps, and that a repeated REDATE writes nothing.
 - Clients that act at once, and that a confirmed commit survives a crash or a power failure whole, as does a confirmed acknowledgement or REDATE.
 - That a change which fails partway, as DIVIDE can, is discarded.
-- The time limits, that a refused commit holds up no write, that a much used or much acknowledged picture can be pulled or have an embargo redated when memory is full, and that data from before notices opens. The scripts in test/ try those on the built server.
+- The time limits, that a refused commit holds up no write, all that "Memory" says, and that data from earlier releases opens. The scripts in test/ and slow/ try those on the built server, apart from the figures that were measured by hand.
 
 The forms of names, tags and captions, and that no scope is empty, are checked at run time. A test tries every character in a tag and in a caption.
+
+## Memory
+`STET_MEMORY` sets the limit, which is otherwise the container's or the machine's. The store is full when the data takes three quarters of it. Writes other than `EMBARGO`, `REDATE` and `REVOKE` then get `ERR full`, and with 64 MB a request has under 1 MB to work in.
+
+64 MB is enough for:
+- About 48 MB of data. Measured by hand, that's 20,000 pictures with the longest captions, and 81,000 uses of one territory each took 18 MB.
+- `EMBARGO`, `REDATE` and `REVOKE`, even when the store is full, however many uses, acknowledgements and earlier `REDATE`s the picture has. If other clients' reads hold the memory that one needs, it waits for up to a minute, which is longer than a read may take.
+- `RIGHTS`, `NOTICES` and `ORDER` when the store is full, on a picture with thousands of uses and nearly 400 rights of 50 territories each. `NOTICE`, `CHECK` and `SEARCH` work there too, unless the explanation is far more tangled than a few hundred rows.
+- Judging and explaining an exclusive or a deal on a picture that has 10,000 uses of 50 territories each, while the store is mostly empty.
+
+A full store still takes about 1,000 new embargoes of 50 territories each, and then they get `ERR full`. By hand, it took from 700 to 1,200. `REDATE` and `REVOKE` go on working after that.
+
+A picture can always have more uses. If there's too little memory to work out a read, a `COMMIT`, an `ACK` or a `DEAL`, it gets `ERR busy` and changes nothing. The connection keeps its terms, search and selection, so try again later or on narrower terms. Selections take memory too, so `PICK` gets `ERR busy` if they've used up what a full store leaves.
 
 ## Speed
 All data is in memory. On a four-core machine, a million pictures with a grant each took about 250 MB, and a search that had to judge every one took 5 s. Other clients are served meanwhile.
 
 A page of notices may have to judge every use that its client can see. With 100,000 uses, and three grants and three embargoes on each picture, that took 0.4 s on one picture and 1 s on 100,000. With 50 territories in every use and embargo, it took 0.5 s and up to 1.6 s. slow/many_notices.py tries the last of those, and 100 pictures. One picture was timed by hand.
 
-Writes take turns. A REDATE judges the acknowledged uses that its added days overlap. With 100,000 on one picture it took up to 0.4 s, timed by hand. It's far slower for a use that was barred there already by several embargoes together, among 200 tangled ones: 300 such uses took 2.6 s.
+Writes take turns. A REDATE judges the acknowledged uses that its added days overlap. With 10,000 of them among 200 tangled embargoes, it takes under 0.1 s. The slowest that was timed by hand took 1.9 s, with 81,000. It leaves no work for later requests.
 
 A commit is judged before it takes its turn, so one that's refused there holds up no write. One that passes is judged again in its turn, which usually takes under a millisecond. The slowest that was tried held the other writes up for 17 s, with 100 picks of a picture that had 20,000 uses in 50 territories each.
