@@ -121,13 +121,7 @@ fn Acknowledgements.remove_all(edit self, picture: Name, ids: [RightId]) {
     @stands(key) == ((old self).stands(key) and not (key.0 == picture and ids.has(key.1)))
   }
 
-  for done, id in ids {
-    invariant every key: Key {
-      @stands(key) == ((old self).stands(key) and not (key.0 == picture and ids[..done].has(key.1)))
-    }
-
-    @remove((picture, id))
-  }
+  for id in ids { @remove((picture, id)) }
 }
 
 fn Acknowledgements.ids_in(self, block: Block) -> List<RightId> {

@@ -175,7 +175,6 @@ fn Explanation.add_findings(edit self, picture: Name, reason: Reason?, pieces: [
   // One period is joined at a time, which takes little memory, and stops at the last row.
   periods = periods_of(pieces)
   for at, days in periods {
-    invariant @is_cut_short == old @is_cut_short and @findings.size >= old @findings.size
     invariant every name: Name, point: Point, shown: Reason? {
       @says(name, point, shown)
         == ((old self).says(name, point, shown)
@@ -196,7 +195,6 @@ fn periods_of(pieces: [read Scope]) -> List<Span> {
 
   var periods = pieces.map(piece => piece.days)
   periods.sort_by(days => (days.start, days.end))
-  prove every piece in pieces { periods.has(piece.days) }
   periods.dedup()
   periods
 }
@@ -229,7 +227,6 @@ fn joined(pieces: [read Scope], days: Span) -> List<Scope> {
 
   var found = List<Scope>()
   for done, medium in Medium.all {
-    invariant every scope in found { scope.days == days }
     invariant every point: Point {
       covers(found, point) == (Medium.all[..done].has(point.medium) and covers(pieces, point))
     }
@@ -237,7 +234,6 @@ fn joined(pieces: [read Scope], days: Span) -> List<Scope> {
     add_medium(edit found, places_in(pieces, medium), medium, days)
   }
 
-  prove every point: Point { covers(found, point) == covers(pieces, point) }
   found.sort_by(scope => scope.places[0].start)
   found
 }

@@ -201,9 +201,7 @@ pub fn restrictions(take rights: List<Right>, proposal: Proposal) -> List<Obstac
   claim result == (old rights).filter_map(right => restricted_part(right, proposal))
 
   var found = List<Obstacle>()
-  for at, right in take rights {
-    invariant found == (old rights)[..at].filter_map(done => restricted_part(done, proposal))
-
+  for right in take rights {
     if restricted_part(right, proposal) is some(obstacle) { found.push(obstacle) }
   }
 

@@ -420,7 +420,6 @@ pub fn meet_remainder(
         == any span in wanted.places[..done] { has_remains_in(span, use, wanted, allowed, blocked) }
     }
 
-    prove every at in 0..uses.size { everyone[at] == at and everyone.has(at) }
     mark_in_span(edit found, uses, everyone, wanted, allowed, blocked, strip)
   }
 
@@ -459,25 +458,16 @@ fn mark_in_span(
   }
 
   here = suspects.filter(at => not found[at] and uses[at].reaches(strip))
-  prove every use in uses {
-    if has_remains_in(strip, use, wanted, allowed, blocked) { use.reaches(strip) }
-  }
-
-  prove every at, use in uses {
-    here.has(at) == (suspects.has(at) and not found[at] and use.reaches(strip))
-  }
 
   if here.is_empty() { return }
 
   allowed_here = reaching(allowed, strip)
   blocked_here = reaching(blocked, strip)
-  prove every use in uses {
-    has_remains_in(strip, use, wanted, allowed, blocked)
-      == has_remains_in(strip, use, wanted, allowed_here, blocked_here)
-  }
 
   left = may_remain(uses, here, wanted, allowed_here, blocked_here, strip)
   (first, second) = halves(strip, allowed_here, blocked_here) else return mark(edit found, left)
+
+  // Whatever remains of a use is in one half or the other.
   prove every use in uses {
     has_remains_in(strip, use, wanted, allowed_here, blocked_here)
       == (has_remains_in(first, use, wanted, allowed_here, blocked_here)
@@ -495,12 +485,7 @@ fn mark(edit found: List<Bool>, positions: [Int]) {
   claim found.size == old found.size
   claim every at in 0..found.size { found[at] == ((old found)[at] or positions.has(at)) }
 
-  for done, position in positions {
-    invariant found.size == old found.size
-      and every at in 0..found.size { found[at] == ((old found)[at] or positions[..done].has(at)) }
-
-    found[position] = true
-  }
+  for position in positions { found[position] = true }
 }
 
 // Returns the suspects that have a medium and a day which is allowed somewhere in the strip, and
@@ -567,7 +552,6 @@ proof fn meets_in_strip(use: Scope, strip: Span, open: [Times]) {
 
   if use.places.first_where(span => span.meets(strip)) is some(span) {
     spec place = max(span.start, strip.start)
-    prove is_in(place, strip) and is_in_any(place, use.places)
     prove every medium: Medium, day: Int {
       if use.has_time(medium, day) { use.has(Point { place, medium, day }) }
     }
@@ -600,13 +584,6 @@ fn open_times(
     if is_in(point.place, strip) {
       (if covers(allowed, point) { have_time(allowed, point.medium, point.day) })
         and if have_time(across, point.medium, point.day) { covers(blocked, point) }
-    }
-  }
-
-  prove every point: Point {
-    if is_in(point.place, strip) and are_uniform(allowed, blocked, strip) {
-      covers(allowed, point) == have_time(allowed, point.medium, point.day)
-        and covers(blocked, point) == have_time(across, point.medium, point.day)
     }
   }
 

@@ -111,7 +111,6 @@ pub fn Span.without(self, holes: [Span]) -> List<Span> {
   var left = List<Span>(), next = @start
   for at, hole in in_order {
     invariant next >= @start
-    invariant are_in_order(left) and every piece in left { piece.end <= next }
     invariant every n: Int {
       if n >= next { not is_in_any(n, in_order[..at]) }
     }

@@ -30,7 +30,6 @@ pub proof fn bear_alike(first: [Right], second: [Right], proposal: Proposal) {
     bear_alike(first[..last], second[..last], proposal)
     prove bears_on(first[last], proposal) == bears_on(second[last], proposal)
     bearing_of_last(first, proposal)
-    bearing_of_last(second, proposal)
   }
 }
 
