@@ -1448,3 +1448,109 @@ test "a shutdown doesn't wait for idle clients" {
     expect checkpoint().at - since.at < 1_000
   })
 }
+
+// ## Answers that are easy to change by accident
+
+test "an order may be named pulled, so a use's standing is the word after its order's name" {
+  with_server(() => {
+    add_seine()
+    row = "* 2 seine fr web 2027-03-01..2027-03-01 shared-use herald pulled"
+    send_all("herald", ["WANT fr web 2027-03-01", "PICK seine", "COMMIT pulled"])
+    expect send("herald", "ORDER pulled") == lines([row, "OK 1"])
+    expect send("herald", "NOTICES") == "OK end"
+
+    send_all("desk", ["EMBARGO seine fr all 2027-03-01"])
+    expect send("herald", "NOTICES") == lines(["{row} pulled", "OK end"])
+  })
+}
+
+test "tags are shown as they're compared, and the 64 bytes apply to that form" {
+  with_server(() => {
+    add_seine()
+    send_all("desk", ["CAPTION seine Straße,STRASSE,Évry The Seine"])
+    expect send("desk", "SHOW seine") == "OK strasse,évry The Seine"
+
+    send_all("herald", ["WANT fr web 2027-03-01"])
+    expect send("herald", "SEARCH straße,ÉVRY") == "* seine cleared The Seine\nOK end"
+    expect send("herald", "SEARCH evry") == "OK end"
+
+    expect send("desk", "CAPTION seine {"İ".repeat(21)} The Seine") == "OK"
+    expect send("desk", "CAPTION seine {"İ".repeat(22)} The Seine")
+      == "ERR bad a tag is 1 to 64 bytes of printable text"
+  })
+}
+
+test "a customer whose token is taken away can't answer, so their use stays on staff's list" {
+  with_server(() => {
+    add_seine()
+    send_all("herald", [
+      "WANT fr web 2027-03-01..2027-03-02 exclusive",
+      "PICK seine",
+      "COMMIT march",
+    ])
+    send_all("desk", ["EMBARGO seine fr all 2027-03-01"])
+
+    send_sigterm()
+    start(["CUSTOMER_TOKENS=globe:globe-token-0123456789"])
+    expect send("editor", "LOGIN herald-token-0123456789") == "ERR denied that token isn't known"
+    sign_in("staff", "desk")
+    expect send("staff", "NOTICES")
+      == "* 2 seine fr web 2027-03-01..2027-03-02 exclusive-use herald march pulled\nOK end"
+    sign_in("rival", "globe")
+    send_all("rival", ["WANT fr web 2027-03-02"])
+    expect send("rival", "CHECK seine")
+      == "* seine exclusive fr web 2027-03-02..2027-03-02\nOK blocked"
+
+    send_all("staff", ["REVOKE seine 2"])
+    expect send("staff", "NOTICES") == "OK end"
+    expect status(send("rival", "CHECK seine")) == "OK cleared"
+  })
+}
+
+test "rows are joined within a period, but not across periods that touch" {
+  with_server(() => {
+    add_seine()
+    send_all("desk", [
+      "EMBARGO seine fr web 2027-03-01..2027-03-07",
+      "EMBARGO seine fr web 2027-03-08..2027-03-14",
+      "EMBARGO seine de web 2027-03-01..2027-03-07",
+    ])
+    send_all("herald", ["WANT fr,de web 2027-03-01..2027-03-14"])
+    expect send("herald", "CHECK seine") == lines([
+      "* seine embargo fr,de web 2027-03-01..2027-03-07",
+      "* seine embargo fr web 2027-03-08..2027-03-14",
+      "* seine open de web 2027-03-08..2027-03-14",
+      "OK partial",
+    ])
+  })
+}
+
+test "no word of a long line is ignored" {
+  with_server(() => {
+    add_seine()
+    for ending in ["now", "now and for ever"] {
+      expect send("desk", "DEAL seine globe fr web 2027-03-01 {ending}")
+        == "ERR bad usage: DEAL picture customer territories media period"
+    }
+
+    expect send("desk", "RIGHTS seine 1") == "OK end"
+    send_all("desk", ["CAPTION seine flood The Seine bursts its banks in   central Paris"])
+    expect send("desk", "SHOW seine") == "OK flood The Seine bursts its banks in central Paris"
+  })
+}
+
+test "a pick matches its order's use after its territory is divided" {
+  with_server(() => {
+    add_seine()
+    send_all("herald", ["WANT fr web 2027-03-01", "PICK seine", "COMMIT march", "PICK seine"])
+    send_all("desk", ["DIVIDE fr paris,rest-of-fr"])
+    for territories in ["paris", "rest-of-fr,paris"] {
+      send_all("herald", ["WANT {territories} web 2027-03-01"])
+      expect send("herald", "PICK seine") == "OK 2"
+    }
+
+    expect send("herald", "COMMIT march") == march_exists
+    expect send("herald", "SELECTION")
+      == "* seine cleared paris web 2027-03-01..2027-03-01 shared\nOK 1"
+  })
+}

@@ -18,8 +18,8 @@ def token(user):
     return f"{user}-token-0123456789"
 
 
-def start_server(data="data", **settings):
-    server = subprocess.Popen(
+def launch(data="data", **settings):
+    return subprocess.Popen(
         [os.environ["PROGRAM"], "--listen", f"127.0.0.1:{PORT}", "--data", data],
         env={
             "STAFF_TOKENS": f"desk:{token('desk')}",
@@ -28,6 +28,10 @@ def start_server(data="data", **settings):
         },
         stdout=subprocess.PIPE,
     )
+
+
+def start_server(data="data", **settings):
+    server = launch(data, **settings)
     assert server.stdout.readline().startswith(b"listening")
     return server
 
