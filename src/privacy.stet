@@ -59,15 +59,29 @@ pub fn pick_keeps_secret(
   second: State,
   session: Session,
   picture: Name,
-  has_memory: Bool,
 ) -> ProofOnly<Bool> fails nothing {
   proved require look_alike(first, second, session.customer)
   claim result
 
   var one = copy session, other = copy session
-  a = outcome(() => one.pick(first, picture, has_memory))
-  b = outcome(() => other.pick(second, picture, has_memory))
+  a = outcome(() => one.pick(first, picture))
+  b = outcome(() => other.pick(second, picture))
   proof_only(identical(a, b) and identical(one, other))
+}
+
+// When memory is short, PICK's reply also goes by this.
+pub fn new_pick_keeps_secret(
+  first: State,
+  second: State,
+  session: Session,
+  picture: Name,
+) -> ProofOnly<Bool> fails nothing {
+  proved require look_alike(first, second, session.customer)
+  claim result
+
+  a = outcome(() => session.new_pick(first, picture))
+  b = outcome(() => session.new_pick(second, picture))
+  proof_only(identical(a, b))
 }
 
 pub fn check_keeps_secret(

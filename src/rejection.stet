@@ -17,6 +17,16 @@ pub data Rejection { code: Code, detail: Text }
 
 pub fn Rejection.new(code: Code, take detail: Text) -> Rejection { Rejection { code, detail } }
 
+// ## When the request is fine, but the server can't see it through
+
 pub fn short_of_memory() -> Rejection {
   Rejection(:busy, "there's too little memory for that, so try again or ask for less")
 }
+
+pub fn out_of_time() -> Rejection {
+  Rejection(:busy, "that took too long, so try again or ask for less")
+}
+
+pub fn no_room() -> Rejection { Rejection(:full, "the server has no room to save it") }
+
+pub fn unsure() -> Rejection { Rejection(:unsure, "it may or may not have been saved") }

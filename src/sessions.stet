@@ -110,9 +110,8 @@ pub fn explain_check(take held: List<Right>, picture: Name, proposal: Proposal) 
 // ## The selection
 
 // Selects a picture on the current terms, which it keeps if the session then wants others.
-pub fn Session.pick(edit self, state: State, picture: Name, has_memory: Bool = true) -> Reply {
-  claim if has_memory
-      and old @wanted is not none
+pub fn Session.pick(edit self, state: State, picture: Name) -> Reply {
+  claim if old @wanted is not none
       and state.catalog.entry(picture) is not none
       and old @selection.size < 100 {
     succeeds
@@ -126,19 +125,21 @@ pub fn Session.pick(edit self, state: State, picture: Name, has_memory: Bool = t
       == if (old @selection).has(picked) { old @selection } else { old @selection + [picked] }
   }
 
+  if @new_pick(state, picture) is some(pick) { @selection.push(pick) }
+  reply.ok("{@selection.size}")
+}
+
+// Returns what a PICK would add, which is none if it's selected already. Fails if it's refused.
+pub fn Session.new_pick(self, state: State, picture: Name) -> Pick? {
   proposal = @proposal()
   state.catalog.check_exists(picture)
   pick = Pick { picture, scope: proposal.scope, is_exclusive: proposal.is_exclusive }
-  if not @selection.has(pick) {
-    if @selection.size >= max_picks {
-      fail Rejection(:full, "a selection has at most {max_picks} picks")
-    }
-
-    if not has_memory { fail rejection.short_of_memory() }
-    @selection.push(pick)
+  if @selection.has(pick) { return none }
+  if @selection.size >= max_picks {
+    fail Rejection(:full, "a selection has at most {max_picks} picks")
   }
 
-  reply.ok("{@selection.size}")
+  pick
 }
 
 pub fn Session.drop(edit self, picture: Name) -> Reply {

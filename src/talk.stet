@@ -1,15 +1,9 @@
-// Handles one connection. A write gets its reply only once it's safely on disk, and a read sees
-// only what's on disk.
-import cores
-import error
+// Handles one connection: it reads each line, passes it to its command and sends the reply.
 import net
-import runtime
-import serving
-import tasks
 import server/listener
-import server/rules
 import ./access { Accounts, User }
 import ./edits
+import ./memory
 import ./names { Name }
 import ./notices { Notice }
 import ./orders { Outcome }
@@ -21,12 +15,11 @@ import ./reply { Reply }
 import ./rights { Viewer }
 import ./search { Search }
 import ./sessions { Session }
-import ./state { database, State }
+import ./state { database }
+import ./transactions { change, long_read, read, urgent_change }
 
 const max_login_size = 1_024
 const max_line_size = 16_384
-const max_read_time = 30s
-const max_wait_for_memory = 60s  // longer than any read may take
 const send_size = 8_192
 
 // An editor may think for a while, and a selection ends with its connection.
@@ -35,7 +28,7 @@ const session_idle_timeout = 30m
 pub const options: listener.Options = listener.Options {
   request_read_timeout: 30s,
   shutdown_timeout: 4s,
-  memory_per_connection: 128 << 10,  // enough for the longest line and the largest selection
+  memory_per_connection: memory.bytes_per_connection,
 }
 
 type Client = staff | customer(Session)
@@ -147,7 +140,7 @@ fn respond(edit client: Client, accounts: Accounts, line: [u8]) -> Reply {
   }
 
   match protocol.parse(line) {
-    :query(query) => contain(() => queries.run(database.state(), query))
+    :query(query) => memory.contain(() => queries.run(database.state(), query))
     :for_staff(request) => {
       if client is not :staff { fail Rejection(:denied, "that's for staff") }
       respond_to_staff(accounts, request)
@@ -198,20 +191,11 @@ fn respond_to_staff(accounts: Accounts, request: StaffRequest) -> Reply {
     :edit_data(command) => {
       // A deal for a misspelled customer would shut out the very one that it was meant for.
       if command is :deal(_, customer, _) { accounts.check_customer_exists(customer) }
-      run_edit(command)
-    }
-  }
-}
-
-// Other clients' reads may have the memory that an urgent change needs, but not for long.
-fn run_edit(command: Edit) -> Reply {
-  is_urgent = edits.is_urgent(command)
-  deadline = Clock.monotonic() + max_wait_for_memory
-  loop {
-    return change(state => edits.run(edit state, command), is_urgent) catch reason {
-      may_wait = is_urgent and reason.code is :busy and Clock.monotonic() < deadline
-      if not may_wait or tasks.sleep(20ms) is not :woke { fail reason }
-      continue
+      if edits.is_urgent(command) {
+        urgent_change(state => edits.run(edit state, command))
+      } else {
+        change(state => edits.run(edit state, command))
+      }
     }
   }
 }
@@ -260,7 +244,7 @@ fn respond_to_customer(edit session: Session, request: CustomerRequest) -> Reply
   // Each command is given what the request named.
   claim before sessions.want(_, _, scope, is_exclusive) { request == :want(scope, is_exclusive) }
   claim before sessions.check(_, picture, _) { request == :check(picture) }
-  claim before Session.pick(_, _, picture, _) { request == :pick(picture) }
+  claim before Session.pick(_, _, picture) { request == :pick(picture) }
   claim before orders.commit(_, _, order, _) { request == :commit(order) }
   claim before orders.show(_, _, order) { request == :show_order(order) }
 
@@ -272,7 +256,7 @@ fn respond_to_customer(edit session: Session, request: CustomerRequest) -> Reply
   match request {
     :want(scope, is_exclusive) => {
       (terms, response) =
-        contain(() => sessions.want(database.state(), session.customer, scope, is_exclusive))
+        memory.contain(() => sessions.want(database.state(), session.customer, scope, is_exclusive))
       session.set_terms(terms)
       response
     }
@@ -285,7 +269,7 @@ fn respond_to_customer(edit session: Session, request: CustomerRequest) -> Reply
       proposal = session.proposal()
       long_read(state => sessions.check(state, picture, proposal))
     }
-    :pick(picture) => session.pick(database.state(), picture, may_grow(session))
+    :pick(picture) => add_pick(edit session, picture)
     :drop(picture) => session.drop(picture)
     :review => long_read(state => sessions.review(state, session.customer, session.selection))
     :commit(order) => {
@@ -303,6 +287,20 @@ fn respond_to_customer(edit session: Session, request: CustomerRequest) -> Reply
   }
 }
 
+// Memory is the last reason to refuse a PICK, and no reason to refuse one that adds nothing.
+fn add_pick(edit session: Session, picture: Name) -> Reply {
+  claim if fails { identical(session, old session) }
+  claim after memory.may_selection_grow(_) returned true { Session.pick called }
+
+  state = database.state()
+  has_memory = memory.may_selection_grow(session.bytes_held())
+  if not has_memory and session.new_pick(state, picture) is not none {
+    fail rejection.short_of_memory()
+  }
+
+  session.pick(state, picture)
+}
+
 // Explaining a refusal can take long, and a customer may ask again and again. So the order is first
 // tried on a copy of the data, where it holds nobody up. The change then judges it afresh.
 fn commit(customer: Name, order: Name, picks: [Pick]) -> Outcome {
@@ -316,7 +314,7 @@ fn commit(customer: Name, order: Name, picks: [Pick]) -> Outcome {
 
   // The trial saves nothing, so only the change may say OK.
   claim if succeeds and result.reply.is_ok() {
-    any change<Outcome>(_, _) returned saved { identical(saved, result) }
+    any change<Outcome>(_) returned saved { identical(saved, result) }
   }
 
   trial = long_read(state => {
@@ -346,7 +344,7 @@ fn acknowledge(customer: Name, picture: Name, id: RightId, last_notice: Notice?)
   if not is_new { return reply.ok() }
 
   // The store takes so small a change even when it's full, but its reserve is for urgent ones.
-  if is_store_full() { fail no_room() }
+  if memory.is_store_full() { fail rejection.no_room() }
   change(state => notices.acknowledge(edit state, customer, picture, id, last_notice))
 }
 
@@ -355,71 +353,4 @@ fn turn_page(edit session: Session, search: Search) -> Reply {
   page = long_read(state => search.page(state, proposal))
   session.unfinished_search = page.rest
   page.reply
-}
-
-// ## Reading and changing the data
-
-// Runs `work` in a task of its own, so that running out of memory doesn't end the connection.
-fn contain<T: Copy + Owned>(work: concurrent fn() -> T fails Rejection) -> T {
-  tasks.isolated(work) catch tasks.StopReport(report) {
-    if report.reason is :panic | :cpu { panic("a request was stopped: {report}") }
-    if report.had_side_effect { fail unsure() }
-    fail if report.reason is :memory { rejection.short_of_memory() } else { out_of_time() }
-  }
-}
-
-// A session is in its connection's own task, which would be stopped if it outgrew its share of
-// memory. Any task may have 64 KB, but its buffers can take most of that. The share is only an
-// estimate, so this leaves a wide margin.
-fn may_grow(session: Session) -> Bool {
-  in_use = runtime.read(:memory) else return true
-  limit = runtime.read(:memory_limit) else return true
-  bytes = session.bytes_held()
-  bytes < 8 << 10 or serving.may_hold(in_use, limit) >= (128 << 10) + 2 * bytes
-}
-
-// The store stops growing when the data and the code have three quarters of the memory.
-fn is_store_full() -> Bool {
-  in_data = runtime.read(:memory_long_lived) else return false
-  in_code = runtime.read(:code_memory) else 0
-  limit = runtime.read(:memory_limit) else return false
-  in_data + in_code >= limit / 4 * 3
-}
-
-fn no_room() -> Rejection { Rejection(:full, "the server has no room to save it") }
-
-fn out_of_time() -> Rejection {
-  Rejection(:busy, "that took too long, so try again or ask for less")
-}
-
-fn unsure() -> Rejection { Rejection(:unsure, "it may or may not have been saved") }
-
-// Runs `look` on the data as it is now, while other clients go on being served.
-fn read<T: Copy + Owned>(look: pure fn(State) -> T fails Rejection uses nothing) -> T {
-  state = database.state()
-  contain(() => cores.compute(() => look(state)) else fail out_of_time())
-}
-
-// For a read whose work grows with the number of pictures or uses.
-fn long_read<T: Copy + Owned>(look: pure fn(State) -> T fails Rejection uses nothing) -> T {
-  tasks.limit_waits(max_read_time, () => read(look))
-}
-
-// Runs `apply` as one transaction, and waits until its edits are on disk. If it fails, they're
-// discarded. An urgent change may use the room that the store keeps in reserve.
-fn change<T: Copy + Owned>(
-  apply: pure fn(edit State) -> T fails Rejection uses nothing,
-  is_urgent: Bool = false,
-) -> T {
-  contain(
-    () => database.change(rules.no_caller(), (state, tx) => {
-      if is_urgent { tx.allow_when_full() }
-      apply(edit state)
-    }) catch error.Error(failure) {
-      Log.line("can't save a change: {failure}")
-      if not failure.had_no_effect() { fail unsure() }
-      if failure.status == 507 { fail no_room() }
-      fail Rejection(:down, "nothing was saved")
-    }
-  )
 }
