@@ -5,8 +5,9 @@ import ./notation
 import ./rejection { Rejection }
 import ./reply { Reply }
 import ./rights { Obstacle, Reason, reports }
-import ./scopes { covers, Medium, Piece, Point, Scope }
+import ./scopes { covers, Medium, Point, Scope }
 import ./spans { is_in, is_in_any, Span }
+import ./subtraction { Piece }
 
 // Clearance yields small pieces, and many of them usually join into one row.
 pub const max_pieces = 20_000
@@ -74,7 +75,7 @@ pub fn Explanation.add_openings(edit self, picture: Name, take openings: List<Pi
       name,
       point,
       reason,
-      name == picture and reason is none and scopes.hold(old openings, point),
+      name == picture and reason is none and subtraction.hold(old openings, point),
     )
   }
 
@@ -82,7 +83,7 @@ pub fn Explanation.add_openings(edit self, picture: Name, take openings: List<Pi
 
   if openings.size > max_pieces { @is_cut_short = true }
   openings.truncate(max_pieces)
-  pieces = scopes.of(openings)
+  pieces = subtraction.of(openings)
   @add_findings(picture, none, scopes.lend(pieces))
 }
 

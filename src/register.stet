@@ -8,6 +8,7 @@ import ./rejection { Rejection }
 import ./rights { Kind, Obstacle, Proposal, Reason, Right, Viewer }
 import ./scopes { Point, Scope }
 import ./spans { Span }
+import ./subtraction
 
 const max_grants_and_deals = 200  // for each picture
 const max_embargoes = 200         // for each picture
@@ -417,11 +418,11 @@ fn Register.grants_all_of(self, picture: Name, scope: Scope) -> Bool {
         })
     }
 
-    ungranted = scopes.cut_out(ungranted, row.value().scope)
+    ungranted = subtraction.cut_out(ungranted, row.value().scope)
     if ungranted.is_empty() { return true }
 
-    if scopes.are_tangled(ungranted) {
-      return scopes.cover_all_of(rights.granted(@permissions_of(picture)), scope)
+    if subtraction.are_tangled(ungranted) {
+      return subtraction.cover_all_of(rights.granted(@permissions_of(picture)), scope)
     }
   }
 

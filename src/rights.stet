@@ -2,7 +2,8 @@
 part privacy/rights
 
 import ./names { Name }
-import ./scopes { covers, Piece, Point, Scope }
+import ./scopes { covers, Point, Scope }
+import ./subtraction { Piece }
 
 pub type Kind =
   | grant                 // The agency may license the picture here.
@@ -234,7 +235,7 @@ pub fn obstacles(take rights: List<Right>, proposal: Proposal, limit: Size) -> L
   claim result.is_empty() == is_all_usable(old rights, proposal)
 
   wanted = proposal.scope
-  gaps = scopes.remainder(wanted, allowed: [wanted], blocked: granted(rights), limit: limit)
+  gaps = subtraction.remainder(wanted, allowed: [wanted], blocked: granted(rights), limit: limit)
   var found = gaps.map(gap => Obstacle { reason: :no_grant, scope: gap.scope() })
   found.append(restrictions(rights, proposal))
   prove if found.size > 0 {
@@ -248,25 +249,25 @@ pub fn obstacles(take rights: List<Right>, proposal: Proposal, limit: Size) -> L
 // `limit`.
 pub fn openings(rights: [Right], proposal: Proposal, limit: Size) -> List<Piece> {
   claim every point: Point {
-    if scopes.hold(result, point) {
+    if subtraction.hold(result, point) {
       proposal.scope.has(point) and is_usable(rights, proposal, point)
     }
   }
 
   claim every point: Point {
     if result.size <= limit and proposal.scope.has(point) and is_usable(rights, proposal, point) {
-      scopes.hold(result, point)
+      subtraction.hold(result, point)
     }
   }
 
-  scopes.remainder(proposal.scope, granted(rights), restricted(rights, proposal), limit)
+  subtraction.remainder(proposal.scope, granted(rights), restricted(rights, proposal), limit)
 }
 
 pub fn clear(rights: [Right], proposal: Proposal) -> Bool {
   claim result == is_all_usable(rights, proposal)
 
   not restricted(rights, proposal).any(scope => scope.meets(proposal.scope))
-    and scopes.cover_all_of(granted(rights), proposal.scope)
+    and subtraction.cover_all_of(granted(rights), proposal.scope)
 }
 
 pub fn verdict(rights: [Right], proposal: Proposal) -> Verdict {
@@ -280,7 +281,7 @@ pub fn verdict(rights: [Right], proposal: Proposal) -> Verdict {
 
   prove proposal.scope.has(proposal.scope.first_point())
   if clear(rights, proposal) { return :cleared }
-  is_open = scopes.has_remainder(proposal.scope, granted(rights), restricted(rights, proposal))
+  is_open = subtraction.has_remainder(proposal.scope, granted(rights), restricted(rights, proposal))
   if is_open { :partial } else { :blocked }
 }
 
@@ -294,8 +295,8 @@ pub spec fn covers_barred(rights: [Right], scope: Scope, shown: [Scope]) -> Bool
 pub fn bar_only(rights: [Right], scope: Scope, shown: [Scope]) -> Bool {
   claim result == covers_barred(rights, scope, shown)
 
-  not scopes.has_remainder(scope, allowed: embargoed(rights), blocked: scopes.lend(shown))
-    and scopes.cover_all_of(granted(rights) + scopes.lend(shown), scope)
+  not subtraction.has_remainder(scope, allowed: embargoed(rights), blocked: scopes.lend(shown))
+    and subtraction.cover_all_of(granted(rights) + scopes.lend(shown), scope)
 }
 
 // Says for each use whether it has a part in the scope that's granted and isn't embargoed.
@@ -303,5 +304,5 @@ pub fn leave_part_of(rights: [Right], scope: Scope, uses: [Scope]) -> List<Bool>
   claim result.size == uses.size
   claim every at, use in uses { result[at] == is_partly_unbarred(rights, scope, use) }
 
-  scopes.meet_remainder(uses, scope, granted(rights), embargoed(rights))
+  subtraction.meet_remainder(uses, scope, granted(rights), embargoed(rights))
 }

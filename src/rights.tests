@@ -46,7 +46,7 @@ test "obstacles and openings are cut to the days that were asked for" {
     Obstacle { reason: :embargo, scope: days(0, 2) },
     Obstacle { reason: :in_use, scope: days(7, 10) },
   ]
-  expect scopes.of(openings(rights, sole, 100)) == [days(2, 7)]
+  expect subtraction.of(openings(rights, sole, 100)) == [days(2, 7)]
 }
 
 // Each span is its first number and the one after its last.

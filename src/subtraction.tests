@@ -1,4 +1,5 @@
 import random
+import ./scopes { lend }
 
 fn print_scope(places: (Int, Int), days: (Int, Int)) -> Scope {
   Scope {
@@ -45,7 +46,7 @@ test "a hole in the middle of a scope leaves the days, media and places around i
   whole = Scope { ..print_scope((0, 4), (0, 10)), media: [:print, :web] }
   hole = print_scope((2, 9), (3, 5))
   expect whole.meets(hole)
-  expect whole.without(hole) == [
+  expect around_hole(whole, hole) == [
     Scope { ..whole, days: Span { start: 0, end: 3 } },
     Scope { ..whole, days: Span { start: 5, end: 10 } },
     Scope { ..print_scope((0, 4), (3, 5)), media: [:web] },
