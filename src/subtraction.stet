@@ -147,6 +147,8 @@ fn remainder_in_strip(
   strip: Span,
 ) -> List<Piece> {
   proved require are_uniform(allowed, blocked, strip) and wanted.has_all_of(strip)
+  proved require every scope in allowed { scope.reaches(strip) }
+  proved require every scope in blocked { scope.reaches(strip) }
   claim every point: Point {
     hold(result, point) == (remains(wanted, allowed, blocked, point) and is_in(point.place, strip))
   }
@@ -160,8 +162,7 @@ fn remainder_in_strip(
           and wanted.media[..at].has(point.medium))
     }
 
-    gaps = wanted.days.without(days_in_strip(allowed, strip, medium))
-    periods = wanted.days.without(gaps + days_in_strip(blocked, strip, medium))
+    periods = days_left(wanted.days, allowed, blocked, medium)
     found.append(pieces_in_strip(strip, medium, periods))
   }
 
@@ -175,24 +176,6 @@ fn pieces_in_strip(strip: Span, medium: Medium, periods: [Span]) -> List<Piece> 
   }
 
   periods.map(days => Piece { strip, medium, days })
-}
-
-// Returns the days on which the scopes cover this medium in a uniform strip.
-fn days_in_strip(scopes: [read Scope], strip: Span, medium: Medium) -> List<Span> {
-  proved require is_uniform(scopes, strip.start, strip.end)
-  claim every point: Point {
-    if is_in(point.place, strip) and point.medium == medium {
-      is_in_any(point.day, result) == covers(scopes, point)
-    }
-  }
-
-  scopes.filter_map(
-    scope => if scope.media.has(medium) and scope.places.any(span => span.has(strip.start)) {
-      some(scope.days)
-    } else {
-      none
-    }
-  )
 }
 
 // ## A hole at a time

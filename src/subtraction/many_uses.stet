@@ -190,10 +190,6 @@ fn open_times(
   times_left(wanted, allowed, across)
 }
 
-spec fn have_time(scopes: [Scope], medium: Medium, day: Int) -> Bool {
-  any scope in scopes { scope.has_time(medium, day) }
-}
-
 // This ignores the scopes' places.
 fn times_left(wanted: Scope, allowed: [read Scope], blocked: [read Scope]) -> List<Times> {
   claim every medium: Medium, day: Int {
@@ -203,14 +199,8 @@ fn times_left(wanted: Scope, allowed: [read Scope], blocked: [read Scope]) -> Li
         and not have_time(blocked, medium, day))
   }
 
-  wanted.media.map(medium => {
-    gaps = wanted.days.without(days_in(allowed, medium))
-    Times { medium, days: wanted.days.without(gaps + days_in(blocked, medium)) }
+  wanted.media.map(medium => Times {
+    medium,
+    days: days_left(wanted.days, allowed, blocked, medium),
   })
-}
-
-fn days_in(scopes: [read Scope], medium: Medium) -> List<Span> {
-  claim every day: Int { is_in_any(day, result) == have_time(scopes, medium, day) }
-
-  scopes.filter_map(scope => if scope.media.has(medium) { some(scope.days) } else { none })
 }

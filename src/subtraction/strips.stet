@@ -62,3 +62,35 @@ fn nearer(target: Int, first: Int, second: Int?) -> Int {
     first
   }
 }
+
+// ## The days that are left
+
+// Returns those of the days on which the medium is allowed and isn't blocked. This ignores the
+// scopes' places.
+fn days_left(
+  days: Span,
+  allowed: [read Scope],
+  blocked: [read Scope],
+  medium: Medium,
+) -> List<Span> {
+  claim spans.are_in_order(result)
+  claim every day: Int {
+    is_in_any(day, result)
+      == (is_in(day, days)
+        and have_time(allowed, medium, day)
+        and not have_time(blocked, medium, day))
+  }
+
+  gaps = days.without(days_in(allowed, medium))
+  days.without(gaps + days_in(blocked, medium))
+}
+
+fn days_in(scopes: [read Scope], medium: Medium) -> List<Span> {
+  claim every day: Int { is_in_any(day, result) == have_time(scopes, medium, day) }
+
+  scopes.filter_map(scope => if scope.media.has(medium) { some(scope.days) } else { none })
+}
+
+spec fn have_time(scopes: [Scope], medium: Medium, day: Int) -> Bool {
+  any scope in scopes { scope.has_time(medium, day) }
+}
