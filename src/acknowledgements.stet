@@ -153,7 +153,7 @@ fn pulled(
     uses = first_batch(register, picture, ids[done..])
     are_pulled = match earlier {
       none => uses.map(use => scope.meets(use))
-      some(held) => rights.leave_part_of(held, scope, uses)
+      some(held) => rights.which_are_partly_unbarred(held, scope, uses)
     }
 
     for at, is_pulled in are_pulled {

@@ -75,7 +75,7 @@ pub fn Explanation.add_openings(edit self, picture: Name, take openings: List<Pi
       name,
       point,
       reason,
-      name == picture and reason is none and subtraction.hold(old openings, point),
+      name == picture and reason is none and subtraction.any_piece_has(old openings, point),
     )
   }
 
@@ -83,7 +83,7 @@ pub fn Explanation.add_openings(edit self, picture: Name, take openings: List<Pi
 
   if openings.size > max_pieces { @is_cut_short = true }
   openings.truncate(max_pieces)
-  pieces = subtraction.of(openings)
+  pieces = subtraction.into_scopes(openings)
   @add_findings(picture, none, scopes.lend(pieces))
 }
 

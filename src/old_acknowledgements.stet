@@ -50,7 +50,7 @@ pub fn OldAcknowledgements.has(self, key: Key, scope: Scope) -> Bool {
     recalled = row.value()
     if not recalled.meets(scope) { continue }
     is_spared = @earlier_rights.read(row.key(), earlier => {
-      not rights.leave_part_of(earlier, recalled, [scope])[0]
+      not rights.which_are_partly_unbarred(earlier, recalled, [scope])[0]
     })
 
     if is_spared is not some(true) { return false }

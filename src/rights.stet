@@ -249,14 +249,14 @@ pub fn obstacles(take rights: List<Right>, proposal: Proposal, limit: Size) -> L
 // `limit`.
 pub fn openings(rights: [Right], proposal: Proposal, limit: Size) -> List<Piece> {
   claim every point: Point {
-    if subtraction.hold(result, point) {
+    if subtraction.any_piece_has(result, point) {
       proposal.scope.has(point) and is_usable(rights, proposal, point)
     }
   }
 
   claim every point: Point {
     if result.size <= limit and proposal.scope.has(point) and is_usable(rights, proposal, point) {
-      subtraction.hold(result, point)
+      subtraction.any_piece_has(result, point)
     }
   }
 
@@ -281,7 +281,8 @@ pub fn verdict(rights: [Right], proposal: Proposal) -> Verdict {
 
   prove proposal.scope.has(proposal.scope.first_point())
   if clear(rights, proposal) { return :cleared }
-  is_open = subtraction.has_remainder(proposal.scope, granted(rights), restricted(rights, proposal))
+  is_open =
+    subtraction.anything_remains(proposal.scope, granted(rights), restricted(rights, proposal))
   if is_open { :partial } else { :blocked }
 }
 
@@ -295,14 +296,14 @@ pub spec fn covers_barred(rights: [Right], scope: Scope, shown: [Scope]) -> Bool
 pub fn bar_only(rights: [Right], scope: Scope, shown: [Scope]) -> Bool {
   claim result == covers_barred(rights, scope, shown)
 
-  not subtraction.has_remainder(scope, allowed: embargoed(rights), blocked: scopes.lend(shown))
+  not subtraction.anything_remains(scope, allowed: embargoed(rights), blocked: scopes.lend(shown))
     and subtraction.cover_all_of(granted(rights) + scopes.lend(shown), scope)
 }
 
 // Says for each use whether it has a part in the scope that's granted and isn't embargoed.
-pub fn leave_part_of(rights: [Right], scope: Scope, uses: [Scope]) -> List<Bool> {
+pub fn which_are_partly_unbarred(rights: [Right], scope: Scope, uses: [Scope]) -> List<Bool> {
   claim result.size == uses.size
   claim every at, use in uses { result[at] == is_partly_unbarred(rights, scope, use) }
 
-  subtraction.meet_remainder(uses, scope, granted(rights), embargoed(rights))
+  subtraction.which_overlap_remainder(uses, scope, granted(rights), embargoed(rights))
 }

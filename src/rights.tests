@@ -46,7 +46,7 @@ test "obstacles and openings are cut to the days that were asked for" {
     Obstacle { reason: :embargo, scope: days(0, 2) },
     Obstacle { reason: :in_use, scope: days(7, 10) },
   ]
-  expect subtraction.of(openings(rights, sole, 100)) == [days(2, 7)]
+  expect subtraction.into_scopes(openings(rights, sole, 100)) == [days(2, 7)]
 }
 
 // Each span is its first number and the one after its last.
@@ -64,14 +64,14 @@ test "a part is left only where there's a grant and no embargo, however tangled 
   scope = on_web(:grant, [(0, 1_000)], (0, 400)).scope
   alternate = List.filled_by(100, i => (2 * i + 1, 2 * i + 2))
   var held = List.filled_by(each(0, 150), i => on_web(:embargo, alternate, (2 * i, 2 * i + 1)))
-  expect not leave_part_of(held, scope, [scope])[0]
+  expect not which_are_partly_unbarred(held, scope, [scope])[0]
 
   held.push(on_web(:grant, [(0, 2_000)], (0, 300)))
   held.push(on_web(:embargo, [(1, 1_000)], (0, 300)))
   held.push(on_web(:embargo, [(0, 1)], (0, 299)))
   held.push(on_web(:deal("globe"), [(0, 1_000)], (0, 400)))
-  expect leave_part_of(held, scope, [scope])[0]
+  expect which_are_partly_unbarred(held, scope, [scope])[0]
 
   held.push(on_web(:embargo, [(0, 1)], (299, 300)))
-  expect not leave_part_of(held, scope, [scope])[0]
+  expect not which_are_partly_unbarred(held, scope, [scope])[0]
 }

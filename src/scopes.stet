@@ -123,6 +123,6 @@ pub fn Scope.is_across(self, strip: Span) -> Bool {
 }
 
 // Whether it has this medium on this day, wherever that is.
-pub spec fn Scope.has_time(self, medium: Medium, day: Int) -> Bool {
+pub spec fn Scope.has_medium_on(self, medium: Medium, day: Int) -> Bool {
   @media.has(medium) and is_in(day, @days)
 }

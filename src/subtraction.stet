@@ -1,11 +1,11 @@
 // Takes scopes away from a scope. There are three ways, and each suits a different question:
-// - What's left? Use `remainder`, or `has_remainder` or `cover_all_of` for a yes or a no. Choose
+// - What's left? Use `remainder`, or `anything_remains` or `cover_all_of` for a yes or a no. Choose
 //   these unless you have a reason not to. They go through the places a strip at a time, which
 //   bounds the work however tangled the scopes are, but they need all of those in memory.
 // - What's left, when that's asked of every use, or there's memory for just one right at a time?
 //   Use `cut_out` for each hole. It's much quicker on ordinary rights, but its pieces can multiply,
 //   so go back to the first way if they `are_tangled`.
-// - Which of many uses overlap what's left? Use `meet_remainder`, which never lists it.
+// - Which of many uses overlap what's left? Use `which_overlap_remainder`, which never lists it.
 part subtraction/strips, subtraction/many_uses
 
 import ./scopes { covers, Medium, Point, Scope }
@@ -27,7 +27,7 @@ pub spec fn Piece.has(self, point: Point) -> Bool {
   is_in(point.place, @strip) and point.medium == @medium and is_in(point.day, @days)
 }
 
-pub spec fn hold(pieces: [Piece], point: Point) -> Bool {
+pub spec fn any_piece_has(pieces: [Piece], point: Point) -> Bool {
   any piece in pieces { piece.has(point) }
 }
 
@@ -40,9 +40,9 @@ pub fn Piece.scope(self) -> Scope {
 }
 
 // This frees the pieces.
-pub fn of(take pieces: List<Piece>) -> List<Scope> {
+pub fn into_scopes(take pieces: List<Piece>) -> List<Scope> {
   claim result.size == old pieces.size
-  claim every point: Point { covers(result, point) == hold(old pieces, point) }
+  claim every point: Point { covers(result, point) == any_piece_has(old pieces, point) }
 
   pieces.map(piece => piece.scope())
 }
@@ -56,11 +56,13 @@ pub fn remainder(
   limit: Size,
 ) -> List<Piece> {
   claim every point: Point {
-    if hold(result, point) { remains(wanted, allowed, blocked, point) }
+    if any_piece_has(result, point) { remains(wanted, allowed, blocked, point) }
   }
 
   claim every point: Point {
-    if result.size <= limit and remains(wanted, allowed, blocked, point) { hold(result, point) }
+    if result.size <= limit and remains(wanted, allowed, blocked, point) {
+      any_piece_has(result, point)
+    }
   }
 
   allowed_then = at_same_time(allowed, wanted)
@@ -74,12 +76,16 @@ pub fn remainder(
   found
 }
 
-pub fn has_remainder(wanted: Scope, allowed: [read Scope], blocked: [read Scope]) -> Bool {
+pub fn anything_remains(wanted: Scope, allowed: [read Scope], blocked: [read Scope]) -> Bool {
   claim result == any point: Point { remains(wanted, allowed, blocked, point) }
 
   found = remainder(wanted, allowed, blocked, limit: 0)
   prove if found.first() is some(piece) {
-    hold(found, Point { place: piece.strip.start, medium: piece.medium, day: piece.days.start })
+    any_piece_has(found, Point {
+      place: piece.strip.start,
+      medium: piece.medium,
+      day: piece.days.start,
+    })
   }
 
   not found.is_empty()
@@ -90,7 +96,7 @@ pub fn cover_all_of(scopes: [read Scope], wanted: Scope) -> Bool {
     if wanted.has(point) { covers(scopes, point) }
   }
 
-  not has_remainder(wanted, allowed: [wanted], blocked: scopes)
+  not anything_remains(wanted, allowed: [wanted], blocked: scopes)
 }
 
 // Halves the places until no scope begins or ends inside them. Each half looks only at the scopes
@@ -107,10 +113,10 @@ fn add_remainder(
   claim found.size >= old found.size
   claim every point: Point {
     is_due = is_in(point.place, strip) and remains(wanted, allowed, blocked, point)
-    if hold(old found, point) or (is_due and found.size <= limit) {
-      hold(found, point)
+    if any_piece_has(old found, point) or (is_due and found.size <= limit) {
+      any_piece_has(found, point)
     } else {
-      is_due or not hold(found, point)
+      is_due or not any_piece_has(found, point)
     }
   }
 
@@ -150,13 +156,14 @@ fn remainder_in_strip(
   proved require every scope in allowed { scope.reaches(strip) }
   proved require every scope in blocked { scope.reaches(strip) }
   claim every point: Point {
-    hold(result, point) == (remains(wanted, allowed, blocked, point) and is_in(point.place, strip))
+    any_piece_has(result, point)
+      == (remains(wanted, allowed, blocked, point) and is_in(point.place, strip))
   }
 
   var found = List<Piece>()
   for at, medium in wanted.media {
     invariant every point: Point {
-      hold(found, point)
+      any_piece_has(found, point)
         == (remains(wanted, allowed, blocked, point)
           and is_in(point.place, strip)
           and wanted.media[..at].has(point.medium))
@@ -171,7 +178,7 @@ fn remainder_in_strip(
 
 fn pieces_in_strip(strip: Span, medium: Medium, periods: [Span]) -> List<Piece> {
   claim every point: Point {
-    hold(result, point)
+    any_piece_has(result, point)
       == (is_in(point.place, strip) and point.medium == medium and is_in_any(point.day, periods))
   }
 

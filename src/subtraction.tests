@@ -17,7 +17,8 @@ test "several scopes can cover together what none covers alone" {
     print_scope((1, 4), (5, 10)),
   ]
   expect remainder(wanted, [wanted], lend(pieces), 100).is_empty()
-  expect of(remainder(wanted, [wanted], lend(pieces[..2]), 100)) == [print_scope((2, 4), (5, 10))]
+  expect into_scopes(remainder(wanted, [wanted], lend(pieces[..2]), 100))
+    == [print_scope((2, 4), (5, 10))]
 }
 
 test "what remains is allowed and isn't blocked" {
@@ -27,14 +28,14 @@ test "what remains is allowed and isn't blocked" {
     blocked: [print_scope((0, 9), (3, 5))],
     limit: 100,
   )
-  expect of(left) == [print_scope((2, 4), (0, 3)), print_scope((2, 4), (5, 8))]
+  expect into_scopes(left) == [print_scope((2, 4), (0, 3)), print_scope((2, 4), (5, 8))]
 }
 
 test "scopes in different media don't meet" {
   in_print = print_scope((0, 4), (0, 10))
   on_web = Scope { ..in_print, media: [:web] }
   expect in_print.overlap(on_web) is none
-  expect of(remainder(in_print, [in_print], [on_web], 100)) == [in_print]
+  expect into_scopes(remainder(in_print, [in_print], [on_web], 100)) == [in_print]
 }
 
 test "the subtraction stops once it's over the limit" {
@@ -72,6 +73,6 @@ test "uses that are judged together overlap the remainder just when they do one 
   blocked = List.filled_by(rng.below(12), _ => any_scope(edit rng, 6))
   uses = List.filled_by(20, _ => any_scope(edit rng, 6))
   pieces = remainder(wanted, lend(allowed), lend(blocked), 10_000)
-  expect meet_remainder(uses, wanted, lend(allowed), lend(blocked))
+  expect which_overlap_remainder(uses, wanted, lend(allowed), lend(blocked))
     == uses.map(use => pieces.any(piece => piece.scope().meets(use)))
 }

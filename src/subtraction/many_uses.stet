@@ -1,27 +1,35 @@
 // Judges many uses against one remainder, as a REDATE has to.
 part of subtraction
 
-pub spec fn has_remains(use: Scope, wanted: Scope, allowed: [Scope], blocked: [Scope]) -> Bool {
+pub spec fn overlaps_remainder(
+  use: Scope,
+  wanted: Scope,
+  allowed: [Scope],
+  blocked: [Scope],
+) -> Bool {
   any point: Point { use.has(point) and remains(wanted, allowed, blocked, point) }
 }
 
 // Says for each use whether it overlaps what `remainder` would return. That can be millions of
 // pieces, so they're never listed, and the uses share one pass over the places.
-pub fn meet_remainder(
+pub fn which_overlap_remainder(
   uses: [Scope],
   wanted: Scope,
   allowed: [read Scope],
   blocked: [read Scope],
 ) -> List<Bool> {
   claim result.size == uses.size
-  claim every at, use in uses { result[at] == has_remains(use, wanted, allowed, blocked) }
+  claim every at, use in uses {
+    result[at] == overlaps_remainder(use, wanted, allowed, blocked)
+  }
 
   everyone = List.filled_by(uses.size, at => Int(at))
   var found = List.filled(uses.size, false)
   for done, strip in wanted.places {
     invariant found.size == uses.size and every at, use in uses {
-      found[at]
-        == any span in wanted.places[..done] { has_remains_in(span, use, wanted, allowed, blocked) }
+      found[at] == any span in wanted.places[..done] {
+        overlaps_remainder_in(span, use, wanted, allowed, blocked)
+      }
     }
 
     mark_in_span(edit found, uses, everyone, wanted, allowed, blocked, strip)
@@ -30,7 +38,7 @@ pub fn meet_remainder(
   found
 }
 
-spec fn has_remains_in(
+spec fn overlaps_remainder_in(
   strip: Span,
   use: Scope,
   wanted: Scope,
@@ -58,7 +66,7 @@ fn mark_in_span(
   claim every at, use in uses {
     found[at]
       == ((old found)[at]
-        or (suspects.has(at) and has_remains_in(strip, use, wanted, allowed, blocked)))
+        or (suspects.has(at) and overlaps_remainder_in(strip, use, wanted, allowed, blocked)))
   }
 
   here = suspects.filter(at => not found[at] and uses[at].reaches(strip))
@@ -73,9 +81,9 @@ fn mark_in_span(
 
   // Whatever remains of a use is in one half or the other.
   prove every use in uses {
-    has_remains_in(strip, use, wanted, allowed_here, blocked_here)
-      == (has_remains_in(first, use, wanted, allowed_here, blocked_here)
-        or has_remains_in(second, use, wanted, allowed_here, blocked_here))
+    overlaps_remainder_in(strip, use, wanted, allowed_here, blocked_here)
+      == (overlaps_remainder_in(first, use, wanted, allowed_here, blocked_here)
+        or overlaps_remainder_in(second, use, wanted, allowed_here, blocked_here))
   }
 
   // allow(may-not-terminate): two cuts halve the span or use up its edges, so this stays shallow
@@ -105,19 +113,21 @@ fn may_remain(
   proved require wanted.has_all_of(strip) and every scope in allowed { scope.reaches(strip) }
   claim every at in result { suspects.has(at) }
   claim every at, use in uses {
-    if suspects.has(at) and has_remains_in(strip, use, wanted, allowed, blocked) { result.has(at) }
+    if suspects.has(at) and overlaps_remainder_in(strip, use, wanted, allowed, blocked) {
+      result.has(at)
+    }
   }
 
   claim every at, use in uses {
     if result.has(at) and use.reaches(strip) and are_uniform(allowed, blocked, strip) {
-      has_remains_in(strip, use, wanted, allowed, blocked)
+      overlaps_remainder_in(strip, use, wanted, allowed, blocked)
     }
   }
 
   open = open_times(wanted, allowed, blocked, strip)
   prove every use in uses {
     if use.reaches(strip) and are_uniform(allowed, blocked, strip) and is_at_any(use, open) {
-      has_remains_in(strip, use, wanted, allowed, blocked)
+      overlaps_remainder_in(strip, use, wanted, allowed, blocked)
     }
   } by {
     meets_in_strip(use, strip, open)
@@ -135,7 +145,7 @@ spec fn is_at(open: [Times], medium: Medium, day: Int) -> Bool {
 }
 
 spec fn is_at_any(use: Scope, open: [Times]) -> Bool {
-  any medium: Medium, day: Int { use.has_time(medium, day) and is_at(open, medium, day) }
+  any medium: Medium, day: Int { use.has_medium_on(medium, day) and is_at(open, medium, day) }
 }
 
 fn meets_times(use: Scope, open: [Times]) -> Bool {
@@ -153,7 +163,7 @@ proof fn meets_in_strip(use: Scope, strip: Span, open: [Times]) {
   if use.places.first_where(span => span.meets(strip)) is some(span) {
     spec place = max(span.start, strip.start)
     prove every medium: Medium, day: Int {
-      if use.has_time(medium, day) { use.has(Point { place, medium, day }) }
+      if use.has_medium_on(medium, day) { use.has(Point { place, medium, day }) }
     }
   }
 }
@@ -182,8 +192,8 @@ fn open_times(
   across = blocked.filter(scope => scope.is_across(strip))
   prove every point: Point {
     if is_in(point.place, strip) {
-      (if covers(allowed, point) { have_time(allowed, point.medium, point.day) })
-        and if have_time(across, point.medium, point.day) { covers(blocked, point) }
+      (if covers(allowed, point) { any_has_medium_on(allowed, point.medium, point.day) })
+        and if any_has_medium_on(across, point.medium, point.day) { covers(blocked, point) }
     }
   }
 
@@ -194,9 +204,9 @@ fn open_times(
 fn times_left(wanted: Scope, allowed: [read Scope], blocked: [read Scope]) -> List<Times> {
   claim every medium: Medium, day: Int {
     is_at(result, medium, day)
-      == (wanted.has_time(medium, day)
-        and have_time(allowed, medium, day)
-        and not have_time(blocked, medium, day))
+      == (wanted.has_medium_on(medium, day)
+        and any_has_medium_on(allowed, medium, day)
+        and not any_has_medium_on(blocked, medium, day))
   }
 
   wanted.media.map(medium => Times {

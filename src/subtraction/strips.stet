@@ -77,8 +77,8 @@ fn days_left(
   claim every day: Int {
     is_in_any(day, result)
       == (is_in(day, days)
-        and have_time(allowed, medium, day)
-        and not have_time(blocked, medium, day))
+        and any_has_medium_on(allowed, medium, day)
+        and not any_has_medium_on(blocked, medium, day))
   }
 
   gaps = days.without(days_in(allowed, medium))
@@ -86,11 +86,13 @@ fn days_left(
 }
 
 fn days_in(scopes: [read Scope], medium: Medium) -> List<Span> {
-  claim every day: Int { is_in_any(day, result) == have_time(scopes, medium, day) }
+  claim every day: Int {
+    is_in_any(day, result) == any_has_medium_on(scopes, medium, day)
+  }
 
   scopes.filter_map(scope => if scope.media.has(medium) { some(scope.days) } else { none })
 }
 
-spec fn have_time(scopes: [Scope], medium: Medium, day: Int) -> Bool {
-  any scope in scopes { scope.has_time(medium, day) }
+spec fn any_has_medium_on(scopes: [Scope], medium: Medium, day: Int) -> Bool {
+  any scope in scopes { scope.has_medium_on(medium, day) }
 }
