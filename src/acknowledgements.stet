@@ -68,29 +68,19 @@ pub fn Acknowledgements.remove(edit self, key: Key) {
 
 // ## Cancelling
 
-// Whether the scope overlaps the use, apart from what any earlier rights barred already.
-pub spec fn pulls(scope: Scope, earlier: List<Right>?, use: Scope) -> Bool {
-  match earlier {
-    none => scopes.share_a_point(scope, use)
-    some(held) => rights.is_partly_unbarred(held, scope, use)
-  }
-}
-
-// Cancels the acknowledgement of each of the picture's uses that the scope overlaps. Given earlier
-// rights, it spares a use if they barred all of that overlap.
-pub fn Acknowledgements.cancel(
+// Cancels the acknowledgement of each of the picture's uses that the scope overlaps.
+pub fn Acknowledgements.cancel_overlapping(
   edit self,
   register: Register,
   picture: Name,
   scope: Scope,
-  earlier: List<Right>? = none,
 ) {
   claim every key: Key {
     @stands(key)
       == ((old self).stands(key)
         and not (key.0 == picture
           and register.entry_at(key) is some(use)
-          and pulls(scope, earlier, use.right.scope)))
+          and scopes.share_a_point(scope, use.right.scope)))
   }
 
   blocks = @blocks_of(picture)
@@ -100,10 +90,41 @@ pub fn Acknowledgements.cancel(
         == ((old self).stands(key)
           and not (blocks[..done].has(block_of(key))
             and register.entry_at(key) is some(use)
-            and pulls(scope, earlier, use.right.scope)))
+            and scopes.share_a_point(scope, use.right.scope)))
     }
 
-    @remove_all(picture, pulled(register, picture, @ids_in(block), scope, earlier))
+    @remove_all(picture, overlapping(register, picture, @ids_in(block), scope))
+  }
+}
+
+// Cancels the acknowledgement of each of the picture's uses that has a part in the scope which
+// isn't barred yet. So call it before an embargo is moved there.
+pub fn Acknowledgements.cancel_newly_barred(
+  edit self,
+  register: Register,
+  picture: Name,
+  scope: Scope,
+) {
+  claim every key: Key {
+    @stands(key)
+      == ((old self).stands(key)
+        and not (key.0 == picture
+          and register.entry_at(key) is some(use)
+          and register.would_bar_more(picture, scope, use.right.scope)))
+  }
+
+  permissions = register.permissions_in(picture, scope)
+  blocks = @blocks_of(picture)
+  for done, block in blocks {
+    invariant every key: Key {
+      @stands(key)
+        == ((old self).stands(key)
+          and not (blocks[..done].has(block_of(key))
+            and register.entry_at(key) is some(use)
+            and rights.is_partly_unbarred(permissions, scope, use.right.scope)))
+    }
+
+    @remove_all(picture, partly_unbarred(register, picture, @ids_in(block), scope, permissions))
   }
 }
 
@@ -133,31 +154,38 @@ fn Acknowledgements.ids_in(self, block: Block) -> List<RightId> {
   offsets.members().map(offset => RightId(block.1 * number_sets.limit + offset))
 }
 
-// Returns those of the uses that the scope pulls.
-fn pulled(
+// Returns those of the uses that the scope overlaps.
+fn overlapping(register: Register, picture: Name, ids: [RightId], scope: Scope) -> List<RightId> {
+  claim every id: RightId {
+    result.has(id)
+      == (ids.has(id)
+        and register.entry_at((picture, id)) is some(use)
+        and scopes.share_a_point(scope, use.right.scope))
+  }
+
+  ids.filter(id => scope.meets(register.use_scope(picture, id)))
+}
+
+// Returns those of the uses that have a part in the scope which the permissions don't bar.
+fn partly_unbarred(
   register: Register,
   picture: Name,
   ids: [RightId],
   scope: Scope,
-  earlier: List<Right>?,
+  permissions: [Right],
 ) -> List<RightId> {
   claim every id: RightId {
     result.has(id)
       == (ids.has(id)
         and register.entry_at((picture, id)) is some(use)
-        and pulls(scope, earlier, use.right.scope))
+        and rights.is_partly_unbarred(permissions, scope, use.right.scope))
   }
 
   var found = List<RightId>(), done = 0
   while done < ids.size {
     uses = first_batch(register, picture, ids[done..])
-    are_pulled = match earlier {
-      none => uses.map(use => scope.meets(use))
-      some(held) => rights.which_are_partly_unbarred(held, scope, uses)
-    }
-
-    for at, is_pulled in are_pulled {
-      if is_pulled { found.push(ids[done + at]) }
+    for at, is_unbarred in rights.which_are_partly_unbarred(permissions, scope, uses) {
+      if is_unbarred { found.push(ids[done + at]) }
     }
 
     done += uses.size

@@ -36,9 +36,9 @@ test "cancelled acknowledgements leave nothing behind" {
   for day in 0..use_count { given.add(key_of(day)) }
 
   expect given.blocks.size() == 2
-  given.cancel(register, "p1", days(0, 100))
+  given.cancel_overlapping(register, "p1", days(0, 100))
   expect given.blocks.size() == 1
-  given.cancel(register, "p1", days(100, use_count))
+  given.cancel_overlapping(register, "p1", days(100, use_count))
   expect given.blocks.size() == 0
 }
 
@@ -51,36 +51,35 @@ test "however they're cancelled, the same acknowledgements stand as in a plain l
       start = rng.below(use_count / 2)
       end = start + 1 + rng.below(use_count - start)
       is_given = rng.below(2) == 0
-      if not is_given { given.cancel(register, "p1", days(start, end)) }
+      if not is_given { given.cancel_overlapping(register, "p1", days(start, end)) }
       for day in start..end {
         expected[day] = is_given
         if is_given { given.add(key_of(day)) }
       }
 
-      given.cancel(register, "p10", days(0, use_count))
+      given.cancel_overlapping(register, "p10", days(0, use_count))
       expect List.filled_by(use_count, day => given.has(key_of(day))) == expected
     }
   }
 }
 
 test "given earlier rights, only the uses that they didn't bar are cancelled, however many" {
-  register = register_with_daily_uses()
+  var register = register_with_daily_uses()
   var given = Acknowledgements()
   for day in 0..use_count { given.add(key_of(day)) }
 
   end = each(130, use_count - 10)
-  earlier: List<Right> = [
-    Right { kind: :grant, scope: days(10, use_count) },
-    Right { kind: :embargo, scope: days(50, 70) },
-  ]
-  given.cancel(register, "p1", days(0, end), earlier)
+  _ = register.revoke("p1", RightId(first_use - 1))
+  _ = register.grant("p1", days(10, use_count))
+  _ = register.embargo("p1", days(50, 70))
+  given.cancel_newly_barred(register, "p1", days(0, end))
   for day in 0..use_count {
     expect given.has(key_of(day)) == (day < 10 or 50 <= day < 70 or day >= end)
   }
 
-  // A later cancellation spares nothing.
+  // The other rule spares nothing.
   for day in 0..use_count { given.add(key_of(day)) }
 
-  given.cancel(register, "p1", days(0, use_count))
+  given.cancel_overlapping(register, "p1", days(0, use_count))
   for day in 0..use_count { expect not given.has(key_of(day)) }
 }

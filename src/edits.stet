@@ -133,7 +133,7 @@ fn embargo(edit state: State, picture: Name, scope: Scope) -> Reply {
 
   state.catalog.check_exists(picture)
   id = state.register.embargo(picture, scope)
-  state.acknowledgements.cancel(state.register, picture, scope)
+  state.acknowledgements.cancel_overlapping(state.register, picture, scope)
   embargo_reply(state, picture, id, scope)
 }
 
@@ -160,9 +160,7 @@ fn redate(edit state: State, picture: Name, id: RightId, days: Span) -> Reply {
       }
     }
 
-    added = was.on_days(added_days)
-    earlier = state.register.permissions_in(picture, added)
-    state.acknowledgements.cancel(state.register, picture, added, earlier)
+    state.acknowledgements.cancel_newly_barred(state.register, picture, was.on_days(added_days))
   }
 
   state.register.redate(picture, id, days)
@@ -195,7 +193,7 @@ fn revoke(edit state: State, picture: Name, id: RightId) -> Reply {
 
   right = state.register.revoke(picture, id)
   match right.kind {
-    :grant => state.acknowledgements.cancel(state.register, picture, right.scope)
+    :grant => state.acknowledgements.cancel_overlapping(state.register, picture, right.scope)
     :use(_, _, _) => state.acknowledgements.remove((picture, id))
     :embargo | :deal(_) => {}
   }

@@ -5,7 +5,6 @@
 // place, which cancels each earlier acknowledgement whose use it overlaps. A REDATE's recall spares
 // what the grants and embargoes that were saved with it barred already.
 import server/store
-import ./acknowledgements { pulls }
 import ./names { Name }
 import ./register { Key }
 import ./rights { Right }
@@ -24,11 +23,19 @@ pub OldAcknowledgements is store.Tables
 
 pub fn OldAcknowledgements.new() -> OldAcknowledgements { OldAcknowledgements {} }
 
+// Whether the recalled scope overlaps the use, apart from what any earlier rights barred already.
+spec fn recall_cancels(recalled: Scope, earlier: List<Right>?, use: Scope) -> Bool {
+  match earlier {
+    none => scopes.share_a_point(recalled, use)
+    some(held) => rights.is_partly_unbarred(held, recalled, use)
+  }
+}
+
 // Whether the use with this key and scope has an acknowledgement that hasn't been cancelled.
 pub spec fn OldAcknowledgements.stands(self, key: Key, scope: Scope) -> Bool {
   @rows.row(key) is some(given) and every number: Int {
     if number > given.last_recall and @recalls.row((key.0, number)) is some(recalled) {
-      not pulls(recalled, @earlier_rights.row((key.0, number)), scope)
+      not recall_cancels(recalled, @earlier_rights.row((key.0, number)), scope)
     }
   }
 }
@@ -41,7 +48,7 @@ pub fn OldAcknowledgements.has(self, key: Key, scope: Scope) -> Bool {
     invariant every number: Int {
       if number > given.last_recall and @recalls.row((key.0, number)) is some(recalled) {
         _rest.rows_left().has((key.0, number))
-          or not pulls(recalled, @earlier_rights.row((key.0, number)), scope)
+          or not recall_cancels(recalled, @earlier_rights.row((key.0, number)), scope)
       }
     }
 
