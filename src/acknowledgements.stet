@@ -25,27 +25,29 @@ fn block_of(key: Key) -> Block { (key.0, Int(key.1).floor_div(number_sets.limit)
 
 fn offset_of(key: Key) -> Number { Int(key.1).floor_mod(number_sets.limit) }
 
-pub spec fn Acknowledgements.stands(self, key: Key) -> Bool {
+pub spec fn Acknowledgements.is_in_force(self, key: Key) -> Bool {
   @blocks.row(block_of(key)) is some(offsets) and offsets.has(offset_of(key))
 }
 
 // Whether each acknowledgement has its use.
 pub spec fn Acknowledgements.is_sound(self, register: Register) -> Bool {
   every key: Key {
-    if @stands(key) {
+    if @is_in_force(key) {
       register.entry_at(key) is some(use) and use.right.kind is :use(_, _, _)
     }
   }
 }
 
 pub fn Acknowledgements.has(self, key: Key) -> Bool {
-  claim result == @stands(key)
+  claim result == @is_in_force(key)
 
   @blocks.get(block_of(key)) is some(offsets) and offsets.has(offset_of(key))
 }
 
 pub fn Acknowledgements.add(edit self, key: Key) {
-  claim every other: Key { @stands(other) == (other == key or (old self).stands(other)) }
+  claim every other: Key {
+    @is_in_force(other) == (other == key or (old self).is_in_force(other))
+  }
 
   var offsets = @blocks.get(block_of(key)) else NumberSet()
   offsets.add(offset_of(key))
@@ -54,7 +56,7 @@ pub fn Acknowledgements.add(edit self, key: Key) {
 
 pub fn Acknowledgements.remove(edit self, key: Key) {
   claim every other: Key {
-    @stands(other) == (other != key and (old self).stands(other))
+    @is_in_force(other) == (other != key and (old self).is_in_force(other))
   }
 
   var offsets = @blocks.get(block_of(key)) else return
@@ -76,8 +78,8 @@ pub fn Acknowledgements.cancel_overlapping(
   scope: Scope,
 ) {
   claim every key: Key {
-    @stands(key)
-      == ((old self).stands(key)
+    @is_in_force(key)
+      == ((old self).is_in_force(key)
         and not (key.0 == picture
           and register.entry_at(key) is some(use)
           and scopes.share_a_point(scope, use.right.scope)))
@@ -86,8 +88,8 @@ pub fn Acknowledgements.cancel_overlapping(
   blocks = @blocks_of(picture)
   for done, block in blocks {
     invariant every key: Key {
-      @stands(key)
-        == ((old self).stands(key)
+      @is_in_force(key)
+        == ((old self).is_in_force(key)
           and not (blocks[..done].has(block_of(key))
             and register.entry_at(key) is some(use)
             and scopes.share_a_point(scope, use.right.scope)))
@@ -106,8 +108,8 @@ pub fn Acknowledgements.cancel_newly_barred(
   scope: Scope,
 ) {
   claim every key: Key {
-    @stands(key)
-      == ((old self).stands(key)
+    @is_in_force(key)
+      == ((old self).is_in_force(key)
         and not (key.0 == picture
           and register.entry_at(key) is some(use)
           and register.would_bar_more(picture, scope, use.right.scope)))
@@ -117,8 +119,8 @@ pub fn Acknowledgements.cancel_newly_barred(
   blocks = @blocks_of(picture)
   for done, block in blocks {
     invariant every key: Key {
-      @stands(key)
-        == ((old self).stands(key)
+      @is_in_force(key)
+        == ((old self).is_in_force(key)
           and not (blocks[..done].has(block_of(key))
             and register.entry_at(key) is some(use)
             and rights.is_partly_unbarred(permissions, scope, use.right.scope)))
@@ -131,7 +133,7 @@ pub fn Acknowledgements.cancel_newly_barred(
 fn Acknowledgements.blocks_of(self, picture: Name) -> List<Block> {
   claim every block in result { block.0 == picture }
   claim every key: Key {
-    if key.0 == picture and @stands(key) { result.has(block_of(key)) }
+    if key.0 == picture and @is_in_force(key) { result.has(block_of(key)) }
   }
 
   @blocks.all().under(picture).keys()
@@ -139,7 +141,7 @@ fn Acknowledgements.blocks_of(self, picture: Name) -> List<Block> {
 
 fn Acknowledgements.remove_all(edit self, picture: Name, ids: [RightId]) {
   claim every key: Key {
-    @stands(key) == ((old self).stands(key) and not (key.0 == picture and ids.has(key.1)))
+    @is_in_force(key) == ((old self).is_in_force(key) and not (key.0 == picture and ids.has(key.1)))
   }
 
   for id in ids { @remove((picture, id)) }
@@ -147,7 +149,7 @@ fn Acknowledgements.remove_all(edit self, picture: Name, ids: [RightId]) {
 
 fn Acknowledgements.ids_in(self, block: Block) -> List<RightId> {
   claim every id: RightId {
-    result.has(id) == (block_of((block.0, id)) == block and @stands((block.0, id)))
+    result.has(id) == (block_of((block.0, id)) == block and @is_in_force((block.0, id)))
   }
 
   offsets = @blocks.get(block) else return []

@@ -161,8 +161,8 @@ pub fn show(state: State, viewer: Viewer, picture: Name, id: RightId) -> (Reply,
       and found is some(use)
       and terms_of(use.right) is some(terms) {
     every point: Point, reason: Reason? {
-      rights.stands(state.register.permissions(picture), terms, point, reason)
-        == rights.stands(state.register.held(picture), terms, point, reason)
+      rights.is_true_finding(state.register.permissions(picture), terms, point, reason)
+        == rights.is_true_finding(state.register.held(picture), terms, point, reason)
     }
   }
 

@@ -32,7 +32,7 @@ spec fn recall_cancels(recalled: Scope, earlier: List<Right>?, use: Scope) -> Bo
 }
 
 // Whether the use with this key and scope has an acknowledgement that hasn't been cancelled.
-pub spec fn OldAcknowledgements.stands(self, key: Key, scope: Scope) -> Bool {
+pub spec fn OldAcknowledgements.is_in_force(self, key: Key, scope: Scope) -> Bool {
   @rows.row(key) is some(given) and every number: Int {
     if number > given.last_recall and @recalls.row((key.0, number)) is some(recalled) {
       not recall_cancels(recalled, @earlier_rights.row((key.0, number)), scope)
@@ -41,7 +41,7 @@ pub spec fn OldAcknowledgements.stands(self, key: Key, scope: Scope) -> Bool {
 }
 
 pub fn OldAcknowledgements.has(self, key: Key, scope: Scope) -> Bool {
-  claim result == @stands(key, scope)
+  claim result == @is_in_force(key, scope)
 
   given = @rows.get(key) else return false
   for row in @recalls.all().under(key.0).after((key.0, given.last_recall)) {
@@ -68,7 +68,7 @@ pub fn OldAcknowledgements.has(self, key: Key, scope: Scope) -> Bool {
 
 pub fn OldAcknowledgements.is_empty(self) -> Bool {
   claim every key: Key, scope: Scope {
-    if result { not @stands(key, scope) }
+    if result { not @is_in_force(key, scope) }
   }
 
   @rows.size() == 0 and @recalls.size() == 0
@@ -80,7 +80,7 @@ pub fn OldAcknowledgements.first_keys(self, count: Size) -> List<Key> {
 
 pub fn OldAcknowledgements.remove(edit self, key: Key) {
   claim every other: Key, scope: Scope {
-    @stands(other, scope) == (other != key and (old self).stands(other, scope))
+    @is_in_force(other, scope) == (other != key and (old self).is_in_force(other, scope))
   }
 
   @rows.remove(key)
@@ -88,7 +88,9 @@ pub fn OldAcknowledgements.remove(edit self, key: Key) {
 
 // Removes some recalls, if no acknowledgement is left for them to cancel.
 pub fn OldAcknowledgements.remove_spent_recalls(edit self, count: Size) {
-  claim every key: Key, scope: Scope { @stands(key, scope) == (old self).stands(key, scope) }
+  claim every key: Key, scope: Scope {
+    @is_in_force(key, scope) == (old self).is_in_force(key, scope)
+  }
 
   if @rows.size() > 0 { return }
   for key in @recalls.all().limit(count).keys() {

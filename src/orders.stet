@@ -129,7 +129,12 @@ spec fn blocks(
 ) -> Bool {
   reason is not none and any pick in picks {
     pick.picture == picture
-      and rights.stands(state.register.held(picture), pick.proposal(customer), point, reason)
+      and rights.is_true_finding(
+        state.register.held(picture),
+        pick.proposal(customer),
+        point,
+        reason,
+      )
   }
 }
 

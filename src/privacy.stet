@@ -29,7 +29,7 @@ spec fn look_alike(first: State, second: State, viewer: Name) -> Bool {
     and first.register.looks_like(second.register, viewer)
     and every key: Key {
       is_rivals(first, key, viewer)
-        or first.acknowledgements.stands(key) == second.acknowledgements.stands(key)
+        or first.acknowledgements.is_in_force(key) == second.acknowledgements.is_in_force(key)
     }
 }
 
@@ -98,7 +98,7 @@ pub fn check_keeps_secret(
   proof register.bearing_look_alike(first.register, second.register, picture, proposal)
   held_a = first.register.rights_for(picture, proposal)
   held_b = second.register.rights_for(picture, proposal)
-  proof rights.stand_alike(held_a, held_b, proposal)
+  proof rights.judge_alike(held_a, held_b, proposal)
   proof rights.restrict_alike(held_a, held_b, proposal)
   proof_only(identical(a, b))
 }
@@ -253,12 +253,12 @@ proof fn verdicts_match(first: State, second: State, viewer: Name) {
   require look_alike(first, second, viewer)
   claim every picture: Name, proposal: Proposal {
     if proposal.customer == viewer {
-      rights.standing(first.register.held(picture), proposal)
-        == rights.standing(second.register.held(picture), proposal)
+      rights.true_verdict(first.register.held(picture), proposal)
+        == rights.true_verdict(second.register.held(picture), proposal)
     }
   } by {
     register.held_look_alike(first.register, second.register, viewer, picture)
-    rights.stand_alike(first.register.held(picture), second.register.held(picture), proposal)
+    rights.judge_alike(first.register.held(picture), second.register.held(picture), proposal)
   }
 }
 

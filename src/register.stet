@@ -263,7 +263,7 @@ pub spec fn Register.held(self, picture: Name) -> [Right] {
 pub fn Register.rights_for(self, picture: Name, proposal: Proposal) -> List<Right> {
   // Clearance sees all of the picture's rights that matter, and no other picture's.
   claim result == rights.bearing_on(@held(picture), proposal)
-  claim rights.standing(result, proposal) == rights.standing(@held(picture), proposal)
+  claim rights.true_verdict(result, proposal) == rights.true_verdict(@held(picture), proposal)
 
   var found = List<Right>()
   spec var kept = List<(Key, Right)>()

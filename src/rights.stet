@@ -70,7 +70,8 @@ pub spec fn is_all_usable(rights: [Right], proposal: Proposal) -> Bool {
   }
 }
 
-pub spec fn standing(rights: [Right], proposal: Proposal) -> Verdict {
+// What `verdict` has to return.
+pub spec fn true_verdict(rights: [Right], proposal: Proposal) -> Verdict {
   if is_all_usable(rights, proposal) { return :cleared }
   if any point: Point {
     proposal.scope.has(point) and is_usable(rights, proposal, point)
@@ -82,7 +83,12 @@ pub spec fn standing(rights: [Right], proposal: Proposal) -> Verdict {
 }
 
 // Whether the point was asked for, and is blocked for this reason or, given none, is usable.
-pub spec fn stands(rights: [Right], proposal: Proposal, point: Point, reason: Reason?) -> Bool {
+pub spec fn is_true_finding(
+  rights: [Right],
+  proposal: Proposal,
+  point: Point,
+  reason: Reason?,
+) -> Bool {
   proposal.scope.has(point) and match reason {
     some(why) => is_blocked(rights, proposal, point, why)
     none => is_usable(rights, proposal, point)
@@ -142,7 +148,7 @@ pub spec fn bearing_on(rights: [Right], proposal: Proposal) -> [Right] {
   }
 
   claim is_all_usable(result, proposal) == is_all_usable(rights, proposal)
-  claim standing(result, proposal) == standing(rights, proposal)
+  claim true_verdict(result, proposal) == true_verdict(rights, proposal)
 
   rights.filter(right => bears_on(right, proposal))
 }
@@ -277,7 +283,7 @@ pub fn verdict(rights: [Right], proposal: Proposal) -> Verdict {
     if proposal.scope.has(point) { not is_usable(rights, proposal, point) }
   }
 
-  claim result == standing(rights, proposal)
+  claim result == true_verdict(rights, proposal)
 
   prove proposal.scope.has(proposal.scope.first_point())
   if clear(rights, proposal) { return :cleared }

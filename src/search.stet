@@ -18,9 +18,9 @@ data Hit { name: Name, verdict: Verdict }
 
 // Whether the picture belongs on this page or a later one.
 spec fn Search.finds(self, state: State, proposal: Proposal, name: Name) -> Bool {
-  standing = rights.standing(state.register.held(name), proposal)
+  verdict = rights.true_verdict(state.register.held(name), proposal)
   state.catalog.is_ahead(name, @tags, @after)
-    and (standing is :cleared or (standing is :partial and not @only_cleared))
+    and (verdict is :cleared or (verdict is :partial and not @only_cleared))
 }
 
 pub fn Search.page(self, state: State, proposal: Proposal) -> Page {
@@ -31,9 +31,9 @@ pub fn Search.page(self, state: State, proposal: Proposal) -> Page {
     hits = @hits(state, proposal)
     result.reply.rows.size == min(hits.size, 20) and every at, row in result.reply.rows {
       name = hits[at].name
-      standing = rights.standing(state.register.held(name), proposal)
+      verdict = rights.true_verdict(state.register.held(name), proposal)
       state.catalog.entry(name) is some(picture)
-        and row == "{name} {standing.name} {picture.caption}"
+        and row == "{name} {verdict.name} {picture.caption}"
     }
   }
 
@@ -90,7 +90,7 @@ spec fn Search.are_hits(self, state: State, proposal: Proposal, hits: [Hit]) -> 
   hits.size <= 21
     and (every hit in hits {
       @finds(state, proposal, hit.name)
-        and hit.verdict == rights.standing(state.register.held(hit.name), proposal)
+        and hit.verdict == rights.true_verdict(state.register.held(hit.name), proposal)
     })
     and every j in 0..hits.size {
       every i in 0..j { hits[i].name < hits[j].name }

@@ -73,7 +73,7 @@ pub fn check(state: State, picture: Name, proposal: Proposal) -> Reply {
 
   claim if succeeds {
     explanation = explain_check(state.register.rights_for(picture, proposal), picture, proposal)
-    verdict = rights.standing(rights_held, proposal).name
+    verdict = rights.true_verdict(rights_held, proposal).name
     result.rows == explanation.rows(state.atlas)
       and result.status
         == if explanation.is_cut_short { "OK {verdict} more" } else { "OK {verdict}" }
@@ -89,7 +89,7 @@ pub fn check(state: State, picture: Name, proposal: Proposal) -> Reply {
 pub fn explain_check(take held: List<Right>, picture: Name, proposal: Proposal) -> Explanation {
   // **Explanations.** All that it says is true, and it leaves nothing out unless it's cut short.
   claim every name: Name, point: Point, reason: Reason? {
-    is_true = name == picture and rights.stands(old held, proposal, point, reason)
+    is_true = name == picture and rights.is_true_finding(old held, proposal, point, reason)
     if result.says(name, point, reason) { is_true } else { result.is_cut_short or not is_true }
   }
 
@@ -155,13 +155,13 @@ pub fn Session.clear_selection(edit self) { @selection.clear() }
 
 pub fn Session.unpick(edit self, picks: [Pick]) { @selection.retain(pick => not picks.has(pick)) }
 
-// Lists the picks, with how each stands now.
+// Lists the picks, each with the verdict that it has now.
 pub fn review(state: State, customer: Name, selection: [Pick]) -> Reply {
   claim result.rows.size == selection.size
   claim every at, pick in selection {
     terms = pick.proposal(customer)
-    standing = rights.standing(state.register.held(pick.picture), terms)
-    result.rows[at] == "{pick.picture} {standing.name} {notation.terms_text(state.atlas, terms)}"
+    verdict = rights.true_verdict(state.register.held(pick.picture), terms)
+    result.rows[at] == "{pick.picture} {verdict.name} {notation.terms_text(state.atlas, terms)}"
   }
 
   rows = selection.map(pick => {

@@ -323,14 +323,14 @@ fn Pair.order_step(edit self, order: Name) {
     else => {}
   }
 
-  standings = review(@state, session.customer, session.selection).rows
+  verdicts = review(@state, session.customer, session.selection).rows
     .filter_map(line => if line.words().list() is [picture, verdict, ..] {
       some("{picture} {verdict}")
     } else {
       none
     })
 
-  expect standings == uses.map(wanted => "{wanted.picture} {verdict_of(judge(@facts, wanted))}")
+  expect verdicts == uses.map(wanted => "{wanted.picture} {verdict_of(judge(@facts, wanted))}")
 
   var expected: Findings = Set()
   for wanted in uses { expected.add_all(judge(@facts, wanted)) }

@@ -12,7 +12,7 @@ pub spec fn of(state: State, use: Entry) -> Standing {
     return :cleared
   }
 
-  if state.acknowledgements.stands((use.picture, use.id)) { :acknowledged } else { :pulled }
+  if state.acknowledgements.is_in_force((use.picture, use.id)) { :acknowledged } else { :pulled }
 }
 
 pub fn judge(state: State, use: Entry) -> Standing {

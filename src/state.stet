@@ -61,7 +61,7 @@ pub spec fn State.is_sound(self) -> Bool {
 }
 
 pub spec fn State.is_acknowledged(self, key: Key) -> Bool {
-  @register.entry_at(key) is not none and @acknowledgements.stands(key)
+  @register.entry_at(key) is not none and @acknowledgements.is_in_force(key)
 }
 
 pub spec fn State.cancels_just_the_pulled(self, before: State) -> Bool {

@@ -18,16 +18,16 @@ pub fn run() {
 
 spec fn is_answered(state: State, key: Key) -> Bool {
   state.register.entry_at(key) is some(use)
-    and (state.acknowledgements.stands(key)
-      or state.old_acknowledgements.stands(key, use.right.scope))
+    and (state.acknowledgements.is_in_force(key)
+      or state.old_acknowledgements.is_in_force(key, use.right.scope))
 }
 
-// Moves some of the old acknowledgements that stand, and drops those that were recalled.
+// Moves some of the old acknowledgements that are in force, and drops those that were recalled.
 pub fn move_acknowledgements(edit state: State, count: Size) {
   // Each use stands as it did.
   claim every key: Key { is_answered(state, key) == is_answered(old state, key) }
   claim every key: Key {
-    if (old state).acknowledgements.stands(key) { state.acknowledgements.stands(key) }
+    if (old state).acknowledgements.is_in_force(key) { state.acknowledgements.is_in_force(key) }
   }
 
   claim if (old state).is_sound() { state.is_sound() }

@@ -92,7 +92,7 @@ pub proof fn decide_alike(
       == rights.is_all_usable(second.held(pick.picture), pick.proposal(viewer))
   } by {
     held_look_alike(first, second, viewer, pick.picture)
-    rights.stand_alike(first.held(pick.picture), second.held(pick.picture), pick.proposal(viewer))
+    rights.judge_alike(first.held(pick.picture), second.held(pick.picture), pick.proposal(viewer))
   }
 }
 

@@ -15,9 +15,9 @@ pub spec fn all_look_alike(first: [Right], second: [Right], viewer: Name) -> Boo
   first.size == second.size and every i in 0..first.size { look_alike(first[i], second[i], viewer) }
 }
 
-pub proof fn stand_alike(first: [Right], second: [Right], proposal: Proposal) {
+pub proof fn judge_alike(first: [Right], second: [Right], proposal: Proposal) {
   require all_look_alike(first, second, proposal.customer)
-  claim standing(first, proposal) == standing(second, proposal)
+  claim true_verdict(first, proposal) == true_verdict(second, proposal)
 }
 
 pub proof fn bear_alike(first: [Right], second: [Right], proposal: Proposal) {

@@ -5,8 +5,8 @@ part of search
 pub proof fn hits_match(search: Search, first: State, second: State, proposal: Proposal) {
   require identical(first.catalog, second.catalog)
   require every name: Name {
-    rights.standing(first.register.held(name), proposal)
-      == rights.standing(second.register.held(name), proposal)
+    rights.true_verdict(first.register.held(name), proposal)
+      == rights.true_verdict(second.register.held(name), proposal)
   }
 
   claim if search.hits(first, proposal) returns a and search.hits(second, proposal) returns b {
