@@ -210,7 +210,7 @@ The proofs are about the code that works out a parsed request's reply and its ch
 The rules that begin "No command" are proved for every change that the server can save, including those of commands that are added later. They aren't checked again at run time, or on data that's loaded.
 
 ## What's only tested
-- Parsing a line, turning dates into numbers and back, and the wording of an explanation's rows and of a receipt. src/sessions.tests compares most of that with a plain model, while territories are being divided.
+- Parsing a line, turning dates into numbers and back, and the wording of an explanation's rows and of a receipt. src/model.tests compares most of that with a plain model, while territories are being divided.
 - Sign-in, which decides who a client is, and that the session remembers where a search has got to.
 - Which rights count toward the quotas for grants, deals and uses, adding and correcting pictures, DROP, the pages of RIGHTS, and that it and ORDER show how each use stands.
 - The number that staff are told for a new right, a repeated grant or a redated embargo, the count of uses that an embargo overlaps, and that a repeated REDATE writes nothing.

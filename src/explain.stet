@@ -4,7 +4,7 @@ import ./names { Name }
 import ./notation
 import ./rejection { Rejection }
 import ./reply { Reply }
-import ./rights { Obstacle, Reason, reports }
+import ./rights { Obstacle, Proposal, Reason, reports, Right }
 import ./scopes { covers, Medium, Point, Scope }
 import ./spans { is_in, is_in_any, Span }
 import ./subtraction { Piece }
@@ -24,6 +24,28 @@ pub type Explanation {
   claim @findings.size <= 1_000
 
 pub fn Explanation.new() -> Explanation { Explanation {} }
+
+// Explains both what's blocked of a proposal and what's open.
+pub fn clearance(take held: List<Right>, picture: Name, proposal: Proposal) -> Explanation {
+  // **Explanations.** All that it says is true, and it leaves nothing out unless it's cut short.
+  claim every name: Name, point: Point, reason: Reason? {
+    is_true = name == picture and rights.is_true_finding(old held, proposal, point, reason)
+    if result.says(name, point, reason) { is_true } else { result.is_cut_short or not is_true }
+  }
+
+  claim if result.is_cut_short {
+    result.findings.size == 1_000
+      or rights.obstacles(old held, proposal, 20_000).size > 20_000
+      or rights.openings(old held, proposal, 20_000).size > 20_000
+  }
+
+  // The openings are found first, so that the obstacles can take the rights' memory.
+  openings = rights.openings(held, proposal, max_pieces)
+  var explanation = Explanation()
+  explanation.add_obstacles(picture, rights.obstacles(held, proposal, max_pieces))
+  explanation.add_openings(picture, openings)
+  explanation
+}
 
 pub spec fn Explanation.says(self, picture: Name, point: Point, reason: Reason?) -> Bool {
   any finding in @findings {
@@ -68,7 +90,7 @@ pub fn Explanation.refusal(self, atlas: Atlas) -> Reply {
 pub fn Explanation.is_full(self) -> Bool { @is_cut_short and @findings.size == max_rows }
 
 // For both of these, the pieces are complete, or come from a call whose limit was `max_pieces`.
-pub fn Explanation.add_openings(edit self, picture: Name, take openings: List<Piece>) {
+fn Explanation.add_openings(edit self, picture: Name, take openings: List<Piece>) {
   claim every name: Name, point: Point, reason: Reason? {
     @adds(
       old self,

@@ -2,6 +2,7 @@
 // them.
 part privacy/notices
 
+import ./explain
 import ./listings
 import ./names { Name }
 import ./register { Entry, Key, RightId }
@@ -9,7 +10,6 @@ import ./rejection { Code, Rejection }
 import ./reply { Reply }
 import ./rights { Proposal, Reason, Right, Viewer }
 import ./scopes { Point, Scope }
-import ./sessions
 import ./standings
 import ./state { State }
 
@@ -140,7 +140,7 @@ pub fn show(state: State, viewer: Viewer, picture: Name, id: RightId) -> (Reply,
   claim succeeds == (found is some(use) and viewer.may_see(use.right))
 
   claim if succeeds and found is some(use) and terms_of(use.right) is some(terms) {
-    explanation = sessions.explain_check(state.register.permissions_of(picture), picture, terms)
+    explanation = explain.clearance(state.register.permissions_of(picture), picture, terms)
     standing = standings.of(state, use).name
     (response, notice) = result
     response.rows == explanation.rows(state.atlas)
@@ -167,7 +167,7 @@ pub fn show(state: State, viewer: Viewer, picture: Name, id: RightId) -> (Reply,
   }
 
   (use, terms) = find_use(state, viewer, picture, id)
-  explanation = sessions.explain_check(state.register.permissions_of(picture), picture, terms)
+  explanation = explain.clearance(state.register.permissions_of(picture), picture, terms)
   standing = standings.judge(state, use)
   response = reply.ok(explanation.summary(standing.name), explanation.rows(state.atlas))
   (response, Notice { picture, id, barred: Frozen.of(explanation.barred()) })

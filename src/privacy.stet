@@ -6,6 +6,7 @@ import ./names { Name }
 import ./notation { NamedScope }
 import ./notices { Notice }
 import ./orders
+import ./proposals
 import ./protocol { Query }
 import ./queries
 import ./register { Entry, Key, Pick, RightId }
@@ -49,8 +50,8 @@ pub fn want_keeps_secret(
   proved require look_alike(first, second, viewer)
   claim result
 
-  a = outcome(() => sessions.want(first, viewer, scope, is_exclusive))
-  b = outcome(() => sessions.want(second, viewer, scope, is_exclusive))
+  a = outcome(() => proposals.want(first, viewer, scope, is_exclusive))
+  b = outcome(() => proposals.want(second, viewer, scope, is_exclusive))
   proof_only(identical(a, b))
 }
 
@@ -93,8 +94,8 @@ pub fn check_keeps_secret(
   proved require look_alike(first, second, proposal.customer)
   claim result
 
-  a = outcome(() => sessions.check(first, picture, proposal))
-  b = outcome(() => sessions.check(second, picture, proposal))
+  a = outcome(() => proposals.check(first, picture, proposal))
+  b = outcome(() => proposals.check(second, picture, proposal))
   proof register.bearing_look_alike(first.register, second.register, picture, proposal)
   held_a = first.register.rights_for(picture, proposal)
   held_b = second.register.rights_for(picture, proposal)
@@ -112,8 +113,8 @@ pub fn review_keeps_secret(
   proved require look_alike(first, second, viewer)
   claim result
 
-  a = outcome(() => sessions.review(first, viewer, picks))
-  b = outcome(() => sessions.review(second, viewer, picks))
+  a = outcome(() => proposals.review(first, viewer, picks))
+  b = outcome(() => proposals.review(second, viewer, picks))
   proof verdicts_match(first, second, viewer)
   proof_only(identical(a, b))
 }

@@ -7,6 +7,7 @@ import ./memory
 import ./names { Name }
 import ./notices { Notice }
 import ./orders { Outcome }
+import ./proposals
 import ./protocol { CustomerRequest, Edit, StaffRequest, ViewerRequest }
 import ./queries
 import ./register { Pick, RightId }
@@ -108,7 +109,7 @@ fn respond(edit client: Client, accounts: Accounts, line: [u8]) -> Reply {
     if protocol.verb_of(line) is not some(:want) {
       now.wanted == was.wanted
     } else if succeeds {
-      now.wanted is some(terms) and any sessions.want(state, _, scope, is_exclusive) returned _ {
+      now.wanted is some(terms) and any proposals.want(state, _, scope, is_exclusive) returned _ {
         scope.means(state.atlas, terms.scope) and terms.is_exclusive == is_exclusive
       }
     } else {
@@ -224,7 +225,7 @@ fn respond_to_customer(edit session: Session, request: CustomerRequest) -> Reply
   }
 
   claim before orders.show(_, customer, _) { customer == old session.customer }
-  claim before sessions.review(_, customer, picks) {
+  claim before proposals.review(_, customer, picks) {
     customer == old session.customer and picks == old session.selection
   }
 
@@ -238,12 +239,12 @@ fn respond_to_customer(edit session: Session, request: CustomerRequest) -> Reply
   claim if request is :acknowledge(_, _) { identical(session, old session) }
 
   // Checks and pages are judged by the terms that are in force.
-  claim before sessions.check(_, _, terms) { terms == (old session).proposal() }
+  claim before proposals.check(_, _, terms) { terms == (old session).proposal() }
   claim before Search.page(_, _, terms) { terms == (old session).proposal() }
 
   // Each command is given what the request named.
-  claim before sessions.want(_, _, scope, is_exclusive) { request == :want(scope, is_exclusive) }
-  claim before sessions.check(_, picture, _) { request == :check(picture) }
+  claim before proposals.want(_, _, scope, is_exclusive) { request == :want(scope, is_exclusive) }
+  claim before proposals.check(_, picture, _) { request == :check(picture) }
   claim before Session.pick(_, _, picture) { request == :pick(picture) }
   claim before orders.commit(_, _, order, _) { request == :commit(order) }
   claim before orders.show(_, _, order) { request == :show_order(order) }
@@ -255,8 +256,9 @@ fn respond_to_customer(edit session: Session, request: CustomerRequest) -> Reply
 
   match request {
     :want(scope, is_exclusive) => {
-      (terms, response) =
-        memory.contain(() => sessions.want(database.state(), session.customer, scope, is_exclusive))
+      (terms, response) = memory.contain(
+        () => proposals.want(database.state(), session.customer, scope, is_exclusive)
+      )
       session.set_terms(terms)
       response
     }
@@ -267,11 +269,11 @@ fn respond_to_customer(edit session: Session, request: CustomerRequest) -> Reply
     }
     :check(picture) => {
       proposal = session.proposal()
-      long_read(state => sessions.check(state, picture, proposal))
+      long_read(state => proposals.check(state, picture, proposal))
     }
     :pick(picture) => add_pick(edit session, picture)
     :drop(picture) => session.drop(picture)
-    :review => long_read(state => sessions.review(state, session.customer, session.selection))
+    :review => long_read(state => proposals.review(state, session.customer, session.selection))
     :commit(order) => {
       outcome = commit(session.customer, order, session.selection)
       if outcome.reply.is_ok() {

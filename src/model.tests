@@ -2,11 +2,18 @@
 // the server's code. The model has no spans: it lists every country, medium and day.
 import random
 import ./edits
-import ./notices
+import ./names { Name }
+import ./notices { Notice }
 import ./orders
+import ./proposals
 import ./protocol
 import ./queries
 import ./register { RightId }
+import ./reply { Reply }
+import ./rights { Proposal }
+import ./search { Search }
+import ./sessions { Session }
+import ./state { State }
 
 // A country, a medium and a day in March, or `ever_after`.
 type Cell = (Text, Text, Int)
@@ -282,7 +289,7 @@ fn Pair.pick_step(edit self, edit session: Session) -> Fact {
   terms = @one_of(["shared", "exclusive"])
   :for_customer(:want(named, is_exclusive)) =
     protocol.parse("WANT {scope} {terms}") else panic("WANT is malformed")
-  session.set_terms(want(@state, session.customer, named, is_exclusive).0)
+  session.set_terms(proposals.want(@state, session.customer, named, is_exclusive).0)
   wanted = Fact {
     picture,
     cells: cells_in(scope),
@@ -291,7 +298,7 @@ fn Pair.pick_step(edit self, edit session: Session) -> Fact {
     is_use: true,
   }
 
-  response = check(@state, picture, session.proposal())
+  response = proposals.check(@state, picture, session.proposal())
   expected = judge(@facts, wanted)
   expect findings_in(response) == expected
   expect status_of(response) == "OK {verdict_of(expected)}"
@@ -323,7 +330,7 @@ fn Pair.order_step(edit self, order: Name) {
     else => {}
   }
 
-  verdicts = review(@state, session.customer, session.selection).rows
+  verdicts = proposals.review(@state, session.customer, session.selection).rows
     .filter_map(line => if line.words().list() is [picture, verdict, ..] {
       some("{picture} {verdict}")
     } else {
@@ -424,7 +431,7 @@ fn Pair.notice_step(edit self, id: Int) {
 
   entry = @state.register.entry(picture, RightId(id)) else panic("{id} isn't stored")
   terms = Proposal { customer, scope: entry.right.scope, is_exclusive: use.is_exclusive }
-  expect response.rows == check(@state, picture, terms).rows
+  expect response.rows == proposals.check(@state, picture, terms).rows
   @last_shown[customer] = Shown { notice, id, barred: @barred(use) }
 }
 
