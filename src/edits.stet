@@ -169,7 +169,7 @@ fn redate(edit state: State, picture: Name, id: RightId, days: Span) -> Reply {
 
 // An embargo doesn't undo the uses that it covers, so staff are told how many there are.
 fn embargo_reply(state: State, picture: Name, id: RightId, scope: Scope) -> Reply {
-  uses = state.register.count_uses(picture, scope)
+  uses = state.register.count_overlapping_uses(picture, scope)
   reply.ok(
     if uses == 0 { "{Int(id)}" } else { "{Int(id)} overlaps {uses.with_noun("use", "uses")}" }
   )

@@ -24,7 +24,7 @@ data RightIndexes {
   grants: store.Index<Name>,
   deals: store.Index<Name>,
   embargoes: store.Index<Name>,
-  uses_of_picture: store.Index<(Name, Name)>,
+  uses_by_customer: store.Index<(Name, Name)>,  // and then by picture
 }
 
 RightIndexes is store.Indexes<Key, Right> {
@@ -33,7 +33,7 @@ RightIndexes is store.Indexes<Key, Right> {
       :grant => @grants.add(key.0)
       :deal(_) => @deals.add(key.0)
       :embargo => @embargoes.add(key.0)
-      :use(customer, _, _) => @uses_of_picture.add((customer, key.0))
+      :use(customer, _, _) => @uses_by_customer.add((customer, key.0))
     }
   }
 }

@@ -66,8 +66,8 @@ pub proof fn use_counts_match(first: Register, second: Register, viewer: Name, p
   require first.looks_like(second, viewer)
   claim first.uses_of(viewer, picture) == second.uses_of(viewer, picture)
 
-  prove first.rows.rows_with(it => it.uses_of_picture, (viewer, picture)).size()
-    == second.rows.rows_with(it => it.uses_of_picture, (viewer, picture)).size()
+  prove first.rows.rows_with(it => it.uses_by_customer, (viewer, picture)).size()
+    == second.rows.rows_with(it => it.uses_by_customer, (viewer, picture)).size()
 }
 
 pub proof fn decide_alike(

@@ -126,7 +126,7 @@ spec fn Register.has_room_for_order(self, customer: Name, picks: [Pick]) -> Bool
 }
 
 spec fn Register.uses_of(self, customer: Name, picture: Name) -> Int {
-  @rows.rows_with(it => it.uses_of_picture, (customer, picture)).size()
+  @rows.rows_with(it => it.uses_by_customer, (customer, picture)).size()
 }
 
 // Why the order is refused, whatever rights there are.
@@ -140,15 +140,15 @@ pub fn Register.refusal(self, customer: Name, order: Name, picks: [Pick]) -> Rej
     return Rejection(:full, "a customer has at most {max_orders} orders")
   }
 
-  recorded = picks.map(pick => @count_own_uses(customer, pick.picture))
+  recorded = picks.map(pick => @quota_used(customer, pick.picture))
   picture = try over_quota(picks, recorded)
   Rejection(:full, "a customer has at most {max_uses} uses of {picture}")
 }
 
-fn Register.count_own_uses(self, customer: Name, picture: Name) -> Int {
+fn Register.quota_used(self, customer: Name, picture: Name) -> Int {
   claim result == min(@uses_of(customer, picture), 1 << 50)
 
-  @rows.count_by(it => it.uses_of_picture, (customer, picture))
+  @rows.count_by(it => it.uses_by_customer, (customer, picture))
 }
 
 // Given how many uses each pick's picture has already, returns the first that would have too many.

@@ -222,8 +222,8 @@ pub inline fn Register.uses(self, viewer: Viewer) -> UseWalk {
   from self
 
   match viewer {
-    :customer(name) => @rows.all_by(it => it.uses_of_picture).under(name)
-    :staff => @rows.all_by(it => it.uses_of_picture)
+    :customer(name) => @rows.all_by(it => it.uses_by_customer).under(name)
+    :staff => @rows.all_by(it => it.uses_by_customer)
   }
 }
 
@@ -232,7 +232,7 @@ pub spec fn Register.entry_at(self, key: Key) -> Entry? {
 }
 
 // An embargo has to work when memory is short, so this holds just one right at a time.
-pub fn Register.count_uses(self, picture: Name, scope: Scope) -> Size {
+pub fn Register.count_overlapping_uses(self, picture: Name, scope: Scope) -> Size {
   var count: Size = 0
   for row in @rows.all().under(picture) {
     right = row.value()
