@@ -11,12 +11,6 @@ pub spec fn is_in_any(n: Int, spans: [Span]) -> Bool {
   any span in spans { is_in(n, span) }
 }
 
-pub fn Span.has(self, n: Int) -> Bool {
-  claim result == is_in(n, self)
-
-  @start <= n < @end
-}
-
 pub fn Span.meets(self, other: Span) -> Bool { @start < other.end and other.start < @end }
 
 // Returns the numbers that are in both spans.
