@@ -11,9 +11,10 @@ import sys
 import tempfile
 
 sys.path.insert(0, str(pathlib.Path(__file__).parent.parent / "test"))
-from notices import list_many_uses, on_new_server
+from harness import running_server
+from notices import list_many_uses
 
 for pictures in [100, 100_000]:
-    with tempfile.TemporaryDirectory() as data:
-        slowest = on_new_server(data, lambda: list_many_uses(100_000, pictures))
+    with tempfile.TemporaryDirectory() as data, running_server(data):
+        slowest = list_many_uses(100_000, pictures)
     assert slowest < 2, slowest

@@ -3,40 +3,18 @@
 
 slow/pull_answered_uses.py does the same, but has the uses answered under those rights.
 """
-from harness import CUSTOMERS, LEAVES, Client, day, fill_store, scattered
-from notices import answer, in_parallel, on_new_server, record_uses
+from harness import (
+    CUSTOMERS, LONGEST_NAME, Client, add_leak, answer_all, answer_then_embargo, day, divide_world,
+    fill_store, record_for_each, running_server, scattered,
+)
 
-P = "p" * 64
-SMALL = {"STET_MEMORY": str(64 << 20)}
-
-
-def add_leak(name, granted, embargoed):
-    desk = Client("desk")
-    desk.run(f"DIVIDE world {','.join(LEAVES)}", f"PICTURE {name} news Leak")
-    desk.run(f"GRANT {name} world all {granted}", f"EMBARGO {name} {embargoed}")
-    return desk
+P = LONGEST_NAME
 
 
-def record_for(customers, name, scopes):
-    return [record_uses(customer, "a", [(name, scope) for scope in scopes]) for customer in customers]
-
-
-def answer_all(uses):
-    in_parallel(lambda at: answer(CUSTOMERS[at], uses[at]), range(len(uses)))
-
-
-def embargo_then_answer(desk, embargoes, uses, _period_of_2):
-    desk.run(*(f"EMBARGO {P} {area} {period}" for area, period in embargoes))
+def embargo_then_answer(desk, picture, embargoes, uses, _period_of_2):
+    """The slow way to what `answer_then_embargo` leaves."""
+    desk.run(*(f"EMBARGO {picture} {area} {period}" for area, period in embargoes))
     answer_all(uses)
-
-
-def answer_then_embargo(desk, embargoes, uses, period_of_2):
-    """It ends in the same way, but the notices are simple, so it takes seconds and not minutes."""
-    numbers = [desk.ask(f"EMBARGO {P} {area} 2020-01-01")[1].split()[1] for area, _ in embargoes]
-    desk.run(f"REDATE {P} 2 2026-01-01..")
-    answer_all(uses)
-    desk.run(*(f"REDATE {P} {number} {period}" for number, (_, period) in zip(numbers, embargoes)))
-    desk.run(f"REDATE {P} 2 {period_of_2}")
 
 
 def expect_pulled(client, request, first, status):
@@ -47,9 +25,11 @@ def expect_pulled(client, request, first, status):
 
 
 def embargo_after_a_redate(add_embargoes):
-    desk = add_leak(P, "2027-01-01..", "world all 2026-01-01")
-    uses = record_for(CUSTOMERS[:7], P, [f"world web 2027-01-01..{day(400 + i)}" for i in range(1000)])
-    add_embargoes(desk, [(f"{scattered(2 * i)} web", f"{day(i)}..") for i in range(25)], uses, "2026-01-01")
+    desk = Client("desk")
+    divide_world(desk)
+    add_leak(desk, P, "2027-01-01..", "world all 2026-01-01")
+    uses = record_for_each(CUSTOMERS[:7], P, [f"world web 2027-01-01..{day(400 + i)}" for i in range(1000)])
+    add_embargoes(desk, P, [(f"{scattered(2 * i)} web", f"{day(i)}..") for i in range(25)], uses, "2026-01-01")
     desk.run(*(f"GRANT {P} {scattered(i)} all {day(i)}.." for i in range(199)))
     desk.run(*(f"EMBARGO {P} {scattered(i)} print {day(i)}.." for i in range(160)))
     assert desk.ask("NOTICES") == ([], "OK end")
@@ -67,8 +47,10 @@ def embargo_after_a_redate(add_embargoes):
 
 
 def tangle_answered_uses():
-    desk = add_leak("n", "2027-01-01..", f"{scattered(0)} all 2026-01-01")
-    uses = record_for(CUSTOMERS[:3], "n", [f"world web {day(i)}..2035-12-31" for i in range(1000)])
+    desk = Client("desk")
+    divide_world(desk)
+    add_leak(desk, "n", "2027-01-01..", f"{scattered(0)} all 2026-01-01")
+    uses = record_for_each(CUSTOMERS[:3], "n", [f"world web {day(i)}..2035-12-31" for i in range(1000)])
     desk.run("REDATE n 2 2031-02-01")
     answer_all(uses)
     for i in range(198):
@@ -96,12 +78,6 @@ def redate_and_check():
     return rows
 
 
-def redate_when_full():
-    tangle_answered_uses()
-    fill_store(Client("desk"))
-    return redate_and_check()
-
-
 def list_notices():
     desk = Client("desk")
     assert desk.timed("NOTICES", 100, "OK more") < 2
@@ -110,31 +86,37 @@ def list_notices():
 
 
 def redate_onto_barred_days(add_embargoes):
-    desk = add_leak(P, "2026-01-01..", "world all 2025-01-01")
-    uses = record_for(CUSTOMERS[:6], P, [f"world all 2027-01-01..{day(400 + i)}" for i in range(1000)])
-    uses += record_for(CUSTOMERS[6:10], P, [f"t0 web 2026-12-31..{day(i)}" for i in range(1000)])
+    desk = Client("desk")
+    divide_world(desk)
+    add_leak(desk, P, "2026-01-01..", "world all 2025-01-01")
+    uses = record_for_each(CUSTOMERS[:6], P, [f"world all 2027-01-01..{day(400 + i)}" for i in range(1000)])
+    uses |= record_for_each(CUSTOMERS[6:10], P, [f"t0 web 2026-12-31..{day(i)}" for i in range(1000)])
     embargoes = [(f"{scattered(2 * i)} all", day(2 * i + 1)) for i in range(196)]
     embargoes += [(f"world {media}", "2027-01-01..") for media in ["print,web", "social,broadcast,outdoor"]]
-    add_embargoes(desk, embargoes, uses, "2025-01-01")
+    add_embargoes(desk, P, embargoes, uses, "2025-01-01")
     assert desk.ask("NOTICES") == ([], "OK end")
     assert desk.timed(f"REDATE {P} 2 2026-12-31..", 0, "OK 2 overlaps 10,000 uses") < 5
     list_notices()
 
 
-def revoke_and_list():
-    Client("desk").run(f"REVOKE {P} 2")
-    list_notices()
-
-
 def run(add_embargoes):
-    rows = on_new_server("full", redate_when_full, **SMALL)
-    assert on_new_server("full", redate_and_check, **SMALL) == rows
-    assert on_new_server("full", redate_and_check) == rows
+    with running_server("full", memory_mb=64):
+        tangle_answered_uses()
+        fill_store(Client("desk"))
+        rows = redate_and_check()
+    with running_server("full", memory_mb=64):
+        assert redate_and_check() == rows
+    with running_server("full"):
+        assert redate_and_check() == rows
 
-    on_new_server("redated", lambda: embargo_after_a_redate(add_embargoes), **SMALL)
+    with running_server("redated", memory_mb=64):
+        embargo_after_a_redate(add_embargoes)
 
-    on_new_server("barred", lambda: redate_onto_barred_days(add_embargoes))
-    on_new_server("barred", revoke_and_list)
+    with running_server("barred"):
+        redate_onto_barred_days(add_embargoes)
+    with running_server("barred"):
+        Client("desk").run(f"REVOKE {P} 2")
+        list_notices()
 
 
 if __name__ == "__main__":

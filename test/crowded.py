@@ -3,8 +3,9 @@
 
 slow/crowded_picture.py does the same with 10,000 uses.
 """
-from harness import CUSTOMERS, LEAVES, Client, day, scattered
-from notices import on_new_server, record_uses
+from harness import (
+    CUSTOMERS, Client, day, divide_world, is_busy, record_for_each, running_server, scattered,
+)
 
 EVERYWHERE = "world print,web,social,broadcast,outdoor 2027-01-01.."
 BLOCKED = "ERR blocked nothing was recorded"
@@ -12,11 +13,10 @@ BLOCKED = "ERR blocked nothing was recorded"
 
 def record_many_uses(customers):
     desk = Client("desk")
-    desk.run(f"DIVIDE world {','.join(LEAVES)}")
+    divide_world(desk)
     for name in ["aare", "icon"]:
         desk.run(f"PICTURE {name} news A picture", f"GRANT {name} world all 2027-01-01..")
-    for customer in CUSTOMERS[:customers]:
-        record_uses(customer, "a", [("icon", f"{scattered(i)} all {day(i)}") for i in range(1000)])
+    record_for_each(CUSTOMERS[:customers], "icon", [f"{scattered(i)} all {day(i)}" for i in range(1000)])
 
 
 def want_an_exclusive(may_be_busy):
@@ -35,9 +35,8 @@ def want_an_exclusive(may_be_busy):
         (desk, "DEAL icon paper11 world all 2027-01-01..", (in_use, BLOCKED)),
         (editor, "SELECTION", ([f"icon partial {EVERYWHERE} exclusive"], "OK 1")),
     ]:
-        rows, status = client.ask(request)
-        is_busy = not rows and status.startswith("ERR busy ")
-        assert (rows, status) == expected or (may_be_busy and is_busy), (request, status)
+        reply = client.ask(request)
+        assert reply == expected or (may_be_busy and is_busy(reply)), (request, reply[1])
 
     assert editor.ask("PICK aare") == ([], "OK 2")
     assert editor.ask("ORDER x") == ([], "ERR missing there's no order x")
@@ -45,9 +44,12 @@ def want_an_exclusive(may_be_busy):
 
 
 def run(data, customers, enough_mb, too_little_mb):
-    on_new_server(data, lambda: record_many_uses(customers), STET_MEMORY=str(64 << 20))
-    on_new_server(data, lambda: want_an_exclusive(True), STET_MEMORY=str(too_little_mb << 20))
-    on_new_server(data, lambda: want_an_exclusive(False), STET_MEMORY=str(enough_mb << 20))
+    with running_server(data, memory_mb=64):
+        record_many_uses(customers)
+    with running_server(data, memory_mb=too_little_mb):
+        want_an_exclusive(may_be_busy=True)
+    with running_server(data, memory_mb=enough_mb):
+        want_an_exclusive(may_be_busy=False)
 
 
 if __name__ == "__main__":

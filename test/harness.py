@@ -1,25 +1,32 @@
-"""What the scripts here share: starting the built server, and talking to it.
+"""What the scripts here share: running the built server, talking to it, and giving it data.
 
 PROGRAM is the server's path, and PORT is a free port. It keeps its data in the current folder.
 """
+import contextlib
 import datetime
 import os
 import socket
 import subprocess
 import time
+from concurrent.futures import ThreadPoolExecutor
 
 PORT = int(os.environ["PORT"])
 CUSTOMERS = [f"paper{n}" for n in range(100)]
 LEAVES = [f"t{n}" for n in range(1999)]  # With the world, that's as many as there can be.
+LONGEST_NAME = "p" * 64
 SOME = range(1, 1001)
 
+
+# Running the server
 
 def token(user):
     return f"{user}-token-0123456789"
 
 
-def launch(data="data", **settings):
-    return subprocess.Popen(
+@contextlib.contextmanager
+def server_process(data="data", **settings):
+    """Starts the server with these variables, and kills it at the end."""
+    server = subprocess.Popen(
         [os.environ["PROGRAM"], "--listen", f"127.0.0.1:{PORT}", "--data", data],
         env={
             "STAFF_TOKENS": f"desk:{token('desk')}",
@@ -28,13 +35,24 @@ def launch(data="data", **settings):
         },
         stdout=subprocess.PIPE,
     )
+    try:
+        yield server
+    finally:
+        server.kill()
+        server.wait()
 
 
-def start_server(data="data", **settings):
-    server = launch(data, **settings)
-    assert server.stdout.readline().startswith(b"listening")
-    return server
+@contextlib.contextmanager
+def running_server(data="data", memory_mb=None, **settings):
+    """Like `server_process`, but it waits until the server listens."""
+    if memory_mb:
+        settings["STET_MEMORY"] = str(memory_mb << 20)
+    with server_process(data, **settings) as server:
+        assert server.stdout.readline().startswith(b"listening")
+        yield server
 
+
+# Talking to it
 
 class Client:
     def __init__(self, user):
@@ -79,6 +97,18 @@ class Client:
         return seconds
 
 
+def is_busy(reply):
+    rows, status = reply
+    return not rows and status.startswith("ERR busy ")
+
+
+def in_parallel(work, items):
+    with ThreadPoolExecutor(50) as pool:
+        return list(pool.map(work, items))
+
+
+# Giving it data
+
 def day(n):
     return datetime.date(2027, 1, 1) + datetime.timedelta(n)
 
@@ -88,11 +118,68 @@ def scattered(n):
     return ",".join(LEAVES[(n + 39 * i) % len(LEAVES)] for i in range(50))
 
 
-def add_tangled_picture(desk, name):
-    # Some grants set every territory apart, and the rest reach all of those territories.
-    desk.run(f"PICTURE {name} puzzle Maze")
+def divide_world(desk):
+    desk.run(f"DIVIDE world {','.join(LEAVES)}")
+
+
+def add_leak(desk, name, granted, embargoed):
+    """Adds a picture with grant 1, everywhere for that period, and embargo 2, for that scope."""
+    desk.run(f"PICTURE {name} news Leak")
+    desk.run(f"GRANT {name} world all {granted}", f"EMBARGO {name} {embargoed}")
+
+
+def add_tangled_grants(desk, name):
+    """Some of them set every territory apart, and the rest reach all of those territories."""
     for n in range(199):
         desk.run(f"GRANT {name} {scattered(n) if n % 2 else 'world'} all {day(2 * n)}")
+
+
+def add_tangled_picture(desk, name):
+    desk.run(f"PICTURE {name} puzzle Maze")
+    add_tangled_grants(desk, name)
+
+
+def record_uses(customer, order, picks):
+    """Commits the picks as order-0, order-100 and so on, and returns each use's picture and number.
+
+    Each pick is a picture and a scope.
+    """
+    client, uses = Client(customer), []
+    for first in range(0, len(picks), 100):
+        client.run_together(f"WANT {scope}\nPICK {picture}" for picture, scope in picks[first:first + 100])
+        rows, status = client.ask(f"COMMIT {order}-{first}")
+        assert status.startswith("OK"), status
+        uses += ["{1} {0}".format(*row.split()) for row in rows]
+    return uses
+
+
+def record_for_each(customers, picture, scopes):
+    """Gives each customer a use for each scope. Returns a map from customers to their uses."""
+    picks = [(picture, scope) for scope in scopes]
+    return {customer: record_uses(customer, "a", picks) for customer in customers}
+
+
+def answer_all(uses):
+    """Has each customer in the map read the notices of their uses, and acknowledge them."""
+    def answer(customer):
+        client = Client(customer)
+        for use in uses[customer]:
+            client.run(f"NOTICE {use}", f"ACK {use}")
+
+    in_parallel(answer, uses)
+
+
+def answer_then_embargo(desk, picture, embargoes, uses, period_of_2):
+    """Leaves a picture from `add_leak` with these embargoes too, and with its uses answered.
+
+    They're answered while embargo 2 alone bars them. Such notices are simple, so it takes seconds
+    and not minutes. Each embargo is an area and a period.
+    """
+    numbers = [desk.ask(f"EMBARGO {picture} {area} 2020-01-01")[1].split()[1] for area, _ in embargoes]
+    desk.run(f"REDATE {picture} 2 2026-01-01..")
+    answer_all(uses)
+    desk.run(*(f"REDATE {picture} {number} {period}" for number, (_, period) in zip(numbers, embargoes)))
+    desk.run(f"REDATE {picture} 2 {period_of_2}")
 
 
 def fill_store(desk):

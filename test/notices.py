@@ -5,30 +5,10 @@ slow/many_notices.py lists 100,000 uses in the same way, and times the pages.
 """
 from concurrent.futures import ThreadPoolExecutor
 
-from harness import CUSTOMERS, LEAVES, SOME, Client
-from harness import add_tangled_picture, day, fill_store, scattered, start_server
-
-
-def in_parallel(work, items):
-    with ThreadPoolExecutor(50) as pool:
-        return list(pool.map(work, items))
-
-
-def record_uses(customer, order, picks):
-    """Each pick is a picture and a scope. Returns each use's picture and number."""
-    client, uses = Client(customer), []
-    for first in range(0, len(picks), 100):
-        client.run_together(f"WANT {scope}\nPICK {picture}" for picture, scope in picks[first:first + 100])
-        rows, status = client.ask(f"COMMIT {order}-{first}")
-        assert status.startswith("OK"), status
-        uses += ["{1} {0}".format(*row.split()) for row in rows]
-    return uses
-
-
-def answer(customer, uses):
-    client = Client(customer)
-    for use in uses:
-        client.run(f"NOTICE {use}", f"ACK {use}")
+from harness import (
+    CUSTOMERS, LONGEST_NAME, SOME, Client, add_tangled_picture, answer_all, day, divide_world,
+    fill_store, in_parallel, record_for_each, record_uses, running_server, scattered,
+)
 
 
 def add_picture(desk, name):
@@ -44,7 +24,7 @@ def add_picture(desk, name):
 
 def list_many_uses(count, picture_count):
     desk = Client("desk")
-    desk.run(f"DIVIDE world {','.join(LEAVES)}")
+    divide_world(desk)
     pictures = [f"p{n}" for n in range(picture_count)]
 
     def add_pictures(first):
@@ -59,7 +39,7 @@ def list_many_uses(count, picture_count):
 
     print(f"{count} uses of {picture_count} pictures")
     in_parallel(add_pictures, range(50))
-    uses = in_parallel(record, range(len(CUSTOMERS)))
+    uses = dict(zip(CUSTOMERS, in_parallel(record, range(len(CUSTOMERS)))))
     times = [desk.timed("NOTICES", 0, "OK end")]  # This has to judge every use.
 
     def pull(first):
@@ -67,7 +47,7 @@ def list_many_uses(count, picture_count):
 
     in_parallel(pull, range(50))
     times.append(desk.timed("NOTICES", 100, "OK more"))
-    in_parallel(lambda at: answer(CUSTOMERS[at], uses[at]), range(len(CUSTOMERS)))
+    answer_all(uses)
     times.append(desk.timed("NOTICES", 0, "OK end"))
     times.append(Client("paper0").timed("NOTICES", 0, "OK end"))
 
@@ -80,7 +60,7 @@ def list_many_uses(count, picture_count):
 
 def refuse_a_notice_that_is_cut_short():
     desk, client = Client("desk"), Client("paper0")
-    desk.run(f"DIVIDE world {','.join(LEAVES)}")
+    divide_world(desk)
     add_tangled_picture(desk, "maze")
     assert desk.ask("GRANT maze world all 2027-01-01..") == ([], "OK 200")
     record_uses("paper0", "a", [("maze", f"world all 2027-01-01..{day(2000 + n)}") for n in range(100)])
@@ -102,22 +82,20 @@ def refuse_a_notice_that_is_cut_short():
 
 
 def pull_again_when_memory_is_full():
-    desk, name = Client("desk"), "n" * 64
-    desk.run(f"DIVIDE world {','.join(LEAVES)}")
+    desk, name = Client("desk"), LONGEST_NAME
+    divide_world(desk)
     desk.run(f"PICTURE {name} news Leak", f"GRANT {name} world all 2027-01-01..")
-    picks = [(name, f"world web {day(n)}") for n in range(1000)]
-    customers = CUSTOMERS[:5]
-    uses = [record_uses(customer, "a", picks) for customer in customers]
+    uses = record_for_each(CUSTOMERS[:5], name, [f"world web {day(n)}" for n in range(1000)])
     assert desk.ask(f"EMBARGO {name} world all 2027-01-01..") == ([], "OK 5002 overlaps 5,000 uses")
-    in_parallel(lambda at: answer(customers[at], uses[at]), range(len(customers)))
+    answer_all(uses)
     fill_store(desk)
-    assert Client("paper0").ask(f"ACK {uses[0][0]}") == ([], "OK")
+    assert Client("paper0").ask(f"ACK {uses['paper0'][0]}") == ([], "OK")
     desk.timed("NOTICES", 0, "OK end")
 
     desk.timed(f"EMBARGO {name} world all {day(999)}", 0, "OK 5003 overlaps 5 uses")
     client = Client("paper0")
-    client.run(f"NOTICE {uses[0][999]}")
-    assert client.ask(f"ACK {uses[0][999]}") == ([], "ERR full the server has no room to save it")
+    client.run(f"NOTICE {uses['paper0'][999]}")
+    assert client.ask(f"ACK {uses['paper0'][999]}") == ([], "ERR full the server has no room to save it")
     desk.timed("NOTICES", 5, "OK end")
 
     # This is the largest that an embargo can be.
@@ -128,17 +106,12 @@ def pull_again_when_memory_is_full():
     desk.run(f"REVOKE {name} 2", f"REVOKE {name} 5002")
 
 
-def on_new_server(data, scenario, **settings):
-    server = start_server(data, **settings)
-    try:
-        return scenario()
-    finally:
-        server.kill()
-        server.wait()
-
-
 if __name__ == "__main__":
-    on_new_server("one", lambda: list_many_uses(1_000, 1))
-    on_new_server("many", lambda: list_many_uses(1_000, 1_000))
-    on_new_server("tangled", refuse_a_notice_that_is_cut_short)
-    on_new_server("small", pull_again_when_memory_is_full, STET_MEMORY=str(32 << 20))
+    with running_server("one"):
+        list_many_uses(1_000, 1)
+    with running_server("many"):
+        list_many_uses(1_000, 1_000)
+    with running_server("tangled"):
+        refuse_a_notice_that_is_cut_short()
+    with running_server("small", memory_mb=32):
+        pull_again_when_memory_is_full()

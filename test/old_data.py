@@ -4,7 +4,7 @@ import base64
 import pathlib
 import zlib
 
-from harness import CUSTOMERS, Client, start_server
+from harness import CUSTOMERS, Client, running_server
 
 # The release before notices saved these. It was given the start of `with_uses` in src/main.tests,
 # and then `EMBARGO seine fr all 2027-03-10..`.
@@ -50,12 +50,9 @@ for name, packed in FILES.items():
     (data / name).write_bytes(zlib.decompress(base64.b64decode(packed)))
 
 CUSTOMERS.append("herald")
-server = start_server()
-try:
+with running_server():
     herald = Client("herald")
     row = "2 seine fr,uk print 2027-03-01..2027-03-31 shared-use herald march"
     assert herald.ask("NOTICES") == ([f"{row} pulled"], "OK end")
     herald.run("NOTICE seine 2", "ACK seine 2")
     assert herald.ask("ORDER march") == ([f"{row} acknowledged"], "OK 1")
-finally:
-    server.kill()

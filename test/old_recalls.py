@@ -4,8 +4,7 @@ import base64
 import lzma
 import pathlib
 
-from harness import Client, day
-from notices import on_new_server
+from harness import Client, day, running_server
 
 # That release saved these, with a recall of each kind. The picture n has grant 1, embargo 2, and
 # paper0's uses 3 to 242, for the web on day(0) to day(239). Then:
@@ -71,15 +70,13 @@ def expect_standings(acknowledged):
     ]
 
 
-def pull_one_again():
-    expect_standings([104, 105, *range(225, 230)])
-    Client("desk").run(f"EMBARGO n world web {day(104)}")
-
-
 data = pathlib.Path("data")
 data.mkdir(mode=0o700)
 for name, packed in FILES.items():
     (data / name).write_bytes(lzma.decompress(base64.b64decode(packed)))
 
-on_new_server("data", pull_one_again)
-on_new_server("data", lambda: expect_standings([105, *range(225, 230)]))
+with running_server():
+    expect_standings([104, 105, *range(225, 230)])
+    Client("desk").run(f"EMBARGO n world web {day(104)}")
+with running_server():
+    expect_standings([105, *range(225, 230)])

@@ -1,19 +1,20 @@
 #!/usr/bin/env python3
 """REDATE on the built server, with memory full, many acknowledgements and many other rights."""
-from harness import CUSTOMERS, LEAVES, Client, day, fill_store, scattered
-from notices import answer, in_parallel, on_new_server, record_uses
+from harness import (
+    CUSTOMERS, LEAVES, LONGEST_NAME, Client, add_leak, answer_all, day, divide_world, fill_store,
+    record_for_each, running_server, scattered,
+)
 
 
 def redate_when_memory_is_full(name, others):
     """The picture also gets a grant and an embargo in each of the other lists of territories."""
     desk = Client("desk")
-    desk.run(f"DIVIDE world {','.join(LEAVES)}", f"PICTURE {name} news Leak")
-    desk.run(f"GRANT {name} world all 2027-01-01..", f"EMBARGO {name} world all 2026-01-01")
+    divide_world(desk)
+    add_leak(desk, name, "2027-01-01..", "world all 2026-01-01")
     customers = CUSTOMERS[:3]
-    picks = [(name, f"world web {day(n)}..{day(1000)}") for n in range(1000)]
-    uses = [record_uses(customer, "a", picks) for customer in customers]
+    uses = record_for_each(customers, name, [f"world web {day(n)}..{day(1000)}" for n in range(1000)])
     desk.run(f"REDATE {name} 2 {day(1000)}", f"EMBARGO {name} world web {day(900)}..")
-    in_parallel(lambda at: answer(customers[at], uses[at]), range(len(customers)))
+    answer_all(uses)
     for n, territories in enumerate(others):
         desk.run(f"GRANT {name} {territories} all {day(2 * n)}")
         desk.run(f"EMBARGO {name} {territories} print,social,broadcast,outdoor {day(2 * n + 1)}")
@@ -33,10 +34,11 @@ def redate_when_memory_is_full(name, others):
 
 
 def run(data, name, others):
-    on_new_server(data, lambda: redate_when_memory_is_full(name, others), STET_MEMORY=str(32 << 20))
+    with running_server(data, memory_mb=32):
+        redate_when_memory_is_full(name, others)
 
 
 # A long name takes the most memory.
 run("wide", "n", [scattered(n) for n in range(20)])
 run("narrow", "n", LEAVES[-198:])
-run("tangled", "n" * 64, [scattered(n) for n in range(198)])
+run("tangled", LONGEST_NAME, [scattered(n) for n in range(198)])

@@ -6,16 +6,12 @@ and not their times, so that it holds on a slow machine too.
 """
 import select
 
-from harness import LEAVES, Client, day, scattered, start_server
+from harness import Client, day, divide_world, record_uses, running_server, scattered
 
 
 def add_crowded_picture(desk):
     desk.run("PICTURE icon famous Icon", "GRANT icon world all 2027-01-01..")
-    rival = Client("paper0")
-    for n in range(1000):
-        rival.run(f"WANT {scattered(n)} all 2027-01-01..", "PICK icon")
-        if n % 100 == 99:
-            rival.run(f"COMMIT icon-{n}")
+    record_uses("paper0", "icon", [("icon", f"{scattered(n)} all 2027-01-01..") for n in range(1000)])
 
 
 def blocked_editor():
@@ -26,10 +22,10 @@ def blocked_editor():
     return client
 
 
-server = start_server()
-try:
+with running_server():
     desk = Client("desk")
-    desk.run(f"DIVIDE world {','.join(LEAVES)}", "PICTURE leak news Leak")
+    divide_world(desk)
+    desk.run("PICTURE leak news Leak")
     add_crowded_picture(desk)
     editors = [blocked_editor() for _ in range(2)]
     for editor in editors:
@@ -44,5 +40,3 @@ try:
     rows = [f"icon in-use {everywhere} 2027-01-01..{day(2000 + n)}" for n in range(100)]
     for editor in editors:
         assert editor.read_reply() == (rows, "ERR blocked nothing was recorded")
-finally:
-    server.kill()

@@ -7,8 +7,10 @@ to 10) use up their quota for one picture.
 import os
 from concurrent.futures import ThreadPoolExecutor
 
-from harness import CUSTOMERS, LEAVES, SOME, Client
-from harness import add_tangled_picture, day, fill_store, scattered, start_server
+from harness import (
+    CUSTOMERS, SOME, Client, add_tangled_picture, day, divide_world, fill_store, in_parallel,
+    record_uses, running_server, scattered,
+)
 
 
 def race_for_one_exclusive(desk):
@@ -27,8 +29,7 @@ def page_through_many_pictures(count):
         for n in range(first, count, 50):
             desk.run(f"PICTURE n{n:07} sport Goal", f"GRANT n{n:07} t{n % 3} all 2027-01-01..")
 
-    with ThreadPoolExecutor(50) as pool:
-        list(pool.map(add, range(50)))
+    in_parallel(add, range(50))
 
     client = Client("paper0")
     client.run("WANT t0 all 2027-03-01..2027-03-31")
@@ -71,17 +72,15 @@ def use_the_most_tangled_picture(desk):
     desk.timed("TERRITORIES", 1, "OK")
 
 
-def use_up_quota(client, picture, first_day):
-    for n in range(1000):
-        client.run(f"WANT {scattered(n)} all {day(first_day + 2 * n)}", f"PICK {picture}")
-        if n % 100 == 99:
-            client.run(f"COMMIT {picture}-{n}")
+def use_up_quota(customer, picture, first_day):
+    picks = [(picture, f"{scattered(n)} all {day(first_day + 2 * n)}") for n in range(1000)]
+    record_uses(customer, picture, picks)
 
 
 def use_the_most_popular_picture(desk, rivals):
     desk.run("PICTURE icon famous Icon", "GRANT icon world all 2027-01-01..")
     for at, name in enumerate(CUSTOMERS[:rivals]):
-        use_up_quota(Client(name), "icon", first_day=2000 * at)
+        use_up_quota(name, "icon", first_day=2000 * at)
 
     client = Client("paper10")
     client.run("WANT world all 2027-01-01.. exclusive")
@@ -95,11 +94,11 @@ def use_the_most_popular_picture(desk, rivals):
 
 def pull_a_picture_when_memory_is_full(desk):
     desk.run("PICTURE leak news Leak", "GRANT leak world all 2027-01-01..")
-    desk.run(f"DIVIDE world {','.join(LEAVES)}")
+    divide_world(desk)
 
     # The picture has many rights of each kind, and a copy of them won't fit in what's left.
     for name in CUSTOMERS[:3]:
-        use_up_quota(Client(name), "leak", first_day=0)
+        use_up_quota(name, "leak", first_day=0)
     for n in range(199):
         desk.run(f"GRANT leak {scattered(n)} all {day(n)}")
         desk.run(f"EMBARGO leak {scattered(n)} all {day(n)}")
@@ -109,26 +108,21 @@ def pull_a_picture_when_memory_is_full(desk):
     assert desk.ask("EMBARGO leak world all 2027-01-01..") == ([], "OK 3400 overlaps 3,000 uses")
     desk.timed("RIGHTS leak", 100, "OK more")
     desk.run("REVOKE leak 1", "REVOKE leak 3400")
-    Client("paper0").timed("ORDER leak-99", 100, "OK 100")
+    Client("paper0").timed("ORDER leak-0", 100, "OK 100")
 
 
-server = start_server()
-try:
+with running_server():
     desk = Client("desk")
-    desk.run(f"DIVIDE world {','.join(LEAVES)}")
+    divide_world(desk)
     race_for_one_exclusive(desk)
     page_through_many_pictures(int(os.environ.get("PICTURES", 5_000)))
     use_the_most_tangled_picture(desk)
     use_the_most_popular_picture(desk, int(os.environ.get("RIVALS", 2)))
 
-    server.kill()
-    server.wait()
-    server = start_server()
+with running_server() as server:
     Client("paper10").timed("ORDER between", 100, "OK 100")
     server.terminate()
     assert server.wait(10) == 0
 
-    server = start_server("small", STET_MEMORY=str(32 << 20))
+with running_server("small", memory_mb=32):
     pull_a_picture_when_memory_is_full(Client("desk"))
-finally:
-    server.kill()

@@ -7,8 +7,10 @@ room, so that they run short at different points, and at last from many connecti
 import os
 from concurrent.futures import ThreadPoolExecutor
 
-from harness import LEAVES, Client, day, fill_store, scattered
-from notices import on_new_server, record_uses
+from harness import (
+    Client, add_tangled_grants, day, divide_world, fill_store, is_busy, record_uses, running_server,
+    scattered,
+)
 
 WORLD = "WANT world all 2027-01-01.. exclusive"
 MANY = ",".join("a" * 8000)
@@ -24,12 +26,11 @@ STAFF_REQUESTS = [
 
 
 def add_maze(desk):
-    desk.run(f"DIVIDE world {','.join(LEAVES)}")
+    divide_world(desk)
     desk.run("PICTURE maze puzzle Maze", "GRANT maze world all 2027-01-01..")
     record_uses("paper0", "a", [("maze", "world all 2027-01-01..")])
     desk.run("REVOKE maze 1")
-    for n in range(199):
-        desk.run(f"GRANT maze {scattered(n) if n % 2 else 'world'} all {day(2 * n)}")
+    add_tangled_grants(desk, "maze")
 
 
 def add_data():
@@ -50,10 +51,6 @@ def editor():
     client.run_together(f"WANT {scattered(n)} all {day(n)} exclusive\nPICK s00" for n in range(99))
     client.run(WORLD, "PICK icon", "SEARCH snow")
     return client
-
-
-def is_busy(reply):
-    return not reply[0] and reply[1].startswith("ERR busy ")
 
 
 def ask(client, request):
@@ -156,8 +153,13 @@ def hold_a_large_notice():
         assert client.ask("SELECTION")[1] == f"OK {size}"
 
 
-on_new_server("notice", hold_a_large_notice, STET_MEMORY=str(32 << 20))
-on_new_server("data", add_data)
-usual = on_new_server("data", lambda: ask_everything(editor()))
-assert not any(map(is_busy, usual))
-on_new_server("data", lambda: run_short(usual), STET_MEMORY=str(32 << 20))
+with running_server("notice", memory_mb=32):
+    hold_a_large_notice()
+
+with running_server():
+    add_data()
+with running_server():
+    usual = ask_everything(editor())
+    assert not any(map(is_busy, usual))
+with running_server(memory_mb=32):
+    run_short(usual)

@@ -8,7 +8,9 @@ import select
 import signal
 import time
 
-from harness import LEAVES, Client, add_tangled_picture, day, scattered, start_server
+from harness import (
+    Client, add_tangled_picture, day, divide_world, record_uses, running_server, scattered,
+)
 
 
 def suspend_until(server, moment):
@@ -26,12 +28,7 @@ def add_tangled_uses(desk):
     """They're recorded before the picture is tangled, which is much quicker."""
     desk.run("PICTURE knot other Knot")
     first_grant = desk.ask("GRANT knot world all 2027-01-01..")[1].split()[1]
-    client = Client("paper0")
-    for n in range(1000):
-        client.run_together([f"WANT world all 2027-01-01..{day(2000 + n)}", "PICK knot"])
-        if n % 100 == 99:
-            client.run(f"COMMIT knot-{n}")
-
+    record_uses("paper0", "knot", [("knot", f"world all 2027-01-01..{day(2000 + n)}") for n in range(1000)])
     desk.run(f"REVOKE knot {first_grant}")
     for n in range(199):
         desk.run(f"GRANT knot {scattered(n)} all {day(2 * n)}")
@@ -46,10 +43,9 @@ def reader():
     return client
 
 
-server = start_server()
-try:
+with running_server() as server:
     desk = Client("desk")
-    desk.run(f"DIVIDE world {','.join(LEAVES)}")
+    divide_world(desk)
     for n in range(20):
         add_tangled_picture(desk, f"maze{n}")
         desk.run(f"GRANT maze{n} world all 2027-01-01..")  # So no gap ends the search for one.
@@ -81,5 +77,3 @@ try:
 
     # The session is still there, and the same read succeeds when it has the time.
     readers[-2].timed("SEARCH puzzle", 20, "OK end")
-finally:
-    server.kill()

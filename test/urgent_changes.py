@@ -10,10 +10,12 @@ import shutil
 import time
 from concurrent.futures import ThreadPoolExecutor
 
-from answered_uses import P, SMALL, add_leak, answer_then_embargo
-from harness import CUSTOMERS, Client, day, fill_store, scattered
-from notices import on_new_server, record_uses
+from harness import (
+    CUSTOMERS, LONGEST_NAME, Client, add_leak, answer_then_embargo, day, divide_world, fill_store,
+    record_uses, running_server, scattered,
+)
 
+P = LONGEST_NAME
 rng = random.Random(int(os.environ.get("SEED", 1)))
 
 
@@ -28,19 +30,21 @@ def any_period():
 
 def add_answered_uses():
     """Returns the numbers of the grants and of the embargoes, apart from the first of each."""
-    desk = add_leak(P, "2026-01-01..", "world all 2025-01-01")
-    uses = [
-        record_uses(customer, "a", [
+    desk = Client("desk")
+    divide_world(desk)
+    add_leak(desk, P, "2026-01-01..", "world all 2025-01-01")
+    uses = {
+        customer: record_uses(customer, "a", [
             (P, f"{rng.choice([any_area(), 'world all', 'world all'])} {day(n // 2)}..{day(n)}")
             for n in rng.sample(range(1000), 1000)
         ])
         for customer in CUSTOMERS[:4]
-    ]
+    }
 
     # It takes forty of these together to bar a use of the world.
     embargoes = [(f"{scattered(n)} all", f"{day(0)}..{day(500)}") for n in range(40)]
     embargoes += [(any_area(), any_period()) for _ in range(150)]
-    answer_then_embargo(desk, embargoes, uses, "2025-01-01")
+    answer_then_embargo(desk, P, embargoes, uses, "2025-01-01")
     for n in range(199):
         desk.run(f"GRANT {P} {any_area()} {day(n)}..")
     return range(4193, 4392), range(4003, 4193)
@@ -89,14 +93,13 @@ def redate_among_readers():
         list(reads)
 
 
-def send_when_full(requests):
+with running_server("roomy"):
+    requests = draw_requests(*add_answered_uses())
+
+shutil.copytree("roomy", "full")
+with running_server("full", memory_mb=64):
     fill_store(Client("desk"))
     replies = send_all(requests)
     redate_among_readers()
-    return replies
-
-
-requests = draw_requests(*on_new_server("roomy", add_answered_uses))
-shutil.copytree("roomy", "full")
-replies = on_new_server("full", lambda: send_when_full(requests), **SMALL)
-assert replies == on_new_server("roomy", lambda: send_all(requests))
+with running_server("roomy"):
+    assert send_all(requests) == replies
