@@ -2,9 +2,12 @@
 
 PROGRAM is the server's path, and PORT is a free port. It keeps its data in the current folder.
 """
+import base64
 import contextlib
 import datetime
+import lzma
 import os
+import pathlib
 import socket
 import subprocess
 import time
@@ -50,6 +53,15 @@ def running_server(data="data", memory_mb=None, **settings):
     with server_process(data, **settings) as server:
         assert server.stdout.readline().startswith(b"listening")
         yield server
+
+
+def unpack_old_store(name):
+    """Makes the data folder from the files in old_stores/ that an earlier release saved."""
+    data = pathlib.Path("data")
+    data.mkdir(mode=0o700)
+    for packed in (pathlib.Path(__file__).parent / "old_stores" / name).iterdir():
+        contents = lzma.decompress(base64.b64decode(packed.read_bytes()))
+        (data / packed.name.removesuffix(".xz.base64")).write_bytes(contents)
 
 
 # Talking to it
