@@ -2,64 +2,13 @@
 import random
 import tasks
 import time
-import server/scenarios {
-  checkpoint, power_loss, send_sigterm, set_disk_fault, start, wait, write_bytes,
+import server/scenarios { checkpoint, send_sigterm, set_disk_fault, start, wait, write_bytes }
+import ./scenes/harness {
+  answer, herald_row, lines, no_terms, restart, send, send_all, settings, sign_in, status, unseen,
+  with_both_granted, with_heralds_use, with_pictures, with_seine_granted, with_server,
 }
 
 with scenarios
-
-const settings: [Str] = [
-  "--listen",
-  "127.0.0.1:8090",
-  "STAFF_TOKENS=desk:desk-token-0123456789",
-  "CUSTOMER_TOKENS=herald:herald-token-0123456789,globe:globe-token-0123456789",
-]
-
-// Starts the server, and signs each user in on a connection of the same name.
-fn with_server(scenario: fn()) {
-  scenarios.run(main, settings: settings, () => {
-    for user in ["desk", "herald", "globe"] { sign_in(user, user) }
-
-    scenario()
-  })
-}
-
-fn sign_in(connection: Str, user: Str) {
-  role = if user == "desk" { "staff" } else { "customer" }
-  expect send(connection, "LOGIN {user}-token-0123456789") == "OK {role} {user}"
-}
-
-// Sends a request on the named connection, which stays open. Returns the reply, which is empty if
-// there wasn't one.
-fn send(connection: Str, request: [u8]) -> Text {
-  write_bytes(connection, concat([request, "\n"]), 10s).bytes().utf8_lossy().trim_end()
-}
-
-fn lines(expected: [Text]) -> Text { expected.join("\n") }
-
-fn status(reply: Str) -> Text { reply.lines().last() else "" }
-
-// Sends requests that all have to succeed.
-fn send_all(connection: Str, requests: [Str]) {
-  for request in requests { expect status(send(connection, request)).starts_with("OK") }
-}
-
-// Adds some territories, and the pictures p1 and p2 with no rights.
-fn add_basics() {
-  send_all("desk", [
-    "DIVIDE world europe,us,elsewhere",
-    "DIVIDE europe fr,de,uk",
-    "PICTURE p1 flood,paris The Seine in flood",
-    "PICTURE p2 flood,york The Ouse in flood",
-  ])
-}
-
-// Adds some territories, and the picture seine with grant 1, for all of Europe.
-fn add_seine() {
-  send_all("desk", ["DIVIDE world europe,us", "DIVIDE europe fr,de,uk"])
-  expect send("desk", "PICTURE seine flood The Seine") == "OK"
-  expect send("desk", "GRANT seine europe all 2027-01-01..") == "OK 1"
-}
 
 test "a picture is added once, can be corrected, and survives a power failure" {
   with_server(() => {
@@ -69,16 +18,13 @@ test "a picture is added once, can be corrected, and survives a power failure" {
     expect send("desk", "CAPTION p1 flood,Évry The Seine in flood") == "OK"
     expect send("desk", "CAPTION p2 fire A fire") == "ERR missing there's no picture p2"
 
-    power_loss()
-    start([])
-    sign_in("later", "herald")
-    expect send("later", "SHOW p1") == "OK flood,évry The Seine in flood"
+    restart()
+    expect send("editor", "SHOW p1") == "OK flood,évry The Seine in flood"
   })
 }
 
 test "a caption keeps its direction marks, and they survive a power failure" {
-  with_server(() => {
-    add_seine()
+  with_seine_granted(() => {
     caption = "שלום{each("\u{200f}", "\u{200e}", "\u{61c}")} 2027"
     expect send("desk", "CAPTION seine flood {caption}") == "OK"
     expect send("desk", "PICTURE nile flood {caption}") == "OK"
@@ -87,10 +33,8 @@ test "a caption keeps its direction marks, and they survive a power failure" {
     expect send("desk", "CAPTION seine flo\u{200f}od שלום 2027").starts_with("ERR bad a tag")
     expect_caption("herald", caption)
 
-    power_loss()
-    start([])
-    sign_in("later", "herald")
-    expect_caption("later", caption)
+    restart()
+    expect_caption("editor", caption)
   })
 }
 
@@ -184,35 +128,30 @@ test "territories are divided, and a division that's rejected partway changes no
 }
 
 test "staff add, list and revoke a picture's rights" {
-  with_server(() => {
-    add_basics()
-    expect send("desk", "GRANT p1 uk,fr,de web,print 2027-01-01..") == "OK 1"
-    expect send("desk", "GRANT p2 us web 2027-01-01..") == "OK 2"
-    expect send("desk", "EMBARGO p1 fr print 2027-03-01..2027-03-09") == "OK 3"
-    expect send("desk", "GRANT p3 us web 2027-01-01..") == "ERR missing there's no picture p3"
-    expect send("desk", "EMBARGO p3 us web 2027-01-01..") == "ERR missing there's no picture p3"
-    expect send("desk", "RIGHTS p1") == lines([
-      "* 1 p1 europe print,web 2027-01-01.. grant",
-      "* 3 p1 fr print 2027-03-01..2027-03-09 embargo",
+  with_pictures(() => {
+    expect send("desk", "GRANT seine uk,fr,de web,print 2027-01-01..") == "OK 1"
+    expect send("desk", "GRANT ouse us web 2027-01-01..") == "OK 2"
+    expect send("desk", "EMBARGO seine fr print 2027-03-01..2027-03-09") == "OK 3"
+    expect send("desk", "GRANT nile us web 2027-01-01..") == "ERR missing there's no picture nile"
+    expect send("desk", "EMBARGO nile us web 2027-01-01..") == "ERR missing there's no picture nile"
+    expect send("desk", "RIGHTS seine") == lines([
+      "* 1 seine europe print,web 2027-01-01.. grant",
+      "* 3 seine fr print 2027-03-01..2027-03-09 embargo",
       "OK end",
     ])
 
-    expect send("desk", "REVOKE p1 2") == "ERR missing p1 has no right 2"
-    expect send("desk", "REVOKE p1 3") == "OK"
-    expect send("desk", "RIGHTS p1 1") == "OK end"
+    expect send("desk", "REVOKE seine 2") == "ERR missing seine has no right 2"
+    expect send("desk", "REVOKE seine 3") == "OK"
+    expect send("desk", "RIGHTS seine 1") == "OK end"
   })
 }
 
 test "a grant that's sent again is stored once, so revoking it blocks the picture" {
-  with_server(() => {
-    add_seine()
+  with_seine_granted(() => {
     respelled = "GRANT seine uk,fr,de print,web,social,broadcast,outdoor 2027-01-01.."
     expect send("desk", respelled) == "OK 1 already granted"
 
-    power_loss()
-    start([])
-    sign_in("staff", "desk")
-    sign_in("editor", "herald")
+    restart()
     expect send("staff", respelled) == "OK 1 already granted"
     expect send("staff", "REVOKE seine 1") == "OK"
     send_all("editor", ["WANT fr print 2027-03-01"])
@@ -222,8 +161,7 @@ test "a grant that's sent again is stored once, so revoking it blocks the pictur
 }
 
 test "a grant inside another is a right of its own, and so is a repeated embargo or deal" {
-  with_server(() => {
-    add_seine()
+  with_seine_granted(() => {
     expect send("desk", "GRANT seine fr all 2027-01-01..") == "OK 2"
     expect send("desk", "EMBARGO seine fr all 2027-01-01..") == "OK 3"
     expect send("desk", "EMBARGO seine fr all 2027-01-01..") == "OK 4"
@@ -238,8 +176,7 @@ test "a grant inside another is a right of its own, and so is a repeated embargo
 }
 
 test "when a grant is sent on two connections at once, it's stored once" {
-  with_server(() => {
-    add_seine()
+  with_seine_granted(() => {
     sign_in("colleague", "desk")
     replies = simulate(
       only: [],
@@ -251,24 +188,20 @@ test "when a grant is sent on two connections at once, it's stored once" {
 }
 
 test "whatever fails, a grant that's called already granted is saved, and a retry isn't a second" {
-  with_server(() => {
-    add_seine()
+  with_seine_granted(() => {
     sign_in("colleague", "desk")
     grant = "GRANT seine us web 2027-01-01.."
     replies = simulate(() => tasks.map(["desk", "colleague"], name => send(name, grant)))
 
-    power_loss()
-    start([])
-    sign_in("retry", "desk")
-    retried = send("retry", grant)
+    restart()
+    retried = send("staff", grant)
     if replies.any(reply => reply.starts_with("OK")) { expect retried == "OK 2 already granted" }
-    expect send("retry", "RIGHTS seine 1") == "* 2 seine us web 2027-01-01.. grant\nOK end"
+    expect send("staff", "RIGHTS seine 1") == "* 2 seine us web 2027-01-01.. grant\nOK end"
   })
 }
 
 test "a picture that has 200 grants can be embargoed, 200 times" {
-  with_server(() => {
-    add_seine()
+  with_seine_granted(() => {
     for n in 2..=200 {
       expect send("desk", "GRANT seine us web {2000 + n}-01-01") == "OK {n}"
     }
@@ -297,53 +230,53 @@ test "a picture that has 200 grants can be embargoed, 200 times" {
 }
 
 test "RIGHTS says more only when a right is left for another page" {
-  with_server(() => {
-    add_basics()
-    for year in 2000..=2100 { send_all("desk", ["GRANT p1 fr web {year}-01-01.."]) }
+  with_pictures(() => {
+    for year in 2000..=2100 { send_all("desk", ["GRANT seine fr web {year}-01-01.."]) }
 
-    send_all("desk", ["GRANT p2 fr web 2027-01-01.."])
-    rows = List.filled_by(101, i => "* {i + 1} p1 fr web {2000 + i}-01-01.. grant")
-    expect send("desk", "RIGHTS p1") == lines(rows[..100] + ["OK more"])
-    expect send("desk", "RIGHTS p1 1") == lines(rows[1..] + ["OK end"])
-    expect send("desk", "RIGHTS p1 100") == lines(rows[100..] + ["OK end"])
+    send_all("desk", ["GRANT ouse fr web 2027-01-01.."])
+    rows = List.filled_by(101, i => "* {i + 1} seine fr web {2000 + i}-01-01.. grant")
+    expect send("desk", "RIGHTS seine") == lines(rows[..100] + ["OK more"])
+    expect send("desk", "RIGHTS seine 1") == lines(rows[1..] + ["OK end"])
+    expect send("desk", "RIGHTS seine 100") == lines(rows[100..] + ["OK end"])
   })
 }
 
 test "CHECK says what's blocked and what remains, in the fewest territories" {
-  with_server(() => {
-    add_basics()
+  with_pictures(() => {
     send_all("desk", [
-      "GRANT p1 fr,de print,web 2027-01-01..",
-      "GRANT p1 uk print,web 2027-01-01..2027-03-20",
-      "EMBARGO p1 world web 2027-02-01..2027-03-04",
+      "GRANT seine fr,de print,web 2027-01-01..",
+      "GRANT seine uk print,web 2027-01-01..2027-03-20",
+      "EMBARGO seine world web 2027-02-01..2027-03-04",
     ])
-    expect send("herald", "CHECK p1") == no_terms
-    expect send("desk", "CHECK p1") == "ERR denied that's for customers"
+    expect send("herald", "CHECK seine") == no_terms
+    expect send("desk", "CHECK seine") == "ERR denied that's for customers"
 
     expect send("herald", "WANT europe print 2027-03-01..2027-03-20")
       == "OK europe print 2027-03-01..2027-03-20 shared"
-    expect send("herald", "CHECK p1") == "* p1 open europe print 2027-03-01..2027-03-20\nOK cleared"
-    expect send("herald", "CHECK p2")
-      == "* p2 no-grant europe print 2027-03-01..2027-03-20\nOK blocked"
-    expect send("herald", "CHECK p3") == "ERR missing there's no picture p3"
+    expect send("herald", "CHECK seine")
+      == "* seine open europe print 2027-03-01..2027-03-20\nOK cleared"
+    expect send("herald", "CHECK ouse")
+      == "* ouse no-grant europe print 2027-03-01..2027-03-20\nOK blocked"
+    expect send("herald", "CHECK nile") == "ERR missing there's no picture nile"
 
     send_all("herald", ["WANT europe print,web 2027-03-01..2027-03-31"])
-    expect send("herald", "CHECK p1") == lines([
-      "* p1 no-grant uk print,web 2027-03-21..2027-03-31",
-      "* p1 embargo europe web 2027-03-01..2027-03-04",
-      "* p1 open uk print 2027-03-01..2027-03-20",
-      "* p1 open fr,de print 2027-03-01..2027-03-31",
-      "* p1 open uk web 2027-03-05..2027-03-20",
-      "* p1 open fr,de web 2027-03-05..2027-03-31",
+    expect send("herald", "CHECK seine") == lines([
+      "* seine no-grant uk print,web 2027-03-21..2027-03-31",
+      "* seine embargo europe web 2027-03-01..2027-03-04",
+      "* seine open uk print 2027-03-01..2027-03-20",
+      "* seine open fr,de print 2027-03-01..2027-03-31",
+      "* seine open uk web 2027-03-05..2027-03-20",
+      "* seine open fr,de web 2027-03-05..2027-03-31",
       "OK partial",
     ])
   })
 }
 
 test "a search shows the pictures that have all its tags and are at least partly cleared" {
-  with_server(() => {
-    add_basics()
+  with_pictures(() => {
     send_all("desk", [
+      "PICTURE p1 flood,paris The Seine in flood",
+      "PICTURE p2 flood,york The Ouse in flood",
       "PICTURE p3 flood,paris No rights yet",
       "GRANT p1 europe all 2027-01-01..",
       "GRANT p2 uk all 2027-01-01..",
@@ -381,8 +314,7 @@ test "each page goes on from the last, with the rights as they are by then" {
 }
 
 test "the next page is judged by the terms that are wanted by then" {
-  with_server(() => {
-    add_basics()
+  with_pictures(() => {
     for n in 10..=32 {
       send_all("desk", ["PICTURE p{n} sport Goal", "GRANT p{n} fr all 2027-01-01.."])
     }
@@ -405,11 +337,8 @@ test "the next page is judged by the terms that are wanted by then" {
   })
 }
 
-const no_terms = "ERR first say where, how and when with WANT"
-
 test "a refused WANT leaves no terms, so the lines that were sent with it license nothing" {
-  with_server(() => {
-    add_seine()
+  with_seine_granted(() => {
     usage = "bad usage: WANT territories media period [shared|exclusive]"
     mistakes: List<(List<u8>, Text)> = [
       (concat(["WANT uk web 2027-04-01..2027-04-31"]), "bad a day is a real date, as YYYY-MM-DD"),
@@ -443,9 +372,7 @@ test "a refused WANT leaves no terms, so the lines that were sent with it licens
 }
 
 test "earlier picks outlast a refused WANT, and can be reviewed, dropped and committed" {
-  with_server(() => {
-    add_seine()
-    send_all("desk", ["PICTURE ouse flood The Ouse"])
+  with_seine_granted(() => {
     send_all("herald", ["WANT fr print 2027-03-01"])
     expect send("herald", "PICK seine\nPICK ouse") == "OK 1\nOK 2"
     expect send("herald", "WANT uk radio 2027-04-01").starts_with("ERR bad ")
@@ -459,8 +386,7 @@ test "earlier picks outlast a refused WANT, and can be reviewed, dropped and com
 }
 
 test "a search waits out a refused WANT, and then goes on from the last page shown" {
-  with_server(() => {
-    add_seine()
+  with_seine_granted(() => {
     pictures = List.filled_by(21, i => "p{(i + 1).zero_pad(2)}")
     for name in pictures {
       send_all("desk", ["PICTURE {name} snow Snow", "GRANT {name} world all 2027-01-01.."])
@@ -479,8 +405,7 @@ test "a search waits out a refused WANT, and then goes on from the last page sho
 }
 
 test "a mistake cancels the terms just when the line's first word is WANT" {
-  with_server(() => {
-    add_seine()
+  with_seine_granted(() => {
     cancels = each(true, false)
     starts: List<Text> = if cancels {
       ["WANT", "want", "wAnT", " \tWANT"]
@@ -510,58 +435,53 @@ test "a mistake cancels the terms just when the line's first word is WANT" {
 }
 
 test "each pick keeps its own terms, and a selection belongs to one connection" {
-  with_server(() => {
-    add_basics()
-    send_all("desk", ["GRANT p1 fr all 2027-01-01.."])
-    expect send("herald", "PICK p1") == no_terms
+  with_pictures(() => {
+    send_all("desk", ["GRANT seine fr all 2027-01-01.."])
+    expect send("herald", "PICK seine") == no_terms
 
     send_all("herald", ["WANT fr web 2027-03-01"])
-    expect send("herald", "PICK p1\nPICK p1\nPICK p2") == "OK 1\nOK 1\nOK 2"
-    expect send("herald", "PICK p3") == "ERR missing there's no picture p3"
-    send_all("herald", ["WANT europe print 2027-04-01.. exclusive", "PICK p1"])
+    expect send("herald", "PICK seine\nPICK seine\nPICK ouse") == "OK 1\nOK 1\nOK 2"
+    expect send("herald", "PICK nile") == "ERR missing there's no picture nile"
+    send_all("herald", ["WANT europe print 2027-04-01.. exclusive", "PICK seine"])
     expect send("herald", "SELECTION") == lines([
-      "* p1 cleared fr web 2027-03-01..2027-03-01 shared",
-      "* p2 blocked fr web 2027-03-01..2027-03-01 shared",
-      "* p1 partial europe print 2027-04-01.. exclusive",
+      "* seine cleared fr web 2027-03-01..2027-03-01 shared",
+      "* ouse blocked fr web 2027-03-01..2027-03-01 shared",
+      "* seine partial europe print 2027-04-01.. exclusive",
       "OK 3",
     ])
 
     sign_in("colleague", "herald")
     expect send("colleague", "SELECTION") == "OK 0"
-    expect send("herald", "DROP p1\nDROP p1") == "OK 1\nERR missing p1 isn't selected"
+    expect send("herald", "DROP seine\nDROP seine") == "OK 1\nERR missing seine isn't selected"
   })
 }
 
 test "a selection holds a hundred picks" {
-  with_server(() => {
-    add_basics()
-    for year in 2001..=2100 { send_all("herald", ["WANT fr web {year}-01-01\nPICK p1"]) }
+  with_pictures(() => {
+    for year in 2001..=2100 { send_all("herald", ["WANT fr web {year}-01-01\nPICK seine"]) }
 
-    expect send("herald", "PICK p1") == "OK 100"
-    expect send("herald", "PICK p2") == "ERR full a selection has at most 100 picks"
+    expect send("herald", "PICK seine") == "OK 100"
+    expect send("herald", "PICK ouse") == "ERR full a selection has at most 100 picks"
   })
 }
 
-// Adds the basics, and grants both pictures everywhere.
-fn add_granted_pictures() {
-  add_basics()
-  send_all("desk", ["GRANT p1 world all 2027-01-01..", "GRANT p2 world all 2027-01-01.."])
-}
-
 test "a blocked commit says exactly where and when, records nothing and keeps the selection" {
-  with_server(() => {
-    add_granted_pictures()
-    send_all("globe", ["WANT de,us print 2027-03-31..2027-04-30 exclusive", "PICK p2", "COMMIT g1"])
-    send_all("herald", ["WANT europe all 2027-03-01..2027-03-31", "PICK p1", "PICK p2"])
+  with_both_granted(() => {
+    send_all("globe", [
+      "WANT de,us print 2027-03-31..2027-04-30 exclusive",
+      "PICK ouse",
+      "COMMIT g1",
+    ])
+    send_all("herald", ["WANT europe all 2027-03-01..2027-03-31", "PICK seine", "PICK ouse"])
     expect send("herald", "COMMIT h1")
-      == "* p2 exclusive de print 2027-03-31..2027-03-31\nERR blocked nothing was recorded"
+      == "* ouse exclusive de print 2027-03-31..2027-03-31\nERR blocked nothing was recorded"
     expect send("herald", "ORDER h1") == "ERR missing there's no order h1"
-    expect send("desk", "RIGHTS p1 1") == "OK end"
+    expect send("desk", "RIGHTS seine 1") == "OK end"
 
-    send_all("herald", ["DROP p2", "WANT de print 2027-03-01..2027-03-30 exclusive", "PICK p2"])
+    send_all("herald", ["DROP ouse", "WANT de print 2027-03-01..2027-03-30 exclusive", "PICK ouse"])
     receipt = lines([
-      "* 4 p1 europe print,web,social,broadcast,outdoor 2027-03-01..2027-03-31 shared-use herald h1",
-      "* 5 p2 de print 2027-03-01..2027-03-30 exclusive-use herald h1",
+      "* 4 seine europe print,web,social,broadcast,outdoor 2027-03-01..2027-03-31 shared-use herald h1",
+      "* 5 ouse de print 2027-03-01..2027-03-30 exclusive-use herald h1",
       "OK 2",
     ])
     expect send("herald", "COMMIT h1") == receipt
@@ -572,80 +492,82 @@ test "a blocked commit says exactly where and when, records nothing and keeps th
 }
 
 test "an order's name is the customer's own, and is never recorded twice" {
-  with_server(() => {
-    add_granted_pictures()
+  with_both_granted(() => {
     for customer in ["herald", "globe"] {
       expect send(customer, "ORDER monday") == "ERR missing there's no order monday"
-      send_all(customer, ["WANT fr web 2027-03-01", "PICK p1", "COMMIT monday", "PICK p1"])
+      send_all(customer, ["WANT fr web 2027-03-01", "PICK seine", "COMMIT monday", "PICK seine"])
       expect send(customer, "COMMIT monday") == "ERR exists order monday is already recorded"
     }
 
-    send_all("desk", ["REVOKE p1 3"])
+    send_all("desk", ["REVOKE seine 3"])
     expect send("herald", "ORDER monday") == "OK 0"
     expect send("herald", "COMMIT monday") == "ERR exists order monday is already recorded"
   })
 }
 
 test "when two customers commit at once and one wants exclusivity, only one gets anything" {
-  with_server(() => {
-    add_granted_pictures()
-    send_all("herald", ["WANT europe web 2027-03-01.. exclusive", "PICK p1", "PICK p2"])
-    send_all("globe", ["WANT fr all 2027-02-01..2027-03-01", "PICK p2", "PICK p1"])
+  with_both_granted(() => {
+    send_all("herald", ["WANT europe web 2027-03-01.. exclusive", "PICK seine", "PICK ouse"])
+    send_all("globe", ["WANT fr all 2027-02-01..2027-03-01", "PICK ouse", "PICK seine"])
     replies = simulate(
       only: [],
       () => tasks.map(["herald", "globe"], customer => send(customer, "COMMIT a")),
     )
     expect replies.map(reply => status(reply)).sorted()
       == ["ERR blocked nothing was recorded", "OK 2"]
-    for picture in ["p1", "p2"] { expect send("desk", "RIGHTS {picture}").count("-use") == 1 }
+    for picture in ["seine", "ouse"] { expect send("desk", "RIGHTS {picture}").count("-use") == 1 }
   })
 }
 
 test "when an order is sent on two connections at once, it's recorded once" {
-  with_server(() => {
-    add_granted_pictures()
+  with_both_granted(() => {
     sign_in("colleague", "herald")
     connections: [Str] = ["herald", "colleague"]
-    for connection in connections { send_all(connection, ["WANT fr web 2027-03-01", "PICK p1"]) }
+    for connection in connections {
+      send_all(connection, ["WANT fr web 2027-03-01", "PICK seine"])
+    }
 
     replies = simulate(only: [], () => tasks.map(connections, name => send(name, "COMMIT a")))
     expect replies.map(reply => status(reply)).sorted()
       == ["ERR exists order a is already recorded", "OK 1"]
-    expect send("desk", "RIGHTS p1").count("-use") == 1
+    expect send("desk", "RIGHTS seine").count("-use") == 1
   })
 }
 
 // Such a request can be repeated for nothing, so it mustn't take the turn that all writes share.
 // One that did would be stuck here, behind a write that's waiting for the disk.
 test "a customer's request that records nothing doesn't queue with the writes" {
-  with_server(() => {
-    add_granted_pictures()
-    send_all("desk", ["EMBARGO p2 de all 2027-01-01..", "DEAL p2 globe uk all 2027-01-01.."])
-    send_all("globe", ["WANT us web 2027-03-01", "PICK p2", "COMMIT a"])
-    send_all("herald", ["WANT fr web 2027-03-01", "PICK p1", "COMMIT a", "PICK p1"])
+  with_both_granted(() => {
+    send_all("desk", ["EMBARGO ouse de all 2027-01-01..", "DEAL ouse globe uk all 2027-01-01.."])
+    send_all("globe", ["WANT us web 2027-03-01", "PICK ouse", "COMMIT a"])
+    send_all("herald", ["WANT fr web 2027-03-01", "PICK seine", "COMMIT a", "PICK seine"])
     (preparation, request, expected) = each(
-      ("WANT fr web 2026-03-01\nPICK p2", "COMMIT b", "ERR blocked nothing was recorded"),
-      ("WANT de web 2027-03-01\nPICK p2", "COMMIT b", "ERR blocked nothing was recorded"),
-      ("WANT uk web 2027-03-01\nPICK p2", "COMMIT b", "ERR blocked nothing was recorded"),
-      ("WANT us web 2027-03-01 exclusive\nPICK p2", "COMMIT b", "ERR blocked nothing was recorded"),
-      ("PICK p2", "COMMIT a", "ERR exists order a is already recorded"),
-      ("DROP p1", "COMMIT b", "ERR first choose some pictures with PICK"),
-      ("PICK p2", "SEARCH flood", "OK end"),
-      ("PICK p2", "CHECK p2", "OK cleared"),
-      ("PICK p2", "SELECTION", "OK 2"),
-      ("PICK p2", "ORDER a", "OK 1"),
-      ("PICK p2", "NOTICES", "OK end"),
-      ("PICK p2", "NOTICE p1 6", "OK cleared"),
+      ("WANT fr web 2026-03-01\nPICK ouse", "COMMIT b", "ERR blocked nothing was recorded"),
+      ("WANT de web 2027-03-01\nPICK ouse", "COMMIT b", "ERR blocked nothing was recorded"),
+      ("WANT uk web 2027-03-01\nPICK ouse", "COMMIT b", "ERR blocked nothing was recorded"),
       (
-        "NOTICE p1 6",
-        "ACK p1 6",
+        "WANT us web 2027-03-01 exclusive\nPICK ouse",
+        "COMMIT b",
+        "ERR blocked nothing was recorded",
+      ),
+      ("PICK ouse", "COMMIT a", "ERR exists order a is already recorded"),
+      ("DROP seine", "COMMIT b", "ERR first choose some pictures with PICK"),
+      ("PICK ouse", "SEARCH flood", "OK end"),
+      ("PICK ouse", "CHECK ouse", "OK cleared"),
+      ("PICK ouse", "SELECTION", "OK 2"),
+      ("PICK ouse", "ORDER a", "OK 1"),
+      ("PICK ouse", "NOTICES", "OK end"),
+      ("PICK ouse", "NOTICE seine 6", "OK cleared"),
+      (
+        "NOTICE seine 6",
+        "ACK seine 6",
         "ERR missing use 6 is cleared, so there's nothing to acknowledge",
       ),
     )
     send_all("herald", [preparation])
 
     set_disk_fault(:slow(20s))
-    expect write_bytes("desk", "PICTURE p3 fire A fire\n", 1s).bytes().is_empty()
+    expect write_bytes("desk", "PICTURE nile fire A fire\n", 1s).bytes().is_empty()
     expect status(send("herald", request)) == expected
   })
 }
@@ -653,32 +575,28 @@ test "a customer's request that records nothing doesn't queue with the writes" {
 // This runs many times, each with a different fault inside `simulate`: a crash, a power loss, a
 // full disk or a failed sync, at each write and sync in turn.
 test "whatever fails, a commit happens whole or not at all, and a retry doesn't repeat it" {
-  with_server(() => {
-    add_granted_pictures()
-    choices = ["WANT fr web 2027-03-01 exclusive", "PICK p1", "PICK p2"]
+  with_both_granted(() => {
+    choices = ["WANT fr web 2027-03-01 exclusive", "PICK seine", "PICK ouse"]
     send_all("herald", choices)
     reply = simulate(() => send("herald", "COMMIT a"))
 
     sign_in("audit", "desk")
-    recorded = send("audit", "RIGHTS p1").count("-use")
-    expect send("audit", "RIGHTS p2").count("-use") == recorded
+    recorded = send("audit", "RIGHTS seine").count("-use")
+    expect send("audit", "RIGHTS ouse").count("-use") == recorded
     if reply.ends_with("OK 2") { expect recorded == 1 }
     if reply.starts_with("ERR") and not reply.starts_with("ERR unsure") { expect recorded == 0 }
 
     sign_in("retry", "herald")
     send_all("retry", choices)
     _ = send("retry", "COMMIT a")
-    power_loss()
-    start([])
-    sign_in("last", "desk")
-    for picture in ["p1", "p2"] { expect send("last", "RIGHTS {picture}").count("-use") == 1 }
+    restart()
+    for picture in ["seine", "ouse"] { expect send("staff", "RIGHTS {picture}").count("-use") == 1 }
   })
 }
 
 test "a commit whose reply was lost may be saved after ORDER misses it, and a retry is safe" {
-  with_server(() => {
-    add_granted_pictures()
-    choices = ["WANT fr web 2027-03-01", "PICK p1"]
+  with_both_granted(() => {
+    choices = ["WANT fr web 2027-03-01", "PICK seine"]
     send_all("herald", choices)
     set_disk_fault(:slow(5s))
     expect write_bytes("herald", "COMMIT a\n", 1s).bytes().is_empty()
@@ -689,19 +607,7 @@ test "a commit whose reply was lost may be saved after ORDER misses it, and a re
     send_all("retry", choices)
     expect send("retry", "COMMIT a") == "ERR exists order a is already recorded"
     expect send("retry", "ORDER a")
-      == "* 3 p1 fr web 2027-03-01..2027-03-01 shared-use herald a\nOK 1"
-  })
-}
-
-// Starts the server with the pictures seine and ouse, which have the grants 1 and 2.
-fn with_rivers(scenario: fn()) {
-  with_server(() => {
-    send_all("desk", ["DIVIDE world europe,us", "DIVIDE europe fr,de,uk"])
-    for picture in ["seine", "ouse"] {
-      send_all("desk", ["PICTURE {picture} flood River", "GRANT {picture} world all 2027-01-01.."])
-    }
-
-    scenario()
+      == "* 3 seine fr web 2027-03-01..2027-03-01 shared-use herald a\nOK 1"
   })
 }
 
@@ -709,7 +615,7 @@ const march = "2027-03-01..2027-03-31"
 const march_exists = "ERR exists order march is already recorded"
 
 test "the picks of a commit that's sent again aren't recorded by the next order" {
-  with_rivers(() => {
+  with_both_granted(() => {
     choices = ["WANT fr print {march} exclusive", "PICK seine"]
     send_all("herald", choices + ["COMMIT march"])
     sign_in("retry", "herald")
@@ -723,7 +629,7 @@ test "the picks of a commit that's sent again aren't recorded by the next order"
 }
 
 test "a commit that's sent again keeps a pick whose use was revoked, or has other terms" {
-  with_rivers(() => {
+  with_both_granted(() => {
     send_all("herald", ["WANT europe print {march}", "PICK seine", "PICK ouse", "COMMIT march"])
     send_all("desk", ["REVOKE ouse 4", "EMBARGO seine fr all 2027-03-10"])
     send_all("herald", ["WANT fr,de,uk print {march}", "PICK seine", "PICK ouse"])
@@ -769,7 +675,7 @@ fn selection(connection: Str) -> List<Text> {
 }
 
 test "after any commit, the selection has just the picks that its order doesn't hold" {
-  with_rivers(() => {
+  with_both_granted(() => {
     var rng = random.new(each(0..20)), picks = List<Text>()
     var held = Map<Text, Set<Text>>(), uses = List<(Text, Text)>()  // The first use is right 3.
     for _ in 0..12 {
@@ -794,7 +700,7 @@ test "after any commit, the selection has just the picks that its order doesn't 
 }
 
 test "a retry leaves none of its order's uses selected, even while the first is being saved" {
-  with_rivers(() => {
+  with_both_granted(() => {
     sign_in("retry", "herald")
     connections: [Str] = ["herald", "retry"]
     for name in connections { send_all(name, ["WANT fr web {march}", "PICK seine"]) }
@@ -807,44 +713,42 @@ test "a retry leaves none of its order's uses selected, even while the first is 
 }
 
 test "a receipt is sent once it's saved, and doesn't wait for the requests behind it" {
-  with_server(() => {
-    add_granted_pictures()
-    send_all("herald", ["WANT fr web 2027-03-01", "PICK p1"])
+  with_both_granted(() => {
+    send_all("herald", ["WANT fr web 2027-03-01", "PICK seine"])
     set_disk_fault(:slow(5s))
-    expect send("herald", "COMMIT a\nPICK p2\nCOMMIT b\nPICK p2\nCOMMIT c")
-      == lines(["* 3 p1 fr web 2027-03-01..2027-03-01 shared-use herald a", "OK 1", "OK 1"])
+    expect send("herald", "COMMIT a\nPICK ouse\nCOMMIT b\nPICK ouse\nCOMMIT c")
+      == lines(["* 3 seine fr web 2027-03-01..2027-03-01 shared-use herald a", "OK 1", "OK 1"])
   })
 }
 
 test "a deal shuts out other customers until it's revoked, and can't overlap their uses" {
-  with_server(() => {
-    add_granted_pictures()
-    send_all("globe", ["WANT uk web 2027-03-01..2027-03-10", "PICK p1", "COMMIT a"])
-    expect send("desk", "DEAL p1 harold europe all 2027-03-10..")
+  with_both_granted(() => {
+    send_all("globe", ["WANT uk web 2027-03-01..2027-03-10", "PICK seine", "COMMIT a"])
+    expect send("desk", "DEAL seine harold europe all 2027-03-10..")
       == "ERR missing there's no customer harold"
-    expect send("desk", "DEAL p1 herald europe all 2027-03-10..")
-      == "* p1 in-use uk web 2027-03-10..2027-03-10\nERR blocked nothing was recorded"
-    expect send("desk", "DEAL p1 herald europe all 2027-03-11..") == "OK 4"
-    expect send("desk", "DEAL p1 globe world print 2027-01-01..")
-      == "* p1 exclusive europe print 2027-03-11..\nERR blocked nothing was recorded"
+    expect send("desk", "DEAL seine herald europe all 2027-03-10..")
+      == "* seine in-use uk web 2027-03-10..2027-03-10\nERR blocked nothing was recorded"
+    expect send("desk", "DEAL seine herald europe all 2027-03-11..") == "OK 4"
+    expect send("desk", "DEAL seine globe world print 2027-01-01..")
+      == "* seine exclusive europe print 2027-03-11..\nERR blocked nothing was recorded"
 
     for customer in ["herald", "globe"] { send_all(customer, ["WANT fr web 2027-04-01"]) }
 
-    expect status(send("herald", "CHECK p1")) == "OK cleared"
-    expect send("globe", "CHECK p1") == "* p1 exclusive fr web 2027-04-01..2027-04-01\nOK blocked"
-    send_all("desk", ["REVOKE p1 4"])
-    expect status(send("globe", "CHECK p1")) == "OK cleared"
+    expect status(send("herald", "CHECK seine")) == "OK cleared"
+    expect send("globe", "CHECK seine")
+      == "* seine exclusive fr web 2027-04-01..2027-04-01\nOK blocked"
+    send_all("desk", ["REVOKE seine 4"])
+    expect status(send("globe", "CHECK seine")) == "OK cleared"
   })
 }
 
 test "a deal and another customer's commit that come at once don't both succeed" {
-  with_server(() => {
-    add_granted_pictures()
-    send_all("globe", ["WANT uk web 2027-03-01", "PICK p1"])
+  with_both_granted(() => {
+    send_all("globe", ["WANT uk web 2027-03-01", "PICK seine"])
     (deal, commit) = simulate(
       only: [],
       () => tasks.all(
-        () => send("desk", "DEAL p1 herald europe all 2027-01-01.."),
+        () => send("desk", "DEAL seine herald europe all 2027-01-01.."),
         () => send("globe", "COMMIT a"),
       ),
     )
@@ -854,29 +758,24 @@ test "a deal and another customer's commit that come at once don't both succeed"
 }
 
 test "a late embargo stops a commit, and staff hear of the uses that were already recorded" {
-  with_server(() => {
-    add_granted_pictures()
-    send_all("globe", ["WANT uk web 2027-03-01", "PICK p1", "COMMIT a", "PICK p1"])
-    expect send("desk", "EMBARGO p1 fr all 2027-01-01..") == "OK 4"
-    expect send("desk", "EMBARGO p1 europe all 2027-01-01..") == "OK 5 overlaps 1 use"
+  with_both_granted(() => {
+    send_all("globe", ["WANT uk web 2027-03-01", "PICK seine", "COMMIT a", "PICK seine"])
+    expect send("desk", "EMBARGO seine fr all 2027-01-01..") == "OK 4"
+    expect send("desk", "EMBARGO seine europe all 2027-01-01..") == "OK 5 overlaps 1 use"
     expect send("globe", "COMMIT b")
-      == "* p1 embargo uk web 2027-03-01..2027-03-01\nERR blocked nothing was recorded"
+      == "* seine embargo uk web 2027-03-01..2027-03-01\nERR blocked nothing was recorded"
     expect status(send("globe", "ORDER a")) == "OK 1"
   })
 }
 
 // ## Pulled uses
 
-const herald_row = "* 2 seine fr,uk print 2027-03-01..2027-03-31 shared-use herald march"
 const globe_row = "* 3 seine de web 2027-03-01..2027-03-31 exclusive-use globe spring"
 const kill = "EMBARGO seine fr all 2027-03-10.."
 
-// Starts the server with the picture seine, and a use of it by each customer.
+// Begins with a use of seine by each customer.
 fn with_uses(scenario: fn()) {
-  with_server(() => {
-    add_seine()
-    send_all("herald", ["WANT fr,uk print 2027-03-01..2027-03-31", "PICK seine"])
-    expect send("herald", "COMMIT march") == lines([herald_row, "OK 1"])
+  with_heralds_use(() => {
     send_all("globe", ["WANT de web 2027-03-01..2027-03-31 exclusive", "PICK seine"])
     expect send("globe", "COMMIT spring") == lines([globe_row, "OK 1"])
     scenario()
@@ -1003,22 +902,6 @@ test "someone else's use is missing, just as a number that isn't a use is" {
     send_all("desk", ["REVOKE seine 2"])
     expect send("globe", "{verb} seine 2") == "ERR missing seine has no use 2"
   })
-}
-
-const unseen = "ERR first see all that's barred with NOTICE seine 2"
-
-// Reads the notice of herald's use, and acknowledges it.
-fn answer(connection: Str) {
-  expect status(send(connection, "NOTICE seine 2")) == "OK pulled"
-  expect send(connection, "ACK seine 2") == "OK"
-}
-
-// Restarts the server after a power failure, and signs in as staff and as editor, for herald.
-fn restart() {
-  power_loss()
-  start([])
-  sign_in("staff", "desk")
-  sign_in("editor", "herald")
 }
 
 test "an ACK follows a NOTICE on the same connection, survives a crash and permits nothing" {
@@ -1225,12 +1108,9 @@ test "an ACK is judged again in its turn, after an embargo that was still being 
 
 const one_use = "OK 3 overlaps 1 use"
 
-// Starts the server with herald's use of seine, and embargo 3, which has pulled it.
+// Begins with herald's use of seine, and embargo 3, which has pulled it.
 fn with_embargo(scenario: fn()) {
-  with_server(() => {
-    add_seine()
-    send_all("herald", ["WANT fr,uk print 2027-03-01..2027-03-31", "PICK seine"])
-    expect send("herald", "COMMIT march") == lines([herald_row, "OK 1"])
+  with_heralds_use(() => {
     expect send("desk", "EMBARGO seine fr all 2027-03-10..2027-04-10") == one_use
     scenario()
   })
@@ -1423,13 +1303,12 @@ test "a day that's in both periods is never free, whoever asks while the dates a
 }
 
 test "a connection closes after 30 idle minutes and no sooner, and its selection goes with it" {
-  with_server(() => {
-    add_basics()
-    send_all("herald", ["WANT fr web 2027-03-01", "PICK p1"])
+  with_pictures(() => {
+    send_all("herald", ["WANT fr web 2027-03-01", "PICK seine"])
 
     // Each request starts the half hour again.
     wait(30m - 1s)
-    expect send("herald", "PICK p2") == "OK 2"
+    expect send("herald", "PICK ouse") == "OK 2"
     wait(30m - 1s)
     expect not write_bytes("herald", "", 100ms).is_closed()
     wait(1s)
@@ -1452,8 +1331,7 @@ test "a shutdown doesn't wait for idle clients" {
 // ## Answers that are easy to change by accident
 
 test "an order may be named pulled, so a use's standing is the word after its order's name" {
-  with_server(() => {
-    add_seine()
+  with_seine_granted(() => {
     row = "* 2 seine fr web 2027-03-01..2027-03-01 shared-use herald pulled"
     send_all("herald", ["WANT fr web 2027-03-01", "PICK seine", "COMMIT pulled"])
     expect send("herald", "ORDER pulled") == lines([row, "OK 1"])
@@ -1465,8 +1343,7 @@ test "an order may be named pulled, so a use's standing is the word after its or
 }
 
 test "tags are shown as they're compared, and the 64 bytes apply to that form" {
-  with_server(() => {
-    add_seine()
+  with_seine_granted(() => {
     send_all("desk", ["CAPTION seine Straße,STRASSE,Évry The Seine"])
     expect send("desk", "SHOW seine") == "OK strasse,évry The Seine"
 
@@ -1481,8 +1358,7 @@ test "tags are shown as they're compared, and the 64 bytes apply to that form" {
 }
 
 test "a customer whose token is taken away can't answer, so their use stays on staff's list" {
-  with_server(() => {
-    add_seine()
+  with_seine_granted(() => {
     send_all("herald", [
       "WANT fr web 2027-03-01..2027-03-02 exclusive",
       "PICK seine",
@@ -1508,8 +1384,7 @@ test "a customer whose token is taken away can't answer, so their use stays on s
 }
 
 test "rows are joined within a period, but not across periods that touch" {
-  with_server(() => {
-    add_seine()
+  with_seine_granted(() => {
     send_all("desk", [
       "EMBARGO seine fr web 2027-03-01..2027-03-07",
       "EMBARGO seine fr web 2027-03-08..2027-03-14",
@@ -1526,8 +1401,7 @@ test "rows are joined within a period, but not across periods that touch" {
 }
 
 test "no word of a long line is ignored" {
-  with_server(() => {
-    add_seine()
+  with_seine_granted(() => {
     for ending in ["now", "now and for ever"] {
       expect send("desk", "DEAL seine globe fr web 2027-03-01 {ending}")
         == "ERR bad usage: DEAL picture customer territories media period"
@@ -1540,8 +1414,7 @@ test "no word of a long line is ignored" {
 }
 
 test "a pick matches its order's use after its territory is divided" {
-  with_server(() => {
-    add_seine()
+  with_seine_granted(() => {
     send_all("herald", ["WANT fr web 2027-03-01", "PICK seine", "COMMIT march", "PICK seine"])
     send_all("desk", ["DIVIDE fr paris,rest-of-fr"])
     for territories in ["paris", "rest-of-fr,paris"] {
