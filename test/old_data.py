@@ -2,8 +2,8 @@
 """A use that was pulled before there were notices is listed, and can be acknowledged."""
 from harness import CUSTOMERS, Client, running_server, unpack_old_store
 
-# The release before notices saved this. It was given the start of `with_uses` in src/main.tests,
-# and then `EMBARGO seine fr all 2027-03-10..`.
+# The release before notices saved this. It was given seine's grant and uses, as in `with_uses` in
+# src/scenes/notices.tests, and then `EMBARGO seine fr all 2027-03-10..`.
 unpack_old_store("before_notices")
 
 CUSTOMERS.append("herald")
